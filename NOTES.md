@@ -1,0 +1,45 @@
+# Notes
+
+## Open questions
+The brief leaves these open. Each says what the app does for now.
+
+- **What is a "past attendance rate" a share of?** Of all the past days that the barber was asked to, including those that they refused, since an unanswered invitation may yet become a refusal. A day is left out if it was canceled, or if they didn't refuse and nobody has recorded whether they came.
+- **Should a barber who has never turned up be suggested?** Yes, in their turn, counting as none. Skipping them would mean that one missed day takes them off the list for good.
+- **When does a rest period begin and end?** It begins when an invitation is logged, whatever the reply, and lasts that many times 24 hours. Someone with a week's rest who is asked on Monday at 3 PM can be asked again from 3 PM the next Monday, give or take a change of the clocks.
+- **Can an invitation be taken back?** Only as a slip of the finger: by whoever logged it, within ten minutes, with no reply or turnout recorded. It's then as if the barber had never been asked.
+
+## Rules that always hold
+
+### Who may do what
+- Nobody sees anything without signing in, and nobody gets an account unless a coordinator invites them. Barbers have no accounts.
+- **Helpers** see the days, the barbers and their records. They log invitations, replies and who turned up.
+- **Coordinators** do all that. Only they set the dates and the chairs, keep the list of barbers and their rest periods, set the shelter's name and time zone, and manage accounts.
+- A helper sees a barber's phone number and email address only while that barber has an invitation for today or a later day.
+
+### Asking
+- Nobody is invited during their rest period, even by two helpers at once or for a different day.
+- A refusal or a canceled day doesn't end a rest period.
+- Nobody is invited twice to the same day.
+- Nobody is invited while they're off the list, or to a day that has passed or is canceled.
+- An invitation says truly who logged it and when, and that never changes.
+- An invitation is never removed, except as a slip that's taken back (see above).
+- Nobody's turnout is recorded before the day, or for a day that's canceled.
+
+### Counting
+- A confirmed barber counts as one, a refusal as none, and an unanswered invitation at that barber's past attendance rate, or half if they're new.
+- The app suggests just enough further invitations to fill the chairs, beginning with those who have gone longest without being asked.
+- It never suggests someone who can't be invited.
+
+## Other rules that a user would notice
+- There's at most one haircut day on a date, and it can't be added in the past. A day isn't moved, since the replies were for its date. It can be removed while nobody is on it, and canceled while nobody is recorded as having come.
+- "Today" is the date in the shelter's time zone, which is UTC until a coordinator sets it.
+- A change to a rest period applies at once, counted from when the barber was last asked.
+- Those who have never been asked come first, in the order that they were added.
+- If everyone who can be asked wouldn't fill the chairs, they're all suggested, and the app says how far short the day would be.
+- A helper may ask anyone who isn't resting, suggested or not, even when the chairs look full.
+- A reply can be changed until the day has passed. Turnout can be corrected at any time.
+- Once a barber's turnout is recorded, it takes the place of their reply in that day's count.
+- A barber who comes without being asked counts as one for that day. That doesn't change their rate, or begin a rest period.
+- A barber who is taken off the list keeps their record, and any invitations that they have. Only one with no history can be deleted.
+- No two barbers have the same name, so that a helper can tell whom they're asking.
+- The app sends nothing to barbers. Helpers phone or write to them themselves.
