@@ -23,3 +23,11 @@ body::before { content: ""; display: block; height: 5px; background: var(--pole)
 .sign-in-again > .row { order: -1 }
 .sign-in-again::backdrop { background: var(--background) }
 fieldset[name=code] { display: contents }
+
+/* Shared by the screens */
+.back-link { display: inline-flex; align-items: center; gap: 0.3rem; width: fit-content; text-decoration: none }
+.form-dialog { width: 32rem }
+.pair { display: grid; grid-template-columns: repeat(auto-fit, minmax(11rem, 1fr)); gap: 1rem }
+.contact a { display: inline-flex; align-items: center; gap: 0.4rem; overflow-wrap: anywhere }
+.note { white-space: pre-line; overflow-wrap: anywhere }
+.hint { display: block; margin-block-start: 0.3rem; color: var(--muted-foreground) }

@@ -35,7 +35,10 @@ fn set_up_users(name: Str) -> Customer {
   Customer {
     people: [user],
     staff: [copy coordinator],
-    staff_only: ["/_calls/people/*", "/_calls/barbers/add"],
+    staff_only: [
+      "/_calls/people/*", "/_calls/barbers/add", "/_calls/barbers/update",
+      "/_calls/barbers/set_on_list", "/_calls/barbers/delete",
+    ],
     refused: [(signed_out, "/_calls/account/my_name")],
     leavers: [(leaver, coordinator.new_call(Server.people.set_disabled(leaver_id, true)))],
   }

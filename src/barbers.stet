@@ -1,10 +1,27 @@
 // The list of volunteer barbers, which a coordinator keeps.
-import calls
+import calls { Edit, Seen }
+import email { Email }
 import server/backend { Staff, Tx, User }
-import ./state { Barber, Name, Note, RestDays, State }
+import server/private_rows { Private }
+import ./access
+import ./state { Barber, Contact, Name, Note, Phone, RestDays, State }
+
+// How to reach a barber.
+pub data Reach { phone: Phone = "", email: Email? = none }
+
+// Returns none if that's hidden from this user.
+pub fn reach(db: State, user: User, id: Str) -> Reach? {
+  Contact { phone, email } = try access.contact(db, user, id)
+  Reach { phone, email }
+}
 
 // What a coordinator types about a barber.
-pub data Details { name: Name, rest_days: RestDays = 28, note: Note = "" }
+pub data Details {
+  name: Name,
+  rest_days: RestDays = 28,
+  note: Note = "",
+  contact: Reach = Reach {},
+}
 
 pub data ListedBarber { key id: Text, name: Text, rest_days: Int }
 
@@ -14,13 +31,59 @@ export query list(_user: User, db: State) -> List<ListedBarber> {
     .map(((id, barber)) => ListedBarber { id, name: barber.name, rest_days: barber.rest_days })
 }
 
+// `contact` is none if it's hidden from this user.
+pub data Profile {
+  id: Text,
+  name: Name,
+  rest_days: RestDays,
+  note: Note,
+  is_on_list: Bool,
+  contact: Reach?,
+  may_edit: Bool,
+}
+
+export query profile(user: User, db: State, id: Text) -> Profile {
+  Barber { name, rest_days, note, is_on_list } = find(db, id)
+  (contact, may_edit) = (reach(db, user, id), access.is_coordinator(user))
+  Profile { id, name, rest_days, note, is_on_list, contact, may_edit }
+}
+
 // Returns the new barber's id.
 export mutation add(_: Staff, edit db: State, edit tx: Tx, details: Details) -> Text {
   id = tx.new_id()
-  check_name_is_free(db, id, details.name)
-  Details { name, rest_days, note } = details
-  db.barbers.insert(id, Barber { name, rest_days, note })
+  save(edit db, id, details, is_on_list: true)
   id
+}
+
+export mutation update(staff: Staff, edit db: State, id: Text, change: Edit<Details>) -> Details {
+  Barber { name, rest_days, note, is_on_list } = find(db, id)
+  contact = reach(db, User.of_staff(staff), id) else panic("a coordinator sees every contact")
+  details = change.over(Details { name, rest_days, note, contact })
+  save(edit db, id, details, is_on_list)
+  details
+}
+
+export mutation set_on_list(_: Staff, edit db: State, id: Text, is_on_list: Bool) {
+  db.barbers.put(id, Barber { ..find(db, id), is_on_list })
+}
+
+export mutation delete(_: Staff, edit db: State, id: Text, seen_name: Seen<Name>) {
+  barber = db.barbers.get(id) else return
+  seen_name.check_unchanged(barber.name)
+  db.barbers.remove(id)
+  db.contacts.remove(id)
+}
+
+pub fn find(db: State, id: Str) -> Barber {
+  db.barbers.get(id)
+    else fail calls.not_found("There's no such barber. They may have been deleted.")
+}
+
+fn save(edit db: State, id: Str, details: Details, is_on_list: Bool) {
+  check_name_is_free(db, id, details.name)
+  Details { name, rest_days, note, contact } = details
+  db.barbers.put(id, Barber { name, rest_days, note, is_on_list })
+  db.contacts.put(id, Private(id, Contact { phone: contact.phone, email: contact.email }))
 }
 
 // If one person were listed twice, they could be asked under one entry while resting under the

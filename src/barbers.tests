@@ -26,3 +26,47 @@ test "a barber can't be listed twice, however their name is typed" {
       and e.message.contains("already a barber called José Ruiz")
   })
 }
+
+test "a coordinator adds a barber, edits them, takes them off the list and deletes them"
+    with test_tabs {
+  play(() => {
+    tab = signed_in("admin").open_tab("/")
+    tab.click("Add a barber")
+    tab.type("Name", "Malik")
+    tab.type("Phone", "555 0101")
+    tab.type("Days between requests", "-1")
+    tab.click("Save")
+    expect tab.is_visible("Enter a number of days from 0 to 999.")
+    tab.type("Days between requests", "21")
+    tab.click("Save")
+    tab.click("Malik")
+    expect tab.is_visible("3 weeks") and tab.is_visible("555 0101")
+
+    tab.click("Edit")
+    tab.type("Days between requests", "10")
+    tab.click("Save")
+    expect tab.is_visible("10 days")
+
+    tab.click("More")
+    tab.click("Take off the list")
+    expect tab.is_visible("Off the list")
+    tab.click("More")
+    tab.click("Delete")
+    tab.click("Delete Malik")
+    expect tab.is_visible("There are no barbers yet.")
+  })
+}
+
+test "an edit from an old screen doesn't undo a longer rest period" {
+  play(() => {
+    coordinator = signed_in("admin")
+    (id, seen) = (add_barber(coordinator, "Malik"), Details { name: "Malik", rest_days: 7 })
+    _ = coordinator.send(Server.barbers.update(id, Edit.of(seen, Details {
+      ..seen,
+      rest_days: 60,
+    })))
+
+    stale = Server.barbers.update(id, Edit.of(seen, Details { ..seen, note: "Mornings" }))
+    expect coordinator.send(stale) fails e and e.code == "changed_elsewhere"
+  })
+}

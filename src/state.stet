@@ -2,8 +2,10 @@
 // the reply is sent. rules.stet has the rules that every change has to follow.
 part rules
 
+import email { Email }
 import unicode
 import server/members
+import server/private_rows { Private }
 import server/saved_state
 import server/store
 import ./roles { Role }
@@ -13,10 +15,13 @@ pub type Name = Text
   where not it.is_blank() and it.char_count() <= 100, "Enter a name of up to 100 characters."
 
 pub type Note = Text where it.char_count() <= 500, "Keep this to 500 characters."
+pub type Phone = Text where it.char_count() <= 40, "Keep the number to 40 characters."
 pub type RestDays = Int where 0 <= it <= 999, "Enter a number of days from 0 to 999."
 
 // `rest_days` is how long the barber wants between requests.
 pub data Barber { name: Name, rest_days: RestDays, note: Note = "", is_on_list: Bool = true }
+
+pub data Contact { phone: Phone = "", email: Email? = none }
 
 pub data BarberIndexes { name: store.Index<Text> }
 
@@ -35,6 +40,9 @@ pub type State {
 
   // By id, which is also the order that they were added in.
   pub barbers: store.Table<Text, Barber, store.InMemory, BarberIndexes> = store.Table(),
+
+  // By barber id, which is also each row's owner. Only access.contact can look inside one.
+  pub contacts: store.Table<Text, Private<Contact>> = store.Table(),
 }
 
 pub State is store.Tables

@@ -27,4 +27,5 @@ test "only a coordinator changes the barbers" {
   never_rests = Barber { name: "Malik", rest_days: 0 }
   expect is_allowed(:coordinator, db => db.barbers.put("malik", never_rests))
   expect not is_allowed(:helper, db => db.barbers.put("malik", never_rests))
+  expect not is_allowed(:helper, db => db.contacts.put("malik", Private("malik", Contact {})))
 }

@@ -71,4 +71,22 @@ pub view Doorway(children: view()) {
 
 // An input and its label. If what's typed is refused, Stet puts the reason after the label, inside
 // the div.
-pub view Field(label: Str, ...input) {<div><label>{label} <input .../></label></div>}
+pub view Field(label: Str, hint: Str = "", ...input) {
+  <div>
+    <label>{label} <input .../></label>
+    if not hint.is_empty() { <small class="hint">{hint}</small> }
+  </div>
+}
+
+// Ends a form that's in a dialog.
+pub view SaveOrCancel(on.cancel) {
+  <footer>
+    <button class="primary">"Save"</button>
+    <button type="button" on.click={on.cancel()}>"Cancel"</button>
+  </footer>
+}
+
+// A link to the list that a screen was opened from.
+pub view BackLink(children: view(), ...a) {
+  <a class="back-link" ...><Icon name={icons.arrow_left}/>children()</a>
+}
