@@ -31,3 +31,4 @@ fieldset[name=code] { display: contents }
 .contact a { display: inline-flex; align-items: center; gap: 0.4rem; overflow-wrap: anywhere }
 .note { white-space: pre-line; overflow-wrap: anywhere }
 .hint { display: block; margin-block-start: 0.3rem; color: var(--muted-foreground) }
+.settings { max-width: 32rem }

@@ -38,6 +38,8 @@ fn set_up_users(name: Str) -> Customer {
     staff_only: [
       "/_calls/people/*", "/_calls/barbers/add", "/_calls/barbers/update",
       "/_calls/barbers/set_on_list", "/_calls/barbers/delete",
+      "/_calls/shelter/time_zones",
+      "/_calls/shelter/update",
     ],
     refused: [(signed_out, "/_calls/account/my_name")],
     leavers: [(leaver, coordinator.new_call(Server.people.set_disabled(leaver_id, true)))],

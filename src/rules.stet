@@ -9,11 +9,18 @@ pub State is saved_state.Stored {
   staff_role = Role.coordinator.rank()
 
   fn rules(before: State, after: State, edit tx: saved_state.Tx) {
-    State { names, barbers, contacts } = after  // A new table won't compile until it's listed here.
+    // A new table won't compile until it's listed here.
+    State { shelter, names, barbers, contacts } = after
     is_coordinator = tx.role >= Role.coordinator.rank()
 
     only_own_name = names.all_changes(before.names, (user_id, _, _) => user_id == tx.user_id)
     tx.guard_rule("only a coordinator sets someone else's name", is_coordinator or only_own_name)
+
+    kept_shelter = tx.keeps_rule(
+      "only a coordinator sets up the shelter",
+      is_coordinator or shelter == before.shelter,
+    )
+    proved require kept_shelter
 
     same_barbers = barbers.all_changes(before.barbers, (_, _, _) => false)
       and contacts.all_changes(before.contacts, (_, _, _) => false)

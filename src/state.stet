@@ -3,6 +3,8 @@
 part rules
 
 import email { Email }
+import time
+import tzdata
 import unicode
 import server/members
 import server/private_rows { Private }
@@ -17,6 +19,8 @@ pub type Name = Text
 pub type Note = Text where it.char_count() <= 500, "Keep this to 500 characters."
 pub type Phone = Text where it.char_count() <= 40, "Keep the number to 40 characters."
 pub type RestDays = Int where 0 <= it <= 999, "Enter a number of days from 0 to 999."
+
+pub data Shelter { name: Name = "the shelter", time_zone: Text = "UTC", is_set_up: Bool = false }
 
 // `rest_days` is how long the barber wants between requests.
 pub data Barber { name: Name, rest_days: RestDays, note: Note = "", is_on_list: Bool = true }
@@ -35,6 +39,8 @@ pub fn name_key(name: Str) -> Text {
 }
 
 pub type State {
+  pub shelter: Shelter = Shelter {},
+
   // The helpers' and coordinators' names, by user id.
   pub names: store.Table<Text, Name> = store.Table(),
 
@@ -46,6 +52,12 @@ pub type State {
 }
 
 pub State is store.Tables
+
+// The date at the shelter.
+pub fn State.date_at(self, moment: Moment) -> time.Date {
+  zone = tzdata.load(@shelter.time_zone) else panic("a time zone is checked before it's saved")
+  zone.to_local(moment).date
+}
 
 pub const database = saved_state.Database<State>.new()
 

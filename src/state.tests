@@ -29,3 +29,8 @@ test "only a coordinator changes the barbers" {
   expect not is_allowed(:helper, db => db.barbers.put("malik", never_rests))
   expect not is_allowed(:helper, db => db.contacts.put("malik", Private("malik", Contact {})))
 }
+
+test "only a coordinator sets up the shelter" {
+  expect is_allowed(:coordinator, db => db.shelter.time_zone = "Europe/Berlin")
+  expect not is_allowed(:helper, db => db.shelter.time_zone = "Europe/Berlin")
+}

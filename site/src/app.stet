@@ -8,6 +8,7 @@ import ./barber_screen
 import ./barbers_screen
 import ./people_screen
 import ./reset_screens
+import ./shelter_screen
 import ./sign_in { SignInForm }
 
 // The page's settings, which an ordinary app leaves as they are.

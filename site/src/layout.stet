@@ -43,6 +43,10 @@ pub view Shell(children: view()) in Layout {
             <Icon name={icons.users}/>
             "Team"
           </a>
+          <a href="/shelter" aria-current={if @section == "shelter" { "page" }}>
+            <Icon name={icons.house}/>
+            "Shelter"
+          </a>
         }
       </nav>
       <div class="row">

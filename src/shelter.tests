@@ -1,0 +1,35 @@
+import test_tabs
+import server/scenarios { TestClient }
+import ./account { joined, signed_in }
+import ./main { play }
+
+with scenarios
+
+pub fn set_up_shelter(coordinator: TestClient, time_zone: Text) {
+  was = coordinator.send(Server.shelter.about()).settings
+  settings = Settings { name: "Harbor House", time_zone }
+  _ = coordinator.send(Server.shelter.update(Edit.of(was, settings)))
+}
+
+test "today is the date at the shelter" with test_tabs {
+  play(() => {
+    coordinator = signed_in("admin")
+    expect "{coordinator.send(Server.shelter.about()).today}" == "2027-03-01"
+
+    // The scene starts at 09:00 UTC, which is still the evening before in Hawaii.
+    tab = coordinator.open_tab("/shelter")
+    tab.type("Name", "Harbor House")
+    tab.type("Time zone", "honol")
+    tab.click("Pacific/Honolulu")
+    tab.click("Save")
+    expect tab.is_visible("It's Sunday, February 28, 2027 at the shelter.")
+  })
+}
+
+test "a time zone has to be a real one, and only a coordinator sets it" {
+  play(() => {
+    expect set_up_shelter(signed_in("admin"), each("Mars/Olympus", "")) fails e
+      and e.message == "Choose a time zone from the list."
+    expect set_up_shelter(joined("ann"), "Europe/Berlin") fails e and e.kind is :forbidden
+  })
+}
