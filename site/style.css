@@ -32,3 +32,13 @@ fieldset[name=code] { display: contents }
 .note { white-space: pre-line; overflow-wrap: anywhere }
 .hint { display: block; margin-block-start: 0.3rem; color: var(--muted-foreground) }
 .settings { max-width: 32rem }
+
+/* The list of days */
+.day-cards { display: grid; grid-template-columns: repeat(auto-fill, minmax(min(19rem, 100%), 1fr)); gap: 1rem; padding: 0; list-style: none }
+.day-cards:empty { display: none }
+.day-card { position: relative; margin: 0 }
+.day-card:hover { border-color: var(--primary-text) }
+.day-card h3 { font-family: var(--font-heading); font-size: 1.25rem }
+.day-card h3 a { color: inherit; text-decoration: none }
+.day-card h3 a::after { content: ""; position: absolute; inset: 0 }
+.day-card.canceled h3 { color: var(--muted-foreground); text-decoration: line-through }

@@ -38,6 +38,7 @@ fn set_up_users(name: Str) -> Customer {
     staff_only: [
       "/_calls/people/*", "/_calls/barbers/add", "/_calls/barbers/update",
       "/_calls/barbers/set_on_list", "/_calls/barbers/delete",
+      "/_calls/days/*",
       "/_calls/shelter/time_zones",
       "/_calls/shelter/update",
     ],

@@ -13,7 +13,7 @@ test "a helper sees the barbers by name, but can't add one" with test_tabs {
   play(() => {
     (coordinator, ann) = (signed_in("admin"), joined("ann"))
     _ = (add_barber(coordinator, "Rosa", 30), add_barber(coordinator, "Malik", 14))
-    expect ann.open_tab("/").texts(css("td")) == ["Malik", "2 weeks", "Rosa", "30 days"]
+    expect ann.open_tab("/barbers").texts(css("td")) == ["Malik", "2 weeks", "Rosa", "30 days"]
     expect add_barber(ann, "Theo") fails e and e.kind is :forbidden
   })
 }
@@ -30,7 +30,7 @@ test "a barber can't be listed twice, however their name is typed" {
 test "a coordinator adds a barber, edits them, takes them off the list and deletes them"
     with test_tabs {
   play(() => {
-    tab = signed_in("admin").open_tab("/")
+    tab = signed_in("admin").open_tab("/barbers")
     tab.click("Add a barber")
     tab.type("Name", "Malik")
     tab.type("Phone", "555 0101")

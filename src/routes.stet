@@ -4,7 +4,9 @@ import server/http
 import ./account
 import ./account_mail
 import ./barbers
+import ./days
 import ./people
+import ./plans
 import ./reset
 import ./shelter
 import ./state { database }
@@ -20,7 +22,9 @@ pub fn config() -> http.Config {
 pub fn add(edit router: backend.Router) {
   account.add_routes(edit router)
   barbers.add_routes(edit router)
+  days.add_routes(edit router)
   people.add_routes(edit router)
+  plans.add_routes(edit router)
   reset.add_routes(edit router)
   shelter.add_routes(edit router)
   backend.add_sign_out(edit router, database)

@@ -10,7 +10,7 @@ pub State is saved_state.Stored {
 
   fn rules(before: State, after: State, edit tx: saved_state.Tx) {
     // A new table won't compile until it's listed here.
-    State { shelter, names, barbers, contacts } = after
+    State { shelter, names, barbers, contacts, days } = after
     is_coordinator = tx.role >= Role.coordinator.rank()
 
     only_own_name = names.all_changes(before.names, (user_id, _, _) => user_id == tx.user_id)
@@ -27,5 +27,9 @@ pub State is saved_state.Stored {
     kept_barbers =
       tx.keeps_rule("only a coordinator changes the barbers", is_coordinator or same_barbers)
     proved require kept_barbers
+
+    same_days = days.all_changes(before.days, (_, _, _) => false)
+    kept_days = tx.keeps_rule("only a coordinator changes the days", is_coordinator or same_days)
+    proved require kept_days
   }
 }

@@ -3,7 +3,7 @@
 part rules
 
 import email { Email }
-import time
+import time { Date }
 import tzdata
 import unicode
 import server/members
@@ -18,6 +18,8 @@ pub type Name = Text
 
 pub type Note = Text where it.char_count() <= 500, "Keep this to 500 characters."
 pub type Phone = Text where it.char_count() <= 40, "Keep the number to 40 characters."
+pub type Hours = Text where it.char_count() <= 60, "Keep the hours to 60 characters."
+pub type Chairs = Int where 1 <= it <= 99, "Enter a number of chairs from 1 to 99."
 pub type RestDays = Int where 0 <= it <= 999, "Enter a number of days from 0 to 999."
 
 pub data Shelter { name: Name = "the shelter", time_zone: Text = "UTC", is_set_up: Bool = false }
@@ -38,6 +40,8 @@ pub fn name_key(name: Str) -> Text {
   unicode.name_key(name).split(' ').list().filter(word => not word.is_empty()).join(" ")
 }
 
+pub data Day { chairs: Chairs, hours: Hours = "", is_canceled: Bool = false }
+
 pub type State {
   pub shelter: Shelter = Shelter {},
 
@@ -49,12 +53,14 @@ pub type State {
 
   // By barber id, which is also each row's owner. Only access.contact can look inside one.
   pub contacts: store.Table<Text, Private<Contact>> = store.Table(),
+
+  pub days: store.Table<Date, Day> = store.Table(),
 }
 
 pub State is store.Tables
 
 // The date at the shelter.
-pub fn State.date_at(self, moment: Moment) -> time.Date {
+pub fn State.date_at(self, moment: Moment) -> Date {
   zone = tzdata.load(@shelter.time_zone) else panic("a time zone is checked before it's saved")
   zone.to_local(moment).date
 }

@@ -1,6 +1,8 @@
 // These tests break each rule on purpose. The mutations never do, so nothing else would notice if a
 // rule were weakened or removed.
 
+import ./days { march }
+
 // Malik wants a week between requests.
 fn sample_state() -> State {
   var sample = State {}
@@ -33,4 +35,9 @@ test "only a coordinator changes the barbers" {
 test "only a coordinator sets up the shelter" {
   expect is_allowed(:coordinator, db => db.shelter.time_zone = "Europe/Berlin")
   expect not is_allowed(:helper, db => db.shelter.time_zone = "Europe/Berlin")
+}
+
+test "only a coordinator changes the days" {
+  expect is_allowed(:coordinator, db => db.days.put(march(6), Day { chairs: 9 }))
+  expect not is_allowed(:helper, db => db.days.put(march(6), Day { chairs: 9 }))
 }

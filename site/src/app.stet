@@ -6,6 +6,8 @@ import ./layout { Doorway, Layout }
 import ./account_screen
 import ./barber_screen
 import ./barbers_screen
+import ./day_screen
+import ./days_screen
 import ./people_screen
 import ./reset_screens
 import ./shelter_screen

@@ -14,7 +14,7 @@ view BarberScreen(id: Text) at "/barbers/{id}" in Shell {
   live barber = await Server.barbers.profile(id)
 
   <title>{@barber.name}</title>
-  <BackLink href="/">"All barbers"</BackLink>
+  <BackLink href="/barbers">"All barbers"</BackLink>
   <header>
     <hgroup>
       <h1>{@barber.name}</h1>
@@ -39,7 +39,7 @@ view BarberActions(barber: Profile) {
     (question, accept) = ("Delete {barber.name} for good?", "Delete {barber.name}")
     if await dialog.confirm(question, accept: accept, is_destructive: true) {
       await Server.barbers.delete(barber.id, @decision.seen)
-      router.replace("/")
+      router.replace("/barbers")
     }
   }
 

@@ -16,7 +16,7 @@ fn row_for(barber: ListedBarber) -> BarberRow {
   BarberRow { id: barber.id, name: barber.name, rest_days: barber.rest_days }
 }
 
-view BarbersScreen() at "/" in Shell {
+view BarbersScreen() at "/barbers" in Shell {
   live listed = await Server.barbers.list()
   live is_coordinator = await Server.account.is_coordinator()
   var is_adding = false

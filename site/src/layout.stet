@@ -34,19 +34,19 @@ pub view Shell(children: view()) in Layout {
     <header>
       <a class="brand" href="/"><Icon name={icons.scissors}/>"Barbers to Ask"</a>
       <nav>
-        <a href="/" aria-current={if @section == "" { "page" }}>
-          <Icon name={icons.contact}/>
-          "Barbers"
-        </a>
+        <NavLink href="/" is_current={@section is "" | "days"}>
+          <Icon name={icons.calendar_days}/>"Days"
+        </NavLink>
+        <NavLink href="/barbers" is_current={@section == "barbers"}>
+          <Icon name={icons.contact}/>"Barbers"
+        </NavLink>
         if @is_coordinator {
-          <a href="/people" aria-current={if @section == "people" { "page" }}>
-            <Icon name={icons.users}/>
-            "Team"
-          </a>
-          <a href="/shelter" aria-current={if @section == "shelter" { "page" }}>
-            <Icon name={icons.house}/>
-            "Shelter"
-          </a>
+          <NavLink href="/people" is_current={@section == "people"}>
+            <Icon name={icons.users}/>"Team"
+          </NavLink>
+          <NavLink href="/shelter" is_current={@section == "shelter"}>
+            <Icon name={icons.house}/>"Shelter"
+          </NavLink>
         }
       </nav>
       <div class="row">
@@ -59,6 +59,12 @@ pub view Shell(children: view()) in Layout {
     </header>
     <main class="flow">children()</main>
   </div>
+}
+
+view NavLink(is_current: Bool, children: view(), ...a) {
+  <a aria-current={if is_current { "page" }} ...>
+    children()
+  </a>
 }
 
 // Goes around what a visitor sees.

@@ -1,4 +1,7 @@
 // How the screens put things into words.
+import locale
+import time { Date }
+import ../../src/plans { Summary }
 
 pub fn rest_period(days: Int) -> Text {
   if days == 0 { return "None" }
@@ -6,3 +9,30 @@ pub fn rest_period(days: Int) -> Text {
 }
 
 expect [0, 1, 7, 10, 28].map(rest_period) == ["None", "1 day", "1 week", "10 days", "4 weeks"]
+
+// Gives "Saturday, March 6", with the year if it isn't this one.
+pub fn day_title(date: Date, today: Date) -> Text {
+  if date.year != today.year { return locale.date(date, :full) }
+  "{locale.date(date, :weekday)}, {locale.date(date, :month)} {date.day}"
+}
+
+// Gives "In 5 days · 4 chairs · 10 AM to 2 PM".
+pub fn day_facts(day: Summary, today: Date) -> Text {
+  when = if day.stage is :canceled {
+    "Canceled"
+  } else {
+    days_away(day.date.day_number() - today.day_number())
+  }
+
+  facts: List<Text> = [when, day.setup.chairs.with_noun("chair", "chairs"), day.setup.hours]
+  facts.filter(fact => not fact.is_blank()).join(" · ")
+}
+
+fn days_away(days: Int) -> Text {
+  match days {
+    0 => "Today"
+    1 => "Tomorrow"
+    -1 => "Yesterday"
+    else => if days > 0 { "In {days} days" } else { "{days.abs()} days ago" }
+  }
+}

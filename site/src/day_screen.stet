@@ -1,0 +1,20 @@
+// One haircut day, where helpers do most of their work.
+import time { Date }
+import ../../src/account
+import ../../src/plans
+import ./day_forms { DayActions }
+import ./layout { BackLink, Shell }
+import ./wording
+
+view DayScreen(date: Date) at "/days/{date}" in Shell {
+  live plan = await Server.plans.for_day(date)
+  live is_coordinator = await Server.account.is_coordinator()
+  live title = wording.day_title(date, @plan.today)
+
+  <title>{@title}</title>
+  <BackLink href="/">"All days"</BackLink>
+  <header>
+    <hgroup><h1>{@title}</h1><p>{wording.day_facts(@plan.summary, @plan.today)}</p></hgroup>
+    if @is_coordinator { <DayActions day={@plan.summary}/> }
+  </header>
+}

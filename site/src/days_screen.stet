@@ -1,0 +1,47 @@
+// The first screen, which lists the haircut days.
+import icons { Icon }
+import time { Date }
+import ../../src/account
+import ../../src/days { Setup }
+import ../../src/plans { Summary }
+import ./day_forms { NewDayDialog }
+import ./layout { Shell }
+import ./wording
+
+view DaysScreen() at "/" in Shell {
+  live overview = await Server.plans.overview()
+  live is_coordinator = await Server.account.is_coordinator()
+  var is_adding = false
+
+  <title>"Haircut days"</title>
+  <header>
+    <h1>"Haircut days"</h1>
+    if @is_coordinator {
+      <button class="primary" on.click={@is_adding = true}>
+        <Icon name={icons.plus}/>"Add a day"
+      </button>
+    }
+  </header>
+  if @is_adding {
+    usual = @overview.coming.last()?.setup
+      else @overview.past.first()?.setup
+      else Setup { chairs: 4 }
+    <NewDayDialog usual={usual} on.close={@is_adding = false}/>
+  }
+  <h2>"Coming up"</h2>
+  if @overview.coming.is_empty() {
+    <p class="empty">"No haircut days are planned. A coordinator sets the dates."</p>
+  }
+  <ul class="day-cards">
+    for day in @overview.coming { <DayCard day={day} today={@overview.today}/> }
+  </ul>
+}
+
+view DayCard(day: Summary, today: Date) {
+  <li class="card stack day-card" class.canceled={day.stage is :canceled}>
+    <hgroup>
+      <h3><a href="/days/{day.date}">{wording.day_title(day.date, today)}</a></h3>
+      <p>{wording.day_facts(day, today)}</p>
+    </hgroup>
+  </li>
+}

@@ -1,0 +1,44 @@
+// The haircut days, which a coordinator sets.
+import calls { Edit }
+import time { Date }
+import server/backend { Staff, Tx }
+import ./state { Chairs, Day, Hours, State }
+
+// What a coordinator types about a day.
+pub data Setup { chairs: Chairs, hours: Hours = "" }
+
+pub type Stage = upcoming | today | past | canceled
+
+pub fn stage_of(date: Date, day: Day, today: Date) -> Stage {
+  if day.is_canceled { return :canceled }
+  if date < today { :past } else if date == today { :today } else { :upcoming }
+}
+
+pub fn setup_of(day: Day) -> Setup { Setup { chairs: day.chairs, hours: day.hours } }
+
+pub fn find(db: State, date: Date) -> Day {
+  db.days.get(date) else fail calls.not_found("There's no haircut day on that date.")
+}
+
+export mutation add(_: Staff, edit db: State, edit tx: Tx, date: Date, setup: Setup) {
+  if date < db.date_at(tx.now) { fail calls.invalid("That date has passed.", field: "date") }
+  if db.days.get(date) is some(day) {
+    advice = if day.is_canceled { " It's canceled, and you can put it back on." } else { "" }
+    fail calls.invalid("There's already a haircut day on that date.{advice}", field: "date")
+  }
+
+  db.days.insert(date, Day { chairs: setup.chairs, hours: setup.hours })
+}
+
+export mutation update(_: Staff, edit db: State, date: Date, change: Edit<Setup>) -> Setup {
+  day = find(db, date)
+  setup = change.over(setup_of(day))
+  db.days.put(date, Day { ..day, chairs: setup.chairs, hours: setup.hours })
+  setup
+}
+
+export mutation set_canceled(_: Staff, edit db: State, date: Date, is_canceled: Bool) {
+  db.days.put(date, Day { ..find(db, date), is_canceled })
+}
+
+export mutation remove(_: Staff, edit db: State, date: Date) { db.days.remove(date) }

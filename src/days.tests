@@ -1,0 +1,66 @@
+import test_tabs { css }
+import server/scenarios { TestClient }
+import ./account { joined, signed_in }
+import ./main { play }
+
+with scenarios
+
+// A scene starts on March 1.
+pub fn march(day: Int) -> Date { Date.of(2027, 3, day) else panic("March has no such day") }
+
+pub fn add_day(coordinator: TestClient, date: Date, chairs: Int = 2) {
+  coordinator.send(Server.days.add(date, Setup { chairs }))
+}
+
+test "a coordinator adds a day, changes its chairs, cancels it and removes it" with test_tabs {
+  play(() => {
+    tab = signed_in("admin").open_tab("/")
+    tab.click("Add a day")
+    tab.type("Date", "2027-03-06")
+    tab.type("Chairs", "0")
+    tab.click("Save")
+    expect tab.is_visible("Enter a number of chairs from 1 to 99.")
+    tab.type("Chairs", "4")
+    tab.click("Save")
+    tab.click("Saturday, March 6")
+    expect tab.is_visible("In 5 days · 4 chairs")
+
+    tab.click("Edit")
+    tab.type("Chairs", "3")
+    tab.type("Hours", "10 to 2")
+    tab.click("Save")
+    expect tab.is_visible("In 5 days · 3 chairs · 10 to 2")
+
+    tab.click("More")
+    tab.click("Cancel this day")
+    tab.click("Cancel the day")
+    expect tab.is_visible("Canceled · 3 chairs · 10 to 2")
+    tab.click("More")
+    tab.click("Remove this day")
+    expect tab.address() == "/" and tab.count(css(".day-card")) == 0
+  })
+}
+
+test "a day can't be added in the past, twice, or by a helper" {
+  play(() => {
+    coordinator = signed_in("admin")
+    add_day(coordinator, march(1))
+    expect add_day(coordinator, march(1)) fails e and e.message.contains("already a haircut day")
+    yesterday = march(1).plus_days(-1) else never
+    expect add_day(coordinator, yesterday) fails e and e.message == "That date has passed."
+    expect add_day(joined("ann"), march(6)) fails e and e.kind is :forbidden
+  })
+}
+
+test "the days are listed with the soonest first, and a helper can't change them" with test_tabs {
+  play(() => {
+    coordinator = signed_in("admin")
+    for day in [20, 1, 6] { add_day(coordinator, march(day)) }
+    tab = joined("ann").open_tab("/")
+    expect tab.texts(css(".day-card h3"))
+      == ["Monday, March 1", "Saturday, March 6", "Saturday, March 20"]
+    expect not tab.is_visible("Add a day")
+    tab.click("Monday, March 1")
+    expect tab.is_visible("Today · 2 chairs") and not tab.is_visible("Edit")
+  })
+}
