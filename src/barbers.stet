@@ -70,6 +70,10 @@ export mutation set_on_list(_: Staff, edit db: State, id: Text, is_on_list: Bool
 export mutation delete(_: Staff, edit db: State, id: Text, seen_name: Seen<Name>) {
   barber = db.barbers.get(id) else return
   seen_name.check_unchanged(barber.name)
+  if db.has_history(id) {
+    fail calls.invalid("{barber.name} has a record to keep. Take them off the list instead.")
+  }
+
   db.barbers.remove(id)
   db.contacts.remove(id)
 }

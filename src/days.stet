@@ -20,6 +20,15 @@ pub fn find(db: State, date: Date) -> Day {
   db.days.get(date) else fail calls.not_found("There's no haircut day on that date.")
 }
 
+// Fails unless barbers can still be asked to this day.
+pub fn check_is_open(db: State, date: Date, now: Moment) {
+  match stage_of(date, find(db, date), db.date_at(now)) {
+    :canceled => fail calls.invalid("That day has been canceled.")
+    :past => fail calls.invalid("That day has passed.")
+    :upcoming | :today => {}
+  }
+}
+
 export mutation add(_: Staff, edit db: State, edit tx: Tx, date: Date, setup: Setup) {
   if date < db.date_at(tx.now) { fail calls.invalid("That date has passed.", field: "date") }
   if db.days.get(date) is some(day) {
@@ -41,4 +50,10 @@ export mutation set_canceled(_: Staff, edit db: State, date: Date, is_canceled: 
   db.days.put(date, Day { ..find(db, date), is_canceled })
 }
 
-export mutation remove(_: Staff, edit db: State, date: Date) { db.days.remove(date) }
+export mutation remove(_: Staff, edit db: State, date: Date) {
+  if db.has_anyone_on(date) {
+    fail calls.invalid("There are barbers on this day, so it can't be removed. Cancel it instead.")
+  }
+
+  db.days.remove(date)
+}

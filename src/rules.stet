@@ -10,7 +10,7 @@ pub State is saved_state.Stored {
 
   fn rules(before: State, after: State, edit tx: saved_state.Tx) {
     // A new table won't compile until it's listed here.
-    State { shelter, names, barbers, contacts, days } = after
+    State { shelter, names, barbers, contacts, days, invitations: _ } = after
     is_coordinator = tx.role >= Role.coordinator.rank()
 
     only_own_name = names.all_changes(before.names, (user_id, _, _) => user_id == tx.user_id)
@@ -31,5 +31,75 @@ pub State is saved_state.Stored {
     same_days = days.all_changes(before.days, (_, _, _) => false)
     kept_days = tx.keeps_rule("only a coordinator changes the days", is_coordinator or same_days)
     proved require kept_days
+
+    check_invitations(before, after, edit tx)
   }
+
+  // These are true of all the rows, and a release also tests them on the rows that it starts with.
+  fn invariants(before: State, after: State, edit checks: saved_state.Checks) {
+    State { barbers, days, invitations, .. } = after
+
+    are_known = invitations.all_changes(before.invitations, ((barber_id, date), was, _) => {
+      was is not none or (barbers.has(barber_id) and days.has(date))
+    })
+
+    kept_known = checks.keeps_rule("an invitation's barber and day exist", are_known)
+    proved require kept_known
+
+    barbers_stay = barbers.all_changes(before.barbers, (id, _, barber) => {
+      barber is not none or not after.has_history(id)
+    })
+
+    kept_histories = checks.keeps_rule("a barber with a history isn't deleted", barbers_stay)
+    proved require kept_histories
+
+    days_stay = days.all_changes(before.days, (date, _, day) => {
+      day is not none or not after.has_anyone_on(date)
+    })
+
+    kept_rosters = checks.keeps_rule("a day that has anyone on it isn't removed", days_stay)
+    proved require kept_rosters
+  }
+}
+
+fn check_invitations(before: State, after: State, edit tx: saved_state.Tx) {
+  rests_are_honored = after.invitations.all_changes(before.invitations, (booking, was, _) => {
+    was is not none or after.had_rested(booking, tx.now)
+  })
+
+  kept_rests = tx.keeps_rule("nobody is invited during their rest period", rests_are_honored)
+  proved require kept_rests
+
+  are_wanted = after.invitations.all_changes(before.invitations, ((barber_id, date), was, _) => {
+    was is not none
+      or (after.barbers.get(barber_id)?.is_on_list == true
+        and after.days.get(date)?.is_canceled == false
+        and date >= before.date_at(tx.now))
+  })
+
+  kept_wanted =
+    tx.keeps_rule("only barbers on the list are invited, and to an open day", are_wanted)
+  proved require kept_wanted
+
+  are_truthful = after.invitations.all_changes(before.invitations, (_, was, now) => {
+    invitation = now else return true
+    (invitation.asked_at, invitation.asked_by)
+      == (was?.asked_at else tx.now, was?.asked_by else tx.user_id)
+  })
+
+  kept_truthful = tx.keeps_rule("an invitation says who logged it and when", are_truthful)
+  proved require kept_truthful
+
+  all_stay = after.invitations.all_changes(before.invitations, (_, _, now) => now is not none)
+  kept_invitations = tx.keeps_rule("an invitation isn't removed", all_stay)
+  proved require kept_invitations
+}
+
+// Whether each of the barber's other invitations was at least their rest period before `now`. This
+// shares no code with rest.stet, so that one slip can't change both.
+fn State.had_rested(self, booking: Booking, now: Moment) -> Bool {
+  barber = @barbers.get(booking.0) else return false
+  @invitations.all().under(booking.0).to_list().all(((other_booking, other)) => {
+    other_booking == booking or now - other.asked_at >= 24h * barber.rest_days
+  })
 }

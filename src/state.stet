@@ -6,6 +6,7 @@ import email { Email }
 import time { Date }
 import tzdata
 import unicode
+import zone { Zone }
 import server/members
 import server/private_rows { Private }
 import server/saved_state
@@ -42,6 +43,17 @@ pub fn name_key(name: Str) -> Text {
 
 pub data Day { chairs: Chairs, hours: Hours = "", is_canceled: Bool = false }
 
+pub data Invitation { asked_at: Moment, asked_by: Text }
+
+// A barber's id, and the date of a haircut day.
+pub type Booking = (Text, Date)
+
+pub data InvitationIndexes { day: store.Index<Date> }
+
+pub InvitationIndexes is store.Indexes<Booking, Invitation> {
+  fn add_keys(edit self, booking: Booking, _invitation: Invitation) { @day.add(booking.1) }
+}
+
 pub type State {
   pub shelter: Shelter = Shelter {},
 
@@ -55,14 +67,23 @@ pub type State {
   pub contacts: store.Table<Text, Private<Contact>> = store.Table(),
 
   pub days: store.Table<Date, Day> = store.Table(),
+  pub invitations: store.Table<Booking, Invitation, store.InMemory, InvitationIndexes> =
+    store.Table(),
 }
 
 pub State is store.Tables
 
+pub fn State.zone(self) -> Zone {
+  tzdata.load(@shelter.time_zone) else panic("a time zone is checked before it's saved")
+}
+
 // The date at the shelter.
-pub fn State.date_at(self, moment: Moment) -> Date {
-  zone = tzdata.load(@shelter.time_zone) else panic("a time zone is checked before it's saved")
-  zone.to_local(moment).date
+pub fn State.date_at(self, moment: Moment) -> Date { @zone().to_local(moment).date }
+
+pub fn State.has_history(self, barber_id: Str) -> Bool { @invitations.count_under(barber_id) > 0 }
+
+pub fn State.has_anyone_on(self, date: Date) -> Bool {
+  @invitations.count_by(it => it.day, date) > 0
 }
 
 pub const database = saved_state.Database<State>.new()

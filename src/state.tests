@@ -3,17 +3,34 @@
 
 import ./days { march }
 
-// Malik wants a week between requests.
+// The rules are tried at 9:00 on March 10.
+fn hours_ago(hours: Int) -> Moment { march(10).start_of_day() + 9h - 1h * hours }
+
+fn asked(hours: Int = 0, by_user: Str = "ann") -> Invitation {
+  Invitation { asked_at: hours_ago(hours), asked_by: by_user }
+}
+
+// Each barber wants a week between requests. Malik was asked an hour less than that ago, and Rosa
+// exactly a week ago. Theo is off the list, and March 27 is canceled.
 fn sample_state() -> State {
   var sample = State {}
-  sample.barbers.insert("malik", Barber { name: "Malik", rest_days: 7 })
+  for name in ["malik", "rosa", "theo"] {
+    sample.barbers.insert(name, Barber { name, rest_days: 7, is_on_list: name != "theo" })
+  }
+
+  for day in [6, 9, 13, 20, 27] {
+    sample.days.insert(march(day), Day { chairs: 2, is_canceled: day == 27 })
+  }
+
+  sample.invitations.insert(("malik", march(6)), asked(hours: 167))
+  sample.invitations.insert(("rosa", march(6)), asked(hours: 168))
   sample
 }
 
 // Returns whether the rules let Ann make this edit to the sample, in this role.
 fn is_allowed(role: Role, make_edit: fn(edit State)) -> Bool {
   before = sample_state()
-  var after = copy before, tx = saved_state.fake_tx("ann", Moment.epoch(), role.rank())
+  var after = copy before, tx = saved_state.fake_tx("ann", hours_ago(0), role.rank())
   make_edit(edit after)
   saved_state.run_rules(before, after, edit tx)
   tx.broken_rule is none
@@ -40,4 +57,41 @@ test "only a coordinator sets up the shelter" {
 test "only a coordinator changes the days" {
   expect is_allowed(:coordinator, db => db.days.put(march(6), Day { chairs: 9 }))
   expect not is_allowed(:helper, db => db.days.put(march(6), Day { chairs: 9 }))
+}
+
+test "nobody is invited during their rest period, whoever asks" {
+  role = each(Role.helper, Role.coordinator)
+  expect is_allowed(role, db => db.invitations.put(("rosa", march(13)), asked()))
+  expect not is_allowed(role, db => db.invitations.put(("malik", march(13)), asked()))
+  expect not is_allowed(role, db => {
+    db.invitations.put(("rosa", march(13)), asked())
+    db.invitations.put(("rosa", march(20)), asked())
+  })
+}
+
+test "only barbers on the list are invited, and to an open day" {
+  expect not is_allowed(
+    :helper,
+    db => db.invitations.put((each("theo", "nobody"), march(13)), asked()),
+  )
+  expect not is_allowed(
+    :helper,
+    db => db.invitations.put(("rosa", march(each(9, 14, 27))), asked()),
+  )
+}
+
+test "an invitation says who logged it and when" {
+  untrue = each(asked(hours: 500), asked(by_user: "bo"))
+  expect not is_allowed(
+    :coordinator,
+    db => db.invitations.put(("rosa", march(each(6, 13))), untrue),
+  )
+}
+
+test "an invitation isn't removed, and nor is its barber or its day" {
+  expect not is_allowed(:coordinator, db => db.invitations.remove(("malik", march(6))))
+  expect not is_allowed(:coordinator, db => db.barbers.remove("malik"))
+  expect not is_allowed(:coordinator, db => db.days.remove(march(6)))
+  expect is_allowed(:coordinator, db => db.barbers.remove("theo"))
+  expect is_allowed(:coordinator, db => db.days.remove(march(9)))
 }

@@ -12,6 +12,7 @@ import ./layout { Field, SaveOrCancel }
 pub view NewDayDialog(usual: Setup, on.close) {
   <Dialog class="form-dialog" aria-label="New haircut day" on.close={on.close()}>
     <h2>"New haircut day"</h2>
+    // allow(unchecked-edit): This only adds a day, and suggests the latest day's chairs and hours.
     <form
       on.submit={
         await Server.days.add(form)

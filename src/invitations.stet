@@ -1,0 +1,34 @@
+// What helpers log about asking barbers.
+import calls
+import time { Date }
+import server/backend { Tx, User }
+import ./account
+import ./barbers
+import ./days
+import ./rest
+import ./state { Barber, Invitation, State }
+
+// A helper logs an invitation before they phone. Changes are made one at a time, so if two helpers
+// pick the same barber, the second is stopped before the barber is bothered.
+export mutation invite(_user: User, edit db: State, edit tx: Tx, date: Date, barber_id: Text) {
+  days.check_is_open(db, date, tx.now)
+  barber = barbers.find(db, barber_id)
+  if db.invitations.get((barber_id, date)) is some(earlier) {
+    asker = account.name_of(db, earlier.asked_by)
+    fail calls.invalid("{asker} has already asked {barber.name} to this day.")
+  }
+
+  check_is_free(db, barber_id, barber, tx.now)
+  db.invitations.insert((barber_id, date), Invitation { asked_at: tx.now, asked_by: tx.user_id })
+}
+
+fn check_is_free(db: State, barber_id: Str, barber: Barber, now: Moment) {
+  match rest.availability(barber, rest.last_asked(db, barber_id), now) {
+    :free => {}
+    :off_list => fail calls.invalid("{barber.name} has been taken off the list.")
+    :resting(until) => {
+      when = db.zone().format("%B %-d, %Y at %-I:%M %p %Z", until)
+      fail calls.invalid("{barber.name} has been asked recently, and is resting until {when}.")
+    }
+  }
+}

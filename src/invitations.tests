@@ -1,0 +1,110 @@
+import tasks
+import server/scenarios { TestClient, kill, start, wait }
+import ./account { joined, signed_in }
+import ./barbers { add_barber }
+import ./days { add_day, march }
+import ./main { play }
+
+with scenarios
+
+pub fn ask(user: TestClient, date: Date, barber_id: Str) {
+  user.send(Server.invitations.invite(date, barber_id))
+}
+
+// Adds days on March 6, 13 and 20, and Malik, who wants two days between requests. Returns his id.
+fn set_up(coordinator: TestClient) -> Text {
+  for day in [6, 13, 20] { add_day(coordinator, march(day)) }
+  add_barber(coordinator, "Malik", rest_days: 2)
+}
+
+test "a barber can't be asked to another day until their rest is over, even after a restart" {
+  play(() => {
+    (malik, ann) = (set_up(signed_in("admin")), joined("ann"))
+    ask(ann, march(13), malik)
+    kill()
+    start([])
+    wait(47h + 58m)
+    expect ask(ann, march(each(6, 20)), malik) fails e
+      and e.message
+        == "Malik has been asked recently, and is resting until March 3, 2027 at 9:00 AM UTC."
+    wait(2m)
+    expect ask(ann, march(13), malik) fails e
+      and e.message == "ann has already asked Malik to this day."
+    ask(ann, march(6), malik)
+
+    // The rest runs from the latest request, though that was for the earlier day.
+    expect ask(ann, march(20), malik) fails e and e.message.contains("resting until March 5")
+  })
+}
+
+test "of four helpers who ask one barber at once, for the same day or not, one succeeds" {
+  play(() => {
+    simulate(only: [], () => {
+      malik = set_up(signed_in("admin"))
+      team = ["ann", "bo", "cy", "di"].map(name => joined(name))
+      dates = [march(6), march(6), march(13), march(20)]
+      replies =
+        tasks.map_index(4, i => team[i].post_call(Server.invitations.invite(dates[i], malik)))
+      expect replies.count(reply => reply.status() == 200) == 1
+    })
+  })
+}
+
+test "an invitation that's sent again is saved once, even if the server crashes or its disk fails" {
+  play(() => {
+    (malik, ann) = (set_up(signed_in("admin")), joined("ann"))
+    same_call = ann.with_header("idempotency-key", "first")
+    _ = simulate(() => same_call.post_call(Server.invitations.invite(march(6), malik)))
+    ask(same_call, march(6), malik)
+    expect ask(ann, march(13), malik) fails e and e.message.contains("is resting")
+  })
+}
+
+test "canceling a day stops its invitations, and doesn't end anyone's rest" {
+  play(() => {
+    coordinator = signed_in("admin")
+    (malik, rosa) = (set_up(coordinator), add_barber(coordinator, "Rosa"))
+    ask(coordinator, march(6), malik)
+    coordinator.send(Server.days.set_canceled(march(6), true))
+    expect ask(coordinator, march(6), rosa) fails e and e.message == "That day has been canceled."
+    expect ask(coordinator, march(13), malik) fails e and e.message.contains("is resting")
+  })
+}
+
+test "a rest can't be lost by removing the day or deleting the barber" {
+  play(() => {
+    coordinator = signed_in("admin")
+    malik = set_up(coordinator)
+    ask(coordinator, march(6), malik)
+    expect coordinator.send(Server.days.remove(march(6))) fails e
+      and e.message.contains("Cancel it instead")
+    expect coordinator.send(Server.barbers.delete(malik, calls.Seen.of("Malik"))) fails e
+      and e.message.contains("off the list instead")
+  })
+}
+
+test "a longer rest period applies at once" {
+  play(() => {
+    coordinator = signed_in("admin")
+    malik = set_up(coordinator)
+    ask(coordinator, march(6), malik)
+    wait(49h)
+    was = barbers.Details { name: "Malik", rest_days: 2 }
+    change = calls.Edit.of(was, barbers.Details { ..was, rest_days: 10 })
+    _ = coordinator.send(Server.barbers.update(malik, change))
+    expect ask(coordinator, march(13), malik) fails e and e.message.contains("until March 11")
+  })
+}
+
+test "nobody is asked while off the list, or to a day that has passed or doesn't exist" {
+  play(() => {
+    coordinator = signed_in("admin")
+    malik = set_up(coordinator)
+    add_day(coordinator, march(1))
+    wait(15h)
+    expect ask(coordinator, march(1), malik) fails e and e.message == "That day has passed."
+    expect ask(coordinator, march(7), malik) fails e and e.kind is :not_found
+    coordinator.send(Server.barbers.set_on_list(malik, false))
+    expect ask(coordinator, march(6), malik) fails e and e.message.contains("off the list")
+  })
+}
