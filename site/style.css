@@ -42,3 +42,7 @@ fieldset[name=code] { display: contents }
 .day-card h3 a { color: inherit; text-decoration: none }
 .day-card h3 a::after { content: ""; position: absolute; inset: 0 }
 .day-card.canceled h3 { color: var(--muted-foreground); text-decoration: line-through }
+
+/* One day */
+a.name { color: inherit; font-weight: 600; text-decoration: none }
+a.name:hover { text-decoration: underline }

@@ -1,12 +1,12 @@
 // What helpers log about asking barbers.
-import calls
+import calls { Seen }
 import time { Date }
 import server/backend { Tx, User }
 import ./account
 import ./barbers
 import ./days
 import ./rest
-import ./state { Barber, Invitation, State }
+import ./state { Barber, Invitation, Reply, State }
 
 // A helper logs an invitation before they phone. Changes are made one at a time, so if two helpers
 // pick the same barber, the second is stopped before the barber is bothered.
@@ -20,6 +20,27 @@ export mutation invite(_user: User, edit db: State, edit tx: Tx, date: Date, bar
 
   check_is_free(db, barber_id, barber, tx.now)
   db.invitations.insert((barber_id, date), Invitation { asked_at: tx.now, asked_by: tx.user_id })
+}
+
+export mutation set_reply(
+  _user: User,
+  edit db: State,
+  edit tx: Tx,
+  date: Date,
+  barber_id: Text,
+  seen: Seen<Reply>,
+  reply: Reply,
+) {
+  days.check_is_open(db, date, tx.now)
+  invitation = find(db, date, barber_id)
+  if invitation.reply == reply { return }  // Two helpers who heard the same thing don't conflict.
+  seen.check_unchanged(invitation.reply)
+  db.invitations.put((barber_id, date), Invitation { ..invitation, reply })
+}
+
+pub fn find(db: State, date: Date, barber_id: Str) -> Invitation {
+  db.invitations.get((barber_id, date))
+    else fail calls.not_found("That barber hasn't been asked to this day.")
 }
 
 fn check_is_free(db: State, barber_id: Str, barber: Barber, now: Moment) {

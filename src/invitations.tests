@@ -1,5 +1,6 @@
 import tasks
-import server/scenarios { TestClient, kill, start, wait }
+import test_tabs { css }
+import server/scenarios { TestClient, becomes_true, kill, start, wait }
 import ./account { joined, signed_in }
 import ./barbers { add_barber }
 import ./days { add_day, march }
@@ -9,6 +10,10 @@ with scenarios
 
 pub fn ask(user: TestClient, date: Date, barber_id: Str) {
   user.send(Server.invitations.invite(date, barber_id))
+}
+
+pub fn log_reply(user: TestClient, date: Date, barber_id: Str, reply: Reply) {
+  user.send(Server.invitations.set_reply(date, barber_id, Seen.of(Reply.unanswered), reply))
 }
 
 // Adds days on March 6, 13 and 20, and Malik, who wants two days between requests. Returns his id.
@@ -78,7 +83,7 @@ test "a rest can't be lost by removing the day or deleting the barber" {
     ask(coordinator, march(6), malik)
     expect coordinator.send(Server.days.remove(march(6))) fails e
       and e.message.contains("Cancel it instead")
-    expect coordinator.send(Server.barbers.delete(malik, calls.Seen.of("Malik"))) fails e
+    expect coordinator.send(Server.barbers.delete(malik, Seen.of("Malik"))) fails e
       and e.message.contains("off the list instead")
   })
 }
@@ -106,5 +111,55 @@ test "nobody is asked while off the list, or to a day that has passed or doesn't
     expect ask(coordinator, march(7), malik) fails e and e.kind is :not_found
     coordinator.send(Server.barbers.set_on_list(malik, false))
     expect ask(coordinator, march(6), malik) fails e and e.message.contains("off the list")
+  })
+}
+
+test "a reply from an old screen doesn't undo a newer one, or come after the day" {
+  play(() => {
+    coordinator = signed_in("admin")
+    (malik, ann) = (set_up(coordinator), joined("ann"))
+    add_day(coordinator, march(1))
+    ask(ann, march(1), malik)
+    log_reply(ann, march(1), malik, :refused)
+    log_reply(coordinator, march(1), malik, :refused)
+    expect log_reply(coordinator, march(1), malik, :confirmed) fails e
+      and e.code == "changed_elsewhere"
+    expect log_reply(ann, march(6), malik, :confirmed) fails e and e.kind is :not_found
+    expect ask(ann, march(6), malik) fails e and e.message.contains("is resting")
+    wait(15h)
+    expect log_reply(ann, march(1), malik, :confirmed) fails e
+      and e.message == "That day has passed."
+  })
+}
+
+// ## Through the page
+
+test "a helper asks a barber and logs the reply, and another helper sees it" with test_tabs {
+  play(() => {
+    _ = set_up(signed_in("admin"))
+    (ann, bo) =
+      (joined("ann").open_tab("/days/2027-03-06"), joined("bo").open_tab("/days/2027-03-06"))
+    ann.click("Ask Malik")
+    ann.click("Malik: Confirmed")
+    expect becomes_true(3s, () => bo.texts(css(".roster [aria-pressed=true]")) == ["Confirmed"])
+    expect bo.has_text(css(".roster"), "Asked Mar 1 by ann") and not bo.is_visible("Ask Malik")
+
+    bo.visit("/days/2027-03-13")
+    bo.click("Resting (1)")
+    expect bo.has_text(css(".resting"), "Can be asked from Mar 3, 2027")
+      and not bo.is_visible("Ask Malik")
+  })
+}
+
+test "a helper who is overtaken by another is told that the barber is now resting" with test_tabs {
+  play(() => {
+    _ = set_up(signed_in("admin"))
+    (ann, bo) =
+      (joined("ann").open_tab("/days/2027-03-06"), joined("bo").open_tab("/days/2027-03-13"))
+    bo.set_network(:late_request(2s))
+    bo.click("Ask Malik")
+    ann.click("Ask Malik")
+    expect becomes_true(5s, () => bo.has_text(css("body"), "Malik has been asked recently"))
+    expect bo.is_visible("Nobody has been asked to this day.")
   })
 }

@@ -1,8 +1,10 @@
 // What the screens show about the haircut days.
 import time { Date }
 import server/backend { Now, User }
+import ./account
 import ./days { Setup, Stage }
-import ./state { Day, State }
+import ./state { Day, Reply, State }
+import ./volunteers { Volunteer }
 
 pub data Summary { key date: Date, setup: Setup, stage: Stage }
 
@@ -19,11 +21,40 @@ export query overview(_user: User, db: State, now: Now) -> Overview {
   }
 }
 
-pub data Plan { summary: Summary, today: Date }
+// A barber who has been asked to a day.
+pub data Guest { volunteer: Volunteer, asked_at: Moment, asked_by: Text, reply: Reply }
+
+// `free` and `resting` are the barbers on the list who aren't guests.
+pub data Plan {
+  summary: Summary,
+  today: Date,
+  guests: List<Guest>,
+  free: List<Volunteer>,
+  resting: List<Volunteer>,
+}
 
 export query for_day(_user: User, db: State, now: Now, date: Date) -> Plan {
-  today = db.date_at(now)
-  Plan { summary: summarize(date, days.find(db, date), today), today }
+  (today, everyone) = (db.date_at(now), volunteers.everyone(db, now))
+  others = everyone.filter(it => not db.invitations.has((it.id, date)))
+  Plan {
+    summary: summarize(date, days.find(db, date), today),
+    today,
+    guests: everyone.filter_map(it => as_guest(db, date, it)).sorted_by(it => it.asked_at),
+    free: others.filter(it => it.availability is :free),
+    resting: others
+      .filter(it => it.availability is :resting(_))
+      .sorted_by(it => it.availability.rest_end() else now),
+  }
+}
+
+fn as_guest(db: State, date: Date, volunteer: Volunteer) -> Guest? {
+  invitation = try db.invitations.get((volunteer.id, date))
+  Guest {
+    volunteer,
+    asked_at: invitation.asked_at,
+    asked_by: account.name_of(db, invitation.asked_by),
+    reply: invitation.reply,
+  }
 }
 
 fn summarize(date: Date, day: Day, today: Date) -> Summary {

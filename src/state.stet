@@ -43,7 +43,9 @@ pub fn name_key(name: Str) -> Text {
 
 pub data Day { chairs: Chairs, hours: Hours = "", is_canceled: Bool = false }
 
-pub data Invitation { asked_at: Moment, asked_by: Text }
+pub type Reply = unanswered | confirmed | refused
+
+pub data Invitation { asked_at: Moment, asked_by: Text, reply: Reply = :unanswered }
 
 // A barber's id, and the date of a haircut day.
 pub type Booking = (Text, Date)

@@ -2,8 +2,10 @@
 import time { Date }
 import ../../src/account
 import ../../src/plans
+import ./asking { WhomToAsk }
 import ./day_forms { DayActions }
 import ./layout { BackLink, Shell }
+import ./roster { Roster }
 import ./wording
 
 view DayScreen(date: Date) at "/days/{date}" in Shell {
@@ -17,4 +19,8 @@ view DayScreen(date: Date) at "/days/{date}" in Shell {
     <hgroup><h1>{@title}</h1><p>{wording.day_facts(@plan.summary, @plan.today)}</p></hgroup>
     if @is_coordinator { <DayActions day={@plan.summary}/> }
   </header>
+  <div class="columns">
+    if @plan.summary.stage is :upcoming | :today { <WhomToAsk plan={@plan}/> }
+    <Roster day={@plan.summary} guests={@plan.guests}/>
+  </div>
 }

@@ -36,3 +36,7 @@ fn days_away(days: Int) -> Text {
     else => if days > 0 { "In {days} days" } else { "{days.abs()} days ago" }
   }
 }
+
+pub fn last_asked(moment: Moment?) -> Text {
+  "Last asked {locale.moment_date(moment else return "Never asked")}"
+}
