@@ -29,6 +29,15 @@ pub fn check_is_open(db: State, date: Date, now: Moment) {
   }
 }
 
+// Fails unless this day's turnout can be recorded.
+pub fn check_has_begun(db: State, date: Date, now: Moment) {
+  match stage_of(date, find(db, date), db.date_at(now)) {
+    :canceled => fail calls.invalid("That day has been canceled.")
+    :upcoming => fail calls.invalid("That day hasn't come yet.")
+    :today | :past => {}
+  }
+}
+
 export mutation add(_: Staff, edit db: State, edit tx: Tx, date: Date, setup: Setup) {
   if date < db.date_at(tx.now) { fail calls.invalid("That date has passed.", field: "date") }
   if db.days.get(date) is some(day) {
@@ -47,6 +56,10 @@ export mutation update(_: Staff, edit db: State, date: Date, change: Edit<Setup>
 }
 
 export mutation set_canceled(_: Staff, edit db: State, date: Date, is_canceled: Bool) {
+  if is_canceled and db.count_who_came(date) > 0 {
+    fail calls.invalid("Barbers are recorded as having come, so this day can't be canceled.")
+  }
+
   db.days.put(date, Day { ..find(db, date), is_canceled })
 }
 

@@ -33,6 +33,7 @@ pub State is saved_state.Stored {
     proved require kept_days
 
     check_invitations(before, after, edit tx)
+    check_turnouts(before, after, edit tx)
   }
 
   // These are true of all the rows, and a release also tests them on the rows that it starts with.
@@ -93,6 +94,19 @@ fn check_invitations(before: State, after: State, edit tx: saved_state.Tx) {
   all_stay = after.invitations.all_changes(before.invitations, (_, _, now) => now is not none)
   kept_invitations = tx.keeps_rule("an invitation isn't removed", all_stay)
   proved require kept_invitations
+}
+
+fn check_turnouts(before: State, after: State, edit tx: saved_state.Tx) {
+  are_in_time = after.invitations.all_changes(before.invitations, ((_, date), was, now) => {
+    (was?.turnout else :unknown) == (now?.turnout else :unknown) or after.has_begun(date, tx.now)
+  })
+
+  kept_turnouts = tx.keeps_rule("turnout is only recorded for a day that has begun", are_in_time)
+  proved require kept_turnouts
+}
+
+fn State.has_begun(self, date: Date, now: Moment) -> Bool {
+  @days.get(date)?.is_canceled == false and date <= @date_at(now)
 }
 
 // Whether each of the barber's other invitations was at least their rest period before `now`. This

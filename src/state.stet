@@ -44,8 +44,14 @@ pub fn name_key(name: Str) -> Text {
 pub data Day { chairs: Chairs, hours: Hours = "", is_canceled: Bool = false }
 
 pub type Reply = unanswered | confirmed | refused
+pub type Turnout = unknown | came | absent
 
-pub data Invitation { asked_at: Moment, asked_by: Text, reply: Reply = :unanswered }
+pub data Invitation {
+  asked_at: Moment,
+  asked_by: Text,
+  reply: Reply = :unanswered,
+  turnout: Turnout = :unknown,
+}
 
 // A barber's id, and the date of a haircut day.
 pub type Booking = (Text, Date)
@@ -86,6 +92,14 @@ pub fn State.has_history(self, barber_id: Str) -> Bool { @invitations.count_unde
 
 pub fn State.has_anyone_on(self, date: Date) -> Bool {
   @invitations.count_by(it => it.day, date) > 0
+}
+
+pub fn State.invitations_to(self, date: Date) -> List<Invitation> {
+  @invitations.all_with_key(it => it.day, date).values()
+}
+
+pub fn State.count_who_came(self, date: Date) -> Int {
+  @invitations_to(date).count(invitation => invitation.turnout is :came)
 }
 
 pub const database = saved_state.Database<State>.new()

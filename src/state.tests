@@ -95,3 +95,15 @@ test "an invitation isn't removed, and nor is its barber or its day" {
   expect is_allowed(:coordinator, db => db.barbers.remove("theo"))
   expect is_allowed(:coordinator, db => db.days.remove(march(9)))
 }
+
+test "turnout is only recorded for a day that has begun" {
+  came = Invitation { ..asked(hours: 168), turnout: :came }
+  expect is_allowed(:helper, db => db.invitations.put(("rosa", march(6)), came))
+  expect not is_allowed(:coordinator, db => {
+    db.days.put(march(6), Day { chairs: 2, is_canceled: true })
+    db.invitations.put(("rosa", march(6)), came)
+  })
+
+  will_come = Invitation { ..asked(), turnout: :came }
+  expect not is_allowed(:helper, db => db.invitations.put(("rosa", march(13)), will_come))
+}

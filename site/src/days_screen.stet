@@ -6,6 +6,7 @@ import ../../src/days { Setup }
 import ../../src/plans { Summary }
 import ./day_forms { NewDayDialog }
 import ./layout { Shell }
+import ./past_days { PastDays }
 import ./wording
 
 view DaysScreen() at "/" in Shell {
@@ -28,6 +29,17 @@ view DaysScreen() at "/" in Shell {
       else Setup { chairs: 4 }
     <NewDayDialog usual={usual} on.close={@is_adding = false}/>
   }
+  for day in @overview.past if day.stage is :past and day.unrecorded > 0 {
+    <p class="alert warning">
+      <Icon name={icons.clipboard_check}/>
+      <span>
+        <a href="/days/{day.date}">
+          "Record who came on {wording.day_title(day.date, @overview.today)}"
+        </a>
+        ". The estimates rely on it."
+      </span>
+    </p>
+  }
   <h2>"Coming up"</h2>
   if @overview.coming.is_empty() {
     <p class="empty">"No haircut days are planned. A coordinator sets the dates."</p>
@@ -35,6 +47,9 @@ view DaysScreen() at "/" in Shell {
   <ul class="day-cards">
     for day in @overview.coming { <DayCard day={day} today={@overview.today}/> }
   </ul>
+  if not @overview.past.is_empty() {
+    <PastDays days={@overview.past} today={@overview.today}/>
+  }
 }
 
 view DayCard(day: Summary, today: Date) {

@@ -1,10 +1,11 @@
-// The barbers who are on a day, with the buttons for their replies.
+// The barbers who are on a day, with the buttons for their replies and their turnout.
 import avatar { Avatar }
 import calls
 import locale
 import ../../src/plans { Guest, Summary }
-import ../../src/state { Reply }
+import ../../src/state { Reply, Turnout }
 import ../../src/invitations
+import ../../src/turnouts
 
 pub view Roster(day: Summary, guests: List<Guest>) {
   <section class="wide roster">
@@ -13,6 +14,9 @@ pub view Roster(day: Summary, guests: List<Guest>) {
     <ul class="list">
       for guest in guests key guest.volunteer.id { <GuestRow day={day} guest={guest}/> }
     </ul>
+    if day.stage is :today | :past and day.unrecorded > 0 {
+      <MarkTheRest day={day} guests={guests}/>
+    }
   </section>
 }
 
@@ -30,6 +34,7 @@ view GuestRow(day: Summary, guest: Guest) {
     } else {
       <span class="badge">{reply_label(guest.reply)}</span>
     }
+    if day.stage is :today | :past { <TurnoutButtons day={day} guest={guest}/> }
   </li>
 }
 
@@ -50,6 +55,44 @@ view ReplyButtons(day: Summary, guest: Guest) {
       </button>
     }
   </div>
+}
+
+// Pressing the chosen one again clears it.
+view TurnoutButtons(day: Summary, guest: Guest) {
+  live decision = calls.deciding_on(guest.turnout)
+
+  <div class="segmented" role="group" aria-label="Whether {guest.volunteer.name} came">
+    for turnout in [Turnout.came, Turnout.absent] key turnout {
+      <button
+        class="choice-{turnout.name}"
+        aria-label="{guest.volunteer.name}: {turnout_label(turnout)}"
+        aria-pressed={guest.turnout == turnout}
+        on.click={
+          chosen = if guest.turnout == turnout { Turnout.unknown } else { turnout }
+          await Server.turnouts.set(day.date, guest.volunteer.id, @decision.seen, chosen)
+        }
+      >
+        {turnout_label(turnout)}
+      </button>
+    }
+  </div>
+}
+
+// Rates would come out too high if helpers only ticked off those who came.
+view MarkTheRest(day: Summary, guests: List<Guest>) {
+  live unrecorded = guests
+    .filter(it => it.turnout is :unknown and it.reply is not :refused)
+    .map(it => it.volunteer.id)
+
+  <button on.click={await Server.turnouts.mark_absent(day.date, @unrecorded)}>
+    "Mark {@unrecorded.size} more as not having come"
+  </button>
+}
+
+pub table turnout_label(turnout: Turnout) -> Str {
+  :came    => "Came"
+  :absent  => "Didn't come"
+  :unknown => "Not recorded"
 }
 
 pub table reply_label(reply: Reply) -> Str {

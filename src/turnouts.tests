@@ -1,0 +1,74 @@
+import test_tabs { css }
+import server/scenarios { TestClient, wait }
+import ./account { joined, signed_in }
+import ./barbers { add_barber }
+import ./days { add_day, march }
+import ./invitations { ask, log_reply }
+import ./main { play }
+import ./plans
+
+with scenarios
+
+pub fn log_turnout(user: TestClient, date: Date, barber_id: Str, turnout: Turnout) {
+  user.send(Server.turnouts.set(date, barber_id, Seen.of(Turnout.unknown), turnout))
+}
+
+// Adds a day on March 2, and asks Malik, Rosa and Theo to it. Returns their ids.
+fn set_up(coordinator: TestClient) -> List<Text> {
+  add_day(coordinator, march(2))
+  ids = ["Malik", "Rosa", "Theo"].map(name => add_barber(coordinator, name))
+  for id in ids { ask(coordinator, march(2), id) }
+  ids
+}
+
+test "turnout can't be recorded before the day, or for one that's canceled" {
+  play(() => {
+    coordinator = signed_in("admin")
+    malik = set_up(coordinator)[0]
+    expect log_turnout(coordinator, march(2), malik, :came) fails e
+      and e.message == "That day hasn't come yet."
+    expect coordinator.send(Server.turnouts.mark_absent(march(2), [malik])) fails e
+      and e.message == "That day hasn't come yet."
+    wait(15h)
+    coordinator.send(Server.days.set_canceled(march(2), true))
+    expect log_turnout(coordinator, march(2), malik, :came) fails e
+      and e.message == "That day has been canceled."
+  })
+}
+
+test "an old screen can't undo that someone came, and their day can't be canceled" {
+  play(() => {
+    (coordinator, ann) = (signed_in("admin"), joined("ann"))
+    ids = set_up(coordinator)
+    wait(15h)
+    log_turnout(ann, march(2), ids[0], :came)
+    expect log_turnout(coordinator, march(2), ids[0], :absent) fails e
+      and e.code == "changed_elsewhere"
+    coordinator.send(Server.turnouts.mark_absent(march(2), ids))
+    guests = ann.send(Server.plans.for_day(march(2))).guests
+    expect guests.map(guest => guest.turnout) == [:came, :absent, :absent]
+    expect coordinator.send(Server.days.set_canceled(march(2), true)) fails e
+      and e.message.contains("recorded as having come")
+  })
+}
+
+test "a helper is reminded of a day's turnout until it's all recorded" with test_tabs {
+  play(() => {
+    (ids, ann) = (set_up(signed_in("admin")), joined("ann"))
+    log_reply(ann, march(2), ids[2], :refused)
+    wait(40h)
+    tab = ann.open_tab("/")
+    tab.click("Record who came on Tuesday, March 2")
+    tab.click("Malik: Didn't come")
+    tab.click("Malik: Didn't come")
+    expect tab.count(css(".roster [aria-pressed=true]")) == 0
+    tab.click("Malik: Came")
+
+    // Theo said no, so there's nothing to record about him.
+    tab.click("Mark 1 more as not having come")
+    expect tab.texts(css(".roster [aria-pressed=true]")) == ["Came", "Didn't come"]
+    tab.click("All days")
+    expect not tab.has_text(css("main"), "Record who came")
+    expect tab.texts(css("tbody td")) == ["Tuesday, March 2", "2", "3", "1", "1 chair empty"]
+  })
+}
