@@ -1,10 +1,11 @@
 // The list of volunteer barbers, which a coordinator keeps.
 import calls { Edit, Seen }
 import email { Email }
-import server/backend { Staff, Tx, User }
+import server/backend { Now, Staff, Tx, User }
 import server/private_rows { Private }
 import ./access
 import ./state { Barber, Contact, Name, Note, Phone, RestDays, State }
+import ./volunteers { Volunteer }
 
 // How to reach a barber.
 pub data Reach { phone: Phone = "", email: Email? = none }
@@ -23,12 +24,8 @@ pub data Details {
   contact: Reach = Reach {},
 }
 
-pub data ListedBarber { key id: Text, name: Text, rest_days: Int }
-
-export query list(_user: User, db: State) -> List<ListedBarber> {
-  db.barbers.all()
-    .to_list()
-    .map(((id, barber)) => ListedBarber { id, name: barber.name, rest_days: barber.rest_days })
+export query list(_user: User, db: State, now: Now) -> List<Volunteer> {
+  volunteers.everyone(db, now)
 }
 
 // `contact` is none if it's hidden from this user.

@@ -1,6 +1,7 @@
 import test_tabs { css }
 import server/scenarios { TestClient }
 import ./account { joined, signed_in }
+import ./history { play_four_days }
 import ./main { play }
 
 with scenarios
@@ -13,7 +14,10 @@ test "a helper sees the barbers by name, but can't add one" with test_tabs {
   play(() => {
     (coordinator, ann) = (signed_in("admin"), joined("ann"))
     _ = (add_barber(coordinator, "Rosa", 30), add_barber(coordinator, "Malik", 14))
-    expect ann.open_tab("/barbers").texts(css("td")) == ["Malik", "2 weeks", "Rosa", "30 days"]
+    expect ann.open_tab("/barbers").texts(css("td")) == [
+      "Malik", "Can be asked", "Never", "2 weeks", "New · 50%",
+      "Rosa", "Can be asked", "Never", "30 days", "New · 50%",
+    ]
     expect add_barber(ann, "Theo") fails e and e.kind is :forbidden
   })
 }
@@ -68,5 +72,20 @@ test "an edit from an old screen doesn't undo a longer rest period" {
 
     stale = Server.barbers.update(id, Edit.of(seen, Details { ..seen, note: "Mornings" }))
     expect coordinator.send(stale) fails e and e.code == "changed_elsewhere"
+  })
+}
+
+test "the list shows each barber's rest and attendance" with test_tabs {
+  play(() => {
+    ids = play_four_days(chairs: 2)
+    signed_in("admin").send(Server.barbers.set_on_list(ids.get("Theo") else never, false))
+    rows = joined("ann").open_tab("/barbers").texts(css("td")).chunks(5).map(row => row.join(" | "))
+    expect rows == [
+      "Malik | Can be asked | Mar 4, 2027 | None | Came to 3 of 4 · 75%",
+      "Nina | Can be asked | Never | 1 week | New · 50%",
+      "Rosa | Can be asked | Mar 3, 2027 | None | Came to 1 of 3 · 33%",
+      "Theo | Off the list | Mar 1, 2027 | None | Came to 0 of 1 · 0%",
+      "Wanda | Resting until Apr 1 | Mar 2, 2027 | 30 days | Came to 1 of 1 · 100%",
+    ]
   })
 }

@@ -1,6 +1,10 @@
 // Where each barber stands now, worked out from what's been logged.
+import time { Date }
+import ../share/shares { Share }
+import ./days
+import ./records { Outcome, Record }
 import ./rest { Availability }
-import ./state { Barber, State }
+import ./state { Barber, Invitation, State }
 
 // Every helper may see all of this.
 pub data Volunteer {
@@ -10,15 +14,21 @@ pub data Volunteer {
   rest_days: Int,
   last_asked: Moment?,
   availability: Availability,
+  record: Record,
+  rate: Share,
 }
 
 // Gives them in the order that they were added.
 pub fn everyone(db: State, now: Moment) -> List<Volunteer> {
-  db.barbers.all().to_list().map(((id, barber)) => describe(db, id, barber, now))
+  today = db.date_at(now)
+  db.barbers.all().to_list().map(((id, barber)) => describe(db, id, barber, now, today))
 }
 
-pub fn describe(db: State, id: Str, barber: Barber, now: Moment) -> Volunteer {
+pub fn describe(db: State, id: Str, barber: Barber, now: Moment, today: Date) -> Volunteer {
   last_asked = rest.last_asked(db, id)
+  invitations = db.invitations.all().under(id).to_list()
+  record =
+    records.record_of(invitations.map(((booking, it)) => outcome_of(db, booking.1, it, today)))
   Volunteer {
     id,
     name: barber.name,
@@ -26,5 +36,16 @@ pub fn describe(db: State, id: Str, barber: Barber, now: Moment) -> Volunteer {
     rest_days: barber.rest_days,
     last_asked,
     availability: rest.availability(barber, last_asked, now),
+    record,
+    rate: record.rate(),
+  }
+}
+
+pub fn outcome_of(db: State, date: Date, invitation: Invitation, today: Date) -> Outcome {
+  day = db.days.get(date) else panic("an invitation's day exists")
+  Outcome {
+    stage: days.stage_of(date, day, today),
+    reply: invitation.reply,
+    turnout: invitation.turnout,
   }
 }

@@ -1,7 +1,9 @@
 // How the screens put things into words.
 import locale
 import time { Date }
+import ../../share/shares { one }
 import ../../src/plans { Summary }
+import ../../src/records { Record }
 
 pub fn rest_period(days: Int) -> Text {
   if days == 0 { return "None" }
@@ -40,3 +42,11 @@ fn days_away(days: Int) -> Text {
 pub fn last_asked(moment: Moment?) -> Text {
   "Last asked {locale.moment_date(moment else return "Never asked")}"
 }
+
+pub fn record(record: Record) -> Text {
+  if record.asked == 0 { "New" } else { "Came to {record.came} of {record.asked}" }
+}
+
+pub fn percent(share: Int) -> Text { "{hundredths(share)}%" }
+
+fn hundredths(shares: Int) -> Int { (shares + one / 200) / (one / 100) }

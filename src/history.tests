@@ -1,0 +1,52 @@
+// A past that several scenes start from.
+import server/scenarios { wait }
+import ./account { signed_in }
+import ./barbers { add_barber }
+import ./days { add_day, march }
+import ./invitations { ask, log_reply }
+import ./turnouts { log_turnout }
+
+// Plays March 1 to 4, with a haircut day on each, and adds one on March 13 with `chairs`. It ends
+// on March 5, with these barbers, whose ids it returns by name.
+//
+//   Barber  Came to  Last asked  Rest
+//   Malik   3 of 4   March 4     none
+//   Rosa    1 of 3   March 3     none
+//   Theo    0 of 1   March 1     none
+//   Wanda   1 of 1   March 2     30 days
+//   Nina    new      never       7 days
+pub fn play_four_days(chairs: Int) -> Map<Text, Text> {
+  coordinator = signed_in("admin")
+  rests: [(Text, Int)] = [("Malik", 0), ("Rosa", 0), ("Theo", 0), ("Wanda", 30), ("Nina", 7)]
+  var ids = Map<Text, Text>()
+  for rest in rests { ids[rest.0] = add_barber(coordinator, rest.0, rest.1) }
+
+  for day in 1..=4 {
+    add_day(coordinator, march(day))
+    for (name, what_happened) in invitations_on(day) {
+      id = ids.get(name) else never
+      ask(coordinator, march(day), id)
+      match what_happened {
+        :came => log_turnout(coordinator, march(day), id, :came)
+        :absent => log_turnout(coordinator, march(day), id, :absent)
+        :refused => log_reply(coordinator, march(day), id, :refused)
+      }
+    }
+
+    wait(24h)
+  }
+
+  add_day(coordinator, march(13), chairs)
+  ids
+}
+
+type Ending = came | absent | refused
+
+fn invitations_on(day: Int) -> List<(Text, Ending)> {
+  match day {
+    1 => [("Malik", :came), ("Rosa", :came), ("Theo", :absent)]
+    2 => [("Malik", :refused), ("Rosa", :absent), ("Wanda", :came)]
+    3 => [("Malik", :came), ("Rosa", :refused)]
+    else => [("Malik", :came)]
+  }
+}
