@@ -1,9 +1,12 @@
 // What the screens show about the haircut days.
 import time { Date }
 import server/backend { Now, User }
+import ../share/shares { Share }
 import ./account
 import ./days { Setup, Stage }
-import ./state { Day, Reply, State, Turnout }
+import ./forecasts { Forecast }
+import ./records
+import ./state { Day, Invitation, Reply, State, Turnout }
 import ./volunteers { Volunteer }
 
 // `unrecorded` counts those who didn't refuse, and whose turnout nobody has recorded.
@@ -36,39 +39,40 @@ pub data Guest {
   asked_by: Text,
   reply: Reply,
   turnout: Turnout,
+  counts_as: Share,
 }
 
-// `free` and `resting` are the barbers on the list who aren't guests.
+// `forecast` is none if the day has passed or is canceled. `resting` begins with whoever can be
+// asked soonest, and leaves out the guests.
 pub data Plan {
   summary: Summary,
   today: Date,
   guests: List<Guest>,
-  free: List<Volunteer>,
+  forecast: Forecast?,
   resting: List<Volunteer>,
 }
 
 export query for_day(_user: User, db: State, now: Now, date: Date) -> Plan {
   (today, everyone) = (db.date_at(now), volunteers.everyone(db, now))
-  others = everyone.filter(it => not db.invitations.has((it.id, date)))
+  resting = everyone.filter(it => it.availability is :resting(_) and not db.is_on(it.id, date))
   Plan {
     summary: summarize(db, date, days.find(db, date), today),
     today,
     guests: everyone.filter_map(it => as_guest(db, date, it)).sorted_by(it => it.asked_at),
-    free: others.filter(it => it.availability is :free),
-    resting: others
-      .filter(it => it.availability is :resting(_))
-      .sorted_by(it => it.availability.rest_end() else now),
+    forecast: forecasts.for_day(db, date, today, everyone),
+    resting: resting.sorted_by(it => it.availability.rest_end() else now),
   }
 }
 
 fn as_guest(db: State, date: Date, volunteer: Volunteer) -> Guest? {
-  invitation = try db.invitations.get((volunteer.id, date))
+  Invitation { asked_at, asked_by, reply, turnout } = try db.invitations.get((volunteer.id, date))
   Guest {
+    counts_as: records.counts_as(reply, turnout, volunteer.record),
     volunteer,
-    asked_at: invitation.asked_at,
-    asked_by: account.name_of(db, invitation.asked_by),
-    reply: invitation.reply,
-    turnout: invitation.turnout,
+    asked_at,
+    asked_by: account.name_of(db, asked_by),
+    reply,
+    turnout,
   }
 }
 

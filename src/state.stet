@@ -88,6 +88,8 @@ pub fn State.zone(self) -> Zone {
 // The date at the shelter.
 pub fn State.date_at(self, moment: Moment) -> Date { @zone().to_local(moment).date }
 
+pub fn State.is_on(self, barber_id: Str, date: Date) -> Bool { @invitations.has((barber_id, date)) }
+
 pub fn State.has_history(self, barber_id: Str) -> Bool { @invitations.count_under(barber_id) > 0 }
 
 pub fn State.has_anyone_on(self, date: Date) -> Bool {

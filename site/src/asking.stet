@@ -2,16 +2,19 @@
 import avatar { Avatar }
 import locale
 import time { Date }
+import ../../src/forecasts { Forecast }
 import ../../src/plans { Plan }
 import ../../src/volunteers { Volunteer }
 import ./wording
 import ../../src/invitations
 
-pub view WhomToAsk(plan: Plan) {
+pub view WhomToAsk(plan: Plan, forecast: Forecast) {
   <section class="asking">
     <h2>"Ask next"</h2>
     <ul class="list suggested">
-      for barber in plan.free { <Candidate date={plan.summary.date} barber={barber}/> }
+      for barber in forecast.suggested + forecast.in_reserve {
+        <Candidate date={plan.summary.date} barber={barber}/>
+      }
     </ul>
     if not plan.resting.is_empty() {
       <details>

@@ -20,7 +20,7 @@ view DayScreen(date: Date) at "/days/{date}" in Shell {
     if @is_coordinator { <DayActions day={@plan.summary}/> }
   </header>
   <div class="columns">
-    if @plan.summary.stage is :upcoming | :today { <WhomToAsk plan={@plan}/> }
+    if @plan.forecast is some(forecast) { <WhomToAsk plan={@plan} forecast={forecast}/> }
     <Roster day={@plan.summary} guests={@plan.guests}/>
   </div>
 }

@@ -1,0 +1,44 @@
+// How many barbers to expect on a day, and whom to ask to fill its chairs.
+import time { Date }
+import ../share/shares { Share, one }
+import ./days
+import ./records
+import ./state { State }
+import ./suggestions
+import ./volunteers { Volunteer }
+
+// The numbers are in shares. `suggested` and then `in_reserve` are all who can be asked, in turn.
+pub data Forecast {
+  certain: Int,   // from those who have confirmed or arrived
+  expected: Int,  // with the unanswered invitations too
+  if_asked: Int,  // with the suggested barbers too
+  suggested: List<Volunteer>,
+  in_reserve: List<Volunteer>,
+}
+
+// Returns none unless the day is still open to invitations.
+pub fn for_day(db: State, date: Date, today: Date, everyone: [Volunteer]) -> Forecast? {
+  day = try db.days.get(date)
+  if days.stage_of(date, day, today) is :past | :canceled { return none }
+
+  expected = everyone.sum(barber => share_of(db, date, barber))
+  queue = suggestions.in_turn(everyone.filter(barber => not db.is_on(barber.id, date)))
+  count = suggestions.how_many(day.chairs, expected, queue)
+  Forecast {
+    certain: count_certain(db, date) * one,
+    expected,
+    if_asked: expected + queue[..count].sum(barber => barber.rate),
+    suggested: queue[..count],
+    in_reserve: queue[count..],
+  }
+}
+
+fn share_of(db: State, date: Date, barber: Volunteer) -> Share {
+  invitation = db.invitations.get((barber.id, date)) else return 0
+  records.counts_as(invitation.reply, invitation.turnout, barber.record)
+}
+
+fn count_certain(db: State, date: Date) -> Int {
+  awaited = db.invitations_to(date).count(it => it.turnout is :unknown and it.reply is :confirmed)
+  awaited + db.count_who_came(date)
+}
