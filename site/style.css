@@ -46,3 +46,30 @@ fieldset[name=code] { display: contents }
 /* One day */
 a.name { color: inherit; font-weight: 600; text-decoration: none }
 a.name:hover { text-decoration: underline }
+.share { min-width: 2.6rem; color: var(--muted-foreground); font-variant-numeric: tabular-nums; text-align: end }
+.list:empty { display: none }
+.segmented .choice-confirmed[aria-pressed=true],
+.segmented .choice-came[aria-pressed=true] { background: var(--success-soft); color: var(--success) }
+.segmented .choice-refused[aria-pressed=true],
+.segmented .choice-absent[aria-pressed=true] { background: var(--destructive-soft); color: var(--destructive) }
+
+/* The forecast and its chairs */
+:root { --likely: color-mix(in oklab, var(--primary) 30%, var(--card)) }
+.forecast { display: flex; flex-wrap: wrap; align-items: center; justify-content: space-between; gap: 1.5rem 3rem }
+.forecast > .stack { flex: 3 1 18rem }
+.forecast .verdict { font-family: var(--font-heading); font-size: 1.9rem; line-height: 1.2 }
+.sum { display: grid; flex: 1 1 17rem; gap: 0.5rem; margin: 0 }
+.sum > div { display: flex; align-items: baseline; justify-content: space-between; gap: 1rem }
+.sum dd { margin: 0; font-variant-numeric: tabular-nums; white-space: nowrap }
+.sum .total { padding-block-start: 0.5rem; border-block-start: 1px solid var(--border); font-size: 1.15rem; font-weight: 600 }
+.swatch { display: inline-block; width: 0.75rem; height: 0.75rem; margin-inline-end: 0.5rem; border-radius: 3px; background: var(--likely) }
+.swatch.certain { background: var(--primary) }
+
+.gauge { --size: 2.4rem; display: flex; flex-wrap: wrap; gap: 0.4rem }
+.forecast .gauge { --size: 3.25rem }
+.chair { position: relative; display: grid; place-items: center; width: var(--size); height: var(--size); overflow: hidden; border: 1px dashed var(--input); border-radius: 0.6rem; color: var(--muted-foreground) }
+.chair .fill { position: absolute; inset-block: 0; inset-inline-start: 0; background: var(--likely); transition: width 0.3s }
+.chair svg { position: relative; width: 55%; height: 55% }
+.chair.certain { border: 0; color: var(--primary-foreground) }
+.chair.certain .fill { background: var(--primary) }
+.gauge, .swatch { print-color-adjust: exact }

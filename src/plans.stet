@@ -19,17 +19,21 @@ pub data Summary {
   unrecorded: Int,
 }
 
+// `forecast` is none if the day is canceled.
+pub data ComingDay { summary: Summary, forecast: Forecast? }
+
 // `coming` begins with the soonest, and `past` with the latest.
-pub data Overview { today: Date, coming: List<Summary>, past: List<Summary> }
+pub data Overview { today: Date, coming: List<ComingDay>, past: List<Summary> }
 
 export query overview(_user: User, db: State, now: Now) -> Overview {
-  today = db.date_at(now)
-  all = db.days.all().to_list().map(((date, day)) => summarize(db, date, day, today))
-  Overview {
-    today,
-    coming: all.filter(day => day.date >= today),
-    past: all.filter(day => day.date < today).reversed(),
-  }
+  (today, everyone) = (db.date_at(now), volunteers.everyone(db, now))
+  coming = db.days.all().from(today).to_list().map(((date, day)) => ComingDay {
+    summary: summarize(db, date, day, today),
+    forecast: forecasts.for_day(db, date, today, everyone),
+  })
+
+  past = db.days.all().before(today).reversed().to_list()
+  Overview { today, coming, past: past.map(((date, day)) => summarize(db, date, day, today)) }
 }
 
 // A barber who has been asked to a day.
@@ -43,13 +47,15 @@ pub data Guest {
 }
 
 // `forecast` is none if the day has passed or is canceled. `resting` begins with whoever can be
-// asked soonest, and leaves out the guests.
+// asked soonest, and leaves out the guests. `sooner_day` is the first earlier day that still needs
+// invitations, and so competes for the same barbers.
 pub data Plan {
   summary: Summary,
   today: Date,
   guests: List<Guest>,
   forecast: Forecast?,
   resting: List<Volunteer>,
+  sooner_day: Date?,
 }
 
 export query for_day(_user: User, db: State, now: Now, date: Date) -> Plan {
@@ -61,6 +67,9 @@ export query for_day(_user: User, db: State, now: Now, date: Date) -> Plan {
     guests: everyone.filter_map(it => as_guest(db, date, it)).sorted_by(it => it.asked_at),
     forecast: forecasts.for_day(db, date, today, everyone),
     resting: resting.sorted_by(it => it.availability.rest_end() else now),
+    sooner_day: db.days.all().from(today).before(date).keys().first_where(sooner => {
+      forecasts.for_day(db, sooner, today, everyone) is some(it) and not it.suggested.is_empty()
+    }),
   }
 }
 

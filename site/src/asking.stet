@@ -3,19 +3,34 @@ import avatar { Avatar }
 import locale
 import time { Date }
 import ../../src/forecasts { Forecast }
+import ../../src/invitations
 import ../../src/plans { Plan }
 import ../../src/volunteers { Volunteer }
 import ./wording
-import ../../src/invitations
 
 pub view WhomToAsk(plan: Plan, forecast: Forecast) {
+  live date = plan.summary.date
+
   <section class="asking">
-    <h2>"Ask next"</h2>
-    <ul class="list suggested">
-      for barber in forecast.suggested + forecast.in_reserve {
-        <Candidate date={plan.summary.date} barber={barber}/>
+    <hgroup>
+      <h2>"Ask next"</h2><p>"Those who have gone longest without being asked come first."</p>
+    </hgroup>
+    if forecast.suggested.is_empty() { <p class="empty">"There's nobody to ask right now."</p> }
+    <ol class="list suggested">
+      for barber in forecast.suggested {
+        <Candidate date={@date} barber={barber} is_suggested={true}/>
       }
-    </ul>
+    </ol>
+    if not forecast.in_reserve.is_empty() {
+      <details>
+        <summary>"Others who can be asked ({forecast.in_reserve.size})"</summary>
+        <ol class="list reserve">
+          for barber in forecast.in_reserve {
+            <Candidate date={@date} barber={barber} is_suggested={false}/>
+          }
+        </ol>
+      </details>
+    }
     if not plan.resting.is_empty() {
       <details>
         <summary>"Resting ({plan.resting.size})"</summary>
@@ -27,14 +42,18 @@ pub view WhomToAsk(plan: Plan, forecast: Forecast) {
   </section>
 }
 
-view Candidate(date: Date, barber: Volunteer) {
+view Candidate(date: Date, barber: Volunteer, is_suggested: Bool) {
   <li>
     <Avatar name={barber.name}/>
     <div>
       <a class="name" href="/barbers/{barber.id}">{barber.name}</a>
-      <small>{wording.last_asked(barber.last_asked)}</small>
+      <small>"{wording.last_asked(barber.last_asked)} · {wording.record(barber.record)}"</small>
     </div>
+    <span class="share" title="What asking them adds to the estimate">
+      "+{wording.barbers(barber.rate)}"
+    </span>
     <button
+      class.primary={is_suggested}
       aria-label="Ask {barber.name}"
       on.click={await Server.invitations.invite(date, barber.id)}
     >

@@ -1,9 +1,11 @@
 // One haircut day, where helpers do most of their work.
+import icons { Icon }
 import time { Date }
 import ../../src/account
 import ../../src/plans
 import ./asking { WhomToAsk }
 import ./day_forms { DayActions }
+import ./forecast_card { ForecastCard, OutcomeCard }
 import ./layout { BackLink, Shell }
 import ./roster { Roster }
 import ./wording
@@ -19,6 +21,25 @@ view DayScreen(date: Date) at "/days/{date}" in Shell {
     <hgroup><h1>{@title}</h1><p>{wording.day_facts(@plan.summary, @plan.today)}</p></hgroup>
     if @is_coordinator { <DayActions day={@plan.summary}/> }
   </header>
+  if @plan.forecast is some(forecast) {
+    <ForecastCard day={@plan.summary} forecast={forecast}/>
+    if @plan.sooner_day is some(sooner) {
+      <p class="alert">
+        <Icon name={icons.info}/>
+        <span>
+          <a href="/days/{sooner}">{wording.day_title(sooner, @plan.today)}</a>
+          " is sooner, and still needs barbers. Anyone you ask here may be resting when you turn to that day."
+        </span>
+      </p>
+    }
+  } else if @plan.summary.stage is :past {
+    <OutcomeCard day={@plan.summary}/>
+  } else {
+    <p class="alert warning">
+      <Icon name={icons.calendar_x}/>
+      <span>"This day is canceled. The app doesn't tell the barbers, so let them know."</span>
+    </p>
+  }
   <div class="columns">
     if @plan.forecast is some(forecast) { <WhomToAsk plan={@plan} forecast={forecast}/> }
     <Roster day={@plan.summary} guests={@plan.guests}/>

@@ -3,8 +3,10 @@ import icons { Icon }
 import time { Date }
 import ../../src/account
 import ../../src/days { Setup }
+import ../../src/forecasts { Forecast }
 import ../../src/plans { Summary }
 import ./day_forms { NewDayDialog }
+import ./gauge { Gauge, Verdict }
 import ./layout { Shell }
 import ./past_days { PastDays }
 import ./wording
@@ -24,7 +26,7 @@ view DaysScreen() at "/" in Shell {
     }
   </header>
   if @is_adding {
-    usual = @overview.coming.last()?.setup
+    usual = @overview.coming.last()?.summary.setup
       else @overview.past.first()?.setup
       else Setup { chairs: 4 }
     <NewDayDialog usual={usual} on.close={@is_adding = false}/>
@@ -45,18 +47,29 @@ view DaysScreen() at "/" in Shell {
     <p class="empty">"No haircut days are planned. A coordinator sets the dates."</p>
   }
   <ul class="day-cards">
-    for day in @overview.coming { <DayCard day={day} today={@overview.today}/> }
+    for day in @overview.coming key day.summary.date {
+      <DayCard day={day.summary} forecast={day.forecast} today={@overview.today}/>
+    }
   </ul>
   if not @overview.past.is_empty() {
     <PastDays days={@overview.past} today={@overview.today}/>
   }
 }
 
-view DayCard(day: Summary, today: Date) {
+view DayCard(day: Summary, forecast: Forecast?, today: Date) {
   <li class="card stack day-card" class.canceled={day.stage is :canceled}>
     <hgroup>
       <h3><a href="/days/{day.date}">{wording.day_title(day.date, today)}</a></h3>
       <p>{wording.day_facts(day, today)}</p>
     </hgroup>
+    if forecast is some(it) {
+      <Gauge chairs={day.setup.chairs} certain={it.certain} expected={it.expected}/>
+      <div>
+        <Verdict chairs={day.setup.chairs} forecast={it}/>
+        <p class="muted tally">
+          "{wording.barbers(it.expected)} expected · {wording.barbers(it.certain)} confirmed"
+        </p>
+      </div>
+    }
   </li>
 }

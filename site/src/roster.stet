@@ -7,9 +7,18 @@ import ../../src/state { Reply, Turnout }
 import ../../src/invitations
 import ../../src/turnouts
 
+import ./wording
+
 pub view Roster(day: Summary, guests: List<Guest>) {
   <section class="wide roster">
-    <h2>"Asked so far"</h2>
+    <hgroup>
+      <h2>"Asked"</h2>
+      if day.stage is :upcoming | :today {
+        <p>
+          "Until they answer, each counts at their past attendance rate, or as half if they're new."
+        </p>
+      }
+    </hgroup>
     if guests.is_empty() { <p class="empty">"Nobody has been asked to this day."</p> }
     <ul class="list">
       for guest in guests key guest.volunteer.id { <GuestRow day={day} guest={guest}/> }
@@ -26,10 +35,11 @@ view GuestRow(day: Summary, guest: Guest) {
     <div>
       <a class="name" href="/barbers/{guest.volunteer.id}">{guest.volunteer.name}</a>
       <small>
-        "Asked {locale.moment_date(guest.asked_at, :month_and_day)} by {guest.asked_by}"
+        "Asked {locale.moment_date(guest.asked_at, :month_and_day)} by {guest.asked_by} · {wording.record(guest.volunteer.record)}"
       </small>
     </div>
     if day.stage is :upcoming | :today {
+      <span class="share" title="What they count as">{wording.barbers(guest.counts_as)}</span>
       <ReplyButtons day={day} guest={guest}/>
     } else {
       <span class="badge">{reply_label(guest.reply)}</span>

@@ -50,3 +50,14 @@ pub fn record(record: Record) -> Text {
 pub fn percent(share: Int) -> Text { "{hundredths(share)}%" }
 
 fn hundredths(shares: Int) -> Int { (shares + one / 200) / (one / 100) }
+
+// Gives a number of shares as barbers, such as "2.75". It's never rounded up to a whole number, or
+// a day that's a little short would look full.
+pub fn barbers(shares: Int) -> Text {
+  (whole, cents) = (shares / one, min(99, hundredths(shares % one)))
+  if cents == 0 { return "{whole}" }
+  if cents % 10 == 0 { "{whole}.{cents / 10}" } else { "{whole}.{cents.zero_pad(2)}" }
+}
+
+expect [0, one / 2, one / 20, 666_666_667, 3 * one + 2, 4 * one - 1].map(barbers)
+  == ["0", "0.5", "0.05", "0.67", "3", "3.99"]

@@ -1,0 +1,56 @@
+// A picture of a day's chairs, and the sentence that goes with it.
+import icons { Icon }
+import ../../share/shares { one }
+import ../../src/forecasts { Forecast }
+import ./wording
+
+// The chairs fill from the left, first with those who are certain and then with those who may come.
+pub view Gauge(chairs: Int, certain: Int, expected: Int) {
+  <div
+    class="gauge"
+    role="img"
+    aria-label="{wording.barbers(expected)} of {chairs.with_noun("chair", "chairs")} filled"
+  >
+    for chair in 0..chairs key chair {
+      <span class="chair" class.certain={certain >= (chair + 1) * one}>
+        <span
+          class="fill"
+          style.width="{(expected - chair * one).clamp(0, one) * 100 / one}%"
+        ></span>
+        <Icon name={icons.armchair}/>
+      </span>
+    }
+  </div>
+}
+
+type Outlook = filled | probably_filled | ask_more | short
+
+fn outlook(chairs: Int, forecast: Forecast) -> Outlook {
+  if forecast.certain >= chairs * one { return :filled }
+  if forecast.expected >= chairs * one { return :probably_filled }
+  if forecast.if_asked >= chairs * one { :ask_more } else { :short }
+}
+
+pub view Verdict(chairs: Int, forecast: Forecast) {
+  live count = forecast.suggested.size
+
+  match outlook(chairs, forecast) {
+    :filled => <strong class="verdict success">"Every chair is taken"</strong>
+    :probably_filled => <strong class="verdict success">"Enough have been asked"</strong>
+    :ask_more => <strong class="verdict primary">"Ask {@count} more"</strong>
+    :short if @count == 0 => <strong class="verdict warning">"Short, with nobody to ask"</strong>
+    :short => <strong class="verdict warning">"Ask {@count} more, and still short"</strong>
+  }
+}
+
+pub fn advice(chairs: Int, forecast: Forecast) -> Text {
+  if_asked = wording.barbers(forecast.if_asked)
+  match outlook(chairs, forecast) {
+    :filled => "There's no need to ask anyone else."
+    :probably_filled => "Wait for the replies. If some say no, more names will be suggested."
+    :ask_more => "That would bring the estimate to {if_asked}."
+    :short if forecast.suggested.is_empty() =>
+      "Wait for a rest period to end, or find more volunteers."
+    :short => "That's everyone who can be asked now, and would bring the estimate to {if_asked}."
+  }
+}

@@ -1,0 +1,90 @@
+// The figures here were worked out by hand, from the table in history.tests.
+import test_tabs { BrowserTab, css }
+import server/scenarios { wait }
+import ./account { joined, signed_in }
+import ./days { add_day, march }
+import ./history { play_four_days }
+import ./invitations { ask, log_reply }
+import ./main { play }
+
+with scenarios, test_tabs
+
+// Gives the verdict, and then the confirmed, the likely and the expected.
+fn figures(tab: BrowserTab) -> Text { tab.texts(css(".verdict, .sum dd")).join(" | ") }
+
+fn suggested(tab: BrowserTab) -> List<Text> { tab.texts(css(".suggested .name")) }
+
+test "the estimate and the suggestions follow each invitation and reply" {
+  play(() => {
+    ids = play_four_days(chairs: 1)
+    ann = joined("ann")
+    tab = ann.open_tab("/days/2027-03-13")
+    expect figures(tab) == "Ask 4 more | 0 | 0 | 0 of 1"
+    expect suggested(tab) == ["Nina", "Theo", "Rosa", "Malik"]
+    expect tab.texts(css(".suggested .share")) == ["+0.5", "+0", "+0.33", "+0.75"]
+    expect tab.is_visible("That would bring the estimate to 1.58.")
+    expect tab.is_visible("Last asked Mar 3, 2027 · Came to 1 of 3")
+
+    ask(ann, march(13), ids.get("Malik") else never)
+    tab.reload()
+    expect figures(tab) == "Ask 1 more | 0 | 0.75 | 0.75 of 1" and suggested(tab) == ["Nina"]
+    tab.click("Others who can be asked (2)")
+    expect tab.texts(css(".reserve .name")) == ["Theo", "Rosa"]
+
+    ask(ann, march(13), ids.get("Rosa") else never)
+    tab.reload()
+    expect figures(tab) == "Enough have been asked | 0 | 1.08 | 1.08 of 1" and suggested(tab) == []
+    expect tab.texts(css(".roster .share")) == ["0.75", "0.33"]
+
+    tab.click("Malik: Said no")
+    expect figures(tab) == "Ask 2 more, and still short | 0 | 0.33 | 0.33 of 1"
+    tab.click("Rosa: Confirmed")
+    expect figures(tab) == "Every chair is taken | 1 | 0 | 1 of 1"
+    expect tab.texts(css(".roster .share")) == ["0", "1"]
+  })
+}
+
+test "the first screen draws each day's chairs, and a request for one day affects the other" {
+  play(() => {
+    (ids, ann) = (play_four_days(chairs: 3), joined("ann"))
+    add_day(signed_in("admin"), march(20), chairs: 1)
+    for name in ["Nina", "Malik"] { ask(ann, march(13), ids.get(name) else never) }
+    log_reply(ann, march(13), ids.get("Nina") else never, :confirmed)
+
+    tab = ann.open_tab("/")
+    expect tab.texts(css(".verdict")) == ["Ask 2 more, and still short", "Ask 3 more"]
+    expect tab.texts(css(".day-card .tally"))
+      == ["1.75 expected · 1 confirmed", "0 expected · 0 confirmed"]
+    fills = [1, 2, 3].map(n => {
+      tab.attribute(css(".day-card:first-child .chair:nth-child({n}) .fill"), "style") else ""
+    })
+
+    expect fills == ["width: 100%;", "width: 75%;", "width: 0%;"]
+    expect tab.count(css(".chair.certain")) == 1
+
+    // Nina is resting now, and Malik has gone to the back of the line.
+    tab.click("Saturday, March 20")
+    expect suggested(tab) == ["Theo", "Rosa", "Malik"]
+    expect tab.has_text(css(".alert"), "Saturday, March 13 is sooner")
+  })
+}
+
+test "on the day, a no-show stops counting, and a barber whose rest has ended is suggested" {
+  play(() => {
+    (ids, ann) = (play_four_days(chairs: 1), joined("ann"))
+    add_day(signed_in("admin"), march(6))
+    ask(ann, march(6), ids.get("Nina") else never)
+    ask(ann, march(13), ids.get("Malik") else never)
+    log_reply(ann, march(13), ids.get("Malik") else never, :confirmed)
+    wait(24h * 8)
+
+    tab = signed_in("ann").open_tab("/days/2027-03-13")
+    expect figures(tab) == "Every chair is taken | 1 | 0 | 1 of 1"
+    tab.click("Malik: Didn't come")
+    expect figures(tab) == "Ask 3 more, and still short | 0 | 0 | 0 of 1"
+    expect suggested(tab) == ["Theo", "Rosa", "Nina"]
+    tab.visit("/days/2027-03-02")
+    expect figures(tab) == "1 chair empty"
+      and tab.is_visible("1 barber came, and 3 had been asked.")
+  })
+}
