@@ -29,6 +29,7 @@ fieldset[name=code] { display: contents }
 .form-dialog { width: 32rem }
 .pair { display: grid; grid-template-columns: repeat(auto-fit, minmax(11rem, 1fr)); gap: 1rem }
 .contact a { display: inline-flex; align-items: center; gap: 0.4rem; overflow-wrap: anywhere }
+.alert { max-width: none }
 .note { white-space: pre-line; overflow-wrap: anywhere }
 .hint { display: block; margin-block-start: 0.3rem; color: var(--muted-foreground) }
 .settings { max-width: 32rem }
@@ -47,7 +48,18 @@ fieldset[name=code] { display: contents }
 a.name { color: inherit; font-weight: 600; text-decoration: none }
 a.name:hover { text-decoration: underline }
 .share { min-width: 2.6rem; color: var(--muted-foreground); font-variant-numeric: tabular-nums; text-align: end }
-.list:empty { display: none }
+.day-lists { display: flex; flex-wrap: wrap; align-items: start; gap: 2rem 3rem }
+.day-lists > .asking { flex: 2 1 20rem }
+.day-lists > .roster { flex: 3 1 34rem }
+.people { margin: 0; padding: 0; list-style: none }
+.people:empty { display: none }
+.person-row { display: flex; flex-wrap: wrap; align-items: center; gap: 0.5rem 0.75rem; margin: 0; padding-block: 0.65rem }
+.person-row + .person-row { border-block-start: 1px solid var(--border) }
+.who { flex: 1 1 8rem; min-width: 0; overflow-wrap: anywhere }
+.who small { display: block; color: var(--muted-foreground) }
+.choices { display: flex; flex-wrap: wrap; align-items: center; gap: 0.5rem 0.75rem }
+.choices.below { flex-basis: 100%; justify-content: space-between; padding-inline-start: 2.75rem }
+@media (width < 40rem) { .choices { flex-basis: 100%; padding-inline-start: 2.75rem } }
 .segmented .choice-confirmed[aria-pressed=true],
 .segmented .choice-came[aria-pressed=true] { background: var(--success-soft); color: var(--success) }
 .segmented .choice-refused[aria-pressed=true],

@@ -1,11 +1,11 @@
 // The barbers who haven't been asked to a day, with the buttons to ask them.
-import avatar { Avatar }
 import locale
 import time { Date }
 import ../../src/forecasts { Forecast }
 import ../../src/invitations
 import ../../src/plans { Plan }
 import ../../src/volunteers { Volunteer }
+import ./barber_row { BarberRow }
 import ./wording
 
 pub view WhomToAsk(plan: Plan, forecast: Forecast) {
@@ -15,8 +15,8 @@ pub view WhomToAsk(plan: Plan, forecast: Forecast) {
     <hgroup>
       <h2>"Ask next"</h2><p>"Those who have gone longest without being asked come first."</p>
     </hgroup>
-    if forecast.suggested.is_empty() { <p class="empty">"There's nobody to ask right now."</p> }
-    <ol class="list suggested">
+    if forecast.suggested.is_empty() { <p class="muted">"There's nobody to ask right now."</p> }
+    <ol class="people suggested">
       for barber in forecast.suggested {
         <Candidate date={@date} barber={barber} is_suggested={true}/>
       }
@@ -24,7 +24,7 @@ pub view WhomToAsk(plan: Plan, forecast: Forecast) {
     if not forecast.in_reserve.is_empty() {
       <details>
         <summary>"Others who can be asked ({forecast.in_reserve.size})"</summary>
-        <ol class="list reserve">
+        <ol class="people reserve">
           for barber in forecast.in_reserve {
             <Candidate date={@date} barber={barber} is_suggested={false}/>
           }
@@ -34,7 +34,7 @@ pub view WhomToAsk(plan: Plan, forecast: Forecast) {
     if not plan.resting.is_empty() {
       <details>
         <summary>"Resting ({plan.resting.size})"</summary>
-        <ul class="list resting">
+        <ul class="people resting">
           for barber in plan.resting { <RestingRow barber={barber}/> }
         </ul>
       </details>
@@ -43,15 +43,11 @@ pub view WhomToAsk(plan: Plan, forecast: Forecast) {
 }
 
 view Candidate(date: Date, barber: Volunteer, is_suggested: Bool) {
-  <li>
-    <Avatar name={barber.name}/>
-    <div>
-      <a class="name" href="/barbers/{barber.id}">{barber.name}</a>
-      <small>"{wording.last_asked(barber.last_asked)} · {wording.record(barber.record)}"</small>
-    </div>
-    <span class="share" title="What asking them adds to the estimate">
-      "+{wording.barbers(barber.rate)}"
-    </span>
+  <BarberRow
+    barber={barber}
+    detail="{wording.last_asked(barber.last_asked)} · {wording.record(barber.record)}"
+    share="+{wording.barbers(barber.rate)}"
+  >
     <button
       class.primary={is_suggested}
       aria-label="Ask {barber.name}"
@@ -59,17 +55,11 @@ view Candidate(date: Date, barber: Volunteer, is_suggested: Bool) {
     >
       "Ask"
     </button>
-  </li>
+  </BarberRow>
 }
 
 view RestingRow(barber: Volunteer) {
   :resting(until) = barber.availability else return
 
-  <li>
-    <Avatar name={barber.name}/>
-    <div>
-      <a class="name" href="/barbers/{barber.id}">{barber.name}</a>
-      <small>"Can be asked from {locale.date_time(until)}"</small>
-    </div>
-  </li>
+  <BarberRow barber={barber} detail="Can be asked from {locale.date_time(until)}"/>
 }

@@ -40,7 +40,7 @@ view DayScreen(date: Date) at "/days/{date}" in Shell {
       <span>"This day is canceled. The app doesn't tell the barbers, so let them know."</span>
     </p>
   }
-  <div class="columns">
+  <div class="columns day-lists">
     if @plan.forecast is some(forecast) { <WhomToAsk plan={@plan} forecast={forecast}/> }
     <Roster day={@plan.summary} guests={@plan.guests}/>
   </div>

@@ -1,5 +1,4 @@
 // The barbers who are on a day, with the buttons for their replies and their turnout.
-import avatar { Avatar }
 import calls
 import locale
 import ../../src/plans { Guest, Summary }
@@ -7,10 +6,11 @@ import ../../src/state { Reply, Turnout }
 import ../../src/invitations
 import ../../src/turnouts
 
+import ./barber_row { BarberRow }
 import ./wording
 
 pub view Roster(day: Summary, guests: List<Guest>) {
-  <section class="wide roster">
+  <section class="roster">
     <hgroup>
       <h2>"Asked"</h2>
       if day.stage is :upcoming | :today {
@@ -20,7 +20,7 @@ pub view Roster(day: Summary, guests: List<Guest>) {
       }
     </hgroup>
     if guests.is_empty() { <p class="empty">"Nobody has been asked to this day."</p> }
-    <ul class="list">
+    <ul class="people">
       for guest in guests key guest.volunteer.id { <GuestRow day={day} guest={guest}/> }
     </ul>
     if day.stage is :today | :past and day.unrecorded > 0 {
@@ -30,22 +30,23 @@ pub view Roster(day: Summary, guests: List<Guest>) {
 }
 
 view GuestRow(day: Summary, guest: Guest) {
-  <li>
-    <Avatar name={guest.volunteer.name}/>
-    <div>
-      <a class="name" href="/barbers/{guest.volunteer.id}">{guest.volunteer.name}</a>
-      <small>
-        "Asked {locale.moment_date(guest.asked_at, :month_and_day)} by {guest.asked_by} · {wording.record(guest.volunteer.record)}"
-      </small>
+  live is_open = day.stage is :upcoming | :today
+  live asked_on = locale.moment_date(guest.asked_at, :month_and_day)
+
+  <BarberRow
+    barber={guest.volunteer}
+    detail="Asked {@asked_on} by {guest.asked_by} · {wording.record(guest.volunteer.record)}"
+    share={if @is_open { wording.barbers(guest.counts_as) } else { "" }}
+  >
+    <div class="choices" class.below={day.stage is :today}>
+      if @is_open {
+        <ReplyButtons day={day} guest={guest}/>
+      } else {
+        <span class="badge">{reply_label(guest.reply)}</span>
+      }
+      if day.stage is :today | :past { <TurnoutButtons day={day} guest={guest}/> }
     </div>
-    if day.stage is :upcoming | :today {
-      <span class="share" title="What they count as">{wording.barbers(guest.counts_as)}</span>
-      <ReplyButtons day={day} guest={guest}/>
-    } else {
-      <span class="badge">{reply_label(guest.reply)}</span>
-    }
-    if day.stage is :today | :past { <TurnoutButtons day={day} guest={guest}/> }
-  </li>
+  </BarberRow>
 }
 
 view ReplyButtons(day: Summary, guest: Guest) {

@@ -1,0 +1,18 @@
+// A barber in one of a day's lists.
+import avatar { Avatar }
+import ../../src/volunteers { Volunteer }
+
+// `children` are the row's buttons, which go under the name if there's no room beside it.
+pub view BarberRow(barber: Volunteer, detail: Str, share: Str = "", children: view()) {
+  <li class="person-row">
+    <Avatar name={barber.name}/>
+    <div class="who">
+      <a class="name" href="/barbers/{barber.id}">{barber.name}</a>
+      <small>{detail}</small>
+    </div>
+    if not share.is_empty() {
+      <span class="share" title="What they count as in the estimate">{share}</span>
+    }
+    children()
+  </li>
+}
