@@ -85,3 +85,6 @@ a.name:hover { text-decoration: underline }
 .chair.certain { border: 0; color: var(--primary-foreground) }
 .chair.certain .fill { background: var(--primary) }
 .gauge, .swatch { print-color-adjust: exact }
+
+/* Getting in touch */
+.message { --gap: 0.75rem; padding: 1rem; border-radius: 1rem 1rem 1rem 0.2rem; background: var(--selected) }

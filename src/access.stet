@@ -1,6 +1,7 @@
 // Who may see and do what. Every account is a helper's or a coordinator's, and they all work on the
 // same list. An export that's only for coordinators takes `Staff`, and every other test of who the
 // user is goes here.
+import time { Date }
 import server/backend { User }
 import server/private_rows
 import ./roles { Role }
@@ -8,11 +9,17 @@ import ./state { Contact, State }
 
 pub fn is_coordinator(user: User) -> Bool { user.role >= Role.coordinator.rank() }
 
-// Returns none if the user may not see how to reach this barber.
-pub fn contact(db: State, user: User, barber_id: Str) -> Contact? {
-  claim if result is not none { user.role >= Role.coordinator.rank() }
+// Returns none if the user may not see how to reach this barber. A helper has to log an invitation
+// to see that, so they aren't led to phone someone who is resting.
+pub fn contact(db: State, user: User, today: Date, barber_id: Str) -> Contact? {
+  claim if result is not none and user.role < Role.coordinator.rank() {
+    any date: Date {
+      date >= today and db.invitations.row((barber_id, date)) is not none
+    }
+  }
 
-  if not is_coordinator(user) { return none }
+  is_expected = db.invitations.all().under(barber_id).keys().any(booking => booking.1 >= today)
+  if not (is_coordinator(user) or is_expected) { return none }
   stored = try db.contacts.get(barber_id)
   stored.read(private_rows.read_as(barber_id))
 }

@@ -11,8 +11,8 @@ import ./volunteers { Volunteer }
 pub data Reach { phone: Phone = "", email: Email? = none }
 
 // Returns none if that's hidden from this user.
-pub fn reach(db: State, user: User, id: Str) -> Reach? {
-  Contact { phone, email } = try access.contact(db, user, id)
+pub fn reach(db: State, user: User, now: Moment, id: Str) -> Reach? {
+  Contact { phone, email } = try access.contact(db, user, db.date_at(now), id)
   Reach { phone, email }
 }
 
@@ -39,9 +39,9 @@ pub data Profile {
   may_edit: Bool,
 }
 
-export query profile(user: User, db: State, id: Text) -> Profile {
+export query profile(user: User, db: State, now: Now, id: Text) -> Profile {
   Barber { name, rest_days, note, is_on_list } = find(db, id)
-  (contact, may_edit) = (reach(db, user, id), access.is_coordinator(user))
+  (contact, may_edit) = (reach(db, user, now, id), access.is_coordinator(user))
   Profile { id, name, rest_days, note, is_on_list, contact, may_edit }
 }
 
@@ -52,9 +52,15 @@ export mutation add(_: Staff, edit db: State, edit tx: Tx, details: Details) -> 
   id
 }
 
-export mutation update(staff: Staff, edit db: State, id: Text, change: Edit<Details>) -> Details {
+export mutation update(
+  staff: Staff,
+  edit db: State,
+  now: Now,
+  id: Text,
+  change: Edit<Details>,
+) -> Details {
   Barber { name, rest_days, note, is_on_list } = find(db, id)
-  contact = reach(db, User.of_staff(staff), id) else panic("a coordinator sees every contact")
+  contact = reach(db, User.of_staff(staff), now, id) else panic("a coordinator sees every contact")
   details = change.over(Details { name, rest_days, note, contact })
   save(edit db, id, details, is_on_list)
   details

@@ -140,6 +140,7 @@ test "a helper asks a barber and logs the reply, and another helper sees it" wit
     (ann, bo) =
       (joined("ann").open_tab("/days/2027-03-06"), joined("bo").open_tab("/days/2027-03-06"))
     ann.click("Ask Malik")
+    ann.click("Done")
     ann.click("Malik: Confirmed")
     expect becomes_true(3s, () => bo.texts(css(".roster [aria-pressed=true]")) == ["Confirmed"])
     expect bo.has_text(css(".roster"), "Asked Mar 1 by ann") and not bo.is_visible("Ask Malik")

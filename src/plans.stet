@@ -3,6 +3,7 @@ import time { Date }
 import server/backend { Now, User }
 import ../share/shares { Share }
 import ./account
+import ./barbers { Reach }
 import ./days { Setup, Stage }
 import ./forecasts { Forecast }
 import ./records
@@ -44,6 +45,7 @@ pub data Guest {
   reply: Reply,
   turnout: Turnout,
   counts_as: Share,
+  contact: Reach?,
 }
 
 // `forecast` is none if the day has passed or is canceled. `resting` begins with whoever can be
@@ -52,19 +54,23 @@ pub data Guest {
 pub data Plan {
   summary: Summary,
   today: Date,
+  shelter_name: Text,
   guests: List<Guest>,
   forecast: Forecast?,
   resting: List<Volunteer>,
   sooner_day: Date?,
 }
 
-export query for_day(_user: User, db: State, now: Now, date: Date) -> Plan {
+export query for_day(user: User, db: State, now: Now, date: Date) -> Plan {
   (today, everyone) = (db.date_at(now), volunteers.everyone(db, now))
   resting = everyone.filter(it => it.availability is :resting(_) and not db.is_on(it.id, date))
   Plan {
     summary: summarize(db, date, days.find(db, date), today),
     today,
-    guests: everyone.filter_map(it => as_guest(db, date, it)).sorted_by(it => it.asked_at),
+    shelter_name: db.shelter.name,
+    guests: everyone
+      .filter_map(it => as_guest(db, user, now, date, it))
+      .sorted_by(it => it.asked_at),
     forecast: forecasts.for_day(db, date, today, everyone),
     resting: resting.sorted_by(it => it.availability.rest_end() else now),
     sooner_day: db.days.all().from(today).before(date).keys().first_where(sooner => {
@@ -73,10 +79,11 @@ export query for_day(_user: User, db: State, now: Now, date: Date) -> Plan {
   }
 }
 
-fn as_guest(db: State, date: Date, volunteer: Volunteer) -> Guest? {
+fn as_guest(db: State, user: User, now: Moment, date: Date, volunteer: Volunteer) -> Guest? {
   Invitation { asked_at, asked_by, reply, turnout } = try db.invitations.get((volunteer.id, date))
   Guest {
     counts_as: records.counts_as(reply, turnout, volunteer.record),
+    contact: barbers.reach(db, user, now, volunteer.id),
     volunteer,
     asked_at,
     asked_by: account.name_of(db, asked_by),

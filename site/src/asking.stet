@@ -1,16 +1,12 @@
 // The barbers who haven't been asked to a day, with the buttons to ask them.
 import locale
-import time { Date }
 import ../../src/forecasts { Forecast }
-import ../../src/invitations
 import ../../src/plans { Plan }
 import ../../src/volunteers { Volunteer }
 import ./barber_row { BarberRow }
 import ./wording
 
-pub view WhomToAsk(plan: Plan, forecast: Forecast) {
-  live date = plan.summary.date
-
+pub view WhomToAsk(plan: Plan, forecast: Forecast, on.ask: Text) {
   <section class="asking">
     <hgroup>
       <h2>"Ask next"</h2><p>"Those who have gone longest without being asked come first."</p>
@@ -18,7 +14,7 @@ pub view WhomToAsk(plan: Plan, forecast: Forecast) {
     if forecast.suggested.is_empty() { <p class="muted">"There's nobody to ask right now."</p> }
     <ol class="people suggested">
       for barber in forecast.suggested {
-        <Candidate date={@date} barber={barber} is_suggested={true}/>
+        <Candidate on.ask={await on.ask(barber.id)} barber={barber} is_suggested={true}/>
       }
     </ol>
     if not forecast.in_reserve.is_empty() {
@@ -26,7 +22,7 @@ pub view WhomToAsk(plan: Plan, forecast: Forecast) {
         <summary>"Others who can be asked ({forecast.in_reserve.size})"</summary>
         <ol class="people reserve">
           for barber in forecast.in_reserve {
-            <Candidate date={@date} barber={barber} is_suggested={false}/>
+            <Candidate on.ask={await on.ask(barber.id)} barber={barber} is_suggested={false}/>
           }
         </ol>
       </details>
@@ -42,17 +38,13 @@ pub view WhomToAsk(plan: Plan, forecast: Forecast) {
   </section>
 }
 
-view Candidate(date: Date, barber: Volunteer, is_suggested: Bool) {
+view Candidate(barber: Volunteer, is_suggested: Bool, on.ask) {
   <BarberRow
     barber={barber}
     detail="{wording.last_asked(barber.last_asked)} · {wording.record(barber.record)}"
     share="+{wording.barbers(barber.rate)}"
   >
-    <button
-      class.primary={is_suggested}
-      aria-label="Ask {barber.name}"
-      on.click={await Server.invitations.invite(date, barber.id)}
-    >
+    <button class.primary={is_suggested} aria-label="Ask {barber.name}" on.click={await on.ask()}>
       "Ask"
     </button>
   </BarberRow>

@@ -2,8 +2,10 @@
 import icons { Icon }
 import time { Date }
 import ../../src/account
-import ../../src/plans
+import ../../src/invitations
+import ../../src/plans { Plan }
 import ./asking { WhomToAsk }
+import ./call_dialog { CallDialog }
 import ./day_forms { DayActions }
 import ./forecast_card { ForecastCard, OutcomeCard }
 import ./layout { BackLink, Shell }
@@ -15,33 +17,52 @@ view DayScreen(date: Date) at "/days/{date}" in Shell {
   live is_coordinator = await Server.account.is_coordinator()
   live title = wording.day_title(date, @plan.today)
 
+  // The id of the barber whose dialog is open.
+  var calling: Text? = none
+
   <title>{@title}</title>
   <BackLink href="/">"All days"</BackLink>
   <header>
     <hgroup><h1>{@title}</h1><p>{wording.day_facts(@plan.summary, @plan.today)}</p></hgroup>
     if @is_coordinator { <DayActions day={@plan.summary}/> }
   </header>
-  if @plan.forecast is some(forecast) {
-    <ForecastCard day={@plan.summary} forecast={forecast}/>
-    if @plan.sooner_day is some(sooner) {
+  <Headline plan={@plan}/>
+  <div class="columns day-lists">
+    if @plan.forecast is some(forecast) {
+      <WhomToAsk
+        plan={@plan}
+        forecast={forecast}
+        on.ask={
+          await Server.invitations.invite(date, value)
+          @calling = value
+        }
+      />
+    }
+    <Roster day={@plan.summary} guests={@plan.guests} on.call={@calling = value}/>
+  </div>
+  if @plan.guests.first_where(it => @calling == it.volunteer.id) is some(guest) {
+    <CallDialog key={guest.volunteer.id} plan={@plan} guest={guest} on.close={@calling = none}/>
+  }
+}
+
+view Headline(plan: Plan) {
+  if plan.forecast is some(forecast) {
+    <ForecastCard day={plan.summary} forecast={forecast}/>
+    if plan.sooner_day is some(sooner) {
       <p class="alert">
         <Icon name={icons.info}/>
         <span>
-          <a href="/days/{sooner}">{wording.day_title(sooner, @plan.today)}</a>
+          <a href="/days/{sooner}">{wording.day_title(sooner, plan.today)}</a>
           " is sooner, and still needs barbers. Anyone you ask here may be resting when you turn to that day."
         </span>
       </p>
     }
-  } else if @plan.summary.stage is :past {
-    <OutcomeCard day={@plan.summary}/>
+  } else if plan.summary.stage is :past {
+    <OutcomeCard day={plan.summary}/>
   } else {
     <p class="alert warning">
       <Icon name={icons.calendar_x}/>
       <span>"This day is canceled. The app doesn't tell the barbers, so let them know."</span>
     </p>
   }
-  <div class="columns day-lists">
-    if @plan.forecast is some(forecast) { <WhomToAsk plan={@plan} forecast={forecast}/> }
-    <Roster day={@plan.summary} guests={@plan.guests}/>
-  </div>
 }

@@ -1,5 +1,6 @@
 // The barbers who are on a day, with the buttons for their replies and their turnout.
 import calls
+import icons { Icon }
 import locale
 import ../../src/plans { Guest, Summary }
 import ../../src/state { Reply, Turnout }
@@ -9,7 +10,7 @@ import ../../src/turnouts
 import ./barber_row { BarberRow }
 import ./wording
 
-pub view Roster(day: Summary, guests: List<Guest>) {
+pub view Roster(day: Summary, guests: List<Guest>, on.call: Text) {
   <section class="roster">
     <hgroup>
       <h2>"Asked"</h2>
@@ -21,7 +22,9 @@ pub view Roster(day: Summary, guests: List<Guest>) {
     </hgroup>
     if guests.is_empty() { <p class="empty">"Nobody has been asked to this day."</p> }
     <ul class="people">
-      for guest in guests key guest.volunteer.id { <GuestRow day={day} guest={guest}/> }
+      for guest in guests key guest.volunteer.id {
+        <GuestRow day={day} guest={guest} on.call={on.call(guest.volunteer.id)}/>
+      }
     </ul>
     if day.stage is :today | :past and day.unrecorded > 0 {
       <MarkTheRest day={day} guests={guests}/>
@@ -29,7 +32,7 @@ pub view Roster(day: Summary, guests: List<Guest>) {
   </section>
 }
 
-view GuestRow(day: Summary, guest: Guest) {
+view GuestRow(day: Summary, guest: Guest, on.call) {
   live is_open = day.stage is :upcoming | :today
   live asked_on = locale.moment_date(guest.asked_at, :month_and_day)
 
@@ -38,6 +41,15 @@ view GuestRow(day: Summary, guest: Guest) {
     detail="Asked {@asked_on} by {guest.asked_by} · {wording.record(guest.volunteer.record)}"
     share={if @is_open { wording.barbers(guest.counts_as) } else { "" }}
   >
+    if guest.contact is not none and day.stage is not :past {
+      <button
+        class="ghost icon"
+        aria-label="Get in touch with {guest.volunteer.name}"
+        on.click={on.call()}
+      >
+        <Icon name={icons.phone}/>
+      </button>
+    }
     <div class="choices" class.below={day.stage is :today}>
       if @is_open {
         <ReplyButtons day={day} guest={guest}/>
@@ -49,7 +61,7 @@ view GuestRow(day: Summary, guest: Guest) {
   </BarberRow>
 }
 
-view ReplyButtons(day: Summary, guest: Guest) {
+pub view ReplyButtons(day: Summary, guest: Guest) {
   live decision = calls.deciding_on(guest.reply)
 
   <div class="segmented" role="group" aria-label="Reply from {guest.volunteer.name}">

@@ -1,0 +1,71 @@
+// What a helper needs while they get in touch with a barber whom they've logged an invitation for.
+import icons { Icon }
+import widgets/dialog { Dialog }
+import widgets/toasts
+import ../../src/account
+import ../../src/barbers { Reach }
+import ../../src/plans { Guest, Plan }
+import ./contact { ContactLinks }
+import ./roster { ReplyButtons }
+import ./wording
+
+pub view CallDialog(plan: Plan, guest: Guest, on.close) {
+  live barber = guest.volunteer
+  live my_name = Server.account.my_name()
+
+  <Dialog class="form-dialog" aria-label="Get in touch with {@barber.name}" on.close={on.close()}>
+    <div class="stack">
+      <hgroup>
+        <h2>"Get in touch with {@barber.name}"</h2>
+        <p>
+          "The invitation is logged, so nobody else will ask them. The app sends nothing itself."
+        </p>
+      </hgroup>
+      if not @barber.note.is_blank() { <p class="note">{@barber.note}</p> }
+      if guest.contact is some(contact) {
+        <ContactLinks contact={contact}/>
+        if @my_name is some(sender) {
+          <Message text={message(plan, @barber.name, sender)} contact={contact}/>
+        }
+      }
+      <footer class="row">
+        if plan.forecast is not none { <ReplyButtons day={plan.summary} guest={guest}/> }
+        <button class="primary end" autofocus on.click={on.close()}>"Done"</button>
+      </footer>
+    </div>
+  </Dialog>
+}
+
+view Message(text: Str, contact: Reach) {
+  action copy_text() {
+    skip if running
+
+    if await Clipboard.write(text) {
+      toasts.show("Copied.", kind: :success)
+    } else {
+      toasts.show("This browser wouldn't copy it.", kind: :error)
+    }
+  }
+
+  <div class="stack message">
+    <p>{text}</p>
+    <div class="row">
+      if Href.sms(contact.phone, body: text) is some(link) {
+        <a class="button small" href={link}><Icon name={icons.message_square}/>"Send as a text"</a>
+      }
+      <button class="small" on.click={copy_text()}><Icon name={icons.clipboard}/>"Copy"</button>
+    </div>
+  </div>
+}
+
+fn message(plan: Plan, barber_name: Str, sender: Str) -> Text {
+  day = wording.day_title(plan.summary.date, plan.today)
+  greeting = "Hi {barber_name}, this is {sender} from {plan.shelter_name}."
+  if plan.summary.stage is :canceled {
+    return "{greeting} We're sorry, but the haircut day on {day} has been canceled."
+  }
+
+  hours = plan.summary.setup.hours
+  when = if hours.is_blank() { day } else { "{day} ({hours})" }
+  "{greeting} Could you cut hair with us on {when}? Either way, thank you for letting us know."
+}
