@@ -5,7 +5,7 @@ import time { Date }
 import server/backend { User }
 import server/private_rows
 import ./roles { Role }
-import ./state { Contact, State }
+import ./state { Contact, Invitation, State }
 
 pub fn is_coordinator(user: User) -> Bool { user.role >= Role.coordinator.rank() }
 
@@ -22,4 +22,19 @@ pub fn contact(db: State, user: User, today: Date, barber_id: Str) -> Contact? {
   if not (is_coordinator(user) or is_expected) { return none }
   stored = try db.contacts.get(barber_id)
   stored.read(private_rows.read_as(barber_id))
+}
+
+// Returns why the user may not take back this invitation, or none if they may. Taking one back ends
+// the barber's rest, so it's only for a slip that's noticed at once.
+pub fn take_back_refusal(user_id: Str, invitation: Invitation, now: Moment) -> Str? {
+  if invitation.asked_by != user_id { return "Only whoever logged an invitation can take it back." }
+  if invitation.reply is not :unanswered or invitation.turnout is not :unknown {
+    return "That barber's reply or turnout has been recorded, so the invitation stands."
+  }
+
+  if now - invitation.asked_at > 10m {
+    "An invitation can only be taken back within ten minutes."
+  } else {
+    none
+  }
 }

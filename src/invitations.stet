@@ -2,6 +2,7 @@
 import calls { Seen }
 import time { Date }
 import server/backend { Tx, User }
+import ./access
 import ./account
 import ./barbers
 import ./days
@@ -20,6 +21,16 @@ export mutation invite(_user: User, edit db: State, edit tx: Tx, date: Date, bar
 
   check_is_free(db, barber_id, barber, tx.now)
   db.invitations.insert((barber_id, date), Invitation { asked_at: tx.now, asked_by: tx.user_id })
+}
+
+// This is for an invitation that was logged by mistake, and never reached the barber.
+export mutation take_back(_user: User, edit db: State, edit tx: Tx, date: Date, barber_id: Text) {
+  invitation = find(db, date, barber_id)
+  if access.take_back_refusal(tx.user_id, invitation, tx.now) is some(reason) {
+    fail calls.forbidden(reason)
+  }
+
+  db.invitations.remove((barber_id, date))
 }
 
 export mutation set_reply(

@@ -5,6 +5,7 @@ import ./account { joined, signed_in }
 import ./barbers { add_barber }
 import ./days { add_day, march }
 import ./main { play }
+import ./plans
 
 with scenarios
 
@@ -132,6 +133,22 @@ test "a reply from an old screen doesn't undo a newer one, or come after the day
   })
 }
 
+test "an invitation can't be taken back by someone else, after a reply, or after ten minutes" {
+  play(() => {
+    coordinator = signed_in("admin")
+    (malik, rosa, ann) = (set_up(coordinator), add_barber(coordinator, "Rosa"), joined("ann"))
+    for id in [copy malik, copy rosa] { ask(ann, march(6), id) }
+    log_reply(ann, march(6), rosa, :refused)
+    expect ann.send(Server.invitations.take_back(march(6), rosa)) fails e
+      and e.message.contains("stands")
+    take_back = Server.invitations.take_back(march(6), malik)
+    expect coordinator.send(take_back) fails e and e.message.contains("Only whoever logged")
+    wait(10m + 1s)
+    expect ann.send(take_back) fails e and e.message.contains("within ten minutes")
+    expect not ann.send(Server.plans.for_day(march(6))).guests.any(guest => guest.may_take_back)
+  })
+}
+
 // ## Through the page
 
 test "a helper asks a barber and logs the reply, and another helper sees it" with test_tabs {
@@ -162,5 +179,34 @@ test "a helper who is overtaken by another is told that the barber is now restin
     ann.click("Ask Malik")
     expect becomes_true(5s, () => bo.has_text(css("body"), "Malik has been asked recently"))
     expect bo.is_visible("Nobody has been asked to this day.")
+  })
+}
+
+test "a slip that's taken back leaves the barber where they were in the line" with test_tabs {
+  play(() => {
+    (malik, ann) = (set_up(signed_in("admin")), joined("ann"))
+    ask(ann, march(6), malik)
+    wait(49h)
+    tab = ann.open_tab("/days/2027-03-13")
+    tab.click("Ask Malik")
+    tab.click("Take it back")
+    expect tab.count(css("dialog")) == 0 and tab.is_visible("Nobody has been asked to this day.")
+    expect tab.has_text(css(".suggested"), "Last asked Mar 1, 2027")
+  })
+}
+
+test "an invitation is logged once, with no refusal, whatever the network does" with test_tabs {
+  play(() => {
+    (_, ann) = (set_up(signed_in("admin")), joined("ann"))
+    tab = ann.open_tab("/days/2027-03-06")
+    tab.set_network(
+      each(:lost_request(1), :lost_reply(1), :repeat(5s)),
+      only: "/_calls/invitations/invite",
+    )
+    tab.click("Ask Malik")
+    wait(45s)
+    expect tab.has_text(css("dialog"), "The invitation is logged")
+    expect not tab.has_text(css("body"), "already asked")
+    expect ann.send(Server.plans.for_day(march(6))).guests.size == 1
   })
 }

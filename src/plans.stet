@@ -2,12 +2,13 @@
 import time { Date }
 import server/backend { Now, User }
 import ../share/shares { Share }
+import ./access
 import ./account
 import ./barbers { Reach }
 import ./days { Setup, Stage }
 import ./forecasts { Forecast }
 import ./records
-import ./state { Day, Invitation, Reply, State, Turnout }
+import ./state { Day, Reply, State, Turnout }
 import ./volunteers { Volunteer }
 
 // `unrecorded` counts those who didn't refuse, and whose turnout nobody has recorded.
@@ -46,6 +47,7 @@ pub data Guest {
   turnout: Turnout,
   counts_as: Share,
   contact: Reach?,
+  may_take_back: Bool,
 }
 
 // `forecast` is none if the day has passed or is canceled. `resting` begins with whoever can be
@@ -80,15 +82,16 @@ export query for_day(user: User, db: State, now: Now, date: Date) -> Plan {
 }
 
 fn as_guest(db: State, user: User, now: Moment, date: Date, volunteer: Volunteer) -> Guest? {
-  Invitation { asked_at, asked_by, reply, turnout } = try db.invitations.get((volunteer.id, date))
+  invitation = try db.invitations.get((volunteer.id, date))
   Guest {
-    counts_as: records.counts_as(reply, turnout, volunteer.record),
-    contact: barbers.reach(db, user, now, volunteer.id),
     volunteer,
-    asked_at,
-    asked_by: account.name_of(db, asked_by),
-    reply,
-    turnout,
+    asked_at: invitation.asked_at,
+    asked_by: account.name_of(db, invitation.asked_by),
+    reply: invitation.reply,
+    turnout: invitation.turnout,
+    counts_as: records.counts_as(invitation.reply, invitation.turnout, volunteer.record),
+    contact: barbers.reach(db, user, now, volunteer.id),
+    may_take_back: access.take_back_refusal(user.id, invitation, now) is none,
   }
 }
 

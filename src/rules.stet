@@ -91,8 +91,11 @@ fn check_invitations(before: State, after: State, edit tx: saved_state.Tx) {
   kept_truthful = tx.keeps_rule("an invitation says who logged it and when", are_truthful)
   proved require kept_truthful
 
-  all_stay = after.invitations.all_changes(before.invitations, (_, _, now) => now is not none)
-  kept_invitations = tx.keeps_rule("an invitation isn't removed", all_stay)
+  only_slips_go = after.invitations.all_changes(before.invitations, (_, was, now) => {
+    now is not none or (was is some(removed) and removed.is_slip(tx.user_id, tx.now))
+  })
+
+  kept_invitations = tx.keeps_rule("an invitation is only removed as a slip", only_slips_go)
   proved require kept_invitations
 }
 
@@ -103,6 +106,10 @@ fn check_turnouts(before: State, after: State, edit tx: saved_state.Tx) {
 
   kept_turnouts = tx.keeps_rule("turnout is only recorded for a day that has begun", are_in_time)
   proved require kept_turnouts
+}
+
+fn Invitation.is_slip(self, user_id: Str, now: Moment) -> Bool {
+  @asked_by == user_id and now - @asked_at <= 10m and @reply is :unanswered and @turnout is :unknown
 }
 
 fn State.has_begun(self, date: Date, now: Moment) -> Bool {

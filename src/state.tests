@@ -29,7 +29,10 @@ fn sample_state() -> State {
 
 // Returns whether the rules let Ann make this edit to the sample, in this role.
 fn is_allowed(role: Role, make_edit: fn(edit State)) -> Bool {
-  before = sample_state()
+  is_allowed_from(sample_state(), role, make_edit)
+}
+
+fn is_allowed_from(before: State, role: Role, make_edit: fn(edit State)) -> Bool {
   var after = copy before, tx = saved_state.fake_tx("ann", hours_ago(0), role.rank())
   make_edit(edit after)
   saved_state.run_rules(before, after, edit tx)
@@ -88,7 +91,22 @@ test "an invitation says who logged it and when" {
   )
 }
 
-test "an invitation isn't removed, and nor is its barber or its day" {
+fn may_remove(invitation: Invitation) -> Bool {
+  var before = sample_state()
+  before.invitations.insert(("rosa", march(9)), invitation)
+  is_allowed_from(before, :coordinator, db => db.invitations.remove(("rosa", march(9))))
+}
+
+test "an invitation is only removed as a slip" {
+  slip = Invitation { ..asked(), asked_at: hours_ago(0) - 10m }
+  expect may_remove(slip)
+  expect not may_remove(Invitation { ..slip, asked_at: slip.asked_at - 1s })
+  expect not may_remove(Invitation { ..slip, asked_by: "bo" })
+  expect not may_remove(Invitation { ..slip, reply: each(:refused, :confirmed) })
+  expect not may_remove(Invitation { ..slip, turnout: :came })
+}
+
+test "an old invitation isn't removed, and nor is its barber or its day" {
   expect not is_allowed(:coordinator, db => db.invitations.remove(("malik", march(6))))
   expect not is_allowed(:coordinator, db => db.barbers.remove("malik"))
   expect not is_allowed(:coordinator, db => db.days.remove(march(6)))

@@ -8,6 +8,7 @@ import ../../src/plans { Guest, Plan }
 import ./contact { ContactLinks }
 import ./roster { ReplyButtons }
 import ./wording
+import ../../src/invitations
 
 pub view CallDialog(plan: Plan, guest: Guest, on.close) {
   live barber = guest.volunteer
@@ -32,6 +33,20 @@ pub view CallDialog(plan: Plan, guest: Guest, on.close) {
         if plan.forecast is not none { <ReplyButtons day={plan.summary} guest={guest}/> }
         <button class="primary end" autofocus on.click={on.close()}>"Done"</button>
       </footer>
+      if guest.may_take_back {
+        <p class="muted">
+          "Wrong barber, and you haven't been in touch? "
+          <button
+            class="link"
+            on.click={
+              await Server.invitations.take_back(plan.summary.date, @barber.id)
+              await on.close()
+            }
+          >
+            "Take it back"
+          </button>
+        </p>
+      }
     </div>
   </Dialog>
 }
