@@ -34,6 +34,7 @@ pub fn for_day(db: State, date: Date, today: Date, everyone: [Volunteer]) -> For
 }
 
 fn share_of(db: State, date: Date, barber: Volunteer) -> Share {
+  if db.walk_ins.has((barber.id, date)) { return one }
   invitation = db.invitations.get((barber.id, date)) else return 0
   records.counts_as(invitation.reply, invitation.turnout, barber.record)
 }

@@ -19,6 +19,7 @@ export mutation invite(_user: User, edit db: State, edit tx: Tx, date: Date, bar
     fail calls.invalid("{asker} has already asked {barber.name} to this day.")
   }
 
+  if db.walk_ins.has((barber_id, date)) { fail calls.invalid("{barber.name} is already here.") }
   check_is_free(db, barber_id, barber, tx.now)
   db.invitations.insert((barber_id, date), Invitation { asked_at: tx.now, asked_by: tx.user_id })
 }

@@ -50,35 +50,37 @@ pub data Guest {
   may_take_back: Bool,
 }
 
-// `forecast` is none if the day has passed or is canceled. `resting` begins with whoever can be
-// asked soonest, and leaves out the guests. `sooner_day` is the first earlier day that still needs
-// invitations, and so competes for the same barbers.
 pub data Plan {
   summary: Summary,
   today: Date,
   shelter_name: Text,
-  guests: List<Guest>,
-  forecast: Forecast?,
-  resting: List<Volunteer>,
+  guests: List<Guest>,  // in the order that they were asked
+  walk_ins: List<Volunteer>,
+  others: List<Volunteer>,  // everyone else
+  forecast: Forecast?,      // none if the day has passed or is canceled
   sooner_day: Date?,
 }
 
 export query for_day(user: User, db: State, now: Now, date: Date) -> Plan {
   (today, everyone) = (db.date_at(now), volunteers.everyone(db, now))
-  resting = everyone.filter(it => it.availability is :resting(_) and not db.is_on(it.id, date))
+  guests = everyone.filter_map(it => as_guest(db, user, now, date, it))
   Plan {
     summary: summarize(db, date, days.find(db, date), today),
     today,
     shelter_name: db.shelter.name,
-    guests: everyone
-      .filter_map(it => as_guest(db, user, now, date, it))
-      .sorted_by(it => it.asked_at),
+    guests: guests.sorted_by(it => it.asked_at),
+    walk_ins: everyone.filter(it => db.walk_ins.has((it.id, date))),
+    others: everyone.filter(it => not db.is_on(it.id, date)),
     forecast: forecasts.for_day(db, date, today, everyone),
-    resting: resting.sorted_by(it => it.availability.rest_end() else now),
-    sooner_day: db.days.all().from(today).before(date).keys().first_where(sooner => {
-      forecasts.for_day(db, sooner, today, everyone) is some(it) and not it.suggested.is_empty()
-    }),
+    sooner_day: sooner_day(db, date, today, everyone),
   }
+}
+
+// The first day before `date` that still needs invitations, and so competes for the same barbers.
+fn sooner_day(db: State, date: Date, today: Date, everyone: [Volunteer]) -> Date? {
+  db.days.all().from(today).before(date).keys().first_where(sooner => {
+    forecasts.for_day(db, sooner, today, everyone) is some(it) and not it.suggested.is_empty()
+  })
 }
 
 fn as_guest(db: State, user: User, now: Moment, date: Date, volunteer: Volunteer) -> Guest? {

@@ -3,10 +3,6 @@ import ./state { Barber, State }
 
 pub type Availability = free | resting(until: Moment) | off_list
 
-pub fn Availability.rest_end(self) -> Moment? {
-  if self is :resting(until) { until } else { none }
-}
-
 pub fn availability(barber: Barber, last_asked: Moment?, now: Moment) -> Availability {
   if not barber.is_on_list { return :off_list }
   until = (last_asked else return :free) + 24h * barber.rest_days

@@ -10,7 +10,7 @@ pub State is saved_state.Stored {
 
   fn rules(before: State, after: State, edit tx: saved_state.Tx) {
     // A new table won't compile until it's listed here.
-    State { shelter, names, barbers, contacts, days, invitations: _ } = after
+    State { shelter, names, barbers, contacts, days, invitations: _, walk_ins: _ } = after
     is_coordinator = tx.role >= Role.coordinator.rank()
 
     only_own_name = names.all_changes(before.names, (user_id, _, _) => user_id == tx.user_id)
@@ -38,7 +38,7 @@ pub State is saved_state.Stored {
 
   // These are true of all the rows, and a release also tests them on the rows that it starts with.
   fn invariants(before: State, after: State, edit checks: saved_state.Checks) {
-    State { barbers, days, invitations, .. } = after
+    State { barbers, days, invitations, walk_ins, .. } = after
 
     are_known = invitations.all_changes(before.invitations, ((barber_id, date), was, _) => {
       was is not none or (barbers.has(barber_id) and days.has(date))
@@ -46,6 +46,24 @@ pub State is saved_state.Stored {
 
     kept_known = checks.keeps_rule("an invitation's barber and day exist", are_known)
     proved require kept_known
+
+    walk_ins_are_known = walk_ins.all_changes(before.walk_ins, ((barber_id, date), was, _) => {
+      was is not none or (barbers.has(barber_id) and days.has(date))
+    })
+
+    kept_walk_ins = checks.keeps_rule("a walk-in's barber and day exist", walk_ins_are_known)
+    proved require kept_walk_ins
+
+    are_apart = walk_ins.all_changes(
+      before.walk_ins,
+      (booking, was, _) => was is not none or not invitations.has(booking),
+    )
+      and invitations.all_changes(
+        before.invitations,
+        (booking, was, _) => was is not none or not walk_ins.has(booking),
+      )
+    kept_apart = checks.keeps_rule("nobody is on a day both as invited and as a walk-in", are_apart)
+    proved require kept_apart
 
     barbers_stay = barbers.all_changes(before.barbers, (id, _, barber) => {
       barber is not none or not after.has_history(id)
@@ -106,6 +124,13 @@ fn check_turnouts(before: State, after: State, edit tx: saved_state.Tx) {
 
   kept_turnouts = tx.keeps_rule("turnout is only recorded for a day that has begun", are_in_time)
   proved require kept_turnouts
+
+  came_in_time = after.walk_ins.all_changes(before.walk_ins, ((_, date), _, walk_in) => {
+    walk_in is none or after.has_begun(date, tx.now)
+  })
+
+  kept_walk_ins = tx.keeps_rule("a walk-in is only recorded for a day that has begun", came_in_time)
+  proved require kept_walk_ins
 }
 
 fn Invitation.is_slip(self, user_id: Str, now: Moment) -> Bool {

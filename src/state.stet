@@ -62,6 +62,15 @@ pub InvitationIndexes is store.Indexes<Booking, Invitation> {
   fn add_keys(edit self, booking: Booking, _invitation: Invitation) { @day.add(booking.1) }
 }
 
+// A barber who came to a day without being asked.
+pub data WalkIn { logged_by: Text }
+
+pub data WalkInIndexes { day: store.Index<Date> }
+
+pub WalkInIndexes is store.Indexes<Booking, WalkIn> {
+  fn add_keys(edit self, booking: Booking, _walk_in: WalkIn) { @day.add(booking.1) }
+}
+
 pub type State {
   pub shelter: Shelter = Shelter {},
 
@@ -77,6 +86,7 @@ pub type State {
   pub days: store.Table<Date, Day> = store.Table(),
   pub invitations: store.Table<Booking, Invitation, store.InMemory, InvitationIndexes> =
     store.Table(),
+  pub walk_ins: store.Table<Booking, WalkIn, store.InMemory, WalkInIndexes> = store.Table(),
 }
 
 pub State is store.Tables
@@ -88,12 +98,16 @@ pub fn State.zone(self) -> Zone {
 // The date at the shelter.
 pub fn State.date_at(self, moment: Moment) -> Date { @zone().to_local(moment).date }
 
-pub fn State.is_on(self, barber_id: Str, date: Date) -> Bool { @invitations.has((barber_id, date)) }
+pub fn State.is_on(self, barber_id: Str, date: Date) -> Bool {
+  @invitations.has((barber_id, date)) or @walk_ins.has((barber_id, date))
+}
 
-pub fn State.has_history(self, barber_id: Str) -> Bool { @invitations.count_under(barber_id) > 0 }
+pub fn State.has_history(self, barber_id: Str) -> Bool {
+  @invitations.count_under(barber_id) > 0 or @walk_ins.count_under(barber_id) > 0
+}
 
 pub fn State.has_anyone_on(self, date: Date) -> Bool {
-  @invitations.count_by(it => it.day, date) > 0
+  @invitations.count_by(it => it.day, date) > 0 or @walk_ins.count_by(it => it.day, date) > 0
 }
 
 pub fn State.invitations_to(self, date: Date) -> List<Invitation> {
@@ -101,7 +115,8 @@ pub fn State.invitations_to(self, date: Date) -> List<Invitation> {
 }
 
 pub fn State.count_who_came(self, date: Date) -> Int {
-  @invitations_to(date).count(invitation => invitation.turnout is :came)
+  invited = @invitations_to(date).count(invitation => invitation.turnout is :came)
+  invited + @walk_ins.count_by(it => it.day, date)
 }
 
 pub const database = saved_state.Database<State>.new()

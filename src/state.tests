@@ -125,3 +125,10 @@ test "turnout is only recorded for a day that has begun" {
   will_come = Invitation { ..asked(), turnout: :came }
   expect not is_allowed(:helper, db => db.invitations.put(("rosa", march(13)), will_come))
 }
+
+test "a walk-in is a known barber who wasn't invited, on a day that has begun" {
+  walk_in = WalkIn { logged_by: "ann" }
+  expect is_allowed(:helper, db => db.walk_ins.put(("malik", march(9)), walk_in))
+  expect not is_allowed(:helper, db => db.walk_ins.put(("malik", march(each(6, 7, 13))), walk_in))
+  expect not is_allowed(:helper, db => db.walk_ins.put(("nobody", march(9)), walk_in))
+}

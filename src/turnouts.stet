@@ -2,9 +2,10 @@
 import calls { Seen }
 import time { Date }
 import server/backend { Tx, User }
+import ./barbers
 import ./days
 import ./invitations
-import ./state { Invitation, State, Turnout }
+import ./state { Invitation, State, Turnout, WalkIn }
 
 export mutation set(
   _user: User,
@@ -38,4 +39,19 @@ export mutation mark_absent(
       db.invitations.put((id, date), Invitation { ..invitation, turnout: :absent })
     }
   }
+}
+
+// Nobody asked a walk-in, so it makes no difference whether they're resting.
+export mutation add_walk_in(user: User, edit db: State, edit tx: Tx, date: Date, barber_id: Text) {
+  days.check_has_begun(db, date, tx.now)
+  barber = barbers.find(db, barber_id)
+  if db.invitations.has((barber_id, date)) {
+    fail calls.invalid("{barber.name} was asked to this day, so press Came beside their name.")
+  }
+
+  db.walk_ins.put((barber_id, date), WalkIn { logged_by: user.id })
+}
+
+export mutation remove_walk_in(_user: User, edit db: State, date: Date, barber_id: Text) {
+  db.walk_ins.remove((barber_id, date))
 }

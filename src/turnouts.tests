@@ -72,3 +72,34 @@ test "a helper is reminded of a day's turnout until it's all recorded" with test
     expect tab.texts(css("tbody td")) == ["Tuesday, March 2", "2", "3", "1", "1 chair empty"]
   })
 }
+
+test "a walk-in fills a chair, and their rate and their rest are as they were" with test_tabs {
+  play(() => {
+    coordinator = signed_in("admin")
+    malik = set_up(coordinator)[0]
+    nina = add_barber(coordinator, "Nina")
+    expect coordinator.send(Server.turnouts.add_walk_in(march(2), nina)) fails e
+      and e.message == "That day hasn't come yet."
+    wait(15h)
+
+    tab = joined("ann").open_tab("/days/2027-03-02")
+    tab.type("Barber who came without being asked", "Nina")
+    tab.click("Add")
+    expect tab.texts(css(".sum dd")) == ["1", "1.5", "2.5 of 2"]
+    expect tab.count(css(".asking .name")) == 0
+    expect ask(coordinator, march(2), nina) fails e and e.message == "Nina is already here."
+    expect coordinator.send(Server.turnouts.add_walk_in(march(2), malik)) fails e
+      and e.message.contains("was asked to this day")
+    expect coordinator.send(Server.barbers.delete(nina, Seen.of("Nina"))) fails e
+      and e.message.contains("off the list instead")
+    tab.close()
+
+    wait(24h)
+    listed = copy coordinator.send(Server.barbers.list())[3]
+    expect listed.name == "Nina" and listed.record.asked == 0 and listed.last_asked is none
+    later = coordinator.open_tab("/days/2027-03-02")
+    expect later.is_visible("1 barber came, and 3 had been asked.")
+    later.click("Remove Nina")
+    expect later.is_visible("0 barbers came, and 3 had been asked.")
+  })
+}

@@ -27,14 +27,7 @@ pub view WhomToAsk(plan: Plan, forecast: Forecast, on.ask: Text) {
         </ol>
       </details>
     }
-    if not plan.resting.is_empty() {
-      <details>
-        <summary>"Resting ({plan.resting.size})"</summary>
-        <ul class="people resting">
-          for barber in plan.resting { <RestingRow barber={barber}/> }
-        </ul>
-      </details>
-    }
+    <Resting barbers={plan.others}/>
   </section>
 }
 
@@ -50,8 +43,22 @@ view Candidate(barber: Volunteer, is_suggested: Bool, on.ask) {
   </BarberRow>
 }
 
-view RestingRow(barber: Volunteer) {
-  :resting(until) = barber.availability else return
+// Whoever can be asked soonest comes first.
+view Resting(barbers: List<Volunteer>) {
+  live resting = barbers.filter_map(with_rest_end).sorted_by(it => it.1)
 
-  <BarberRow barber={barber} detail="Can be asked from {locale.date_time(until)}"/>
+  if not @resting.is_empty() {
+    <details>
+      <summary>"Resting ({@resting.size})"</summary>
+      <ul class="people resting">
+        for (barber, until) in @resting key barber.id {
+          <BarberRow barber={barber} detail="Can be asked from {locale.date_time(until)}"/>
+        }
+      </ul>
+    </details>
+  }
+}
+
+fn with_rest_end(barber: Volunteer) -> (Volunteer, Moment)? {
+  if barber.availability is :resting(until) { (barber, until) } else { none }
 }

@@ -38,7 +38,7 @@ view DayScreen(date: Date) at "/days/{date}" in Shell {
         }
       />
     }
-    <Roster day={@plan.summary} guests={@plan.guests} on.call={@calling = value}/>
+    <Roster plan={@plan} on.call={@calling = value}/>
   </div>
   if @plan.guests.first_where(it => @calling == it.volunteer.id) is some(guest) {
     <CallDialog key={guest.volunteer.id} plan={@plan} guest={guest} on.close={@calling = none}/>

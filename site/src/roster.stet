@@ -2,15 +2,18 @@
 import calls
 import icons { Icon }
 import locale
-import ../../src/plans { Guest, Summary }
+import ../../src/plans { Guest, Plan, Summary }
 import ../../src/state { Reply, Turnout }
 import ../../src/invitations
 import ../../src/turnouts
 
 import ./barber_row { BarberRow }
+import ./walk_ins { WalkIns }
 import ./wording
 
-pub view Roster(day: Summary, guests: List<Guest>, on.call: Text) {
+pub view Roster(plan: Plan, on.call: Text) {
+  (day, guests) = (plan.summary, plan.guests)
+
   <section class="roster">
     <hgroup>
       <h2>"Asked"</h2>
@@ -29,6 +32,7 @@ pub view Roster(day: Summary, guests: List<Guest>, on.call: Text) {
     if day.stage is :today | :past and day.unrecorded > 0 {
       <MarkTheRest day={day} guests={guests}/>
     }
+    if day.stage is :today | :past { <WalkIns plan={plan}/> }
   </section>
 }
 
