@@ -28,23 +28,6 @@ export query list(_user: User, db: State, now: Now) -> List<Volunteer> {
   volunteers.everyone(db, now)
 }
 
-// `contact` is none if it's hidden from this user.
-pub data Profile {
-  id: Text,
-  name: Name,
-  rest_days: RestDays,
-  note: Note,
-  is_on_list: Bool,
-  contact: Reach?,
-  may_edit: Bool,
-}
-
-export query profile(user: User, db: State, now: Now, id: Text) -> Profile {
-  Barber { name, rest_days, note, is_on_list } = find(db, id)
-  (contact, may_edit) = (reach(db, user, now, id), access.is_coordinator(user))
-  Profile { id, name, rest_days, note, is_on_list, contact, may_edit }
-}
-
 // Returns the new barber's id.
 export mutation add(_: Staff, edit db: State, edit tx: Tx, details: Details) -> Text {
   id = tx.new_id()

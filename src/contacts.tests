@@ -8,6 +8,7 @@ import ./barbers { Details, Reach }
 import ./days { Setup, add_day, march }
 import ./invitations { ask }
 import ./main { play }
+import ./profiles
 import ./shelter { set_up_shelter }
 import ./plans
 
@@ -16,7 +17,7 @@ with scenarios
 fn malik_at(phone: Str) -> Details { Details { name: "Malik", contact: Reach { phone } } }
 
 fn phone_seen_by(user: TestClient, id: Str) -> Text? {
-  user.send(Server.barbers.profile(id)).contact?.phone
+  user.send(Server.profiles.one(id)).contact?.phone
 }
 
 test "a helper sees a number from when the barber is asked until that day has passed" {

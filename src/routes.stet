@@ -8,6 +8,7 @@ import ./days
 import ./invitations
 import ./people
 import ./plans
+import ./profiles
 import ./reset
 import ./shelter
 import ./state { database }
@@ -28,6 +29,7 @@ pub fn add(edit router: backend.Router) {
   invitations.add_routes(edit router)
   people.add_routes(edit router)
   plans.add_routes(edit router)
+  profiles.add_routes(edit router)
   reset.add_routes(edit router)
   shelter.add_routes(edit router)
   turnouts.add_routes(edit router)

@@ -2,7 +2,7 @@ import ./records { Record }
 import ./rest { Availability }
 
 fn barber(
-  name: Str = "",
+  name: Str = "someone",
   came: Size = 0,
   asked: Size = 0,
   asked_at: Int? = none,

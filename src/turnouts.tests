@@ -1,4 +1,4 @@
-import test_tabs { css }
+import test_tabs { css, role }
 import server/scenarios { TestClient, wait }
 import ./account { joined, signed_in }
 import ./barbers { add_barber }
@@ -83,7 +83,8 @@ test "a walk-in fills a chair, and their rate and their rest are as they were" w
     wait(15h)
 
     tab = joined("ann").open_tab("/days/2027-03-02")
-    tab.type("Barber who came without being asked", "Nina")
+    tab.type("Barber who came without being asked", "Ni")
+    tab.click(role(:option, "Nina"))
     tab.click("Add")
     expect tab.texts(css(".sum dd")) == ["1", "1.5", "2.5 of 2"]
     expect tab.count(css(".asking .name")) == 0

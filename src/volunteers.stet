@@ -4,14 +4,14 @@ import ../share/shares { Share }
 import ./days
 import ./records { Outcome, Record }
 import ./rest { Availability }
-import ./state { Barber, Invitation, State }
+import ./state { Barber, Invitation, Name, Note, RestDays, State }
 
 // Every helper may see all of this.
 pub data Volunteer {
   key id: Text,
-  name: Text,
-  note: Text,
-  rest_days: Int,
+  name: Name,
+  note: Note,
+  rest_days: RestDays,
   last_asked: Moment?,
   availability: Availability,
   record: Record,

@@ -1,17 +1,23 @@
-// One barber's details.
+// One barber's details and record.
 import calls
 import icons { Icon }
+import locale
 import router
 import widgets/dialog
 import widgets/menus
-import ../../src/barbers { Details, Profile }
+import ../../src/barbers { Details, Reach }
+import ../../src/profiles
+import ../../src/volunteers { Volunteer }
 import ./barber_forms { EditBarberDialog }
+import ./barber_history { BarberHistory }
 import ./contact { ContactLinks }
 import ./layout { BackLink, Shell }
+import ./status { StatusBadge }
 import ./wording
 
 view BarberScreen(id: Text) at "/barbers/{id}" in Shell {
-  live barber = await Server.barbers.profile(id)
+  live profile = await Server.profiles.one(id)
+  live barber = @profile.volunteer
 
   <title>{@barber.name}</title>
   <BackLink href="/barbers">"All barbers"</BackLink>
@@ -20,16 +26,41 @@ view BarberScreen(id: Text) at "/barbers/{id}" in Shell {
       <h1>{@barber.name}</h1>
       if not @barber.note.is_blank() { <p class="note">{@barber.note}</p> }
     </hgroup>
-    if not @barber.is_on_list { <span class="badge">"Off the list"</span> }
-    if @barber.may_edit { <BarberActions barber={@barber}/> }
+    if @profile.may_edit and @profile.contact is some(contact) {
+      <BarberActions barber={@barber} contact={contact}/>
+    }
   </header>
-  if @barber.contact is some(contact) { <ContactLinks contact={contact}/> }
+  if @profile.contact is some(contact) {
+    <ContactLinks contact={contact}/>
+  } else {
+    <p class="muted">"You'll see how to reach them once they've been asked to a coming day."</p>
+  }
+  <Standing barber={@barber}/>
+  <BarberHistory history={@profile.history}/>
+}
+
+view Standing(barber: Volunteer) {
   <dl class="stats">
-    <div><dt>"Rest period"</dt><dd>{wording.rest_period(@barber.rest_days)}</dd></div>
+    <div>
+      <dt>"Attendance rate"</dt>
+      <dd>{wording.percent(barber.rate)}</dd>
+      <dd>{wording.record(barber.record)}</dd>
+    </div>
+    <div>
+      <dt>"Rest period"</dt>
+      <dd>{wording.rest_period(barber.rest_days)}</dd>
+      <dd>"between requests"</dd>
+    </div>
+    <div>
+      <dt>"Last asked"</dt>
+      <dd>{barber.last_asked.map(it => locale.moment_date(it)) else "Never"}</dd>
+      <dd><StatusBadge availability={barber.availability}/></dd>
+    </div>
   </dl>
 }
 
-view BarberActions(barber: Profile) {
+view BarberActions(barber: Volunteer, contact: Reach) {
+  live is_on_list = barber.availability is not :off_list
   live decision = calls.deciding_on(barber.name)
   var is_editing = false
 
@@ -46,12 +77,12 @@ view BarberActions(barber: Profile) {
   <button on.click={@is_editing = true}><Icon name={icons.pencil}/>"Edit"</button>
   <menus.Menu class="icon" aria-label="More">
     view label() { <Icon name={icons.ellipsis}/> }
-    <menus.MenuItem on.click={await Server.barbers.set_on_list(barber.id, not barber.is_on_list)}>
-      if barber.is_on_list { "Take off the list" } else { "Put back on the list" }
+    <menus.MenuItem on.click={await Server.barbers.set_on_list(barber.id, not @is_on_list)}>
+      if @is_on_list { "Take off the list" } else { "Put back on the list" }
     </menus.MenuItem>
     <menus.MenuItem on.click={delete()}>"Delete"</menus.MenuItem>
   </menus.Menu>
-  if @is_editing and barber.contact is some(contact) {
+  if @is_editing {
     details = Details { name: barber.name, rest_days: barber.rest_days, note: barber.note, contact }
     <EditBarberDialog id={barber.id} details={details} on.close={@is_editing = false}/>
   }

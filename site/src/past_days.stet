@@ -49,6 +49,6 @@ pub view PastDays(days: List<Summary>, today: Date) {
         }
       }
     </data_table.Table>
-    <data_table.Footer table={@table}/>
+    if @table.page_count > 1 { <data_table.Footer table={@table}/> }
   </section>
 }

@@ -58,7 +58,7 @@ view GuestRow(day: Summary, guest: Guest, on.call) {
       if @is_open {
         <ReplyButtons day={day} guest={guest}/>
       } else {
-        <span class="badge">{reply_label(guest.reply)}</span>
+        <span class="badge">{wording.reply(guest.reply)}</span>
       }
       if day.stage is :today | :past { <TurnoutButtons day={day} guest={guest}/> }
     </div>
@@ -72,13 +72,13 @@ pub view ReplyButtons(day: Summary, guest: Guest) {
     for reply in [Reply.confirmed, Reply.unanswered, Reply.refused] key reply {
       <button
         class="choice-{reply.name}"
-        aria-label="{guest.volunteer.name}: {reply_label(reply)}"
+        aria-label="{guest.volunteer.name}: {wording.reply(reply)}"
         aria-pressed={guest.reply == reply}
         on.click={
           await Server.invitations.set_reply(day.date, guest.volunteer.id, @decision.seen, reply)
         }
       >
-        {reply_label(reply)}
+        {wording.reply(reply)}
       </button>
     }
   </div>
@@ -92,14 +92,14 @@ view TurnoutButtons(day: Summary, guest: Guest) {
     for turnout in [Turnout.came, Turnout.absent] key turnout {
       <button
         class="choice-{turnout.name}"
-        aria-label="{guest.volunteer.name}: {turnout_label(turnout)}"
+        aria-label="{guest.volunteer.name}: {wording.turnout(turnout)}"
         aria-pressed={guest.turnout == turnout}
         on.click={
           chosen = if guest.turnout == turnout { Turnout.unknown } else { turnout }
           await Server.turnouts.set(day.date, guest.volunteer.id, @decision.seen, chosen)
         }
       >
-        {turnout_label(turnout)}
+        {wording.turnout(turnout)}
       </button>
     }
   </div>
@@ -114,16 +114,4 @@ view MarkTheRest(day: Summary, guests: List<Guest>) {
   <button on.click={await Server.turnouts.mark_absent(day.date, @unrecorded)}>
     "Mark {@unrecorded.size} more as not having come"
   </button>
-}
-
-pub table turnout_label(turnout: Turnout) -> Str {
-  :came    => "Came"
-  :absent  => "Didn't come"
-  :unknown => "Not recorded"
-}
-
-pub table reply_label(reply: Reply) -> Str {
-  :confirmed  => "Confirmed"
-  :unanswered => "No answer"
-  :refused    => "Said no"
 }

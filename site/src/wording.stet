@@ -4,6 +4,7 @@ import time { Date }
 import ../../share/shares { one }
 import ../../src/plans { Summary }
 import ../../src/records { Record }
+import ../../src/state { Reply, Turnout }
 
 pub fn rest_period(days: Int) -> Text {
   if days == 0 { return "None" }
@@ -61,3 +62,15 @@ pub fn barbers(shares: Int) -> Text {
 
 expect [0, one / 2, one / 20, 666_666_667, 3 * one + 2, 4 * one - 1].map(barbers)
   == ["0", "0.5", "0.05", "0.67", "3", "3.99"]
+
+pub table turnout(what: Turnout) -> Str {
+  :came    => "Came"
+  :absent  => "Didn't come"
+  :unknown => "Not recorded"
+}
+
+pub table reply(what: Reply) -> Str {
+  :confirmed  => "Confirmed"
+  :unanswered => "No answer"
+  :refused    => "Said no"
+}

@@ -1,0 +1,64 @@
+// Each day that a barber has been on.
+import fields
+import locale
+import time { Date }
+import extra/data_table
+import ../../src/profiles { Entry }
+import ../../src/records { Outcome }
+import ./wording
+
+data HistoryRow { date: Date, asked: Text, reply: Text, turnout: Text, counts: Text }
+
+HistoryRow is fields.Fields
+
+fn row_for(entry: Entry) -> HistoryRow {
+  request = entry.request else return HistoryRow {
+    date: entry.date,
+    asked: "Not asked",
+    reply: "–",
+    turnout: "Came",
+    counts: "No",
+  }
+
+  HistoryRow {
+    date: entry.date,
+    asked: "{locale.moment_date(request.asked_at, :month_and_day)} by {request.asked_by}",
+    reply: wording.reply(request.outcome.reply),
+    turnout: what_happened(request.outcome),
+    counts: if request.is_in_record { "Yes" } else { "No" },
+  }
+}
+
+fn what_happened(outcome: Outcome) -> Text {
+  match (outcome.stage, outcome.reply, outcome.turnout) {
+    (:canceled, _, _) => "Day canceled"
+    (:upcoming | :today, _, :unknown) => "Still to come"
+    (:past, :refused, :unknown) => wording.turnout(:absent)
+    else => wording.turnout(outcome.turnout)
+  }
+}
+
+pub view BarberHistory(history: List<Entry>) {
+  live columns = [
+    data_table.column("date", "Haircut day"),
+    data_table.column("asked", "Asked", sortable: false),
+    data_table.column("reply", "Reply"),
+    data_table.column("turnout", "Turnout"),
+    data_table.column("counts", "In their rate"),
+  ]
+  live table =
+    data_table.table(history.map(row_for), row => "{row.date}", @columns, default_sort: "-date")
+
+  <section>
+    <h2>"History"</h2>
+    <data_table.Table table={@table} label="History" empty="They haven't been asked yet.">
+      view cell(row, field) {
+        match field {
+          "date" => <a class="row-link" href="/days/{row.date}">{locale.date(row.date)}</a>
+          else => "{@table.cell_text(row, field)}"
+        }
+      }
+    </data_table.Table>
+    if @table.page_count > 1 { <data_table.Footer table={@table}/> }
+  </section>
+}
