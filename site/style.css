@@ -88,3 +88,9 @@ a.name:hover { text-decoration: underline }
 
 /* Getting in touch */
 .message { --gap: 0.75rem; padding: 1rem; border-radius: 1rem 1rem 1rem 0.2rem; background: var(--selected) }
+
+/* Getting started */
+.steps { display: grid; gap: 0.6rem; margin: 0; padding: 0; list-style: none }
+.steps li { display: flex; align-items: center; gap: 0.6rem; margin: 0 }
+.steps .done, .steps .done a { color: var(--muted-foreground) }
+.steps .done svg { color: var(--success) }

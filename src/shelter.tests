@@ -1,6 +1,8 @@
-import test_tabs
+import test_tabs { css }
 import server/scenarios { TestClient }
 import ./account { joined, signed_in }
+import ./barbers { add_barber }
+import ./days { add_day, march }
 import ./main { play }
 
 with scenarios
@@ -31,5 +33,20 @@ test "a time zone has to be a real one, and only a coordinator sets it" {
     expect set_up_shelter(signed_in("admin"), each("Mars/Olympus", "")) fails e
       and e.message == "Choose a time zone from the list."
     expect set_up_shelter(joined("ann"), "Europe/Berlin") fails e and e.kind is :forbidden
+  })
+}
+
+test "a new coordinator is shown what's left to set up" with test_tabs {
+  play(() => {
+    coordinator = signed_in("admin")
+    _ = add_barber(coordinator, "Malik")
+    tab = coordinator.open_tab("/")
+    expect tab.count(css(".steps .done")) == 1
+      and tab.has_text(css(".steps .done"), "Add the barbers")
+    expect not joined("ann").open_tab("/").is_visible("Getting started")
+    add_day(coordinator, march(6))
+    set_up_shelter(coordinator, "UTC")
+    tab.reload()
+    expect not tab.is_visible("Getting started")
   })
 }

@@ -7,6 +7,7 @@ import ../../src/forecasts { Forecast }
 import ../../src/plans { Summary }
 import ./day_forms { NewDayDialog }
 import ./gauge { Gauge, Verdict }
+import ./getting_started { GettingStarted }
 import ./layout { Shell }
 import ./past_days { PastDays }
 import ./wording
@@ -30,6 +31,9 @@ view DaysScreen() at "/" in Shell {
       else @overview.past.first()?.setup
       else Setup { chairs: 4 }
     <NewDayDialog usual={usual} on.close={@is_adding = false}/>
+  }
+  if @is_coordinator {
+    <GettingStarted has_days={@overview.coming.size + @overview.past.size > 0}/>
   }
   for day in @overview.past if day.stage is :past and day.unrecorded > 0 {
     <p class="alert warning">
