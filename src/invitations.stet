@@ -1,7 +1,7 @@
 // What helpers log about asking barbers.
 import calls { Seen }
 import time { Date }
-import server/backend { Tx, User }
+import server/backend { Now, Tx, User }
 import ./access
 import ./account
 import ./barbers
@@ -55,7 +55,7 @@ pub fn find(db: State, date: Date, barber_id: Str) -> Invitation {
     else fail calls.not_found("That barber hasn't been asked to this day.")
 }
 
-fn check_is_free(db: State, barber_id: Str, barber: Barber, now: Moment) {
+fn check_is_free(db: State, barber_id: Str, barber: Barber, now: Now) {
   match rest.availability(barber, rest.last_asked(db, barber_id), now) {
     :free => {}
     :off_list => fail calls.invalid("{barber.name} has been taken off the list.")

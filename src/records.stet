@@ -25,6 +25,11 @@ pub fn Outcome.is_in_record(self) -> Bool {
 }
 
 pub fn record_of(outcomes: [Outcome]) -> Record {
+  claim result.came == outcomes.count(it => it.stage is :past and it.turnout is :came)
+  claim result.asked == outcomes.count(
+    it => it.stage is :past and (it.reply is :refused or it.turnout is not :unknown)
+  )
+
   settled = outcomes.filter(outcome => outcome.is_in_record())
   Record { came: settled.count(outcome => outcome.turnout is :came), asked: settled.size }
 }

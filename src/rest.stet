@@ -1,9 +1,17 @@
 // Whether a barber may be asked.
+import server/backend { Now }
 import ./state { Barber, State }
 
 pub type Availability = free | resting(until: Moment) | off_list
 
-pub fn availability(barber: Barber, last_asked: Moment?, now: Moment) -> Availability {
+pub fn availability(barber: Barber, last_asked: Moment?, now: Now) -> Availability {
+  // The rules would hold if nobody could ever be asked, so this says exactly when they can.
+  spec has_rested = if last_asked is some(asked) {
+    now.micros() - asked.micros() >= barber.rest_days * 86_400_000_000
+  }
+
+  claim (result is :free) == (barber.is_on_list and has_rested)
+
   if not barber.is_on_list { return :off_list }
   until = (last_asked else return :free) + 24h * barber.rest_days
   if now < until { :resting(until) } else { :free }

@@ -5,7 +5,7 @@ import server/backend { Tx, User }
 import ./barbers
 import ./days
 import ./invitations
-import ./state { Invitation, State, Turnout, WalkIn }
+import ./state { Booking, Invitation, State, Turnout, WalkIn }
 
 export mutation set(
   _user: User,
@@ -33,7 +33,17 @@ export mutation mark_absent(
   barber_ids: List<Text>,
 ) {
   days.check_has_begun(db, date, tx.now)
+  spec original = db.invitations
   for id in barber_ids {
+    // The rules' proofs need to know that the loop changes only this day's turnouts.
+    invariant every booking: Booking {
+      now = db.invitations.row(booking)
+      now == original.row(booking)
+        or (booking.1 == date
+          and original.row(booking) is some(was)
+          and now == Invitation { ..was, turnout: :absent })
+    }
+
     invitation = db.invitations.get((id, date)) else continue
     if invitation.turnout is :unknown {
       db.invitations.put((id, date), Invitation { ..invitation, turnout: :absent })

@@ -1,5 +1,6 @@
 // Where each barber stands now, worked out from what's been logged.
 import time { Date }
+import server/backend { Now }
 import ../share/shares { Share }
 import ./days
 import ./records { Outcome, Record }
@@ -19,12 +20,12 @@ pub data Volunteer {
 }
 
 // Gives them in the order that they were added.
-pub fn everyone(db: State, now: Moment) -> List<Volunteer> {
+pub fn everyone(db: State, now: Now) -> List<Volunteer> {
   today = db.date_at(now)
   db.barbers.all().to_list().map(((id, barber)) => describe(db, id, barber, now, today))
 }
 
-pub fn describe(db: State, id: Str, barber: Barber, now: Moment, today: Date) -> Volunteer {
+pub fn describe(db: State, id: Str, barber: Barber, now: Now, today: Date) -> Volunteer {
   last_asked = rest.last_asked(db, id)
   invitations = db.invitations.all().under(id).to_list()
   record =

@@ -33,6 +33,7 @@ view WalkInForm(date: Date, others: List<Volunteer>) {
     .filter(it => text_search.contains(it.name, @typed))
     .map(it => combobox.Option { value: it.id, label: it.name })
 
+  // allow(unchecked-edit): This only adds a walk-in, and its field starts empty.
   <form
     class="row"
     on.submit={
