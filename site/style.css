@@ -48,9 +48,9 @@ fieldset[name=code] { display: contents }
 a.name { color: inherit; font-weight: 600; text-decoration: none }
 a.name:hover { text-decoration: underline }
 .share { min-width: 2.6rem; color: var(--muted-foreground); font-variant-numeric: tabular-nums; text-align: end }
-.day-lists { display: flex; flex-wrap: wrap; align-items: start; gap: 2rem 3rem }
-.day-lists > .asking { flex: 2 1 20rem }
-.day-lists > .roster { flex: 3 1 34rem }
+.two-lists { display: flex; flex-wrap: wrap; align-items: start; gap: 2rem 3rem }
+.two-lists > section { flex: 2 1 20rem }
+.two-lists > .larger { flex: 3 1 34rem }
 .people { margin: 0; padding: 0; list-style: none }
 .people:empty { display: none }
 .person-row { display: flex; flex-wrap: wrap; align-items: center; gap: 0.5rem 0.75rem; margin: 0; padding-block: 0.65rem }

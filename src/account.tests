@@ -80,3 +80,12 @@ test "nobody joins without the code that was mailed to their address" with scena
     expect anonymous().send(Server.account.sign_in("bo@example.com", "a-password")) fails _
   })
 }
+
+test "the first coordinator can give their own name" with scenarios, test_tabs {
+  play(() => {
+    tab = signed_in("admin").open_tab("/account")
+    tab.type("Your name", "Grace")
+    tab.click("Change name")
+    expect signed_in("admin").send(Server.account.my_name()) == "Grace"
+  })
+}

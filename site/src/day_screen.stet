@@ -27,7 +27,7 @@ view DayScreen(date: Date) at "/days/{date}" in Shell {
     if @is_coordinator { <DayActions day={@plan.summary}/> }
   </header>
   <Headline plan={@plan}/>
-  <div class="columns day-lists">
+  <div class="columns two-lists">
     if @plan.forecast is some(forecast) {
       <WhomToAsk
         plan={@plan}

@@ -14,7 +14,7 @@ import ./wording
 pub view Roster(plan: Plan, on.call: Text) {
   (day, guests) = (plan.summary, plan.guests)
 
-  <section class="roster">
+  <section class="larger roster">
     <hgroup>
       <h2>"Asked"</h2>
       if day.stage is :upcoming | :today {
