@@ -80,3 +80,21 @@ test "asking a barber brings up their number and a message, which changes if the
     expect tab.has_text(css("dialog"), "the haircut day on Saturday, March 6 has been canceled.")
   })
 }
+
+test "a helper isn't offered a message that would ask a barber a second time" with test_tabs {
+  play(() => {
+    (coordinator, ann) = (signed_in("admin"), joined("ann"))
+    malik = coordinator.send(Server.barbers.add(malik_at("555 0101")))
+    add_day(coordinator, march(6))
+    ask(ann, march(6), malik)
+    (anns, bos) = (ann.open_tab("/days/2027-03-06"), joined("bo").open_tab("/days/2027-03-06"))
+    bos.click("Get in touch with Malik")
+    expect bos.is_visible("ann has already asked them, so please don't ask again.")
+    expect not bos.is_visible("Copy") and not bos.is_visible("Take it back")
+
+    anns.click("Get in touch with Malik")
+    expect anns.is_visible("Copy")
+    anns.click(css("dialog button", text: "Said no"))
+    expect not anns.is_visible("Copy")
+  })
+}

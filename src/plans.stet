@@ -43,6 +43,7 @@ pub data Guest {
   volunteer: Volunteer,
   asked_at: Moment,
   asked_by: Text,
+  is_asked_by_me: Bool,
   reply: Reply,
   turnout: Turnout,
   counts_as: Share,
@@ -89,6 +90,7 @@ fn as_guest(db: State, user: User, now: Moment, date: Date, volunteer: Volunteer
     volunteer,
     asked_at: invitation.asked_at,
     asked_by: account.name_of(db, invitation.asked_by),
+    is_asked_by_me: invitation.asked_by == user.id,
     reply: invitation.reply,
     turnout: invitation.turnout,
     counts_as: records.counts_as(invitation.reply, invitation.turnout, volunteer.record),

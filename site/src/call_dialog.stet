@@ -18,14 +18,12 @@ pub view CallDialog(plan: Plan, guest: Guest, on.close) {
     <div class="stack">
       <hgroup>
         <h2>"Get in touch with {@barber.name}"</h2>
-        <p>
-          "The invitation is logged, so nobody else will ask them. The app sends nothing itself."
-        </p>
+        <p>{situation(plan, guest)}</p>
       </hgroup>
       if not @barber.note.is_blank() { <p class="note">{@barber.note}</p> }
       if guest.contact is some(contact) {
         <ContactLinks contact={contact}/>
-        if @my_name is some(sender) {
+        if @my_name is some(sender) and needs_message(plan, guest) {
           <Message text={message(plan, @barber.name, sender)} contact={contact}/>
         }
       }
@@ -49,6 +47,27 @@ pub view CallDialog(plan: Plan, guest: Guest, on.close) {
       }
     </div>
   </Dialog>
+}
+
+// Only the helper who logged an invitation is offered it to send, or the barber could be asked
+// twice.
+fn needs_message(plan: Plan, guest: Guest) -> Bool {
+  if plan.summary.stage is :canceled { return guest.reply is not :refused }
+  guest.reply is :unanswered and guest.is_asked_by_me
+}
+
+fn situation(plan: Plan, guest: Guest) -> Text {
+  if guest.reply is :refused {
+    return "They've said no to this day, so please don't ask again."
+  }
+
+  if plan.summary.stage is :canceled { return "They may not know that the day is canceled." }
+  if guest.reply is :confirmed { return "They've confirmed." }
+  if guest.is_asked_by_me {
+    "The invitation is logged. Now phone or write to them, since the app sends nothing itself."
+  } else {
+    "{guest.asked_by} has already asked them, so please don't ask again."
+  }
 }
 
 view Message(text: Str, contact: Reach) {
