@@ -15,7 +15,7 @@ body::before { content: ""; display: block; height: 5px; background: var(--pole)
 /* Signing in */
 .doorway { max-width: 30rem; padding-block-start: 10vh }
 .doorway > hgroup { justify-items: center; text-align: center }
-.doorway > hgroup > svg { width: 3rem; height: 3rem; margin-inline: auto; color: var(--primary-text) }
+.doorway > hgroup > svg { margin-block-end: 0.5rem; width: 3rem; height: 3rem; margin-inline: auto; color: var(--primary-text) }
 .sign-in { width: 100%; max-width: 24rem; margin-inline: auto }
 .signed-out { visibility: hidden }
 .sign-in-again { width: 26rem; border: 0; background: none; box-shadow: none }
@@ -28,6 +28,8 @@ fieldset[name=code] { display: contents }
 .back-link { display: inline-flex; align-items: center; gap: 0.3rem; width: fit-content; text-decoration: none }
 .form-dialog { width: 32rem }
 .pair { display: grid; grid-template-columns: repeat(auto-fit, minmax(11rem, 1fr)); gap: 1rem }
+.contact { --gap: 0.4rem 1.5rem }
+main > .contact { margin-block-end: 1.5rem }
 .contact a { display: inline-flex; align-items: center; gap: 0.4rem; overflow-wrap: anywhere }
 .alert { max-width: none }
 .note { white-space: pre-line; overflow-wrap: anywhere }
@@ -47,7 +49,7 @@ fieldset[name=code] { display: contents }
 /* One day */
 a.name { color: inherit; font-weight: 600; text-decoration: none }
 a.name:hover { text-decoration: underline }
-.share { min-width: 2.6rem; color: var(--muted-foreground); font-variant-numeric: tabular-nums; text-align: end }
+.share { font-size: 0.9em; color: var(--muted-foreground); font-variant-numeric: tabular-nums; text-align: end }
 .two-lists { display: flex; flex-wrap: wrap; align-items: start; gap: 2rem 3rem }
 .two-lists > section { flex: 2 1 20rem }
 .two-lists > .larger { flex: 3 1 34rem }
@@ -56,7 +58,7 @@ a.name:hover { text-decoration: underline }
 .person-row { display: flex; flex-wrap: wrap; align-items: center; gap: 0.5rem 0.75rem; margin: 0; padding-block: 0.65rem }
 .person-row + .person-row { border-block-start: 1px solid var(--border) }
 .who { flex: 1 1 8rem; min-width: 0; overflow-wrap: anywhere }
-.who small { display: block; color: var(--muted-foreground) }
+.who small { display: block; text-wrap: balance; color: var(--muted-foreground) }
 .choices { display: flex; flex-wrap: wrap; align-items: center; gap: 0.5rem 0.75rem }
 .choices.below { flex-basis: 100%; justify-content: space-between; padding-inline-start: 2.75rem }
 @media (width < 40rem) { .choices { flex-basis: 100%; padding-inline-start: 2.75rem } }
@@ -64,9 +66,12 @@ a.name:hover { text-decoration: underline }
 .segmented .choice-came[aria-pressed=true] { background: var(--success-soft); color: var(--success) }
 .segmented .choice-refused[aria-pressed=true],
 .segmented .choice-absent[aria-pressed=true] { background: var(--destructive-soft); color: var(--destructive) }
+.mark-the-rest { margin-block-start: 0.75rem }
+.walk-in-form { max-width: 24rem }
+.walk-in-form input { width: 100% }
 
 /* The forecast and its chairs */
-:root { --likely: color-mix(in oklab, var(--primary) 30%, var(--card)) }
+:root { --likely: color-mix(in oklab, var(--primary-text) 38%, var(--card)) }
 .forecast { display: flex; flex-wrap: wrap; align-items: center; justify-content: space-between; gap: 1.5rem 3rem }
 .forecast > .stack { flex: 3 1 18rem }
 .forecast .verdict { font-family: var(--font-heading); font-size: 1.9rem; line-height: 1.2 }

@@ -34,13 +34,15 @@ test "the estimate and the suggestions follow each invitation and reply" {
     ask(ann, march(13), ids.get("Rosa") else never)
     tab.reload()
     expect figures(tab) == "Enough have been asked | 0 | 1.08 | 1.08 of 1" and suggested(tab) == []
-    expect tab.texts(css(".roster .share")) == ["0.75", "0.33"]
+    expect tab.texts(css(".roster .share")) == ["counts 0.75", "counts 0.33"]
 
     tab.click("Malik: Said no")
     expect figures(tab) == "Ask 2 more, and still short | 0 | 0.33 | 0.33 of 1"
     tab.click("Rosa: Confirmed")
     expect figures(tab) == "Every chair is taken | 1 | 0 | 1 of 1"
-    expect tab.texts(css(".roster .share")) == ["0", "1"]
+    expect tab.texts(css(".roster .share")) == ["counts 0", "counts 1"]
+    tab.click("Malik: Confirmed")
+    expect tab.is_visible("That's 1 barber more than there are chairs for.")
   })
 }
 

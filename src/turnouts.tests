@@ -66,6 +66,8 @@ test "a helper is reminded of a day's turnout until it's all recorded" with test
 
     // Theo said no, so there's nothing to record about him.
     tab.click("Mark 1 more as not having come")
+    expect tab.is_visible("Record that Rosa didn't come?")
+    tab.click("Record it")
     expect tab.texts(css(".roster [aria-pressed=true]")) == ["Came", "Didn't come"]
     tab.click("All days")
     expect not tab.has_text(css("main"), "Record who came")

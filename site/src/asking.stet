@@ -11,7 +11,7 @@ pub view WhomToAsk(plan: Plan, forecast: Forecast, on.ask: Text) {
     <hgroup>
       <h2>"Ask next"</h2><p>"Those who have gone longest without being asked come first."</p>
     </hgroup>
-    if forecast.suggested.is_empty() { <p class="muted">"There's nobody to ask right now."</p> }
+    if forecast.suggested.is_empty() { <p class="muted">"Nobody is suggested for now."</p> }
     <ol class="people suggested">
       for barber in forecast.suggested {
         <Candidate on.ask={await on.ask(barber.id)} barber={barber} is_suggested={true}/>

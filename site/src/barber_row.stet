@@ -11,7 +11,7 @@ pub view BarberRow(barber: Volunteer, detail: Str, share: Str = "", children: vi
       <small>{detail}</small>
     </div>
     if not share.is_empty() {
-      <span class="share" title="What they count as in the estimate">{share}</span>
+      <span class="share">{share}</span>
     }
     children()
   </li>

@@ -27,7 +27,7 @@ view BarberScreen(id: Text) at "/barbers/{id}" in Shell {
       if not @barber.note.is_blank() { <p class="note">{@barber.note}</p> }
     </hgroup>
     if @profile.may_edit and @profile.contact is some(contact) {
-      <BarberActions barber={@barber} contact={contact}/>
+      <BarberActions barber={@barber} contact={contact} may_delete={@profile.history.is_empty()}/>
     }
   </header>
   if @profile.contact is some(contact) {
@@ -59,7 +59,7 @@ view Standing(barber: Volunteer) {
   </dl>
 }
 
-view BarberActions(barber: Volunteer, contact: Reach) {
+view BarberActions(barber: Volunteer, contact: Reach, may_delete: Bool) {
   live is_on_list = barber.availability is not :off_list
   live decision = calls.deciding_on(barber.name)
   var is_editing = false
@@ -80,7 +80,9 @@ view BarberActions(barber: Volunteer, contact: Reach) {
     <menus.MenuItem on.click={await Server.barbers.set_on_list(barber.id, not @is_on_list)}>
       if @is_on_list { "Take off the list" } else { "Put back on the list" }
     </menus.MenuItem>
-    <menus.MenuItem on.click={delete()}>"Delete"</menus.MenuItem>
+    if may_delete {
+      <menus.MenuItem on.click={delete()}>"Delete"</menus.MenuItem>
+    }
   </menus.Menu>
   if @is_editing {
     details = Details { name: barber.name, rest_days: barber.rest_days, note: barber.note, contact }

@@ -85,7 +85,9 @@ pub view DayActions(day: Summary) {
     } else {
       <menus.MenuItem on.click={cancel()}>"Cancel this day"</menus.MenuItem>
     }
-    <menus.MenuItem on.click={remove()}>"Remove this day"</menus.MenuItem>
+    if day.asked + day.came == 0 {
+      <menus.MenuItem on.click={remove()}>"Remove this day"</menus.MenuItem>
+    }
   </menus.Menu>
   if @is_editing {
     <EditDayDialog date={day.date} setup={day.setup} on.close={@is_editing = false}/>

@@ -44,8 +44,11 @@ pub view Verdict(chairs: Int, forecast: Forecast) {
 }
 
 pub fn advice(chairs: Int, forecast: Forecast) -> Text {
+  spare = forecast.certain / one - chairs
   if_asked = wording.barbers(forecast.if_asked)
   match outlook(chairs, forecast) {
+    :filled if spare > 0 =>
+      "That's {spare.with_noun("barber", "barbers")} more than there are chairs for."
     :filled => "There's no need to ask anyone else."
     :probably_filled => "Wait for the replies. If some say no, more names will be suggested."
     :ask_more => "That would bring the estimate to {if_asked}."

@@ -2,11 +2,13 @@
 import calls
 import icons { Icon }
 import locale
+import widgets/dialog
 import ../../src/plans { Guest, Plan, Summary }
 import ../../src/state { Reply, Turnout }
 import ../../src/invitations
 import ../../src/turnouts
 
+import ../../src/volunteers { Volunteer }
 import ./barber_row { BarberRow }
 import ./walk_ins { WalkIns }
 import ./wording
@@ -43,7 +45,7 @@ view GuestRow(day: Summary, guest: Guest, on.call) {
   <BarberRow
     barber={guest.volunteer}
     detail="Asked {@asked_on} by {guest.asked_by} · {wording.record(guest.volunteer.record)}"
-    share={if @is_open { wording.barbers(guest.counts_as) } else { "" }}
+    share={if @is_open { "counts {wording.barbers(guest.counts_as)}" } else { "" }}
   >
     if guest.contact is not none and day.stage is not :past {
       <button
@@ -107,11 +109,18 @@ view TurnoutButtons(day: Summary, guest: Guest) {
 
 // Rates would come out too high if helpers only ticked off those who came.
 view MarkTheRest(day: Summary, guests: List<Guest>) {
-  live unrecorded = guests
-    .filter(it => it.turnout is :unknown and it.reply is not :refused)
-    .map(it => it.volunteer.id)
+  live unrecorded = guests.filter(it => it.turnout is :unknown and it.reply is not :refused)
 
-  <button on.click={await Server.turnouts.mark_absent(day.date, @unrecorded)}>
+  action mark(barbers: List<Volunteer>) {
+    skip if running
+
+    names = locale.list(barbers.map(it => it.name))
+    if await dialog.confirm("Record that {names} didn't come?", accept: "Record it") {
+      await Server.turnouts.mark_absent(day.date, barbers.map(it => it.id))
+    }
+  }
+
+  <button class="mark-the-rest" on.click={mark(@unrecorded.map(it => it.volunteer))}>
     "Mark {@unrecorded.size} more as not having come"
   </button>
 }

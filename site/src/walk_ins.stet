@@ -35,7 +35,7 @@ view WalkInForm(date: Date, others: List<Volunteer>) {
 
   // allow(unchecked-edit): This only adds a walk-in, and its field starts empty.
   <form
-    class="row"
+    class="row walk-in-form"
     on.submit={
       await Server.turnouts.add_walk_in(date, form)
       form.reset()
