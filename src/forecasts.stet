@@ -7,13 +7,16 @@ import ./state { State }
 import ./suggestions
 import ./volunteers { Volunteer }
 
-// The numbers are in shares. `suggested` and then `in_reserve` are all who can be asked, in turn.
 pub data Forecast {
-  certain: Int,   // from those who have confirmed or arrived
+  certain: Int,   // in shares, from those who have confirmed or arrived
   expected: Int,  // with the unanswered invitations too
   if_asked: Int,  // with the suggested barbers too
-  suggested: List<Volunteer>,
-  in_reserve: List<Volunteer>,
+  to_ask: Size,   // how many are suggested, from the front of the day's queue
+}
+
+// Everyone who can be asked to this day, in turn.
+pub fn queue_for(db: State, date: Date, everyone: [Volunteer]) -> List<Volunteer> {
+  suggestions.in_turn(everyone.filter(barber => not db.is_on(barber.id, date)))
 }
 
 // Returns none unless the day is still open to invitations.
@@ -22,14 +25,13 @@ pub fn for_day(db: State, date: Date, today: Date, everyone: [Volunteer]) -> For
   if days.stage_of(date, day, today) is :past | :canceled { return none }
 
   expected = everyone.sum(barber => share_of(db, date, barber))
-  queue = suggestions.in_turn(everyone.filter(barber => not db.is_on(barber.id, date)))
-  count = suggestions.how_many(day.chairs, expected, queue)
+  queue = queue_for(db, date, everyone)
+  to_ask = suggestions.how_many(day.chairs, expected, queue)
   Forecast {
     certain: count_certain(db, date) * one,
     expected,
-    if_asked: expected + queue[..count].sum(barber => barber.rate),
-    suggested: queue[..count],
-    in_reserve: queue[count..],
+    if_asked: expected + queue[..to_ask].sum(barber => barber.rate),
+    to_ask,
   }
 }
 

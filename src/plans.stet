@@ -59,6 +59,7 @@ pub data Plan {
   walk_ins: List<Volunteer>,
   others: List<Volunteer>,  // everyone else
   forecast: Forecast?,      // none if the day has passed or is canceled
+  queue: List<Volunteer>,   // those of the others who can be asked, in turn
   sooner_day: Date?,
 }
 
@@ -73,6 +74,7 @@ export query for_day(user: User, db: State, now: Now, date: Date) -> Plan {
     walk_ins: everyone.filter(it => db.walk_ins.has((it.id, date))),
     others: everyone.filter(it => not db.is_on(it.id, date)),
     forecast: forecasts.for_day(db, date, today, everyone),
+    queue: forecasts.queue_for(db, date, everyone),
     sooner_day: sooner_day(db, date, today, everyone),
   }
 }
@@ -80,7 +82,7 @@ export query for_day(user: User, db: State, now: Now, date: Date) -> Plan {
 // The first day before `date` that still needs invitations, and so competes for the same barbers.
 fn sooner_day(db: State, date: Date, today: Date, everyone: [Volunteer]) -> Date? {
   db.days.all().from(today).before(date).keys().first_where(sooner => {
-    forecasts.for_day(db, sooner, today, everyone) is some(it) and not it.suggested.is_empty()
+    forecasts.for_day(db, sooner, today, everyone) is some(it) and it.to_ask > 0
   })
 }
 

@@ -7,21 +7,24 @@ import ./barber_row { BarberRow }
 import ./wording
 
 pub view WhomToAsk(plan: Plan, forecast: Forecast, on.ask: Text) {
+  live suggested: List<Volunteer> = plan.queue[..forecast.to_ask]
+  live in_reserve: List<Volunteer> = plan.queue[forecast.to_ask..]
+
   <section class="asking">
     <hgroup>
       <h2>"Ask next"</h2><p>"Those who have gone longest without being asked come first."</p>
     </hgroup>
-    if forecast.suggested.is_empty() { <p class="muted">"Nobody is suggested for now."</p> }
+    if @suggested.is_empty() { <p class="muted">"Nobody is suggested for now."</p> }
     <ol class="people suggested">
-      for barber in forecast.suggested {
+      for barber in @suggested {
         <Candidate on.ask={await on.ask(barber.id)} barber={barber} is_suggested={true}/>
       }
     </ol>
-    if not forecast.in_reserve.is_empty() {
+    if not @in_reserve.is_empty() {
       <details>
-        <summary>"Others who can be asked ({forecast.in_reserve.size})"</summary>
+        <summary>"Others who can be asked ({@in_reserve.size})"</summary>
         <ol class="people reserve">
-          for barber in forecast.in_reserve {
+          for barber in @in_reserve {
             <Candidate on.ask={await on.ask(barber.id)} barber={barber} is_suggested={false}/>
           }
         </ol>

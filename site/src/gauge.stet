@@ -32,7 +32,7 @@ fn outlook(chairs: Int, forecast: Forecast) -> Outlook {
 }
 
 pub view Verdict(chairs: Int, forecast: Forecast) {
-  live count = forecast.suggested.size
+  live count = forecast.to_ask
 
   match outlook(chairs, forecast) {
     :filled => <strong class="verdict success">"Every chair is taken"</strong>
@@ -52,8 +52,7 @@ pub fn advice(chairs: Int, forecast: Forecast) -> Text {
     :filled => "There's no need to ask anyone else."
     :probably_filled => "Wait for the replies. If some say no, more names will be suggested."
     :ask_more => "That would bring the estimate to {if_asked}."
-    :short if forecast.suggested.is_empty() =>
-      "Wait for a rest period to end, or find more volunteers."
+    :short if forecast.to_ask == 0 => "Wait for a rest period to end, or find more volunteers."
     :short => "That's everyone who can be asked now, and would bring the estimate to {if_asked}."
   }
 }

@@ -1,0 +1,84 @@
+#!/usr/bin/env python3
+"""Runs the built server with a long list, and races real requests for one barber across its cores."""
+
+import datetime
+import http.client
+import json
+import os
+import subprocess
+import tempfile
+import time
+import uuid
+from concurrent.futures import ThreadPoolExecutor
+
+BARBERS, DAYS, ASKED_TO_EACH_DAY = 300, 100, 30
+PORT = int(os.environ["PORT"])
+EMAIL, PASSWORD = "coordinator@example.com", "a-long-password"
+cookie = ""
+
+
+def call(name, **arguments):
+    """Calls an export as the page would, and returns whether it succeeded, with its result."""
+    global cookie
+    connection = http.client.HTTPConnection("127.0.0.1", PORT, timeout=30)
+    headers = {"Content-Type": "application/json", "Idempotency-Key": str(uuid.uuid4()), "Cookie": cookie}
+    connection.request("POST", f"/_calls/{name}", json.dumps(arguments), headers)
+    response = connection.getresponse()
+    body = response.read()
+    connection.close()
+    if new_cookies := response.headers.get_all("Set-Cookie"):
+        cookie = "; ".join(each.split(";")[0] for each in new_cookies)
+    return response.status == 200, json.loads(body or "null")
+
+
+def must(name, **arguments):
+    succeeded, result = call(name, **arguments)
+    assert succeeded, (name, result)
+    return result
+
+
+def sign_in_once_started():
+    for _ in range(300):
+        try:
+            return must("account/sign_in", email=EMAIL, password=PASSWORD)
+        except ConnectionRefusedError:
+            time.sleep(0.1)
+    raise SystemExit("the server didn't start")
+
+
+def add_barber(name, rest_days):
+    details = {"name": name, "rest_days": rest_days, "note": "", "contact": {"phone": "", "email": None}}
+    return must("barbers/add", details=details)
+
+
+def check(pool):
+    sign_in_once_started()
+    dates = [str(datetime.date.today() + datetime.timedelta(weeks=n + 1)) for n in range(DAYS)]
+    for date in dates:
+        must("days/add", date=date, setup={"chairs": 20, "hours": ""})
+    ids = [add_barber(f"Barber {n}", rest_days=0) for n in range(BARBERS)]
+    bookings = [(dates[n // ASKED_TO_EACH_DAY], ids[n % BARBERS]) for n in range(DAYS * ASKED_TO_EACH_DAY)]
+    list(pool.map(lambda it: must("invitations/invite", date=it[0], barber_id=it[1]), bookings))
+
+    # Thirty new barbers count as fifteen, so it takes ten more to fill twenty chairs.
+    assert must("plans/for_day", date=dates[-1])["forecast"]["to_ask"] == 10
+
+    # The first screen's reply mustn't grow with the barbers as well as the days.
+    overview = must("plans/overview")
+    assert len(overview["coming"]) == DAYS and len(json.dumps(overview)) < 500 * DAYS
+
+    for n in range(20):
+        barber = add_barber(f"Rested {n}", rest_days=7)
+        replies = pool.map(lambda date: call("invitations/invite", date=date, barber_id=barber), dates[:8])
+        assert sum(succeeded for succeeded, _ in replies) == 1
+
+
+with tempfile.TemporaryDirectory() as folder, ThreadPoolExecutor(8) as pool:
+    settings = {"DATA": f"{folder}/data", "ADMIN_EMAIL": EMAIL, "ADMIN_PASSWORD": PASSWORD}
+    with open(f"{folder}/log", "w") as log:
+        server = subprocess.Popen([os.environ["PROGRAM"]], env=os.environ | settings, stderr=log)
+    try:
+        check(pool)
+    finally:
+        server.terminate()
+        server.wait()
