@@ -2,8 +2,14 @@ import server/access_test { Customer }
 import server/scenarios { anonymous }
 import server/two_worlds
 import ./account { joined, signed_in }
+import ./barbers { add_barber }
+import ./days { add_day, march }
+import ./invitations { ask }
 import ./main { play }
 import ./people { invited }
+import ./turnouts { log_turnout }
+import ./profiles
+import ./plans
 
 // This fails if a visitor can use what needs an account, or a helper what's only for coordinators.
 // It finds each export by itself. All the accounts work on the same list, so that's shared.
@@ -18,12 +24,36 @@ test "only a coordinator can tell what a helper's email address is" with scenari
   set_time_limit(5m)
   two_worlds.run(play, worlds => {
     (admin, (bo, _)) = (signed_in("admin"), invited("bo"))
+    (malik, rosa) = (add_barber(admin, "Malik"), add_barber(admin, "Rosa"))
+    add_day(admin, march(1))
     _ = worlds.secretly_either(
       owner: admin,
-      outsiders: [bo, anonymous()],
+      outsiders: [copy bo, anonymous()],
       () => admin.post_call(Server.people.invite("Ann", "ann@example.com", :helper)),
       () => admin.post_call(Server.people.invite("Ann", "amy@example.com", :helper)),
     )
+
+    // two_worlds can't make up arguments for these by itself.
+    ask(bo, march(1), malik)
+    log_turnout(bo, march(1), malik, :came)
+    bo.send(Server.turnouts.mark_absent(march(1), [malik]))
+    bo.send(Server.turnouts.add_walk_in(march(1), rosa))
+  })
+}
+
+test "a stranger or a helper who has left can't see the list or ask anyone" with scenarios {
+  play(() => {
+    (coordinator, (leaver, leaver_id)) = (signed_in("admin"), invited("ann"))
+    malik = add_barber(coordinator, "Malik")
+    add_day(coordinator, march(6))
+    coordinator.send(Server.people.set_disabled(leaver_id, true))
+    for outsider in [anonymous(), leaver] {
+      expect outsider.send(Server.barbers.list()) fails e and e.kind is :signed_out
+      expect outsider.send(Server.profiles.one(malik)) fails e and e.kind is :signed_out
+      expect outsider.send(Server.plans.overview()) fails e and e.kind is :signed_out
+      expect outsider.send(Server.plans.for_day(march(6))) fails e and e.kind is :signed_out
+      expect ask(outsider, march(6), malik) fails e and e.kind is :signed_out
+    }
   })
 }
 
@@ -36,8 +66,11 @@ fn set_up_users(name: Str) -> Customer {
     people: [user],
     staff: [copy coordinator],
     staff_only: [
-      "/_calls/people/*", "/_calls/barbers/add", "/_calls/barbers/update",
-      "/_calls/barbers/set_on_list", "/_calls/barbers/delete",
+      "/_calls/people/*",
+      "/_calls/barbers/add",
+      "/_calls/barbers/update",
+      "/_calls/barbers/set_on_list",
+      "/_calls/barbers/delete",
       "/_calls/days/*",
       "/_calls/shelter/time_zones",
       "/_calls/shelter/update",

@@ -1,8 +1,9 @@
 import test_tabs { css }
-import server/scenarios { TestClient }
+import server/scenarios { TestClient, wait }
 import ./account { joined, signed_in }
 import ./barbers { add_barber }
 import ./days { add_day, march }
+import ./invitations { ask }
 import ./main { play }
 
 with scenarios
@@ -48,5 +49,20 @@ test "a new coordinator is shown what's left to set up" with test_tabs {
     set_up_shelter(coordinator, "UTC")
     tab.reload()
     expect not tab.is_visible("Getting started")
+  })
+}
+
+test "a day stays open until midnight at the shelter" {
+  play(() => {
+    coordinator = signed_in("admin")
+    set_up_shelter(coordinator, "America/Los_Angeles")
+    add_day(coordinator, march(1))
+    (malik, rosa) = (add_barber(coordinator, "Malik"), add_barber(coordinator, "Rosa"))
+
+    // It's 1 AM there when the scene starts.
+    wait(22h + 58m)
+    ask(coordinator, march(1), malik)
+    wait(2m)
+    expect ask(coordinator, march(1), rosa) fails e and e.message == "That day has passed."
   })
 }
