@@ -53,7 +53,10 @@ test "a coordinator adds a barber, edits them, takes them off the list and delet
 
     tab.click("More")
     tab.click("Take off the list")
-    expect tab.is_visible("Off the list")
+    tab.click("Edit")
+    tab.type("Note for helpers", "Moved away")
+    tab.click("Save")
+    expect tab.is_visible("Moved away") and tab.is_visible("Off the list")
     tab.click("More")
     tab.click("Delete")
     tab.click("Delete Malik")

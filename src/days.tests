@@ -35,6 +35,13 @@ test "a coordinator adds a day, changes its chairs, cancels it and removes it" w
     tab.click("Cancel this day")
     tab.click("Cancel the day")
     expect tab.is_visible("Canceled · 3 chairs · 10 to 2")
+    tab.click("Edit")
+    tab.type("Chairs", "5")
+    tab.click("Save")
+    expect tab.is_visible("Canceled · 5 chairs · 10 to 2")
+    tab.click("More")
+    tab.click("Put this day back on")
+    expect tab.is_visible("In 5 days · 5 chairs · 10 to 2")
     tab.click("More")
     tab.click("Remove this day")
     expect tab.address() == "/" and tab.count(css(".day-card")) == 0

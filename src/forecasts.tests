@@ -90,3 +90,36 @@ test "on the day, a no-show stops counting, and a barber whose rest has ended is
       and tab.is_visible("1 barber came, and 3 had been asked.")
   })
 }
+
+test "a sooner day is only mentioned while it needs barbers, and the resting are in order" {
+  play(() => {
+    (ids, ann) = (play_four_days(chairs: 1), joined("ann"))
+    add_day(signed_in("admin"), march(20))
+    nina = ids.get("Nina") else never
+    ask(ann, march(13), nina)
+    log_reply(ann, march(13), nina, :confirmed)
+    tab = ann.open_tab("/days/2027-03-20")
+    expect tab.count(css(".alert")) == 0
+    tab.click("Resting (2)")
+    expect tab.texts(css(".resting .name")) == ["Nina", "Wanda"]
+  })
+}
+
+test "each past day says how it went, and a canceled one needs no record" {
+  play(() => {
+    (ids, coordinator) = (play_four_days(chairs: 1), signed_in("admin"))
+    add_day(coordinator, march(5))
+    ask(coordinator, march(5), ids.get("Theo") else never)
+    coordinator.send(Server.days.set_canceled(march(5), true))
+    wait(24h)
+    tab = signed_in("admin").open_tab("/")
+    expect tab.texts(css("td")).chunks(5).map(row => row.join(" | ")) == [
+      "Friday, March 5 | 2 | 1 | 0 | Canceled",
+      "Thursday, March 4 | 2 | 1 | 1 | 1 chair empty",
+      "Wednesday, March 3 | 2 | 2 | 1 | 1 chair empty",
+      "Tuesday, March 2 | 2 | 3 | 1 | 1 chair empty",
+      "Monday, March 1 | 2 | 3 | 2 | Every chair filled",
+    ]
+    expect not tab.has_text(css("main"), "Record who came")
+  })
+}
