@@ -38,46 +38,8 @@ pub State is saved_state.Stored {
 
   // These are true of all the rows, and a release also tests them on the rows that it starts with.
   fn invariants(before: State, after: State, edit checks: saved_state.Checks) {
-    State { barbers, days, invitations, walk_ins, .. } = after
-
-    are_known = invitations.all_changes(before.invitations, ((barber_id, date), was, _) => {
-      was is not none or (barbers.has(barber_id) and days.has(date))
-    })
-
-    kept_known = checks.keeps_rule("an invitation's barber and day exist", are_known)
-    proved require kept_known
-
-    walk_ins_are_known = walk_ins.all_changes(before.walk_ins, ((barber_id, date), was, _) => {
-      was is not none or (barbers.has(barber_id) and days.has(date))
-    })
-
-    kept_walk_ins = checks.keeps_rule("a walk-in's barber and day exist", walk_ins_are_known)
-    proved require kept_walk_ins
-
-    are_apart = walk_ins.all_changes(
-      before.walk_ins,
-      (booking, was, _) => was is not none or not invitations.has(booking),
-    )
-      and invitations.all_changes(
-        before.invitations,
-        (booking, was, _) => was is not none or not walk_ins.has(booking),
-      )
-    kept_apart = checks.keeps_rule("nobody is on a day both as invited and as a walk-in", are_apart)
-    proved require kept_apart
-
-    barbers_stay = barbers.all_changes(before.barbers, (id, _, barber) => {
-      barber is not none or not after.has_history(id)
-    })
-
-    kept_histories = checks.keeps_rule("a barber with a history isn't deleted", barbers_stay)
-    proved require kept_histories
-
-    days_stay = days.all_changes(before.days, (date, _, day) => {
-      day is not none or not after.has_anyone_on(date)
-    })
-
-    kept_rosters = checks.keeps_rule("a day that has anyone on it isn't removed", days_stay)
-    proved require kept_rosters
+    check_new_bookings(before, after, edit checks)
+    check_removals(before, after, edit checks)
   }
 }
 
@@ -100,8 +62,8 @@ fn check_invitations(before: State, after: State, edit tx: saved_state.Tx) {
     tx.keeps_rule("only barbers on the list are invited, and to an open day", are_wanted)
   proved require kept_wanted
 
-  are_truthful = after.invitations.all_changes(before.invitations, (_, was, now) => {
-    invitation = now else return true
+  are_truthful = after.invitations.all_changes(before.invitations, (_, was, saved) => {
+    invitation = saved else return true
     (invitation.asked_at, invitation.asked_by)
       == (was?.asked_at else tx.now, was?.asked_by else tx.user_id)
   })
@@ -109,8 +71,8 @@ fn check_invitations(before: State, after: State, edit tx: saved_state.Tx) {
   kept_truthful = tx.keeps_rule("an invitation says who logged it and when", are_truthful)
   proved require kept_truthful
 
-  only_slips_go = after.invitations.all_changes(before.invitations, (_, was, now) => {
-    now is not none or (was is some(removed) and removed.is_slip(tx.user_id, tx.now))
+  only_slips_go = after.invitations.all_changes(before.invitations, (_, was, saved) => {
+    saved is not none or (was is some(removed) and removed.is_slip(tx.user_id, tx.now))
   })
 
   kept_invitations = tx.keeps_rule("an invitation is only removed as a slip", only_slips_go)
@@ -118,8 +80,8 @@ fn check_invitations(before: State, after: State, edit tx: saved_state.Tx) {
 }
 
 fn check_turnouts(before: State, after: State, edit tx: saved_state.Tx) {
-  are_in_time = after.invitations.all_changes(before.invitations, ((_, date), was, now) => {
-    (was?.turnout else :unknown) == (now?.turnout else :unknown) or after.has_begun(date, tx.now)
+  are_in_time = after.invitations.all_changes(before.invitations, ((_, date), was, saved) => {
+    (was?.turnout else :unknown) == (saved?.turnout else :unknown) or after.has_begun(date, tx.now)
   })
 
   kept_turnouts = tx.keeps_rule("turnout is only recorded for a day that has begun", are_in_time)
@@ -131,6 +93,53 @@ fn check_turnouts(before: State, after: State, edit tx: saved_state.Tx) {
 
   kept_walk_ins = tx.keeps_rule("a walk-in is only recorded for a day that has begun", came_in_time)
   proved require kept_walk_ins
+}
+
+fn check_new_bookings(before: State, after: State, edit checks: saved_state.Checks) {
+  State { barbers, days, invitations, walk_ins, .. } = after
+
+  are_known = invitations.all_changes(before.invitations, ((barber_id, date), was, _) => {
+    was is not none or (barbers.has(barber_id) and days.has(date))
+  })
+
+  kept_known = checks.keeps_rule("an invitation's barber and day exist", are_known)
+  proved require kept_known
+
+  walk_ins_are_known = walk_ins.all_changes(before.walk_ins, ((barber_id, date), was, _) => {
+    was is not none or (barbers.has(barber_id) and days.has(date))
+  })
+
+  kept_walk_ins = checks.keeps_rule("a walk-in's barber and day exist", walk_ins_are_known)
+  proved require kept_walk_ins
+
+  are_apart = walk_ins.all_changes(
+    before.walk_ins,
+    (booking, was, _) => was is not none or not invitations.has(booking),
+  )
+    and invitations.all_changes(
+      before.invitations,
+      (booking, was, _) => was is not none or not walk_ins.has(booking),
+    )
+  kept_apart = checks.keeps_rule("nobody is on a day both as invited and as a walk-in", are_apart)
+  proved require kept_apart
+}
+
+fn check_removals(before: State, after: State, edit checks: saved_state.Checks) {
+  State { barbers, days, .. } = after
+
+  barbers_stay = barbers.all_changes(before.barbers, (id, _, barber) => {
+    barber is not none or not after.has_history(id)
+  })
+
+  kept_histories = checks.keeps_rule("a barber with a history isn't deleted", barbers_stay)
+  proved require kept_histories
+
+  days_stay = days.all_changes(before.days, (date, _, day) => {
+    day is not none or not after.has_anyone_on(date)
+  })
+
+  kept_rosters = checks.keeps_rule("a day that has anyone on it isn't removed", days_stay)
+  proved require kept_rosters
 }
 
 fn Invitation.is_slip(self, user_id: Str, now: Moment) -> Bool {

@@ -37,11 +37,11 @@ export mutation mark_absent(
   for id in barber_ids {
     // The rules' proofs need to know that the loop changes only this day's turnouts.
     invariant every booking: Booking {
-      now = db.invitations.row(booking)
-      now == original.row(booking)
+      saved = db.invitations.row(booking)
+      saved == original.row(booking)
         or (booking.1 == date
           and original.row(booking) is some(was)
-          and now == Invitation { ..was, turnout: :absent })
+          and saved == Invitation { ..was, turnout: :absent })
     }
 
     invitation = db.invitations.get((id, date)) else continue
