@@ -35,11 +35,12 @@ The brief leaves these open. Each says what the app does for now.
 - "Today" is the date in the shelter's time zone, which is UTC until a coordinator sets it.
 - A change to a rest period applies at once, counted from when the barber was last asked.
 - Those who have never been asked come first, in the order that they were added.
-- If everyone who can be asked wouldn't fill the chairs, they're all suggested, and the app says how far short the day would be.
+- If everyone who can be asked wouldn't fill the chairs, they're all suggested, and the app says what the estimate would come to.
 - A helper may ask anyone who isn't resting, suggested or not, even when the chairs look full.
-- A reply can be changed until the day has passed. Turnout can be corrected at any time.
+- A reply can be changed until the day has passed, and turnout at any time from the day on. Neither can while the day is canceled. A day goes into the barbers' rates once it has passed.
 - Once a barber's turnout is recorded, it takes the place of their reply in that day's count.
 - A barber who comes without being asked counts as one for that day. That doesn't change their rate, or begin a rest period.
 - A barber who is taken off the list keeps their record, and any invitations that they have. Only one with no history can be deleted.
 - No two barbers have the same name, so that a helper can tell whom they're asking.
-- The app sends nothing to barbers. Helpers phone or write to them themselves.
+- The app sends nothing to barbers. Helpers phone or write to them themselves. Only the helper who logged an invitation is offered its message, and only until there's a reply.
+- Estimates are shown to two decimal places, and are never rounded up to a whole number.
