@@ -38,8 +38,25 @@ pub State is saved_state.Stored {
 
   // These are true of all the rows, and a release also tests them on the rows that it starts with.
   fn invariants(before: State, after: State, edit checks: saved_state.Checks) {
+    State { barbers, days, invitations, walk_ins, .. } = after
+
+    barbers_stay = barbers.all_changes(before.barbers, (id, _, barber) => {
+      barber is not none or (invitations.count_under(id) == 0 and walk_ins.count_under(id) == 0)
+    })
+
+    kept_histories = checks.keeps_rule("a barber with a history isn't deleted", barbers_stay)
+    proved require kept_histories
+
+    days_stay = days.all_changes(before.days, (date, _, day) => {
+      day is not none
+        or (invitations.count_by(it => it.day, date) == 0
+          and walk_ins.count_by(it => it.day, date) == 0)
+    })
+
+    kept_rosters = checks.keeps_rule("a day that has anyone on it isn't removed", days_stay)
+    proved require kept_rosters
+
     check_new_bookings(before, after, edit checks)
-    check_removals(before, after, edit checks)
   }
 }
 
@@ -122,24 +139,6 @@ fn check_new_bookings(before: State, after: State, edit checks: saved_state.Chec
     )
   kept_apart = checks.keeps_rule("nobody is on a day both as invited and as a walk-in", are_apart)
   proved require kept_apart
-}
-
-fn check_removals(before: State, after: State, edit checks: saved_state.Checks) {
-  State { barbers, days, .. } = after
-
-  barbers_stay = barbers.all_changes(before.barbers, (id, _, barber) => {
-    barber is not none or not after.has_history(id)
-  })
-
-  kept_histories = checks.keeps_rule("a barber with a history isn't deleted", barbers_stay)
-  proved require kept_histories
-
-  days_stay = days.all_changes(before.days, (date, _, day) => {
-    day is not none or not after.has_anyone_on(date)
-  })
-
-  kept_rosters = checks.keeps_rule("a day that has anyone on it isn't removed", days_stay)
-  proved require kept_rosters
 }
 
 fn Invitation.is_slip(self, user_id: Str, now: Moment) -> Bool {
