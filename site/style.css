@@ -35,6 +35,7 @@ main > .contact { margin-block-end: 1.5rem }
 .note { white-space: pre-line; overflow-wrap: anywhere }
 .hint { display: block; margin-block-start: 0.3rem; color: var(--muted-foreground) }
 .settings { max-width: 32rem }
+.settings input { width: 100% }
 
 /* The list of days */
 .day-cards { display: grid; grid-template-columns: repeat(auto-fill, minmax(min(19rem, 100%), 1fr)); gap: 1rem; padding: 0; list-style: none }
