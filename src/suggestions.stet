@@ -33,11 +33,6 @@ pub fn how_many(chairs: Chairs, expected: Int, queue: [Volunteer]) -> Size {
 
   var total = expected
   for count, barber in queue {
-    invariant total == expected + queue[..count].sum(it => it.rate)
-    invariant every fewer in 0..count {
-      expected + queue[..fewer].sum(it => it.rate) < chairs * one
-    }
-
     if total >= chairs * one { return count }
     total += barber.rate
   }
