@@ -45,10 +45,10 @@ test "a barber can't be asked to another day until their rest is over, even afte
 
 test "of four helpers who ask one barber at once, for the same day or not, one succeeds" {
   play(() => {
+    malik = set_up(signed_in("admin"))
+    team = ["ann", "bo", "cy", "di"].map(name => joined(name))
+    dates = [march(6), march(6), march(13), march(20)]
     simulate(only: [], () => {
-      malik = set_up(signed_in("admin"))
-      team = ["ann", "bo", "cy", "di"].map(name => joined(name))
-      dates = [march(6), march(6), march(13), march(20)]
       replies =
         tasks.map_index(4, i => team[i].post_call(Server.invitations.invite(dates[i], malik)))
       expect replies.count(reply => reply.status() == 200) == 1
