@@ -15,7 +15,7 @@ Open http://127.0.0.1:8081 and sign in with those, as the first coordinator. Inv
 ## What's proved
 These hold for every change that the server can make (src/rules.stet), and are also checked as each is saved:
 - An invitation is only added once the barber's rest period has passed since each of their other invitations, whichever day those were for.
-- An invitation says who logged it and when. Only that person can remove it, within ten minutes, and while it has no reply or turnout.
+- An invitation says who logged it and when. Only that person can remove it, within ten minutes, and only if it has never had a reply or a turnout.
 - Nobody is invited while off the list, or to a day that has passed or is canceled. Turnout is only recorded for a day that has begun and isn't canceled. Working out today's date at the shelter is only tested.
 - Only a coordinator changes the barbers, the days or the shelter's settings. A barber or a day that has any history isn't deleted.
 

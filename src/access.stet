@@ -28,7 +28,10 @@ pub fn contact(db: State, user: User, today: Date, barber_id: Str) -> Contact? {
 // the barber's rest, so it's only for a slip that's noticed at once.
 pub fn take_back_refusal(user_id: Str, invitation: Invitation, now: Moment) -> Str? {
   if invitation.asked_by != user_id { return "Only whoever logged an invitation can take it back." }
-  if invitation.reply is not :unanswered or invitation.turnout is not :unknown {
+
+  // A row from before `was_followed_up` was added may have a reply or a turnout without it.
+  is_blank = invitation.reply is :unanswered and invitation.turnout is :unknown
+  if invitation.was_followed_up or not is_blank {
     return "That barber's reply or turnout has been recorded, so the invitation stands."
   }
 

@@ -6,6 +6,8 @@ import ./barbers { add_barber }
 import ./days { add_day, march }
 import ./main { play }
 import ./plans
+import ./state { Turnout }
+import ./turnouts { log_turnout }
 
 with scenarios
 
@@ -146,6 +148,31 @@ test "an invitation can't be taken back by someone else, after a reply, or after
     wait(10m + 1s)
     expect ann.send(take_back) fails e and e.message.contains("within ten minutes")
     expect not ann.send(Server.plans.for_day(march(6))).guests.any(guest => guest.may_take_back)
+  })
+}
+
+test "clearing a reply or a turnout doesn't let the invitation be taken back, even after a restart" {
+  play(() => {
+    (coordinator, ann, bo) = (signed_in("admin"), joined("ann"), joined("bo"))
+    for day in [1, 6] { add_day(coordinator, march(day)) }
+    (today, malik) = (march(1), add_barber(coordinator, "Malik", rest_days: 28))
+    ask(ann, today, malik)
+    if each(true, false) {
+      reply = each(Reply.refused, Reply.confirmed)
+      log_reply(ann, today, malik, reply)
+      ann.send(Server.invitations.set_reply(today, malik, Seen.of(reply), :unanswered))
+    } else {
+      turnout = each(Turnout.came, Turnout.absent)
+      log_turnout(ann, today, malik, turnout)
+      ann.send(Server.turnouts.set(today, malik, Seen.of(turnout), :unknown))
+    }
+
+    kill()
+    start([])
+    expect not ann.send(Server.plans.for_day(today)).guests[0].may_take_back
+    expect ann.send(Server.invitations.take_back(today, malik)) fails e
+      and e.message.contains("stands")
+    expect ask(bo, march(6), malik) fails e and e.message.contains("resting until March 29")
   })
 }
 

@@ -94,6 +94,14 @@ fn check_invitations(before: State, after: State, edit tx: saved_state.Tx) {
 
   kept_invitations = tx.keeps_rule("an invitation is only removed as a slip", only_slips_go)
   proved require kept_invitations
+
+  leave_a_trace = after.invitations.all_changes(before.invitations, (_, was, saved) => {
+    was?.is_untouched() != false or saved?.is_untouched() == false
+  })
+
+  kept_traces =
+    tx.keeps_rule("an invitation that has had a reply or a turnout stands", leave_a_trace)
+  proved require kept_traces
 }
 
 fn check_turnouts(before: State, after: State, edit tx: saved_state.Tx) {
@@ -142,7 +150,11 @@ fn check_new_bookings(before: State, after: State, edit checks: saved_state.Chec
 }
 
 fn Invitation.is_slip(self, user_id: Str, now: Moment) -> Bool {
-  @asked_by == user_id and now - @asked_at <= 10m and @reply is :unanswered and @turnout is :unknown
+  @asked_by == user_id and now - @asked_at <= 10m and @is_untouched()
+}
+
+fn Invitation.is_untouched(self) -> Bool {
+  @reply is :unanswered and @turnout is :unknown and not @was_followed_up
 }
 
 fn State.has_begun(self, date: Date, now: Moment) -> Bool {

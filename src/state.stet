@@ -51,6 +51,9 @@ pub data Invitation {
   asked_by: Text,
   reply: Reply = :unanswered,
   turnout: Turnout = :unknown,
+
+  // Each change to the reply or the turnout sets this, so that clearing one leaves a trace.
+  was_followed_up: Bool = false,
 }
 
 // A barber's id, and the date of a haircut day.

@@ -104,6 +104,26 @@ test "an invitation is only removed as a slip" {
   expect not may_remove(Invitation { ..slip, asked_by: "bo" })
   expect not may_remove(Invitation { ..slip, reply: each(:refused, :confirmed) })
   expect not may_remove(Invitation { ..slip, turnout: :came })
+  expect not may_remove(Invitation { ..slip, was_followed_up: true })
+}
+
+// Returns whether Rosa's invitation to today may go from `was` to `saved`.
+fn may_change(was: Invitation, saved: Invitation) -> Bool {
+  var before = sample_state()
+  before.days.insert(march(10), Day { chairs: 2 })
+  before.invitations.insert(("rosa", march(10)), was)
+  is_allowed_from(before, :coordinator, db => db.invitations.put(("rosa", march(10)), saved))
+}
+
+test "an invitation that has had a reply or a turnout never looks like a slip again" {
+  was = each(
+    Invitation { ..asked(), reply: :refused },
+    Invitation { ..asked(), turnout: :absent },
+    Invitation { ..asked(), was_followed_up: true },
+  )
+
+  expect may_change(was, Invitation { ..asked(), was_followed_up: true })
+  expect not may_change(was, asked())
 }
 
 test "an old invitation isn't removed, and nor is its barber or its day" {
