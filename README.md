@@ -17,7 +17,8 @@ These hold for every change that the server can make (src/rules.stet), and are a
 - An invitation is only added once the barber's rest period has passed since each of their other invitations, whichever day those were for.
 - An invitation says who logged it and when. Only that person can remove it, within ten minutes, and only if it has never had a reply or a turnout.
 - Nobody is invited while off the list, or to a day that has passed or is canceled. Turnout is only recorded for a day that has begun and isn't canceled. Working out today's date at the shelter is only tested.
-- Only a coordinator changes the barbers, the days or the shelter's settings. A barber or a day that has any history isn't deleted.
+- A reply doesn't change once its day has passed, or while it's canceled. A day isn't added in the past, or canceled while someone is recorded as having come.
+- Only a coordinator changes the barbers, the days, the shelter's settings or someone else's name. A barber or a day that has any history isn't deleted.
 
 These hold for the functions that do the sums (src/records.stet, src/rest.stet and src/suggestions.stet):
 - Until their turnout is recorded, a confirmed barber counts as one, a refusal as none, and an unanswered invitation at the barber's rate.

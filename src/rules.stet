@@ -14,13 +14,22 @@ pub State is saved_state.Stored {
     is_coordinator = tx.role >= Role.coordinator.rank()
 
     only_own_name = names.all_changes(before.names, (user_id, _, _) => user_id == tx.user_id)
-    tx.guard_rule("only a coordinator sets someone else's name", is_coordinator or only_own_name)
+    kept_names =
+      tx.keeps_rule("only a coordinator sets someone else's name", is_coordinator or only_own_name)
+    proved require kept_names
 
     kept_shelter = tx.keeps_rule(
       "only a coordinator sets up the shelter",
       is_coordinator or shelter == before.shelter,
     )
     proved require kept_shelter
+
+    // Every screen would fail if the saved zone couldn't be loaded.
+    kept_zone = tx.keeps_rule(
+      "the shelter's time zone is a real one",
+      shelter.time_zone == before.shelter.time_zone or tzdata.load(shelter.time_zone) is not none,
+    )
+    proved require kept_zone
 
     same_barbers = barbers.all_changes(before.barbers, (_, _, _) => false)
       and contacts.all_changes(before.contacts, (_, _, _) => false)
@@ -32,7 +41,9 @@ pub State is saved_state.Stored {
     kept_days = tx.keeps_rule("only a coordinator changes the days", is_coordinator or same_days)
     proved require kept_days
 
+    check_days(before, after, edit tx)
     check_invitations(before, after, edit tx)
+    check_replies(before, after, edit tx)
     check_turnouts(before, after, edit tx)
   }
 
@@ -58,6 +69,23 @@ pub State is saved_state.Stored {
 
     check_new_bookings(before, after, edit checks)
   }
+}
+
+fn check_days(before: State, after: State, edit tx: saved_state.Tx) {
+  are_to_come = after.days.all_changes(before.days, (date, was, _) => {
+    was is not none or date >= before.date_at(tx.now)
+  })
+
+  kept_dates = tx.keeps_rule("a day isn't added in the past", are_to_come)
+  proved require kept_dates
+
+  nobody_came = after.days.all_changes(before.days, (date, was, saved) => {
+    was?.is_canceled == true or saved?.is_canceled != true or not after.has_anyone_come(date)
+  })
+
+  kept_held =
+    tx.keeps_rule("a day isn't canceled while someone is recorded as having come", nobody_came)
+  proved require kept_held
 }
 
 fn check_invitations(before: State, after: State, edit tx: saved_state.Tx) {
@@ -94,6 +122,16 @@ fn check_invitations(before: State, after: State, edit tx: saved_state.Tx) {
 
   kept_invitations = tx.keeps_rule("an invitation is only removed as a slip", only_slips_go)
   proved require kept_invitations
+}
+
+fn check_replies(before: State, after: State, edit tx: saved_state.Tx) {
+  are_in_time = after.invitations.all_changes(before.invitations, ((_, date), was, saved) => {
+    (was?.reply else :unanswered) == (saved?.reply else :unanswered)
+      or (after.days.get(date)?.is_canceled == false and date >= before.date_at(tx.now))
+  })
+
+  kept_replies = tx.keeps_rule("a reply only changes while its day is open", are_in_time)
+  proved require kept_replies
 
   leave_a_trace = after.invitations.all_changes(before.invitations, (_, was, saved) => {
     was?.is_untouched() != false or saved?.is_untouched() == false
@@ -159,6 +197,12 @@ fn Invitation.is_untouched(self) -> Bool {
 
 fn State.has_begun(self, date: Date, now: Moment) -> Bool {
   @days.get(date)?.is_canceled == false and date <= @date_at(now)
+}
+
+// This doesn't call `count_who_came`, so that one slip can't change both the rule and its mutation.
+fn State.has_anyone_come(self, date: Date) -> Bool {
+  @walk_ins.count_by(it => it.day, date) > 0
+    or @invitations.all_with_key(it => it.day, date).values().any(it => it.turnout is :came)
 }
 
 // Whether each of the barber's other invitations was at least their rest period before `now`. This

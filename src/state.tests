@@ -62,6 +62,40 @@ test "only a coordinator changes the days" {
   expect not is_allowed(:helper, db => db.days.put(march(6), Day { chairs: 9 }))
 }
 
+test "the shelter's time zone is a real one" {
+  expect not is_allowed(:coordinator, db => db.shelter.time_zone = each("Mars/Olympus", ""))
+}
+
+test "a day isn't added in the past, by the shelter's calendar" {
+  expect is_allowed(:coordinator, db => db.days.put(march(10), Day { chairs: 2 }))
+  expect not is_allowed(:coordinator, db => db.days.put(march(8), Day { chairs: 2 }))
+
+  // It's still March 9 in Hawaii.
+  in_hawaii = State { shelter: Shelter { time_zone: "Pacific/Honolulu" } }
+  expect is_allowed_from(in_hawaii, :coordinator, db => db.days.put(march(9), Day { chairs: 2 }))
+  expect not is_allowed_from(State {}, :coordinator, db => db.days.put(march(9), Day { chairs: 2 }))
+}
+
+fn may_cancel_march_6(prepare: fn(edit State)) -> Bool {
+  var before = sample_state()
+  prepare(edit before)
+  is_allowed_from(before, :coordinator, db => db.days.put(march(6), Day {
+    chairs: 2,
+    is_canceled: true,
+  }))
+}
+
+test "a day isn't canceled while someone is recorded as having come" {
+  (came, walk_in) = (Invitation { ..asked(), turnout: :came }, WalkIn { logged_by: "ann" })
+  expect not may_cancel_march_6(db => db.invitations.put(("rosa", march(6)), came))
+  expect not may_cancel_march_6(db => db.walk_ins.put(("theo", march(6)), walk_in))
+  expect may_cancel_march_6(db => {
+    db.invitations.put(("rosa", march(6)), Invitation { ..came, turnout: :absent })
+    db.invitations.put(("rosa", march(9)), came)
+    db.walk_ins.put(("theo", march(9)), walk_in)
+  })
+}
+
 test "nobody is invited during their rest period, whoever asks" {
   role = each(Role.helper, Role.coordinator)
   expect is_allowed(role, db => db.invitations.put(("rosa", march(13)), asked()))
@@ -107,12 +141,24 @@ test "an invitation is only removed as a slip" {
   expect not may_remove(Invitation { ..slip, was_followed_up: true })
 }
 
-// Returns whether Rosa's invitation to today may go from `was` to `saved`.
-fn may_change(was: Invitation, saved: Invitation) -> Bool {
+// Returns whether Rosa's invitation to that day of March may go from `was` to `saved`.
+fn may_change(was: Invitation, saved: Invitation, day: Int = 10) -> Bool {
   var before = sample_state()
   before.days.insert(march(10), Day { chairs: 2 })
-  before.invitations.insert(("rosa", march(10)), was)
-  is_allowed_from(before, :coordinator, db => db.invitations.put(("rosa", march(10)), saved))
+  before.invitations.insert(("rosa", march(day)), was)
+  is_allowed_from(before, :coordinator, db => db.invitations.put(("rosa", march(day)), saved))
+}
+
+test "a reply doesn't change once its day has passed, or while it's canceled" {
+  was = Invitation { ..asked(), reply: each(Reply.unanswered, Reply.confirmed, Reply.refused) }
+  saved = Invitation {
+    ..was,
+    reply: each(Reply.unanswered, Reply.confirmed, Reply.refused),
+    was_followed_up: true,
+  }
+
+  expect may_change(was, saved, day: 10) and may_change(was, saved, day: 13)
+  expect may_change(was, saved, day: each(9, 27)) == (saved.reply == was.reply)
 }
 
 test "an invitation that has had a reply or a turnout never looks like a slip again" {
