@@ -20,6 +20,12 @@ pub fn find(db: State, date: Date) -> Day {
   db.days.get(date) else fail calls.not_found("There's no haircut day on that date.")
 }
 
+// Returns none unless barbers can still be asked to this day.
+pub fn find_open(db: State, date: Date, today: Date) -> Day? {
+  day = try db.days.get(date)
+  if stage_of(date, day, today) is :upcoming | :today { day } else { none }
+}
+
 // Fails unless barbers can still be asked to this day.
 pub fn check_is_open(db: State, date: Date, now: Moment) {
   match stage_of(date, find(db, date), db.date_at(now)) {

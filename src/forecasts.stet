@@ -15,17 +15,16 @@ pub data Forecast {
 }
 
 // Everyone who can be asked to this day, in turn.
-pub fn queue_for(db: State, date: Date, everyone: [Volunteer]) -> List<Volunteer> {
+pub fn queue_for(db: State, date: Date, today: Date, everyone: [Volunteer]) -> List<Volunteer> {
+  if days.find_open(db, date, today) is none { return [] }
   suggestions.in_turn(everyone.filter(barber => not db.is_on(barber.id, date)))
 }
 
 // Returns none unless the day is still open to invitations.
 pub fn for_day(db: State, date: Date, today: Date, everyone: [Volunteer]) -> Forecast? {
-  day = try db.days.get(date)
-  if days.stage_of(date, day, today) is :past | :canceled { return none }
-
+  day = try days.find_open(db, date, today)
   expected = everyone.sum(barber => share_of(db, date, barber))
-  queue = queue_for(db, date, everyone)
+  queue = queue_for(db, date, today, everyone)
   to_ask = suggestions.how_many(day.chairs, expected, queue)
   Forecast {
     certain: count_certain(db, date) * one,

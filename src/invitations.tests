@@ -117,6 +117,18 @@ test "nobody is asked while off the list, or to a day that has passed or doesn't
   })
 }
 
+test "nobody is in line for a day that has passed or is canceled" {
+  play(() => {
+    coordinator = signed_in("admin")
+    _ = set_up(coordinator)
+    add_day(coordinator, march(1))
+    coordinator.send(Server.days.set_canceled(march(6), true))
+    wait(15h)
+    lines = [1, 6, 13].map(day => coordinator.send(Server.plans.for_day(march(day))).queue.size)
+    expect lines == [0, 0, 1]
+  })
+}
+
 test "a reply from an old screen doesn't undo a newer one, or come after the day" {
   play(() => {
     coordinator = signed_in("admin")

@@ -74,7 +74,7 @@ export query for_day(user: User, db: State, now: Now, date: Date) -> Plan {
     walk_ins: everyone.filter(it => db.walk_ins.has((it.id, date))),
     others: everyone.filter(it => not db.is_on(it.id, date)),
     forecast: forecasts.for_day(db, date, today, everyone),
-    queue: forecasts.queue_for(db, date, everyone),
+    queue: forecasts.queue_for(db, date, today, everyone),
     sooner_day: sooner_day(db, date, today, everyone),
   }
 }
