@@ -1,6 +1,7 @@
 // How many barbers to expect on a day, and whom to ask to fill its chairs.
 import time { Date }
 import ../share/shares { Share, one }
+import ./brief
 import ./days
 import ./records
 import ./state { State }
@@ -16,8 +17,24 @@ pub data Forecast {
 
 // Everyone who can be asked to this day, in turn.
 pub fn queue_for(db: State, date: Date, today: Date, everyone: [Volunteer]) -> List<Volunteer> {
+  spec is_open = brief.is_open(db, date, today)
+  claim every barber in result {
+    is_open and everyone.has(barber) and is_in_line(db, date, barber)
+  }
+
+  claim every barber in everyone {
+    if is_open and is_in_line(db, date, barber) { result.has(barber) }
+  }
+
+  claim if everyone.all_distinct(it => it.id) { result.all_distinct(it => it.id) }
+  claim suggestions.is_in_turn(result)
+
   if days.find_open(db, date, today) is none { return [] }
   suggestions.in_turn(everyone.filter(barber => not db.is_on(barber.id, date)))
+}
+
+spec fn is_in_line(db: State, date: Date, barber: Volunteer) -> Bool {
+  barber.availability is :free and not brief.is_on(db, barber.id, date)
 }
 
 // Returns none unless the day is still open to invitations.

@@ -5,6 +5,7 @@ import server/backend { Now, Tx, User }
 import ./access
 import ./account
 import ./barbers
+import ./brief
 import ./days
 import ./rest
 import ./state { Barber, Invitation, Reply, State }
@@ -12,6 +13,15 @@ import ./state { Barber, Invitation, Reply, State }
 // A helper logs an invitation before they phone. Changes are made one at a time, so if two helpers
 // pick the same barber, the second is stopped before the barber is bothered.
 export mutation invite(_user: User, edit db: State, edit tx: Tx, date: Date, barber_id: Text) {
+  // The rules would hold if every invitation were refused, so this says exactly which are saved.
+  claim succeeds == brief.can_be_invited(old db, barber_id, date, tx.now)
+  claim if succeeds {
+    db.invitations.row((barber_id, date)) == Invitation { asked_at: tx.now, asked_by: tx.user_id }
+  }
+
+  claim db.invitations.differs_only_at(old db.invitations, (barber_id, date))
+  claim identical(db, State { ..old db, invitations: db.invitations })
+
   days.check_is_open(db, date, tx.now)
   barber = barbers.find(db, barber_id)
   if db.invitations.get((barber_id, date)) is some(earlier) {

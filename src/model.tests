@@ -2,7 +2,8 @@
 // real one, so that one slip can't change both. plans.tests plays random histories on the two.
 import ./state { Reply, Turnout }
 
-// The model counts in 27,720ths of a barber. With twelve days, every rate is a whole number of those.
+// The model counts in 27,720ths of a barber. With twelve days, every rate is a whole number of
+// those.
 pub const whole = 27_720
 pub const last_day = 12
 
@@ -10,7 +11,7 @@ pub const last_day = 12
 pub data Slot { barber: Int, day: Int }
 
 pub type Step =
-  pass(seconds: Int)
+  | pass(seconds: Int)
   | add_day(day: Int, chairs: Int)
   | set_canceled(day: Int, is_canceled: Bool)
   | set_barber(barber: Int, wishes: Wishes)
@@ -25,7 +26,13 @@ pub type Step =
 pub data Wishes { rest_days: Int, is_on_list: Bool = true }
 
 // These list every reply and turnout that was logged, with the latest last.
-pub data Request { slot: Slot, helper: Text, at: Int, replies: List<Reply> = [], turnouts: List<Turnout> = [] }
+pub data Request {
+  slot: Slot,
+  helper: Text,
+  at: Int,
+  replies: List<Reply> = [],
+  turnouts: List<Turnout> = [],
+}
 
 pub fn Request.reply(self) -> Reply { @replies.last() else :unanswered }
 pub fn Request.turnout(self) -> Turnout { @turnouts.last() else :unknown }
@@ -92,12 +99,18 @@ pub fn Model.is_free(self, barber: Int) -> Bool {
 }
 
 fn Model.may_ask(self, slot: Slot) -> Bool {
-  @is_open(slot.day) and @is_free(slot.barber) and @request(slot) is none and not @walk_ins.has(slot)
+  @is_open(slot.day)
+    and @is_free(slot.barber)
+    and @request(slot) is none
+    and not @walk_ins.has(slot)
 }
 
 fn Model.may_take_back(self, helper: Str, slot: Slot) -> Bool {
   request = @request(slot) else return false
-  request.helper == helper and @now <= request.at + 600 and request.replies.is_empty() and request.turnouts.is_empty()
+  request.helper == helper
+    and @now <= request.at + 600
+    and request.replies.is_empty()
+    and request.turnouts.is_empty()
 }
 
 // ## What a helper is shown
@@ -112,7 +125,10 @@ pub fn Model.last_asked(self, barber: Int) -> Int? {
 pub fn Model.record(self, barber: Int) -> (Int, Int) {
   var came = 0, asked = 0
   for it in @requests {
-    if it.slot.barber != barber or it.slot.day >= @today() or @canceled.has(it.slot.day) { continue }
+    if it.slot.barber != barber or it.slot.day >= @today() or @canceled.has(it.slot.day) {
+      continue
+    }
+
     if it.reply() is not :refused and it.turnout() is :unknown { continue }
     asked += 1
     if it.turnout() is :came { came += 1 }
@@ -138,7 +154,9 @@ pub fn Model.counts_as(self, slot: Slot) -> Int {
   }
 }
 
-pub fn Model.expected(self, day: Int) -> Int { @everyone().sum(barber => @counts_as(Slot { barber, day })) }
+pub fn Model.expected(self, day: Int) -> Int {
+  @everyone().sum(barber => @counts_as(Slot { barber, day }))
+}
 
 pub fn Model.came_to(self, day: Int) -> Int {
   @everyone().count(barber => {
@@ -149,7 +167,9 @@ pub fn Model.came_to(self, day: Int) -> Int {
 
 // How many have confirmed or arrived.
 pub fn Model.certain(self, day: Int) -> Int {
-  @came_to(day) + @requests.count(it => it.slot.day == day and it.turnout() is :unknown and it.reply() is :confirmed)
+  @came_to(day) + @requests.count(
+    it => it.slot.day == day and it.turnout() is :unknown and it.reply() is :confirmed
+  )
 }
 
 // Those who may be asked to the day, with the longest wait first, and then in the order that they

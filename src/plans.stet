@@ -5,10 +5,12 @@ import ../share/shares { Share }
 import ./access
 import ./account
 import ./barbers { Reach }
+import ./brief
 import ./days { Setup, Stage }
 import ./forecasts { Forecast }
 import ./records
 import ./state { Day, Reply, State, Turnout }
+import ./suggestions
 import ./volunteers { Volunteer }
 
 // `unrecorded` counts those who didn't refuse, and whose turnout nobody has recorded.
@@ -64,6 +66,27 @@ pub data Plan {
 }
 
 export query for_day(user: User, db: State, now: Now, date: Date) -> Plan {
+  claim fails == (db.days.row(date) is none)
+
+  // The line has everyone whom `invitations.invite` would accept, once each, and nobody else.
+  claim if succeeds {
+    every barber in result.queue { brief.can_be_invited(db, barber.id, date, now) }
+  }
+
+  claim if succeeds {
+    every id: Text {
+      if brief.can_be_invited(db, id, date, now) { result.queue.any(it => it.id == id) }
+    }
+  }
+
+  claim if succeeds { result.queue.all_distinct(it => it.id) }
+
+  // Those who have gone longest without being asked come first.
+  claim if succeeds { suggestions.is_in_turn(result.queue) }
+  claim if succeeds {
+    every barber in result.queue { barber.is_true(db, now) }
+  }
+
   (today, everyone) = (db.date_at(now), volunteers.everyone(db, now))
   guests = everyone.filter_map(it => as_guest(db, user, now, date, it))
   Plan {

@@ -1,5 +1,6 @@
 // Whether a barber may be asked.
 import server/backend { Now }
+import ./brief
 import ./state { Barber, State }
 
 pub type Availability = free | resting(until: Moment) | off_list
@@ -19,5 +20,10 @@ pub fn availability(barber: Barber, last_asked: Moment?, now: Now) -> Availabili
 
 // When the barber was last asked, whichever day that was for, and whatever came of it.
 pub fn last_asked(db: State, barber_id: Str) -> Moment? {
-  db.invitations.all().under(barber_id).values().map(invitation => invitation.asked_at).max()
+  claim brief.was_last_asked(db, barber_id, result)
+
+  invitations = db.invitations.all().under(barber_id).to_list()
+  ((_, date), latest) = try invitations.max_by(((_, invitation)) => invitation.asked_at)
+  prove db.invitations.row((barber_id, date))?.asked_at == latest.asked_at
+  latest.asked_at
 }

@@ -208,6 +208,13 @@ fn State.has_anyone_come(self, date: Date) -> Bool {
 // Whether each of the barber's other invitations was at least their rest period before `now`. This
 // shares no code with rest.stet, so that one slip can't change both.
 fn State.had_rested(self, booking: Booking, now: Moment) -> Bool {
+  claim result
+    == (@barbers.row(booking.0) is some(barber) and every date: Date {
+      if date != booking.1 and @invitations.row((booking.0, date)) is some(other) {
+        now - other.asked_at >= 24h * barber.rest_days
+      }
+    })
+
   barber = @barbers.get(booking.0) else return false
   @invitations.all().under(booking.0).to_list().all(((other_booking, other)) => {
     other_booking == booking or now - other.asked_at >= 24h * barber.rest_days

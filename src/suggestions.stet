@@ -7,13 +7,17 @@ import ./volunteers { Volunteer }
 // their order.
 pub fn in_turn(barbers: [Volunteer]) -> List<Volunteer> {
   claim is_permutation(result, barbers.filter(barber => barber.availability is :free))
-  claim every later in 0..result.size {
-    every earlier in 0..later { has_waited_as_long(result[earlier], result[later]) }
-  }
+  claim is_in_turn(result)
 
   barbers
     .filter(barber => barber.availability is :free)
     .sorted_by(barber => (barber.last_asked is not none, barber.last_asked else Moment.epoch()))
+}
+
+pub spec fn is_in_turn(queue: [Volunteer]) -> Bool {
+  every later in 0..queue.size {
+    every earlier in 0..later { has_waited_as_long(queue[earlier], queue[later]) }
+  }
 }
 
 spec fn has_waited_as_long(barber: Volunteer, other: Volunteer) -> Bool {

@@ -2,6 +2,7 @@
 import time { Date }
 import server/backend { Now }
 import ../share/shares { Share }
+import ./brief
 import ./days
 import ./records { Outcome, Record }
 import ./rest { Availability }
@@ -19,13 +20,34 @@ pub data Volunteer {
   rate: Share,
 }
 
+// Whether this is what the saved rows say of the barber who has this id.
+pub spec fn Volunteer.is_true(self, db: State, now: Moment) -> Bool {
+  barber = db.barbers.row(@id) else return false
+  (@name, @note, @rest_days) == (barber.name, barber.note, barber.rest_days)
+    and brief.was_last_asked(db, @id, @last_asked)
+    and (@availability is :free) == brief.is_free(db, @id, barber, now)
+}
+
+pub spec fn is_everyone(db: State, now: Moment, listed: [Volunteer]) -> Bool {
+  rows = db.barbers.entries()
+  listed.size == rows.size
+    and every at in 0..rows.size { listed[at].id == rows[at].0 and listed[at].is_true(db, now) }
+}
+
 // Gives them in the order that they were added.
 pub fn everyone(db: State, now: Now) -> List<Volunteer> {
+  claim is_everyone(db, now, result)
+  claim result.all_distinct(it => it.id)
+
   today = db.date_at(now)
   db.barbers.all().to_list().map(((id, barber)) => describe(db, id, barber, now, today))
 }
 
 pub fn describe(db: State, id: Str, barber: Barber, now: Now, today: Date) -> Volunteer {
+  proved require db.barbers.row(id) == barber
+
+  claim result.id == id and result.is_true(db, now)
+
   last_asked = rest.last_asked(db, id)
   invitations = db.invitations.all().under(id).to_list()
   record =
