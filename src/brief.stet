@@ -1,7 +1,8 @@
 // What the words in SPEC.md and NOTES.md mean, in terms of the saved rows. Only claims use these.
 // They don't call the code that they judge, so that one slip can't change both.
 import time { Date }
-import ./state { Barber, State }
+import ../share/shares { one }
+import ./state { Barber, Booking, Invitation, State }
 
 // ## Asking
 
@@ -34,4 +35,53 @@ pub spec fn was_last_asked(db: State, id: Str, latest: Moment?) -> Bool {
   (any date: Date { db.invitations.row((id, date))?.asked_at == moment }) and every date: Date {
     if db.invitations.row((id, date)) is some(invitation) { invitation.asked_at <= moment }
   }
+}
+
+// ## Counting
+
+pub spec fn invitations_of(db: State, id: Str) -> List<(Booking, Invitation)> {
+  db.invitations.entries().filter(((booking, _)) => booking.0 == id)
+}
+
+pub spec fn was_held(db: State, date: Date, today: Date) -> Bool {
+  db.days.row(date) is some(day) and not day.is_canceled and date < today
+}
+
+pub spec fn times_came(db: State, id: Str, today: Date) -> Int {
+  invitations_of(db, id)
+    .count(((booking, it)) => was_held(db, booking.1, today) and it.turnout is :came)
+}
+
+// A day is left out if they didn't refuse, and nobody has recorded whether they came.
+pub spec fn times_asked(db: State, id: Str, today: Date) -> Int {
+  invitations_of(db, id).count(((booking, it)) => {
+    was_held(db, booking.1, today) and (it.reply is :refused or it.turnout is not :unknown)
+  })
+}
+
+// Their past attendance rate, rounded up to a billionth, or half if they're new.
+pub spec fn rate(db: State, id: Str, today: Date) -> Int {
+  asked = times_asked(db, id, today)
+  if asked == 0 { one / 2 } else { (times_came(db, id, today) * one).ceil_div(asked) }
+}
+
+// They've come, or they've confirmed and their turnout isn't recorded yet.
+pub spec fn is_certain(db: State, id: Str, date: Date) -> Bool {
+  if db.walk_ins.row((id, date)) is not none { return true }
+  invitation = db.invitations.row((id, date)) else return false
+  invitation.turnout is :came or (invitation.turnout is :unknown and invitation.reply is :confirmed)
+}
+
+pub spec fn counts_as(db: State, id: Str, date: Date, today: Date) -> Int {
+  if is_certain(db, id, date) { return one }
+  invitation = db.invitations.row((id, date)) else return 0
+  if invitation.turnout is :unknown and invitation.reply is :unanswered {
+    rate(db, id, today)
+  } else {
+    0
+  }
+}
+
+pub spec fn estimate(db: State, date: Date, today: Date) -> Int {
+  db.barbers.entries().sum(((id, _)) => counts_as(db, id, date, today))
 }

@@ -67,6 +67,7 @@ pub data Plan {
 
 export query for_day(user: User, db: State, now: Now, date: Date) -> Plan {
   claim fails == (db.days.row(date) is none)
+  claim if succeeds { result.today == db.date_at(now) }
 
   // The line has everyone whom `invitations.invite` would accept, once each, and nobody else.
   claim if succeeds {
@@ -84,7 +85,7 @@ export query for_day(user: User, db: State, now: Now, date: Date) -> Plan {
   // Those who have gone longest without being asked come first.
   claim if succeeds { suggestions.is_in_turn(result.queue) }
   claim if succeeds {
-    every barber in result.queue { barber.is_true(db, now) }
+    every barber in result.queue { barber.is_true(db, now, result.today) }
   }
 
   (today, everyone) = (db.date_at(now), volunteers.everyone(db, now))

@@ -4,9 +4,10 @@ import server/backend { Now }
 import ../share/shares { Share }
 import ./brief
 import ./days
+import ./lemmas
 import ./records { Outcome, Record }
 import ./rest { Availability }
-import ./state { Barber, Invitation, Name, Note, RestDays, State }
+import ./state { Barber, Booking, Invitation, Name, Note, RestDays, State }
 
 // Every helper may see all of this.
 pub data Volunteer {
@@ -21,23 +22,32 @@ pub data Volunteer {
 }
 
 // Whether this is what the saved rows say of the barber who has this id.
-pub spec fn Volunteer.is_true(self, db: State, now: Moment) -> Bool {
+pub spec fn Volunteer.is_true(self, db: State, now: Moment, today: Date) -> Bool {
   barber = db.barbers.row(@id) else return false
   (@name, @note, @rest_days) == (barber.name, barber.note, barber.rest_days)
     and brief.was_last_asked(db, @id, @last_asked)
     and (@availability is :free) == brief.is_free(db, @id, barber, now)
+    and @has_true_record(db, today)
 }
 
-pub spec fn is_everyone(db: State, now: Moment, listed: [Volunteer]) -> Bool {
+pub spec fn Volunteer.has_true_record(self, db: State, today: Date) -> Bool {
+  @record.came == brief.times_came(db, @id, today)
+    and @record.asked == brief.times_asked(db, @id, today)
+    and @rate == brief.rate(db, @id, today)
+}
+
+// Whether these are the saved barbers, once each.
+pub spec fn is_everyone(db: State, listed: [Volunteer]) -> Bool {
   rows = db.barbers.entries()
-  listed.size == rows.size
-    and every at in 0..rows.size { listed[at].id == rows[at].0 and listed[at].is_true(db, now) }
+  listed.size == rows.size and every at in 0..rows.size { listed[at].id == rows[at].0 }
 }
 
 // Gives them in the order that they were added.
 pub fn everyone(db: State, now: Now) -> List<Volunteer> {
-  claim is_everyone(db, now, result)
+  claim is_everyone(db, result)
   claim result.all_distinct(it => it.id)
+  spec date = db.date_at(now)
+  claim every barber in result { barber.is_true(db, now, date) }
 
   today = db.date_at(now)
   db.barbers.all().to_list().map(((id, barber)) => describe(db, id, barber, now, today))
@@ -46,12 +56,9 @@ pub fn everyone(db: State, now: Now) -> List<Volunteer> {
 pub fn describe(db: State, id: Str, barber: Barber, now: Now, today: Date) -> Volunteer {
   proved require db.barbers.row(id) == barber
 
-  claim result.id == id and result.is_true(db, now)
+  claim result.id == id and result.is_true(db, now, today)
 
-  last_asked = rest.last_asked(db, id)
-  invitations = db.invitations.all().under(id).to_list()
-  record =
-    records.record_of(invitations.map(((booking, it)) => outcome_of(db, booking.1, it, today)))
+  (last_asked, record) = (rest.last_asked(db, id), record_for(db, id, today))
   Volunteer {
     id,
     name: barber.name,
@@ -62,6 +69,34 @@ pub fn describe(db: State, id: Str, barber: Barber, now: Now, today: Date) -> Vo
     record,
     rate: record.rate(),
   }
+}
+
+fn record_for(db: State, id: Str, today: Date) -> Record {
+  claim result.came == brief.times_came(db, id, today)
+  claim result.asked == brief.times_asked(db, id, today)
+
+  invitations = invitations_of(db, id)
+  outcomes = invitations.map(((booking, it)) => outcome_of(db, booking.1, it, today))
+  prove every at, (booking, it) in invitations {
+    (outcomes[at].stage is :past) == brief.was_held(db, booking.1, today)
+      and outcomes[at].reply == it.reply
+      and outcomes[at].turnout == it.turnout
+  }
+
+  records.record_of(outcomes)
+}
+
+fn invitations_of(db: State, id: Str) -> List<(Booking, Invitation)> {
+  claim is_permutation(result, brief.invitations_of(db, id))
+
+  found = db.invitations.all().under(id).to_list()
+  spec saved = brief.invitations_of(db, id)
+  prove found.all_distinct(row => row.0)
+  prove saved.all_distinct(row => row.0)
+  prove every row in found { saved.has(row) }
+  prove every row in saved { found.has(row) }
+  proof lemmas.same_rows_are_a_permutation(found, saved)
+  found
 }
 
 pub fn outcome_of(db: State, date: Date, invitation: Invitation, today: Date) -> Outcome {
