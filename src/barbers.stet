@@ -25,6 +25,10 @@ pub data Details {
 }
 
 export query list(_user: User, db: State, now: Now) -> List<Volunteer> {
+  spec today = db.date_at(now)
+  claim succeeds and volunteers.is_everyone(db, result)
+  claim succeeds and every barber in result { barber.is_true(db, now, today) }
+
   volunteers.everyone(db, now)
 }
 

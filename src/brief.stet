@@ -72,6 +72,10 @@ pub spec fn is_certain(db: State, id: Str, date: Date) -> Bool {
   invitation.turnout is :came or (invitation.turnout is :unknown and invitation.reply is :confirmed)
 }
 
+pub spec fn count_certain(db: State, date: Date) -> Int {
+  db.barbers.entries().count(((id, _)) => is_certain(db, id, date))
+}
+
 pub spec fn counts_as(db: State, id: Str, date: Date, today: Date) -> Int {
   if is_certain(db, id, date) { return one }
   invitation = db.invitations.row((id, date)) else return 0

@@ -4,7 +4,7 @@ import ../share/shares { Share, one }
 import ./brief
 import ./days
 import ./records
-import ./state { State }
+import ./state { Invitation, State }
 import ./suggestions
 import ./volunteers { Volunteer }
 
@@ -13,6 +13,19 @@ pub data Forecast {
   expected: Int,  // with the unanswered invitations too
   if_asked: Int,  // with the suggested barbers too
   to_ask: Size,   // how many are suggested, from the front of the day's queue
+}
+
+pub spec fn Forecast.is_true(self, db: State, date: Date, today: Date) -> Bool {
+  @expected == brief.estimate(db, date, today) and @certain == brief.count_certain(db, date) * one
+}
+
+// The suggested barbers are the fewest from the front of `queue` that would fill the chairs, or all
+// of them if that's still too few.
+pub spec fn Forecast.is_just_enough(self, chairs: Int, queue: [Volunteer]) -> Bool {
+  @to_ask <= queue.size
+    and @if_asked == @expected + queue[..@to_ask].sum(it => it.rate)
+    and (@to_ask == queue.size or @if_asked >= chairs * one)
+    and every fewer in 0..@to_ask { @expected + queue[..fewer].sum(it => it.rate) < chairs * one }
 }
 
 // Everyone who can be asked to this day, in turn.
@@ -39,25 +52,51 @@ spec fn is_in_line(db: State, date: Date, barber: Volunteer) -> Bool {
 
 // Returns none unless the day is still open to invitations.
 pub fn for_day(db: State, date: Date, today: Date, everyone: [Volunteer]) -> Forecast? {
+  proved require volunteers.is_everyone(db, everyone)
+  proved require every barber in everyone { barber.has_true_record(db, today) }
+
+  claim (result is not none) == brief.is_open(db, date, today)
+  claim if result is some(forecast) { forecast.is_true(db, date, today) }
+  claim if result is some(forecast) and db.days.row(date) is some(day) {
+    forecast.is_just_enough(day.chairs, queue_for(db, date, today, everyone))
+  }
+
+  // No more are ever called certain than are expected, and nobody is bothered for a full day.
+  claim if result is some(forecast) { forecast.certain <= forecast.expected }
+  claim if result is some(forecast) and db.days.row(date) is some(day) {
+    forecast.certain < day.chairs * one or forecast.to_ask == 0
+  }
+
   day = try days.find_open(db, date, today)
-  expected = everyone.sum(barber => share_of(db, date, barber))
+  parts = everyone.map(barber => part_of(db, date, barber))
+  expected = parts.sum(part => part.share)
   queue = queue_for(db, date, today, everyone)
   to_ask = suggestions.how_many(day.chairs, expected, queue)
   Forecast {
-    certain: count_certain(db, date) * one,
+    certain: parts.count(part => part.is_certain) * one,
     expected,
     if_asked: expected + queue[..to_ask].sum(barber => barber.rate),
     to_ask,
   }
 }
 
-fn share_of(db: State, date: Date, barber: Volunteer) -> Share {
-  if db.walk_ins.has((barber.id, date)) { return one }
-  invitation = db.invitations.get((barber.id, date)) else return 0
-  records.counts_as(invitation.reply, invitation.turnout, barber.record)
-}
+// What one barber adds to a day's estimate.
+data Part { share: Share, is_certain: Bool }
 
-fn count_certain(db: State, date: Date) -> Int {
-  awaited = db.invitations_to(date).count(it => it.turnout is :unknown and it.reply is :confirmed)
-  awaited + db.count_who_came(date)
+fn part_of(db: State, date: Date, barber: Volunteer) -> Part {
+  claim every today: Date {
+    if barber.has_true_record(db, today) {
+      result.share == brief.counts_as(db, barber.id, date, today)
+    }
+  }
+
+  claim result.is_certain == brief.is_certain(db, barber.id, date)
+
+  if db.walk_ins.has((barber.id, date)) { return Part { share: one, is_certain: true } }
+  Invitation { reply, turnout, .. } = db.invitations.get((barber.id, date))
+    else return Part { share: 0, is_certain: false }
+  Part {
+    share: records.counts_as(reply, turnout, barber.record),
+    is_certain: turnout is :came or (turnout is :unknown and reply is :confirmed),
+  }
 }

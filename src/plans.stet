@@ -29,7 +29,21 @@ pub data ComingDay { summary: Summary, forecast: Forecast? }
 // `coming` begins with the soonest, and `past` with the latest.
 pub data Overview { today: Date, coming: List<ComingDay>, past: List<Summary> }
 
-export query overview(_user: User, db: State, now: Now) -> Overview {
+export query overview(user: User, db: State, now: Now) -> Overview {
+  claim succeeds and result.today == db.date_at(now)
+  claim succeeds and every day in result.coming {
+    (day.forecast is not none) == brief.is_open(db, day.summary.date, result.today)
+  }
+
+  claim succeeds and every day in result.coming {
+    if day.forecast is some(forecast) { forecast.is_true(db, day.summary.date, result.today) }
+  }
+
+  // Each day has the figures that its own screen has.
+  claim succeeds and every day in result.coming {
+    if for_day(user, db, now, day.summary.date) returns plan { plan.forecast == day.forecast }
+  }
+
   (today, everyone) = (db.date_at(now), volunteers.everyone(db, now))
   coming = db.days.all().from(today).to_list().map(((date, day)) => ComingDay {
     summary: summarize(db, date, day, today),
@@ -88,6 +102,31 @@ export query for_day(user: User, db: State, now: Now, date: Date) -> Plan {
     every barber in result.queue { barber.is_true(db, now, result.today) }
   }
 
+  // An open day has an estimate, which counts the saved rows as the brief says, and just enough
+  // suggestions.
+  claim if succeeds {
+    (result.forecast is not none) == brief.is_open(db, date, result.today)
+  }
+
+  claim if succeeds and result.forecast is some(forecast) {
+    forecast.is_true(db, date, result.today)
+  }
+
+  claim if succeeds and result.forecast is some(forecast) {
+    db.days.row(date)?.chairs == result.summary.setup.chairs
+      and forecast.is_just_enough(result.summary.setup.chairs, result.queue)
+  }
+
+  // Each guest is shown with what they add to that estimate. The rules keep a guest from being a
+  // walk-in too.
+  claim if succeeds {
+    every guest in result.guests {
+      if db.walk_ins.row((guest.volunteer.id, date)) is none {
+        guest.counts_as == brief.counts_as(db, guest.volunteer.id, date, result.today)
+      }
+    }
+  }
+
   (today, everyone) = (db.date_at(now), volunteers.everyone(db, now))
   guests = everyone.filter_map(it => as_guest(db, user, now, date, it))
   Plan {
@@ -105,12 +144,25 @@ export query for_day(user: User, db: State, now: Now, date: Date) -> Plan {
 
 // The first day before `date` that still needs invitations, and so competes for the same barbers.
 fn sooner_day(db: State, date: Date, today: Date, everyone: [Volunteer]) -> Date? {
+  proved require volunteers.is_everyone(db, everyone)
+  proved require every barber in everyone { barber.has_true_record(db, today) }
+
   db.days.all().from(today).before(date).keys().first_where(sooner => {
     forecasts.for_day(db, sooner, today, everyone) is some(it) and it.to_ask > 0
   })
 }
 
 fn as_guest(db: State, user: User, now: Moment, date: Date, volunteer: Volunteer) -> Guest? {
+  claim if result is some(guest) and db.walk_ins.row((volunteer.id, date)) is none {
+    every today: Date {
+      if volunteer.has_true_record(db, today) {
+        guest.counts_as == brief.counts_as(db, volunteer.id, date, today)
+      }
+    }
+  }
+
+  claim if result is some(guest) { guest.volunteer == volunteer }
+
   invitation = try db.invitations.get((volunteer.id, date))
   Guest {
     volunteer,

@@ -17,6 +17,11 @@ pub data Entry { key date: Date, request: Request? }
 pub data Profile { volunteer: Volunteer, contact: Reach?, history: List<Entry>, may_edit: Bool }
 
 export query one(user: User, db: State, now: Now, id: Text) -> Profile {
+  claim fails == (db.barbers.row(id) is none)
+  claim if succeeds {
+    result.volunteer.id == id and result.volunteer.is_true(db, now, db.date_at(now))
+  }
+
   today = db.date_at(now)
   Profile {
     volunteer: volunteers.describe(db, id, barbers.find(db, id), now, today),
