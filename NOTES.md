@@ -7,6 +7,7 @@ The brief leaves these open. Each says what the app does for now.
 - **Should a barber who has never turned up be suggested?** Yes, in their turn, counting as none. Skipping them would mean that one missed day takes them off the list for good.
 - **When does a rest period begin and end?** It begins when an invitation is logged, whatever the reply, and lasts that many times 24 hours. Someone with a week's rest who is asked on Monday at 3 PM can be asked again from 3 PM the next Monday, give or take a change of the clocks.
 - **Can an invitation be taken back?** Only as a slip of the finger: by whoever logged it, within ten minutes, and only if no reply or turnout has ever been recorded for it, even one that was cleared again. It's then as if the barber had never been asked.
+- **Should a coordinator see the invitations that were taken back?** A helper can press Ask, read the barber's number and take the invitation back, and no screen shows that afterward. For now, only the server's log does, with the helper's id and the barber's.
 
 ## Rules that always hold
 

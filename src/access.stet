@@ -11,17 +11,22 @@ pub fn is_coordinator(user: User) -> Bool { user.role >= Role.coordinator.rank()
 
 // Returns none if the user may not see how to reach this barber. A helper has to log an invitation
 // to see that, so they aren't led to phone someone who is resting.
-pub fn contact(db: State, user: User, today: Date, barber_id: Str) -> Contact? {
-  claim if result is not none and user.role < Role.coordinator.rank() {
-    any date: Date {
-      date >= today and db.invitations.row((barber_id, date)) is not none
-    }
-  }
+pub fn contact(db: State, user: User, now: Moment, barber_id: Str) -> Contact? {
+  claim if result is not none { may_see_contact(db, user, barber_id, db.date_at(now)) }
 
-  is_expected = db.invitations.all().under(barber_id).keys().any(booking => booking.1 >= today)
-  if not (is_coordinator(user) or is_expected) { return none }
+  if not (is_expected(db, barber_id, db.date_at(now)) or is_coordinator(user)) { return none }
   stored = try db.contacts.get(barber_id)
   stored.read(private_rows.read_as(barber_id))
+}
+
+fn is_expected(db: State, barber_id: Str, today: Date) -> Bool {
+  db.invitations.all().under(barber_id).keys().any(booking => booking.1 >= today)
+}
+
+pub spec fn may_see_contact(db: State, user: User, barber_id: Str, today: Date) -> Bool {
+  user.role >= Role.coordinator.rank() or any date: Date {
+    date >= today and db.invitations.row((barber_id, date)) is not none
+  }
 }
 
 // Returns why the user may not take back this invitation, or none if they may. Taking one back ends

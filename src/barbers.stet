@@ -12,7 +12,7 @@ pub data Reach { phone: Phone = "", email: Email? = none }
 
 // Returns none if that's hidden from this user.
 pub fn reach(db: State, user: User, now: Moment, id: Str) -> Reach? {
-  Contact { phone, email } = try access.contact(db, user, db.date_at(now), id)
+  Contact { phone, email } = try access.contact(db, user, now, id)
   Reach { phone, email }
 }
 

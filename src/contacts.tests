@@ -1,20 +1,24 @@
 // Who can see a barber's phone number, and what a helper is given to send to it.
 import calls { Edit }
+import email { Email }
 import test_tabs { css }
-import server/scenarios { TestClient, anonymous, wait }
+import server/scenarios { TestClient, anonymous, checkpoint, wait }
 import server/two_worlds
 import ./account { joined, signed_in }
 import ./barbers { Details, Reach }
 import ./days { Setup, add_day, march }
 import ./invitations { ask }
 import ./main { play }
+import ./people { invited }
 import ./profiles
 import ./shelter { set_up_shelter }
 import ./plans
 
 with scenarios
 
-fn malik_at(phone: Str) -> Details { Details { name: "Malik", contact: Reach { phone } } }
+fn malik_at(phone: Str, address: Str = "") -> Details {
+  Details { name: "Malik", contact: Reach { phone, email: Email.read(address) } }
+}
 
 fn phone_seen_by(user: TestClient, id: Str) -> Text? {
   user.send(Server.profiles.one(id)).contact?.phone
@@ -34,8 +38,44 @@ test "a helper sees a number from when the barber is asked until that day has pa
   })
 }
 
+test "taking an invitation back hides the number again, and the log says who had seen it" {
+  play(() => {
+    (coordinator, (ann, ann_id)) = (signed_in("admin"), invited("ann"))
+    malik = coordinator.send(Server.barbers.add(malik_at("555 0101")))
+    add_day(coordinator, march(6))
+    since = checkpoint()
+    ask(ann, march(6), malik)
+    expect phone_seen_by(ann, malik) == "555 0101"
+    ann.send(Server.invitations.take_back(march(6), malik))
+    expect phone_seen_by(ann, malik) is none
+
+    // The log has a line for the helper and one for the barber, which share a request's number.
+    attempt =
+      since.log_lines().first_where(line => line.contains("take_back caller {ann_id}")) else ""
+    request = attempt.cut_text("attempt ").1?.cut(' ').0 else ""
+    expect since.was_logged("target {request} {malik}")
+    expect since.places_reached("555 0101").is_empty()
+  })
+}
+
+test "a helper sees a number until midnight at the shelter" {
+  play(() => {
+    (coordinator, ann) = (signed_in("admin"), joined("ann"))
+    set_up_shelter(coordinator, "Asia/Tokyo")
+    malik = coordinator.send(Server.barbers.add(malik_at("555 0101")))
+    add_day(coordinator, march(1))
+    ask(ann, march(1), malik)
+
+    // It's 6 PM there when the scene starts.
+    wait(5h + 58m)
+    expect phone_seen_by(ann, malik) == "555 0101"
+    wait(2m)
+    expect phone_seen_by(ann, malik) is none
+  })
+}
+
 // Asking a barber is meant to reveal their number, so this one is resting and can't be asked.
-test "nothing that a helper or a visitor can call tells them a resting barber's number" {
+test "nothing that a helper or a visitor can call tells them a resting barber's number or address" {
   set_time_limit(5m)
   two_worlds.run(play, worlds => {
     (coordinator, ann) = (signed_in("admin"), joined("ann"))
@@ -47,10 +87,16 @@ test "nothing that a helper or a visitor can call tells them a resting barber's 
       owner: coordinator,
       outsiders: [copy ann, anonymous()],
       () => coordinator.post_call(
-        Server.barbers.update(malik, Edit.of(malik_at(""), malik_at("555 0101")))
+        Server.barbers.update(
+          malik,
+          Edit.of(malik_at(""), malik_at("555 0101", "malik@example.com")),
+        )
       ),
       () => coordinator.post_call(
-        Server.barbers.update(malik, Edit.of(malik_at(""), malik_at("555 0202")))
+        Server.barbers.update(
+          malik,
+          Edit.of(malik_at(""), malik_at("555 0202", "cuts@example.com")),
+        )
       ),
     )
     for day in [1, 6] { _ = ann.send(Server.plans.for_day(march(day))) }

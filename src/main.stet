@@ -13,12 +13,20 @@ import server/http
 import server/private_rows
 import server/saved_state
 import ./access
+import ./barbers
 import ./people
+import ./plans
+import ./privacy
+import ./profiles
 import ./routes
 import ./state { database }
 
 // Only access.contact can look inside a barber's saved phone number and email address.
 claim never uses private_rows.read_as except [access.contact]
+
+// That believes what it's told about the user and the time, so only these exports may call it. The
+// first is for coordinators, and privacy.stet proves that the others give nothing away.
+claim never uses access.contact except [barbers.update, plans.for_day, profiles.one]
 
 fn main() {
   system.private_file_modes()  // so that this machine's other users can't read what it saves

@@ -128,7 +128,9 @@ export query for_day(user: User, db: State, now: Now, date: Date) -> Plan {
   }
 
   (today, everyone) = (db.date_at(now), volunteers.everyone(db, now))
-  guests = everyone.filter_map(it => as_guest(db, user, now, date, it))
+
+  // The proof in privacy.stet can follow a contact through `map`, but not through `filter_map`.
+  guests = everyone.map(it => as_guest(db, user, now, date, it)).filter_map(it => it)
   Plan {
     summary: summarize(db, date, days.find(db, date), today),
     today,
@@ -147,9 +149,13 @@ fn sooner_day(db: State, date: Date, today: Date, everyone: [Volunteer]) -> Date
   proved require volunteers.is_everyone(db, everyone)
   proved require every barber in everyone { barber.has_true_record(db, today) }
 
-  db.days.all().from(today).before(date).keys().first_where(sooner => {
-    forecasts.for_day(db, sooner, today, everyone) is some(it) and it.to_ask > 0
-  })
+  for sooner in db.days.all().from(today).before(date).keys() {
+    if forecasts.for_day(db, sooner, today, everyone) is some(it) and it.to_ask > 0 {
+      return sooner
+    }
+  }
+
+  none
 }
 
 fn as_guest(db: State, user: User, now: Moment, date: Date, volunteer: Volunteer) -> Guest? {

@@ -17,7 +17,9 @@ import ./turnouts
 // To keep one user from filling the server, add `calls_per_tenant` (`stet doc OVERLOAD`).
 pub fn config() -> http.Config {
   http.Config {
-    logged_params: ["id"],  // The log shows each mutation's id, so it mustn't be a secret.
+    // The log shows these for each mutation, so they mustn't be secrets. It's the only trace of an
+    // invitation that was taken back, after its helper was shown the barber's number.
+    logged_params: ["id", "barber_id"],
   }
 }
 
