@@ -1,7 +1,7 @@
 // How the screens put things into words.
 import locale
 import time { Date }
-import ../../share/shares { one }
+import ../../share/shares { Share, one }
 import ../../src/plans { Summary }
 import ../../src/records { Record }
 import ../../src/state { Reply, Turnout }
@@ -62,6 +62,16 @@ pub fn barbers(shares: Int) -> Text {
 
 expect [0, one / 2, one / 20, 666_666_667, 3 * one + 2, 4 * one - 1].map(barbers)
   == ["0", "0.5", "0.05", "0.67", "3", "3.99"]
+
+test "an estimate is shown to within a hundredth, and never as a whole number that it hasn't reached" (
+  whole: u8,
+  part: Share,
+) {
+  shares = Int(whole) * one + part
+  shown = barbers(shares).to_float() else panic("it isn't a number")
+  expect shown.floor() == F64(shares / one)
+  expect (shown - F64(shares) / F64(one)).abs() < 0.01
+}
 
 pub table turnout(what: Turnout) -> Str {
   :came    => "Came"
