@@ -13,31 +13,45 @@ Open http://127.0.0.1:8081 and sign in with those, as the first coordinator. Inv
 `stet test --scripts` runs the tests, and `stet prove` the proofs. The tests and `--watch` need Node 22.15 or later, and test/full_size.py needs Python.
 
 ## What's proved
-These hold for every change that the server can make (src/rules.stet), and are also checked as each is saved:
+### Of every change that the server can make
+These are in src/rules.stet, and are also checked as each change is saved.
 - An invitation is only added once the barber's rest period has passed since each of their other invitations, whichever day those were for.
 - An invitation says who logged it and when. Only that person can remove it, within ten minutes, and only if it has never had a reply or a turnout.
-- Nobody is invited while off the list, or to a day that has passed or is canceled. Turnout is only recorded for a day that has begun and isn't canceled. Working out today's date at the shelter is only tested.
+- Nobody is invited while off the list, or to a day that has passed or is canceled. Turnout is only recorded for a day that has begun and isn't canceled.
 - A reply doesn't change once its day has passed, or while it's canceled. A day isn't added in the past, or canceled while someone is recorded as having come.
 - Only a coordinator changes the barbers, the days, the shelter's settings or someone else's name. A barber or a day that has any history isn't deleted.
 
-These hold for the functions that do the sums (src/records.stet, src/rest.stet and src/suggestions.stet):
-- Until their turnout is recorded, a confirmed barber counts as one, a refusal as none, and an unanswered invitation at the barber's rate.
-- That rate is the share of their settled past invitations that they came to, rounded up to a billionth, or half if there are none.
-- A barber is free to be asked exactly when they're on the list and their rest has passed since they were last asked.
-- The line has just the free barbers, with the longest wait first. The number suggested is the fewest from its front that would fill the chairs, or all of them if that's still too few.
+### Of what a helper is sent
+These run from the saved rows to the queries' results (src/plans.stet, src/barbers.stet and src/profiles.stet). src/brief.stet defines their words.
+- Ask accepts a barber exactly when they're on the list, have rested, and aren't on the day yet, and the day is still open. A day's line has exactly those barbers, once each, with the longest wait first.
+- A day's estimate counts a confirmed barber as one, a refusal as none, and an unanswered invitation at the barber's rate. Once their turnout is recorded, that counts instead, and a walk-in counts as one.
+- That rate is the share of their settled past invitations that they came to, rounded up to a billionth, or half if there are none. In a day's line, in the list of barbers and on a barber's own screen, their record, their rate, when they were last asked and whether they're free all agree with the saved invitations.
+- The number suggested is the fewest from the front of the line that would fill the chairs, or all of them if that's still too few. The first screen's estimate and suggestions for a day are those of the day's own screen.
 
-The only function that opens a barber's saved phone number and email address gives them to a helper only if that barber has an invitation for today or later (src/access.stet).
+### Of phone numbers and email addresses
+A barber's saved number and address make no difference to what a helper is sent for a day's screen or a barber's, or to a refusal, unless that barber has an invitation for today or later (src/privacy.stet). The compiler checks that nothing else opens them, apart from a coordinator's edit (src/main.stet).
+
+### Where the proofs stop
+- **Today's date.** The proofs take the server's clock as it is, and the claims and the code get the date at the shelter from the same function, `State.date_at`. That's only tested.
+- **A helper can see the number of any barber who can be asked.** They can press Ask, read it and take the invitation back, which leaves no row behind. Only the server's log then shows who did that, and to whom. Nor does anything stop them from keeping a number, or a coordinator from typing one into a barber's note.
+- **Taking back is on trust.** The app can't know whether the barber was phoned in those ten minutes, or about any request that nobody logs.
+- **A suggestion is true when it's sent.** If another helper asks that barber first, Ask refuses.
+- **The libraries.** The proofs take Stet's word for its store, and for who is signed in. They say nothing of a call that panics, and the rules on changes don't cover rows that an earlier release saved.
+
+## What's only checked at run time
+- No two barbers have the same name, which the store's index enforces.
+- Names, chairs and rest periods are within their limits, which is checked as each request is read.
 
 ## What's only tested
-- Gathering the right rows for those sums, adding up a day's estimate, and all that the screens show. The page tests compare figures and lists with answers that were worked out by hand.
-- That an invitation which should be allowed is saved, and saved once, through races, lost replies, crashes and a restart.
-- Signing in, what strangers are refused, and that no route gives away a hidden phone number or a helper's email address.
+- The rest of what the queries send: the order of ties, which days and guests are listed, the counts on a past day, the mention of a sooner day, and that a helper who may see a number is sent it. src/plans.tests plays random histories in three time zones, and compares these, and all the figures above, with a plain version of the app (src/model.tests).
+- That a reply, a turnout or a take-back which should be allowed is accepted, on the same histories.
+- All that the screens draw from those results, including the rounding and the time that a rest ends. The page tests compare figures and lists with answers that were worked out by hand.
+- That people who act at once get the answers that they would by taking turns (src/races.tests), and that an invitation is saved once through lost replies, crashes and a restart.
+- Signing in, what strangers are refused, that no mutation gives away or copies a hidden number or address, and that no route gives away a helper's email address.
 - The built server with 300 barbers, 100 coming days and 3,000 invitations.
 
-The app can't know about a request that nobody logs.
-
 ## Where things are
-src/ is the server. Start at state.stet, rules.stet and access.stet. site/src/ is the page, which starts at app.stet.
+src/ is the server. Start at state.stet, rules.stet, brief.stet and access.stet. site/src/ is the page, which starts at app.stet.
 
 The page uses Stet's look, data table, dialogs, menus, toasts, combobox, avatars and icons. A day's barbers and the team are plain lists and not data tables, since their rows are mostly buttons, in a fixed order. A day's two lists aren't in tabs, since a helper needs to see both at once.
 
