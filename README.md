@@ -22,7 +22,7 @@ These are in src/rules.stet, and are also checked as each change is saved.
 - Only a coordinator changes the barbers, the days, the shelter's settings or someone else's name. A barber or a day that has any history isn't deleted.
 
 ### Of what a helper is sent
-These run from the saved rows to the queries' results (src/plans.stet, src/barbers.stet and src/profiles.stet). src/brief.stet defines their words.
+These run from the saved rows to the queries' results (src/plans.stet, src/barbers.stet and src/profiles.stet), and to what Ask accepts (src/invitations.stet). src/brief.stet defines their words.
 - Ask accepts a barber exactly when they're on the list, have rested, and aren't on the day yet, and the day is still open. A day's line has exactly those barbers, once each, with the longest wait first.
 - A day's estimate counts a confirmed barber as one, a refusal as none, and an unanswered invitation at the barber's rate. Once their turnout is recorded, that counts instead, and a walk-in counts as one.
 - That rate is the share of their settled past invitations that they came to, rounded up to a billionth, or half if there are none. In a day's line, in the list of barbers and on a barber's own screen, their record, their rate, when they were last asked and whether they're free all agree with the saved invitations.
@@ -34,6 +34,7 @@ A barber's saved number and address make no difference to what a helper is sent 
 ### Where the proofs stop
 - **Today's date.** The proofs take the server's clock as it is, and the claims and the code get the date at the shelter from the same function, `State.date_at`. That's only tested.
 - **A helper can see the number of any barber who can be asked.** They can press Ask, read it and take the invitation back, which leaves no row behind. Only the server's log then shows who did that, and to whom. Nor does anything stop them from keeping a number, or a coordinator from typing one into a barber's note.
+- **A new export could call one of those two queries itself,** with another time than the server's. The proof and the compiler's check wouldn't notice the number that it got.
 - **Taking back is on trust.** The app can't know whether the barber was phoned in those ten minutes, or about any request that nobody logs.
 - **A suggestion is true when it's sent.** If another helper asks that barber first, Ask refuses.
 - **The libraries.** The proofs take Stet's word for its store, and for who is signed in. They say nothing of a call that panics, and the rules on changes don't cover rows that an earlier release saved.
