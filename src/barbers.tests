@@ -31,6 +31,16 @@ test "a barber can't be listed twice, however their name is typed" {
   })
 }
 
+test "a barber isn't listed again under a name that's pasted, or typed on a phone" {
+  play(() => {
+    coordinator = signed_in("admin")
+    _ = add_barber(coordinator, "Sean O'Neil")
+    twin = each("Sean O’Neil", "Sean\u{a0}O'Neil", "Sean\tO'Neil", "\u{202a}Sean O'Neil\u{202c}")
+    expect add_barber(coordinator, twin) fails e
+      and e.message.contains("already a barber called Sean O'Neil")
+  })
+}
+
 test "a coordinator adds a barber, edits them, takes them off the list and deletes them"
     with test_tabs {
   play(() => {
