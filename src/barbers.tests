@@ -1,4 +1,6 @@
+import random { Rng }
 import test_tabs { css }
+import unicode
 import server/scenarios { TestClient }
 import ./account { joined, signed_in }
 import ./history { play_four_days }
@@ -101,4 +103,60 @@ test "the list shows each barber's rest and attendance" with test_tabs {
       "Wanda | Resting until Apr 1 | Mar 2, 2027 | 30 days | Came to 1 of 1 · 100%",
     ]
   })
+}
+
+// ## Names that read the same
+
+// No two of these read the same, though some differ only by an accent, a space or a hyphen.
+const distinct_names: List<Text> = [
+  "jo-ann o'neil", "jo ann o'neil", "joann o'neil", "jo-ann oneil", "josé fiore", "jose fiore",
+]
+
+fn characters_where(is_wanted: fn(Char) -> Bool) -> List<Text> {
+  List
+    .filled_by(0x1_0000, code => Char.of(u32(code)))
+    .filter_map(it => it)
+    .filter(is_wanted)
+    .map(it => "{it}")
+}
+
+const spaces = characters_where(it => it.is_space())
+const dashes = characters_where(it => unicode.category(it) is :dash_punctuation)
+const unseen = characters_where(unicode.is_default_ignorable)
+
+fn one_of(edit rng: Rng, choices: [Text]) -> Text { choices[rng.below(choices.size)] }
+
+// Spells the name as some keyboard or address book might.
+fn respell(edit rng: Rng, name: Str) -> Text {
+  var typed = ""
+  for letter in " {name} ".chars {
+    if rng.below(8) == 0 { typed.add(one_of(edit rng, unseen)) }
+    typed.add(match letter {
+      ' ' => one_of(edit rng, spaces).repeat(1 + rng.below(2))
+      '-' => one_of(edit rng, dashes)
+      '\'' => one_of(edit rng, ["'", "’", "‘", "ʼ", "`", "´"])
+      'é' => one_of(edit rng, ["é", "É", "e\u{301}", "e\u{200d}\u{301}"])
+      'o' => one_of(edit rng, ["o", "O", "ｏ"])
+      else => one_of(edit rng, ["{letter}", unicode.upper("{letter}")])
+    })
+  }
+
+  typed
+}
+
+test "however names are spelled, the list has each once, and refuses none that's new" (seed: u64) {
+  var rng = random.new(seed), db = State {}, listed = Set<Text>()
+  for number in 0..12 {
+    name = one_of(edit rng, distinct_names)
+    details = Details { name: respell(edit rng, name) }
+    was_saved = {
+      save(edit db, "barber {number}", details, is_on_list: true)
+      true
+    } catch _ {
+      false
+    }
+
+    expect (details.name, was_saved) == (details.name, not listed.has(name))
+    _ = listed.add(name)
+  }
 }
