@@ -83,8 +83,8 @@ fn save(edit db: State, id: Str, details: Details, is_on_list: Bool) {
 // If one person were listed twice, they could be asked under one entry while resting under the
 // other.
 fn check_name_is_free(db: State, id: Str, name: Str) {
-  (other_id, other) = db.barbers.find(it => it.name, state.name_key(name)) else return
-  if other_id == id { return }
+  namesakes = db.barbers.all_with_key(it => it.name, state.name_key(name)).to_list()
+  (_, other) = namesakes.first_where(((other_id, _)) => other_id != id) else return
   fail calls.invalid(
     "There's already a barber called {other.name}. If this is someone else, add something to tell them apart.",
     field: "name",

@@ -41,6 +41,7 @@ pub State is saved_state.Stored {
     kept_days = tx.keeps_rule("only a coordinator changes the days", is_coordinator or same_days)
     proved require kept_days
 
+    check_barber_names(before, after, edit tx)
     check_days(before, after, edit tx)
     check_invitations(before, after, edit tx)
     check_replies(before, after, edit tx)
@@ -69,6 +70,17 @@ pub State is saved_state.Stored {
 
     check_new_bookings(before, after, edit checks)
   }
+}
+
+fn check_barber_names(before: State, after: State, edit tx: saved_state.Tx) {
+  are_apart = after.barbers.all_changes(before.barbers, (id, was, saved) => {
+    barber = saved else return true
+    was?.name == barber.name
+      or after.barbers.all_with_key(it => it.name, name_key(barber.name)).keys().all(it => it == id)
+  })
+
+  kept_apart = tx.keeps_rule("a barber isn't given a name that another has", are_apart)
+  proved require kept_apart
 }
 
 fn check_days(before: State, after: State, edit tx: saved_state.Tx) {

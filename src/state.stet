@@ -33,12 +33,25 @@ pub data Contact { phone: Phone = "", email: Email? = none }
 pub data BarberIndexes { name: store.Index<Text> }
 
 pub BarberIndexes is store.Indexes<Text, Barber> {
-  fn add_keys(edit self, _id: Text, barber: Barber) { @name.add_unique(name_key(barber.name)) }
+  // A rule keeps new names apart. With `add_unique`, the server wouldn't start if two that were
+  // saved earlier had the same key.
+  fn add_keys(edit self, _id: Text, barber: Barber) { @name.add(name_key(barber.name)) }
 }
 
-// Names that differ only in capitals or spacing have the same key.
+// Names have the same key if they differ only in capitals, spacing, characters that can't be seen,
+// or the style of a letter, an apostrophe or a dash.
 pub fn name_key(name: Str) -> Text {
-  unicode.name_key(name).split(' ').list().filter(word => not word.is_empty()).join(" ")
+  var plain = ""
+  for character in name.chars {
+    if not unicode.is_default_ignorable(character) { plain.push_char(plain_form(character)) }
+  }
+
+  unicode.words(unicode.name_key(unicode.nfkc(plain))).join(" ")
+}
+
+fn plain_form(character: Char) -> Char {
+  if character is '’' | '‘' | 'ʼ' | '`' | '´' { return '\'' }
+  if unicode.category(character) is :dash_punctuation { '-' } else { character }
 }
 
 pub data Day { chairs: Chairs, hours: Hours = "", is_canceled: Bool = false }

@@ -52,6 +52,25 @@ test "only a coordinator changes the barbers" {
   expect not is_allowed(:helper, db => db.contacts.put("malik", Private("malik", Contact {})))
 }
 
+test "a barber isn't given a name that another has" {
+  id = each("rosa", "new")
+  expect is_allowed(:coordinator, db => db.barbers.put(id, Barber { name: "Nina", rest_days: 7 }))
+  expect not is_allowed(:coordinator, db => db.barbers.put(id, Barber {
+    name: "MALIK",
+    rest_days: 7,
+  }))
+}
+
+test "a barber who was already listed twice can still be taken off the list" {
+  twin = Barber { name: "ma\u{200b}lik", rest_days: 7 }
+  var before = sample_state()
+  before.barbers.insert("twin", twin)
+  expect is_allowed_from(before, :coordinator, db => db.barbers.put("twin", Barber {
+    ..twin,
+    is_on_list: false,
+  }))
+}
+
 test "only a coordinator sets up the shelter" {
   expect is_allowed(:coordinator, db => db.shelter.time_zone = "Europe/Berlin")
   expect not is_allowed(:helper, db => db.shelter.time_zone = "Europe/Berlin")
