@@ -1,5 +1,5 @@
 // Who can see a barber's phone number, and what a helper is given to send to it.
-import calls { Edit }
+import calls { Edit, Seen }
 import email { Email }
 import test_tabs { css }
 import server/scenarios { TestClient, anonymous, checkpoint, wait }
@@ -7,12 +7,14 @@ import server/two_worlds
 import ./account { joined, signed_in }
 import ./barbers { Details, Reach }
 import ./days { Setup, add_day, march }
-import ./invitations { ask }
+import ./invitations { ask, log_reply }
 import ./main { play }
 import ./people { invited }
 import ./profiles
 import ./shelter { set_up_shelter }
 import ./plans
+import ./state { Reply }
+import ./turnouts { log_turnout }
 
 with scenarios
 
@@ -142,5 +144,30 @@ test "a helper isn't offered a message that would ask a barber a second time" wi
     expect anns.is_visible("Copy")
     anns.click(css("dialog button", text: "Said no"))
     expect not anns.is_visible("Copy")
+  })
+}
+
+type Development = taken_off_list | refusal_cleared | came
+
+test "a helper isn't told to invite a barber who has left the list, said no or come"
+    with test_tabs {
+  play(() => {
+    (coordinator, ann) = (signed_in("admin"), joined("ann"))
+    malik = coordinator.send(Server.barbers.add(malik_at("555 0101")))
+    add_day(coordinator, march(1))
+    ask(ann, march(1), malik)
+    match each(Development.taken_off_list, Development.refusal_cleared, Development.came) {
+      :taken_off_list => coordinator.send(Server.barbers.set_on_list(malik, false))
+      :refusal_cleared => {
+        log_reply(ann, march(1), malik, :refused)
+        ann.send(Server.invitations.set_reply(march(1), malik, Seen.of(Reply.refused), :unanswered))
+      }
+      :came => log_turnout(ann, march(1), malik, :came)
+    }
+
+    tab = ann.open_tab("/days/2027-03-01")
+    tab.click("Get in touch with Malik")
+    expect not tab.has_text(css("dialog"), "Could you cut hair")
+    expect not tab.has_text(css("dialog"), "Now phone or write")
   })
 }
