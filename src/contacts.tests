@@ -9,11 +9,13 @@ import ./barbers { Details, Reach }
 import ./days { Setup, add_day, march }
 import ./invitations { ask, log_reply }
 import ./main { play }
+import ./model { Model, Slot, Step, Wishes }
 import ./people { invited }
 import ./profiles
 import ./shelter { set_up_shelter }
 import ./plans
-import ./state { Reply }
+import ./races { is_accepted }
+import ./state { Reply, Turnout }
 import ./turnouts { log_turnout }
 
 with scenarios
@@ -169,5 +171,51 @@ test "a helper isn't told to invite a barber who has left the list, said no or c
     tab.click("Get in touch with Malik")
     expect not tab.has_text(css("dialog"), "Could you cut hair")
     expect not tab.has_text(css("dialog"), "Now phone or write")
+  })
+}
+
+type Event = reply(Reply) | turnout(Turnout) | on_list(Bool) | canceled(Bool)
+type Events = List<Event> where 2 <= it.size <= 6
+
+const slot = Slot { barber: 0, day: 1 }
+
+fn step_for(event: Event) -> Step {
+  match event {
+    :reply(reply) => :set_reply(slot, reply)
+    :turnout(turnout) => :set_turnout(slot, turnout)
+    :on_list(is_on_list) => :set_barber(slot.barber, Wishes { rest_days: 28, is_on_list })
+    :canceled(is_canceled) => :set_canceled(slot.day, is_canceled)
+  }
+}
+
+test "whatever happens after Ask, a helper is told to send the invitation just while it's theirs to send" (
+  events: Events,
+) with test_tabs {
+  set_time_limit(2m)
+  play(() => {
+    (coordinator, ann) = (signed_in("admin"), joined("ann"))
+    malik = coordinator.send(Server.barbers.add(malik_at("555 0101")))
+    add_day(coordinator, march(1))
+    ask(ann, march(1), malik)
+    var model = Model { now: 0, barbers: [Wishes { rest_days: 28 }] }
+    model.apply(:add_day(1, 2))
+    model.apply(:ask("ann", slot))
+
+    (helpers, tabs) = (
+      ["ann", "admin"],
+      [ann.open_tab("/days/2027-03-01"), coordinator.open_tab("/days/2027-03-01")],
+    )
+    for tab in tabs { tab.click("Get in touch with Malik") }
+    for step in events.map(step_for) {
+      if not model.allows(step) { continue }
+      expect is_accepted(coordinator, malik, step, seen: model.request(slot))
+      model.apply(step)
+      wait(3s)
+      for at, tab in tabs {
+        may_send = model.may_send_invitation(helpers[at], slot)
+        expect tab.has_text(css("dialog"), "Could you cut hair") == may_send
+        expect tab.has_text(css("dialog"), "Now phone or write") == may_send
+      }
+    }
   })
 }

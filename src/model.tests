@@ -117,6 +117,16 @@ fn Model.may_take_back(self, helper: Str, slot: Slot) -> Bool {
 
 pub fn Model.everyone(self) -> List<Int> { List.filled_by(@barbers.size, barber => barber) }
 
+// Whether this helper should be told to phone or write with the invitation.
+pub fn Model.may_send_invitation(self, helper: Str, slot: Slot) -> Bool {
+  request = @request(slot) else return false
+  request.helper == helper
+    and @is_open(slot.day)
+    and @barbers[slot.barber].is_on_list
+    and request.replies.is_empty()
+    and request.turnouts.is_empty()
+}
+
 pub fn Model.last_asked(self, barber: Int) -> Int? {
   @requests.last_where(it => it.slot.barber == barber)?.at
 }
