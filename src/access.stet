@@ -4,8 +4,9 @@
 import time { Date }
 import server/backend { User }
 import server/private_rows
+import ./days
 import ./roles { Role }
-import ./state { Contact, Invitation, State }
+import ./state { Booking, Contact, Invitation, State }
 
 pub fn is_coordinator(user: User) -> Bool { user.role >= Role.coordinator.rank() }
 
@@ -29,14 +30,21 @@ pub spec fn may_see_contact(db: State, user: User, barber_id: Str, today: Date) 
   }
 }
 
+// Whether the user should be offered this invitation to send. Only the helper who logged it is, and
+// only until there's news of the barber, or they could be asked twice.
+pub fn may_send(db: State, user: User, now: Moment, booking: Booking) -> Bool {
+  invitation = db.invitations.get(booking) else return false
+  invitation.asked_by == user.id
+    and not has_had_news(invitation)
+    and db.barbers.get(booking.0)?.is_on_list == true
+    and days.find_open(db, booking.1, db.date_at(now)) is not none
+}
+
 // Returns why the user may not take back this invitation, or none if they may. Taking one back ends
 // the barber's rest, so it's only for a slip that's noticed at once.
 pub fn take_back_refusal(user_id: Str, invitation: Invitation, now: Moment) -> Str? {
   if invitation.asked_by != user_id { return "Only whoever logged an invitation can take it back." }
-
-  // A row from before `was_followed_up` was added may have a reply or a turnout without it.
-  is_blank = invitation.reply is :unanswered and invitation.turnout is :unknown
-  if invitation.was_followed_up or not is_blank {
+  if has_had_news(invitation) {
     return "That barber's reply or turnout has been recorded, so the invitation stands."
   }
 
@@ -45,4 +53,12 @@ pub fn take_back_refusal(user_id: Str, invitation: Invitation, now: Moment) -> S
   } else {
     none
   }
+}
+
+// Whether it has ever had a reply or a turnout. A row from before `was_followed_up` was added may
+// have one without it.
+fn has_had_news(invitation: Invitation) -> Bool {
+  invitation.was_followed_up
+    or invitation.reply is not :unanswered
+    or invitation.turnout is not :unknown
 }

@@ -149,7 +149,11 @@ test "a helper isn't offered a message that would ask a barber a second time" wi
   })
 }
 
-type Development = taken_off_list | refusal_cleared | came
+table Development | notice: Str {
+  taken_off_list  | "They've been taken off the list"
+  refusal_cleared | "was recorded and then cleared"
+  came            | "They're recorded as having come."
+}
 
 test "a helper isn't told to invite a barber who has left the list, said no or come"
     with test_tabs {
@@ -158,7 +162,8 @@ test "a helper isn't told to invite a barber who has left the list, said no or c
     malik = coordinator.send(Server.barbers.add(malik_at("555 0101")))
     add_day(coordinator, march(1))
     ask(ann, march(1), malik)
-    match each(Development.taken_off_list, Development.refusal_cleared, Development.came) {
+    development = each(Development.taken_off_list, Development.refusal_cleared, Development.came)
+    match development {
       :taken_off_list => coordinator.send(Server.barbers.set_on_list(malik, false))
       :refusal_cleared => {
         log_reply(ann, march(1), malik, :refused)
@@ -171,6 +176,7 @@ test "a helper isn't told to invite a barber who has left the list, said no or c
     tab.click("Get in touch with Malik")
     expect not tab.has_text(css("dialog"), "Could you cut hair")
     expect not tab.has_text(css("dialog"), "Now phone or write")
+    expect tab.has_text(css("dialog"), development.notice)
   })
 }
 

@@ -64,6 +64,7 @@ pub data Guest {
   turnout: Turnout,
   counts_as: Share,
   contact: Reach?,
+  may_send: Bool,
   may_take_back: Bool,
 }
 
@@ -179,6 +180,7 @@ fn as_guest(db: State, user: User, now: Moment, date: Date, volunteer: Volunteer
     turnout: invitation.turnout,
     counts_as: records.counts_as(invitation.reply, invitation.turnout, volunteer.record),
     contact: barbers.reach(db, user, now, volunteer.id),
+    may_send: access.may_send(db, user, now, (volunteer.id, date)),
     may_take_back: access.take_back_refusal(user.id, invitation, now) is none,
   }
 }

@@ -179,6 +179,8 @@ fn Trial.compare_day(self, day: Int) {
   expect plan.guests.map(it => (it.may_take_back, it.contact?.phone)) == requests.map(
     it => (@model.allows(:take_back("ann", it.slot)), @phone_for_helper(it.slot.barber))
   )
+  expect plan.guests.map(it => it.may_send)
+    == requests.map(it => @model.may_send_invitation("ann", it.slot))
 
   walk_ins = @model.everyone().filter(barber => @model.walk_ins.has(Slot { barber, day }))
   others = @model.everyone()

@@ -138,13 +138,13 @@ fn coordinator_step(act: CoordinatorAct) -> Step {
 
 // `seen` is the invitation as the user last saw it, if it had a reply or a turnout.
 pub fn is_accepted(user: TestClient, id: Text, step: Step, seen: Request? = none) -> Bool {
-  (seen_reply, seen_turnout) = (seen?.reply() else Reply.unanswered, seen?.turnout() else Turnout.unknown)
+  (seen_reply, seen_turnout) =
+    (seen?.reply() else Reply.unanswered, seen?.turnout() else Turnout.unknown)
   reply = match step {
     :ask(_, slot) => user.post_call(Server.invitations.invite(march(slot.day), id))
     :take_back(_, slot) => user.post_call(Server.invitations.take_back(march(slot.day), id))
-    :set_reply(slot, to) => user.post_call(
-      Server.invitations.set_reply(march(slot.day), id, Seen.of(seen_reply), to)
-    )
+    :set_reply(slot, to) =>
+      user.post_call(Server.invitations.set_reply(march(slot.day), id, Seen.of(seen_reply), to))
     :set_turnout(slot, to) =>
       user.post_call(Server.turnouts.set(march(slot.day), id, Seen.of(seen_turnout), to))
     :add_walk_in(slot) => user.post_call(Server.turnouts.add_walk_in(march(slot.day), id))

@@ -49,22 +49,30 @@ pub view CallDialog(plan: Plan, guest: Guest, on.close) {
   </Dialog>
 }
 
-// Only the helper who logged an invitation is offered it to send, or the barber could be asked
-// twice.
 fn needs_message(plan: Plan, guest: Guest) -> Bool {
-  if plan.summary.stage is :canceled { return guest.reply is not :refused }
-  guest.reply is :unanswered and guest.is_asked_by_me
+  if plan.summary.stage is :canceled { guest.reply is not :refused } else { guest.may_send }
 }
 
 fn situation(plan: Plan, guest: Guest) -> Text {
+  if guest.may_send {
+    return "The invitation is logged. Now phone or write to them, since the app sends nothing itself."
+  }
+
+  if guest.turnout is :came { return "They're recorded as having come." }
   if guest.reply is :refused {
     return "They've said no to this day, so please don't ask again."
   }
 
   if plan.summary.stage is :canceled { return "They may not know that the day is canceled." }
+  if plan.summary.stage is :past { return "That day has passed." }
+  if guest.turnout is :absent { return "They're recorded as not having come." }
   if guest.reply is :confirmed { return "They've confirmed." }
+  if guest.volunteer.availability is :off_list {
+    return "They've been taken off the list, so please don't ask them."
+  }
+
   if guest.is_asked_by_me {
-    "The invitation is logged. Now phone or write to them, since the app sends nothing itself."
+    "A reply or a turnout was recorded and then cleared, so they may have been asked already."
   } else {
     "{guest.asked_by} has already asked them, so please don't ask again."
   }
