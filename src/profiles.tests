@@ -1,7 +1,8 @@
 import test_tabs { css }
 import server/scenarios
 import ./account { joined, signed_in }
-import ./days { march }
+import ./barbers { add_barber }
+import ./days { add_day, march }
 import ./history { play_four_days }
 import ./invitations { ask }
 import ./main { play }
@@ -28,5 +29,17 @@ test "a barber's screen shows their rate, and which days went into it" with scen
     signed_in("admin").send(Server.days.set_canceled(march(13), true))
     tab.reload()
     expect tab.texts(css("td"))[3] == "Day canceled"
+  })
+}
+
+test "a rest that ends next year isn't shown as ending next month" with scenarios, test_tabs {
+  play(() => {
+    coordinator = signed_in("admin")
+    malik = add_barber(coordinator, "Malik", rest_days: 400)
+    add_day(coordinator, march(6))
+    ask(coordinator, march(6), malik)
+    for address in [Text("/barbers"), "/barbers/{malik}"] {
+      expect coordinator.open_tab(address).texts(css(".badge")) == ["Resting until Apr 4, 2028"]
+    }
   })
 }
