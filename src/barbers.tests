@@ -100,7 +100,7 @@ test "the list shows each barber's rest and attendance" with test_tabs {
       "Nina | Can be asked | Never | 1 week | New · 50%",
       "Rosa | Can be asked | Mar 3, 2027 | None | Came to 1 of 3 · 33%",
       "Theo | Off the list | Mar 1, 2027 | None | Came to 0 of 1 · 0%",
-      "Wanda | Resting until Apr 1 | Mar 2, 2027 | 30 days | Came to 1 of 1 · 100%",
+      "Wanda | Resting until Apr 1, 2027 | Mar 2, 2027 | 30 days | Came to 1 of 1 · 100%",
     ]
   })
 }

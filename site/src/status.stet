@@ -17,6 +17,6 @@ pub view StatusBadge(availability: Availability) {
     class.warning={availability is :resting(_)}
   >
     {status_name(availability)}
-    if availability is :resting(until) { " until {locale.moment_date(until, :month_and_day)}" }
+    if availability is :resting(until) { " until {locale.moment_date(until)}" }
   </span>
 }
