@@ -34,6 +34,13 @@ export query list(_user: User, db: State, now: Now) -> List<Volunteer> {
 
 // Returns the new barber's id.
 export mutation add(_: Staff, edit db: State, edit tx: Tx, details: Details) -> Text {
+  claim if succeeds {
+    is_saved(db, result, details) and db.barbers.row(result)?.is_on_list == true
+  }
+
+  claim if succeeds { has_name_alone(db, result, details.name) }
+  claim if succeeds { db.barbers.differs_only_at(old db.barbers, result) }
+
   id = tx.new_id()
   save(edit db, id, details, is_on_list: true)
   id
@@ -46,6 +53,17 @@ export mutation update(
   id: Text,
   change: Edit<Details>,
 ) -> Details {
+  claim if succeeds {
+    is_saved(db, id, result) and has_name_alone(db, id, result.name)
+  }
+
+  claim if succeeds {
+    any seen: Details { change.over(seen) returns typed and typed == result }
+  }
+
+  claim db.barbers.row(id)?.is_on_list == (old db.barbers).row(id)?.is_on_list
+  claim db.barbers.differs_only_at(old db.barbers, id)
+
   Barber { name, rest_days, note, is_on_list } = find(db, id)
   contact = reach(db, User.of_staff(staff), now, id) else panic("a coordinator sees every contact")
   details = change.over(Details { name, rest_days, note, contact })
@@ -54,6 +72,13 @@ export mutation update(
 }
 
 export mutation set_on_list(_: Staff, edit db: State, id: Text, is_on_list: Bool) {
+  // A barber who comes back has the rest period that they left with.
+  claim if succeeds {
+    (old db.barbers).row(id) is some(was) and db.barbers.row(id) == Barber { ..was, is_on_list }
+  }
+
+  claim db.barbers.differs_only_at(old db.barbers, id)
+
   db.barbers.put(id, Barber { ..find(db, id), is_on_list })
 }
 
@@ -73,6 +98,21 @@ pub fn find(db: State, id: Str) -> Barber {
     else fail calls.not_found("There's no such barber. They may have been deleted.")
 }
 
+// The rule on rests goes by the saved period, so that has to be the one that the barber chose.
+spec fn is_saved(db: State, id: Str, details: Details) -> Bool {
+  db.barbers.row(id) is some(barber)
+    and (barber.name, barber.rest_days, barber.note)
+      == (details.name, details.rest_days, details.note)
+}
+
+spec fn has_name_alone(db: State, id: Str, name: Str) -> Bool {
+  every other_id: Text {
+    if other_id != id and db.barbers.row(other_id) is some(other) {
+      state.name_key(other.name) != state.name_key(name)
+    }
+  }
+}
+
 fn save(edit db: State, id: Str, details: Details, is_on_list: Bool) {
   check_name_is_free(db, id, details.name)
   Details { name, rest_days, note, contact } = details
@@ -83,6 +123,8 @@ fn save(edit db: State, id: Str, details: Details, is_on_list: Bool) {
 // If one person were listed twice, they could be asked under one entry while resting under the
 // other.
 fn check_name_is_free(db: State, id: Str, name: Str) {
+  claim succeeds == has_name_alone(db, id, name)
+
   namesakes = db.barbers.all_with_key(it => it.name, state.name_key(name)).to_list()
   (_, other) = namesakes.first_where(((other_id, _)) => other_id != id) else return
   fail calls.invalid(

@@ -45,6 +45,12 @@ pub fn check_has_begun(db: State, date: Date, now: Moment) {
 }
 
 export mutation add(_: Staff, edit db: State, edit tx: Tx, date: Date, setup: Setup) {
+  claim if succeeds {
+    db.days.row(date) == Day { chairs: setup.chairs, hours: setup.hours }
+  }
+
+  claim db.days.differs_only_at(old db.days, date)
+
   if date < db.date_at(tx.now) { fail calls.invalid("That date has passed.", field: "date") }
   if db.days.get(date) is some(day) {
     advice = if day.is_canceled { " It's canceled, and you can put it back on." } else { "" }
@@ -55,6 +61,17 @@ export mutation add(_: Staff, edit db: State, edit tx: Tx, date: Date, setup: Se
 }
 
 export mutation update(_: Staff, edit db: State, date: Date, change: Edit<Setup>) -> Setup {
+  claim if succeeds {
+    (old db.days).row(date) is some(was)
+      and db.days.row(date) == Day { ..was, chairs: result.chairs, hours: result.hours }
+  }
+
+  claim if succeeds and (old db.days).row(date) is some(was) {
+    change.over(Setup { chairs: was.chairs, hours: was.hours }) returns typed and typed == result
+  }
+
+  claim db.days.differs_only_at(old db.days, date)
+
   day = find(db, date)
   setup = change.over(setup_of(day))
   db.days.put(date, Day { ..day, chairs: setup.chairs, hours: setup.hours })
@@ -62,6 +79,12 @@ export mutation update(_: Staff, edit db: State, date: Date, change: Edit<Setup>
 }
 
 export mutation set_canceled(_: Staff, edit db: State, date: Date, is_canceled: Bool) {
+  claim if succeeds {
+    (old db.days).row(date) is some(was) and db.days.row(date) == Day { ..was, is_canceled }
+  }
+
+  claim db.days.differs_only_at(old db.days, date)
+
   if is_canceled and db.count_who_came(date) > 0 {
     fail calls.invalid("Barbers are recorded as having come, so this day can't be canceled.")
   }
