@@ -28,6 +28,10 @@ claim never uses private_rows.read_as except [access.contact]
 // first is for coordinators, and privacy.stet proves that the others give nothing away.
 claim never uses access.contact except [barbers.update, plans.for_day, profiles.one]
 
+// Those two queries believe it too, so no other file's exports may call them.
+claim never uses plans.for_day except [plans.add_routes]
+claim never uses profiles.one except [profiles.add_routes]
+
 fn main() {
   system.private_file_modes()  // so that this machine's other users can't read what it saves
   host = settings.host("HOST") else "127.0.0.1"
