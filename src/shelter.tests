@@ -66,3 +66,20 @@ test "a day stays open until midnight at the shelter" {
     expect ask(coordinator, march(1), rosa) fails e and e.message == "That day has passed."
   })
 }
+
+// The claims get today's date from the same function as the code, so only a test can check it.
+test "a date begins at the shelter's midnight, whatever its clocks are doing" {
+  (time_zone, date, midnight): (Str, Str, Str) = each(
+    ("America/New_York", "2027-03-14", "2027-03-14T05:00:00Z"),
+    ("America/New_York", "2027-03-15", "2027-03-15T04:00:00Z"),
+    ("America/New_York", "2027-11-08", "2027-11-08T05:00:00Z"),
+    ("America/New_York", "2099-07-01", "2099-07-01T04:00:00Z"),
+    ("Australia/Sydney", "2027-01-10", "2027-01-09T13:00:00Z"),
+    ("Asia/Kolkata", "2028-02-29", "2028-02-28T18:30:00Z"),
+    ("America/Havana", "2026-03-08", "2026-03-08T05:00:00Z"),  // Its clocks skip midnight.
+  )
+
+  (db, moment) = (State { shelter: Shelter { time_zone } }, time.parse(midnight) else never)
+  expect "{db.date_at(moment)}" == date
+  expect db.date_at(moment - 1s).plus_days(1) == db.date_at(moment)
+}
