@@ -1,12 +1,13 @@
 import server/access_test { Customer }
-import server/scenarios { anonymous }
+import server/scenarios { TestClient, anonymous }
 import server/two_worlds
 import ./account { joined, signed_in }
 import ./barbers { add_barber }
 import ./days { add_day, march }
-import ./invitations { ask }
+import ./invitations { ask, log_reply }
 import ./main { play }
 import ./people { invited }
+import ./state { Reply, Turnout }
 import ./turnouts { log_turnout }
 import ./profiles
 import ./plans
@@ -15,7 +16,7 @@ import ./plans
 // It finds each export by itself. All the accounts work on the same list, so that's shared.
 test "each route refuses those whom it isn't for" with scenarios {
   set_time_limit(5m)
-  access_test.run(play, set_up_users, [:shared("/*")])
+  access_test.run(play_on_a_haircut_day, set_up_users, [:shared("/*")])
 }
 
 // The test above lets a `:shared` route send anything. This one plays a scene twice, changing only
@@ -57,11 +58,23 @@ test "a stranger or a helper who has left can't see the list or ask anyone" with
   })
 }
 
+const open_to_visitors = "/_calls/account/join /_calls/account/sign_in /_calls/reset/* /_calls/live /_calls/session /_calls/sign_out"
+
+fn play_on_a_haircut_day(scene: fn()) {
+  play(() => {
+    add_day(signed_in("admin"), march(1))
+    scene()
+  })
+}
+
 // This is called for each of two users, on one server.
 fn set_up_users(name: Str) -> Customer {
   (user, signed_out, coordinator) = (joined(name), joined("old-{name}"), signed_in("admin"))
   expect signed_out.post("/_calls/sign_out", "").status() == 204
   (leaver, leaver_id) = invited("left-{name}", :coordinator)
+  (gone, gone_id) = invited("gone-{name}", :coordinator)
+  coordinator.send(Server.people.set_disabled(gone_id, true))
+  log_a_day(coordinator, user, name)
   Customer {
     people: [user],
     staff: [copy coordinator],
@@ -75,7 +88,25 @@ fn set_up_users(name: Str) -> Customer {
       "/_calls/shelter/time_zones",
       "/_calls/shelter/update",
     ],
-    refused: [(signed_out, "/_calls/account/my_name")],
+    // `leavers` may use what's shared, which is everything, so someone who has left is here too.
+    refused: [
+      (signed_out, "/_calls/account/my_name"),
+      (gone, "/_calls/* except {open_to_visitors}"),
+    ],
     leavers: [(leaver, coordinator.new_call(Server.people.set_disabled(leaver_id, true)))],
   }
+}
+
+// access_test can't be relied on to make up arguments for these by itself.
+fn log_a_day(coordinator: TestClient, helper: TestClient, name: Str) {
+  today = march(1)
+  for (reply, turnout) in [(Reply.confirmed, Turnout.came), (Reply.refused, Turnout.absent)] {
+    guest = add_barber(coordinator, "{name} {reply.name}")
+    ask(helper, today, guest)
+    log_reply(helper, today, guest, reply)
+    log_turnout(helper, today, guest, turnout)
+    helper.send(Server.turnouts.mark_absent(today, [guest]))
+  }
+
+  helper.send(Server.turnouts.add_walk_in(today, add_barber(coordinator, "{name} unasked")))
 }
