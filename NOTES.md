@@ -3,11 +3,17 @@
 ## Open questions
 The brief leaves these open. Each says what the app does for now.
 
+- **Should helpers be able to take an invitation back? Please decide before a release.** For now they can, as a slip of the finger: whoever logged it, within ten minutes, and only if no reply or turnout has ever been recorded for it, even one that was cleared again. It's then as if the barber had never been asked. That permits two harms:
+  - A helper can send the message and then take it back, and the barber is at once suggested again, during the rest that they chose.
+  - A helper can read the number of everyone who can be asked, and no screen shows it afterward. Only the server's log does, with the helper's id and the barber's.
+
+  Leaving it to coordinators would stop a helper from doing either. A slip would then cost the barber a turn, unless a coordinator undid it. Listing take-backs on the barber's screen would stop neither, but would show who did it.
+- **Do replies stand when a canceled day is put back on?** Yes. So a barber who had confirmed, and was then told that it's off, counts as one again, and is marked down if they're recorded as not having come. Nothing reminds the helpers to tell them. The alternative is to make those invitations unanswered again.
+- **Should records from before the app be entered?** They can't be. Every barber starts as new and rested, so one who was phoned the day before they were added is suggested at once. The alternative is a "last asked" date, and perhaps a past record, on the form that adds a barber.
+- **May two people on the team have the same name?** Yes, and anyone can change their own. Invitations show the current name, so a helper can make theirs read "by Coordinator". The alternative is to keep names apart, or to let only coordinators change them.
 - **What is a "past attendance rate" a share of?** Of all the past days that the barber was asked to, including those that they refused, since an unanswered invitation may yet become a refusal. A day is left out if it was canceled, or if they didn't refuse and nobody has recorded whether they came.
 - **Should a barber who has never turned up be suggested?** Yes, in their turn, counting as none. Skipping them would mean that one missed day takes them off the list for good.
 - **When does a rest period begin and end?** It begins when an invitation is logged, whatever the reply, and lasts that many times 24 hours. Someone with a week's rest who is asked on Monday at 3 PM can be asked again from 3 PM the next Monday, give or take a change of the clocks.
-- **Can an invitation be taken back?** Only as a slip of the finger: by whoever logged it, within ten minutes, and only if no reply or turnout has ever been recorded for it, even one that was cleared again. It's then as if the barber had never been asked.
-- **Should a coordinator see the invitations that were taken back?** A helper can press Ask, read the barber's number and take the invitation back, and no screen shows that afterward. For now, only the server's log does, with the helper's id and the barber's.
 
 ## Rules that always hold
 
@@ -22,7 +28,7 @@ The brief leaves these open. Each says what the app does for now.
 - A refusal or a canceled day doesn't end a rest period.
 - Nobody is invited twice to the same day.
 - Nobody is invited while they're off the list, or to a day that has passed or is canceled.
-- An invitation says truly who logged it and when, and that never changes.
+- An invitation says truly which account logged it and when, and that never changes.
 - An invitation is never removed, except as a slip that's taken back (see above).
 - Nobody's turnout is recorded before the day, or for a day that's canceled.
 
@@ -42,6 +48,6 @@ The brief leaves these open. Each says what the app does for now.
 - Once a barber's turnout is recorded, it takes the place of their reply in that day's count.
 - A barber who comes without being asked counts as one for that day. That doesn't change their rate, or begin a rest period.
 - A barber who is taken off the list keeps their record, and any invitations that they have. Only one with no history can be deleted.
-- No two barbers have the same name, so that a helper can tell whom they're asking.
-- The app sends nothing to barbers. Helpers phone or write to them themselves. Only the helper who logged an invitation is offered its message, and only until there's a reply.
+- A barber can't be given a name that another has, so that a helper can tell whom they're asking. Capitals, spacing, characters that can't be seen and the style of a letter, an apostrophe or a dash make no difference, but accents do. If two such names are already saved, editing either barber is refused unless it changes the name.
+- The app sends nothing to barbers. Helpers phone or write to them themselves. Only the helper who logged an invitation is offered its message, and only while the day is open, the barber is on the list, and no reply or turnout has ever been recorded for it.
 - Estimates are shown to two decimal places, and are never rounded up to a whole number.

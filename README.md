@@ -16,10 +16,14 @@ Open http://127.0.0.1:8081 and sign in with those, as the first coordinator. Inv
 ### Of every change that the server can make
 These are in src/rules.stet, and are also checked as each change is saved.
 - An invitation is only added once the barber's rest period has passed since each of their other invitations, whichever day those were for.
-- An invitation says who logged it and when. Only that person can remove it, within ten minutes, and only if it has never had a reply or a turnout.
+- An invitation says which account logged it and when. Only that person can remove it, within ten minutes, and only if it has never had a reply or a turnout.
 - Nobody is invited while off the list, or to a day that has passed or is canceled. Turnout is only recorded for a day that has begun and isn't canceled.
 - A reply doesn't change once its day has passed, or while it's canceled. A day isn't added in the past, or canceled while someone is recorded as having come.
 - Only a coordinator changes the barbers, the days, the shelter's settings or someone else's name. A barber or a day that has any history isn't deleted.
+- A barber isn't given a name that another has. Which spellings count as the same name is only tested.
+
+### Of what a coordinator types
+Adding or editing a barber saves the name, the rest period and the note that were sent, and adding or editing a day saves its chairs and hours. Taking a barber off the list or putting them back, and canceling a day or putting it back on, change nothing else about them. None of these changes another barber or another day (src/barbers.stet and src/days.stet).
 
 ### Of what a helper is sent
 These run from the saved rows to the queries' results (src/plans.stet, src/barbers.stet and src/profiles.stet), and to what Ask accepts (src/invitations.stet). src/brief.stet defines their words.
@@ -34,21 +38,23 @@ A barber's saved number and address make no difference to what a helper is sent 
 ### Where the proofs stop
 - **Today's date.** The proofs take the server's clock as it is, and the claims and the code get the date at the shelter from the same function, `State.date_at`. That's only tested.
 - **A helper can see the number of any barber who can be asked.** They can press Ask, read it and take the invitation back, which leaves no row behind. Only the server's log then shows who did that, and to whom. Nor does anything stop them from keeping a number, or a coordinator from typing one into a barber's note.
-- **A new export could call one of those two queries itself,** with another time than the server's. The proof and the compiler's check wouldn't notice the number that it got.
-- **Taking back is on trust.** The app can't know whether the barber was phoned in those ten minutes, or about any request that nobody logs.
+- **A new export in src/plans.stet or src/profiles.stet could call that file's query itself,** with another time than the server's, and get a hidden number. The compiler only refuses that in other files.
+- **Taking back is on trust.** It ends the barber's rest even if the message was sent in those ten minutes. Nor can the app know about any request that nobody logs.
+- **A rest belongs to an entry on the list.** Someone who is listed as both Mike and Michael has two.
+- **A helper's name is what they say it is.** The screens show an account's current name, which its owner can change to anyone's.
 - **A suggestion is true when it's sent.** If another helper asks that barber first, Ask refuses.
 - **The libraries.** The proofs take Stet's word for its store, and for who is signed in. They say nothing of a call that panics, and the rules on changes don't cover rows that an earlier release saved.
 
 ## What's only checked at run time
-- No two barbers have the same name, which the store's index enforces.
 - Names, chairs and rest periods are within their limits, which is checked as each request is read.
 
 ## What's only tested
 - The rest of what the queries send: the order of ties, which days and guests are listed, the counts on a past day, the mention of a sooner day, and that a helper who may see a number is sent it. src/plans.tests plays random histories in three time zones, and compares these, and all the figures above, with a plain version of the app (src/model.tests).
-- That a reply, a turnout or a take-back which should be allowed is accepted, on the same histories.
+- That a reply, a turnout or a take-back which should be allowed is accepted and saved, and who is offered an invitation's message, on the same histories.
+- That a coordinator's change which should be allowed is accepted, and that a barber's number and address are saved as typed.
 - All that the screens draw from those results, including the rounding and the time that a rest ends. The page tests compare figures and lists with answers that were worked out by hand.
 - That people who act at once get the answers that they would by taking turns (src/races.tests), and that an invitation is saved once through lost replies, crashes and a restart.
-- Signing in, what strangers are refused, that no mutation gives away or copies a hidden number or address, and that no route gives away a helper's email address.
+- Signing in, what strangers and those who have left are refused, that no mutation gives away or copies a hidden number or address, and that no route gives away a helper's email address.
 - The built server with 300 barbers, 100 coming days and 3,000 invitations.
 
 ## Where things are
