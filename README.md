@@ -23,7 +23,8 @@ These are in src/rules.stet, and are also checked as each change is saved.
 - A barber isn't given a name that another has. Which spellings count as the same name is only tested.
 
 ### Of what a coordinator types
-Adding or editing a barber saves the name, the rest period and the note that were sent, and adding or editing a day saves its chairs and hours. Taking a barber off the list or putting them back, and canceling a day or putting it back on, change nothing else about them. None of these changes another barber or another day (src/barbers.stet and src/days.stet).
+- Adding or editing a barber saves the name, the rest period and the note that were sent. Taking them off the list or putting them back keeps those, and none of these changes anyone else's (src/barbers.stet).
+- Adding or editing a day saves the chairs and the hours that were sent. Canceling it or putting it back on keeps those, and none of these changes another day's (src/days.stet).
 
 ### Of what a helper is sent
 These run from the saved rows to the queries' results (src/plans.stet, src/barbers.stet and src/profiles.stet), and to what Ask accepts (src/invitations.stet). src/brief.stet defines their words.

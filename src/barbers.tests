@@ -50,6 +50,7 @@ test "a coordinator adds a barber, edits them, takes them off the list and delet
     tab.click("Add a barber")
     tab.type("Name", "Malik")
     tab.type("Phone", "555 0101")
+    tab.type("Email", "malik@example.com")
     tab.type("Days between requests", "-1")
     tab.click("Save")
     expect tab.is_visible("Enter a number of days from 0 to 999.")
@@ -62,6 +63,7 @@ test "a coordinator adds a barber, edits them, takes them off the list and delet
     tab.type("Days between requests", "10")
     tab.click("Save")
     expect tab.is_visible("10 days")
+    expect tab.is_visible("555 0101") and tab.is_visible("malik@example.com")
 
     tab.click("More")
     tab.click("Take off the list")
