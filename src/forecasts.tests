@@ -10,9 +10,9 @@ import ./main { play }
 with scenarios, test_tabs
 
 // Gives the verdict, and then the confirmed, the likely and the expected.
-fn figures(tab: BrowserTab) -> Text { tab.texts(css(".verdict, .sum dd")).join(" | ") }
+pub fn figures(tab: BrowserTab) -> Text { tab.texts(css(".verdict, .sum dd")).join(" | ") }
 
-fn suggested(tab: BrowserTab) -> List<Text> { tab.texts(css(".suggested .name")) }
+pub fn suggested(tab: BrowserTab) -> List<Text> { tab.texts(css(".suggested .name")) }
 
 test "the estimate and the suggestions follow each invitation and reply" {
   play(() => {

@@ -1,10 +1,27 @@
-// A past that several scenes start from.
+// The pasts that several scenes start from.
 import server/scenarios { wait }
 import ./account { signed_in }
-import ./barbers { add_barber }
+import ./barbers { Details, Reach, add_barber }
 import ./days { add_day, march }
 import ./invitations { ask, log_reply }
 import ./turnouts { log_turnout }
+
+// The barbers' ids.
+pub data Newcomers { malik: Text, rosa: Text, theo: Text, nina: Text }
+
+// Adds a day on March 13 with two chairs, and four barbers who each want 30 days between requests.
+// Only Nina has no phone number.
+pub fn add_newcomers() -> Newcomers {
+  coordinator = signed_in("admin")
+  add_day(coordinator, march(13))
+  listed: [(Text, Text)] =
+    [("Malik", "555 0101"), ("Rosa", "555 0102"), ("Theo", "555 0103"), ("Nina", "")]
+  ids = listed.map(((name, phone)) => {
+    coordinator.send(Server.barbers.add(Details { name, rest_days: 30, contact: Reach { phone } }))
+  })
+
+  Newcomers { malik: ids[0], rosa: ids[1], theo: ids[2], nina: ids[3] }
+}
 
 // Plays March 1 to 4, with a haircut day on each, and adds one on March 13 with `chairs`. It ends
 // on March 5, with these barbers, whose ids it returns by name.
