@@ -41,6 +41,12 @@ pub State is saved_state.Stored {
     kept_days = tx.keeps_rule("only a coordinator changes the days", is_coordinator or same_days)
     proved require kept_days
 
+    kept_rests = tx.keeps_rule(
+      "nothing that a helper does removes an invitation or shortens a rest",
+      is_coordinator or no_rest_is_shorter(before, after),
+    )
+    proved require kept_rests
+
     check_barber_names(before, after, edit tx)
     check_days(before, after, edit tx)
     check_invitations(before, after, edit tx)
@@ -70,6 +76,19 @@ pub State is saved_state.Stored {
 
     check_new_bookings(before, after, edit checks)
   }
+}
+
+// A rest runs from each of a barber's invitations, for as long as their rest period.
+fn no_rest_is_shorter(before: State, after: State) -> Bool {
+  starts_stay = after.invitations.all_changes(before.invitations, (_, was, saved) => {
+    earlier = was else return true
+    saved is some(invitation) and invitation.asked_at >= earlier.asked_at
+  })
+
+  starts_stay and after.barbers.all_changes(before.barbers, (_, was, saved) => {
+    earlier = was else return true
+    saved is some(barber) and barber.rest_days >= earlier.rest_days
+  })
 }
 
 fn check_barber_names(before: State, after: State, edit tx: saved_state.Tx) {

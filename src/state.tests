@@ -144,10 +144,14 @@ test "an invitation says who logged it and when" {
   )
 }
 
-fn may_remove(invitation: Invitation) -> Bool {
+fn may_remove(invitation: Invitation, role: Role = :coordinator) -> Bool {
   var before = sample_state()
   before.invitations.insert(("rosa", march(9)), invitation)
-  is_allowed_from(before, :coordinator, db => db.invitations.remove(("rosa", march(9))))
+  is_allowed_from(before, role, db => db.invitations.remove(("rosa", march(9))))
+}
+
+test "a helper can't remove an invitation, even one that they've just logged" {
+  expect may_remove(asked()) and not may_remove(asked(), role: :helper)
 }
 
 test "an invitation is only removed as a slip" {
