@@ -3,11 +3,6 @@
 ## Open questions
 The brief leaves these open. Each says what the app does for now.
 
-- **Should helpers be able to take an invitation back? Please decide before a release.** For now they can, as a slip of the finger: whoever logged it, within ten minutes, and only if no reply or turnout has ever been recorded for it, even one that was cleared again. It's then as if the barber had never been asked. That permits two harms:
-  - A helper can send the message and then take it back, and the barber is at once suggested again, during the rest that they chose.
-  - A helper can read the number of everyone who can be asked, and no screen shows it afterward. Only the server's log does, with the helper's id and the barber's.
-
-  Leaving it to coordinators would stop a helper from doing either. A slip would then cost the barber a turn, unless a coordinator undid it. Listing take-backs on the barber's screen would stop neither, but would show who did it.
 - **Do replies stand when a canceled day is put back on?** Yes. So a barber who had confirmed, and was then told that it's off, counts as one again, and is marked down if they're recorded as not having come. Nothing reminds the helpers to tell them. The alternative is to make those invitations unanswered again.
 - **Should records from before the app be entered?** They can't be. Every barber starts as new and rested, so one who was phoned the day before they were added is suggested at once. The alternative is a "last asked" date, and perhaps a past record, on the form that adds a barber.
 - **May two people on the team have the same name?** Yes, and anyone can change their own. Invitations show the current name, so a helper can make theirs read "by Coordinator". The alternative is to keep names apart, or to let only coordinators change them.
@@ -20,7 +15,7 @@ The brief leaves these open. Each says what the app does for now.
 ### Who may do what
 - Nobody sees anything without signing in, and nobody gets an account unless a coordinator invites them. Barbers have no accounts.
 - **Helpers** see the days, the barbers and their records. They log invitations, replies and who turned up.
-- **Coordinators** do all that. Only they set the dates and the chairs, keep the list of barbers and their rest periods, set the shelter's name and time zone, and manage accounts.
+- **Coordinators** do all that. Only they take an invitation back, set the dates and the chairs, keep the list of barbers and their rest periods, set the shelter's name and time zone, and manage accounts.
 - A helper sees a barber's phone number and email address only while that barber has an invitation for today or a later day.
 
 ### Asking
@@ -29,7 +24,8 @@ The brief leaves these open. Each says what the app does for now.
 - Nobody is invited twice to the same day.
 - Nobody is invited while they're off the list, or to a day that has passed or is canceled.
 - An invitation says truly which account logged it and when, and that never changes.
-- An invitation is never removed, except as a slip that's taken back (see above).
+- Nothing that a helper can do removes an invitation or shortens a rest.
+- An invitation is only removed when a coordinator takes it back. They may do that to anyone's, while its day has neither passed nor been canceled, and only if it has never had a reply or a turnout, even one that was cleared again.
 - Nobody's turnout is recorded before the day, or for a day that's canceled.
 
 ### Counting
@@ -43,6 +39,7 @@ The brief leaves these open. Each says what the app does for now.
 - A change to a rest period applies at once, counted from when the barber was last asked.
 - Those who have never been asked come first, in the order that they were added.
 - If everyone who can be asked wouldn't fill the chairs, they're all suggested, and the app says what the estimate would come to.
+- Before taking an invitation back, a coordinator confirms that the barber wasn't contacted. That's refused if the invitation has been replaced by another since they saw it. While it can be taken back, the helper who logged it is told to ask a coordinator.
 - A helper may ask anyone who isn't resting, suggested or not, even when the chairs look full.
 - A reply can be changed until the day has passed, and turnout at any time from the day on. Neither can while the day is canceled. A day goes into the barbers' rates once it has passed.
 - Once a barber's turnout is recorded, it takes the place of their reply in that day's count.

@@ -16,7 +16,8 @@ Open http://127.0.0.1:8081 and sign in with those, as the first coordinator. Inv
 ### Of every change that the server can make
 These are in src/rules.stet, and are also checked as each change is saved.
 - An invitation is only added once the barber's rest period has passed since each of their other invitations, whichever day those were for.
-- An invitation says which account logged it and when. Only that person can remove it, within ten minutes, and only if it has never had a reply or a turnout.
+- An invitation says which account logged it and when. Only a coordinator can remove it, while its day is open, and only if it has never had a reply or a turnout.
+- Nothing that a helper does removes an invitation or shortens a rest.
 - Nobody is invited while off the list, or to a day that has passed or is canceled. Turnout is only recorded for a day that has begun and isn't canceled.
 - A reply doesn't change once its day has passed, or while it's canceled. A day isn't added in the past, or canceled while someone is recorded as having come.
 - Only a coordinator changes the barbers, the days, the shelter's settings or someone else's name. A barber or a day that has any history isn't deleted.
@@ -38,9 +39,9 @@ A barber's saved number and address make no difference to what a helper is sent 
 
 ### Where the proofs stop
 - **Today's date.** The proofs take the server's clock as it is, and the claims and the code get the date at the shelter from the same function, `State.date_at`. That's only tested.
-- **A helper can see the number of any barber who can be asked.** They can press Ask, read it and take the invitation back, which leaves no row behind. Only the server's log then shows who did that, and to whom. Nor does anything stop them from keeping a number, or a coordinator from typing one into a barber's note.
+- **A helper can see the number of any barber who can be asked.** They have to press Ask, which logs an invitation in their name. Nothing stops them from keeping a number, or a coordinator from typing one into a barber's note.
 - **A new export in src/plans.stet or src/profiles.stet could call that file's query itself,** with another time than the server's, and get a hidden number. The compiler only refuses that in other files.
-- **Taking back is on trust.** It ends the barber's rest even if the message was sent in those ten minutes. Nor can the app know about any request that nobody logs.
+- **Taking back is on trust.** A coordinator says that the barber wasn't contacted, and the app can't check that. Nor can the app know about any request that nobody logs.
 - **A rest belongs to an entry on the list.** Someone who is listed as both Mike and Michael has two.
 - **A helper's name is what they say it is.** The screens show an account's current name, which its owner can change to anyone's.
 - **A suggestion is true when it's sent.** If another helper asks that barber first, Ask refuses.

@@ -40,19 +40,10 @@ pub fn may_send(db: State, user: User, now: Moment, booking: Booking) -> Bool {
     and days.find_open(db, booking.1, db.date_at(now)) is not none
 }
 
-// Returns why the user may not take back this invitation, or none if they may. Taking one back ends
-// the barber's rest, so it's only for a slip that's noticed at once.
-pub fn take_back_refusal(user_id: Str, invitation: Invitation, now: Moment) -> Str? {
-  if invitation.asked_by != user_id { return "Only whoever logged an invitation can take it back." }
-  if has_had_news(invitation) {
-    return "That barber's reply or turnout has been recorded, so the invitation stands."
-  }
-
-  if now - invitation.asked_at > 10m {
-    "An invitation can only be taken back within ten minutes."
-  } else {
-    none
-  }
+// Whether a coordinator may take this invitation back. News of the barber shows that they were
+// contacted, and so have to get their rest.
+pub fn can_be_taken_back(db: State, now: Moment, date: Date, invitation: Invitation) -> Bool {
+  not has_had_news(invitation) and days.find_open(db, date, db.date_at(now)) is not none
 }
 
 // Whether it has ever had a reply or a turnout. A row from before `was_followed_up` was added may

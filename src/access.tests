@@ -4,7 +4,7 @@ import server/two_worlds
 import ./account { joined, signed_in }
 import ./barbers { add_barber }
 import ./days { add_day, march }
-import ./invitations { ask, log_reply }
+import ./invitations { ask, log_reply, take_back_call }
 import ./main { play }
 import ./people { invited }
 import ./state { Reply, Turnout }
@@ -36,6 +36,7 @@ test "only a coordinator can tell what a helper's email address is" with scenari
 
     // two_worlds can't make up arguments for these by itself.
     ask(bo, march(1), malik)
+    _ = bo.post_call(take_back_call(bo, march(1), malik))
     log_turnout(bo, march(1), malik, :came)
     bo.send(Server.turnouts.mark_absent(march(1), [malik]))
     bo.send(Server.turnouts.add_walk_in(march(1), rosa))
@@ -85,6 +86,7 @@ fn set_up_users(name: Str) -> Customer {
       "/_calls/barbers/set_on_list",
       "/_calls/barbers/delete",
       "/_calls/days/*",
+      "/_calls/invitations/take_back",
       "/_calls/shelter/time_zones",
       "/_calls/shelter/update",
     ],
@@ -108,5 +110,8 @@ fn log_a_day(coordinator: TestClient, helper: TestClient, name: Str) {
     helper.send(Server.turnouts.mark_absent(today, [guest]))
   }
 
+  slip = add_barber(coordinator, "{name} slip")
+  ask(helper, today, slip)
+  coordinator.send(take_back_call(coordinator, today, slip))
   helper.send(Server.turnouts.add_walk_in(today, add_barber(coordinator, "{name} unasked")))
 }

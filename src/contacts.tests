@@ -7,7 +7,7 @@ import server/two_worlds
 import ./account { joined, signed_in }
 import ./barbers { Details, Reach }
 import ./days { Setup, add_day, march }
-import ./invitations { ask, log_reply }
+import ./invitations { ask, log_reply, take_back_call }
 import ./main { play }
 import ./model { Model, Slot, Step, Wishes }
 import ./people { invited }
@@ -50,12 +50,11 @@ test "taking an invitation back hides the number again, and the log says who had
     since = checkpoint()
     ask(ann, march(6), malik)
     expect phone_seen_by(ann, malik) == "555 0101"
-    ann.send(Server.invitations.take_back(march(6), malik))
+    coordinator.send(take_back_call(coordinator, march(6), malik))
     expect phone_seen_by(ann, malik) is none
 
     // The log has a line for the helper and one for the barber, which share a request's number.
-    attempt =
-      since.log_lines().first_where(line => line.contains("take_back caller {ann_id}")) else ""
+    attempt = since.log_lines().first_where(line => line.contains("invite caller {ann_id}")) else ""
     request = attempt.cut_text("attempt ").1?.cut(' ').0 else ""
     expect since.was_logged("target {request} {malik}")
     expect since.places_reached("555 0101").is_empty()
@@ -104,6 +103,7 @@ test "nothing that a helper or a visitor can call tells them a resting barber's 
       ),
     )
     for day in [1, 6] { _ = ann.send(Server.plans.for_day(march(day))) }
+    _ = ann.post_call(take_back_call(ann, march(1), malik))
   })
 }
 

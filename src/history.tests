@@ -14,8 +14,9 @@ pub data Newcomers { malik: Text, rosa: Text, theo: Text, nina: Text }
 pub fn add_newcomers() -> Newcomers {
   coordinator = signed_in("admin")
   add_day(coordinator, march(13))
-  listed: [(Text, Text)] =
-    [("Malik", "555 0101"), ("Rosa", "555 0102"), ("Theo", "555 0103"), ("Nina", "")]
+  listed: [(Text, Text)] = [
+    ("Malik", "555 0101"), ("Rosa", "555 0102"), ("Theo", "555 0103"), ("Nina", ""),
+  ]
   ids = listed.map(((name, phone)) => {
     coordinator.send(Server.barbers.add(Details { name, rest_days: 30, contact: Reach { phone } }))
   })

@@ -1,7 +1,7 @@
 // What helpers log about asking barbers.
 import calls { Seen }
 import time { Date }
-import server/backend { Now, Tx, User }
+import server/backend { Now, Staff, Tx, User }
 import ./access
 import ./account
 import ./barbers
@@ -34,11 +34,27 @@ export mutation invite(_user: User, edit db: State, edit tx: Tx, date: Date, bar
   db.invitations.insert((barber_id, date), Invitation { asked_at: tx.now, asked_by: tx.user_id })
 }
 
-// This is for an invitation that was logged by mistake, and never reached the barber.
-export mutation take_back(_user: User, edit db: State, edit tx: Tx, date: Date, barber_id: Text) {
+// This is for an invitation that was logged by mistake, and never reached the barber. The
+// coordinator has only vouched for the one that they saw, and not for any that has replaced it.
+export mutation take_back(
+  _: Staff,
+  edit db: State,
+  edit tx: Tx,
+  date: Date,
+  barber_id: Text,
+  seen_asked_at: Seen<Moment>,
+) {
+  seen_asked_at.check_unchanged(find(db, date, barber_id).asked_at)
+  undo(edit db, edit tx, date, barber_id)
+}
+
+pub fn undo(edit db: State, edit tx: Tx, date: Date, barber_id: Str) {
+  days.check_is_open(db, date, tx.now)
   invitation = find(db, date, barber_id)
-  if access.take_back_refusal(tx.user_id, invitation, tx.now) is some(reason) {
-    fail calls.forbidden(reason)
+  if not access.can_be_taken_back(db, tx.now, date, invitation) {
+    fail calls.invalid(
+      "That barber's reply or turnout has been recorded, so the invitation stands."
+    )
   }
 
   db.invitations.remove((barber_id, date))

@@ -1,3 +1,4 @@
+import calls { ExportCall }
 import tasks
 import test_tabs { css }
 import server/scenarios { TestClient, becomes_true, kill, start, wait }
@@ -17,6 +18,13 @@ pub fn ask(user: TestClient, date: Date, barber_id: Str) {
 
 pub fn log_reply(user: TestClient, date: Date, barber_id: Str, reply: Reply) {
   user.send(Server.invitations.set_reply(date, barber_id, Seen.of(Reply.unanswered), reply))
+}
+
+// The call that takes back the invitation that this user is shown now.
+pub fn take_back_call(user: TestClient, date: Date, barber_id: Str) -> ExportCall<()> {
+  guest =
+    user.send(Server.plans.for_day(date)).guests.first_where(it => it.volunteer.id == barber_id)
+  Server.invitations.take_back(date, barber_id, Seen.of(guest?.asked_at else Moment.epoch()))
 }
 
 // Adds days on March 6, 13 and 20, and Malik, who wants two days between requests. Returns his id.
@@ -147,22 +155,6 @@ test "a reply from an old screen doesn't undo a newer one, or come after the day
   })
 }
 
-test "an invitation can't be taken back by someone else, after a reply, or after ten minutes" {
-  play(() => {
-    coordinator = signed_in("admin")
-    (malik, rosa, ann) = (set_up(coordinator), add_barber(coordinator, "Rosa"), joined("ann"))
-    for id in [copy malik, copy rosa] { ask(ann, march(6), id) }
-    log_reply(ann, march(6), rosa, :refused)
-    expect ann.send(Server.invitations.take_back(march(6), rosa)) fails e
-      and e.message.contains("stands")
-    take_back = Server.invitations.take_back(march(6), malik)
-    expect coordinator.send(take_back) fails e and e.message.contains("Only whoever logged")
-    wait(10m + 1s)
-    expect ann.send(take_back) fails e and e.message.contains("within ten minutes")
-    expect not ann.send(Server.plans.for_day(march(6))).guests.any(guest => guest.may_take_back)
-  })
-}
-
 test "clearing a reply or a turnout doesn't let the invitation be taken back, even after a restart" {
   play(() => {
     (coordinator, ann, bo) = (signed_in("admin"), joined("ann"), joined("bo"))
@@ -181,8 +173,8 @@ test "clearing a reply or a turnout doesn't let the invitation be taken back, ev
 
     kill()
     start([])
-    expect not ann.send(Server.plans.for_day(today)).guests[0].may_take_back
-    expect ann.send(Server.invitations.take_back(today, malik)) fails e
+    expect not coordinator.send(Server.plans.for_day(today)).guests[0].may_take_back
+    expect coordinator.send(take_back_call(coordinator, today, malik)) fails e
       and e.message.contains("stands")
     expect ask(bo, march(6), malik) fails e and e.message.contains("resting until March 29")
   })
@@ -226,9 +218,10 @@ test "a slip that's taken back leaves the barber where they were in the line" wi
     (malik, ann) = (set_up(signed_in("admin")), joined("ann"))
     ask(ann, march(6), malik)
     wait(49h)
-    tab = ann.open_tab("/days/2027-03-13")
+    tab = signed_in("admin").open_tab("/days/2027-03-13")
     tab.click("Ask Malik")
     tab.click("Take it back")
+    tab.click("They weren't contacted")
     expect tab.count(css("dialog")) == 0 and tab.is_visible("Nobody has been asked to this day.")
     expect tab.has_text(css(".suggested"), "Last asked Mar 1, 2027")
   })

@@ -7,6 +7,9 @@ import ./state { Reply, Turnout }
 pub const whole = 27_720
 pub const last_day = 12
 
+// Everyone else is a helper.
+pub const coordinator = "grace"
+
 // A barber is a position in `barbers`, and a day is a day of March.
 pub data Slot { barber: Int, day: Int }
 
@@ -16,7 +19,7 @@ pub type Step =
   | set_canceled(day: Int, is_canceled: Bool)
   | set_barber(barber: Int, wishes: Wishes)
   | ask(helper: Text, slot: Slot)
-  | take_back(helper: Text, slot: Slot)
+  | take_back(user: Text, slot: Slot)
   | set_reply(slot: Slot, reply: Reply)
   | set_turnout(slot: Slot, turnout: Turnout)
   | mark_absent(day: Int)
@@ -54,7 +57,7 @@ pub fn Model.allows(self, step: Step) -> Bool {
     :add_day(day, _) => day >= @today()
     :set_canceled(day, is_canceled) => not is_canceled or @came_to(day) == 0
     :ask(_, slot) => @may_ask(slot)
-    :take_back(helper, slot) => @may_take_back(helper, slot)
+    :take_back(user, slot) => user == coordinator and @can_be_taken_back(slot)
     :set_reply(slot, _) => @is_open(slot.day) and @request(slot) is not none
     :set_turnout(slot, _) => @has_begun(slot.day) and @request(slot) is not none
     :mark_absent(day) => @has_begun(day)
@@ -105,12 +108,9 @@ fn Model.may_ask(self, slot: Slot) -> Bool {
     and not @walk_ins.has(slot)
 }
 
-fn Model.may_take_back(self, helper: Str, slot: Slot) -> Bool {
+fn Model.can_be_taken_back(self, slot: Slot) -> Bool {
   request = @request(slot) else return false
-  request.helper == helper
-    and @now <= request.at + 600
-    and request.replies.is_empty()
-    and request.turnouts.is_empty()
+  @is_open(slot.day) and request.replies.is_empty() and request.turnouts.is_empty()
 }
 
 // ## What a helper is shown

@@ -65,6 +65,7 @@ pub data Guest {
   counts_as: Share,
   contact: Reach?,
   may_send: Bool,
+  can_be_taken_back: Bool,  // by a coordinator
   may_take_back: Bool,
 }
 
@@ -171,6 +172,7 @@ fn as_guest(db: State, user: User, now: Moment, date: Date, volunteer: Volunteer
   claim if result is some(guest) { guest.volunteer == volunteer }
 
   invitation = try db.invitations.get((volunteer.id, date))
+  can_be_taken_back = access.can_be_taken_back(db, now, date, invitation)
   Guest {
     volunteer,
     asked_at: invitation.asked_at,
@@ -181,7 +183,8 @@ fn as_guest(db: State, user: User, now: Moment, date: Date, volunteer: Volunteer
     counts_as: records.counts_as(invitation.reply, invitation.turnout, volunteer.record),
     contact: barbers.reach(db, user, now, volunteer.id),
     may_send: access.may_send(db, user, now, (volunteer.id, date)),
-    may_take_back: access.take_back_refusal(user.id, invitation, now) is none,
+    can_be_taken_back,
+    may_take_back: can_be_taken_back and access.is_coordinator(user),
   }
 }
 

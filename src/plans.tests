@@ -9,7 +9,7 @@ import server/saved_state
 import ../share/shares { one }
 import ./days { march }
 import ./invitations
-import ./model { Model, Slot, Step, Wishes, last_day, whole }
+import ./model { Model, Slot, Step, Wishes, coordinator, last_day, whole }
 import ./profiles
 import ./roles { Role }
 import ./state { Barber, Contact, Invitation }
@@ -57,7 +57,7 @@ fn draw_step(edit rng: Rng, model: Model) -> Step {
     0..=3 => :pass(pick(edit rng, [1, 599, 600, 43_200, 86_399, 86_400]))
     4 if model.chairs.has(day) => :set_canceled(day, rng.below(2) == 0)
     5 => :set_barber(barber, Wishes { rest_days: rng.below(3), is_on_list: rng.below(4) > 0 })
-    6..=7 => :take_back(helper, invited)
+    6..=7 => :take_back(pick(edit rng, [coordinator, coordinator, helper]), invited)
     8..=10 => :set_reply(invited, pick(edit rng, Reply.all))
     11..=14 => :set_turnout(invited, pick(edit rng, Turnout.all))
     15 => :mark_absent(day)
@@ -101,20 +101,22 @@ fn Trial.play(edit self, step: Step) {
 
 // Returns the State after the step, or none if that's refused.
 fn Trial.attempt(self, step: Step) -> State? {
-  (user_id, role): (Str, Role) = match step {
-    :add_day(_, _) | :set_canceled(_, _) | :set_barber(_, _) => ("grace", :coordinator)
-    :ask(helper, _) | :take_back(helper, _) => (helper, :helper)
-    else => ("ann", :helper)
+  user_id: Str = match step {
+    :add_day(_, _) | :set_canceled(_, _) | :set_barber(_, _) => coordinator
+    :ask(user, _) | :take_back(user, _) => user
+    else => "ann"
   }
 
+  role = if user_id == coordinator { Role.coordinator } else { Role.helper }
   var db = copy @db, tx = saved_state.fake_tx(user_id, @now(), role.rank())
   carry_out(edit db, edit tx, step) catch _ { return none }
   saved_state.run_rules(@db, db, edit tx)
-  expect tx.broken_rule is none or role is :coordinator
+  expect tx.broken_rule is none or role is :coordinator or step is :take_back(_, _)
   if tx.broken_rule is none { db } else { none }
 }
 
-// A test can't make a `Staff`, so a coordinator's steps edit the State, and the rules judge them.
+// A test can't make a `Staff`, so a coordinator's steps edit the State or call what their mutation
+// does, and the rules judge them, including who took the step.
 fn carry_out(edit db: State, edit tx: Tx, step: Step) {
   user = fake_user(tx.user_id)
   match step {
@@ -128,8 +130,7 @@ fn carry_out(edit db: State, edit tx: Tx, step: Step) {
       db.contacts.put(id, Private(id, Contact { phone: "555 010{barber}" }))
     }
     :ask(_, slot) => invitations.invite(user, edit db, edit tx, march(slot.day), id_of(slot.barber))
-    :take_back(_, slot) =>
-      invitations.take_back(user, edit db, edit tx, march(slot.day), id_of(slot.barber))
+    :take_back(_, slot) => invitations.undo(edit db, edit tx, march(slot.day), id_of(slot.barber))
     :set_reply(slot, reply) => {
       (date, id) = (march(slot.day), id_of(slot.barber))
       seen = Seen.of(db.invitations.get((id, date))?.reply else :unanswered)
@@ -179,6 +180,8 @@ fn Trial.compare_day(self, day: Int) {
   expect plan.guests.map(it => (it.may_take_back, it.contact?.phone)) == requests.map(
     it => (@model.allows(:take_back("ann", it.slot)), @phone_for_helper(it.slot.barber))
   )
+  expect plan.guests.map(it => it.can_be_taken_back)
+    == requests.map(it => @model.allows(:take_back(coordinator, it.slot)))
   expect plan.guests.map(it => it.may_send)
     == requests.map(it => @model.may_send_invitation("ann", it.slot))
 

@@ -11,7 +11,7 @@ import server/scenarios { TestClient }
 import ./account { joined, signed_in }
 import ./barbers { add_barber }
 import ./days { add_day, march }
-import ./invitations
+import ./invitations { take_back_call }
 import ./main { play }
 import ./model { Model, Request, Slot, Step, Wishes }
 import ./plans
@@ -64,7 +64,7 @@ fn asks_malik(helper_id: Text, date: Date) -> Bool {
 
 // Each is about Malik and today, apart from `ask_to_later_day`.
 type HelperAct = ask | ask_to_later_day | take_back | log_refusal | log_came | add_walk_in
-type CoordinatorAct = cancel | put_back_on | take_off_list
+type CoordinatorAct = cancel | put_back_on | take_back | take_off_list
 type HelperActs = List<HelperAct> where 2 <= it.size <= 3
 type CoordinatorActs = List<CoordinatorAct> where it.size <= 2
 
@@ -132,6 +132,7 @@ fn coordinator_step(act: CoordinatorAct) -> Step {
   match act {
     :cancel => :set_canceled(today.day, true)
     :put_back_on => :set_canceled(today.day, false)
+    :take_back => :take_back(model.coordinator, today)
     :take_off_list => :set_barber(today.barber, Wishes { rest_days: 2, is_on_list: false })
   }
 }
@@ -142,7 +143,7 @@ pub fn is_accepted(user: TestClient, id: Text, step: Step, seen: Request? = none
     (seen?.reply() else Reply.unanswered, seen?.turnout() else Turnout.unknown)
   reply = match step {
     :ask(_, slot) => user.post_call(Server.invitations.invite(march(slot.day), id))
-    :take_back(_, slot) => user.post_call(Server.invitations.take_back(march(slot.day), id))
+    :take_back(_, slot) => user.post_call(take_back_call(user, march(slot.day), id))
     :set_reply(slot, to) =>
       user.post_call(Server.invitations.set_reply(march(slot.day), id, Seen.of(seen_reply), to))
     :set_turnout(slot, to) =>

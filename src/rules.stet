@@ -147,11 +147,14 @@ fn check_invitations(before: State, after: State, edit tx: saved_state.Tx) {
   kept_truthful = tx.keeps_rule("an invitation says who logged it and when", are_truthful)
   proved require kept_truthful
 
-  only_slips_go = after.invitations.all_changes(before.invitations, (_, was, saved) => {
-    saved is not none or (was is some(removed) and removed.is_slip(tx.user_id, tx.now))
+  only_slips_go = after.invitations.all_changes(before.invitations, ((_, date), was, saved) => {
+    saved is not none or (was?.is_untouched() == true and before.is_open(date, tx.now))
   })
 
-  kept_invitations = tx.keeps_rule("an invitation is only removed as a slip", only_slips_go)
+  kept_invitations = tx.keeps_rule(
+    "an invitation is only removed while its day is open, and before any reply or turnout",
+    only_slips_go,
+  )
   proved require kept_invitations
 }
 
@@ -218,12 +221,12 @@ fn check_new_bookings(before: State, after: State, edit checks: saved_state.Chec
   proved require kept_apart
 }
 
-fn Invitation.is_slip(self, user_id: Str, now: Moment) -> Bool {
-  @asked_by == user_id and now - @asked_at <= 10m and @is_untouched()
-}
-
 fn Invitation.is_untouched(self) -> Bool {
   @reply is :unanswered and @turnout is :unknown and not @was_followed_up
+}
+
+fn State.is_open(self, date: Date, now: Moment) -> Bool {
+  @days.get(date)?.is_canceled == false and date >= @date_at(now)
 }
 
 fn State.has_begun(self, date: Date, now: Moment) -> Bool {

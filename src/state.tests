@@ -144,21 +144,21 @@ test "an invitation says who logged it and when" {
   )
 }
 
-fn may_remove(invitation: Invitation, role: Role = :coordinator) -> Bool {
+fn may_remove(invitation: Invitation, day: Int = 13, role: Role = :coordinator) -> Bool {
   var before = sample_state()
-  before.invitations.insert(("rosa", march(9)), invitation)
-  is_allowed_from(before, role, db => db.invitations.remove(("rosa", march(9))))
+  before.days.insert(march(10), Day { chairs: 2 })
+  before.invitations.insert(("rosa", march(day)), invitation)
+  is_allowed_from(before, role, db => db.invitations.remove(("rosa", march(day))))
 }
 
 test "a helper can't remove an invitation, even one that they've just logged" {
   expect may_remove(asked()) and not may_remove(asked(), role: :helper)
 }
 
-test "an invitation is only removed as a slip" {
-  slip = Invitation { ..asked(), asked_at: hours_ago(0) - 10m }
-  expect may_remove(slip)
-  expect not may_remove(Invitation { ..slip, asked_at: slip.asked_at - 1s })
-  expect not may_remove(Invitation { ..slip, asked_by: "bo" })
+test "an invitation is only removed while its day is open, and before any reply or turnout" {
+  slip = asked(hours: 100, by_user: "bo")
+  expect may_remove(slip, day: 10) and may_remove(slip, day: 13)
+  expect not may_remove(slip, day: each(9, 27))
   expect not may_remove(Invitation { ..slip, reply: each(:refused, :confirmed) })
   expect not may_remove(Invitation { ..slip, turnout: :came })
   expect not may_remove(Invitation { ..slip, was_followed_up: true })

@@ -1,12 +1,15 @@
 // Taking back an invitation that was logged by mistake.
+import calls { Seen }
 import test_tabs { css }
-import server/scenarios
-import ./account { joined }
+import server/scenarios { wait }
+import ./account { joined, signed_in }
 import ./days { march }
 import ./forecasts { figures, suggested }
 import ./history { add_newcomers }
-import ./invitations
+import ./invitations { ask, log_reply, take_back_call }
 import ./main { play }
+import ./state { Reply }
+import ./plans
 
 with scenarios, test_tabs
 
@@ -15,7 +18,7 @@ test "a helper can't take an invitation back, and is told to ask a coordinator" 
     (malik, ann) = (add_newcomers().malik, joined("ann"))
     tab = ann.open_tab("/days/2027-03-13")
     tab.click("Ask Malik")
-    expect ann.send(Server.invitations.take_back(march(13), malik)) fails e and e.kind is :forbidden
+    expect ann.send(take_back_call(ann, march(13), malik)) fails e and e.kind is :forbidden
     expect not tab.is_visible("Take it back")
     expect tab.has_text(css("dialog"), "Ask a coordinator to take it back.")
 
@@ -24,5 +27,60 @@ test "a helper can't take an invitation back, and is told to ask a coordinator" 
     expect suggested(tab) == ["Rosa", "Theo", "Nina"]
     tab.visit("/barbers/{malik}")
     expect tab.is_visible("Resting until Mar 31, 2027")
+  })
+}
+
+test "a coordinator takes back a helper's invitation days later, once they've confirmed it" {
+  play(() => {
+    (malik, ann) = (add_newcomers().malik, joined("ann"))
+    ask(ann, march(13), malik)
+    wait(48h)
+    tab = signed_in("admin").open_tab("/days/2027-03-13")
+    tab.click("Get in touch with Malik")
+    tab.click("Take it back")
+    expect tab.is_visible("Are you sure that Malik wasn't contacted?")
+    tab.click("Keep the invitation")
+    expect figures(tab) == "Ask 3 more | 0 | 0.5 | 0.5 of 2"
+    tab.click("Take it back")
+    tab.click("They weren't contacted")
+    expect tab.count(css("dialog")) == 0 and figures(tab) == "Ask 4 more | 0 | 0 | 0 of 2"
+    expect suggested(tab) == ["Malik", "Rosa", "Theo", "Nina"]
+  })
+}
+
+test "an invitation stands after a cleared reply, while its day is canceled, and once that has passed" {
+  play(() => {
+    (ids, ann, coordinator) = (add_newcomers(), joined("ann"), signed_in("admin"))
+    for id in [copy ids.malik, copy ids.rosa] { ask(ann, march(13), id) }
+    log_reply(ann, march(13), ids.malik, :confirmed)
+    ann.send(
+      Server.invitations.set_reply(march(13), ids.malik, Seen.of(Reply.confirmed), :unanswered)
+    )
+    expect coordinator.send(take_back_call(ann, march(13), ids.malik)) fails e
+      and e.message.contains("stands")
+
+    take_back_rosas = take_back_call(ann, march(13), ids.rosa)
+    coordinator.send(Server.days.set_canceled(march(13), true))
+    expect coordinator.send(take_back_rosas) fails e and e.message == "That day has been canceled."
+    coordinator.send(Server.days.set_canceled(march(13), false))
+    expect coordinator.send(Server.plans.for_day(march(13))).guests.map(it => it.may_take_back)
+      == [false, true]
+    wait(24h * 13)
+    expect signed_in("admin").send(take_back_rosas) fails e and e.message == "That day has passed."
+  })
+}
+
+test "old screens don't take a later invitation for the one that was taken back" {
+  play(() => {
+    (malik, coordinator) = (add_newcomers().malik, signed_in("admin"))
+    anns = joined("ann").open_tab("/days/2027-03-13")
+    anns.click("Ask Malik")
+    take_back_anns = take_back_call(coordinator, march(13), malik)
+    coordinator.send(take_back_anns)
+    wait(1m)
+    ask(joined("bo"), march(13), malik)
+    wait(1m)
+    expect coordinator.send(take_back_anns) fails e and e.code == "changed_elsewhere"
+    expect anns.has_text(css(".roster"), "Asked Mar 1 by bo") and anns.count(css("dialog")) == 0
   })
 }

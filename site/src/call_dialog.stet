@@ -1,5 +1,7 @@
 // What a helper needs while they get in touch with a barber whom they've logged an invitation for.
+import calls
 import icons { Icon }
+import locale
 import widgets/dialog { Dialog }
 import widgets/toasts
 import ../../src/account
@@ -32,21 +34,38 @@ pub view CallDialog(plan: Plan, guest: Guest, on.close) {
         <button class="primary end" autofocus on.click={on.close()}>"Done"</button>
       </footer>
       if guest.may_take_back {
+        <TakeBack plan={plan} guest={guest}/>
+      } else if guest.can_be_taken_back and guest.is_asked_by_me {
         <p class="muted">
-          "Wrong barber, and you haven't been in touch? "
-          <button
-            class="link"
-            on.click={
-              await Server.invitations.take_back(plan.summary.date, @barber.id)
-              await on.close()
-            }
-          >
-            "Take it back"
-          </button>
+          "Wrong barber, and you haven't been in touch? Ask a coordinator to take it back."
         </p>
       }
     </div>
   </Dialog>
+}
+
+view TakeBack(plan: Plan, guest: Guest) {
+  live decision = calls.deciding_on(guest.asked_at)
+
+  action take_back() {
+    skip if running
+
+    is_sure = await dialog.confirm(
+      "Are you sure that {guest.volunteer.name} wasn't contacted?",
+      detail: "{guest.asked_by} logged this invitation on {locale.date_time(guest.asked_at)}. Once it's taken back, it gives the barber no rest.",
+      accept: "They weren't contacted",
+      decline: "Keep the invitation",
+      is_destructive: true,
+    )
+    if is_sure {
+      await Server.invitations.take_back(plan.summary.date, guest.volunteer.id, @decision.seen)
+    }
+  }
+
+  <p class="muted">
+    "Logged by mistake, and nobody has been in touch? "
+    <button class="link" on.click={take_back()}>"Take it back"</button>
+  </p>
 }
 
 fn needs_message(plan: Plan, guest: Guest) -> Bool {

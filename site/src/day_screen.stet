@@ -19,6 +19,14 @@ view DayScreen(date: Date) at "/days/{date}" in Shell {
 
   // The id of the barber whose dialog is open.
   var calling: Text? = none
+  live called = @plan.guests.first_where(it => @calling == it.volunteer.id)
+
+  // If the invitation is taken back, the dialog mustn't open again when someone else asks them.
+  task end_call {
+    restart on @called
+
+    if @called is none { @calling = none }
+  }
 
   <title>{@title}</title>
   <BackLink href="/">"All days"</BackLink>
@@ -40,7 +48,7 @@ view DayScreen(date: Date) at "/days/{date}" in Shell {
     }
     <Roster plan={@plan} on.call={@calling = value}/>
   </div>
-  if @plan.guests.first_where(it => @calling == it.volunteer.id) is some(guest) {
+  if @called is some(guest) {
     <CallDialog key={guest.volunteer.id} plan={@plan} guest={guest} on.close={@calling = none}/>
   }
 }
