@@ -1,7 +1,7 @@
 // Taking back an invitation that was logged by mistake.
 import calls { Seen }
-import test_tabs { css }
-import server/scenarios { wait }
+import test_tabs { BrowserTab, css }
+import server/scenarios { kill, start, wait }
 import ./account { joined, signed_in }
 import ./days { march }
 import ./forecasts { figures, suggested }
@@ -82,5 +82,35 @@ test "old screens don't take a later invitation for the one that was taken back"
     wait(1m)
     expect coordinator.send(take_back_anns) fails e and e.code == "changed_elsewhere"
     expect anns.has_text(css(".roster"), "Asked Mar 1 by bo") and anns.count(css("dialog")) == 0
+  })
+}
+
+// ## The record
+
+fn listed(tab: BrowserTab) -> List<Text> {
+  tab.texts(css(".take-backs td")).chunks(3).map(row => row.join(" | "))
+}
+
+test "a take-back is listed on the barber's screen for good, and counts for nothing else" {
+  play(() => {
+    malik = add_newcomers().malik
+    ask(joined("ann"), march(13), malik)
+    wait(48h)
+    coordinator = signed_in("admin")
+    coordinator.send(take_back_call(coordinator, march(13), malik))
+    tab = signed_in("ann").open_tab("/barbers/{malik}")
+    expect tab.texts(css(".stats dd"))
+      == ["50%", "New", "30 days", "between requests", "Never", "Can be asked"]
+    expect not tab.is_visible("555 0101")
+    record: List<Text> = [
+      "Mar 13, 2027 | Mar 1, 2027, 9:00 AM by ann | Mar 3, 2027, 9:00 AM by Coordinator",
+    ]
+    expect listed(tab) == record
+
+    ask(joined("bo"), march(13), malik)
+    kill()
+    start([])
+    tab.reload()
+    expect tab.is_visible("Mar 3 by bo") and listed(tab) == record
   })
 }
