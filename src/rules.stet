@@ -10,7 +10,8 @@ pub State is saved_state.Stored {
 
   fn rules(before: State, after: State, edit tx: saved_state.Tx) {
     // A new table won't compile until it's listed here.
-    State { shelter, names, barbers, contacts, days, invitations: _, walk_ins: _ } = after
+    State { shelter, names, barbers, contacts, days, invitations: _, walk_ins: _, take_backs: _ } =
+      after
     is_coordinator = tx.role >= Role.coordinator.rank()
 
     only_own_name = names.all_changes(before.names, (user_id, _, _) => user_id == tx.user_id)
@@ -50,6 +51,7 @@ pub State is saved_state.Stored {
     check_barber_names(before, after, edit tx)
     check_days(before, after, edit tx)
     check_invitations(before, after, edit tx)
+    check_take_backs(before, after, edit tx)
     check_replies(before, after, edit tx)
     check_turnouts(before, after, edit tx)
   }
@@ -156,6 +158,49 @@ fn check_invitations(before: State, after: State, edit tx: saved_state.Tx) {
     only_slips_go,
   )
   proved require kept_invitations
+}
+
+fn check_take_backs(before: State, after: State, edit tx: saved_state.Tx) {
+  are_recorded = after.invitations.all_changes(
+    before.invitations,
+    ((barber_id, date), _, saved) => {
+      saved is not none
+        or after.take_backs.all()
+          .under(barber_id)
+          .to_list()
+          .any(((key, take_back)) => { take_back.date == date and not before.take_backs.has(key) })
+    },
+  )
+
+  kept_records = tx.keeps_rule("no invitation is removed without a record", are_recorded)
+  proved require kept_records
+
+  are_true = after.take_backs.all_changes(before.take_backs, ((barber_id, _), was, saved) => {
+    take_back = saved else return true
+    booking = (barber_id, take_back.date)
+    removed = before.invitations.get(booking) else return false
+    was is none
+      and not after.invitations.has(booking)
+      and (take_back.asked_at, take_back.asked_by) == (removed.asked_at, removed.asked_by)
+      and (take_back.taken_at, take_back.taken_by) == (tx.now, tx.user_id)
+  })
+
+  kept_true = tx.keeps_rule("a take-back's record is true, and is never edited", are_true)
+  proved require kept_true
+
+  stay_with_barber = after.take_backs.all_changes(before.take_backs, ((barber_id, _), _, saved) => {
+    saved is not none or not after.barbers.has(barber_id)
+  })
+
+  go_with_barber = after.barbers.all_changes(before.barbers, (id, _, barber) => {
+    barber is not none or after.take_backs.count_under(id) == 0
+  })
+
+  kept_for_good = tx.keeps_rule(
+    "a take-back's record goes just when its barber is deleted",
+    stay_with_barber and go_with_barber,
+  )
+  proved require kept_for_good
 }
 
 fn check_replies(before: State, after: State, edit tx: saved_state.Tx) {

@@ -78,6 +78,9 @@ pub InvitationIndexes is store.Indexes<Booking, Invitation> {
   fn add_keys(edit self, booking: Booking, _invitation: Invitation) { @day.add(booking.1) }
 }
 
+// The record of an invitation that a coordinator took back. Its day may since have been removed.
+pub data TakeBack { date: Date, asked_at: Moment, asked_by: Text, taken_at: Moment, taken_by: Text }
+
 // A barber who came to a day without being asked.
 pub data WalkIn { logged_by: Text }
 
@@ -103,6 +106,9 @@ pub type State {
   pub invitations: store.Table<Booking, Invitation, store.InMemory, InvitationIndexes> =
     store.Table(),
   pub walk_ins: store.Table<Booking, WalkIn, store.InMemory, WalkInIndexes> = store.Table(),
+
+  // By barber id, and then by an id that's also the order that they were taken back in.
+  pub take_backs: store.Table<(Text, Text), TakeBack> = store.Table(),
 }
 
 pub State is store.Tables

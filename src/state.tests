@@ -148,7 +148,15 @@ fn may_remove(invitation: Invitation, day: Int = 13, role: Role = :coordinator) 
   var before = sample_state()
   before.days.insert(march(10), Day { chairs: 2 })
   before.invitations.insert(("rosa", march(day)), invitation)
-  is_allowed_from(before, role, db => db.invitations.remove(("rosa", march(day))))
+  is_allowed_from(before, role, db => {
+    db.invitations.remove(("rosa", march(day)))
+    db.take_backs.insert(("rosa", "1"), record_of(invitation, day))
+  })
+}
+
+fn record_of(invitation: Invitation, day: Int = 13) -> TakeBack {
+  Invitation { asked_at, asked_by, .. } = invitation
+  TakeBack { date: march(day), asked_at, asked_by, taken_at: hours_ago(0), taken_by: "ann" }
 }
 
 test "a helper can't remove an invitation, even one that they've just logged" {
@@ -162,6 +170,44 @@ test "an invitation is only removed while its day is open, and before any reply 
   expect not may_remove(Invitation { ..slip, reply: each(:refused, :confirmed) })
   expect not may_remove(Invitation { ..slip, turnout: :came })
   expect not may_remove(Invitation { ..slip, was_followed_up: true })
+}
+
+test "an invitation is only removed with a true record, and an earlier one won't do" {
+  slip = asked(hours: 1, by_user: "bo")
+  record = record_of(slip)
+  var before = sample_state()
+  before.invitations.insert(("rosa", march(13)), slip)
+  before.take_backs.insert(("rosa", "1"), record_of(asked(hours: 2)))
+  key: (Text, Text) = each(("rosa", "2"), ("rosa", "1"), ("malik", "2"))
+  saved: TakeBack? = each(
+    some(record),
+    none,
+    some(TakeBack { ..record, date: march(6) }),
+    some(TakeBack { ..record, asked_at: hours_ago(0) }),
+    some(TakeBack { ..record, asked_by: "ann" }),
+    some(TakeBack { ..record, taken_at: hours_ago(1) }),
+    some(TakeBack { ..record, taken_by: "bo" }),
+  )
+
+  was_allowed = is_allowed_from(before, :coordinator, db => {
+    db.invitations.remove(("rosa", march(13)))
+    if saved is some(take_back) { db.take_backs.put(key, take_back) }
+  })
+
+  expect was_allowed == (key == ("rosa", "2") and saved == record)
+  expect not is_allowed_from(before, :coordinator, db => db.take_backs.put(("rosa", "2"), record))
+}
+
+test "a take-back's record goes just when its barber is deleted" {
+  var before = sample_state()
+  before.take_backs.insert(("theo", "1"), record_of(asked()))
+  (removes_barber, removes_record) = (each(true, false), each(true, false))
+  was_allowed = is_allowed_from(before, :coordinator, db => {
+    if removes_barber { db.barbers.remove("theo") }
+    if removes_record { db.take_backs.remove(("theo", "1")) }
+  })
+
+  expect was_allowed == (removes_barber == removes_record)
 }
 
 // Returns whether Rosa's invitation to that day of March may go from `was` to `saved`.
