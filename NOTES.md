@@ -26,6 +26,8 @@ The brief leaves these open. Each says what the app does for now.
 - An invitation says truly which account logged it and when, and that never changes.
 - Nothing that a helper can do removes an invitation or shortens a rest.
 - An invitation is only removed when a coordinator takes it back. They may do that to anyone's, while its day has neither passed nor been canceled, and only if it has never had a reply or a turnout, even one that was cleared again.
+- No invitation is removed without a true record of it on the barber's screen, which helpers see too: the haircut day, who logged it and when, and who took it back and when. The latest comes first, and only deleting the barber removes one.
+- A take-back counts for nothing else. The rest and the turn go by the invitations that remain. It doesn't change a rate, show a helper a number, or stop the barber from being asked to that day again, the day's removal or the barber's deletion.
 - Nobody's turnout is recorded before the day, or for a day that's canceled.
 
 ### Counting

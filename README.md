@@ -18,20 +18,23 @@ These are in src/rules.stet, and are also checked as each change is saved.
 - An invitation is only added once the barber's rest period has passed since each of their other invitations, whichever day those were for.
 - An invitation says which account logged it and when. Only a coordinator can remove it, while its day is open, and only if it has never had a reply or a turnout.
 - Nothing that a helper does removes an invitation or shortens a rest.
+- Removing an invitation saves a true record of it, with who took it back and when. That's never edited, and goes just when its barber is deleted.
 - Nobody is invited while off the list, or to a day that has passed or is canceled. Turnout is only recorded for a day that has begun and isn't canceled.
 - A reply doesn't change once its day has passed, or while it's canceled. A day isn't added in the past, or canceled while someone is recorded as having come.
 - Only a coordinator changes the barbers, the days, the shelter's settings or someone else's name. A barber or a day that has any history isn't deleted.
 - A barber isn't given a name that another has. Which spellings count as the same name is only tested.
 
-### Of what a coordinator types
+### Of what a coordinator does
 - Adding or editing a barber saves the name, the rest period and the note that were sent. Taking them off the list or putting them back keeps those, and none of these changes anyone else's (src/barbers.stet).
 - Adding or editing a day saves the chairs and the hours that were sent. Canceling it or putting it back on keeps those, and none of these changes another day's (src/days.stet).
+- An invitation that's still the one that they saw is taken back exactly when its day is open and it has never had a reply or a turnout. That changes no other invitation (src/invitations.stet).
 
 ### Of what a helper is sent
 These run from the saved rows to the queries' results (src/plans.stet, src/barbers.stet and src/profiles.stet), and to what Ask accepts (src/invitations.stet). src/brief.stet defines their words.
 - Ask accepts a barber exactly when they're on the list, have rested, and aren't on the day yet, and the day is still open. A day's line has exactly those barbers, once each, with the longest wait first.
 - A day's estimate counts a confirmed barber as one, a refusal as none, and an unanswered invitation at the barber's rate. Once their turnout is recorded, that counts instead, and a walk-in counts as one.
 - That rate is the share of their settled past invitations that they came to, rounded up to a billionth, or half if there are none. In a day's line, in the list of barbers and on a barber's own screen, their record, their rate, when they were last asked and whether they're free all agree with the saved invitations.
+- A barber's screen is sent every record of their take-backs, as it was saved. Their order is only tested.
 - The number suggested is the fewest from the front of the line that would fill the chairs, or all of them if that's still too few. The first screen's estimate and suggestions for a day are those of the day's own screen.
 
 ### Of phone numbers and email addresses
@@ -52,7 +55,7 @@ A barber's saved number and address make no difference to what a helper is sent 
 
 ## What's only tested
 - The rest of what the queries send: the order of ties, which days and guests are listed, the counts on a past day, the mention of a sooner day, and that a helper who may see a number is sent it. src/plans.tests plays random histories in three time zones, and compares these, and all the figures above, with a plain version of the app (src/model.tests).
-- That a reply, a turnout or a take-back which should be allowed is accepted and saved, and who is offered an invitation's message, on the same histories.
+- That a reply or a turnout which should be allowed is accepted and saved, and who is offered an invitation's message, on the same histories.
 - That a coordinator's change which should be allowed is accepted, and that a barber's number and address are saved as typed.
 - All that the screens draw from those results, including the rounding and the time that a rest ends. The page tests compare figures and lists with answers that were worked out by hand.
 - That people who act at once get the answers that they would by taking turns (src/races.tests), and that an invitation is saved once through lost replies, crashes and a restart.

@@ -91,6 +91,7 @@ export mutation delete(_: Staff, edit db: State, id: Text, seen_name: Seen<Name>
 
   db.barbers.remove(id)
   db.contacts.remove(id)
+  _ = db.take_backs.remove_range(:under(id))
 }
 
 pub fn find(db: State, id: Str) -> Barber {

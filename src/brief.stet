@@ -29,6 +29,15 @@ pub spec fn can_be_invited(db: State, id: Str, date: Date, now: Moment) -> Bool 
   is_open(db, date, db.date_at(now)) and is_free(db, id, barber, now) and not is_on(db, id, date)
 }
 
+// The day is open, and the invitation has never had a reply or a turnout.
+pub spec fn can_be_taken_back(db: State, id: Str, date: Date, now: Moment) -> Bool {
+  invitation = db.invitations.row((id, date)) else return false
+  is_open(db, date, db.date_at(now))
+    and invitation.reply is :unanswered
+    and invitation.turnout is :unknown
+    and not invitation.was_followed_up
+}
+
 // `latest` is the time of their latest invitation, or none if they have none.
 pub spec fn was_last_asked(db: State, id: Str, latest: Moment?) -> Bool {
   moment = latest else return every date: Date { db.invitations.row((id, date)) is none }

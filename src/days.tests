@@ -8,6 +8,8 @@ with scenarios
 // A scene starts on March 1.
 pub fn march(day: Int) -> Date { Date.of(2027, 3, day) else panic("March has no such day") }
 
+pub fn april(day: Int) -> Date { Date.of(2027, 4, day) else panic("April has no such day") }
+
 pub fn add_day(coordinator: TestClient, date: Date, chairs: Int = 2) {
   coordinator.send(Server.days.add(date, Setup { chairs }))
 }

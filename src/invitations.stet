@@ -8,7 +8,7 @@ import ./barbers
 import ./brief
 import ./days
 import ./rest
-import ./state { Barber, Invitation, Reply, State }
+import ./state { Barber, Invitation, Reply, State, TakeBack }
 
 // A helper logs an invitation before they phone. Changes are made one at a time, so if two helpers
 // pick the same barber, the second is stopped before the barber is bothered.
@@ -49,6 +49,11 @@ export mutation take_back(
 }
 
 pub fn undo(edit db: State, edit tx: Tx, date: Date, barber_id: Str) {
+  claim succeeds == brief.can_be_taken_back(old db, barber_id, date, tx.now)
+  claim if succeeds { db.invitations.row((barber_id, date)) is none }
+  claim db.invitations.differs_only_at(old db.invitations, (barber_id, date))
+  claim identical(db, State { ..old db, invitations: db.invitations, take_backs: db.take_backs })
+
   days.check_is_open(db, date, tx.now)
   invitation = find(db, date, barber_id)
   if not access.can_be_taken_back(db, tx.now, date, invitation) {
@@ -58,6 +63,17 @@ pub fn undo(edit db: State, edit tx: Tx, date: Date, barber_id: Str) {
   }
 
   db.invitations.remove((barber_id, date))
+  id = tx.new_id()
+  spec new_key = (barber_id, id)
+  db.take_backs.insert((barber_id, id), TakeBack {
+    date,
+    asked_at: invitation.asked_at,
+    asked_by: invitation.asked_by,
+    taken_at: tx.now,
+    taken_by: tx.user_id,
+  })
+
+  prove db.take_backs.all().under(barber_id).to_list().any(((key, _)) => key == new_key)
 }
 
 export mutation set_reply(

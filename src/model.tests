@@ -47,6 +47,7 @@ pub data Model {
   canceled: Set<Int> = Set(),
   requests: List<Request> = [],  // in the order that they were logged
   walk_ins: Set<Slot> = Set(),
+  take_backs: List<(Request, Int)> = [],  // each with its time, and the latest first
 }
 
 // ## What may be done
@@ -73,7 +74,10 @@ pub fn Model.apply(edit self, step: Step) {
     :set_canceled(day, false) => _ = @canceled.swap_remove(day)
     :set_barber(barber, wishes) => @barbers[barber] = wishes
     :ask(helper, slot) => @requests.push(Request { slot, helper, at: @now })
-    :take_back(_, slot) => @requests.retain(it => it.slot != slot)
+    :take_back(_, slot) => {
+      @take_backs.insert(0, (@request(slot) else never, @now))
+      @requests.retain(it => it.slot != slot)
+    }
     :set_reply(slot, reply) => for edit it in @requests {
       if it.slot == slot and it.reply() != reply { it.replies.push(reply) }
     }

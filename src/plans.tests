@@ -76,7 +76,8 @@ fn pick<T: Copy>(edit rng: Rng, choices: [T]) -> T { choices[rng.below(choices.s
 // ## Playing it
 
 fn Trial.new(place: Place) -> Trial {
-  db = State { shelter: state.Shelter { time_zone: place.time_zone } }
+  var db = State { shelter: state.Shelter { time_zone: place.time_zone } }
+  for name in [Text("ann"), "bo", coordinator] { db.names.insert(name, name) }
   Trial {
     place,
     db,
@@ -234,6 +235,11 @@ fn Trial.compare_barber(self, barber: Int) {
   expect in_model_units(shown.rate) == @model.rate(barber)
   expect profile.history.count(it => it.request?.is_in_record == true) == shown.record.asked
   expect profile.contact?.phone == @phone_for_helper(barber)
+
+  take_backs = @model.take_backs.filter(((request, _)) => request.slot.barber == barber)
+  expect profile.take_backs.map(it => (it.date, it.asked_by, it.asked_at, it.taken_at))
+    == take_backs.map(((it, at)) => (march(it.slot.day), it.helper, @moment(it.at), @moment(at)))
+  expect profile.take_backs.all(it => it.taken_by == coordinator)
 }
 
 fn Trial.phone_for_helper(self, barber: Int) -> state.Phone? {

@@ -1,11 +1,12 @@
-// What a barber's screen shows: where they stand, and each day that they've been on.
+// What a barber's screen shows: where they stand, each day that they've been on, and each
+// invitation that was taken back.
 import time { Date }
 import server/backend { Now, User }
 import ./access
 import ./account
 import ./barbers { Reach }
 import ./records { Outcome }
-import ./state { Invitation, State }
+import ./state { Invitation, State, TakeBack }
 import ./volunteers { Volunteer }
 
 pub data Request { asked_at: Moment, asked_by: Text, outcome: Outcome, is_in_record: Bool }
@@ -13,8 +14,36 @@ pub data Request { asked_at: Moment, asked_by: Text, outcome: Outcome, is_in_rec
 // `request` is none if the barber came without being asked.
 pub data Entry { key date: Date, request: Request? }
 
-// `contact` is none if it's hidden from this user. `history` begins with the latest day.
-pub data Profile { volunteer: Volunteer, contact: Reach?, history: List<Entry>, may_edit: Bool }
+pub data TakenBack {
+  key id: Text,
+  date: Date,
+  asked_at: Moment,
+  asked_by: Text,
+  taken_at: Moment,
+  taken_by: Text,
+}
+
+// Whether these are all of the barber's take-backs, as they were saved.
+spec fn are_the_take_backs(db: State, barber_id: Str, listed: [TakenBack]) -> Bool {
+  (every shown in listed { shown.is_true(db, barber_id) }) and every id: Text {
+    if db.take_backs.row((barber_id, id)) is not none { listed.any(it => it.id == id) }
+  }
+}
+
+spec fn TakenBack.is_true(self, db: State, barber_id: Str) -> Bool {
+  saved = db.take_backs.row((barber_id, @id)) else return false
+  (@date, @asked_at, @taken_at) == (saved.date, saved.asked_at, saved.taken_at)
+    and @asked_by == (db.names.row(saved.asked_by) else "")
+    and @taken_by == (db.names.row(saved.taken_by) else "")
+}
+
+pub data Profile {
+  volunteer: Volunteer,
+  contact: Reach?,              // none if it's hidden from this user
+  history: List<Entry>,         // with the latest day first
+  take_backs: List<TakenBack>,  // with the latest first
+  may_edit: Bool,
+}
 
 export query one(user: User, db: State, now: Now, id: Text) -> Profile {
   claim fails == (db.barbers.row(id) is none)
@@ -22,11 +51,14 @@ export query one(user: User, db: State, now: Now, id: Text) -> Profile {
     result.volunteer.id == id and result.volunteer.is_true(db, now, db.date_at(now))
   }
 
+  claim if succeeds { are_the_take_backs(db, id, result.take_backs) }
+
   today = db.date_at(now)
   Profile {
     volunteer: volunteers.describe(db, id, barbers.find(db, id), now, today),
     contact: barbers.reach(db, user, now, id),
     history: history(db, id, today),
+    take_backs: take_backs(db, id),
     may_edit: access.is_coordinator(user),
   }
 }
@@ -49,4 +81,19 @@ fn request_for(db: State, date: Date, invitation: Invitation, today: Date) -> Re
     outcome,
     is_in_record: outcome.is_in_record(),
   }
+}
+
+fn take_backs(db: State, barber_id: Str) -> List<TakenBack> {
+  claim are_the_take_backs(db, barber_id, result)
+
+  saved = db.take_backs.all().under(barber_id).to_list().reversed()
+  prove every (key, take_back) in saved { db.take_backs.row((barber_id, key.1)) == take_back }
+  saved.map((((_, id), take_back)) => TakenBack {
+    id,
+    date: take_back.date,
+    asked_at: take_back.asked_at,
+    asked_by: account.name_of(db, take_back.asked_by),
+    taken_at: take_back.taken_at,
+    taken_by: account.name_of(db, take_back.taken_by),
+  })
 }

@@ -17,8 +17,7 @@ import ./turnouts
 // To keep one user from filling the server, add `calls_per_tenant` (`stet doc OVERLOAD`).
 pub fn config() -> http.Config {
   http.Config {
-    // The log shows these for each mutation, so they mustn't be secrets. It's the only trace of an
-    // invitation that was taken back, after its helper was shown the barber's number.
+    // The log shows these for each mutation, so they mustn't be secrets.
     logged_params: ["id", "barber_id"],
   }
 }

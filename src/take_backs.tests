@@ -1,15 +1,17 @@
 // Taking back an invitation that was logged by mistake.
-import calls { Seen }
+import calls { Edit, Seen }
 import test_tabs { BrowserTab, css }
 import server/scenarios { kill, start, wait }
 import ./account { joined, signed_in }
-import ./days { march }
+import ./barbers { Details, Reach }
+import ./days { add_day, april, march }
 import ./forecasts { figures, suggested }
 import ./history { add_newcomers }
 import ./invitations { ask, log_reply, take_back_call }
 import ./main { play }
 import ./state { Reply }
 import ./plans
+import ./profiles
 
 with scenarios, test_tabs
 
@@ -112,5 +114,59 @@ test "a take-back is listed on the barber's screen for good, and counts for noth
     start([])
     tab.reload()
     expect tab.is_visible("Mar 3 by bo") and listed(tab) == record
+  })
+}
+
+test "a rest goes by the invitations that remain, and a take-back outlasts its day" {
+  play(() => {
+    malik = add_newcomers().malik
+    ask(joined("ann"), march(13), malik)
+    wait(24h * 31)
+    (coordinator, ann) = (signed_in("admin"), signed_in("ann"))
+    add_day(coordinator, april(17))
+    ask(ann, april(17), malik)
+    was = Details { name: "Malik", rest_days: 30, contact: Reach { phone: "555 0101" } }
+    _ = coordinator.send(Server.barbers.update(malik, Edit.of(was, Details {
+      ..was,
+      rest_days: 40,
+    })))
+
+    coordinator.send(take_back_call(coordinator, april(17), malik))
+    coordinator.send(Server.days.remove(april(17)))
+
+    add_day(coordinator, april(24))
+    expect ask(ann, april(24), malik) fails e
+      and e.message.contains("resting until April 10, 2027 at 9:00 AM UTC")
+    expect listed(ann.open_tab("/barbers/{malik}"))
+      == ["Apr 17, 2027 | Apr 1, 2027, 9:00 AM by ann | Apr 1, 2027, 9:00 AM by Coordinator"]
+  })
+}
+
+test "the latest take-back is listed first, and they don't stop their barber's deletion" {
+  play(() => {
+    (ids, coordinator) = (add_newcomers(), signed_in("admin"))
+    add_day(coordinator, march(6))
+    for (day, id) in [
+      (13, copy ids.malik),
+      (6, copy ids.malik),
+      (13, copy ids.rosa),
+      (13, copy ids.malik),
+    ] {
+      ask(coordinator, march(day), id)
+      wait(1h)
+      coordinator.send(take_back_call(coordinator, march(day), id))
+    }
+
+    tab = coordinator.open_tab("/barbers/{ids.malik}")
+    expect listed(tab) == [
+      "Mar 13, 2027 | Mar 1, 2027, 12:00 PM by Coordinator | Mar 1, 2027, 1:00 PM by Coordinator",
+      "Mar 6, 2027 | Mar 1, 2027, 10:00 AM by Coordinator | Mar 1, 2027, 11:00 AM by Coordinator",
+      "Mar 13, 2027 | Mar 1, 2027, 9:00 AM by Coordinator | Mar 1, 2027, 10:00 AM by Coordinator",
+    ]
+    tab.click("More")
+    tab.click("Delete")
+    tab.click("Delete Malik")
+    expect tab.address() == "/barbers" and not tab.is_visible("Malik")
+    expect coordinator.send(Server.profiles.one(ids.rosa)).take_backs.size == 1
   })
 }

@@ -13,6 +13,7 @@ import ./barber_history { BarberHistory }
 import ./contact { ContactLinks }
 import ./layout { BackLink, Shell }
 import ./status { StatusBadge }
+import ./take_backs { TakeBacks }
 import ./wording
 
 view BarberScreen(id: Text) at "/barbers/{id}" in Shell {
@@ -37,6 +38,7 @@ view BarberScreen(id: Text) at "/barbers/{id}" in Shell {
   }
   <Standing barber={@barber}/>
   <BarberHistory history={@profile.history}/>
+  if not @profile.take_backs.is_empty() { <TakeBacks take_backs={@profile.take_backs}/> }
 }
 
 view Standing(barber: Volunteer) {
