@@ -119,6 +119,15 @@ fn check_days(before: State, after: State, edit tx: saved_state.Tx) {
   kept_held =
     tx.keeps_rule("a day isn't canceled while someone is recorded as having come", nobody_came)
   proved require kept_held
+
+  start_afresh = after.days.all_changes(before.days, (date, was, _) => {
+    was?.is_canceled != true
+      or not after.is_open(date, tx.now)
+      or not after.has_anyone_confirmed(date)
+  })
+
+  kept_fresh = tx.keeps_rule("no confirmation outlives a cancellation on an open day", start_afresh)
+  proved require kept_fresh
 }
 
 fn check_invitations(before: State, after: State, edit tx: saved_state.Tx) {
@@ -282,6 +291,10 @@ fn State.has_begun(self, date: Date, now: Moment) -> Bool {
 fn State.has_anyone_come(self, date: Date) -> Bool {
   @walk_ins.count_by(it => it.day, date) > 0
     or @invitations.all_with_key(it => it.day, date).values().any(it => it.turnout is :came)
+}
+
+fn State.has_anyone_confirmed(self, date: Date) -> Bool {
+  @invitations.all_with_key(it => it.day, date).values().any(it => it.reply is :confirmed)
 }
 
 // Whether each of the barber's other invitations was at least their rest period before `now`. This

@@ -115,6 +115,16 @@ test "a day isn't canceled while someone is recorded as having come" {
   })
 }
 
+test "no confirmation outlives a cancellation on an open day" {
+  (day, reply) = (each(9, 10, 13), each(Reply.confirmed, Reply.unanswered, Reply.refused))
+  var before = sample_state()
+  before.days.put(march(day), Day { chairs: 2, is_canceled: true })
+  before.invitations.insert(("rosa", march(day)), Invitation { ..asked(), reply })
+  before.invitations.insert(("rosa", march(20)), Invitation { ..asked(), reply: :confirmed })
+  expect is_allowed_from(before, :coordinator, db => db.days.put(march(day), Day { chairs: 2 }))
+    == (day == 9 or reply is not :confirmed)
+}
+
 test "nobody is invited during their rest period, whoever asks" {
   role = each(Role.helper, Role.coordinator)
   expect is_allowed(role, db => db.invitations.put(("rosa", march(13)), asked()))
