@@ -3,7 +3,6 @@
 ## Open questions
 The brief leaves these open. Each says what the app does for now.
 
-- **Do replies stand when a canceled day is put back on?** Yes. So a barber who had confirmed, and was then told that it's off, counts as one again, and is marked down if they're recorded as not having come. Nothing reminds the helpers to tell them. The alternative is to make those invitations unanswered again.
 - **Should records from before the app be entered?** They can't be. Every barber starts as new and rested, so one who was phoned the day before they were added is suggested at once. The alternative is a "last asked" date, and perhaps a past record, on the form that adds a barber.
 - **May two people on the team have the same name?** Yes, and anyone can change their own. Invitations show the current name, so a helper can make theirs read "by Coordinator". The alternative is to keep names apart, or to let only coordinators change them.
 - **What is a "past attendance rate" a share of?** Of all the past days that the barber was asked to, including those that they refused, since an unanswered invitation may yet become a refusal. A day is left out if it was canceled, or if they didn't refuse and nobody has recorded whether they came.
@@ -30,6 +29,11 @@ The brief leaves these open. Each says what the app does for now.
 - A take-back counts for nothing else. The rest and the turn go by the invitations that remain. It doesn't change a rate, show a helper a number, or stop the barber from being asked to that day again, the day's removal or the barber's deletion.
 - Nobody's turnout is recorded before the day, or for a day that's canceled.
 
+### Putting a canceled day back on
+- Each confirmed invitation becomes unanswered, so on an open day no confirmation from before the cancellation counts. Refusals and turnouts stand.
+- Each is still the same invitation, with its time and who logged it. Nobody's rest or turn changes.
+- If the day has passed, its replies stay. If it wasn't canceled, nothing changes.
+
 ### Counting
 - A confirmed barber counts as one, a refusal as none, and an unanswered invitation at that barber's past attendance rate, or half if they're new.
 - The app suggests just enough further invitations to fill the chairs, beginning with those who have gone longest without being asked.
@@ -37,6 +41,7 @@ The brief leaves these open. Each says what the app does for now.
 
 ## Other rules that a user would notice
 - There's at most one haircut day on a date, and it can't be added in the past. A day isn't moved, since the replies were for its date. It can be removed while nobody is on it, and canceled while nobody is recorded as having come.
+- A coordinator who puts a day back on is first told how many confirmations will go, if any.
 - "Today" is the date in the shelter's time zone, which is UTC until a coordinator sets it.
 - A change to a rest period applies at once, counted from when the barber was last asked.
 - Those who have never been asked come first, in the order that they were added.

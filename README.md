@@ -20,6 +20,7 @@ These are in src/rules.stet, and are also checked as each change is saved.
 - Nothing that a helper does removes an invitation or shortens a rest.
 - Removing an invitation saves a true record of it, with who took it back and when. That's never edited, and goes just when its barber is deleted.
 - Nobody is invited while off the list, or to a day that has passed or is canceled. Turnout is only recorded for a day that has begun and isn't canceled.
+- No confirmation is left when a canceled day is opened again.
 - A reply doesn't change once its day has passed, or while it's canceled. A day isn't added in the past, or canceled while someone is recorded as having come.
 - Only a coordinator changes the barbers, the days, the shelter's settings or someone else's name. A barber or a day that has any history isn't deleted.
 - A barber isn't given a name that another has. Which spellings count as the same name is only tested.
@@ -27,6 +28,7 @@ These are in src/rules.stet, and are also checked as each change is saved.
 ### Of what a coordinator does
 - Adding or editing a barber saves the name, the rest period and the note that were sent. Taking them off the list or putting them back keeps those, and none of these changes anyone else's (src/barbers.stet).
 - Adding or editing a day saves the chairs and the hours that were sent. Canceling it or putting it back on keeps those, and none of these changes another day's (src/days.stet).
+- Canceling a day or putting it back on changes nobody's rest, turn or turnout. The only replies that change are the confirmations for a canceled day that hasn't passed, which become unanswered when it's put back on.
 - An invitation that's still the one that they saw is taken back exactly when its day is open and it has never had a reply or a turnout. That changes no other invitation (src/invitations.stet).
 
 ### Of what a helper is sent

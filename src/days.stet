@@ -1,8 +1,8 @@
 // The haircut days, which a coordinator sets.
 import calls { Edit }
 import time { Date }
-import server/backend { Staff, Tx }
-import ./state { Chairs, Day, Hours, State }
+import server/backend { Now, Staff, Tx }
+import ./state { Booking, Chairs, Day, Hours, Invitation, State }
 
 // What a coordinator types about a day.
 pub data Setup { chairs: Chairs, hours: Hours = "" }
@@ -78,18 +78,68 @@ export mutation update(_: Staff, edit db: State, date: Date, change: Edit<Setup>
   setup
 }
 
-export mutation set_canceled(_: Staff, edit db: State, date: Date, is_canceled: Bool) {
+export mutation set_canceled(_: Staff, edit db: State, now: Now, date: Date, is_canceled: Bool) {
   claim if succeeds {
     (old db.days).row(date) is some(was) and db.days.row(date) == Day { ..was, is_canceled }
   }
 
   claim db.days.differs_only_at(old db.days, date)
 
-  if is_canceled and db.count_who_came(date) > 0 {
+  // Nobody's rest or turn changes, and nor does who asked them or whether they came.
+  claim identical(db, State { ..old db, days: db.days, invitations: db.invitations })
+  claim every booking: Booking {
+    (was, saved) = ((old db.invitations).row(booking), db.invitations.row(booking))
+    saved?.asked_at == was?.asked_at
+      and saved?.asked_by == was?.asked_by
+      and saved?.turnout == was?.turnout
+  }
+
+  // The only replies that change are the confirmations for a day that this opens again.
+  spec reopens = not is_canceled
+    and (old db.days).row(date)?.is_canceled == true
+    and date >= (old db).date_at(now)
+  claim every booking: Booking {
+    if (old db.invitations).row(booking) is some(was) {
+      lapses = reopens and booking.1 == date and was.reply is :confirmed
+      db.invitations.row(booking) is some(saved)
+        and saved.reply == (if lapses { :unanswered } else { was.reply })
+        and saved.was_followed_up == (lapses or was.was_followed_up)
+    }
+  }
+
+  if not is_canceled { return put_back_on(edit db, date, now) }
+  if db.count_who_came(date) > 0 {
     fail calls.invalid("Barbers are recorded as having come, so this day can't be canceled.")
   }
 
   db.days.put(date, Day { ..find(db, date), is_canceled })
+}
+
+// Its barbers were told that the day was off, so those who had confirmed may have other plans now.
+pub fn put_back_on(edit db: State, date: Date, now: Moment) {
+  day = find(db, date)
+  if not day.is_canceled { return }
+  db.days.put(date, Day { ..day, is_canceled: false })
+  if date < db.date_at(now) { return }
+  spec original = db.invitations
+  guests = db.invitations.all_with_key(it => it.day, date).to_list()
+  for done, (booking, invitation) in guests {
+    invariant every key: Booking {
+      db.invitations.row(key)
+        == if guests[..done].any(it => it.0 == key) {
+          original.row(key).map(it => reopened(it))
+        } else {
+          original.row(key)
+        }
+    }
+
+    db.invitations.put(booking, reopened(invitation))
+  }
+}
+
+fn reopened(take invitation: Invitation) -> Invitation {
+  if invitation.reply is not :confirmed { return invitation }
+  Invitation { ..invitation, reply: :unanswered, was_followed_up: true }
 }
 
 export mutation remove(_: Staff, edit db: State, date: Date) {

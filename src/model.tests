@@ -71,7 +71,7 @@ pub fn Model.apply(edit self, step: Step) {
     :pass(seconds) => @now += seconds
     :add_day(day, chairs) => @chairs[day] = chairs
     :set_canceled(day, true) => _ = @canceled.add(day)
-    :set_canceled(day, false) => _ = @canceled.swap_remove(day)
+    :set_canceled(day, false) => @put_back_on(day)
     :set_barber(barber, wishes) => @barbers[barber] = wishes
     :ask(helper, slot) => @requests.push(Request { slot, helper, at: @now })
     :take_back(_, slot) => {
@@ -89,6 +89,15 @@ pub fn Model.apply(edit self, step: Step) {
     }
     :add_walk_in(slot) => _ = @walk_ins.add(slot)
     :remove_walk_in(slot) => _ = @walk_ins.swap_remove(slot)
+  }
+}
+
+fn Model.put_back_on(edit self, day: Int) {
+  if not @canceled.has(day) { return }
+  _ = @canceled.swap_remove(day)
+  if day < @today() { return }
+  for edit it in @requests {
+    if it.slot.day == day and it.reply() is :confirmed { it.replies.push(:unanswered) }
   }
 }
 

@@ -53,9 +53,10 @@ fn draw_step(edit rng: Rng, model: Model) -> Step {
   invited = model.requests.get(model.requests.size - 1 - rng.below(6))?.slot else anyone
   helper: Text = pick(edit rng, ["ann", "ann", "bo"])
   if not model.chairs.has(day) and rng.below(3) == 0 { return :add_day(day, 1 + rng.below(3)) }
+  if model.canceled.has(day) and rng.below(3) == 0 { return :set_canceled(day, false) }
   match rng.below(24) {
     0..=3 => :pass(pick(edit rng, [1, 599, 600, 43_200, 86_399, 86_400]))
-    4 if model.chairs.has(day) => :set_canceled(day, rng.below(2) == 0)
+    4 if model.chairs.has(day) => :set_canceled(day, rng.below(4) > 0)
     5 => :set_barber(barber, Wishes { rest_days: rng.below(3), is_on_list: rng.below(4) > 0 })
     6..=7 => :take_back(pick(edit rng, [coordinator, coordinator, helper]), invited)
     8..=10 => :set_reply(invited, pick(edit rng, Reply.all))
@@ -123,8 +124,8 @@ fn carry_out(edit db: State, edit tx: Tx, step: Step) {
   match step {
     :pass(_) => {}
     :add_day(day, chairs) => db.days.insert(march(day), Day { chairs })
-    :set_canceled(day, is_canceled) =>
-      _ = db.days.update(march(day), it => it.is_canceled = is_canceled)
+    :set_canceled(day, true) => _ = db.days.update(march(day), it => it.is_canceled = true)
+    :set_canceled(day, false) => days.put_back_on(edit db, march(day), tx.now)
     :set_barber(barber, Wishes { rest_days, is_on_list }) => {
       id = id_of(barber)
       db.barbers.put(id, Barber { name: id, rest_days, is_on_list })

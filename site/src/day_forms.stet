@@ -6,7 +6,7 @@ import time { Date }
 import widgets/dialog { Dialog }
 import widgets/menus
 import ../../src/days { Setup }
-import ../../src/plans { Summary }
+import ../../src/plans { Plan }
 import ./layout { Field, SaveOrCancel }
 
 pub view NewDayDialog(usual: Setup, on.close) {
@@ -52,7 +52,8 @@ view EditDayDialog(date: Date, setup: Setup, on.close) {
   </Dialog>
 }
 
-pub view DayActions(day: Summary) {
+pub view DayActions(plan: Plan) {
+  live day = plan.summary
   var is_editing = false
 
   action cancel() {
@@ -65,31 +66,47 @@ pub view DayActions(day: Summary) {
       decline: "Keep it",
       is_destructive: true,
     )
-    if is_sure { await Server.days.set_canceled(day.date, true) }
+    if is_sure { await Server.days.set_canceled(@day.date, true) }
+  }
+
+  action put_back_on() {
+    skip if running
+
+    // A day that has passed keeps its replies.
+    lapsing = plan.guests.count(it => it.reply is :confirmed and @day.date >= plan.today)
+    if lapsing > 0 {
+      is_sure = await dialog.confirm(
+        "Put this day back on?",
+        detail: "{lapsing.with_noun("confirmation", "confirmations")} will go. Barbers who had confirmed will count as unanswered until they reply again.",
+        accept: "Put it back on",
+        decline: "Leave it canceled",
+      )
+      if not is_sure { return }
+    }
+
+    await Server.days.set_canceled(@day.date, false)
   }
 
   action remove() {
     skip if running
 
-    await Server.days.remove(day.date)
+    await Server.days.remove(@day.date)
     router.replace("/")
   }
 
   <button on.click={@is_editing = true}><Icon name={icons.pencil}/>"Edit"</button>
   <menus.Menu class="icon" aria-label="More">
     view label() { <Icon name={icons.ellipsis}/> }
-    if day.stage is :canceled {
-      <menus.MenuItem on.click={await Server.days.set_canceled(day.date, false)}>
-        "Put this day back on"
-      </menus.MenuItem>
+    if @day.stage is :canceled {
+      <menus.MenuItem on.click={put_back_on()}>"Put this day back on"</menus.MenuItem>
     } else {
       <menus.MenuItem on.click={cancel()}>"Cancel this day"</menus.MenuItem>
     }
-    if day.asked + day.came == 0 {
+    if @day.asked + @day.came == 0 {
       <menus.MenuItem on.click={remove()}>"Remove this day"</menus.MenuItem>
     }
   </menus.Menu>
   if @is_editing {
-    <EditDayDialog date={day.date} setup={day.setup} on.close={@is_editing = false}/>
+    <EditDayDialog date={@day.date} setup={@day.setup} on.close={@is_editing = false}/>
   }
 }

@@ -32,7 +32,7 @@ view DayScreen(date: Date) at "/days/{date}" in Shell {
   <BackLink href="/">"All days"</BackLink>
   <header>
     <hgroup><h1>{@title}</h1><p>{wording.day_facts(@plan.summary, @plan.today)}</p></hgroup>
-    if @is_coordinator { <DayActions day={@plan.summary}/> }
+    if @is_coordinator { <DayActions plan={@plan}/> }
   </header>
   <Headline plan={@plan}/>
   <div class="columns two-lists">
