@@ -32,7 +32,9 @@ The brief leaves these open. Each says what the app does for now.
 ### Putting a canceled day back on
 - Each confirmed invitation becomes unanswered, so on an open day no confirmation from before the cancellation counts. Refusals and turnouts stand.
 - Each is still the same invitation, with its time and who logged it. Nobody's rest or turn changes.
-- If the day has passed, its replies stay. If it wasn't canceled, nothing changes.
+- The day's screen marks each of its barbers who is on the list, unanswered and without a turnout as needing to be told. Any helper is offered a message for them, in place of the invitation's, which says that the day is back on and asks whether they can still come.
+- The mark and the message go once a reply or a turnout is next logged. They don't show while the barber is off the list or the day isn't open.
+- If the day has passed, its replies stay and nobody is marked. If it wasn't canceled, nothing changes.
 
 ### Counting
 - A confirmed barber counts as one, a refusal as none, and an unanswered invitation at that barber's past attendance rate, or half if they're new.
@@ -42,6 +44,7 @@ The brief leaves these open. Each says what the app does for now.
 ## Other rules that a user would notice
 - There's at most one haircut day on a date, and it can't be added in the past. A day isn't moved, since the replies were for its date. It can be removed while nobody is on it, and canceled while nobody is recorded as having come.
 - A coordinator who puts a day back on is first told how many confirmations will go, if any.
+- Only putting a day back on marks a barber, so clearing a reply or a turnout afterward doesn't. Pressing No answer for one who is already unanswered logs nothing, and their mark stays.
 - "Today" is the date in the shelter's time zone, which is UTC until a coordinator sets it.
 - A change to a rest period applies at once, counted from when the barber was last asked.
 - Those who have never been asked come first, in the order that they were added.
@@ -53,5 +56,5 @@ The brief leaves these open. Each says what the app does for now.
 - A barber who comes without being asked counts as one for that day. That doesn't change their rate, or begin a rest period.
 - A barber who is taken off the list keeps their record, and any invitations that they have. Only one with no history can be deleted.
 - A barber can't be given a name that another has, so that a helper can tell whom they're asking. Capitals, spacing, characters that can't be seen and the style of a letter, an apostrophe or a dash make no difference, but accents do. If two such names are already saved, editing either barber is refused unless it changes the name.
-- The app sends nothing to barbers. Helpers phone or write to them themselves. Only the helper who logged an invitation is offered its message, and only while the day is open, the barber is on the list, and no reply or turnout has ever been recorded for it.
+- The app sends nothing to barbers. Helpers phone or write to them themselves. Only the helper who logged an invitation is offered its message, and only while the day is open, the barber is on the list, no reply or turnout has ever been recorded for it, and the day hasn't been put back on since.
 - Estimates are shown to two decimal places, and are never rounded up to a whole number.

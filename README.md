@@ -2,7 +2,7 @@
 
 A shelter's list of volunteer barbers. For each haircut day it estimates how many will come, from their replies and their records, and suggests just enough more to ask. It lets nobody be asked during the rest period that they chose.
 
-A **coordinator** sets the days and keeps the list. **Helpers** press Ask, which logs the invitation and brings up the barber's number and a message to send. They then log the reply, and on the day, who turned up. [NOTES.md](NOTES.md) has the rules, and the questions that the brief left open.
+A **coordinator** sets the days and keeps the list. **Helpers** press Ask, which logs the invitation and brings up the barber's number and a message to send. They then log the reply, and on the day, who turned up. A coordinator can take back an invitation that was logged by mistake. If a canceled day is put back on, its screen shows whom to tell. [NOTES.md](NOTES.md) has the rules, and the questions that the brief left open.
 
 ## Starting it
 
@@ -20,7 +20,7 @@ These are in src/rules.stet, and are also checked as each change is saved.
 - Nothing that a helper does removes an invitation or shortens a rest.
 - Removing an invitation saves a true record of it, with who took it back and when. That's never edited, and goes just when its barber is deleted.
 - Nobody is invited while off the list, or to a day that has passed or is canceled. Turnout is only recorded for a day that has begun and isn't canceled.
-- No confirmation is left when a canceled day is opened again.
+- No confirmation is left when a canceled day is opened again. A reply or a turnout ends a barber's mark as needing to be told.
 - A reply doesn't change once its day has passed, or while it's canceled. A day isn't added in the past, or canceled while someone is recorded as having come.
 - Only a coordinator changes the barbers, the days, the shelter's settings or someone else's name. A barber or a day that has any history isn't deleted.
 - A barber isn't given a name that another has. Which spellings count as the same name is only tested.
@@ -28,7 +28,7 @@ These are in src/rules.stet, and are also checked as each change is saved.
 ### Of what a coordinator does
 - Adding or editing a barber saves the name, the rest period and the note that were sent. Taking them off the list or putting them back keeps those, and none of these changes anyone else's (src/barbers.stet).
 - Adding or editing a day saves the chairs and the hours that were sent. Canceling it or putting it back on keeps those, and none of these changes another day's (src/days.stet).
-- Canceling a day or putting it back on changes nobody's rest, turn or turnout. The only replies that change are the confirmations for a canceled day that hasn't passed, which become unanswered when it's put back on.
+- Canceling a day or putting it back on changes nobody's rest, turn or turnout. The only replies that change are the confirmations for a canceled day that hasn't passed, which become unanswered when it's put back on. Just that day's barbers are then saved as needing to be told, if they're unanswered and have no turnout.
 - An invitation that's still the one that they saw is taken back exactly when its day is open and it has never had a reply or a turnout. That changes no other invitation (src/invitations.stet).
 
 ### Of what a helper is sent
@@ -57,7 +57,7 @@ A barber's saved number and address make no difference to what a helper is sent 
 
 ## What's only tested
 - The rest of what the queries send: the order of ties, which days and guests are listed, the counts on a past day, the mention of a sooner day, and that a helper who may see a number is sent it. src/plans.tests plays random histories in three time zones, and compares these, and all the figures above, with a plain version of the app (src/model.tests).
-- That a reply or a turnout which should be allowed is accepted and saved, and who is offered an invitation's message, on the same histories.
+- That a reply or a turnout which should be allowed is accepted and saved, who is offered an invitation's message, and who is shown as needing to be told that a day is back on, on the same histories.
 - That a coordinator's change which should be allowed is accepted, and that a barber's number and address are saved as typed.
 - All that the screens draw from those results, including the rounding and the time that a rest ends. The page tests compare figures and lists with answers that were worked out by hand.
 - That people who act at once get the answers that they would by taking turns (src/races.tests), and that an invitation is saved once through lost replies, crashes and a restart.

@@ -60,6 +60,7 @@ a.name:hover { text-decoration: underline }
 .person-row + .person-row { border-block-start: 1px solid var(--border) }
 .who { flex: 1 1 8rem; min-width: 0; overflow-wrap: anywhere }
 .who small { display: block; text-wrap: balance; color: var(--muted-foreground) }
+.who .mark { margin-block-start: 0.25rem }
 .choices { display: flex; flex-wrap: wrap; align-items: center; gap: 0.5rem 0.75rem }
 .choices.below { flex-basis: 100%; justify-content: space-between; padding-inline-start: 2.75rem }
 @media (width < 40rem) { .choices { flex-basis: 100%; padding-inline-start: 2.75rem } }

@@ -36,7 +36,17 @@ pub fn may_send(db: State, user: User, now: Moment, booking: Booking) -> Bool {
   invitation = db.invitations.get(booking) else return false
   invitation.asked_by == user.id
     and not has_had_news(invitation)
-    and db.barbers.get(booking.0)?.is_on_list == true
+    and not invitation.needs_telling
+    and is_wanted(db, now, booking)
+}
+
+// Whether to mark the barber as needing to be told that the day is back on. Any helper may do that.
+pub fn may_tell(db: State, now: Moment, booking: Booking) -> Bool {
+  db.invitations.get(booking)?.needs_telling == true and is_wanted(db, now, booking)
+}
+
+fn is_wanted(db: State, now: Moment, booking: Booking) -> Bool {
+  db.barbers.get(booking.0)?.is_on_list == true
     and days.find_open(db, booking.1, db.date_at(now)) is not none
 }
 

@@ -1,6 +1,8 @@
 // Putting a canceled day back on.
+import calls { Seen }
+import tasks
 import test_tabs { BrowserTab, css }
-import server/scenarios { wait }
+import server/scenarios { kill, start, wait }
 import ./account { joined, signed_in }
 import ./days { march }
 import ./forecasts { figures, suggested }
@@ -8,7 +10,10 @@ import ./history { Newcomers, add_newcomers }
 import ./invitations { ask, log_reply }
 import ./main { play }
 import ./people { invited }
+import ./state { Reply, Turnout }
 import ./turnouts { log_turnout }
+import ./barbers
+import ./plans
 
 with scenarios, test_tabs
 
@@ -104,5 +109,114 @@ test "a day that has passed is put back on with its replies, and with no warning
     tab.click("Put this day back on")
     expect tab.is_visible("Yesterday · 2 chairs")
     expect tab.texts(css(".roster .badge")) == ["Confirmed", "Confirmed", "Said no"]
+    expect marked(tab) == []
+  })
+}
+
+// ## Telling the barbers
+
+fn marked(tab: BrowserTab) -> List<Text> { tab.texts(css(".who:has(.mark) .name")) }
+
+test "any helper is offered the message for each marked barber, until that barber replies" {
+  play(() => {
+    _ = fill_and_cancel()
+    wait(72h)
+    put_back_on()
+    kill()
+    start([])
+    tab = joined("bo").open_tab("/days/2027-03-13")
+    expect marked(tab) == ["Malik", "Rosa"]
+    for name in ["Malik", "Rosa"] {
+      tab.click("Get in touch with {name}")
+      tab.click("Copy")
+      expect tab.copied()
+        == "Hi {name}, this is bo from the shelter. The haircut day on Saturday, March 13 is back on. Can you still come? Either way, thank you for letting us know."
+      tab.click("Done")
+    }
+
+    tab.click("Get in touch with Theo")
+    expect not tab.is_visible("Copy")
+    tab.click("Done")
+
+    tab.click("Malik: Confirmed")
+    expect marked(tab) == ["Rosa"] and figures(tab) == "Ask 1 more | 1 | 0.5 | 1.5 of 2"
+    tab.click("Ask Nina")
+    expect tab.has_text(css("dialog"), "Could you cut hair")
+    tab.click("Done")
+    expect marked(tab) == ["Rosa"] and figures(tab) == "Enough have been asked | 1 | 1 | 2 of 2"
+    tab.click("Malik: No answer")
+    expect marked(tab) == ["Rosa"]
+  })
+}
+
+test "the message takes the place of the invitation's, for a barber who never answered" {
+  play(() => {
+    (malik, ann) = (add_newcomers().malik, joined("ann"))
+    ask(ann, march(13), malik)
+    signed_in("admin").send(Server.days.set_canceled(march(13), true))
+    put_back_on()
+    tab = ann.open_tab("/days/2027-03-13")
+    tab.click("Get in touch with Malik")
+    expect tab.has_text(css(".message"), "is back on")
+      and not tab.has_text(css("dialog"), "Could you cut")
+  })
+}
+
+test "a mark doesn't show while the barber is off the list, or the day isn't open" {
+  play(() => {
+    (ids, coordinator) = (fill_and_cancel(), signed_in("admin"))
+    coordinator.send(Server.barbers.set_on_list(ids.rosa, false))
+    put_back_on()
+    tab = coordinator.open_tab("/days/2027-03-13")
+    expect marked(tab) == ["Malik"]
+    coordinator.send(Server.barbers.set_on_list(ids.rosa, true))
+    tab.reload()
+    expect marked(tab) == ["Malik", "Rosa"]
+
+    if each(true, false) {
+      coordinator.send(Server.days.set_canceled(march(13), true))
+    } else {
+      tab.close()
+      wait(24h * 13)
+    }
+
+    later = signed_in("admin").open_tab("/days/2027-03-13")
+    expect later.texts(css(".roster .name")).size == 3 and marked(later) == []
+  })
+}
+
+test "a turnout ends a mark, even if it's cleared again" {
+  play(() => {
+    ids = fill_and_cancel()
+    put_back_on()
+    wait(24h * 12)
+    ann = signed_in("ann")
+    ann.send(Server.turnouts.mark_absent(march(13), [ids.malik]))
+    ann.send(Server.turnouts.set(march(13), ids.malik, Seen.of(Turnout.absent), :unknown))
+    tab = ann.open_tab("/days/2027-03-13")
+    expect marked(tab) == ["Rosa"]
+    tab.click("Rosa: Came")
+    tab.click("Rosa: Came")
+    expect marked(tab) == []
+  })
+}
+
+// ## At once
+
+test "if two coordinators put a day back on as a helper logs a confirmation, only the old ones go" {
+  play(() => {
+    ids = fill_and_cancel()
+    team = [signed_in("admin"), invited("cy", :coordinator).0, signed_in("ann")]
+    confirm = Server.invitations.set_reply(march(13), ids.theo, Seen.of(Reply.refused), :confirmed)
+    statuses = simulate(only: [], () => tasks.map_index(3, i => {
+      team[i].post_call(if i < 2 { Server.days.set_canceled(march(13), false) } else { confirm })
+        .status()
+    }))
+
+    theos = if statuses[2] == 200 { Reply.confirmed } else { Reply.refused }
+    expect statuses[..2] == [200, 200] and statuses[2] < 500
+    expect team[2].send(Server.plans.for_day(march(13))).guests
+        .map(it => (it.reply, it.needs_telling))
+      == [(Reply.unanswered, true), (Reply.unanswered, true), (theos, false)]
   })
 }

@@ -221,6 +221,7 @@ test "whatever happens after Ask, a helper is told to send the invitation just w
         may_send = model.may_send_invitation(helpers[at], slot)
         expect tab.has_text(css("dialog"), "Could you cut hair") == may_send
         expect tab.has_text(css("dialog"), "Now phone or write") == may_send
+        expect tab.has_text(css("dialog"), "Can you still come?") == model.needs_telling(slot)
       }
     }
   })

@@ -107,6 +107,17 @@ export mutation set_canceled(_: Staff, edit db: State, now: Now, date: Date, is_
     }
   }
 
+  // Just that day's barbers are marked, if they're now unanswered and have no turnout.
+  claim every booking: Booking {
+    if db.invitations.row(booking) is some(saved) {
+      if reopens and booking.1 == date {
+        saved.needs_telling == (saved.reply is :unanswered and saved.turnout is :unknown)
+      } else {
+        (old db.invitations).row(booking) == saved
+      }
+    }
+  }
+
   if not is_canceled { return put_back_on(edit db, date, now) }
   if db.count_who_came(date) > 0 {
     fail calls.invalid("Barbers are recorded as having come, so this day can't be canceled.")
@@ -137,9 +148,10 @@ pub fn put_back_on(edit db: State, date: Date, now: Moment) {
   }
 }
 
-fn reopened(take invitation: Invitation) -> Invitation {
-  if invitation.reply is not :confirmed { return invitation }
-  Invitation { ..invitation, reply: :unanswered, was_followed_up: true }
+fn reopened(invitation: Invitation) -> Invitation {
+  needs_telling = invitation.reply is not :refused and invitation.turnout is :unknown
+  if invitation.reply is not :confirmed { return Invitation { ..invitation, needs_telling } }
+  Invitation { ..invitation, reply: :unanswered, was_followed_up: true, needs_telling }
 }
 
 export mutation remove(_: Staff, edit db: State, date: Date) {

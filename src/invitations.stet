@@ -89,7 +89,7 @@ export mutation set_reply(
   invitation = find(db, date, barber_id)
   if invitation.reply == reply { return }  // Two helpers who heard the same thing don't conflict.
   seen.check_unchanged(invitation.reply)
-  db.invitations.put((barber_id, date), Invitation { ..invitation, reply, was_followed_up: true })
+  db.invitations.put((barber_id, date), Invitation { ..invitation.followed_up(), reply })
 }
 
 pub fn find(db: State, date: Date, barber_id: Str) -> Invitation {

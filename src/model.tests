@@ -35,7 +35,10 @@ pub data Request {
   at: Int,
   replies: List<Reply> = [],
   turnouts: List<Turnout> = [],
+  news_when_back_on: Int? = none,  // what `news` was when the day was last put back on
 }
+
+fn Request.news(self) -> Int { @replies.size + @turnouts.size }
 
 pub fn Request.reply(self) -> Reply { @replies.last() else :unanswered }
 pub fn Request.turnout(self) -> Turnout { @turnouts.last() else :unknown }
@@ -97,7 +100,9 @@ fn Model.put_back_on(edit self, day: Int) {
   _ = @canceled.swap_remove(day)
   if day < @today() { return }
   for edit it in @requests {
-    if it.slot.day == day and it.reply() is :confirmed { it.replies.push(:unanswered) }
+    if it.slot.day != day { continue }
+    if it.reply() is :confirmed { it.replies.push(:unanswered) }
+    it.news_when_back_on = it.news()
   }
 }
 
@@ -138,6 +143,17 @@ pub fn Model.may_send_invitation(self, helper: Str, slot: Slot) -> Bool {
     and @barbers[slot.barber].is_on_list
     and request.replies.is_empty()
     and request.turnouts.is_empty()
+    and not @needs_telling(slot)
+}
+
+// Whether the barber should be marked as needing to be told that the day is back on.
+pub fn Model.needs_telling(self, slot: Slot) -> Bool {
+  request = @request(slot) else return false
+  request.news_when_back_on == request.news()
+    and request.reply() is :unanswered
+    and request.turnout() is :unknown
+    and @is_open(slot.day)
+    and @barbers[slot.barber].is_on_list
 }
 
 pub fn Model.last_asked(self, barber: Int) -> Int? {

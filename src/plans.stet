@@ -65,6 +65,7 @@ pub data Guest {
   counts_as: Share,
   contact: Reach?,
   may_send: Bool,
+  needs_telling: Bool,      // that the day is back on
   can_be_taken_back: Bool,  // by a coordinator
   may_take_back: Bool,
 }
@@ -183,6 +184,7 @@ fn as_guest(db: State, user: User, now: Moment, date: Date, volunteer: Volunteer
     counts_as: records.counts_as(invitation.reply, invitation.turnout, volunteer.record),
     contact: barbers.reach(db, user, now, volunteer.id),
     may_send: access.may_send(db, user, now, (volunteer.id, date)),
+    needs_telling: access.may_tell(db, now, (volunteer.id, date)),
     can_be_taken_back,
     may_take_back: can_be_taken_back and access.is_coordinator(user),
   }

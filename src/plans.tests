@@ -184,6 +184,8 @@ fn Trial.compare_day(self, day: Int) {
   )
   expect plan.guests.map(it => it.can_be_taken_back)
     == requests.map(it => @model.allows(:take_back(coordinator, it.slot)))
+  expect plan.guests.map(it => it.needs_telling)
+    == requests.map(it => @model.needs_telling(it.slot))
   expect plan.guests.map(it => it.may_send)
     == requests.map(it => @model.may_send_invitation("ann", it.slot))
 

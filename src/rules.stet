@@ -228,6 +228,15 @@ fn check_replies(before: State, after: State, edit tx: saved_state.Tx) {
   kept_traces =
     tx.keeps_rule("an invitation that has had a reply or a turnout stands", leave_a_trace)
   proved require kept_traces
+
+  marks_are_due = after.invitations.all_changes(before.invitations, (_, _, saved) => {
+    invitation = saved else return true
+    not invitation.needs_telling
+      or (invitation.reply is :unanswered and invitation.turnout is :unknown)
+  })
+
+  kept_marks = tx.keeps_rule("a barber with a reply or a turnout isn't marked", marks_are_due)
+  proved require kept_marks
 }
 
 fn check_turnouts(before: State, after: State, edit tx: saved_state.Tx) {

@@ -67,6 +67,14 @@ pub data Invitation {
 
   // Each change to the reply or the turnout sets this, so that clearing one leaves a trace.
   was_followed_up: Bool = false,
+
+  // Its day was put back on while it awaited news of the barber, and there's been none since.
+  needs_telling: Bool = false,
+}
+
+// What each change that a helper makes to the reply or the turnout starts from.
+pub fn Invitation.followed_up(self) -> Invitation {
+  Invitation { ..self, was_followed_up: true, needs_telling: false }
 }
 
 // A barber's id, and the date of a haircut day.

@@ -251,6 +251,13 @@ test "an invitation that has had a reply or a turnout never looks like a slip ag
   expect not may_change(was, asked())
 }
 
+test "a barber with a reply or a turnout isn't marked" {
+  marked = Invitation { ..asked(), needs_telling: true }
+  answered = each(Invitation { ..marked, reply: :refused }, Invitation { ..marked, turnout: :came })
+  expect may_change(asked(), marked) and may_change(marked, answered.followed_up())
+  expect not may_change(marked, answered)
+}
+
 test "an old invitation isn't removed, and nor is its barber or its day" {
   expect not is_allowed(:coordinator, db => db.invitations.remove(("malik", march(6))))
   expect not is_allowed(:coordinator, db => db.barbers.remove("malik"))

@@ -20,7 +20,7 @@ export mutation set(
   invitation = invitations.find(db, date, barber_id)
   if invitation.turnout == turnout { return }
   seen.check_unchanged(invitation.turnout)
-  db.invitations.put((barber_id, date), Invitation { ..invitation, turnout, was_followed_up: true })
+  db.invitations.put((barber_id, date), Invitation { ..invitation.followed_up(), turnout })
 }
 
 // `barber_ids` are those that the helper saw as unrecorded. Any that someone has recorded since are
@@ -41,16 +41,12 @@ export mutation mark_absent(
       saved == original.row(booking)
         or (booking.1 == date
           and original.row(booking) is some(was)
-          and saved == Invitation { ..was, turnout: :absent, was_followed_up: true })
+          and saved == Invitation { ..was.followed_up(), turnout: :absent })
     }
 
     invitation = db.invitations.get((id, date)) else continue
     if invitation.turnout is :unknown {
-      db.invitations.put((id, date), Invitation {
-        ..invitation,
-        turnout: :absent,
-        was_followed_up: true,
-      })
+      db.invitations.put((id, date), Invitation { ..invitation.followed_up(), turnout: :absent })
     }
   }
 }

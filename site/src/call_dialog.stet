@@ -26,7 +26,7 @@ pub view CallDialog(plan: Plan, guest: Guest, on.close) {
       if guest.contact is some(contact) {
         <ContactLinks contact={contact}/>
         if @my_name is some(sender) and needs_message(plan, guest) {
-          <Message text={message(plan, @barber.name, sender)} contact={contact}/>
+          <Message text={message(plan, guest, sender)} contact={contact}/>
         }
       }
       <footer class="row">
@@ -69,12 +69,17 @@ view TakeBack(plan: Plan, guest: Guest) {
 }
 
 fn needs_message(plan: Plan, guest: Guest) -> Bool {
-  if plan.summary.stage is :canceled { guest.reply is not :refused } else { guest.may_send }
+  if plan.summary.stage is :canceled { return guest.reply is not :refused }
+  guest.may_send or guest.needs_telling
 }
 
 fn situation(plan: Plan, guest: Guest) -> Text {
   if guest.may_send {
     return "The invitation is logged. Now phone or write to them, since the app sends nothing itself."
+  }
+
+  if guest.needs_telling {
+    return "The day was canceled, and they may not know that it's back on. Please tell them."
   }
 
   if guest.turnout is :came { return "They're recorded as having come." }
@@ -119,14 +124,20 @@ view Message(text: Str, contact: Reach) {
   </div>
 }
 
-fn message(plan: Plan, barber_name: Str, sender: Str) -> Text {
+fn message(plan: Plan, guest: Guest, sender: Str) -> Text {
   day = wording.day_title(plan.summary.date, plan.today)
-  greeting = "Hi {barber_name}, this is {sender} from {plan.shelter_name}."
+  greeting = "Hi {guest.volunteer.name}, this is {sender} from {plan.shelter_name}."
   if plan.summary.stage is :canceled {
     return "{greeting} We're sorry, but the haircut day on {day} has been canceled."
   }
 
   hours = plan.summary.setup.hours
   when = if hours.is_blank() { day } else { "{day} ({hours})" }
-  "{greeting} Could you cut hair with us on {when}? Either way, thank you for letting us know."
+  question = if guest.needs_telling {
+    "The haircut day on {when} is back on. Can you still come?"
+  } else {
+    "Could you cut hair with us on {when}?"
+  }
+
+  "{greeting} {question} Either way, thank you for letting us know."
 }

@@ -46,6 +46,7 @@ view GuestRow(day: Summary, guest: Guest, on.call) {
     barber={guest.volunteer}
     detail="Asked {@asked_on} by {guest.asked_by} · {wording.record(guest.volunteer.record)}"
     share={if @is_open { "counts {wording.barbers(guest.counts_as)}" } else { "" }}
+    mark={if guest.needs_telling { "Needs to be told it's back on" } else { "" }}
   >
     if guest.contact is not none and day.stage is not :past {
       <button
