@@ -10,6 +10,7 @@ import ./history { Newcomers, add_newcomers }
 import ./invitations { ask, log_reply }
 import ./main { play }
 import ./people { invited }
+import ./shelter { set_up_shelter }
 import ./state { Reply, Turnout }
 import ./turnouts { log_turnout }
 import ./barbers
@@ -110,6 +111,25 @@ test "a day that has passed is put back on with its replies, and with no warning
     expect tab.is_visible("Yesterday · 2 chairs")
     expect tab.texts(css(".roster .badge")) == ["Confirmed", "Confirmed", "Said no"]
     expect marked(tab) == []
+  })
+}
+
+test "a change of time zone doesn't open a day that has kept its old confirmations" {
+  play(() => {
+    _ = fill_and_cancel()
+
+    // That's 1 AM on March 14 in UTC, and 3 PM on March 13 in Hawaii.
+    wait(24h * 12 + 16h)
+    put_back_on()
+    coordinator = signed_in("admin")
+    expect set_up_shelter(coordinator, "Pacific/Honolulu") fails e
+      and e.message.contains("Cancel that day again")
+
+    coordinator.send(Server.days.set_canceled(march(13), true))
+    set_up_shelter(coordinator, "Pacific/Honolulu")
+    put_back_on()
+    tab = coordinator.open_tab("/days/2027-03-13")
+    expect figures(tab) == "Ask 1 more, and still short | 0 | 1 | 1 of 2"
   })
 }
 
