@@ -50,6 +50,7 @@ pub State is saved_state.Stored {
 
     check_barber_names(before, after, edit tx)
     check_days(before, after, edit tx)
+    check_old_confirmations(before, after, edit tx)
     check_invitations(before, after, edit tx)
     check_take_backs(before, after, edit tx)
     check_replies(before, after, edit tx)
@@ -119,7 +120,9 @@ fn check_days(before: State, after: State, edit tx: saved_state.Tx) {
   kept_held =
     tx.keeps_rule("a day isn't canceled while someone is recorded as having come", nobody_came)
   proved require kept_held
+}
 
+fn check_old_confirmations(before: State, after: State, edit tx: saved_state.Tx) {
   start_afresh = after.days.all_changes(before.days, (date, was, _) => {
     was?.is_canceled != true
       or not after.is_open(date, tx.now)
@@ -128,6 +131,26 @@ fn check_days(before: State, after: State, edit tx: saved_state.Tx) {
 
   kept_fresh = tx.keeps_rule("no confirmation outlives a cancellation on an open day", start_afresh)
   proved require kept_fresh
+
+  are_noted = after.days.all_changes(before.days, (date, was, saved) => {
+    was?.has_been_off() != true
+      or saved?.has_been_off() != false
+      or not after.has_anyone_confirmed(date)
+  })
+
+  kept_noted = tx.keeps_rule("a day that keeps old confirmations says so", are_noted)
+  proved require kept_noted
+
+  // A day that has passed may not have in another time zone. Another rule refuses an unknown one.
+  stay_closed = after.shelter.time_zone == before.shelter.time_zone
+    or tzdata.load(after.shelter.time_zone) is none
+    or after.days.all()
+      .from(after.date_at(tx.now))
+      .values()
+      .all(day => day.is_canceled or not day.has_old_confirmations)
+  kept_closed =
+    tx.keeps_rule("a new time zone opens no day that has old confirmations", stay_closed)
+  proved require kept_closed
 }
 
 fn check_invitations(before: State, after: State, edit tx: saved_state.Tx) {
@@ -287,6 +310,9 @@ fn check_new_bookings(before: State, after: State, edit checks: saved_state.Chec
 fn Invitation.is_untouched(self) -> Bool {
   @reply is :unanswered and @turnout is :unknown and not @was_followed_up
 }
+
+// Whether any confirmation that it has is from before a cancellation.
+fn Day.has_been_off(self) -> Bool { @is_canceled or @has_old_confirmations }
 
 fn State.is_open(self, date: Date, now: Moment) -> Bool {
   @days.get(date)?.is_canceled == false and date >= @date_at(now)

@@ -54,7 +54,14 @@ fn plain_form(character: Char) -> Char {
   if unicode.category(character) is :dash_punctuation { '-' } else { character }
 }
 
-pub data Day { chairs: Chairs, hours: Hours = "", is_canceled: Bool = false }
+pub data Day {
+  chairs: Chairs,
+  hours: Hours = "",
+  is_canceled: Bool = false,
+
+  // It had passed when it was last put back on, so it kept confirmations from before.
+  has_old_confirmations: Bool = false,
+}
 
 pub type Reply = unanswered | confirmed | refused
 pub type Turnout = unknown | came | absent

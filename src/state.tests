@@ -121,8 +121,20 @@ test "no confirmation outlives a cancellation on an open day" {
   before.days.put(march(day), Day { chairs: 2, is_canceled: true })
   before.invitations.insert(("rosa", march(day)), Invitation { ..asked(), reply })
   before.invitations.insert(("rosa", march(20)), Invitation { ..asked(), reply: :confirmed })
-  expect is_allowed_from(before, :coordinator, db => db.days.put(march(day), Day { chairs: 2 }))
-    == (day == 9 or reply is not :confirmed)
+  back_on = Day { chairs: 2, has_old_confirmations: each(true, false) }
+  expect is_allowed_from(before, :coordinator, db => db.days.put(march(day), back_on))
+    == (reply is not :confirmed or (day == 9 and back_on.has_old_confirmations))
+}
+
+test "a day that has kept old confirmations goes on saying so, and no time zone opens it" {
+  var before = sample_state()
+  before.days.put(march(9), Day { chairs: 2, has_old_confirmations: true })
+  before.invitations.insert(("rosa", march(9)), Invitation { ..asked(), reply: :confirmed })
+  expect not is_allowed_from(before, :coordinator, db => db.days.put(march(9), Day { chairs: 2 }))
+
+  // It's still March 9 in Hawaii.
+  expect not is_allowed_from(before, :coordinator, db => db.shelter.time_zone = "Pacific/Honolulu")
+  expect is_allowed_from(before, :coordinator, db => db.shelter.time_zone = "America/New_York")
 }
 
 test "nobody is invited during their rest period, whoever asks" {
