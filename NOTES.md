@@ -45,7 +45,7 @@ The brief leaves these open. Each says what the app does for now.
 - There's at most one haircut day on a date, and it can't be added in the past. A day isn't moved, since the replies were for its date. It can be removed while nobody is on it, and canceled while nobody is recorded as having come.
 - A coordinator who puts a day back on is first told how many confirmations will go, if any.
 - Only putting a day back on marks a barber, so clearing a reply or a turnout afterward doesn't. Pressing No answer for one who is already unanswered logs nothing, and their mark stays.
-- "Today" is the date in the shelter's time zone, which is UTC until a coordinator sets it.
+- "Today" is the date in the shelter's time zone, which is UTC until a coordinator sets it. A time zone is refused while it would open a day that kept its confirmations because it had passed when it was put back on.
 - A change to a rest period applies at once, counted from when the barber was last asked.
 - Those who have never been asked come first, in the order that they were added.
 - If everyone who can be asked wouldn't fill the chairs, they're all suggested, and the app says what the estimate would come to.

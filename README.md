@@ -20,7 +20,7 @@ These are in src/rules.stet, and are also checked as each change is saved.
 - Nothing that a helper does removes an invitation or shortens a rest.
 - Removing an invitation saves a true record of it, with who took it back and when. That's never edited, and goes just when its barber is deleted.
 - Nobody is invited while off the list, or to a day that has passed or is canceled. Turnout is only recorded for a day that has begun and isn't canceled.
-- No confirmation is left when a canceled day is opened again. A reply or a turnout ends a barber's mark as needing to be told.
+- No confirmation is left when a canceled day is opened again, and no change of time zone opens one that kept any. A reply or a turnout ends a barber's mark as needing to be told.
 - A reply doesn't change once its day has passed, or while it's canceled. A day isn't added in the past, or canceled while someone is recorded as having come.
 - Only a coordinator changes the barbers, the days, the shelter's settings or someone else's name. A barber or a day that has any history isn't deleted.
 - A barber isn't given a name that another has. Which spellings count as the same name is only tested.

@@ -79,8 +79,15 @@ export mutation update(_: Staff, edit db: State, date: Date, change: Edit<Setup>
 }
 
 export mutation set_canceled(_: Staff, edit db: State, now: Now, date: Date, is_canceled: Bool) {
-  claim if succeeds {
-    (old db.days).row(date) is some(was) and db.days.row(date) == Day { ..was, is_canceled }
+  claim if succeeds { (old db.days).row(date) is not none }
+  claim if succeeds and (old db.days).row(date) is some(was) {
+    has_old_confirmations = if was.is_canceled and not is_canceled {
+      any id: Text { db.invitations.row((id, date))?.reply == :confirmed }
+    } else {
+      was.has_old_confirmations
+    }
+
+    db.days.row(date) == Day { ..was, is_canceled, has_old_confirmations }
   }
 
   claim db.days.differs_only_at(old db.days, date)
@@ -130,8 +137,10 @@ export mutation set_canceled(_: Staff, edit db: State, now: Now, date: Date, is_
 pub fn put_back_on(edit db: State, date: Date, now: Moment) {
   day = find(db, date)
   if not day.is_canceled { return }
-  db.days.put(date, Day { ..day, is_canceled: false })
-  if date < db.date_at(now) { return }
+  has_passed = date < db.date_at(now)
+  has_old_confirmations = has_passed and db.invitations_to(date).any(it => it.reply is :confirmed)
+  db.days.put(date, Day { ..day, is_canceled: false, has_old_confirmations })
+  if has_passed { return }
   spec original = db.invitations
   guests = db.invitations.all_with_key(it => it.day, date).to_list()
   for done, (booking, invitation) in guests {

@@ -329,6 +329,8 @@ fn State.has_anyone_come(self, date: Date) -> Bool {
 }
 
 fn State.has_anyone_confirmed(self, date: Date) -> Bool {
+  claim result == any id: Text { @invitations.row((id, date))?.reply == :confirmed }
+
   @invitations.all_with_key(it => it.day, date).values().any(it => it.reply is :confirmed)
 }
 

@@ -16,7 +16,7 @@ export query about(_user: User, db: State, now: Now) -> About {
 
 export query time_zones(_: Staff) -> List<Text> { tzdata.names() }
 
-export mutation update(_: Staff, edit db: State, change: Edit<Settings>) -> Settings {
+export mutation update(_: Staff, edit db: State, now: Now, change: Edit<Settings>) -> Settings {
   settings = change.over(settings_of(db))
   time_zone = settings.time_zone else ""
   if tzdata.load(time_zone) is none {
@@ -24,7 +24,19 @@ export mutation update(_: Staff, edit db: State, change: Edit<Settings>) -> Sett
   }
 
   db.shelter = Shelter { name: settings.name, time_zone, is_set_up: true }
+  check_opens_no_old_confirmations(db, now)
   settings
+}
+
+// A day that had passed when it was put back on may not be over yet in a new time zone.
+fn check_opens_no_old_confirmations(db: State, now: Moment) {
+  coming = db.days.all().from(db.date_at(now)).to_list()
+  (date, _) =
+    coming.first_where(((_, day)) => day.has_old_confirmations and not day.is_canceled) else return
+  fail calls.invalid(
+    "That would open {date} again, with confirmations from before it was canceled. Cancel that day again first, or wait until it's over in that time zone.",
+    field: "time_zone",
+  )
 }
 
 fn settings_of(db: State) -> Settings {
