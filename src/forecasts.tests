@@ -2,10 +2,12 @@
 import test_tabs { BrowserTab, css }
 import server/scenarios { wait }
 import ./account { joined, signed_in }
-import ./days { add_day, march }
-import ./history { play_four_days }
+import ./days { add_day, april, march }
+import ./history { add_newcomers, play_four_days }
 import ./invitations { ask, log_reply }
 import ./main { play }
+import ./turnouts { log_turnout }
+import ./barbers
 
 with scenarios, test_tabs
 
@@ -121,5 +123,24 @@ test "each past day says how it went, and a canceled one needs no record" {
       "Monday, March 1 | 2 | 3 | 2 | Every chair filled",
     ]
     expect not tab.has_text(css("main"), "Record who came")
+  })
+}
+
+test "a short day says so if asking those who are left wouldn't raise the estimate" {
+  play(() => {
+    ids = add_newcomers()
+    ask(joined("ann"), march(13), ids.theo)
+    wait(24h * 31)
+    coordinator = signed_in("admin")
+    log_turnout(coordinator, march(13), ids.theo, :absent)
+    for id in [copy ids.malik, copy ids.rosa, copy ids.nina] {
+      coordinator.send(Server.barbers.set_on_list(id, false))
+    }
+
+    add_day(coordinator, april(17), chairs: 1)
+    tab = signed_in("ann").open_tab("/days/2027-04-17")
+    expect suggested(tab) == ["Theo"]
+    expect tab.texts(css(".forecast hgroup p"))
+      == ["That's everyone who can be asked now, and asking them wouldn't raise the estimate."]
   })
 }
