@@ -1,7 +1,8 @@
 // A picture of a day's chairs, and the sentence that goes with it.
 import icons { Icon }
-import ../../share/shares { one }
+import ../../share/shares { Share, one }
 import ../../src/forecasts { Forecast }
+import ../../src/state { Chairs }
 import ./wording
 
 // The chairs fill from the left, first with those who are certain and then with those who may come.
@@ -55,4 +56,16 @@ pub fn advice(chairs: Int, forecast: Forecast) -> Text {
     :short if forecast.to_ask == 0 => "Wait for a rest period to end, or find more volunteers."
     :short => "That's everyone who can be asked now, and would bring the estimate to {if_asked}."
   }
+}
+
+test "a day speaks of a new estimate just when the suggestions would raise it" (
+  chairs: Chairs,
+  expected: Share,
+  added: Share,
+) {
+  if_asked = expected + each(0, added)
+  said = advice(chairs, Forecast { certain: 0, expected, if_asked, to_ask: 1 })
+  is_short = expected < chairs * one
+  expect said.contains("bring the estimate to") == (is_short and if_asked > expected)
+  expect said.contains("wouldn't raise the estimate") == (is_short and if_asked == expected)
 }
