@@ -48,7 +48,7 @@ The brief leaves these open. Each says what the app does for now.
 - "Today" is the date in the shelter's time zone, which is UTC until a coordinator sets it. A time zone is refused while it would open a day that kept its confirmations because it had passed when it was put back on.
 - A change to a rest period applies at once, counted from when the barber was last asked.
 - Those who have never been asked come first, in the order that they were added.
-- If everyone who can be asked wouldn't fill the chairs, they're all suggested, and the app says what the estimate would come to.
+- If everyone who can be asked wouldn't fill the chairs, they're all suggested, and the app says what the estimate would come to. If they all count as none, it says that asking them wouldn't raise it.
 - Before taking an invitation back, a coordinator confirms that the barber wasn't contacted. That's refused if the invitation has been replaced by another since they saw it. While it can be taken back, the helper who logged it is told to ask a coordinator.
 - A helper may ask anyone who isn't resting, suggested or not, even when the chairs look full.
 - A reply can be changed until the day has passed, and turnout at any time from the day on. Neither can while the day is canceled. A day goes into the barbers' rates once it has passed.

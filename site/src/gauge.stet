@@ -54,6 +54,8 @@ pub fn advice(chairs: Int, forecast: Forecast) -> Text {
     :probably_filled => "Wait for the replies. If some say no, more names will be suggested."
     :ask_more => "That would bring the estimate to {if_asked}."
     :short if forecast.to_ask == 0 => "Wait for a rest period to end, or find more volunteers."
+    :short if forecast.if_asked == forecast.expected =>
+      "That's everyone who can be asked now, and asking them wouldn't raise the estimate."
     :short => "That's everyone who can be asked now, and would bring the estimate to {if_asked}."
   }
 }
