@@ -106,3 +106,15 @@ test "a walk-in fills a chair, and their rate and their rest are as they were" w
     expect later.is_visible("0 barbers came, and 3 had been asked.")
   })
 }
+
+test "a day's barbers come before the suggestions on the day itself, and after them until then"
+    with test_tabs {
+  play(() => {
+    _ = set_up(signed_in("admin"))
+    tab = joined("ann").open_tab("/days/2027-03-02")
+    expect tab.texts(css("main h2")) == ["Ask next", "Asked"]
+    wait(15h)
+    tab.reload()
+    expect tab.texts(css("main h2")) == ["Asked", "Ask next"]
+  })
+}
