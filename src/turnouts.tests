@@ -1,4 +1,4 @@
-import test_tabs { css, role }
+import test_tabs { browser_only, css, role }
 import server/scenarios { TestClient, wait }
 import ./account { joined, signed_in }
 import ./barbers { add_barber }
@@ -116,5 +116,20 @@ test "a day's barbers come before the suggestions on the day itself, and after t
     wait(15h)
     tab.reload()
     expect tab.texts(css("main h2")) == ["Asked", "Ask next"]
+  })
+}
+
+test "on the day itself, the barbers are never below the suggestions, however wide the screen"
+    with test_tabs {
+  browser_only()
+  play(() => {
+    _ = set_up(signed_in("admin"))
+    wait(15h)
+    tab = joined("ann").open_tab("/days/2027-03-02")
+    for width in [320, 390, 600, 820, 1024, 1280] {
+      tab.resize(width, 800)
+      (roster, asking) = (tab.bounding_box(css(".roster")), tab.bounding_box(css(".asking")))
+      expect roster.y < asking.y or (roster.y == asking.y and asking.x < roster.x)
+    }
   })
 }
