@@ -10,7 +10,7 @@ A **coordinator** sets the days and keeps the list. **Helpers** press Ask, which
 
 Open http://127.0.0.1:8081 and sign in with those, as the first coordinator. Invite helpers under Team. With no mail settings, each invitation's link is printed in the terminal. Coordinators can demote or disable each other.
 
-`stet test --scripts` runs the tests, and `stet prove` the proofs. The tests and `--watch` need Node 22.15 or later, and test/full_size.py needs Python.
+`stet test --scripts` runs the tests, and `stet prove` the proofs. `stet test src/turnouts.tests --browser` also measures a day's layout in Chromium. The tests and `--watch` need Node 22.15 or later, and test/full_size.py needs Python.
 
 ## What's proved
 ### Of every change that the server can make

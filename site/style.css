@@ -52,6 +52,7 @@ a.name { color: inherit; font-weight: 600; text-decoration: none }
 a.name:hover { text-decoration: underline }
 .share { font-size: 0.9em; color: var(--muted-foreground); font-variant-numeric: tabular-nums; text-align: end }
 .two-lists { display: flex; flex-wrap: wrap; align-items: start; gap: 2rem 3rem }
+.two-lists.roster-first { flex-direction: row-reverse } /* Side by side, the lists keep their places. */
 .two-lists > section { flex: 2 1 20rem }
 .two-lists > .larger { flex: 3 1 34rem }
 .people { margin: 0; padding: 0; list-style: none }

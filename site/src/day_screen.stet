@@ -16,6 +16,7 @@ view DayScreen(date: Date) at "/days/{date}" in Shell {
   live plan = await Server.plans.for_day(date)
   live is_coordinator = await Server.account.is_coordinator()
   live title = wording.day_title(date, @plan.today)
+  live is_today = @plan.summary.stage is :today
 
   // The id of the barber whose dialog is open.
   var calling: Text? = none
@@ -35,7 +36,8 @@ view DayScreen(date: Date) at "/days/{date}" in Shell {
     if @is_coordinator { <DayActions plan={@plan}/> }
   </header>
   <Headline plan={@plan}/>
-  <div class="columns two-lists">
+  <div class="columns two-lists" class.roster-first={@is_today}>
+    if @is_today { <Roster plan={@plan} on.call={@calling = value}/> }
     if @plan.forecast is some(forecast) {
       <WhomToAsk
         plan={@plan}
@@ -46,7 +48,7 @@ view DayScreen(date: Date) at "/days/{date}" in Shell {
         }
       />
     }
-    <Roster plan={@plan} on.call={@calling = value}/>
+    if not @is_today { <Roster plan={@plan} on.call={@calling = value}/> }
   </div>
   if @called is some(guest) {
     <CallDialog key={guest.volunteer.id} plan={@plan} guest={guest} on.close={@calling = none}/>
