@@ -149,6 +149,17 @@ test "a helper isn't offered a message that would ask a barber a second time" wi
   })
 }
 
+test "a message can only be sent as a text to a barber who has a phone number" with test_tabs {
+  play(() => {
+    (coordinator, phone) = (signed_in("admin"), each("555 0101", "", " ", "-", "none"))
+    _ = coordinator.send(Server.barbers.add(malik_at(phone)))
+    add_day(coordinator, march(6))
+    tab = joined("ann").open_tab("/days/2027-03-06")
+    tab.click("Ask Malik")
+    expect tab.is_visible("Copy") and tab.is_visible("Send as a text") == (phone == "555 0101")
+  })
+}
+
 table Development | notice: Str {
   taken_off_list  | "They've been taken off the list"
   refusal_cleared | "was recorded and then cleared"
