@@ -57,5 +57,6 @@ The brief leaves these open. Each says what the app does for now.
 - A barber who is taken off the list keeps their record, and any invitations that they have. Only one with no history can be deleted.
 - A barber can't be given a name that another has, so that a helper can tell whom they're asking. Capitals, spacing, characters that can't be seen and the style of a letter, an apostrophe or a dash make no difference, but accents do. If two such names are already saved, editing either barber is refused unless it changes the name.
 - The app sends nothing to barbers. Helpers phone or write to them themselves. Only the helper who logged an invitation is offered its message, and only while the day is open, the barber is on the list, no reply or turnout has ever been recorded for it, and the day hasn't been put back on since.
+- A message can always be copied. It's only offered as a text if the barber has a phone number.
 - On the day itself, the day's barbers are above the suggestions on any screen that's too narrow to have them side by side.
 - Estimates are shown to two decimal places, and are never rounded up to a whole number.

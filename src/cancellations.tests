@@ -162,6 +162,7 @@ test "any helper is offered the message for each marked barber, until that barbe
     expect marked(tab) == ["Rosa"] and figures(tab) == "Ask 1 more | 1 | 0.5 | 1.5 of 2"
     tab.click("Ask Nina")
     expect tab.has_text(css("dialog"), "Could you cut hair")
+    expect tab.is_visible("Copy") and not tab.is_visible("Send as a text")
     tab.click("Done")
     expect marked(tab) == ["Rosa"] and figures(tab) == "Enough have been asked | 1 | 1 | 2 of 2"
     tab.click("Malik: No answer")

@@ -116,7 +116,8 @@ view Message(text: Str, contact: Reach) {
   <div class="stack message">
     <p>{text}</p>
     <div class="row">
-      if Href.sms(contact.phone, body: text) is some(link) {
+      // `Href.sms` accepts an empty number, and `Href.tel` doesn't.
+      if Href.tel(contact.phone) is not none and Href.sms(contact.phone, body: text) is some(link) {
         <a class="button small" href={link}><Icon name={icons.message_square}/>"Send as a text"</a>
       }
       <button class="small" on.click={copy_text()}><Icon name={icons.clipboard}/>"Copy"</button>
