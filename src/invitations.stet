@@ -44,16 +44,18 @@ export mutation take_back(
   barber_id: Text,
   seen_asked_at: Seen<Moment>,
 ) {
-  seen_asked_at.check_unchanged(find(db, date, barber_id).asked_at)
-  undo(edit db, edit tx, date, barber_id)
-}
-
-pub fn undo(edit db: State, edit tx: Tx, date: Date, barber_id: Str) {
-  claim succeeds == brief.can_be_taken_back(old db, barber_id, date, tx.now)
+  spec is_as_seen = (old db.invitations).row((barber_id, date))?.asked_at == seen_asked_at.value
+  claim succeeds == (is_as_seen and brief.can_be_taken_back(old db, barber_id, date, tx.now))
   claim if succeeds { db.invitations.row((barber_id, date)) is none }
   claim db.invitations.differs_only_at(old db.invitations, (barber_id, date))
   claim identical(db, State { ..old db, invitations: db.invitations, take_backs: db.take_backs })
 
+  seen_asked_at.check_unchanged(find(db, date, barber_id).asked_at)
+  undo(edit db, edit tx, date, barber_id)
+}
+
+// This is apart from `take_back` so that the random histories can call it, as they have no `Staff`.
+pub fn undo(edit db: State, edit tx: Tx, date: Date, barber_id: Str) {
   days.check_is_open(db, date, tx.now)
   invitation = find(db, date, barber_id)
   if not access.can_be_taken_back(db, tx.now, date, invitation) {
@@ -63,17 +65,13 @@ pub fn undo(edit db: State, edit tx: Tx, date: Date, barber_id: Str) {
   }
 
   db.invitations.remove((barber_id, date))
-  id = tx.new_id()
-  spec new_key = (barber_id, id)
-  db.take_backs.insert((barber_id, id), TakeBack {
+  db.take_backs.insert((barber_id, tx.new_id()), TakeBack {
     date,
     asked_at: invitation.asked_at,
     asked_by: invitation.asked_by,
     taken_at: tx.now,
     taken_by: tx.user_id,
   })
-
-  prove db.take_backs.all().under(barber_id).to_list().any(((key, _)) => key == new_key)
 }
 
 export mutation set_reply(
