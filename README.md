@@ -62,7 +62,7 @@ A barber's saved number and address make no difference to what a helper is sent 
 - All that the screens draw from those results, including the rounding and the time that a rest ends. The page tests compare figures and lists with answers that were worked out by hand.
 - That people who act at once get the answers that they would by taking turns (src/races.tests), and that an invitation is saved once through lost replies, crashes and a restart.
 - Signing in, what strangers and those who have left are refused, that no mutation gives away or copies a hidden number or address, and that no route gives away a helper's email address.
-- The built server with 300 barbers, 100 coming days and 3,000 invitations.
+- The built server with 300 barbers, 100 coming days and 3,000 invitations, a day that's put back on with 300 confirmations, and 200 take-backs for one barber, each sent four times at once.
 
 ## Where things are
 src/ is the server. Start at state.stet, rules.stet, brief.stet and access.stet. site/src/ is the page, which starts at app.stet.

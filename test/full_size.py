@@ -11,7 +11,7 @@ import time
 import uuid
 from concurrent.futures import ThreadPoolExecutor
 
-BARBERS, DAYS, ASKED_TO_EACH_DAY = 300, 100, 30
+BARBERS, DAYS, ASKED_TO_EACH_DAY, TAKE_BACKS = 300, 100, 30, 200
 PORT = int(os.environ["PORT"])
 EMAIL, PASSWORD = "coordinator@example.com", "a-long-password"
 cookie = ""
@@ -71,6 +71,37 @@ def check(pool):
         barber = add_barber(f"Rested {n}", rest_days=7)
         replies = pool.map(lambda date: call("invitations/invite", date=date, barber_id=barber), dates[:8])
         assert sum(succeeded for succeeded, _ in replies) == 1
+
+    check_putting_back_on(pool, ids)
+    check_taking_back(pool, dates[0])
+
+
+def check_putting_back_on(pool, ids):
+    date = str(datetime.date.today() + datetime.timedelta(days=3))
+    must("days/add", date=date, setup={"chairs": 99, "hours": ""})
+
+    def confirm(barber):
+        must("invitations/invite", date=date, barber_id=barber)
+        must("invitations/set_reply", date=date, barber_id=barber, seen="unanswered", reply="confirmed")
+
+    list(pool.map(confirm, ids))
+    for is_canceled in [True, False]:
+        must("days/set_canceled", date=date, is_canceled=is_canceled)
+    guests = must("plans/for_day", date=date)["guests"]
+    assert [(guest["reply"], guest["needs_telling"]) for guest in guests] == [("unanswered", True)] * BARBERS
+
+
+def check_taking_back(pool, date):
+    barber = add_barber("Often a slip", rest_days=30)
+    for _ in range(TAKE_BACKS):
+        must("invitations/invite", date=date, barber_id=barber)
+        asked_at = must("profiles/one", id=barber)["volunteer"]["last_asked"]
+        arguments = {"date": date, "barber_id": barber, "seen_asked_at": asked_at}
+        replies = pool.map(lambda _: call("invitations/take_back", **arguments), range(4))
+        assert sum(succeeded for succeeded, _ in replies) == 1
+
+    assert len(must("profiles/one", id=barber)["take_backs"]) == TAKE_BACKS
+    must("barbers/delete", id=barber, seen_name="Often a slip")
 
 
 with tempfile.TemporaryDirectory() as folder, ThreadPoolExecutor(8) as pool:
