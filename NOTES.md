@@ -1,13 +1,7 @@
 # Notes
 
 ## Open questions
-The brief leaves these open. Each says what the app does for now.
-
-- **Should records from before the app be entered?** They can't be. Every barber starts as new and rested, so one who was phoned the day before they were added is suggested at once. The alternative is a "last asked" date, and perhaps a past record, on the form that adds a barber.
-- **May two people on the team have the same name?** Yes, and anyone can change their own. Invitations show the current name, so a helper can make theirs read "by Coordinator". The alternative is to keep names apart, or to let only coordinators change them.
-- **What is a "past attendance rate" a share of?** Of all the past days that the barber was asked to, including those that they refused, since an unanswered invitation may yet become a refusal. A day is left out if it was canceled, or if they didn't refuse and nobody has recorded whether they came.
-- **Should a barber who has never turned up be suggested?** Yes, in their turn, counting as none. Skipping them would mean that one missed day takes them off the list for good.
-- **When does a rest period begin and end?** It begins when an invitation is logged, whatever the reply, and lasts that many times 24 hours. Someone with a week's rest who is asked on Monday at 3 PM can be asked again from 3 PM the next Monday, give or take a change of the clocks.
+- **Should records from before the app be entered?** For now they can't be. Every barber starts as new and rested, so one who was phoned the day before they were added is suggested at once. The alternative is a "last asked" date, and perhaps a past record, on the form that adds a barber.
 
 ## Rules that always hold
 
@@ -18,6 +12,7 @@ The brief leaves these open. Each says what the app does for now.
 - A helper sees a barber's phone number and email address only while that barber has an invitation for today or a later day.
 
 ### Asking
+- A rest begins when an invitation is logged, whatever the reply, and lasts the barber's number of days times 24 hours.
 - Nobody is invited during their rest period, even by two helpers at once or for a different day.
 - A refusal or a canceled day doesn't end a rest period.
 - Nobody is invited twice to the same day.
@@ -38,6 +33,8 @@ The brief leaves these open. Each says what the app does for now.
 
 ### Counting
 - A confirmed barber counts as one, a refusal as none, and an unanswered invitation at that barber's past attendance rate, or half if they're new.
+- That rate is a share of all the past days that the barber was asked to, including those that they refused. A day is left out if it was canceled, or if they didn't refuse and nobody has recorded whether they came.
+- A barber who has never turned up keeps their turn, and counts as none.
 - The app suggests just enough further invitations to fill the chairs, beginning with those who have gone longest without being asked.
 - It never suggests someone who can't be invited.
 
@@ -54,9 +51,10 @@ The brief leaves these open. Each says what the app does for now.
 - A reply can be changed until the day has passed, and turnout at any time from the day on. Neither can while the day is canceled. A day goes into the barbers' rates once it has passed.
 - Once a barber's turnout is recorded, it takes the place of their reply in that day's count.
 - A barber who comes without being asked counts as one for that day. That doesn't change their rate, or begin a rest period.
-- A barber who is taken off the list keeps their record, and any invitations that they have. Only one with no history can be deleted.
+- A barber who is taken off the list keeps their record, and any invitations that they have. Only one with no invitations or walk-ins can be deleted.
 - A barber can't be given a name that another has, so that a helper can tell whom they're asking. Capitals, spacing, characters that can't be seen and the style of a letter, an apostrophe or a dash make no difference, but accents do. If two such names are already saved, editing either barber is refused unless it changes the name.
 - The app sends nothing to barbers. Helpers phone or write to them themselves. Only the helper who logged an invitation is offered its message, and only while the day is open, the barber is on the list, no reply or turnout has ever been recorded for it, and the day hasn't been put back on since.
 - A message can always be copied. It's only offered as a text if the barber has a phone number.
 - On the day itself, the day's barbers are above the suggestions on any screen that's too narrow to have them side by side.
+- People on the team may share a name, and anyone can change their own. Invitations and take-backs show the current one.
 - Estimates are shown to two decimal places, and are never rounded up to a whole number.

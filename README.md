@@ -2,7 +2,7 @@
 
 A shelter's list of volunteer barbers. For each haircut day it estimates how many will come, from their replies and their records, and suggests just enough more to ask. It lets nobody be asked during the rest period that they chose.
 
-A **coordinator** sets the days and keeps the list. **Helpers** press Ask, which logs the invitation and brings up the barber's number and a message to send. They then log the reply, and on the day, who turned up. A coordinator can take back an invitation that was logged by mistake. If a canceled day is put back on, its screen shows whom to tell. [NOTES.md](NOTES.md) has the rules, and the questions that the brief left open.
+A **coordinator** sets the days and keeps the list. **Helpers** press Ask, which logs the invitation and brings up the barber's number and a message to send. They then log the reply, and on the day, who turned up. A coordinator can take back an invitation that was logged by mistake. If a canceled day is put back on, its screen shows whom to tell. [NOTES.md](NOTES.md) has the rules, and the question that's still open.
 
 ## Starting it
 
@@ -22,7 +22,7 @@ These are in src/rules.stet, and are also checked as each change is saved.
 - Nobody is invited while off the list, or to a day that has passed or is canceled. Turnout is only recorded for a day that has begun and isn't canceled.
 - No confirmation is left when a canceled day is opened again, and no change of time zone opens one that kept any. A reply or a turnout ends a barber's mark as needing to be told.
 - A reply doesn't change once its day has passed, or while it's canceled. A day isn't added in the past, or canceled while someone is recorded as having come.
-- Only a coordinator changes the barbers, the days, the shelter's settings or someone else's name. A barber or a day that has any history isn't deleted.
+- Only a coordinator changes the barbers, the days, the shelter's settings or someone else's name. A barber or a day that has an invitation or a walk-in isn't deleted.
 - A barber isn't given a name that another has. Which spellings count as the same name is only tested.
 
 ### Of what a coordinator does
@@ -47,6 +47,7 @@ A barber's saved number and address make no difference to what a helper is sent 
 - **A helper can see the number of any barber who can be asked.** They have to press Ask, which logs an invitation in their name. Nothing stops them from keeping a number, or a coordinator from typing one into a barber's note.
 - **A new export in src/plans.stet or src/profiles.stet could call that file's query itself,** with another time than the server's, and get a hidden number. The compiler only refuses that in other files.
 - **Taking back is on trust.** A coordinator says that the barber wasn't contacted, and the app can't check that. Nor can the app know about any request that nobody logs.
+- **A confirmation is as old as its logging.** If a helper logs one after a day is back on, the app can't tell that the barber gave it before. Nor does it know which days an earlier release put back on.
 - **A rest belongs to an entry on the list.** Someone who is listed as both Mike and Michael has two.
 - **A helper's name is what they say it is.** The screens show an account's current name, which its owner can change to anyone's.
 - **A suggestion is true when it's sent.** If another helper asks that barber first, Ask refuses.
@@ -58,7 +59,7 @@ A barber's saved number and address make no difference to what a helper is sent 
 ## What's only tested
 - The rest of what the queries send: the order of ties, which days and guests are listed, the counts on a past day, the mention of a sooner day, and that a helper who may see a number is sent it. src/plans.tests plays random histories in three time zones, and compares these, and all the figures above, with a plain version of the app (src/model.tests).
 - That a reply or a turnout which should be allowed is accepted and saved, who is offered an invitation's message, and who is shown as needing to be told that a day is back on, on the same histories.
-- That a coordinator's change which should be allowed is accepted, and that a barber's number and address are saved as typed.
+- That a coordinator's other changes are accepted when they should be, and that a barber's number and address are saved as typed.
 - All that the screens draw from those results, including the rounding and the time that a rest ends. The page tests compare figures and lists with answers that were worked out by hand.
 - That people who act at once get the answers that they would by taking turns (src/races.tests), and that an invitation is saved once through lost replies, crashes and a restart.
 - Signing in, what strangers and those who have left are refused, that no mutation gives away or copies a hidden number or address, and that no route gives away a helper's email address.
