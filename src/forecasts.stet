@@ -69,6 +69,10 @@ pub fn for_day(db: State, date: Date, today: Date, everyone: [Volunteer]) -> For
 
   day = try days.find_open(db, date, today)
   parts = everyone.map(barber => part_of(db, date, barber))
+  prove every at, (id, _) in db.barbers.entries() {
+    parts[at].share == brief.counts_as(db, id, date, today)
+  }
+
   expected = parts.sum(part => part.share)
   queue = queue_for(db, date, today, everyone)
   to_ask = suggestions.how_many(day.chairs, expected, queue)

@@ -47,6 +47,13 @@ export mutation take_back(
   spec is_as_seen = (old db.invitations).row((barber_id, date))?.asked_at == seen_asked_at.value
   claim succeeds == (is_as_seen and brief.can_be_taken_back(old db, barber_id, date, tx.now))
   claim if succeeds { db.invitations.row((barber_id, date)) is none }
+  claim if succeeds {
+    any id: Text {
+      db.take_backs.row((barber_id, id))?.date == date
+        and (old db.take_backs).row((barber_id, id)) is none
+    }
+  }
+
   claim db.invitations.differs_only_at(old db.invitations, (barber_id, date))
   claim identical(db, State { ..old db, invitations: db.invitations, take_backs: db.take_backs })
 

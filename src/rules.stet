@@ -193,16 +193,9 @@ fn check_invitations(before: State, after: State, edit tx: saved_state.Tx) {
 }
 
 fn check_take_backs(before: State, after: State, edit tx: saved_state.Tx) {
-  are_recorded = after.invitations.all_changes(
-    before.invitations,
-    ((barber_id, date), _, saved) => {
-      saved is not none
-        or after.take_backs.all()
-          .under(barber_id)
-          .to_list()
-          .any(((key, take_back)) => { take_back.date == date and not before.take_backs.has(key) })
-    },
-  )
+  are_recorded = after.invitations.all_changes(before.invitations, (booking, _, saved) => {
+    saved is not none or has_new_take_back(before, after, booking)
+  })
 
   kept_records = tx.keeps_rule("no invitation is removed without a record", are_recorded)
   proved require kept_records
@@ -233,6 +226,17 @@ fn check_take_backs(before: State, after: State, edit tx: saved_state.Tx) {
     stay_with_barber and go_with_barber,
   )
   proved require kept_for_good
+}
+
+fn has_new_take_back(before: State, after: State, booking: Booking) -> Bool {
+  claim result == any id: Text {
+    after.take_backs.row((booking.0, id))?.date == booking.1
+      and before.take_backs.row((booking.0, id)) is none
+  }
+
+  after.take_backs.all().under(booking.0).to_list().any(((key, take_back)) => {
+    take_back.date == booking.1 and not before.take_backs.has(key)
+  })
 }
 
 fn check_replies(before: State, after: State, edit tx: saved_state.Tx) {
