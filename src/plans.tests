@@ -111,6 +111,9 @@ fn Trial.attempt(self, step: Step) -> State? {
 
   role = if user_id == coordinator { Role.coordinator } else { Role.helper }
   var db = copy @db, tx = saved_state.fake_tx(user_id, @now(), role.rank())
+
+  // The store never repeats an id, but each fake Tx at the same moment starts from the same one.
+  for _ in @model.take_backs { _ = tx.new_id() }
   carry_out(edit db, edit tx, step) catch _ { return none }
   saved_state.run_rules(@db, db, edit tx)
   expect tx.broken_rule is none or role is :coordinator or step is :take_back(_, _)
