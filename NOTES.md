@@ -1,19 +1,20 @@
 # Notes
 
 ## Open questions
-- **Should records from before the app be entered?** For now they can't be. Every barber starts as new and rested, so one who was phoned the day before they were added is suggested at once. The alternative is a "last asked" date, and perhaps a past record, on the form that adds a barber.
+There are none.
 
 ## Rules that always hold
 
 ### Who may do what
 - Nobody sees anything without signing in, and nobody gets an account unless a coordinator invites them. Barbers have no accounts.
 - **Helpers** see the days, the barbers and their records. They log invitations, replies and who turned up.
-- **Coordinators** do all that. Only they take an invitation back, set the dates and the chairs, keep the list of barbers and their rest periods, set the shelter's name and time zone, and manage accounts.
+- **Coordinators** do all that. Only they take an invitation back, set the dates and the chairs, keep the list of barbers with their rest periods and earlier records, preview or import a sheet, set the shelter's name and time zone, and manage accounts.
 - A helper sees a barber's phone number and email address only while that barber has an invitation for today or a later day.
 
 ### Asking
 - A rest begins when an invitation is logged, whatever the reply, and lasts the barber's number of days times 24 hours.
 - Nobody is invited during their rest period, even by two helpers at once or for a different day.
+- Nobody is invited or suggested during a rest that runs from their earlier record.
 - A refusal or a canceled day doesn't end a rest period.
 - Nobody is invited twice to the same day.
 - Nobody is invited while they're off the list, or to a day that has passed or is canceled.
@@ -21,8 +22,22 @@
 - Nothing that a helper can do removes an invitation or shortens a rest.
 - An invitation is only removed when a coordinator takes it back. They may do that to anyone's, while its day has neither passed nor been canceled, and only if it has never had a reply or a turnout, even one that was cleared again.
 - No invitation is removed without a true record of it on the barber's screen, which helpers see too: the haircut day, who logged it and when, and who took it back and when. The latest comes first, and only deleting the barber removes one.
-- A take-back counts for nothing else. The rest and the turn go by the invitations that remain. It doesn't change a rate, show a helper a number, or stop the barber from being asked to that day again, the day's removal or the barber's deletion.
+- A take-back counts for nothing else. The rest and the turn go by the invitations that remain, and any earlier record. It doesn't change a rate, show a helper a number, or stop the barber from being asked to that day again, the day's removal or the barber's deletion.
 - Nobody's turnout is recorded before the day, or for a day that's canceled.
+
+### An earlier record
+- A barber may have a date when they were last asked, and counts of days asked and came, for days that aren't in the app. Everyone on the team sees these on the barber's screen, as from before the app.
+- The date can't be after today when it's entered. It counts as a request at 11:59 PM on that date, in the shelter's current time zone. The rest, the turn and "last asked" go by the latest of that and their invitations.
+- The counts come together, from 0 to 999, with came at most asked. Asked above 0 needs a date. They're added to the app's own counts wherever a record or a rate is used.
+- An earlier record removes no invitation, shows a helper no number, and doesn't stop a deletion.
+
+### Importing
+- An import saves exactly what its preview showed, or nothing, and importing the same sheet straight afterward changes nothing.
+- No import ends anyone's rest sooner.
+- A preview saves nothing. It shows each row as new, unchanged or changed, with old and new values, and says where a longer rest or a later date is kept. It lists every row's problems at once, by line number, and any problem stops the whole import.
+- If confirming would now save anything other than what the preview showed, nothing is saved, and a fresh preview is shown.
+- A new name adds a barber, in row order, with the form's defaults for blank cells. A name that's repeated in the sheet is a problem on its later line.
+- A name that a barber already has updates that barber. Their spelling stays, and so does being on or off the list. A blank cell changes nothing, the longer rest period and the later date are kept, and other cells replace what's saved, counts included.
 
 ### Putting a canceled day back on
 - Each confirmed invitation becomes unanswered, so on an open day no confirmation from before the cancellation counts. Refusals and turnouts stand.
@@ -46,6 +61,7 @@
 - A change to a rest period applies at once, counted from when the barber was last asked.
 - Those who have never been asked come first, in the order that they were added.
 - If everyone who can be asked wouldn't fill the chairs, they're all suggested, and the app says what the estimate would come to. If they all count as none, it says that asking them wouldn't raise it.
+- Such a day's screen also says how many resting barbers, not already on it, come free before it's over, and when the first does. If none do, it adds nothing.
 - Before taking an invitation back, a coordinator confirms that the barber wasn't contacted. That's refused if the invitation has been replaced by another since they saw it. While it can be taken back, the helper who logged it is told to ask a coordinator.
 - A helper may ask anyone who isn't resting, suggested or not, even when the chairs look full.
 - A reply can be changed until the day has passed, and turnout at any time from the day on. Neither can while the day is canceled. A day goes into the barbers' rates once it has passed.
@@ -58,3 +74,12 @@
 - On the day itself, the day's barbers are above the suggestions on any screen that's too narrow to have them side by side.
 - People on the team may share a name, and anyone can change their own. Invitations and take-backs show the current one.
 - Estimates are shown to two decimal places, and are never rounded up to a whole number.
+- An earlier record of today runs from 11:59 PM tonight, so even a barber with no rest period rests until then. If the clocks show 11:59 PM twice or skip it, the last minute of that date counts.
+- A saved date that a change of time zone has put after today stays, and doesn't stop other edits on the barber's form.
+- A date or a rest that comes from an earlier record is shown by the shelter's clock, and so is when a short day's first barber comes free. Such a time says "shelter time" if the reader's clock differs. Other times are by the reader's clock.
+- A sheet is pasted, or is a CSV file in UTF-8, and has up to 1,000 barbers. Cells are separated by tabs if the heading line has one, else by commas, and may be quoted. Empty rows, and spaces around cells, are ignored.
+- The headings, in any order and capitals, are Name, Phone, Email, Rest days, Note, Last asked, Asked and Came. Only Name is required, and an unknown or repeated one is a problem. Dates are written as 2027-02-20, and the form's limits apply.
+- A row's number is that of the line that it starts on, counting empty lines. A row may leave off its last cells, and an empty column needs no heading, but a value under no heading is a problem. So is a sheet with no barbers, or a name that two saved barbers share.
+- A row's counts may rely on a date that's already saved. One count without the other is a problem, even if both are saved.
+- A preview warns where a new barber has the phone digits or email address of another, saved or in the sheet, and names up to three. That stops nothing, even if it only becomes so after the preview.
+- A preview shows all of each barber's details, so any edit to one who is in the sheet brings a fresh preview. Taking them off the list or putting them back doesn't.
