@@ -1,9 +1,11 @@
 // The list of volunteer barbers, which a coordinator keeps.
 import calls { Edit, Seen }
 import email { Email }
+import time { Date }
 import server/backend { Now, Staff, Tx, User }
 import server/private_rows { Private }
 import ./access
+import ./earlier { Earlier }
 import ./state { Barber, Contact, Name, Note, Phone, RestDays, State }
 import ./volunteers { Volunteer }
 
@@ -22,6 +24,7 @@ pub data Details {
   rest_days: RestDays = 28,
   note: Note = "",
   contact: Reach = Reach {},
+  earlier: Earlier = Earlier {},
 }
 
 export query list(_user: User, db: State, now: Now) -> List<Volunteer> {
@@ -42,7 +45,7 @@ export mutation add(_: Staff, edit db: State, edit tx: Tx, details: Details) -> 
   claim if succeeds { db.barbers.differs_only_at(old db.barbers, result) }
 
   id = tx.new_id()
-  save(edit db, id, details, is_on_list: true)
+  save(edit db, id, details, db.date_at(tx.now), is_on_list: true)
   id
 }
 
@@ -64,11 +67,16 @@ export mutation update(
   claim db.barbers.row(id)?.is_on_list == (old db.barbers).row(id)?.is_on_list
   claim db.barbers.differs_only_at(old db.barbers, id)
 
-  Barber { name, rest_days, note, is_on_list } = find(db, id)
-  contact = reach(db, User.of_staff(staff), now, id) else panic("a coordinator sees every contact")
-  details = change.over(Details { name, rest_days, note, contact })
-  save(edit db, id, details, is_on_list)
+  barber = find(db, id)
+  details = change.over(details_of(db, staff, now, id, barber))
+  save(edit db, id, details, db.date_at(now), barber.is_on_list)
   details
+}
+
+fn details_of(db: State, staff: Staff, now: Moment, id: Str, barber: Barber) -> Details {
+  contact = reach(db, User.of_staff(staff), now, id) else panic("a coordinator sees every contact")
+  Barber { name, rest_days, note, .. } = barber
+  Details { name, rest_days, note, contact, earlier: earlier.as_entered(barber.earlier) }
 }
 
 export mutation set_on_list(_: Staff, edit db: State, id: Text, is_on_list: Bool) {
@@ -104,6 +112,8 @@ spec fn is_saved(db: State, id: Str, details: Details) -> Bool {
   db.barbers.row(id) is some(barber)
     and (barber.name, barber.rest_days, barber.note)
       == (details.name, details.rest_days, details.note)
+    and (barber.earlier.last_asked, barber.earlier.asked, barber.earlier.came)
+      == (details.earlier.last_asked, details.earlier.asked, details.earlier.came)
 }
 
 spec fn has_name_alone(db: State, id: Str, name: Str) -> Bool {
@@ -114,10 +124,11 @@ spec fn has_name_alone(db: State, id: Str, name: Str) -> Bool {
   }
 }
 
-fn save(edit db: State, id: Str, details: Details, is_on_list: Bool) {
+fn save(edit db: State, id: Str, details: Details, today: Date, is_on_list: Bool) {
   check_name_is_free(db, id, details.name)
-  Details { name, rest_days, note, contact } = details
-  db.barbers.put(id, Barber { name, rest_days, note, is_on_list })
+  Details { name, rest_days, note, contact, .. } = details
+  record = details.earlier.checked(db.barbers.get(id)?.earlier, today)
+  db.barbers.put(id, Barber { name, rest_days, note, is_on_list, earlier: record })
   db.contacts.put(id, Private(id, Contact { phone: contact.phone, email: contact.email }))
 }
 

@@ -3,6 +3,7 @@ import test_tabs { css }
 import unicode
 import server/scenarios { TestClient }
 import ./account { joined, signed_in }
+import ./days { march }
 import ./history { play_four_days }
 import ./main { play }
 
@@ -152,7 +153,7 @@ test "however names are spelled, the list has each once, and refuses none that's
     name = one_of(edit rng, distinct_names)
     details = Details { name: respell(edit rng, name) }
     was_saved = {
-      save(edit db, "barber {number}", details, is_on_list: true)
+      save(edit db, "barber {number}", details, march(1), is_on_list: true)
       true
     } catch _ {
       false

@@ -5,6 +5,8 @@ import ./main { play }
 
 with scenarios
 
+pub fn february(day: Int) -> Date { Date.of(2027, 2, day) else panic("February has no such day") }
+
 // A scene starts on March 1.
 pub fn march(day: Int) -> Date { Date.of(2027, 3, day) else panic("March has no such day") }
 

@@ -5,6 +5,7 @@ import server/backend { Now, User }
 import ./access
 import ./account
 import ./barbers { Reach }
+import ./earlier { Earlier }
 import ./records { Outcome }
 import ./state { Invitation, State, TakeBack }
 import ./volunteers { Volunteer }
@@ -39,6 +40,7 @@ spec fn TakenBack.is_true(self, db: State, barber_id: Str) -> Bool {
 
 pub data Profile {
   volunteer: Volunteer,
+  earlier: Earlier,
   contact: Reach?,              // none if it's hidden from this user
   history: List<Entry>,         // with the latest day first
   take_backs: List<TakenBack>,  // with the latest first
@@ -52,10 +54,15 @@ export query one(user: User, db: State, now: Now, id: Text) -> Profile {
   }
 
   claim if succeeds { are_the_take_backs(db, id, result.take_backs) }
+  claim if succeeds and db.barbers.row(id)?.earlier is some(saved) {
+    (result.earlier.last_asked, result.earlier.asked, result.earlier.came)
+      == (saved.last_asked, saved.asked, saved.came)
+  }
 
-  today = db.date_at(now)
+  (today, barber) = (db.date_at(now), barbers.find(db, id))
   Profile {
-    volunteer: volunteers.describe(db, id, barbers.find(db, id), now, today),
+    volunteer: volunteers.describe(db, id, barber, now, today),
+    earlier: earlier.as_entered(barber.earlier),
     contact: barbers.reach(db, user, now, id),
     history: history(db, id, today),
     take_backs: take_backs(db, id),

@@ -49,6 +49,7 @@ pub State is saved_state.Stored {
     proved require kept_rests
 
     check_barber_names(before, after, edit tx)
+    check_earlier_records(before, after, edit tx)
     check_days(before, after, edit tx)
     check_old_confirmations(before, after, edit tx)
     check_invitations(before, after, edit tx)
@@ -103,6 +104,16 @@ fn check_barber_names(before: State, after: State, edit tx: saved_state.Tx) {
 
   kept_apart = tx.keeps_rule("a barber isn't given a name that another has", are_apart)
   proved require kept_apart
+}
+
+fn check_earlier_records(before: State, after: State, edit tx: saved_state.Tx) {
+  have_come = after.barbers.all_changes(before.barbers, (_, was, saved) => {
+    date = saved?.earlier.last_asked else return true
+    was?.earlier.last_asked == date or date <= before.date_at(tx.now)
+  })
+
+  kept_dates = tx.keeps_rule("an earlier record isn't given a date after today", have_come)
+  proved require kept_dates
 }
 
 fn check_days(before: State, after: State, edit tx: saved_state.Tx) {

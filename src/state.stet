@@ -22,11 +22,23 @@ pub type Phone = Text where it.char_count() <= 40, "Keep the number to 40 charac
 pub type Hours = Text where it.char_count() <= 60, "Keep the hours to 60 characters."
 pub type Chairs = Int where 1 <= it <= 99, "Enter a number of chairs from 1 to 99."
 pub type RestDays = Int where 0 <= it <= 999, "Enter a number of days from 0 to 999."
+pub type DayCount = Int where 0 <= it <= 999, "Enter a count from 0 to 999."
 
 pub data Shelter { name: Name = "the shelter", time_zone: Text = "UTC", is_set_up: Bool = false }
 
-// `rest_days` is how long the barber wants between requests.
-pub data Barber { name: Name, rest_days: RestDays, note: Note = "", is_on_list: Bool = true }
+// What's known of a barber from days that aren't in the app. They came to `came` of `asked` days.
+pub data EarlierRecord { last_asked: Date? = none, asked: DayCount? = none, came: DayCount? = none }
+  where (asked is none) == (came is none)
+    and (came else 0) <= (asked else 0)
+    and ((asked else 0) == 0 or last_asked is not none)
+
+pub data Barber {
+  name: Name,
+  rest_days: RestDays,  // how long they want between requests
+  note: Note = "",
+  is_on_list: Bool = true,
+  earlier: EarlierRecord = EarlierRecord {},
+}
 
 pub data Contact { phone: Phone = "", email: Email? = none }
 

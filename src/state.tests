@@ -71,6 +71,22 @@ test "a barber who was already listed twice can still be taken off the list" {
   }))
 }
 
+fn last_asked_on(day: Int) -> Barber {
+  Barber { name: "nina", rest_days: 7, earlier: EarlierRecord { last_asked: march(day) } }
+}
+
+test "an earlier record isn't given a date after today, but may keep one" {
+  expect is_allowed(:coordinator, db => db.barbers.put("nina", last_asked_on(10)))
+  expect not is_allowed(:coordinator, db => db.barbers.put("nina", last_asked_on(11)))
+
+  var before = sample_state()
+  before.barbers.insert("nina", last_asked_on(11))
+  expect is_allowed_from(before, :coordinator, db => db.barbers.put("nina", Barber {
+    ..last_asked_on(11),
+    note: "Mornings",
+  }))
+}
+
 test "only a coordinator sets up the shelter" {
   expect is_allowed(:coordinator, db => db.shelter.time_zone = "Europe/Berlin")
   expect not is_allowed(:helper, db => db.shelter.time_zone = "Europe/Berlin")

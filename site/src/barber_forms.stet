@@ -3,6 +3,7 @@ import editing { Draft }
 import widgets/dialog { Dialog }
 import widgets/toasts
 import ../../src/barbers { Details }
+import ../../src/earlier { Earlier }
 import ./layout { Field, SaveOrCancel }
 
 pub view NewBarberDialog(on.close) {
@@ -61,4 +62,28 @@ view BarberFields(edit draft: Draft<Details>) {
     "Note for helpers"
     <textarea value={edit @draft.note} placeholder="Prefers a text. Good with beards."></textarea>
   </label>
+  <EarlierFields draft={edit @draft.earlier}/>
+}
+
+view EarlierFields(edit draft: Draft<Earlier>) {
+  <fieldset class="stack">
+    <legend>"From before the app"</legend>
+    <Field
+      label="Last asked"
+      hint="Their rest runs from 11:59 PM on this date. Leave out days that are in the app."
+      type="date"
+      value={edit @draft.last_asked}
+    />
+    <div class="pair">
+      <Field label="Days asked" type="number" value={edit @draft.asked}/>
+      <Field label="Days came" type="number" value={edit @draft.came}/>
+    </div>
+    if @draft.value() != Earlier {} {
+      <div>
+        <button type="button" class="small" on.click={@draft.set(Earlier {})}>
+          "Clear the earlier record"
+        </button>
+      </div>
+    }
+  </fieldset>
 }

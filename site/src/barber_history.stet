@@ -1,8 +1,9 @@
-// Each day that a barber has been on.
+// Each day that a barber has been on, and their record from before the app.
 import fields
 import locale
 import time { Date }
 import extra/data_table
+import ../../src/earlier { Earlier }
 import ../../src/profiles { Entry }
 import ../../src/records { Outcome }
 import ./wording
@@ -38,7 +39,25 @@ fn what_happened(outcome: Outcome) -> Text {
   }
 }
 
-pub view BarberHistory(history: List<Entry>) {
+// Gives "Last asked Feb 20, 2027 · Came to 3 of 4", or "" if there's no record.
+fn summary(earlier: Earlier) -> Text {
+  var parts = List<Text>()
+  if earlier.last_asked is some(date) { parts.push("Last asked {locale.date(date)}") }
+  if (earlier.came, earlier.asked) is (some(came), some(asked)) {
+    parts.push("Came to {came} of {asked}")
+  }
+
+  parts.join(" · ")
+}
+
+pub view BarberHistory(history: List<Entry>, earlier: Earlier) {
+  live before_app = summary(earlier)
+  live empty = if earlier.last_asked is none {
+    "They haven't been asked yet."
+  } else {
+    "They haven't been asked through the app yet."
+  }
+
   live columns = [
     data_table.column("date", "Haircut day"),
     data_table.column("asked", "Asked", sortable: false),
@@ -51,7 +70,10 @@ pub view BarberHistory(history: List<Entry>) {
 
   <section>
     <h2>"History"</h2>
-    <data_table.Table table={@table} label="History" empty="They haven't been asked yet.">
+    if not @before_app.is_empty() {
+      <p class="earlier"><strong>"From before the app: "</strong>{@before_app}</p>
+    }
+    <data_table.Table table={@table} label="History" empty={@empty}>
       view cell(row, field) {
         match field {
           "date" => <a class="row-link" href="/days/{row.date}">{locale.date(row.date)}</a>

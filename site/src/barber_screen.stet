@@ -6,6 +6,7 @@ import router
 import widgets/dialog
 import widgets/menus
 import ../../src/barbers { Details, Reach }
+import ../../src/earlier { Earlier }
 import ../../src/profiles
 import ../../src/volunteers { Volunteer }
 import ./barber_forms { EditBarberDialog }
@@ -28,7 +29,7 @@ view BarberScreen(id: Text) at "/barbers/{id}" in Shell {
       if not @barber.note.is_blank() { <p class="note">{@barber.note}</p> }
     </hgroup>
     if @profile.may_edit and @profile.contact is some(contact) {
-      <BarberActions barber={@barber} contact={contact} may_delete={@profile.history.is_empty()}/>
+      <BarberActions barber={@barber} contact={contact} earlier={@profile.earlier} may_delete={@profile.history.is_empty()}/>
     }
   </header>
   if @profile.contact is some(contact) {
@@ -37,7 +38,7 @@ view BarberScreen(id: Text) at "/barbers/{id}" in Shell {
     <p class="muted">"You'll see how to reach them once they've been asked to a coming day."</p>
   }
   <Standing barber={@barber}/>
-  <BarberHistory history={@profile.history}/>
+  <BarberHistory history={@profile.history} earlier={@profile.earlier}/>
   if not @profile.take_backs.is_empty() { <TakeBacks take_backs={@profile.take_backs}/> }
 }
 
@@ -61,7 +62,7 @@ view Standing(barber: Volunteer) {
   </dl>
 }
 
-view BarberActions(barber: Volunteer, contact: Reach, may_delete: Bool) {
+view BarberActions(barber: Volunteer, contact: Reach, earlier: Earlier, may_delete: Bool) {
   live is_on_list = barber.availability is not :off_list
   live decision = calls.deciding_on(barber.name)
   var is_editing = false
@@ -87,7 +88,7 @@ view BarberActions(barber: Volunteer, contact: Reach, may_delete: Bool) {
     }
   </menus.Menu>
   if @is_editing {
-    details = Details { name: barber.name, rest_days: barber.rest_days, note: barber.note, contact }
+    details = Details { name: barber.name, rest_days: barber.rest_days, note: barber.note, contact, earlier }
     <EditBarberDialog id={barber.id} details={details} on.close={@is_editing = false}/>
   }
 }

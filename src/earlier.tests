@@ -1,0 +1,98 @@
+import calls { Edit }
+import test_tabs { css }
+import server/scenarios { TestClient }
+import ./account { joined, signed_in }
+import ./barbers { Details, Reach }
+import ./days { february, march }
+import ./main { play }
+import ./profiles
+import ./shelter { set_up_shelter }
+
+with scenarios, test_tabs
+
+fn malik_with(earlier: Earlier) -> Details {
+  Details { name: "Malik", rest_days: 30, contact: Reach { phone: "555 0101" }, earlier }
+}
+
+fn add_malik(coordinator: TestClient, earlier: Earlier) -> Text {
+  coordinator.send(Server.barbers.add(malik_with(earlier)))
+}
+
+test "a coordinator enters, corrects and clears an earlier record on the barber's form" {
+  play(() => {
+    tab = signed_in("admin").open_tab("/barbers")
+    tab.click("Add a barber")
+    tab.type("Name", "Malik")
+    tab.type("Days asked", "4")
+    tab.type("Days came", "5")
+    tab.click("Save")
+    expect tab.texts(css("fieldset .field-error"))
+      == [Flaw.missing_date.message, Flaw.came_too_much.message]
+    tab.type("Last asked", "2027-02-20")
+    tab.type("Days came", "3")
+    tab.click("Save")
+    tab.click("Malik")
+    expect tab.texts(css(".earlier"))
+      == ["From before the app: Last asked Feb 20, 2027 · Came to 3 of 4"]
+    expect tab.is_visible("They haven't been asked through the app yet.")
+
+    // Unlike an import, the form can put the date back.
+    tab.click("Edit")
+    tab.type("Last asked", "2027-01-05")
+    tab.click("Save")
+    expect tab.has_text(css(".earlier"), "Last asked Jan 5, 2027 · Came to 3 of 4")
+
+    tab.click("Edit")
+    tab.click("Clear the earlier record")
+    tab.click("Save")
+    expect tab.count(css(".earlier")) == 0 and tab.is_visible("They haven't been asked yet.")
+  })
+}
+
+test "an earlier record has both counts or neither, and a date that has come if they were asked" {
+  (earlier, flaw): (Earlier, Flaw?) = each(
+    (Earlier { last_asked: march(1) }, none),
+    (Earlier { asked: 0, came: 0 }, none),
+    (Earlier { last_asked: march(1), asked: 999, came: 999 }, none),
+    (Earlier { last_asked: march(2) }, some(Flaw.future_date)),
+    (Earlier { asked: 1, came: 0 }, some(Flaw.missing_date)),
+    (Earlier { last_asked: march(1), came: 0 }, some(Flaw.missing_asked)),
+    (Earlier { last_asked: march(1), asked: 0 }, some(Flaw.missing_came)),
+    (Earlier { last_asked: march(1), asked: 2, came: 3 }, some(Flaw.came_too_much)),
+  )
+
+  play(() => {
+    coordinator = signed_in("admin")
+    if flaw is some(expected) {
+      expect add_malik(coordinator, earlier) fails e and e.message == expected.message
+    } else {
+      expect coordinator.send(Server.profiles.one(add_malik(coordinator, earlier))).earlier
+        == earlier
+    }
+  })
+}
+
+test "a helper sees an earlier record but no number, and can't change it" {
+  play(() => {
+    earlier = Earlier { last_asked: march(1), asked: 4, came: 3 }
+    (malik, ann) = (add_malik(signed_in("admin"), earlier), joined("ann"))
+    tab = ann.open_tab("/barbers/{malik}")
+    expect tab.has_text(css(".earlier"), "Last asked Mar 1, 2027 · Came to 3 of 4")
+    expect not tab.received_text().contains("555 0101") and not tab.is_visible("Edit")
+    clearing = Server.barbers.update(malik, Edit.of(malik_with(earlier), malik_with(Earlier {})))
+    expect ann.send(clearing) fails e and e.kind is :forbidden
+  })
+}
+
+test "a date that a new time zone has put after today doesn't stop other edits" {
+  play(() => {
+    (coordinator, earlier) = (signed_in("admin"), Earlier { last_asked: march(1) })
+    malik = add_malik(coordinator, earlier)
+    set_up_shelter(coordinator, "Pacific/Honolulu")
+    was = malik_with(earlier)
+    _ = coordinator.send(Server.barbers.update(malik, Edit.of(was, Details { ..was, note: "Hi" })))
+    rosa = Details { name: "Rosa", earlier }
+    expect coordinator.send(Server.barbers.add(rosa)) fails e
+      and e.message == Flaw.future_date.message
+  })
+}
