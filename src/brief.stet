@@ -14,9 +14,19 @@ pub spec fn is_on(db: State, id: Str, date: Date) -> Bool {
   db.invitations.row((id, date)) is not none or db.walk_ins.row((id, date)) is not none
 }
 
-// They're on the list, and their rest has passed since each invitation, whichever day that was for.
+// When the request in their earlier record counts as made, if it has a date.
+pub spec fn asked_earlier(db: State, id: Str) -> Moment? {
+  db.last_minute_of(try db.barbers.row(id)?.earlier.last_asked)
+}
+
+// They're on the list, and their rest has passed since their earlier record and since each
+// invitation, whichever day that was for.
 pub spec fn is_free(db: State, id: Str, barber: Barber, now: Moment) -> Bool {
-  barber.is_on_list and every date: Date {
+  rested_from_earlier = if asked_earlier(db, id) is some(moment) {
+    now.micros() - moment.micros() >= barber.rest_days * 86_400_000_000
+  }
+
+  barber.is_on_list and rested_from_earlier and every date: Date {
     if db.invitations.row((id, date)) is some(invitation) {
       now.micros() - invitation.asked_at.micros() >= barber.rest_days * 86_400_000_000
     }
@@ -38,10 +48,14 @@ pub spec fn can_be_taken_back(db: State, id: Str, date: Date, now: Moment) -> Bo
     and not invitation.was_followed_up
 }
 
-// `latest` is the time of their latest invitation, or none if they have none.
+// `latest` is the latest of their invitations and their earlier record, or none if they have neither.
 pub spec fn was_last_asked(db: State, id: Str, latest: Moment?) -> Bool {
-  moment = latest else return every date: Date { db.invitations.row((id, date)) is none }
-  (any date: Date { db.invitations.row((id, date))?.asked_at == moment }) and every date: Date {
+  earlier = asked_earlier(db, id)
+  moment = latest
+    else return earlier is none and every date: Date { db.invitations.row((id, date)) is none }
+  was_asked_then =
+    earlier == moment or any date: Date { db.invitations.row((id, date))?.asked_at == moment }
+  was_asked_then and (earlier else moment) <= moment and every date: Date {
     if db.invitations.row((id, date)) is some(invitation) { invitation.asked_at <= moment }
   }
 }
@@ -57,15 +71,18 @@ pub spec fn was_held(db: State, date: Date, today: Date) -> Bool {
 }
 
 pub spec fn times_came(db: State, id: Str, today: Date) -> Int {
-  invitations_of(db, id)
+  in_app = invitations_of(db, id)
     .count(((booking, it)) => was_held(db, booking.1, today) and it.turnout is :came)
+  in_app + (db.barbers.row(id)?.earlier.came else 0)
 }
 
 // A day is left out if they didn't refuse, and nobody has recorded whether they came.
 pub spec fn times_asked(db: State, id: Str, today: Date) -> Int {
-  invitations_of(db, id).count(((booking, it)) => {
+  in_app = invitations_of(db, id).count(((booking, it)) => {
     was_held(db, booking.1, today) and (it.reply is :refused or it.turnout is not :unknown)
   })
+
+  in_app + (db.barbers.row(id)?.earlier.asked else 0)
 }
 
 // Their past attendance rate, rounded up to a billionth, or half if they're new.

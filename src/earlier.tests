@@ -1,9 +1,11 @@
 import calls { Edit }
 import test_tabs { css }
-import server/scenarios { TestClient }
+import server/scenarios { TestClient, wait }
 import ./account { joined, signed_in }
 import ./barbers { Details, Reach }
-import ./days { february, march }
+import ./days { add_day, february, march }
+import ./forecasts { figures, suggested }
+import ./invitations { ask }
 import ./main { play }
 import ./profiles
 import ./shelter { set_up_shelter }
@@ -94,5 +96,25 @@ test "a date that a new time zone has put after today doesn't stop other edits" 
     rosa = Details { name: "Rosa", earlier }
     expect coordinator.send(Server.barbers.add(rosa)) fails e
       and e.message == Flaw.future_date.message
+  })
+}
+
+test "an earlier record gives a rate and a rest, even of no days" {
+  play(() => {
+    coordinator = signed_in("admin")
+    add_day(coordinator, march(13))
+    earlier = Earlier { last_asked: march(1), asked: 4, came: 3 }
+    malik = coordinator.send(Server.barbers.add(Details { name: "Malik", rest_days: 0, earlier }))
+    tab = coordinator.open_tab("/days/2027-03-13")
+    expect suggested(tab) == []
+    expect ask(coordinator, march(13), malik) fails e
+      and e.message.ends_with("resting until March 1, 2027 at 11:59 PM UTC.")
+    tab.close()
+
+    wait(15h)
+    later = coordinator.open_tab("/days/2027-03-13")
+    expect later.is_visible("Last asked Mar 1, 2027 · Came to 3 of 4")
+    later.click("Ask Malik")
+    expect figures(later) == "Short, with nobody to ask | 0 | 0.75 | 0.75 of 2"
   })
 }

@@ -2,10 +2,11 @@
 // real one, so that one slip can't change both. plans.tests plays random histories on the two.
 import ./state { Reply, Turnout }
 
-// The model counts in 27,720ths of a barber. With twelve days, every rate is a whole number of
-// those.
-pub const whole = 27_720
+// The model counts in 720,720ths of a barber. With twelve days, and up to four from before the app,
+// every rate is a whole number of those.
+pub const whole = 720_720
 pub const last_day = 12
+pub const most_earlier_days = 4
 
 // Everyone else is a helper.
 pub const coordinator = "grace"
@@ -26,7 +27,12 @@ pub type Step =
   | add_walk_in(Slot)
   | remove_walk_in(Slot)
 
-pub data Wishes { rest_days: Int, is_on_list: Bool = true }
+pub data Wishes {
+  rest_days: Int,
+  is_on_list: Bool = true,
+  earlier_day: Int? = none,            // Day 0 is the last of February.
+  earlier_counts: (Int, Int)? = none,  // came and asked
+}
 
 // These list every reply and turnout that was logged, with the latest last.
 pub data Request {
@@ -57,7 +63,8 @@ pub data Model {
 
 pub fn Model.allows(self, step: Step) -> Bool {
   match step {
-    :pass(_) | :set_barber(_, _) | :remove_walk_in(_) => true
+    :pass(_) | :remove_walk_in(_) => true
+    :set_barber(_, wishes) => (wishes.earlier_day else 0) <= @today()
     :add_day(day, _) => day >= @today()
     :set_canceled(day, is_canceled) => not is_canceled or @came_to(day) == 0
     :ask(_, slot) => @may_ask(slot)
@@ -114,9 +121,16 @@ fn Model.has_begun(self, day: Int) -> Bool { @is_held(day) and day <= @today() }
 
 pub fn Model.request(self, slot: Slot) -> Request? { @requests.first_where(it => it.slot == slot) }
 
+// Each time that the barber was asked, in the app or before it.
+fn Model.times_asked(self, barber: Int) -> List<Int> {
+  var times = @requests.filter(it => it.slot.barber == barber).map(it => it.at)
+  if @barbers[barber].earlier_day is some(day) { times.push(day * 86_400 - 60) }
+  times
+}
+
 pub fn Model.is_free(self, barber: Int) -> Bool {
-  Wishes { rest_days, is_on_list } = @barbers[barber]
-  is_on_list and @requests.all(it => it.slot.barber != barber or @now >= it.at + rest_days * 86_400)
+  Wishes { rest_days, is_on_list, .. } = @barbers[barber]
+  is_on_list and @times_asked(barber).all(at => @now >= at + rest_days * 86_400)
 }
 
 fn Model.may_ask(self, slot: Slot) -> Bool {
@@ -157,12 +171,13 @@ pub fn Model.needs_telling(self, slot: Slot) -> Bool {
 }
 
 pub fn Model.last_asked(self, barber: Int) -> Int? {
-  @requests.last_where(it => it.slot.barber == barber)?.at
+  @times_asked(barber).max()
 }
 
 // Returns how many days they came to, and how many of those that they were asked to count.
 pub fn Model.record(self, barber: Int) -> (Int, Int) {
-  var came = 0, asked = 0
+  earlier = @barbers[barber].earlier_counts else (0, 0)
+  var came = earlier.0, asked = earlier.1
   for it in @requests {
     if it.slot.barber != barber or it.slot.day >= @today() or @canceled.has(it.slot.day) {
       continue
@@ -216,7 +231,7 @@ pub fn Model.certain(self, day: Int) -> Int {
 pub fn Model.line(self, day: Int) -> List<Int> {
   @everyone()
     .filter(barber => @may_ask(Slot { barber, day }))
-    .sorted_by(barber => (@last_asked(barber) else -1, barber))
+    .sorted_by(barber => (@last_asked(barber) else Int.min_value(), barber))
 }
 
 pub fn Model.suggested(self, day: Int) -> List<Int> {

@@ -9,10 +9,10 @@ import server/saved_state
 import ../share/shares { one }
 import ./days { march }
 import ./invitations
-import ./model { Model, Slot, Step, Wishes, coordinator, last_day, whole }
+import ./model { Model, Slot, Step, Wishes, coordinator, last_day, most_earlier_days, whole }
 import ./profiles
 import ./roles { Role }
-import ./state { Barber, Contact, Invitation }
+import ./state { Barber, Contact, EarlierRecord, Invitation }
 import ./turnouts
 
 const barber_count = 6
@@ -55,9 +55,9 @@ fn draw_step(edit rng: Rng, model: Model) -> Step {
   if not model.chairs.has(day) and rng.below(3) == 0 { return :add_day(day, 1 + rng.below(3)) }
   if model.canceled.has(day) and rng.below(3) == 0 { return :set_canceled(day, false) }
   match rng.below(24) {
-    0..=3 => :pass(pick(edit rng, [1, 599, 600, 43_200, 86_399, 86_400]))
+    0..=3 => :pass(pick(edit rng, [1, 59, 60, 599, 600, 86_340, 43_200, 86_399, 86_400]))
     4 if model.chairs.has(day) => :set_canceled(day, rng.below(4) > 0)
-    5 => :set_barber(barber, Wishes { rest_days: rng.below(3), is_on_list: rng.below(4) > 0 })
+    5 => :set_barber(barber, draw_wishes(edit rng, model))
     6..=7 => :take_back(pick(edit rng, [coordinator, coordinator, helper]), invited)
     8..=10 => :set_reply(invited, pick(edit rng, Reply.all))
     11..=14 => :set_turnout(invited, pick(edit rng, Turnout.all))
@@ -66,6 +66,15 @@ fn draw_step(edit rng: Rng, model: Model) -> Step {
     17 => :remove_walk_in(anyone)
     else => :ask(helper, anyone)
   }
+}
+
+fn draw_wishes(edit rng: Rng, model: Model) -> Wishes {
+  var wishes = Wishes { rest_days: rng.below(3), is_on_list: rng.below(4) > 0 }
+  if rng.below(3) == 0 { return wishes }
+  wishes.earlier_day = model.today() + pick(edit rng, [-9, -2, -1, -1, 0, 1])
+  asked = rng.below(most_earlier_days + 1)
+  if rng.below(3) > 0 { wishes.earlier_counts = (rng.below(asked + 1), asked) }
+  wishes
 }
 
 fn draw_day(edit rng: Rng, model: Model) -> Int {
@@ -93,6 +102,8 @@ fn Trial.moment(self, seconds: Int) -> Moment {
 fn Trial.now(self) -> Now { @moment(@model.now) }
 
 fn id_of(barber: Int) -> Text { "barber {barber}" }
+
+fn date_of(day: Int) -> Date { march(1).plus_days(day - 1) else never }
 
 fn Trial.play(edit self, step: Step) {
   after = @attempt(step)
@@ -129,9 +140,15 @@ fn carry_out(edit db: State, edit tx: Tx, step: Step) {
     :add_day(day, chairs) => db.days.insert(march(day), Day { chairs })
     :set_canceled(day, true) => _ = db.days.update(march(day), it => it.is_canceled = true)
     :set_canceled(day, false) => days.put_back_on(edit db, march(day), tx.now)
-    :set_barber(barber, Wishes { rest_days, is_on_list }) => {
+    :set_barber(barber, Wishes { rest_days, is_on_list, earlier_day, earlier_counts }) => {
       id = id_of(barber)
-      db.barbers.put(id, Barber { name: id, rest_days, is_on_list })
+      earlier = EarlierRecord {
+        last_asked: earlier_day.map(date_of),
+        came: earlier_counts?.0,
+        asked: earlier_counts?.1,
+      }
+
+      db.barbers.put(id, Barber { name: id, rest_days, is_on_list, earlier })
       db.contacts.put(id, Private(id, Contact { phone: "555 010{barber}" }))
     }
     :ask(_, slot) => invitations.invite(user, edit db, edit tx, march(slot.day), id_of(slot.barber))
@@ -239,7 +256,8 @@ fn Trial.compare_barber(self, barber: Int) {
   expect (shown.availability is :free) == @model.is_free(barber)
   expect (Int(shown.record.came), Int(shown.record.asked)) == @model.record(barber)
   expect in_model_units(shown.rate) == @model.rate(barber)
-  expect profile.history.count(it => it.request?.is_in_record == true) == shown.record.asked
+  in_app = profile.history.count(it => it.request?.is_in_record == true)
+  expect in_app + (profile.earlier.asked else 0) == shown.record.asked
   expect profile.contact?.phone == @phone_for_helper(barber)
 
   take_backs = @model.take_backs.filter(((request, _)) => request.slot.barber == barber)

@@ -18,10 +18,18 @@ pub fn availability(barber: Barber, last_asked: Moment?, now: Now) -> Availabili
   if now < until { :resting(until) } else { :free }
 }
 
-// When the barber was last asked, whichever day that was for, and whatever came of it.
+// When the barber was last asked, in the app or before it, whichever day that was for, and whatever
+// came of it.
 pub fn last_asked(db: State, barber_id: Str) -> Moment? {
   claim brief.was_last_asked(db, barber_id, result)
 
+  invited = last_invited(db, barber_id)
+  date = db.barbers.get(barber_id)?.earlier.last_asked else return invited
+  earlier = db.last_minute_of(date)
+  max(earlier, invited else earlier)
+}
+
+fn last_invited(db: State, barber_id: Str) -> Moment? {
   invitations = db.invitations.all().under(barber_id).to_list()
   ((_, date), latest) = try invitations.max_by(((_, invitation)) => invitation.asked_at)
   prove db.invitations.row((barber_id, date))?.asked_at == latest.asked_at

@@ -82,7 +82,8 @@ pub State is saved_state.Stored {
   }
 }
 
-// A rest runs from each of a barber's invitations, for as long as their rest period.
+// A rest runs from each of a barber's invitations, and from their earlier record, for as long as
+// their rest period.
 fn no_rest_is_shorter(before: State, after: State) -> Bool {
   starts_stay = after.invitations.all_changes(before.invitations, (_, was, saved) => {
     earlier = was else return true
@@ -90,8 +91,10 @@ fn no_rest_is_shorter(before: State, after: State) -> Bool {
   })
 
   starts_stay and after.barbers.all_changes(before.barbers, (_, was, saved) => {
-    earlier = was else return true
-    saved is some(barber) and barber.rest_days >= earlier.rest_days
+    old_barber = was else return true
+    saved is some(barber)
+      and barber.rest_days >= old_barber.rest_days
+      and barber.earlier.last_asked == old_barber.earlier.last_asked
   })
 }
 
@@ -171,6 +174,19 @@ fn check_invitations(before: State, after: State, edit tx: saved_state.Tx) {
 
   kept_rests = tx.keeps_rule("nobody is invited during their rest period", rests_are_honored)
   proved require kept_rests
+
+  earlier_rests_are_honored = after.invitations.all_changes(
+    before.invitations,
+    ((id, _), was, _) => {
+      was is not none or after.has_rested_since_earlier_record(id, tx.now)
+    },
+  )
+
+  kept_earlier_rests = tx.keeps_rule(
+    "nobody is invited during a rest that runs from their earlier record",
+    earlier_rests_are_honored,
+  )
+  proved require kept_earlier_rests
 
   are_wanted = after.invitations.all_changes(before.invitations, ((barber_id, date), was, _) => {
     was is not none
@@ -363,4 +379,10 @@ fn State.had_rested(self, booking: Booking, now: Moment) -> Bool {
   @invitations.all().under(booking.0).to_list().all(((other_booking, other)) => {
     other_booking == booking or now - other.asked_at >= 24h * barber.rest_days
   })
+}
+
+fn State.has_rested_since_earlier_record(self, barber_id: Str, now: Moment) -> Bool {
+  barber = @barbers.get(barber_id) else return false
+  date = barber.earlier.last_asked else return true
+  now - @last_minute_of(date) >= 24h * barber.rest_days
 }

@@ -83,3 +83,19 @@ test "a date begins at the shelter's midnight, whatever its clocks are doing" {
   expect "{db.date_at(moment)}" == date
   expect db.date_at(moment - 1s).plus_days(1) == db.date_at(moment)
 }
+
+// The claims share this function with the code too.
+test "an earlier record's request is in its date's last minute, whatever the clocks are doing" {
+  (time_zone, date, expected): (Str, Str, Str) = each(
+    ("UTC", "2027-02-20", "2027-02-20T23:59:00Z"),
+    ("America/New_York", "2027-02-15", "2027-02-16T04:59:00Z"),
+    ("America/New_York", "2027-03-14", "2027-03-15T03:59:00Z"),
+    ("Asia/Kolkata", "2028-02-29", "2028-02-29T18:29:00Z"),
+    ("America/Santiago", "2024-04-06", "2024-04-07T03:59:00Z"),  // Its clocks show 11:59 PM twice.
+    ("America/Nuuk", "2025-03-29", "2025-03-30T00:59:00Z"),      // Its clocks skip it.
+    ("UTC", "0000-01-01", "0000-01-01T23:59:00Z"),
+  )
+
+  db = State { shelter: Shelter { time_zone } }
+  expect db.last_minute_of(time.Date.parse(date) else never) == time.parse(expected)
+}

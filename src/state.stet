@@ -3,10 +3,10 @@
 part rules
 
 import email { Email }
-import time { Date }
+import time { Date, TimeOfDay }
 import tzdata
 import unicode
-import zone { Zone }
+import zone { LocalTime, Zone }
 import server/members
 import server/private_rows { Private }
 import server/saved_state
@@ -146,6 +146,15 @@ pub fn State.zone(self) -> Zone {
 
 // The date at the shelter.
 pub fn State.date_at(self, moment: Moment) -> Date { @zone().to_local(moment).date }
+
+// 11:59 PM on this date at the shelter, which is when an earlier record's request counts as made.
+// If the clocks show that time twice or skip it, this is still the date's last minute.
+pub fn State.last_minute_of(self, date: Date) -> Moment {
+  late = LocalTime { date, time: TimeOfDay { hour: 23, minute: 59, second: 0, ms: 0 } }
+  match @zone().to_moment(late) {
+    :unique(moment) | :ambiguous(_, moment) | :skipped(moment, _) => moment
+  }
+}
 
 pub fn State.is_on(self, barber_id: Str, date: Date) -> Bool {
   @invitations.has((barber_id, date)) or @walk_ins.has((barber_id, date))

@@ -163,6 +163,19 @@ test "nobody is invited during their rest period, whoever asks" {
   })
 }
 
+test "nobody is invited during a rest that runs from their earlier record" {
+  // A week from 11:59 PM on March 2 is over in UTC, but has 59 minutes to go in Hawaii.
+  (day, time_zone) = (each(2, 3), each("UTC", "Pacific/Honolulu"))
+  var before = sample_state()
+  before.shelter.time_zone = time_zone
+  before.barbers.insert("nina", last_asked_on(day))
+  expect is_allowed_from(
+    before,
+    :coordinator,
+    db => db.invitations.put(("nina", march(13)), asked()),
+  ) == (day == 2 and time_zone == "UTC")
+}
+
 test "only barbers on the list are invited, and to an open day" {
   expect not is_allowed(
     :helper,

@@ -58,7 +58,7 @@ pub fn describe(db: State, id: Str, barber: Barber, now: Now, today: Date) -> Vo
 
   claim result.id == id and result.is_true(db, now, today)
 
-  (last_asked, record) = (rest.last_asked(db, id), record_for(db, id, today))
+  (last_asked, record) = (rest.last_asked(db, id), record_for(db, id, barber, today))
   Volunteer {
     id,
     name: barber.name,
@@ -71,7 +71,9 @@ pub fn describe(db: State, id: Str, barber: Barber, now: Now, today: Date) -> Vo
   }
 }
 
-fn record_for(db: State, id: Str, today: Date) -> Record {
+fn record_for(db: State, id: Str, barber: Barber, today: Date) -> Record {
+  proved require db.barbers.row(id) == barber
+
   claim result.came == brief.times_came(db, id, today)
   claim result.asked == brief.times_asked(db, id, today)
 
@@ -83,7 +85,11 @@ fn record_for(db: State, id: Str, today: Date) -> Record {
       and outcomes[at].turnout == it.turnout
   }
 
-  records.record_of(outcomes)
+  in_app = records.record_of(outcomes)
+  Record {
+    came: in_app.came + (barber.earlier.came else 0),
+    asked: in_app.asked + (barber.earlier.asked else 0),
+  }
 }
 
 fn invitations_of(db: State, id: Str) -> List<(Booking, Invitation)> {
