@@ -1,7 +1,7 @@
 import calls { Edit }
-import test_tabs { css }
+import test_tabs { css, open_blank_tab }
 import server/scenarios { TestClient, wait }
-import ./account { joined, signed_in }
+import ./account { joined, sign_in_by_form, signed_in }
 import ./barbers { Details, Reach }
 import ./days { add_day, february, march }
 import ./forecasts { figures, suggested }
@@ -116,5 +116,40 @@ test "an earlier record gives a rate and a rest, even of no days" {
     expect later.is_visible("Last asked Mar 1, 2027 · Came to 3 of 4")
     later.click("Ask Malik")
     expect figures(later) == "Short, with nobody to ask | 0 | 0.75 | 0.75 of 2"
+  })
+}
+
+test "an earlier record's date and rest are the shelter's, wherever the reader is" {
+  play(() => {
+    coordinator = signed_in("admin")
+    add_day(coordinator, march(13))
+    malik = add_malik(coordinator, Earlier { last_asked: february(1) })
+    set_up_shelter(coordinator, "America/New_York")
+    (tab, reader_zone) = (open_blank_tab(), each("America/New_York", "UTC", "Asia/Tokyo"))
+    tab.set_time_zone(reader_zone)
+    tab.visit("/barbers")
+    sign_in_by_form(tab, "admin", "a-password")
+    expect tab.texts(css("td"))[1..3] == ["Resting until Mar 3, 2027", "Feb 1, 2027"]
+    tab.visit("/barbers/{malik}")
+    expect tab.texts(css(".stats dd"))[4..] == ["Feb 1, 2027", "Resting until Mar 3, 2027"]
+    tab.visit("/days/2027-03-13")
+    tab.click("Resting (1)")
+    remark = if reader_zone == "America/New_York" { "" } else { " shelter time" }
+    expect tab.texts(css(".resting small")) == ["Can be asked from Mar 3, 2027, 11:59 PM{remark}"]
+  })
+}
+
+// A browser's rules for a zone may differ from the server's.
+test "an earlier record's date is shown as it was entered, whatever the shelter's time zone" {
+  set_time_limit(2m)
+  play(() => {
+    coordinator = signed_in("admin")
+    _ = add_malik(coordinator, Earlier { last_asked: february(1) })
+    tab = coordinator.open_tab("/barbers")
+    for time_zone in coordinator.send(Server.shelter.time_zones()) {
+      set_up_shelter(coordinator, time_zone)
+      wait(2s)
+      expect (time_zone, tab.texts(css("td"))[2]) == (time_zone, "Feb 1, 2027")
+    }
   })
 }

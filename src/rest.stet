@@ -14,9 +14,11 @@ pub fn availability(barber: Barber, last_asked: Moment?, now: Now) -> Availabili
   claim (result is :free) == (barber.is_on_list and has_rested)
 
   if not barber.is_on_list { return :off_list }
-  until = (last_asked else return :free) + 24h * barber.rest_days
+  until = end(barber, last_asked else return :free)
   if now < until { :resting(until) } else { :free }
 }
+
+pub fn end(barber: Barber, last_asked: Moment) -> Moment { last_asked + 24h * barber.rest_days }
 
 // When the barber was last asked, in the app or before it, whichever day that was for, and whatever
 // came of it.
@@ -29,7 +31,7 @@ pub fn last_asked(db: State, barber_id: Str) -> Moment? {
   max(earlier, invited else earlier)
 }
 
-fn last_invited(db: State, barber_id: Str) -> Moment? {
+pub fn last_invited(db: State, barber_id: Str) -> Moment? {
   invitations = db.invitations.all().under(barber_id).to_list()
   ((_, date), latest) = try invitations.max_by(((_, invitation)) => invitation.asked_at)
   prove db.invitations.row((barber_id, date))?.asked_at == latest.asked_at

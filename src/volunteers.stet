@@ -1,5 +1,6 @@
 // Where each barber stands now, worked out from what's been logged.
 import time { Date }
+import zone { LocalTime }
 import server/backend { Now }
 import ../share/shares { Share }
 import ./brief
@@ -8,6 +9,10 @@ import ./lemmas
 import ./records { Outcome, Record }
 import ./rest { Availability }
 import ./state { Barber, Booking, Invitation, Name, Note, RestDays, State }
+
+// When a barber was last asked and when their rest ends, as the shelter's clocks show those. The
+// page can't work that out, since a browser may have old rules for the shelter's zone.
+pub data AtShelter { last_asked: Date, rest_end: LocalTime }
 
 // Every helper may see all of this.
 pub data Volunteer {
@@ -19,6 +24,10 @@ pub data Volunteer {
   availability: Availability,
   record: Record,
   rate: Share,
+
+  // Only if `last_asked` is from their earlier record. The screens then go by this, since 11:59 PM
+  // is already the next day for a reader who is further east.
+  at_shelter: AtShelter? = none,
 }
 
 // Whether this is what the saved rows say of the barber who has this id.
@@ -68,7 +77,14 @@ pub fn describe(db: State, id: Str, barber: Barber, now: Now, today: Date) -> Vo
     availability: rest.availability(barber, last_asked, now),
     record,
     rate: record.rate(),
+    at_shelter: at_shelter(db, id, barber, last_asked),
   }
+}
+
+fn at_shelter(db: State, id: Str, barber: Barber, last_asked: Moment?) -> AtShelter? {
+  date = try barber.earlier.last_asked
+  if last_asked == rest.last_invited(db, id) { return none }
+  AtShelter { last_asked: date, rest_end: db.zone().to_local(rest.end(barber, try last_asked)) }
 }
 
 fn record_for(db: State, id: Str, barber: Barber, today: Date) -> Record {

@@ -1,5 +1,4 @@
 // The barbers who haven't been asked to a day, with the buttons to ask them.
-import locale
 import ../../src/forecasts { Forecast }
 import ../../src/plans { Plan }
 import ../../src/volunteers { Volunteer }
@@ -37,7 +36,7 @@ pub view WhomToAsk(plan: Plan, forecast: Forecast, on.ask: Text) {
 view Candidate(barber: Volunteer, is_suggested: Bool, on.ask) {
   <BarberRow
     barber={barber}
-    detail="{wording.last_asked(barber.last_asked)} · {wording.record(barber.record)}"
+    detail="{wording.last_asked(barber)} · {wording.record(barber.record)}"
     share="+{wording.barbers(barber.rate)}"
   >
     <button class.primary={is_suggested} aria-label="Ask {barber.name}" on.click={await on.ask()}>
@@ -55,7 +54,7 @@ view Resting(barbers: List<Volunteer>) {
       <summary>"Resting ({@resting.size})"</summary>
       <ul class="people resting">
         for (barber, until) in @resting key barber.id {
-          <BarberRow barber={barber} detail="Can be asked from {locale.date_time(until)}"/>
+          <BarberRow barber={barber} detail="Can be asked from {wording.rest_end_time(barber, until)}"/>
         }
       </ul>
     </details>

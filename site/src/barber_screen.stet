@@ -1,7 +1,6 @@
 // One barber's details and record.
 import calls
 import icons { Icon }
-import locale
 import router
 import widgets/dialog
 import widgets/menus
@@ -56,8 +55,8 @@ view Standing(barber: Volunteer) {
     </div>
     <div>
       <dt>"Last asked"</dt>
-      <dd>{barber.last_asked.map(it => locale.moment_date(it)) else "Never"}</dd>
-      <dd><StatusBadge availability={barber.availability}/></dd>
+      <dd>{wording.last_asked_on(barber)}</dd>
+      <dd><StatusBadge barber={barber}/></dd>
     </div>
   </dl>
 }

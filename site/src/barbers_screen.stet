@@ -1,7 +1,6 @@
 // The list of all the barbers.
 import fields
 import icons { Icon }
-import locale
 import extra/data_table
 import ../../src/account
 import ../../src/barbers
@@ -68,8 +67,8 @@ view BarbersScreen() at "/barbers" in Shell {
 view Cell(barber: Volunteer, field: Str) {
   match field {
     "name" => <a class="row-link name" href="/barbers/{barber.id}">{barber.name}</a>
-    "status" => <StatusBadge availability={barber.availability}/>
-    "last_asked" => "{barber.last_asked.map(it => locale.moment_date(it)) else "Never"}"
+    "status" => <StatusBadge barber={barber}/>
+    "last_asked" => "{wording.last_asked_on(barber)}"
     "rest_days" => "{wording.rest_period(barber.rest_days)}"
     else => <span>
       <span class="muted">"{wording.record(barber.record)} · "</span>{wording.percent(barber.rate)}

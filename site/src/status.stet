@@ -1,6 +1,7 @@
 // Whether a barber can be asked, in a few words.
-import locale
 import ../../src/rest { Availability }
+import ../../src/volunteers { Volunteer }
+import ./wording
 
 pub fn status_name(availability: Availability) -> Text {
   match availability {
@@ -10,13 +11,15 @@ pub fn status_name(availability: Availability) -> Text {
   }
 }
 
-pub view StatusBadge(availability: Availability) {
+pub view StatusBadge(barber: Volunteer) {
+  availability = barber.availability
+
   <span
     class="badge"
     class.success={availability is :free}
     class.warning={availability is :resting(_)}
   >
     {status_name(availability)}
-    if availability is :resting(until) { " until {locale.moment_date(until)}" }
+    if availability is :resting(until) { " until {wording.rest_end_date(barber, until)}" }
   </span>
 }

@@ -1,10 +1,12 @@
 // How the screens put things into words.
 import locale
 import time { Date }
+import zone { LocalTime }
 import ../../share/shares { Share, one }
 import ../../src/plans { Summary }
 import ../../src/records { Record }
 import ../../src/state { Reply, Turnout }
+import ../../src/volunteers { Volunteer }
 
 pub fn rest_period(days: Int) -> Text {
   if days == 0 { return "None" }
@@ -40,8 +42,27 @@ fn days_away(days: Int) -> Text {
   }
 }
 
-pub fn last_asked(moment: Moment?) -> Text {
-  "Last asked {locale.moment_date(moment else return "Never asked")}"
+// `clock` is what the shelter's clocks show at `moment`.
+pub fn shelter_time(moment: Moment, clock: LocalTime) -> Text {
+  shown = locale.date_time(clock.date.at(clock.time), zone: "UTC")
+  if shown == locale.date_time(moment) { shown } else { "{shown} shelter time" }
+}
+
+pub fn rest_end_time(barber: Volunteer, until: Moment) -> Text {
+  shelter_time(until, barber.at_shelter?.rest_end else return locale.date_time(until))
+}
+
+pub fn rest_end_date(barber: Volunteer, until: Moment) -> Text {
+  locale.date(barber.at_shelter?.rest_end.date else return locale.moment_date(until))
+}
+
+pub fn last_asked_on(barber: Volunteer) -> Text {
+  moment = barber.last_asked else return "Never"
+  locale.date(barber.at_shelter?.last_asked else return locale.moment_date(moment))
+}
+
+pub fn last_asked(barber: Volunteer) -> Text {
+  if barber.last_asked is none { "Never asked" } else { "Last asked {last_asked_on(barber)}" }
 }
 
 pub fn record(record: Record) -> Text {
