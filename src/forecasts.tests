@@ -2,12 +2,13 @@
 import test_tabs { BrowserTab, css }
 import server/scenarios { wait }
 import ./account { joined, signed_in }
-import ./days { add_day, april, march }
+import ./days { add_day, april, february, march }
 import ./history { add_newcomers, play_four_days }
 import ./invitations { ask, log_reply }
 import ./main { play }
 import ./turnouts { log_turnout }
-import ./barbers
+import ./barbers { Details }
+import ./earlier { Earlier }
 
 with scenarios, test_tabs
 
@@ -142,5 +143,31 @@ test "a short day says so if asking those who are left wouldn't raise the estima
     expect suggested(tab) == ["Theo"]
     expect tab.texts(css(".forecast hgroup p"))
       == ["That's everyone who can be asked now, and asking them wouldn't raise the estimate."]
+  })
+}
+
+test "a short day says how many resting barbers come free before it's over, and when the first does" {
+  play(() => {
+    coordinator = signed_in("admin")
+    for day in [4, 12, 13] { add_day(coordinator, march(day), chairs: 1) }
+
+    // These rest until 11:59 PM on March 13, 5 and 14.
+    for (name, rest_days) in [("Malik", 21), ("Rosa", 13), ("Theo", 22)] {
+      earlier = Earlier { last_asked: february(20) }
+      _ = coordinator.send(Server.barbers.add(Details { name, rest_days, earlier }))
+    }
+
+    tab = joined("ann").open_tab("/days/2027-03-13")
+    expect tab.texts(css(".coming-free"))
+      == ["2 resting barbers come free in time, the first on Mar 5, 2027, 11:59 PM."]
+    tab.visit("/days/2027-03-12")
+    expect tab.texts(css(".coming-free"))
+      == ["1 resting barber comes free in time, on Mar 5, 2027, 11:59 PM."]
+    tab.visit("/days/2027-03-04")
+    expect tab.is_visible("Short, with nobody to ask") and tab.count(css(".coming-free")) == 0
+
+    for name in ["Nina", "Omar"] { _ = barbers.add_barber(coordinator, name) }
+    tab.visit("/days/2027-03-13")
+    expect tab.is_visible("Ask 2 more") and tab.count(css(".coming-free")) == 0
   })
 }

@@ -7,7 +7,7 @@ import ./account
 import ./barbers { Reach }
 import ./brief
 import ./days { Setup, Stage }
-import ./forecasts { Forecast }
+import ./forecasts { ComingFree, Forecast }
 import ./records
 import ./state { Day, Reply, State, Turnout }
 import ./suggestions
@@ -79,6 +79,7 @@ pub data Plan {
   others: List<Volunteer>,  // everyone else
   forecast: Forecast?,      // none if the day has passed or is canceled
   queue: List<Volunteer>,   // those of the others who can be asked, in turn
+  coming_free: ComingFree?,
   sooner_day: Date?,
 }
 
@@ -134,14 +135,17 @@ export query for_day(user: User, db: State, now: Now, date: Date) -> Plan {
 
   // The proof in privacy.stet can follow a contact through `map`, but not through `filter_map`.
   guests = everyone.map(it => as_guest(db, user, now, date, it)).filter_map(it => it)
+  others = everyone.filter(it => not db.is_on(it.id, date))
+  forecast = forecasts.for_day(db, date, today, everyone)
   Plan {
     summary: summarize(db, date, days.find(db, date), today),
     today,
     shelter_name: db.shelter.name,
     guests: guests.sorted_by(it => it.asked_at),
     walk_ins: everyone.filter(it => db.walk_ins.has((it.id, date))),
-    others: everyone.filter(it => not db.is_on(it.id, date)),
-    forecast: forecasts.for_day(db, date, today, everyone),
+    coming_free: forecasts.coming_free(db, date, forecast, others),
+    others,
+    forecast,
     queue: forecasts.queue_for(db, date, today, everyone),
     sooner_day: sooner_day(db, date, today, everyone),
   }

@@ -214,6 +214,10 @@ fn Trial.compare_day(self, day: Int) {
     .filter(barber => not walk_ins.has(barber) and @model.request(Slot { barber, day }) is none)
   expect (ids(plan.walk_ins), ids(plan.others)) == (walk_ins.map(id_of), others.map(id_of))
 
+  ends = @model.coming_free(day)
+  expect plan.coming_free.map(it => (Int(it.count), it.first))
+    == ends.min().map(first => (ends.size, @moment(first)))
+
   sooner = @model.chairs.keys().filter(it => it < day and not @model.suggested(it).is_empty()).min()
   expect plan.sooner_day == sooner.map(march)
 }

@@ -57,7 +57,7 @@ view DayScreen(date: Date) at "/days/{date}" in Shell {
 
 view Headline(plan: Plan) {
   if plan.forecast is some(forecast) {
-    <ForecastCard day={plan.summary} forecast={forecast}/>
+    <ForecastCard day={plan.summary} forecast={forecast} coming_free={plan.coming_free}/>
     if plan.sooner_day is some(sooner) {
       <p class="alert">
         <Icon name={icons.info}/>

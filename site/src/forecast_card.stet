@@ -1,12 +1,12 @@
 // The top of a day's screen, which says how full the day is and how that was worked out.
 import ../../share/shares { one }
-import ../../src/forecasts { Forecast }
+import ../../src/forecasts { ComingFree, Forecast }
 import ../../src/plans { Summary }
 import ./gauge { Gauge, Verdict }
 import ./past_days
 import ./wording
 
-pub view ForecastCard(day: Summary, forecast: Forecast) {
+pub view ForecastCard(day: Summary, forecast: Forecast, coming_free: ComingFree?) {
   live chairs = day.setup.chairs
 
   <div class="card forecast">
@@ -14,6 +14,7 @@ pub view ForecastCard(day: Summary, forecast: Forecast) {
       <hgroup role="status">
         <Verdict chairs={@chairs} forecast={forecast}/>
         <p>{gauge.advice(@chairs, forecast)}</p>
+        if coming_free is some(it) { <p class="coming-free">{coming_free_note(it)}</p> }
       </hgroup>
       <Gauge chairs={@chairs} certain={forecast.certain} expected={forecast.expected}/>
     </div>
@@ -34,6 +35,12 @@ pub view ForecastCard(day: Summary, forecast: Forecast) {
       </div>
     </dl>
   </div>
+}
+
+fn coming_free_note(it: ComingFree) -> Text {
+  when = wording.shelter_time(it.first, it.first_at_shelter)
+  if it.count == 1 { return "1 resting barber comes free in time, on {when}." }
+  "{it.count} resting barbers come free in time, the first on {when}."
 }
 
 pub view OutcomeCard(day: Summary) {
