@@ -86,6 +86,7 @@ fn set_up_users(name: Str) -> Customer {
       "/_calls/barbers/set_on_list",
       "/_calls/barbers/delete",
       "/_calls/days/*",
+      "/_calls/imports/*",
       "/_calls/invitations/take_back",
       "/_calls/shelter/time_zones",
       "/_calls/shelter/update",

@@ -73,7 +73,7 @@ export mutation update(
   details
 }
 
-fn details_of(db: State, staff: Staff, now: Moment, id: Str, barber: Barber) -> Details {
+pub fn details_of(db: State, staff: Staff, now: Moment, id: Str, barber: Barber) -> Details {
   contact = reach(db, User.of_staff(staff), now, id) else panic("a coordinator sees every contact")
   Barber { name, rest_days, note, .. } = barber
   Details { name, rest_days, note, contact, earlier: earlier.as_entered(barber.earlier) }

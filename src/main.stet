@@ -14,6 +14,7 @@ import server/private_rows
 import server/saved_state
 import ./access
 import ./barbers
+import ./imports
 import ./people
 import ./plans
 import ./privacy
@@ -25,8 +26,8 @@ import ./state { database }
 claim never uses private_rows.read_as except [access.contact]
 
 // That believes what it's told about the user and the time, so only these exports may call it. The
-// first is for coordinators, and privacy.stet proves that the others give nothing away.
-claim never uses access.contact except [barbers.update, plans.for_day, profiles.one]
+// first two are for coordinators, and privacy.stet proves that the others give nothing away.
+claim never uses access.contact except [barbers.update, imports.preview, plans.for_day, profiles.one]
 
 // Those two queries believe it too, so no other file's exports may call them.
 claim never uses plans.for_day except [plans.add_routes]

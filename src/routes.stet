@@ -5,6 +5,7 @@ import ./account
 import ./account_mail
 import ./barbers
 import ./days
+import ./imports
 import ./invitations
 import ./people
 import ./plans
@@ -27,6 +28,7 @@ pub fn add(edit router: backend.Router) {
   account.add_routes(edit router)
   barbers.add_routes(edit router)
   days.add_routes(edit router)
+  imports.add_routes(edit router)
   invitations.add_routes(edit router)
   people.add_routes(edit router)
   plans.add_routes(edit router)

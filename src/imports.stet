@@ -1,0 +1,72 @@
+// Bringing in a sheet of barbers, which a coordinator previews and then confirms.
+import time { Date }
+import server/backend { Now, Staff }
+import ./barbers { Details }
+import ./entries { Entry }
+import ./spreadsheet { Cells, Problem }
+import ./state { RestDays, State }
+
+// A barber as they're saved before the import.
+pub data Listed { id: Text, details: Details }
+
+// What the import would do with the row on `line`.
+pub data Row {
+  key line: Int,
+  before: Listed?,  // none for a new barber
+  after: Details,
+
+  // What the sheet has, where a longer rest period or a later date is kept in its place.
+  shorter_rest: RestDays? = none,
+  older_date: Date? = none,
+}
+
+// `rows` leaves out those that can't be read.
+pub data Preview { rows: List<Row>, problems: List<Problem> }
+
+export query preview(staff: Staff, db: State, now: Now, sheet: Text) -> Preview {
+  (rows, problems) = plan(db, staff, now, sheet)
+  Preview { rows, problems }
+}
+
+fn plan(db: State, staff: Staff, now: Now, text: Str) -> (List<Row>, List<Problem>) {
+  (sheet, today) = (spreadsheet.read(text), db.date_at(now))
+  var rows = List<Row>(), problems = sheet.problems, first_lines = Map<Text, Int>()
+  for cells in sheet.rows {
+    name = cells.under.get(:barber_name) else ""
+    key = state.name_key(name)
+    namesakes = db.barbers.all_with_key(it => it.name, key).to_list()
+    before = namesakes.first()
+      .map(((id, barber)) => Listed { id, details: barbers.details_of(db, staff, now, id, barber) })
+    reading = entries.read(cells, before?.details.earlier.last_asked, today)
+    var messages = reading.problems
+    if first_lines.get(key) is some(first) {
+      messages.push("{name} is already on line {first}.")
+    } else if not name.is_empty() {
+      first_lines[key] = cells.line
+    }
+
+    // An earlier release could save two such names.
+    if namesakes.size > 1 {
+      messages.push("Two barbers are called {name}. Rename one of them first.")
+    }
+
+    for message in messages { problems.push(Problem { line: cells.line, message }) }
+    if messages.is_empty() and reading.entry is some(entry) {
+      rows.push(row_for(cells.line, entry, before))
+    }
+  }
+
+  (rows, problems.sorted_by(it => it.line))
+}
+
+pub fn row_for(line: Int, entry: Entry, before: Listed?) -> Row {
+  after = entry.over(before?.details)
+  date = entry.earlier.last_asked
+  Row {
+    line,
+    before,
+    after,
+    shorter_rest: if entry.rest_days == after.rest_days { none } else { entry.rest_days },
+    older_date: if date == after.earlier.last_asked { none } else { date },
+  }
+}
