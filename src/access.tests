@@ -2,8 +2,10 @@ import server/access_test { Customer }
 import server/scenarios { TestClient, anonymous }
 import server/two_worlds
 import ./account { joined, signed_in }
-import ./barbers { add_barber }
+import ./barbers { Details, add_barber }
 import ./days { add_day, march }
+import ./earlier { Earlier }
+import ./imports { import_sheet, post_empty_import }
 import ./invitations { ask, log_reply, take_back_call }
 import ./main { play }
 import ./people { invited }
@@ -37,6 +39,7 @@ test "only a coordinator can tell what a helper's email address is" with scenari
     // two_worlds can't make up arguments for these by itself.
     ask(bo, march(1), malik)
     _ = bo.post_call(take_back_call(bo, march(1), malik))
+    post_empty_import(bo)
     log_turnout(bo, march(1), malik, :came)
     bo.send(Server.turnouts.mark_absent(march(1), [malik]))
     bo.send(Server.turnouts.add_walk_in(march(1), rosa))
@@ -110,6 +113,10 @@ fn log_a_day(coordinator: TestClient, helper: TestClient, name: Str) {
     log_turnout(helper, today, guest, turnout)
     helper.send(Server.turnouts.mark_absent(today, [guest]))
   }
+
+  earlier = Earlier { last_asked: today, asked: 2, came: 1 }
+  _ = coordinator.send(Server.barbers.add(Details { name: "{name} of old", earlier }))
+  import_sheet(coordinator, "Name\n{name} imported")
 
   slip = add_barber(coordinator, "{name} slip")
   ask(helper, today, slip)

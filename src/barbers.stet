@@ -124,7 +124,7 @@ spec fn has_name_alone(db: State, id: Str, name: Str) -> Bool {
   }
 }
 
-fn save(edit db: State, id: Str, details: Details, today: Date, is_on_list: Bool) {
+pub fn save(edit db: State, id: Str, details: Details, today: Date, is_on_list: Bool) {
   check_name_is_free(db, id, details.name)
   Details { name, rest_days, note, contact, .. } = details
   record = details.earlier.checked(db.barbers.get(id)?.earlier, today)

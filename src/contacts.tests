@@ -7,6 +7,7 @@ import server/two_worlds
 import ./account { joined, signed_in }
 import ./barbers { Details, Reach }
 import ./days { Setup, add_day, march }
+import ./imports { post_empty_import }
 import ./invitations { ask, log_reply, take_back_call }
 import ./main { play }
 import ./model { Model, Slot, Step, Wishes }
@@ -104,6 +105,8 @@ test "nothing that a helper or a visitor can call tells them a resting barber's 
     )
     for day in [1, 6] { _ = ann.send(Server.plans.for_day(march(day))) }
     _ = ann.post_call(take_back_call(ann, march(1), malik))
+    _ = ann.post_call(Server.imports.preview("Name,Phone\nMalik,\nMal,555 0101"))
+    post_empty_import(ann)
   })
 }
 

@@ -1,6 +1,7 @@
 // Bringing in a sheet of barbers, which a coordinator previews and then confirms.
+import calls { Seen }
 import time { Date }
-import server/backend { Now, Staff }
+import server/backend { Now, Staff, Tx }
 import ./barbers { Details }
 import ./entries { Entry }
 import ./spreadsheet { Cells, Problem }
@@ -26,6 +27,41 @@ pub data Preview { rows: List<Row>, problems: List<Problem> }
 export query preview(staff: Staff, db: State, now: Now, sheet: Text) -> Preview {
   (rows, problems) = plan(db, staff, now, sheet)
   Preview { rows, problems }
+}
+
+// `seen` is the preview's rows. They're only compared, since they come from the browser.
+export mutation confirm(
+  staff: Staff,
+  edit db: State,
+  edit tx: Tx,
+  sheet: Text,
+  seen: Seen<List<Row>>,
+) {
+  (rows, problems) = plan(db, staff, tx.now, sheet)
+  seen.check_unchanged(
+    rows,
+    message: "The list has changed since the preview, so nothing was saved.",
+  )
+  if problems.first() is some(problem) {
+    fail calls.invalid("Nothing was saved. Line {problem.line}: {problem.message}")
+  }
+
+  save(edit db, edit tx, rows)
+}
+
+// This is apart from `confirm` so that the random histories can call it, as they have no `Staff`.
+pub fn save(edit db: State, edit tx: Tx, rows: [Row]) {
+  today = db.date_at(tx.now)
+  for row in rows {
+    id = row.before?.id else tx.new_id()
+    barbers.save(
+      edit db,
+      id,
+      row.after,
+      today,
+      is_on_list: db.barbers.get(id)?.is_on_list else true,
+    )
+  }
 }
 
 fn plan(db: State, staff: Staff, now: Now, text: Str) -> (List<Row>, List<Problem>) {

@@ -1,9 +1,13 @@
-import server/scenarios { TestClient }
+import calls { Edit }
+import tasks
+import server/scenarios { TestClient, kill, start, wait }
 import ./account { joined, signed_in }
-import ./barbers { add_barber }
+import ./barbers { Reach, add_barber }
 import ./days { february }
 import ./earlier { Earlier, Flaw }
 import ./main { play }
+import ./people { invited }
+import ./profiles
 
 with scenarios
 
@@ -29,6 +33,23 @@ pub const sheet_with_problems = """
 
 pub fn preview_of(coordinator: TestClient, sheet: Str) -> Preview {
   coordinator.send(Server.imports.preview(sheet))
+}
+
+fn confirm_with(coordinator: TestClient, sheet: Str, shown: Preview) {
+  coordinator.send(Server.imports.confirm(sheet, Seen.of(shown.rows)))
+}
+
+pub fn import_sheet(coordinator: TestClient, sheet: Str) {
+  confirm_with(coordinator, sheet, preview_of(coordinator, sheet))
+}
+
+// two_worlds can't make up these arguments by itself.
+pub fn post_empty_import(user: TestClient) {
+  _ = user.post_call(Server.imports.confirm("Name\nMalik", Seen.of(List<Row>())))
+}
+
+pub fn id_of(user: TestClient, name: Str) -> Text {
+  user.send(Server.barbers.list()).first_where(it => it.name == name)?.id else panic("no {name}")
 }
 
 pub fn names(user: TestClient) -> List<Text> {
@@ -80,5 +101,97 @@ test "every row's problems are listed at once, in the order of their lines" {
       "12: Rest days has to be a whole number from 0 to 999.",
       "12: pia is already on line 3.",
     ]
+  })
+}
+
+test "an import adds barbers in row order, and they're there after a restart" {
+  play(() => {
+    coordinator = signed_in("admin")
+    shown = preview_of(coordinator, first_sheet)
+    expect confirm_with(joined("ann"), first_sheet, shown) fails e and e.kind is :forbidden
+    confirm_with(coordinator, first_sheet, shown)
+    kill()
+    start([])
+    expect names(coordinator) == ["Malik", "Rosa", "Theo", "Diaz, Nina", "Wanda"]
+    again = preview_of(coordinator, first_sheet).rows
+    expect again.map(it => it.before?.details) == shown.rows.map(it => some(it.after))
+    expect again.map(it => it.after) == shown.rows.map(it => it.after)
+  })
+}
+
+test "any problem stops the whole import, even if it's sent anyway" {
+  play(() => {
+    coordinator = signed_in("admin")
+    too_many = "Name\n" + List.filled_by(1001, n => "Barber {n}").join("\n")
+    sheet = each(Text(sheet_with_problems), "Name,Last called\nOmar,", too_many)
+    expect import_sheet(coordinator, sheet) fails e
+      and e.message.starts_with("Nothing was saved. Line")
+    expect names(coordinator) == []
+  })
+}
+
+test "rows that the sheet doesn't give aren't saved, whatever the browser says that it saw" {
+  play(() => {
+    coordinator = signed_in("admin")
+    import_sheet(coordinator, "Name,Rest days\nMalik,30")
+    var forged = preview_of(coordinator, "Name,Rest days\nMalik,7")
+    forged.rows[0].after.rest_days = 7
+    expect confirm_with(coordinator, "Name,Rest days\nMalik,7", forged) fails e
+      and e.code == "changed_elsewhere"
+  })
+}
+
+type Meanwhile = add_omar | edit_malik | delete_malik | take_malik_off | add_someone_else
+
+test "a confirmation is refused just if the rows that it would save are no longer the preview's" {
+  play(() => {
+    (coordinator, malik_details) = (signed_in("admin"), Details { name: "Malik", rest_days: 7 })
+    malik = coordinator.send(Server.barbers.add(malik_details))
+    sheet = "Name,Phone\nPia,\nMalik,555 0101\nOmar,"
+    shown = preview_of(coordinator, sheet)
+    meanwhile = Meanwhile.all[each(0..5)]
+    match meanwhile {
+      :add_omar => _ = add_barber(coordinator, "omar")
+      :edit_malik => {
+        edited = Details { ..malik_details, contact: Reach { phone: "555 0202" } }
+        _ = coordinator.send(Server.barbers.update(malik, Edit.of(malik_details, edited)))
+      }
+      :delete_malik => coordinator.send(Server.barbers.delete(malik, Seen.of(malik_details.name)))
+      :take_malik_off => coordinator.send(Server.barbers.set_on_list(malik, false))
+      :add_someone_else => _ = add_barber(coordinator, "Theo")
+    }
+
+    was = coordinator.send(Server.profiles.one(malik)).volunteer.availability catch _ { :free }
+    if meanwhile is :take_malik_off | :add_someone_else {
+      confirm_with(coordinator, sheet, shown)
+      profile = coordinator.send(Server.profiles.one(malik))
+      expect profile.contact?.phone == "555 0101" and profile.volunteer.availability == was
+    } else {
+      expect confirm_with(coordinator, sheet, shown) fails e and e.code == "changed_elsewhere"
+      expect not names(coordinator).has("Pia")
+    }
+  })
+}
+
+test "of two imports and a form that add one barber at once, just one is saved, and in full" {
+  play(() => {
+    team = [signed_in("admin"), invited("bo", :coordinator).0, invited("cy", :coordinator).0]
+    sheets = ["Name\nPia\nOmar", "Name\nomar\nQuinn"]
+    shown = [preview_of(team[0], sheets[0]), preview_of(team[1], sheets[1])]
+    late = each(0..3)
+    statuses = tasks.map_index(3, i => {
+      if i == late { wait(1ms) }
+      reply = if i < 2 {
+        team[i].post_call(Server.imports.confirm(sheets[i], Seen.of(shown[i].rows)))
+      } else {
+        team[i].post_call(Server.barbers.add(Details { name: "OMAR" }))
+      }
+
+      reply.status()
+    })
+
+    expect statuses.count(it => it == 200) == 1 and statuses.all(it => it < 500)
+    expect names(team[0]).join(" ")
+      == ["Pia Omar", "omar Quinn", "OMAR"][statuses.find(200) else never]
   })
 }

@@ -23,12 +23,16 @@ pub fn config() -> http.Config {
   }
 }
 
+// A confirmation has the sheet, and each barber's old and new details. With 1,000 barbers and every
+// cell at its limit, JSON can make that 13 MB.
+const max_import_bytes = 16 << 20
+
 // A file's add_routes serves its queries and mutations.
 pub fn add(edit router: backend.Router) {
   account.add_routes(edit router)
   barbers.add_routes(edit router)
   days.add_routes(edit router)
-  imports.add_routes(edit router)
+  router.with(http.Options { max_body: max_import_bytes }, group => imports.add_routes(edit group))
   invitations.add_routes(edit router)
   people.add_routes(edit router)
   plans.add_routes(edit router)
