@@ -3,8 +3,9 @@ import calls { Seen }
 import time { Date }
 import server/backend { Now, Staff, Tx }
 import ./barbers { Details }
+import ./doubles { Directory }
 import ./entries { Entry }
-import ./spreadsheet { Cells, Problem }
+import ./spreadsheet { Problem }
 import ./state { RestDays, State }
 
 // A barber as they're saved before the import.
@@ -21,12 +22,18 @@ pub data Row {
   older_date: Date? = none,
 }
 
-// `rows` leaves out those that can't be read.
-pub data Preview { rows: List<Row>, problems: List<Problem> }
+// `rows` leaves out those that can't be read. Any problem stops the import, and a warning doesn't.
+pub data Preview { rows: List<Row>, problems: List<Problem>, warnings: List<Problem> }
 
 export query preview(staff: Staff, db: State, now: Now, sheet: Text) -> Preview {
   (rows, problems) = plan(db, staff, now, sheet)
-  Preview { rows, problems }
+  saved = db.barbers.all().to_list().map(((id, it)) => barbers.details_of(db, staff, now, id, it))
+  directory = Directory(saved + rows.map(row => row.after))
+  warnings = rows.filter(row => row.before is none).flat_map(row => {
+    directory.warnings_for(row.after).map(message => Problem { line: row.line, message })
+  })
+
+  Preview { rows, problems, warnings }
 }
 
 // `seen` is the preview's rows. They're only compared, since they come from the browser.

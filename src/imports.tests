@@ -195,3 +195,30 @@ test "of two imports and a form that add one barber at once, just one is saved, 
       == ["Pia Omar", "omar Quinn", "OMAR"][statuses.find(200) else never]
   })
 }
+
+fn warnings_for(coordinator: TestClient, rows: Str) -> List<Text> {
+  preview_of(coordinator, "Name,Phone,Email\n{rows}").warnings.map(it => "{it.line}: {it.message}")
+}
+
+test "a preview warns where a new barber has another's number or address, saved or in the sheet" {
+  play(() => {
+    coordinator = signed_in("admin")
+    import_sheet(coordinator, "Name,Phone,Email\nMalik,555 0101,malik@example.com\nNina,none,")
+    expect warnings_for(coordinator, "Mal,(555) 0101,MALIK@example.com\nmalik,555-0101,") == [
+      "2: Mal has the same phone number as Malik.",
+      "2: Mal has the same email address as Malik.",
+    ]
+    expect warnings_for(coordinator, "Malik,555 0202,\nPia,555 0101,\nSol,555 0202,") == [
+      "3: Pia has the same phone number as Malik.",
+      "4: Sol has the same phone number as Malik.",
+    ]
+    expect warnings_for(coordinator, "Pia,1,\nSol,１,")
+      == ["2: Pia has the same phone number as Sol.", "3: Sol has the same phone number as Pia."]
+    expect warnings_for(coordinator, "A,1,\nB,1,\nC,1,\nD,1,\nE,1,\nF,1,")[1]
+      == "3: B has the same phone number as A and C and D and 2 others."
+
+    // Nina isn't new, and having no number isn't sharing one.
+    expect warnings_for(coordinator, "Nina,555 0101,\nPia,none,\nSol,,\nUma,,\nVic,555 01011,")
+      == []
+  })
+}
