@@ -97,6 +97,17 @@ a.name:hover { text-decoration: underline }
 /* Getting in touch */
 .message { --gap: 0.75rem; padding: 1rem; border-radius: 1rem 1rem 1rem 0.2rem; background: var(--selected) }
 
+/* Importing */
+.import-form { max-width: none }
+.import-form textarea { width: 100%; text-overflow: clip; min-height: 7rem; max-height: 16rem; font-family: var(--font-mono, monospace) }
+.preview { scroll-margin-block-start: 4.5rem }
+.preview .alert { overflow-wrap: anywhere }
+.preview .alert ul { margin-block: 0.4rem 0 }
+.preview td:has(.row-details) { flex-basis: 100% }
+.row-details { margin: 0; padding: 0; list-style: none; white-space: pre-line; overflow-wrap: anywhere; text-align: start }
+.row-details li { margin: 0 }
+.row-details .kept { color: var(--warning) }
+
 /* Getting started */
 .steps { display: grid; gap: 0.6rem; margin: 0; padding: 0; list-style: none }
 .steps li { display: flex; align-items: center; gap: 0.6rem; margin: 0 }

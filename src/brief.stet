@@ -48,13 +48,14 @@ pub spec fn can_be_taken_back(db: State, id: Str, date: Date, now: Moment) -> Bo
     and not invitation.was_followed_up
 }
 
-// `latest` is the latest of their invitations and their earlier record, or none if they have neither.
+// `latest` is the latest of their invitations and their earlier record, or none if they have
+// neither.
 pub spec fn was_last_asked(db: State, id: Str, latest: Moment?) -> Bool {
   earlier = asked_earlier(db, id)
   moment = latest
     else return earlier is none and every date: Date { db.invitations.row((id, date)) is none }
-  was_asked_then =
-    earlier == moment or any date: Date { db.invitations.row((id, date))?.asked_at == moment }
+  was_asked_then = earlier == moment
+    or any date: Date { db.invitations.row((id, date))?.asked_at == moment }
   was_asked_then and (earlier else moment) <= moment and every date: Date {
     if db.invitations.row((id, date)) is some(invitation) { invitation.asked_at <= moment }
   }

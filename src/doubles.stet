@@ -24,7 +24,9 @@ pub type Directory { names: Map<Clue, Set<Text>> = Map() }
 pub fn Directory.new(barbers: [Details]) -> Directory {
   var directory = Directory {}
   for barber in barbers {
-    for clue in clues(barber.contact) { _ = directory.names.get_or_insert(clue, Set()).add(barber.name) }
+    for clue in clues(barber.contact) {
+      _ = directory.names.get_or_insert(clue, Set()).add(barber.name)
+    }
   }
 
   directory

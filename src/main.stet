@@ -27,7 +27,13 @@ claim never uses private_rows.read_as except [access.contact]
 
 // That believes what it's told about the user and the time, so only these exports may call it. The
 // first three are for coordinators, and privacy.stet proves that the others give nothing away.
-claim never uses access.contact except [barbers.update, imports.preview, imports.confirm, plans.for_day, profiles.one]
+claim never uses access.contact except [
+  barbers.update,
+  imports.preview,
+  imports.confirm,
+  plans.for_day,
+  profiles.one,
+]
 
 // Those two queries believe it too, so no other file's exports may call them.
 claim never uses plans.for_day except [plans.add_routes]

@@ -170,9 +170,7 @@ pub fn Model.needs_telling(self, slot: Slot) -> Bool {
     and @barbers[slot.barber].is_on_list
 }
 
-pub fn Model.last_asked(self, barber: Int) -> Int? {
-  @times_asked(barber).max()
-}
+pub fn Model.last_asked(self, barber: Int) -> Int? { @times_asked(barber).max() }
 
 // Returns how many days they came to, and how many of those that they were asked to count.
 pub fn Model.record(self, barber: Int) -> (Int, Int) {

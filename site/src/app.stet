@@ -8,6 +8,7 @@ import ./barber_screen
 import ./barbers_screen
 import ./day_screen
 import ./days_screen
+import ./import_screen
 import ./people_screen
 import ./reset_screens
 import ./shelter_screen

@@ -54,7 +54,10 @@ view Resting(barbers: List<Volunteer>) {
       <summary>"Resting ({@resting.size})"</summary>
       <ul class="people resting">
         for (barber, until) in @resting key barber.id {
-          <BarberRow barber={barber} detail="Can be asked from {wording.rest_end_time(barber, until)}"/>
+          <BarberRow
+            barber={barber}
+            detail="Can be asked from {wording.rest_end_time(barber, until)}"
+          />
         }
       </ul>
     </details>

@@ -67,7 +67,7 @@ view BarberFields(edit draft: Draft<Details>) {
 
 view EarlierFields(edit draft: Draft<Earlier>) {
   <fieldset class="stack">
-    <legend>"From before the app"</legend>
+    <legend><strong>"From before the app"</strong></legend>
     <Field
       label="Last asked"
       hint="Their rest runs from 11:59 PM on this date. Leave out days that are in the app."

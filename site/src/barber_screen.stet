@@ -28,7 +28,12 @@ view BarberScreen(id: Text) at "/barbers/{id}" in Shell {
       if not @barber.note.is_blank() { <p class="note">{@barber.note}</p> }
     </hgroup>
     if @profile.may_edit and @profile.contact is some(contact) {
-      <BarberActions barber={@barber} contact={contact} earlier={@profile.earlier} may_delete={@profile.history.is_empty()}/>
+      <BarberActions
+        barber={@barber}
+        contact={contact}
+        earlier={@profile.earlier}
+        may_delete={@profile.history.is_empty()}
+      />
     }
   </header>
   if @profile.contact is some(contact) {
@@ -87,7 +92,13 @@ view BarberActions(barber: Volunteer, contact: Reach, earlier: Earlier, may_dele
     }
   </menus.Menu>
   if @is_editing {
-    details = Details { name: barber.name, rest_days: barber.rest_days, note: barber.note, contact, earlier }
+    details = Details {
+      name: barber.name,
+      rest_days: barber.rest_days,
+      note: barber.note,
+      contact,
+      earlier,
+    }
     <EditBarberDialog id={barber.id} details={details} on.close={@is_editing = false}/>
   }
 }

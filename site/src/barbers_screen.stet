@@ -49,6 +49,7 @@ view BarbersScreen() at "/barbers" in Shell {
   <header>
     <h1>"Barbers"</h1>
     if @is_coordinator {
+      <a class="button" href="/barbers/import"><Icon name={icons.file_up}/>"Import"</a>
       <button class="primary" on.click={@is_adding = true}>
         <Icon name={icons.plus}/>"Add a barber"
       </button>

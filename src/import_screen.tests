@@ -1,0 +1,185 @@
+// The figures here were worked out by hand, from `first_sheet`.
+import test_tabs { BrowserTab, css }
+import server/scenarios { TestClient, kill, start, wait }
+import ./account { joined, signed_in }
+import ./barbers { add_barber }
+import ./days { add_day, march }
+import ./forecasts { figures, suggested }
+import ./imports { first_sheet, id_of, import_sheet, names, sheet_with_problems }
+import ./invitations { ask }
+import ./main { play }
+import ./people
+
+with scenarios, test_tabs
+
+// Adds March 13 with two chairs, imports the first sheet, and returns the coordinator.
+pub fn start_with_first_sheet() -> TestClient {
+  coordinator = signed_in("admin")
+  add_day(coordinator, march(13))
+  import_sheet(coordinator, first_sheet)
+  coordinator
+}
+
+pub fn previewing(coordinator: TestClient, sheet: Str) -> BrowserTab {
+  tab = coordinator.open_tab("/barbers/import")
+  tab.type("Rows from a spreadsheet", sheet)
+  tab.click("Preview")
+  tab
+}
+
+// Gives each row as "Malik 2 New".
+pub fn outcomes(tab: BrowserTab) -> List<Text> {
+  tab.texts(css("td")).chunks(4).map(row => row[..3].join(" "))
+}
+
+fn details_in_row(tab: BrowserTab, row: Int) -> List<Text> {
+  tab.texts(css("tbody tr:nth-child({row}) li"))
+}
+
+pub fn listed(tab: BrowserTab) -> List<Text> {
+  tab.visit("/barbers")
+  tab.texts(css("td")).chunks(5).map(row => row.join(" | "))
+}
+
+test "a sheet that's pasted or chosen is previewed, and then gives each barber a rate and a rest" {
+  play(() => {
+    coordinator = signed_in("admin")
+    add_day(coordinator, march(13))
+    tab = coordinator.open_tab("/barbers")
+    tab.click("Import")
+    if each(true, false) {
+      tab.type("Rows from a spreadsheet", first_sheet)
+      tab.click("Preview")
+    } else {
+      tab.add_file("list.csv", "text/csv", "\u{feff}{first_sheet}\n".replace("\n", "\r\n"))
+      tab.type("Choose a CSV file", "list.csv")
+    }
+
+    expect outcomes(tab)
+      == ["Malik 2 New", "Rosa 3 New", "Theo 4 New", "Diaz, Nina 5 New", "Wanda 6 New"]
+    expect details_in_row(tab, 1)
+      == ["Phone: 555 0101", "Rest days: 30", "Last asked: Feb 20, 2027", "Came to: 3 of 4"]
+    expect names(coordinator) == []
+    tab.click("Confirm the import")
+    expect tab.address() == "/barbers"
+      and tab.is_visible("Imported: 5 new, 0 changed, 0 unchanged.")
+    if each(true, false) {
+      kill()
+      start([])
+    }
+
+    expect listed(tab) == [
+      "Diaz, Nina | Can be asked | Never | 4 weeks | New · 50%",
+      "Malik | Resting until Mar 22, 2027 | Feb 20, 2027 | 30 days | Came to 3 of 4 · 75%",
+      "Rosa | Can be asked | Feb 10, 2027 | 2 weeks | Came to 1 of 4 · 25%",
+      "Theo | Can be asked | Feb 10, 2027 | 1 week | Came to 2 of 2 · 100%",
+      "Wanda | Resting until Mar 1, 2027 | Feb 15, 2027 | 2 weeks | Came to 1 of 1 · 100%",
+    ]
+    tab.visit("/days/2027-03-13")
+    expect suggested(tab) == ["Diaz, Nina", "Rosa", "Theo"]
+    expect tab.texts(css(".forecast hgroup p")) == [
+      "That's everyone who can be asked now, and would bring the estimate to 1.75.",
+      "1 resting barber comes free in time, on Mar 1, 2027, 11:59 PM.",
+    ]
+    tab.click("Resting (2)")
+    expect tab.texts(css(".resting small"))[1] == "Can be asked from Mar 22, 2027, 11:59 PM"
+  })
+}
+
+test "a helper is offered no import" {
+  play(() => {
+    tab = joined("ann").open_tab("/barbers")
+    expect not tab.is_visible("Import")
+    tab.visit("/barbers/import")
+    expect tab.is_visible("Only a coordinator can import barbers.")
+      and not tab.is_visible("Preview")
+  })
+}
+
+test "a file that isn't UTF-8 is refused, and not read with the wrong accents" {
+  play(() => {
+    tab = signed_in("admin").open_tab("/barbers/import")
+    tab.add_file("list.csv", "text/csv", concat(["Name\nJos", [0xe9]]))
+    tab.type("Choose a CSV file", "list.csv")
+    expect tab.screen().contains("Save it as CSV UTF-8") and tab.count(css(".preview")) == 0
+  })
+}
+
+test "a sheet with tabs updates barbers, and the preview says what changes and what's kept" {
+  play(() => {
+    coordinator = start_with_first_sheet()
+    theo = id_of(coordinator, "Theo")
+    coordinator.send(Server.barbers.set_on_list(theo, false))
+    tab = previewing(
+      coordinator,
+      "came\tASKED\tname\trest days\tlast asked\n5\t6\tmalik\t7\t2027-01-05\n\t\tTheo\t21\t2027-02-25",
+    )
+    expect outcomes(tab) == ["Malik 2 Changed", "Theo 3 Changed"]
+    expect details_in_row(tab, 1) == [
+      "Phone: 555 0101",
+      "Rest days: 30",
+      "Last asked: Feb 20, 2027",
+      "Came to: 3 of 4 → 5 of 6",
+      "The longer rest is kept, and not the sheet's 7 days.",
+      "The later date is kept, and not the sheet's Jan 5, 2027.",
+    ]
+    expect details_in_row(tab, 2)[1..]
+      == ["Rest days: 7 → 21", "Last asked: Feb 10, 2027 → Feb 25, 2027", "Came to: 2 of 2"]
+    tab.click("Confirm the import")
+    rows = listed(tab)
+    expect rows[1]
+      == "Malik | Resting until Mar 22, 2027 | Feb 20, 2027 | 30 days | Came to 5 of 6 · 83%"
+    expect rows[3] == "Theo | Off the list | Feb 25, 2027 | 3 weeks | Came to 2 of 2 · 100%"
+    tab.click("Malik")
+    expect tab.is_visible("555 0101")
+
+    coordinator.send(Server.barbers.set_on_list(theo, true))
+    tab.visit("/days/2027-03-13")
+    tab.click("Resting (3)")
+    expect tab.texts(css(".resting small"))[1] == "Can be asked from Mar 18, 2027, 11:59 PM"
+  })
+}
+
+test "a sheet with problems can't be confirmed, and nor can one that's edited after its preview" {
+  play(() => {
+    tab = previewing(start_with_first_sheet(), sheet_with_problems)
+    expect tab.texts(css(".problems li")).map(it => Text(it.cut(':').0))
+      == ["Line 3", "Line 4", "Line 5", "Line 6", "Line 7", "Line 8"]
+    expect not tab.is_visible("Confirm the import")
+    tab.type("Rows from a spreadsheet", "Name\nOmar")
+    tab.click("Preview")
+    expect tab.is_visible("Confirm the import")
+    tab.type("Rows from a spreadsheet", "Name\nPia")
+    expect not tab.is_visible("Confirm the import")
+  })
+}
+
+test "a shared number, an invitation meanwhile and a lost reply don't stop an import or repeat it" {
+  play(() => {
+    coordinator = start_with_first_sheet()
+    tab = previewing(coordinator, "Name,Phone\nMal,(555) 0101")
+    expect tab.texts(css(".warnings li")) == ["Line 2: Mal has the same phone number as Malik."]
+    ask(joined("ann"), march(13), id_of(coordinator, "Rosa"))
+    tab.set_network(each(:ok, :lost_reply(1)))
+    tab.click("Confirm the import")
+    wait(10s)
+    expect tab.address() == "/barbers" and names(coordinator).size == 6
+  })
+}
+
+test "if the list has changed, confirming saves nothing and shows a fresh preview" {
+  play(() => {
+    coordinator = start_with_first_sheet()
+    tab = previewing(coordinator, "Name,Rest days\nOmar,14\nPia,14")
+    _ = add_barber(people.invited("bo", :coordinator).0, "Omar", rest_days: 7)
+    wait(3s)
+    expect outcomes(tab) == ["Omar 2 New", "Pia 3 New"]
+    tab.click("Confirm the import")
+    expect names(coordinator).size == 6 and tab.has_text(css("[role=alert]"), "nothing was saved")
+    expect outcomes(tab) == ["Omar 2 Changed", "Pia 3 New"]
+    expect details_in_row(tab, 1) == ["Rest days: 7 → 14"]
+    wait(1s)
+    tab.click("Confirm the import")
+    expect names(coordinator).size == 7
+  })
+}
