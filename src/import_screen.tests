@@ -6,9 +6,11 @@ import ./barbers { add_barber }
 import ./days { add_day, march }
 import ./forecasts { figures, suggested }
 import ./imports { first_sheet, id_of, import_sheet, names, sheet_with_problems }
-import ./invitations { ask }
+import ./invitations { ask, take_back_call }
 import ./main { play }
 import ./people
+import ./shelter { set_up_shelter }
+import ./turnouts { log_turnout }
 
 with scenarios, test_tabs
 
@@ -22,7 +24,7 @@ pub fn start_with_first_sheet() -> TestClient {
 
 pub fn previewing(coordinator: TestClient, sheet: Str) -> BrowserTab {
   tab = coordinator.open_tab("/barbers/import")
-  tab.type("Rows from a spreadsheet", sheet)
+  tab.paste("Rows from a spreadsheet", sheet)
   tab.click("Preview")
   tab
 }
@@ -181,5 +183,92 @@ test "if the list has changed, confirming saves nothing and shows a fresh previe
     wait(1s)
     tab.click("Confirm the import")
     expect names(coordinator).size == 7
+  })
+}
+
+// ## After an import
+
+test "an imported barber can be asked from the minute that their rest ends" {
+  play(() => {
+    (wanda, ann) = (id_of(start_with_first_sheet(), "Wanda"), joined("ann"))
+    wait(14h + 58m)
+    expect ask(ann, march(13), wanda) fails e and e.message.contains("is resting until")
+    wait(1m)
+    ask(ann, march(13), wanda)
+    expect figures(ann.open_tab("/days/2027-03-13")) == "Ask 3 more | 0 | 1 | 1 of 2"
+  })
+}
+
+test "invitations add to an earlier record, and the same sheet doesn't count it twice" {
+  play(() => {
+    (coordinator, ann) = (start_with_first_sheet(), joined("ann"))
+    (rosa, theo) = (id_of(ann, "Rosa"), id_of(ann, "Theo"))
+    for id in [copy rosa, copy theo] { ask(ann, march(13), id) }
+    day = ann.open_tab("/days/2027-03-13")
+    expect figures(day).ends_with("1.25 of 2")
+    coordinator.send(take_back_call(coordinator, march(13), theo))
+    day.reload()
+    expect suggested(day) == ["Diaz, Nina", "Theo"]
+    expect day.is_visible("Last asked Feb 10, 2027 · Came to 2 of 2")
+    day.close()
+
+    wait(24h * 12)
+    log_turnout(signed_in("ann"), march(13), rosa, :came)
+    wait(24h)
+    tab = previewing(signed_in("admin"), first_sheet)
+    expect outcomes(tab).map(it => it.ends_with(" Unchanged")) == List.filled(5, true)
+    rosas_row = "Rosa | Resting until Mar 15, 2027 | Mar 1, 2027 | 2 weeks | Came to 2 of 5 · 40%"
+    expect listed(signed_in("ann").open_tab("/"))[2] == rosas_row
+    tab.click("Confirm the import")
+    expect listed(tab)[2] == rosas_row
+  })
+}
+
+test "an earlier record can be entered under an invitation, cleared, or deleted with its barber" {
+  play(() => {
+    coordinator = start_with_first_sheet()
+    ask(joined("ann"), march(13), id_of(coordinator, "Diaz, Nina"))
+    tab = coordinator.open_tab("/barbers/{id_of(coordinator, "Diaz, Nina")}")
+    tab.click("Edit")
+    tab.type("Last asked", "2027-02-27")
+    tab.type("Days asked", "2")
+    tab.type("Days came", "0")
+    tab.click("Save")
+    tab.visit("/days/2027-03-13")
+    expect tab.texts(css(".roster .share")) == ["counts 0"]
+    add_day(coordinator, march(20))
+    tab.visit("/days/2027-03-20")
+    tab.click("Resting (3)")
+    expect tab.texts(css(".resting small"))[2] == "Can be asked from Mar 29, 2027, 9:00 AM"
+
+    tab.visit("/barbers/{id_of(coordinator, "Malik")}")
+    tab.click("Edit")
+    for field in ["Last asked", "Days asked", "Days came"] { tab.type(field, "") }
+    tab.click("Save")
+    tab.visit("/days/2027-03-13")
+    expect suggested(tab)[0] == "Malik" and tab.is_visible("Never asked · New")
+
+    tab.click("Rosa")
+    tab.click("More")
+    tab.click("Delete")
+    tab.click("Delete Rosa")
+    expect not names(coordinator).has("Rosa")
+
+    set_up_shelter(coordinator, "America/New_York")
+    expect listed(tab)[3].starts_with("Wanda | Resting until Mar 1, 2027 | Feb 15, 2027")
+    tab.visit("/days/2027-03-13")
+    tab.click("Resting (1)")
+    expect tab.is_visible("Can be asked from Mar 1, 2027, 11:59 PM shelter time")
+  })
+}
+
+test "a sheet of 1,000 barbers goes in, each with the longest note" {
+  play(() => {
+    coordinator = signed_in("admin")
+    rows = List.filled_by(1000, n => "Barber {n},{"é".repeat(500)}")
+    tab = previewing(coordinator, "Name,Note\n{rows.join("\n")}")
+    expect tab.is_visible("1,000 new, 0 changed, 0 unchanged. Nothing has been saved yet.")
+    tab.click("Confirm the import")
+    expect names(coordinator) == List.filled_by(1000, n => "Barber {n}")
   })
 }
