@@ -1,10 +1,12 @@
 import calls { Edit }
+import random { Rng }
 import tasks
 import server/scenarios { TestClient, kill, start, wait }
 import ./account { joined, signed_in }
 import ./barbers { Reach, add_barber }
-import ./days { february }
+import ./days { add_day, february, march }
 import ./earlier { Earlier, Flaw }
+import ./invitations { ask }
 import ./main { play }
 import ./people { invited }
 import ./profiles
@@ -220,5 +222,83 @@ test "a preview warns where a new barber has another's number or address, saved 
     // Nina isn't new, and having no number isn't sharing one.
     expect warnings_for(coordinator, "Nina,555 0101,\nPia,none,\nSol,,\nUma,,\nVic,555 01011,")
       == []
+  })
+}
+
+// ## Random sheets
+
+fn pick(edit rng: Rng, choices: [Str]) -> Text { choices[rng.below(choices.size)] }
+
+// A row that has counts and no date is a problem, unless a date is saved.
+fn draw_sheet(edit rng: Rng) -> Text {
+  var rows = List<Text>()
+  for spellings in [["Malik", "MALIK"], ["O'Neil", "o’neil"], ["Jo Ann", "Jo  ann"]] {
+    if rng.below(3) == 0 { continue }
+    rows.insert(
+      rng.below(rows.size + 1),
+      [
+        pick(edit rng, spellings),
+        pick(edit rng, ["", "555 0101", "555 0202"]),
+        pick(edit rng, ["", "A@example.com", "b@example.com"]),
+        pick(edit rng, ["", "0", "7", "28", "30"]),
+        pick(edit rng, ["", "Mornings", "\"One,\r\ntwo\""]),
+        pick(edit rng, ["", "2026-11-01", "2027-02-20", "2027-02-28", "2027-03-01"]),
+        pick(edit rng, [",", "0,0", "4,3", "2,2"]),
+      ].join(","),
+    )
+  }
+
+  "Name,Phone,Email,Rest days,Note,Last asked,Asked,Came\n{rows.join("\n")}"
+}
+
+// Reads each barber back from their own screen, in the order that they were added.
+fn everyone(coordinator: TestClient) -> List<(Listed, Moment?)> {
+  coordinator.send(Server.barbers.list()).map(it => {
+    profile = coordinator.send(Server.profiles.one(it.id))
+    (contact, earlier) = (profile.contact else never, profile.earlier)
+    details = Details { name: it.name, rest_days: it.rest_days, note: it.note, contact, earlier }
+    rest_end = if it.availability is :resting(until) { some(until) } else { none }
+    (Listed { id: it.id, details }, rest_end)
+  })
+}
+
+test "an import saves just its preview or nothing, ends no rest sooner, and does nothing if repeated" (
+  seed: u64,
+) {
+  set_time_limit(2m)
+  play(() => {
+    coordinator = signed_in("admin")
+    add_day(coordinator, march(13))
+    ask(coordinator, march(13), add_barber(coordinator, "Malik"))
+    var rng = random.new(seed)
+    for _ in 0..5 {
+      (sheet, before) = (draw_sheet(edit rng), everyone(coordinator))
+      shown = preview_of(coordinator, sheet)
+      reply = coordinator.post_call(Server.imports.confirm(sheet, Seen.of(shown.rows)))
+      after = everyone(coordinator)
+      expect reply.status() < 500 and (reply.status() == 200) == shown.problems.is_empty()
+      if reply.status() != 200 {
+        expect after == before
+        continue
+      }
+
+      var expected = before.map(it => it.0.details)
+      for row in shown.rows {
+        if row.before is some(listed) {
+          expected[before.find_where(it => it.0 == listed) else never] = row.after
+        } else {
+          expected.push(row.after)
+        }
+      }
+
+      expect after.map(it => it.0.details) == expected
+      for at, (_, rest_end) in before {
+        if rest_end is some(was) { expect after[at].1 is some(now) and now >= was }
+      }
+
+      expect preview_of(coordinator, sheet).rows.all(it => it.before?.details == it.after)
+      import_sheet(coordinator, sheet)
+      expect everyone(coordinator) == after
+    }
   })
 }

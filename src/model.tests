@@ -19,6 +19,7 @@ pub type Step =
   | add_day(day: Int, chairs: Int)
   | set_canceled(day: Int, is_canceled: Bool)
   | set_barber(barber: Int, wishes: Wishes)
+  | import_row(barber: Int, row: SheetRow)
   | ask(helper: Text, slot: Slot)
   | take_back(user: Text, slot: Slot)
   | set_reply(slot: Slot, reply: Reply)
@@ -33,6 +34,9 @@ pub data Wishes {
   earlier_day: Int? = none,            // Day 0 is the last of February.
   earlier_counts: (Int, Int)? = none,  // came and asked
 }
+
+// A blank cell is none.
+pub data SheetRow { rest_days: Int?, earlier_day: Int?, earlier_counts: (Int, Int)? }
 
 // These list every reply and turnout that was logged, with the latest last.
 pub data Request {
@@ -65,6 +69,10 @@ pub fn Model.allows(self, step: Step) -> Bool {
   match step {
     :pass(_) | :remove_walk_in(_) => true
     :set_barber(_, wishes) => (wishes.earlier_day else 0) <= @today()
+    :import_row(barber, row) => {
+      has_date = row.earlier_day is not none or @barbers[barber].earlier_day is not none
+      (row.earlier_day else 0) <= @today() and (has_date or (row.earlier_counts?.1 else 0) == 0)
+    }
     :add_day(day, _) => day >= @today()
     :set_canceled(day, is_canceled) => not is_canceled or @came_to(day) == 0
     :ask(_, slot) => @may_ask(slot)
@@ -83,6 +91,12 @@ pub fn Model.apply(edit self, step: Step) {
     :set_canceled(day, true) => _ = @canceled.add(day)
     :set_canceled(day, false) => @put_back_on(day)
     :set_barber(barber, wishes) => @barbers[barber] = wishes
+    :import_row(barber, row) => {
+      edit wishes = @barbers[barber]
+      if row.rest_days is some(days) and days > wishes.rest_days { wishes.rest_days = days }
+      wishes.earlier_day = [row.earlier_day, wishes.earlier_day].filter_map(it => it).max()
+      if row.earlier_counts is not none { wishes.earlier_counts = row.earlier_counts }
+    }
     :ask(helper, slot) => @requests.push(Request { slot, helper, at: @now })
     :take_back(_, slot) => {
       @take_backs.insert(0, (@request(slot) else never, @now))

@@ -8,10 +8,16 @@ import server/private_rows { Private }
 import server/saved_state
 import ../share/shares { one }
 import ./days { march }
+import ./earlier
+import ./entries
+import ./imports
 import ./invitations
-import ./model { Model, Slot, Step, Wishes, coordinator, last_day, most_earlier_days, whole }
+import ./model {
+  Model, SheetRow, Slot, Step, Wishes, coordinator, last_day, most_earlier_days, whole,
+}
 import ./profiles
 import ./roles { Role }
+import ./spreadsheet
 import ./state { Barber, Contact, EarlierRecord, Invitation }
 import ./turnouts
 
@@ -54,7 +60,7 @@ fn draw_step(edit rng: Rng, model: Model) -> Step {
   helper: Text = pick(edit rng, ["ann", "ann", "bo"])
   if not model.chairs.has(day) and rng.below(3) == 0 { return :add_day(day, 1 + rng.below(3)) }
   if model.canceled.has(day) and rng.below(3) == 0 { return :set_canceled(day, false) }
-  match rng.below(24) {
+  match rng.below(26) {
     0..=3 => :pass(pick(edit rng, [1, 59, 60, 599, 600, 86_340, 43_200, 86_399, 86_400]))
     4 if model.chairs.has(day) => :set_canceled(day, rng.below(4) > 0)
     5 => :set_barber(barber, draw_wishes(edit rng, model))
@@ -64,6 +70,7 @@ fn draw_step(edit rng: Rng, model: Model) -> Step {
     15 => :mark_absent(day)
     16 => :add_walk_in(anyone)
     17 => :remove_walk_in(anyone)
+    18..=19 => :import_row(barber, draw_row(edit rng, model))
     else => :ask(helper, anyone)
   }
 }
@@ -75,6 +82,15 @@ fn draw_wishes(edit rng: Rng, model: Model) -> Wishes {
   asked = rng.below(most_earlier_days + 1)
   if rng.below(3) > 0 { wishes.earlier_counts = (rng.below(asked + 1), asked) }
   wishes
+}
+
+fn draw_row(edit rng: Rng, model: Model) -> SheetRow {
+  Wishes { rest_days, earlier_day, earlier_counts, .. } = draw_wishes(edit rng, model)
+  SheetRow {
+    rest_days: if rng.below(3) == 0 { none } else { rest_days },
+    earlier_day: if rng.below(3) == 0 { none } else { earlier_day },
+    earlier_counts,
+  }
 }
 
 fn draw_day(edit rng: Rng, model: Model) -> Int {
@@ -115,7 +131,7 @@ fn Trial.play(edit self, step: Step) {
 // Returns the State after the step, or none if that's refused.
 fn Trial.attempt(self, step: Step) -> State? {
   user_id: Str = match step {
-    :add_day(_, _) | :set_canceled(_, _) | :set_barber(_, _) => coordinator
+    :add_day(_, _) | :set_canceled(_, _) | :set_barber(_, _) | :import_row(_, _) => coordinator
     :ask(user, _) | :take_back(user, _) => user
     else => "ann"
   }
@@ -142,15 +158,16 @@ fn carry_out(edit db: State, edit tx: Tx, step: Step) {
     :set_canceled(day, false) => days.put_back_on(edit db, march(day), tx.now)
     :set_barber(barber, Wishes { rest_days, is_on_list, earlier_day, earlier_counts }) => {
       id = id_of(barber)
-      earlier = EarlierRecord {
+      record = EarlierRecord {
         last_asked: earlier_day.map(date_of),
         came: earlier_counts?.0,
         asked: earlier_counts?.1,
       }
 
-      db.barbers.put(id, Barber { name: id, rest_days, is_on_list, earlier })
+      db.barbers.put(id, Barber { name: id, rest_days, is_on_list, earlier: record })
       db.contacts.put(id, Private(id, Contact { phone: "555 010{barber}" }))
     }
+    :import_row(barber, row) => import_row(edit db, edit tx, barber, row)
     :ask(_, slot) => invitations.invite(user, edit db, edit tx, march(slot.day), id_of(slot.barber))
     :take_back(_, slot) => invitations.undo(edit db, edit tx, march(slot.day), id_of(slot.barber))
     :set_reply(slot, reply) => {
@@ -170,6 +187,29 @@ fn carry_out(edit db: State, edit tx: Tx, step: Step) {
     :remove_walk_in(slot) =>
       turnouts.remove_walk_in(user, edit db, march(slot.day), id_of(slot.barber))
   }
+}
+
+fn import_row(edit db: State, edit tx: Tx, number: Int, row: SheetRow) {
+  id = id_of(number)
+  cells = [
+    row.rest_days.map(it => "{it}"),
+    row.earlier_day.map(it => "{date_of(it)}"),
+    row.earlier_counts.map(((came, asked)) => "{came},{asked}"),
+  ]
+  sheet = spreadsheet.read(
+    "Name,Rest days,Last asked,Came,Asked\n{id},{cells.map(it => it else "").join(",")}"
+  )
+  barber = barbers.find(db, id)
+  entry = entries.read(sheet.rows[0], barber.earlier.last_asked, db.date_at(tx.now)).entry
+    else fail calls.invalid("The row has a problem.")
+  details = barbers.Details {
+    name: id,
+    rest_days: barber.rest_days,
+    contact: Reach { phone: "555 010{number}" },
+    earlier: earlier.as_entered(barber.earlier),
+  }
+
+  imports.save(edit db, edit tx, [imports.row_for(2, entry, imports.Listed { id, details })])
 }
 
 // ## Comparing what's shown
