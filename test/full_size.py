@@ -11,7 +11,7 @@ import time
 import uuid
 from concurrent.futures import ThreadPoolExecutor
 
-BARBERS, DAYS, ASKED_TO_EACH_DAY, TAKE_BACKS = 300, 100, 30, 200
+BARBERS, DAYS, ASKED_TO_EACH_DAY, TAKE_BACKS, IMPORTED = 300, 100, 30, 200, 1000
 PORT = int(os.environ["PORT"])
 EMAIL, PASSWORD = "coordinator@example.com", "a-long-password"
 cookie = ""
@@ -74,6 +74,7 @@ def check(pool):
 
     check_putting_back_on(pool, ids)
     check_taking_back(pool, dates[0])
+    check_importing(pool, dates[0])
 
 
 def check_putting_back_on(pool, ids):
@@ -102,6 +103,34 @@ def check_taking_back(pool, date):
 
     assert len(must("profiles/one", id=barber)["take_backs"]) == TAKE_BACKS
     must("barbers/delete", id=barber, seen_name="Often a slip")
+
+
+def largest_sheet(letter, count):
+    """Every cell is at its limit, nearly all in characters that JSON makes six bytes of."""
+    last_asked = datetime.date.today() - datetime.timedelta(days=2)
+    address = f"{'a' * 64}@{'b' * 63}.{'c' * 63}.{'d' * 57}.org"
+    rows = [f"{n:04}{'é' * 96},{letter * 39}1,{address},999,{letter * 500},{last_asked},999,999" for n in range(count)]
+    return "\n".join(["Name,Phone,Email,Rest days,Note,Last asked,Asked,Came", *rows])
+
+
+def check_importing(pool, date):
+    settings = must("shelter/about")["settings"]
+    must("shelter/update", change={"was": settings, "now": settings | {"time_zone": "America/New_York"}})
+    listed = len(must("barbers/list"))
+    too_long = largest_sheet("é", IMPORTED + 1)
+    assert not call("imports/confirm", sheet=too_long, seen=must("imports/preview", sheet=too_long)["rows"])[0]
+
+    # The first sheet adds the barbers, and the second changes them all.
+    for letter in ["é", "\x01"]:
+        sheet = largest_sheet(letter, IMPORTED)
+        preview = must("imports/preview", sheet=sheet)
+        assert len(preview["rows"]) == IMPORTED and not preview["problems"]
+        replies = pool.map(lambda _: call("imports/confirm", sheet=sheet, seen=preview["rows"]), range(3))
+        assert sum(succeeded for succeeded, _ in replies) == 1
+        assert [barber["note"] for barber in must("barbers/list")[listed:]] == [letter * 500] * IMPORTED
+
+    others = must("plans/for_day", date=date)["others"]
+    assert sum(barber["rest_days"] == 999 and barber["availability"] != "free" for barber in others) == IMPORTED
 
 
 with tempfile.TemporaryDirectory() as folder, ThreadPoolExecutor(8) as pool:
