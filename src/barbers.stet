@@ -74,6 +74,10 @@ export mutation update(
 }
 
 pub fn details_of(db: State, staff: Staff, now: Moment, id: Str, barber: Barber) -> Details {
+  proved require db.barbers.row(id) == barber
+
+  claim is_saved(db, id, result)
+
   contact = reach(db, User.of_staff(staff), now, id) else panic("a coordinator sees every contact")
   Barber { name, rest_days, note, .. } = barber
   Details { name, rest_days, note, contact, earlier: earlier.as_entered(barber.earlier) }
@@ -108,15 +112,17 @@ pub fn find(db: State, id: Str) -> Barber {
 }
 
 // The rule on rests goes by the saved period, so that has to be the one that the barber chose.
-spec fn is_saved(db: State, id: Str, details: Details) -> Bool {
+pub spec fn is_saved(db: State, id: Str, details: Details) -> Bool {
   db.barbers.row(id) is some(barber)
     and (barber.name, barber.rest_days, barber.note)
       == (details.name, details.rest_days, details.note)
     and (barber.earlier.last_asked, barber.earlier.asked, barber.earlier.came)
       == (details.earlier.last_asked, details.earlier.asked, details.earlier.came)
+    and db.contacts.row(id)
+      == Private(id, Contact { phone: details.contact.phone, email: details.contact.email })
 }
 
-spec fn has_name_alone(db: State, id: Str, name: Str) -> Bool {
+pub spec fn has_name_alone(db: State, id: Str, name: Str) -> Bool {
   every other_id: Text {
     if other_id != id and db.barbers.row(other_id) is some(other) {
       state.name_key(other.name) != state.name_key(name)

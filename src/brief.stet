@@ -33,6 +33,22 @@ pub spec fn is_free(db: State, id: Str, barber: Barber, now: Moment) -> Bool {
   }
 }
 
+// Their rest period is no shorter, and each request that it ran from is still there, or later.
+pub spec fn rests_as_long(was: State, db: State, id: Str) -> Bool {
+  old_barber = was.barbers.row(id) else return true
+  barber = db.barbers.row(id) else return false
+  keeps_date = if old_barber.earlier.last_asked is some(old_date) {
+    barber.earlier.last_asked is some(date) and date >= old_date
+  }
+
+  barber.rest_days >= old_barber.rest_days
+    and keeps_date
+    and db.shelter.time_zone == was.shelter.time_zone
+    and every day: Date {
+      db.invitations.row((id, day)) == was.invitations.row((id, day))
+    }
+}
+
 // `invitations.invite` accepts just these barbers, and a day's line has just these.
 pub spec fn can_be_invited(db: State, id: Str, date: Date, now: Moment) -> Bool {
   barber = db.barbers.row(id) else return false
@@ -48,15 +64,21 @@ pub spec fn can_be_taken_back(db: State, id: Str, date: Date, now: Moment) -> Bo
     and not invitation.was_followed_up
 }
 
+// `latest` is the time of their latest invitation, or none if they have none.
+pub spec fn was_last_invited(db: State, id: Str, latest: Moment?) -> Bool {
+  moment = latest else return every date: Date { db.invitations.row((id, date)) is none }
+  (any date: Date { db.invitations.row((id, date))?.asked_at == moment }) and every date: Date {
+    if db.invitations.row((id, date)) is some(invitation) { invitation.asked_at <= moment }
+  }
+}
+
 // `latest` is the latest of their invitations and their earlier record, or none if they have
 // neither.
 pub spec fn was_last_asked(db: State, id: Str, latest: Moment?) -> Bool {
-  earlier = asked_earlier(db, id)
-  moment = latest
-    else return earlier is none and every date: Date { db.invitations.row((id, date)) is none }
-  was_asked_then = earlier == moment
-    or any date: Date { db.invitations.row((id, date))?.asked_at == moment }
-  was_asked_then and (earlier else moment) <= moment and every date: Date {
+  earlier = asked_earlier(db, id) else return was_last_invited(db, id, latest)
+  moment = latest else return false
+  if moment != earlier { return moment > earlier and was_last_invited(db, id, latest) }
+  every date: Date {
     if db.invitations.row((id, date)) is some(invitation) { invitation.asked_at <= moment }
   }
 }

@@ -21,6 +21,8 @@ pub data Reading { entry: Entry?, problems: List<Text> }
 
 // `saved_date` is the date in this barber's earlier record, which the row's counts may rely on.
 pub fn read(cells: Cells, saved_date: Date?, today: Date) -> Reading {
+  claim if result.entry is some(entry) { cells.under.get(:barber_name) == entry.name }
+
   var misfits = List<Heading>()
   name = cell(cells, :barber_name, edit misfits, it => Name.of(Text(it)))
   phone = cell(cells, :phone, edit misfits, it => Phone.of(Text(it)))

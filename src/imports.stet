@@ -1,8 +1,12 @@
-// Bringing in a sheet of barbers, which a coordinator previews and then confirms.
+// Bringing in a sheet of barbers, which a coordinator previews and then confirms. import_terms.stet
+// defines the words in the claims.
+part import_terms
+
 import calls { Seen }
 import time { Date }
 import server/backend { Now, Staff, Tx }
 import ./barbers { Details }
+import ./brief
 import ./doubles { Directory }
 import ./entries { Entry }
 import ./spreadsheet { Problem }
@@ -26,6 +30,10 @@ pub data Row {
 pub data Preview { rows: List<Row>, problems: List<Problem>, warnings: List<Problem> }
 
 export query preview(staff: Staff, db: State, now: Now, sheet: Text) -> Preview {
+  claim if succeeds {
+    every row in result.rows { row.starts_from(db) }
+  }
+
   (rows, problems) = plan(db, staff, now, sheet)
   saved = db.barbers.all().to_list().map(((id, it)) => barbers.details_of(db, staff, now, id, it))
   directory = Directory(saved + rows.map(row => row.after))
@@ -44,6 +52,15 @@ export mutation confirm(
   sheet: Text,
   seen: Seen<List<Row>>,
 ) {
+  claim if succeeds {
+    every row in seen.value { row.starts_from(old db) }
+  }
+
+  claim if succeeds { are_all_that_changed(seen.value, old db, db) }
+  claim if succeeds {
+    every id: Text { brief.rests_as_long(old db, db, id) }
+  }
+
   (rows, problems) = plan(db, staff, tx.now, sheet)
   seen.check_unchanged(
     rows,
@@ -58,23 +75,37 @@ export mutation confirm(
 
 // This is apart from `confirm` so that the random histories can call it, as they have no `Staff`.
 pub fn save(edit db: State, edit tx: Tx, rows: [Row]) {
+  proved require are_apart(rows) and every row in rows { row.starts_from(db) }
+
+  claim if succeeds { are_all_that_changed(rows, old db, db) }
+  claim if succeeds { are_valid_changes(old db, db, (old db).date_at(tx.now)) }
+
   today = db.date_at(tx.now)
-  for row in rows {
+  spec original = db
+  for done, row in rows {
+    invariant are_all_that_changed(rows[..done], original, db)
+    invariant are_valid_changes(original, db, today)
+
     id = row.before?.id else tx.new_id()
-    barbers.save(
-      edit db,
-      id,
-      row.after,
-      today,
-      is_on_list: db.barbers.get(id)?.is_on_list else true,
-    )
+    saved = db.barbers.get(id)
+    if row.before is none and saved is not none { panic("a new id isn't in use") }
+    barbers.save(edit db, id, row.after, today, is_on_list: saved?.is_on_list else true)
   }
 }
 
 fn plan(db: State, staff: Staff, now: Now, text: Str) -> (List<Row>, List<Problem>) {
+  claim every row in result.0 { row.starts_from(db) }
+  claim are_apart(result.0)
+
   (sheet, today) = (spreadsheet.read(text), db.date_at(now))
   var rows = List<Row>(), problems = sheet.problems, first_lines = Map<Text, Int>()
   for cells in sheet.rows {
+    invariant every row in rows {
+      row.starts_from(db) and first_lines.has(state.name_key(row.after.name))
+    }
+
+    invariant are_apart(rows)
+
     name = cells.under.get(:barber_name) else ""
     key = state.name_key(name)
     namesakes = db.barbers.all_with_key(it => it.name, key).to_list()

@@ -32,6 +32,8 @@ pub fn last_asked(db: State, barber_id: Str) -> Moment? {
 }
 
 pub fn last_invited(db: State, barber_id: Str) -> Moment? {
+  claim brief.was_last_invited(db, barber_id, result)
+
   invitations = db.invitations.all().under(barber_id).to_list()
   ((_, date), latest) = try invitations.max_by(((_, invitation)) => invitation.asked_at)
   prove db.invitations.row((barber_id, date))?.asked_at == latest.asked_at

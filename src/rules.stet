@@ -101,8 +101,7 @@ fn no_rest_is_shorter(before: State, after: State) -> Bool {
 fn check_barber_names(before: State, after: State, edit tx: saved_state.Tx) {
   are_apart = after.barbers.all_changes(before.barbers, (id, was, saved) => {
     barber = saved else return true
-    was?.name == barber.name
-      or after.barbers.all_with_key(it => it.name, name_key(barber.name)).keys().all(it => it == id)
+    was?.name == barber.name or after.is_only_one_called(id, barber.name)
   })
 
   kept_apart = tx.keeps_rule("a barber isn't given a name that another has", are_apart)
@@ -357,6 +356,16 @@ fn State.has_begun(self, date: Date, now: Moment) -> Bool {
 fn State.has_anyone_come(self, date: Date) -> Bool {
   @walk_ins.count_by(it => it.day, date) > 0
     or @invitations.all_with_key(it => it.day, date).values().any(it => it.turnout is :came)
+}
+
+fn State.is_only_one_called(self, id: Str, name: Str) -> Bool {
+  claim result == every other_id: Text {
+    if @barbers.row(other_id) is some(other) and name_key(other.name) == name_key(name) {
+      other_id == id
+    }
+  }
+
+  @barbers.all_with_key(it => it.name, name_key(name)).keys().all(it => it == id)
 }
 
 fn State.has_anyone_confirmed(self, date: Date) -> Bool {
