@@ -16,12 +16,12 @@ pub data Entry {
   earlier: Earlier = Earlier {},
 }
 
-// A row with any problems has no entry.
-pub data Reading { entry: Entry?, problems: List<Text> }
+// `misfits` are the cells that couldn't be read. A row that has any has no entry.
+pub data Reading { entry: Entry?, earlier: Earlier, misfits: List<Heading> }
 
-// `saved_date` is the date in this barber's earlier record, which the row's counts may rely on.
-pub fn read(cells: Cells, saved_date: Date?, today: Date) -> Reading {
+pub fn read(cells: Cells) -> Reading {
   claim if result.entry is some(entry) { cells.under.get(:barber_name) == entry.name }
+  claim (result.entry is none) == (result.misfits.size > 0)
 
   var misfits = List<Heading>()
   name = cell(cells, :barber_name, edit misfits, it => Name.of(Text(it)))
@@ -37,21 +37,24 @@ pub fn read(cells: Cells, saved_date: Date?, today: Date) -> Reading {
 
   if not cells.under.has(:barber_name) { misfits.insert(0, :barber_name) }
 
+  entry =
+    name.map(it => Entry { name: it, phone, email: address, rest_days, note, earlier: record })
+  Reading { entry: if misfits.is_empty() { entry } else { none }, earlier: record, misfits }
+}
+
+// `saved_date` is the date in this barber's earlier record, which the row's counts may rely on.
+pub fn Reading.problems(self, saved_date: Date?, today: Date) -> List<Text> {
+  claim result.size >= @misfits.size
+
   // A cell that couldn't be read isn't also called missing.
-  flaws = record.flaws(today).filter(flaw => match flaw {
-    :missing_date => saved_date is none and not misfits.has(:last_asked)
-    :missing_asked => not misfits.has(:asked)
-    :missing_came => not misfits.has(:came)
+  flaws = @earlier.flaws(today).filter(flaw => match flaw {
+    :missing_date => saved_date is none and not @misfits.has(:last_asked)
+    :missing_asked => not @misfits.has(:asked)
+    :missing_came => not @misfits.has(:came)
     :future_date | :came_too_much => true
   })
 
-  problems = misfits.map(it => Text(advice(it))) + flaws.map(it => Text(it.message))
-  if name is some(it) and problems.is_empty() {
-    entry = Entry { name: it, phone, email: address, rest_days, note, earlier: record }
-    return Reading { entry, problems }
-  }
-
-  Reading { entry: none, problems }
+  @misfits.map(it => Text(advice(it))) + flaws.map(it => Text(it.message))
 }
 
 fn cell<T>(

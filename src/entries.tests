@@ -3,12 +3,15 @@ import ./earlier { Flaw }
 
 const headings = "Name,Phone,Email,Rest days,Note,Last asked,Asked,Came"
 
-fn reading(row: Str, saved_date: Date? = none) -> Reading {
-  read(spreadsheet.read("{headings}\n{row}").rows[0], saved_date, march(1))
+fn reading(row: Str) -> Reading { read(spreadsheet.read("{headings}\n{row}").rows[0]) }
+
+fn problems(row: Str, saved_date: Date? = none) -> List<Text> {
+  reading(row).problems(saved_date, march(1))
 }
 
 fn after(row: Str, saved: Details?) -> Details {
-  (reading(row, saved?.earlier.last_asked).entry else panic("that row has a problem")).over(saved)
+  expect problems(row, saved?.earlier.last_asked) == []
+  (reading(row).entry else never).over(saved)
 }
 
 fn malik() -> Details {
@@ -44,20 +47,21 @@ test "other cells replace what's saved, even with smaller counts" {
 test "counts may rely on a saved date, but not on a saved count" {
   expect after("Malik,,,,,,6,5", malik()).earlier
     == Earlier { last_asked: february(20), asked: 6, came: 5 }
-  expect reading("Malik,,,,,,6,5").problems == [Flaw.missing_date.message]
-  expect reading("Malik,,,,,,6", february(20)).problems == [Flaw.missing_came.message]
+  expect problems("Malik,,,,,,6,5") == [Flaw.missing_date.message]
+  expect problems("Malik,,,,,,6", february(20)) == [Flaw.missing_came.message]
 }
 
 test "the form's limits apply, and each of a row's problems is listed once" {
   (name, phone, note) = ("é".repeat(100), "5".repeat(40), "é".repeat(500))
-  expect reading("{name},{phone},a@b.org,999,{note},2027-03-01,999,999").problems == []
-  too_much = reading("{name}e,{phone}5,a@b,1000,{note}e,2027-02-30,1000,-1")
-  expect too_much == Reading { entry: none, problems: Heading.all.map(it => Text(advice(it))) }
-  expect reading(",555,,1.5,,2027-03-02,2,3").problems == [
+  expect problems("{name},{phone},a@b.org,999,{note},2027-03-01,999,999") == []
+  too_much = "{name}e,{phone}5,a@b,1000,{note}e,2027-02-30,1000,-1"
+  expect problems(too_much) == Heading.all.map(it => Text(advice(it)))
+  expect reading(too_much).entry is none
+  expect problems(",555,,1.5,,2027-03-02,2,3") == [
     advice(:barber_name),
     advice(:rest_days),
     Flaw.future_date.message,
     Flaw.came_too_much.message,
   ]
-  expect reading("Quinn,,,,,02/03/2027,2,x").problems == [advice(:last_asked), advice(:came)]
+  expect problems("Quinn,,,,,02/03/2027,2,x") == [advice(:last_asked), advice(:came)]
 }

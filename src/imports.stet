@@ -9,7 +9,7 @@ import ./barbers { Details }
 import ./brief
 import ./doubles { Directory }
 import ./entries { Entry }
-import ./spreadsheet { Problem }
+import ./spreadsheet { Cells, Problem, Sheet }
 import ./state { RestDays, State }
 
 // A barber as they're saved before the import.
@@ -34,7 +34,7 @@ export query preview(staff: Staff, db: State, now: Now, sheet: Text) -> Preview 
     every row in result.rows { row.starts_from(db) }
   }
 
-  (rows, problems) = plan(db, staff, now, sheet)
+  (rows, problems) = plan(db, staff, now, spreadsheet.read(sheet))
   saved = db.barbers.all().to_list().map(((id, it)) => barbers.details_of(db, staff, now, id, it))
   directory = Directory(saved + rows.map(row => row.after))
   warnings = rows.filter(row => row.before is none).flat_map(row => {
@@ -61,13 +61,29 @@ export mutation confirm(
     every id: Text { brief.rests_as_long(old db, db, id) }
   }
 
-  (rows, problems) = plan(db, staff, tx.now, sheet)
+  // Together, these say that importing the same sheet straight afterward changes nothing.
+  claim if succeeds { has_nothing_new(db, spreadsheet.read(sheet)) }
+  claim if succeeds and has_nothing_new(old db, spreadsheet.read(sheet)) {
+    every id: Text { is_untouched(old db, db, id) }
+  }
+
+  (rows, problems) = plan(db, staff, tx.now, spreadsheet.read(sheet))
   seen.check_unchanged(
     rows,
     message: "The list has changed since the preview, so nothing was saved.",
   )
   if problems.first() is some(problem) {
     fail calls.invalid("Nothing was saved. Line {problem.line}: {problem.message}")
+  }
+
+  // This step is for the last claim.
+  spec given = spreadsheet.read(sheet)
+  prove every at in 0..rows.size {
+    if has_nothing_new(db, given) { rows[at].before?.details == rows[at].after }
+  } by {
+    if has_nothing_new(db, given) and entries.read(given.rows[at]).entry is some(entry) {
+      changes_nothing(db, rows[at], entry)
+    }
   }
 
   save(edit db, edit tx, rows)
@@ -78,13 +94,13 @@ pub fn save(edit db: State, edit tx: Tx, rows: [Row]) {
   proved require are_apart(rows) and every row in rows { row.starts_from(db) }
 
   claim if succeeds { are_all_that_changed(rows, old db, db) }
-  claim if succeeds { are_valid_changes(old db, db, (old db).date_at(tx.now)) }
+  claim if succeeds { has_no_new_future_date(old db, db, (old db).date_at(tx.now)) }
 
   today = db.date_at(tx.now)
   spec original = db
   for done, row in rows {
     invariant are_all_that_changed(rows[..done], original, db)
-    invariant are_valid_changes(original, db, today)
+    invariant has_no_new_future_date(original, db, today)
 
     id = row.before?.id else tx.new_id()
     saved = db.barbers.get(id)
@@ -93,26 +109,28 @@ pub fn save(edit db: State, edit tx: Tx, rows: [Row]) {
   }
 }
 
-fn plan(db: State, staff: Staff, now: Now, text: Str) -> (List<Row>, List<Problem>) {
+fn plan(db: State, staff: Staff, now: Now, sheet: Sheet) -> (List<Row>, List<Problem>) {
   claim every row in result.0 { row.starts_from(db) }
   claim are_apart(result.0)
+  claim if result.1.is_empty() { are_read_from(result.0, sheet.rows) }
 
-  (sheet, today) = (spreadsheet.read(text), db.date_at(now))
+  today = db.date_at(now)
   var rows = List<Row>(), problems = sheet.problems, first_lines = Map<Text, Int>()
-  for cells in sheet.rows {
+  for done, cells in sheet.rows {
     invariant every row in rows {
       row.starts_from(db) and first_lines.has(state.name_key(row.after.name))
     }
 
     invariant are_apart(rows)
+    invariant if problems.is_empty() { are_read_from(rows, sheet.rows[..done]) }
 
     name = cells.under.get(:barber_name) else ""
     key = state.name_key(name)
     namesakes = db.barbers.all_with_key(it => it.name, key).to_list()
     before = namesakes.first()
       .map(((id, barber)) => Listed { id, details: barbers.details_of(db, staff, now, id, barber) })
-    reading = entries.read(cells, before?.details.earlier.last_asked, today)
-    var messages = reading.problems
+    reading = entries.read(cells)
+    var messages = reading.problems(before?.details.earlier.last_asked, today)
     if first_lines.get(key) is some(first) {
       messages.push("{name} is already on line {first}.")
     } else if not name.is_empty() {
@@ -124,9 +142,11 @@ fn plan(db: State, staff: Staff, now: Now, text: Str) -> (List<Row>, List<Proble
       messages.push("Two barbers are called {name}. Rename one of them first.")
     }
 
-    for message in messages { problems.push(Problem { line: cells.line, message }) }
+    problems.append(messages.map(message => Problem { line: cells.line, message }))
     if messages.is_empty() and reading.entry is some(entry) {
-      rows.push(row_for(cells.line, entry, before))
+      row = row_for(cells.line, entry, before)
+      prove state.name_key(row.after.name) == key and first_lines.has(key)
+      rows.push(row)
     }
   }
 

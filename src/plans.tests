@@ -200,8 +200,10 @@ fn import_row(edit db: State, edit tx: Tx, number: Int, row: SheetRow) {
     "Name,Rest days,Last asked,Came,Asked\n{id},{cells.map(it => it else "").join(",")}"
   )
   barber = barbers.find(db, id)
-  entry = entries.read(sheet.rows[0], barber.earlier.last_asked, db.date_at(tx.now)).entry
-    else fail calls.invalid("The row has a problem.")
+  reading = entries.read(sheet.rows[0])
+  problems = reading.problems(barber.earlier.last_asked, db.date_at(tx.now))
+  if problems.first() is some(problem) { fail calls.invalid(problem) }
+  entry = reading.entry else never
   details = barbers.Details {
     name: id,
     rest_days: barber.rest_days,

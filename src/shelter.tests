@@ -99,3 +99,18 @@ test "an earlier record's request is in its date's last minute, whatever the clo
   db = State { shelter: Shelter { time_zone } }
   expect db.last_minute_of(time.Date.parse(date) else never) == time.parse(expected)
 }
+
+// That an import ends no rest sooner is proved of dates, and rests on this.
+test "a later date's last minute is never sooner, at any change of any zone's clocks" {
+  set_time_limit(2m)
+  for time_zone in tzdata.names() {
+    db = State { shelter: Shelter { time_zone } }
+    var moment = time.parse("2010-01-01T00:00:00Z") else never
+    while db.zone().next_change(moment) is some(change) and time.date(change).year < 2030 {
+      minutes =
+        [-2, -1, 0, 1].map(days => db.last_minute_of(db.date_at(change).plus_days(days) else never))
+      expect (time_zone, minutes) == (time_zone, minutes.sorted())
+      moment = change
+    }
+  }
+}
