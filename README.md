@@ -2,7 +2,7 @@
 
 A shelter's list of volunteer barbers. For each haircut day it estimates how many will come, from their replies and their records, and suggests just enough more to ask. It lets nobody be asked during the rest period that they chose.
 
-A **coordinator** sets the days and keeps the list. **Helpers** press Ask, which logs the invitation and brings up the barber's number and a message to send. They then log the reply, and on the day, who turned up. A coordinator can take back an invitation that was logged by mistake. If a canceled day is put back on, its screen shows whom to tell. [NOTES.md](NOTES.md) has the rules, and the question that's still open.
+A **coordinator** sets the days and keeps the list, which they can import from a spreadsheet, with each barber's record from before the app. **Helpers** press Ask, which logs the invitation and brings up the barber's number and a message to send. They then log the reply, and on the day, who turned up. A coordinator can take back an invitation that was logged by mistake. If a canceled day is put back on, its screen shows whom to tell. [NOTES.md](NOTES.md) has the rules.
 
 ## Starting it
 
@@ -15,7 +15,8 @@ Open http://127.0.0.1:8081 and sign in with those, as the first coordinator. Inv
 ## What's proved
 ### Of every change that the server can make
 These are in src/rules.stet, and are also checked as each change is saved.
-- An invitation is only added once the barber's rest period has passed since each of their other invitations, whichever day those were for.
+- An invitation is only added once the barber's rest period has passed since each of their other invitations, whichever day those were for, and since the date in their earlier record.
+- An earlier record isn't given a date after today.
 - An invitation says which account logged it and when. Only a coordinator can remove it, while its day is open, and only if it has never had a reply or a turnout.
 - Nothing that a helper does removes an invitation or shortens a rest.
 - Removing an invitation saves a true record of it, with who took it back and when. That's never edited, and goes just when its barber is deleted.
@@ -26,49 +27,60 @@ These are in src/rules.stet, and are also checked as each change is saved.
 - A barber isn't given a name that another has. Which spellings count as the same name is only tested.
 
 ### Of what a coordinator does
-- Adding or editing a barber saves the name, the rest period and the note that were sent. Taking them off the list or putting them back keeps those, and none of these changes anyone else's (src/barbers.stet).
+- Adding or editing a barber saves the name, the rest period, the note, the number, the address and the earlier record that were sent. Taking them off the list or putting them back keeps their name, rest period, note and earlier record, and none of these changes those of anyone else (src/barbers.stet).
 - Adding or editing a day saves the chairs and the hours that were sent. Canceling it or putting it back on keeps those, and none of these changes another day's (src/days.stet).
 - Canceling a day or putting it back on changes nobody's rest, turn or turnout. The only replies that change are the confirmations for a canceled day that hasn't passed, which become unanswered when it's put back on. Just that day's barbers are then saved as needing to be told, if they're unanswered and have no turnout.
 - An invitation that's still the one that they saw is taken back exactly when its day is open and it has never had a reply or a turnout. That changes no other invitation (src/invitations.stet).
 
+### Of an import
+These are in src/imports.stet, and src/import_terms.stet defines their words.
+- A preview's old values are the saved ones, and nobody has the name of a barber whom it calls new.
+- An import that's accepted saves the new values of each row that was confirmed, over just the old values that the row showed. Those barbers stay on or off the list, and nothing else changes. That a refused one saves nothing is the store's job.
+- It shortens nobody's rest period, neither clears the date in an earlier record nor makes it sooner, and leaves the invitations and the time zone as they are.
+- If the same sheet is imported again before anything else changes, no barber's details change.
+
+Reading the sheet is only tested: its cells, its problems and its warnings. So is which of the other values a row replaces, and that a sheet with no problems is accepted.
+
 ### Of what a helper is sent
 These run from the saved rows to the queries' results (src/plans.stet, src/barbers.stet and src/profiles.stet), and to what Ask accepts (src/invitations.stet). src/brief.stet defines their words.
-- Ask accepts a barber exactly when they're on the list, have rested, and aren't on the day yet, and the day is still open. A day's line has exactly those barbers, once each, with the longest wait first.
+- Ask accepts a barber exactly when they're on the list, have rested since their invitations and their earlier record, and aren't on the day yet, and the day is still open. A day's line has exactly those barbers, once each, with the longest wait first.
 - A day's estimate counts a confirmed barber as one, a refusal as none, and an unanswered invitation at the barber's rate. Once their turnout is recorded, that counts instead, and a walk-in counts as one.
-- That rate is the share of their settled past invitations that they came to, rounded up to a billionth, or half if there are none. In a day's line, in the list of barbers and on a barber's own screen, their record, their rate, when they were last asked and whether they're free all agree with the saved invitations.
-- A barber's screen is sent every record of their take-backs, as it was saved. Their order is only tested.
+- That rate is the share of their settled past invitations that they came to, with their earlier record's counts added, rounded up to a billionth, or half if there are none. In a day's line, in the list of barbers and on a barber's own screen, their record, their rate, when they were last asked and whether they're free all agree with the saved invitations and earlier record.
+- A barber's screen is sent their earlier record and every record of their take-backs, as those were saved. The take-backs' order is only tested.
 - The number suggested is the fewest from the front of the line that would fill the chairs, or all of them if that's still too few. The first screen's estimate and suggestions for a day are those of the day's own screen.
 
 ### Of phone numbers and email addresses
-A barber's saved number and address make no difference to what a helper is sent for a day's screen or a barber's, or to a refusal, unless that barber has an invitation for today or later (src/privacy.stet). The compiler checks that nothing else opens them, apart from a coordinator's edit (src/main.stet).
+A barber's saved number and address make no difference to what a helper is sent for a day's screen or a barber's, or to a refusal, unless that barber has an invitation for today or later (src/privacy.stet). The compiler checks that nothing else opens them, apart from a coordinator's edit, preview or import (src/main.stet).
 
 ### Where the proofs stop
-- **Today's date.** The proofs take the server's clock as it is, and the claims and the code get the date at the shelter from the same function, `State.date_at`. That's only tested.
+- **Today's date.** The proofs take the server's clock as it is, and the claims and the code get the date at the shelter from the same function, `State.date_at`. That's only tested. So is `State.last_minute_of`, which gives both of them 11:59 PM on a date, and that a later date never gives a sooner time.
 - **A helper can see the number of any barber who can be asked.** They have to press Ask, which logs an invitation in their name. Nothing stops them from keeping a number, or a coordinator from typing one into a barber's note.
 - **A new export in src/plans.stet or src/profiles.stet could call that file's query itself,** with another time than the server's, and get a hidden number. The compiler only refuses that in other files.
-- **Taking back is on trust.** A coordinator says that the barber wasn't contacted, and the app can't check that. Nor can the app know about any request that nobody logs.
+- **Taking back is on trust.** A coordinator says that the barber wasn't contacted, and the app can't check that. Nor can the app know about any request that nobody logs, or tell whether an earlier record counts a day that's in the app too.
 - **A confirmation is as old as its logging.** If a helper logs one after a day is back on, the app can't tell that the barber gave it before. Nor does it know which days an earlier release put back on.
-- **A rest belongs to an entry on the list.** Someone who is listed as both Mike and Michael has two.
+- **A rest belongs to an entry on the list.** Someone who is listed as both Mike and Michael has two. An import only warns of that if they share a number or an address.
 - **A helper's name is what they say it is.** The screens show an account's current name, which its owner can change to anyone's.
 - **A suggestion is true when it's sent.** If another helper asks that barber first, Ask refuses.
 - **The libraries.** The proofs take Stet's word for its store, and for who is signed in. They say nothing of a call that panics, and the rules on changes don't cover rows that an earlier release saved.
 
 ## What's only checked at run time
-- Names, chairs and rest periods are within their limits, which is checked as each request is read.
+- Names, chairs, rest periods and earlier counts are within their limits, which is checked as each request is read.
+- An earlier record has both counts or neither, with came at most asked, and a date if asked is above 0. That's checked as each one is made.
+- An imported barber's new id isn't one that's in use.
 
 ## What's only tested
-- The rest of what the queries send: the order of ties, which days and guests are listed, the counts on a past day, the mention of a sooner day, and that a helper who may see a number is sent it. src/plans.tests plays random histories in three time zones, and compares these, and all the figures above, with a plain version of the app (src/model.tests).
+- The rest of what the queries send: the order of ties, which days and guests are listed, the counts on a past day, the mention of a sooner day, who comes free in time for a short day, the times by the shelter's clock, and that a helper who may see a number is sent it. src/plans.tests plays random histories in three time zones, and compares these, and all the figures above, with a plain version of the app (src/model.tests).
 - That a reply or a turnout which should be allowed is accepted and saved, who is offered an invitation's message, and who is shown as needing to be told that a day is back on, on the same histories.
-- That a coordinator's other changes are accepted when they should be, and that a barber's number and address are saved as typed.
+- That a coordinator's other changes are accepted when they should be.
 - All that the screens draw from those results, including the rounding and the time that a rest ends. The page tests compare figures and lists with answers that were worked out by hand.
-- That people who act at once get the answers that they would by taking turns (src/races.tests), and that an invitation is saved once through lost replies, crashes and a restart.
+- That people who act at once get the answers that they would by taking turns (src/races.tests and src/imports.tests), that an invitation is saved once through lost replies, crashes and a restart, and that an import is through a lost reply.
 - Signing in, what strangers and those who have left are refused, that no mutation gives away or copies a hidden number or address, and that no route gives away a helper's email address.
-- The built server with 300 barbers, 100 coming days and 3,000 invitations, a day that's put back on with 300 confirmations, and 200 take-backs for one barber, each sent four times at once.
+- The built server with 300 barbers, 100 coming days and 3,000 invitations, a day that's put back on with 300 confirmations, 200 take-backs for one barber, each sent four times at once, and imports of 1,000 barbers with every cell at its limit.
 
 ## Where things are
 src/ is the server. Start at state.stet, rules.stet, brief.stet and access.stet. site/src/ is the page, which starts at app.stet.
 
-The page uses Stet's look, data table, dialogs, menus, toasts, combobox, avatars and icons. A day's barbers and the team are plain lists and not data tables, since their rows are mostly buttons, in a fixed order. A day's two lists aren't in tabs, since a helper needs to see both at once.
+The page uses Stet's look, data table, dialogs, menus, toasts, combobox, file button, avatars and icons. A day's barbers and the team are plain lists and not data tables, since their rows are mostly buttons, in a fixed order. A day's two lists aren't in tabs, since a helper needs to see both at once. An import's preview isn't a diff view, since it compares a barber's fields and not lines of text. Its file is read in the page, so it needs no upload list.
 
 ## Putting it online
 Stet's pages are experimental. Run `stet accept` whenever the saved types change.
