@@ -146,6 +146,7 @@ fn plan(db: State, staff: Staff, now: Now, sheet: Sheet) -> (List<Row>, List<Pro
     if messages.is_empty() and reading.entry is some(entry) {
       row = row_for(cells.line, entry, before)
       prove state.name_key(row.after.name) == key and first_lines.has(key)
+      prove row.starts_from(db)
       rows.push(row)
     }
   }
