@@ -1,7 +1,7 @@
 # Notes
 
 ## Open questions
-There are none.
+- **Should a helper's search find a barber by a number or an address that's hidden from them?** The ticket on searching has helpers use it, and doesn't mention the rule that hides those. For now that rule wins, since a search would let a helper work out any number a digit at a time. So a helper can find whoever has an invitation for today or later, which covers every reply that they can still log. A coordinator can find anyone.
 
 ## Rules that always hold
 
@@ -9,7 +9,7 @@ There are none.
 - Nobody sees anything without signing in, and nobody gets an account unless a coordinator invites them. Barbers have no accounts.
 - **Helpers** see the days, the barbers and their records. They log invitations, replies and who turned up.
 - **Coordinators** do all that. Only they take an invitation back, set the dates and the chairs, keep the list of barbers with their rest periods and earlier records, preview or import a sheet, set the shelter's name and time zone, and manage accounts.
-- A helper sees a barber's phone number and email address only while that barber has an invitation for today or a later day.
+- A helper sees a barber's phone number and email address only while that barber has an invitation for today or a later day. Only then does their search go by those.
 
 ### Asking
 - A rest begins when an invitation is logged, whatever the reply, and lasts the barber's number of days times 24 hours.
@@ -38,6 +38,11 @@ There are none.
 - If confirming would now save anything other than what the preview showed, nothing is saved, and a fresh preview is shown.
 - A new name adds a barber, in row order, with the form's defaults for blank cells. A name that's repeated in the sheet is a problem on its later line.
 - A name that a barber already has updates that barber. Their spelling stays, and so does being on or off the list. A blank cell changes nothing, the longer rest period and the later date are kept, and other cells replace what's saved, counts included.
+
+### Searching the list of barbers
+- A search by number or address never finds a barber whose saved one doesn't match, unless the search by name, status and date last asked finds them.
+- Every search finds whoever that one finds. Those who match by number or address are added, each barber is listed once, and the whole list is searched.
+- Searching saves nothing, and begins nobody's rest.
 
 ### Putting a canceled day back on
 - Each confirmed invitation becomes unanswered, so on an open day no confirmation from before the cancellation counts. Refusals and turnouts stand.
@@ -83,3 +88,7 @@ There are none.
 - A row's counts may rely on a date that's already saved. One count without the other is a problem, even if both are saved.
 - A preview warns where a new barber has the phone digits or email address of another, saved or in the sheet, and names up to three. That stops nothing, even if it only becomes so after the preview.
 - A preview shows all of each barber's details, so any edit to one who is in the sheet brings a fresh preview. Taking them off the list or putting them back doesn't.
+- A search on the list of barbers is for a number if it has at least four digits, and nothing else but spaces and + - . ( ). It matches a number whose digits have its digits together and in order. It also matches if it ends with all of a saved number's digits, less their leading zeros, so long as that leaves at least seven.
+- A search that has an @ is for an address. It matches one that contains it, in any capitals, and spaces around it are ignored.
+- A no-break space counts as a space in a search, and the digits of any script count as digits. All the digits in a barber's Phone are one number, including any extension.
+- While a helper's search is for a number or an address, the screen says whom that can find.
