@@ -16,6 +16,7 @@ import ./access
 import ./barbers
 import ./imports
 import ./people
+import ./phone_book
 import ./plans
 import ./privacy
 import ./profiles
@@ -31,11 +32,13 @@ claim never uses access.contact except [
   barbers.update,
   imports.preview,
   imports.confirm,
+  phone_book.list,
   plans.for_day,
   profiles.one,
 ]
 
-// Those two queries believe it too, so no other file's exports may call them.
+// Those three queries believe it too, so no other file's exports may call them.
+claim never uses phone_book.list except [phone_book.add_routes]
 claim never uses plans.for_day except [plans.add_routes]
 claim never uses profiles.one except [profiles.add_routes]
 

@@ -6,6 +6,7 @@ import server/backend { Now, User }
 import server/private_rows { Private }
 import ./access
 import ./barbers
+import ./phone_book
 import ./plans
 import ./profiles
 import ./state { Contact, State }
@@ -62,6 +63,29 @@ pub fn day_screen_keeps_secret(
   everyone_again = volunteers.everyone(db, now)
   prove identical(everyone, everyone_again)
   after = plans.for_day(user, db, now, date) catch _ { return proof_only(false) }
+  proof_only(may_see or identical(before, after))
+}
+
+pub fn phone_book_keeps_secret(
+  edit db: State,
+  user: User,
+  now: Now,
+  other: Secret,
+) -> ProofOnly<Bool> fails nothing {
+  claim result
+
+  today = db.date_at(now)
+  before = phone_book.list(user, db, now) catch _ { return proof_only(false) }
+  spec original = db
+  db.contacts.put(other.barber_id, other.contact)
+  spec may_see = access.may_see_contact(db, user, other.barber_id, today)
+  prove every id: Text {
+    may_see or barbers.reach(original, user, now, id) == barbers.reach(db, user, now, id)
+  } by {
+    reach_is_the_same(original, db, user, now, id, other.barber_id)
+  }
+
+  after = phone_book.list(user, db, now) catch _ { return proof_only(false) }
   proof_only(may_see or identical(before, after))
 }
 

@@ -8,6 +8,7 @@ import ./days
 import ./imports
 import ./invitations
 import ./people
+import ./phone_book
 import ./plans
 import ./profiles
 import ./reset
@@ -35,6 +36,7 @@ pub fn add(edit router: backend.Router) {
   router.with(http.Options { max_body: max_import_bytes }, group => imports.add_routes(edit group))
   invitations.add_routes(edit router)
   people.add_routes(edit router)
+  phone_book.add_routes(edit router)
   plans.add_routes(edit router)
   profiles.add_routes(edit router)
   reset.add_routes(edit router)
