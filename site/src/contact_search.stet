@@ -1,0 +1,60 @@
+// Searching by the number or the address that a reply came from.
+import unicode
+import ../../src/barbers { Reach }
+
+const fewest_digits_to_search = 4
+const fewest_digits_after_a_country_code = 7
+
+pub type Search = number(digits: Text) | address(part: Text)
+
+// Returns none if what was typed is for neither.
+pub fn read(typed: Str) -> Search? {
+  if typed.has('@') { return some(:address(unicode.trim(typed).lower_ascii())) }
+  for character in typed.chars {
+    if not can_be_in_a_number(character) { return none }
+  }
+
+  digits = digits_of(typed)
+  if digits.size >= fewest_digits_to_search { some(:number(digits)) } else { none }
+}
+
+fn can_be_in_a_number(character: Char) -> Bool {
+  unicode.is_digit(character) or character.is_space() or character is '+' | '-' | '.' | '(' | ')'
+}
+
+fn digits_of(text: Str) -> Text {
+  var digits = ""
+  for character in text.chars {
+    if unicode.digit_value(character) is some(digit) { digits.add("{digit}") }
+  }
+
+  digits
+}
+
+pub fn Search.matches(self, contact: Reach) -> Bool {
+  match self {
+    :number(digits) => is_same_number(digits, digits_of(contact.phone))
+    :address(part) => contact.email is some(address) and "{address}".contains(part)
+  }
+}
+
+// Both are just digits.
+fn is_same_number(typed: [u8], saved: [u8]) -> Bool {
+  // The saved digits have the typed ones together, or the typed ones end with seven or more that
+  // are all of the saved ones but their leading zeros.
+  claim result
+    == ((any at in 0..=saved.size - typed.size { saved[at..at + typed.size] == typed })
+      or any zeros in 0..=saved.size - 7 {
+        saved[..zeros].all(digit => digit == '0')
+          and saved[zeros] != '0'
+          and typed.ends_with(saved[zeros..])
+      })
+
+  // A reply isn't put down to a barber whose number lacks the last seven digits that it came from.
+  claim if result { saved.contains(typed[max(0, typed.size - 7)..]) }
+
+  // A phone that shows a country code leaves out the zeros that follow it.
+  significant = saved[saved.find_where(digit => digit != '0') else saved.size..]
+  saved.contains(typed)
+    or (significant.size >= fewest_digits_after_a_country_code and typed.ends_with(significant))
+}
