@@ -1,6 +1,7 @@
 // Searching by the number or the address that a reply came from.
 import unicode
 import ../../src/barbers { Reach }
+import ../../src/phone_book { Listing }
 
 const fewest_digits_to_search = 4
 const fewest_digits_after_a_country_code = 7
@@ -31,7 +32,13 @@ fn digits_of(text: Str) -> Text {
   digits
 }
 
-pub fn Search.matches(self, contact: Reach) -> Bool {
+// Maps the id of each barber whom this finds to what was typed.
+pub fn found_by(typed: Str, listings: [Listing]) -> Map<Text, Text> {
+  search = read(typed) else return Map()
+  Map.of(listings.filter(it => search.matches(it.contact)), it => (it.barber_id, Text(typed)))
+}
+
+fn Search.matches(self, contact: Reach) -> Bool {
   match self {
     :number(digits) => is_same_number(digits, digits_of(contact.phone))
     :address(part) => contact.email is some(address) and "{address}".contains(part)
