@@ -15,6 +15,7 @@ import ./invitations
 import ./model {
   Model, SheetRow, Slot, Step, Wishes, coordinator, last_day, most_earlier_days, whole,
 }
+import ./phone_book
 import ./profiles
 import ./roles { Role }
 import ./spreadsheet
@@ -305,6 +306,9 @@ fn Trial.compare_barber(self, barber: Int) {
   in_app = profile.history.count(it => it.request?.is_in_record == true)
   expect in_app + (profile.earlier.asked else 0) == shown.record.asked
   expect profile.contact?.phone == @phone_for_helper(barber)
+  listings = phone_book.list(fake_user("ann"), @db, @now())
+  expect listings.first_where(it => it.barber_id == shown.id)?.contact.phone
+    == @phone_for_helper(barber)
 
   take_backs = @model.take_backs.filter(((request, _)) => request.slot.barber == barber)
   expect profile.take_backs.map(it => (it.date, it.asked_by, it.asked_at, it.taken_at))

@@ -129,6 +129,9 @@ def check_importing(pool, date):
         assert sum(succeeded for succeeded, _ in replies) == 1
         assert [barber["note"] for barber in must("barbers/list")[listed:]] == [letter * 500] * IMPORTED
 
+    contacts = [listing["contact"] for listing in must("phone_book/list")[listed:]]
+    assert [(it["phone"], len(it["email"])) for it in contacts] == [("\x01" * 39 + "1", 254)] * IMPORTED
+
     others = must("plans/for_day", date=date)["others"]
     assert sum(barber["rest_days"] == 999 and barber["availability"] != "free" for barber in others) == IMPORTED
 
