@@ -20,7 +20,11 @@ export query list(user: User, db: State, now: Now) -> List<Listing> {
     listing.is_saved(db) and access.may_see_contact(db, user, listing.barber_id, today)
   }
 
-  db.barbers.all().keys().filter_map(id => {
-    some(Listing { barber_id: id, contact: try barbers.reach(db, user, now, id) })
-  })
+  db.barbers.all().keys().map(id => listing_for(db, user, now, id)).filter_map(it => it)
+}
+
+fn listing_for(db: State, user: User, now: Moment, barber_id: Str) -> Listing? {
+  claim if result is some(listing) { listing.barber_id == barber_id and listing.is_saved(db) }
+
+  Listing { barber_id, contact: try barbers.reach(db, user, now, barber_id) }
 }

@@ -34,6 +34,12 @@ fn digits_of(text: Str) -> Text {
 
 // Maps the id of each barber whom this finds to what was typed.
 pub fn found_by(typed: Str, listings: [Listing]) -> Map<Text, Text> {
+  claim every id: Text {
+    result.has(id)
+      == (read(typed) is some(search)
+        and listings.any(it => it.barber_id == id and search.matches(it.contact)))
+  }
+
   search = read(typed) else return Map()
   Map.of(listings.filter(it => search.matches(it.contact)), it => (it.barber_id, Text(typed)))
 }
@@ -62,6 +68,15 @@ fn is_same_number(typed: [u8], saved: [u8]) -> Bool {
 
   // A phone that shows a country code leaves out the zeros that follow it.
   significant = saved[saved.find_where(digit => digit != '0') else saved.size..]
+  spec last = typed[max(0, typed.size - 7)..]
+  prove every at in 0..=saved.size {
+    if appears_at(saved, typed, at) { appears_at(saved, last, at + typed.size - last.size) }
+  }
+
+  prove if significant.size >= 7 and typed.ends_with(significant) {
+    appears_at(saved, last, saved.size - 7)
+  }
+
   saved.contains(typed)
     or (significant.size >= fewest_digits_after_a_country_code and typed.ends_with(significant))
 }
