@@ -2,7 +2,7 @@
 
 A shelter's list of volunteer barbers. For each haircut day it estimates how many will come, from their replies and their records, and suggests just enough more to ask. It lets nobody be asked during the rest period that they chose.
 
-A **coordinator** sets the days and keeps the list, which they can import from a spreadsheet, with each barber's record from before the app. **Helpers** press Ask, which logs the invitation and brings up the barber's number and a message to send. They then log the reply, and on the day, who turned up. A coordinator can take back an invitation that was logged by mistake. If a canceled day is put back on, its screen shows whom to tell. [NOTES.md](NOTES.md) has the rules.
+A **coordinator** sets the days and keeps the list, which they can import from a spreadsheet, with each barber's record from before the app. **Helpers** press Ask, which logs the invitation and brings up the barber's number and a message to send. They then log the reply, and on the day, who turned up. If a reply has no name, the list of barbers can be searched by the number or the address that it came from. A coordinator can take back an invitation that was logged by mistake. If a canceled day is put back on, its screen shows whom to tell. [NOTES.md](NOTES.md) has the rules.
 
 ## Starting it
 
@@ -50,12 +50,18 @@ These run from the saved rows to the queries' results (src/plans.stet, src/barbe
 - The number suggested is the fewest from the front of the line that would fill the chairs, or all of them if that's still too few. The first screen's estimate and suggestions for a day are those of the day's own screen.
 
 ### Of phone numbers and email addresses
-A barber's saved number and address make no difference to what a helper is sent for a day's screen or a barber's, or to a refusal, unless that barber has an invitation for today or later (src/privacy.stet). The compiler checks that nothing else opens them, apart from a coordinator's edit, preview or import (src/main.stet).
+A barber's saved number and address make no difference to what a helper is sent for a day's screen, a barber's or the list's search, or to a refusal, unless that barber has an invitation for today or later (src/privacy.stet). The compiler checks that nothing else opens them, apart from a coordinator's edit, preview or import (src/main.stet).
+
+### Of a search by number or address
+- Each number and address that the page is sent to search by is that barber's saved one, and is one that the user may see (src/phone_book.stet).
+- The page picks out exactly those of them that match. A number matches exactly when its digits have the search's together and in order, or the search ends with seven or more digits that are all of the number's but its leading zeros. So a number never matches without the search's last seven digits, or all of them if there are fewer (site/src/contact_search.stet).
+
+Telling what a search is for, picking the digits out of a text and comparing addresses are only tested. So is that the page is sent every number that the user may see, that the table adds these barbers to those that it finds by their columns, and that a search changes nothing.
 
 ### Where the proofs stop
 - **Today's date.** The proofs take the server's clock as it is, and the claims and the code get the date at the shelter from the same function, `State.date_at`. That's only tested. So is `State.last_minute_of`, which gives both of them 11:59 PM on a date, and that a later date never gives a sooner time.
 - **A helper can see the number of any barber who can be asked.** They have to press Ask, which logs an invitation in their name. Nothing stops them from keeping a number, or a coordinator from typing one into a barber's note.
-- **A new export in src/plans.stet or src/profiles.stet could call that file's query itself,** with another time than the server's, and get a hidden number. The compiler only refuses that in other files.
+- **A new export in src/plans.stet, src/profiles.stet or src/phone_book.stet could call that file's query itself,** with another time than the server's, and get a hidden number. The compiler only refuses that in other files.
 - **Taking back is on trust.** A coordinator says that the barber wasn't contacted, and the app can't check that. Nor can the app know about any request that nobody logs, or tell whether an earlier record counts a day that's in the app too.
 - **A confirmation is as old as its logging.** If a helper logs one after a day is back on, the app can't tell that the barber gave it before. Nor does it know which days an earlier release put back on.
 - **A rest belongs to an entry on the list.** Someone who is listed as both Mike and Michael has two. An import only warns of that if they share a number or an address.
@@ -80,7 +86,7 @@ A barber's saved number and address make no difference to what a helper is sent 
 ## Where things are
 src/ is the server. Start at state.stet, rules.stet, brief.stet and access.stet. site/src/ is the page, which starts at app.stet.
 
-The page uses Stet's look, data table, dialogs, menus, toasts, combobox, file button, avatars and icons. A day's barbers and the team are plain lists and not data tables, since their rows are mostly buttons, in a fixed order. A day's two lists aren't in tabs, since a helper needs to see both at once. An import's preview isn't a diff view, since it compares a barber's fields and not lines of text. Its file is read in the page, so it needs no upload list.
+The page uses Stet's look, data table, dialogs, menus, toasts, combobox, file button, avatars and icons. A day's barbers and the team are plain lists and not data tables, since their rows are mostly buttons, in a fixed order. A day's two lists aren't in tabs, since a helper needs to see both at once. An import's preview isn't a diff view, since it compares a barber's fields and not lines of text. Its file is read in the page, so it needs no upload list. The list of barbers puts its toolbar together from the data table's parts, since the ready-made one can't label its search box.
 
 ## Putting it online
 Stet's pages are experimental. Run `stet accept` whenever the saved types change.
