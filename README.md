@@ -56,7 +56,7 @@ A barber's saved number and address make no difference to what a helper is sent 
 - Each number and address that the page is sent to search by is that barber's saved one, and is one that the user may see (src/phone_book.stet).
 - The page picks out exactly those of them that match. A number matches exactly when its digits have the search's together and in order, or the search ends with seven or more digits that are all of the number's but its leading zeros. So a number never matches without the search's last seven digits, or all of them if there are fewer (site/src/contact_search.stet).
 
-Telling what a search is for, picking the digits out of a text and comparing addresses are only tested. So is that the page is sent every number that the user may see, that the table adds these barbers to those that it finds by their columns, and that a search changes nothing.
+Telling what a search is for, getting its digits and the number's to that comparison, and comparing addresses are only tested. So is that the page is sent every number that the user may see, that the table adds these barbers to those that it finds by their columns, and that a search changes nothing.
 
 ### Where the proofs stop
 - **Today's date.** The proofs take the server's clock as it is, and the claims and the code get the date at the shelter from the same function, `State.date_at`. That's only tested. So is `State.last_minute_of`, which gives both of them 11:59 PM on a date, and that a later date never gives a sooner time.
