@@ -46,3 +46,36 @@ These follow NOTES.md or a gap that README.md names. I tried each, and each coul
    | 415 555 0103 / 628 555 0104 | +1 628 555 0104 |
    | (415) 555-0101 | +1 (415) 555‑0101, with the unseen direction marks and the no-break hyphen that some phones copy |
    | malik@fades.example | `Malik <malik@fades.example>` |
+
+## January 9, 2027, a second review, of 30903e6
+The code is the same as in the review above, so its findings still stand. I looked where it didn't.
+
+### What I tried
+- **Setting up and keeping it:** README.md's steps on a fresh clone, a release build, and data from three earlier commits, each killed and then upgraded. Also two servers on one folder, a missing folder, and a log that's cut short. I couldn't try `stet deploy docker` or a backup, since this machine lacks the tool for those.
+- **Accounts:** inviting an address twice, old links after a password change or a disabling, a helper who is disabled with a dialog open, restarts with a disabled or a new ADMIN_EMAIL, and a mail relay that's down.
+- **Sheets:** 3,000 random, properly quoted ones all came back cell for cell. Other encodings and separators were refused. A file with a million empty rows took 14 s to preview in Chromium.
+- **The page, in Chromium:** phones down to 320 pixels wide, double taps, a held Enter, a list that moves just before a press, Back and a reload with a form open, two-digit years, half-typed choices, hidden columns, and a day with 2,000 barbers on the list.
+
+I found one small bug, and none in the rests, the estimates or the saved data.
+
+### Bugs
+**1. Following README.md on a fresh clone, a helper's invitation link opens a blank page.** This only affects trying the app on your own machine. With nothing built yet, run README.md's command:
+
+    ADMIN_EMAIL=you@example.com ADMIN_PASSWORD=a-long-password stet run --watch
+
+Sign in at http://127.0.0.1:8081, invite ann@example.com under Team, and open the link that's printed in the terminal.
+
+- *The right answer* is the form "Choose a password". README.md gives these as the steps for adding helpers, who have no other way to get an account.
+- *What it did:* the link was `http://127.0.0.1:8080/reset#…`, and Chromium showed only the striped bar, with no form or message, even after 10 seconds. That happened on both of two fresh clones.
+- The same link with 8081 showed the form. The link also worked under plain `stet run`, and under `--watch` once plain `stet run` had been used in that folder.
+
+### For the owner to decide
+None of these breaks a rule in NOTES.md. I tried each, and each could hurt someone. The worst come first.
+
+1. **A coordinator who is disabled can get back in by an invitation that they sent earlier.** Dee invites a second address of hers as a coordinator, and is then disabled. The link still works, and gives her a coordinator's account. Team lists the invitation, but doesn't say who sent it.
+2. **After the haircuts are over, helpers are told to ask more barbers to them.** Take a day with two chairs, from 10 AM to 2 PM, where one barber came and one didn't. At 8 PM the first screen says "Ask 2 more", and the next day's screen says that today "is sooner, and still needs barbers". Ask is accepted, offers a message for 10 AM that day, and begins the barber's rest.
+3. **Changing a day's hours keeps its confirmations.** Malik confirms for 10 AM to 2 PM, and the hours become 6 PM to 9 PM. The screen still says "Every chair is taken", with no mark or message for telling him, as there is when a day is put back on.
+4. **An import takes a new volunteer for a former one with the same name.** Take Malik off the list, and import another Malik with another number. The preview shows the number changing, but not that he's off the list. The old number is replaced, and the new Malik stays off the list, so he's never suggested.
+5. **Each helper is asked to tell the same barber that a day is back on.** Ann copies the message, and presses No answer. Bo is then told "Please tell them", and is offered the same message. Nothing can be logged to stop that until the barber replies.
+6. **Any helper can change an old turnout, and the screens don't say who did.** Twenty days later, one press of Didn't come took a barber from 100% to 0%, with no question. At 0% he counts as none in every estimate until he confirms.
+7. **A barber is said to come free "in time" at 11:59 PM on the haircut day.** Import one who was last asked on 2027-02-13, with 28 days of rest. March 13's screen says to wait for a rest to end, and that "1 resting barber comes free in time, on Mar 13, 2027, 11:59 PM".
