@@ -1,5 +1,5 @@
 // The figures here were worked out by hand, from `first_sheet`.
-import test_tabs { BrowserTab, css }
+import test_tabs { BrowserTab, css, in_row }
 import server/scenarios { TestClient, kill, start, wait }
 import ./account { joined, signed_in }
 import ./barbers { add_barber }
@@ -183,6 +183,75 @@ test "if the list has changed, confirming saves nothing and shows a fresh previe
     wait(1s)
     tab.click("Confirm the import")
     expect names(coordinator).size == 7
+  })
+}
+
+// ## Stray quotes
+
+// Rosa's and Theo's notes are each a lone quote, for "same as above".
+const ditto_sheet = """
+  Name,Note,Phone,Rest days,Last asked
+  Malik,Prefers a text,415 555 0101,30,2027-02-20
+  Rosa,",415 555 0102,90,2027-02-20
+  Theo,",415 555 0103,7,2027-02-10
+  """
+
+// Gives the problems, and then the warnings.
+fn remarks(tab: BrowserTab) -> (List<Text>, List<Text>) {
+  (tab.texts(css(".problems li")), tab.texts(css(".warnings li")))
+}
+
+fn joined_rows(first: Int, last: Int, separator: Str) -> Text {
+  "Line {first}: A quoted cell holds a line break and a {separator}, so a stray quote may have joined rows. This row ends on line {last}."
+}
+
+test "ditto marks that join the rows of a sheet with tabs stop the import" {
+  play(() => {
+    coordinator = signed_in("admin")
+    (with_commas, line): (Str, Int) = each((ditto_sheet, 3), ("Name,Note\nRosa,\"\nTheo,\"", 2))
+    sheet = with_commas.replace(",", "\t")
+    tab = previewing(coordinator, sheet)
+    expect remarks(tab) == ([joined_rows(line, line + 1, "tab")], [])
+    expect not tab.is_visible("Confirm the import")
+    expect import_sheet(coordinator, sheet) fails e and e.message.starts_with("Nothing was saved.")
+    expect names(coordinator) == []
+  })
+}
+
+test "ditto marks that are quoted properly leave each barber their own rest" {
+  play(() => {
+    coordinator = signed_in("admin")
+    add_day(coordinator, march(13))
+    tab = previewing(coordinator, ditto_sheet.replace(",", "\t").replace(`"`, `""""`))
+    expect remarks(tab) == ([], [])
+    tab.click("Confirm the import")
+    expect names(coordinator) == ["Malik", "Rosa", "Theo"]
+    tab.visit("/days/2027-03-13")
+    tab.click("Resting (2)")
+    expect tab.has_text(in_row("Rosa", css("small")), "from May 21, 2027, 11:59 PM")
+  })
+}
+
+test "ditto marks that join the rows of a sheet with commas bring a warning" {
+  play(() => {
+    tab = previewing(signed_in("admin"), ditto_sheet)
+    expect remarks(tab) == ([], [joined_rows(3, 4, "comma")])
+  })
+}
+
+test "a note of two lines is imported whole, with a warning just if it has the separator" {
+  play(() => {
+    coordinator = signed_in("admin")
+    (separator, note): (Str, Str) = each(
+      (",", "Fades, mostly\nText first"),
+      ("\t", "Fades, mostly\nText first"),
+      (",", "Fades\nText first"),
+    )
+    tab = previewing(coordinator, "Name{separator}Note\nNina{separator}\"{note}\"")
+    expect remarks(tab)
+      == ([], if note.contains(separator) { [joined_rows(2, 3, "comma")] } else { [] })
+    tab.click("Confirm the import")
+    expect coordinator.send(Server.barbers.list()).map(it => Text(it.note)) == [note]
   })
 }
 
