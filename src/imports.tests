@@ -251,6 +251,32 @@ fn draw_sheet(edit rng: Rng) -> Text {
   "Name,Phone,Email,Rest days,Note,Last asked,Asked,Came\n{rows.join("\n")}"
 }
 
+// These are typed with no thought for quoting, so each line is meant as one barber.
+test "stray quotes in the notes never lose a barber or change their rest unremarked" (seed: u64) {
+  set_time_limit(2m)
+  notes = ["", "Mornings", `"`, ` " `, `""`, `"Text first`, `has 6"`, `"Clips" fades`]
+  play(() => {
+    coordinator = signed_in("admin")
+    var rng = random.new(seed)
+    for _ in 0..10 {
+      (separator, note_at) = (pick(edit rng, ["\t", ","]), rng.below(3))
+      meant = List.filled_by(2 + rng.below(3), n => (Text("Barber {n}"), 90 - n))
+      var rows: List<List<Text>> = [["Name", "Rest days"]]
+      for (name, rest_days) in meant { rows.push([name, "{rest_days}"]) }
+      for at in 0..rows.size {
+        rows[at].insert(note_at, if at == 0 { "Note" } else { pick(edit rng, notes) })
+      }
+
+      sheet = rows.map(row => row.join(separator)).join("\n")
+      shown = preview_of(coordinator, sheet)
+      if shown.problems.is_empty() and (separator == "\t" or shown.warnings.is_empty()) {
+        found = shown.rows.map(it => (Text(it.after.name), Int(it.after.rest_days)))
+        expect (sheet, found) == (sheet, meant)
+      }
+    }
+  })
+}
+
 // Reads each barber back from their own screen, in the order that they were added.
 fn everyone(coordinator: TestClient) -> List<(Listed, Moment?)> {
   coordinator.send(Server.barbers.list()).map(it => {
