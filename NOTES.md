@@ -35,6 +35,7 @@
 - An import saves exactly what its preview showed, or nothing, and importing the same sheet straight afterward changes nothing.
 - No import ends anyone's rest sooner.
 - A preview saves nothing. It shows each row as new, unchanged or changed, with old and new values, and says where a longer rest or a later date is kept. It lists every row's problems at once, by line number, and any problem stops the whole import.
+- A quoted cell that, as written, holds both a line break and the sheet's separator is a problem in a sheet with tabs, and a warning in one with commas. Either is given once, on the row's first line, names its last, and says that a stray quote may have joined rows. That goes for the headings too, and for a row with nothing else in it.
 - If confirming would now save anything other than what the preview showed, nothing is saved, and a fresh preview is shown.
 - A new name adds a barber, in row order, with the form's defaults for blank cells. A name that's repeated in the sheet is a problem on its later line.
 - A name that a barber already has updates that barber. Their spelling stays, and so does being on or off the list. A blank cell changes nothing, the longer rest period and the later date are kept, and other cells replace what's saved, counts included.

@@ -71,6 +71,7 @@ That a search lists the right barbers is only tested. That takes in telling a nu
 - **A confirmation is as old as its logging.** If a helper logs one after a day is back on, the app can't tell that the barber gave it before. Nor does it know which days an earlier release put back on.
 - **A coordinator can end a rest sooner,** by editing the rest period or the earlier record. A rest that runs from an earlier record also moves with the shelter's time zone, and is lost if the barber is deleted.
 - **A rest belongs to an entry on the list.** Someone who is listed as both Mike and Michael has two, which can happen if an old sheet is imported after a rename. An import only warns of that if they have the same address, or exactly the same digits in their number. The form never warns.
+- **A stray quote can still spoil an import.** Two of them, such as ditto marks, make one cell of all that's between. In a sheet with commas, rows that are joined that way only bring a warning, so they can be imported. It goes unnoticed if both quotes are on one line, or if no separator lies between them, as in a sheet of names alone.
 - **A helper's name is what they say it is.** The screens show an account's current name, which its owner can change to anyone's.
 - **A suggestion is true when it's sent.** If another helper asks that barber first, Ask refuses.
 - **The libraries.** The proofs take Stet's word for its store, and for who is signed in. They say nothing of a call that panics, and the rules on changes don't cover rows that an earlier release saved.

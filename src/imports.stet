@@ -34,14 +34,15 @@ export query preview(staff: Staff, db: State, now: Now, sheet: Text) -> Preview 
     every row in result.rows { row.starts_from(db) }
   }
 
-  (rows, problems) = plan(db, staff, now, spreadsheet.read(sheet))
+  given = spreadsheet.read(sheet)
+  (rows, problems) = plan(db, staff, now, given)
   saved = db.barbers.all().to_list().map(((id, it)) => barbers.details_of(db, staff, now, id, it))
   directory = Directory(saved + rows.map(row => row.after))
-  warnings = rows.filter(row => row.before is none).flat_map(row => {
+  listed_twice = rows.filter(row => row.before is none).flat_map(row => {
     directory.warnings_for(row.after).map(message => Problem { line: row.line, message })
   })
 
-  Preview { rows, problems, warnings }
+  Preview { rows, problems, warnings: (given.warnings + listed_twice).sorted_by(it => it.line) }
 }
 
 // `seen` is the preview's rows. They're only compared, since they come from the browser.

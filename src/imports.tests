@@ -225,6 +225,13 @@ test "a preview warns where a new barber has another's number or address, saved 
   })
 }
 
+test "warnings of both kinds come in the order of their lines" {
+  play(() => {
+    warnings = warnings_for(signed_in("admin"), "Pia,1,\nSol,\"2,\n3\",\nUma,1,")
+    expect warnings.map(it => Text(it[..6])) == ["2: Pia", "3: A q", "5: Uma"]
+  })
+}
+
 // ## Random sheets
 
 fn pick(edit rng: Rng, choices: [Str]) -> Text { choices[rng.below(choices.size)] }

@@ -46,6 +46,38 @@ test "a quote that's never closed doesn't hide the rows after it" {
   expect sheet.rows.map(it => it.line) == [3, 4]
 }
 
+// Gives the lines of the problems and then of the warnings that speak of joined rows, as "2-3".
+fn joined_in(text: Str) -> (List<Text>, List<Text>) {
+  sheet = read(text)
+  (spans(sheet.problems), spans(sheet.warnings))
+}
+
+fn spans(remarks: [Problem]) -> List<Text> {
+  remarks.filter_map(it => {
+    last = try it.message.cut_text("may have joined rows. This row ends on line ").1
+    some("{it.line}-{try last.strip_suffix(".")}")
+  })
+}
+
+test "rows that may be joined are named once, even among the headings or with nothing in them" {
+  (text, span): (Str, Text) = each(
+    ("Name,Note\r\n\r\nRosa,\"\r\nTheo,\r\n\r\nNina,\"\r\nOmar,", "3-6"),
+    ("Name,Note,Phone\nRosa,\"a,\nb\",\"c,\nd\"", "2-4"),
+    ("Name,Note,Phone\nRosa,\"a,\nb\",\"c\nd\"", "2-4"),
+    ("Name,\"Note\n,\"\nRosa,", "1-2"),
+    ("Name,Note\n,\"\n,\"\nRosa,", "2-3"),
+    ("Name,Note\nRosa,\"\rTheo,\"", "2-2"),
+  )
+
+  expect joined_in(text) == ([], [span])
+  expect joined_in(text.replace(",", "\t")) == ([span], [])
+}
+
+test "a line break and a separator have to be in the same cell" {
+  text = "Name,Note\n\"Diaz, Nina\",\"Fades\nText first\""
+  expect joined_in(text.replace(",", each(",", "\t"))) == ([], [])
+}
+
 test "a sheet has up to 1,000 barbers, not counting empty rows" {
   count = each(1000, 1001, 1500)
   sheet = read("Name\n" + "Malik\n\n".repeat(count))
@@ -63,8 +95,9 @@ test "whatever a spreadsheet writes is read back, with the line that each row st
   has_tabs: Bool,
   has_cr: Bool,
 ) {
-  var rng = random.new(seed), expected = List<Cells>()
-  var writer = csv.Writer.for_programs(if has_tabs { '\t' } else { ',' }, line_ending: :lf)
+  var rng = random.new(seed), expected = List<Cells>(), joined = List<Text>()
+  separator: csv.Separator = if has_tabs { '\t' } else { ',' }
+  var writer = csv.Writer.for_programs(separator, line_ending: :lf)
   writer.write_row(["Note", "Name"])
   var text = writer.take_text()
   for _ in 0..5 {
@@ -72,12 +105,19 @@ test "whatever a spreadsheet writes is read back, with the line that each row st
     var under = Map<Heading, Text>()
     if not note.is_empty() { under[:note] = note }
     under[:barber_name] = name
-    expected.push(Cells { line: text.lines().size + 1, under })
+    line = text.lines().size + 1
+    expected.push(Cells { line, under })
     writer.write_row([note, name])
     text.add(writer.take_text())
+    if [note, name].any(it => it.has('\n') and it.has(separator)) {
+      joined.push("{line}-{text.lines().size}")
+    }
   }
 
-  expect read(if has_cr { text.replace("\n", "\r\n") } else { text }) == Sheet { rows: expected }
+  if has_cr { text = text.replace("\n", "\r\n") }
+  sheet = read(text)
+  expect sheet.rows == expected and sheet.problems.size + sheet.warnings.size == joined.size
+  expect joined_in(text) == if has_tabs { (joined, []) } else { ([], joined) }
 }
 
 test "any text gives some rows or a problem" (text: Text) {

@@ -69,7 +69,7 @@ pub view PreviewOf(preview: Preview, is_fresh: Bool, on.confirm) {
       "Nothing can be imported until these are put right."
     </Remarks>
     <Remarks class="alert warning warnings" remarks={preview.warnings}>
-      "Someone who is listed twice has two rests. If these are different people, carry on."
+      "Someone who is listed twice has two rests, and rows that are joined lose a barber. If these are as you meant, carry on."
     </Remarks>
     if not preview.rows.is_empty() {
       <data_table.DataTable table={@table} label="Preview">
