@@ -1,5 +1,5 @@
-import test_tabs { open_tab }
-import server/scenarios { TestClient, anonymous, checkpoint }
+import test_tabs { css, open_tab }
+import server/scenarios { TestClient, anonymous, checkpoint, kill, start }
 import ./account { mailed_code, signed_in }
 import ./main { play }
 import ./people
@@ -8,10 +8,20 @@ import ./roles { Role }
 
 // Returns someone whom the coordinator has invited, and their account's id.
 pub fn invited(name: Str, role: Role = :helper) -> (TestClient, Text) {
-  (admin, since) = (signed_in("admin"), checkpoint())
-  admin.send(Server.people.invite(name, "{name}@example.com", role))
-  anonymous().send(Server.reset.set_password(mailed_code(name, since), "a-password"))
+  admin = signed_in("admin")
+  accept(invite_to_team(admin, name, role))
   (signed_in(name), id_of(admin, name))
+}
+
+// Returns the code in the link that they're mailed.
+fn invite_to_team(sender: TestClient, name: Str, role: Role = :helper) -> Text {
+  since = checkpoint()
+  sender.send(Server.people.invite(name, "{name}@example.com", role))
+  mailed_code(name, since)
+}
+
+fn accept(code: Str) {
+  anonymous().send(Server.reset.set_password(code, "a-password"))
 }
 
 fn id_of(staff: TestClient, name: Str) -> Text {
@@ -57,5 +67,39 @@ test "a coordinator can disable another, even the first, but not themselves" wit
     ann.send(Server.people.set_disabled(id_of(ann, "admin"), true))
     expect first.send(Server.people.list()) fails e and e.kind is :signed_out
     expect ann.send(Server.people.set_disabled(ann_id, true)) fails e and e.kind is :forbidden
+  })
+}
+
+test "a coordinator who is disabled or made a helper loses the invitations that they sent last"
+    with scenarios, test_tabs {
+  play(() => {
+    (admin, (dee, _)) = (signed_in("admin"), invited("dee", :coordinator))
+    lost_codes = [invite_to_team(dee, "dee2", :coordinator), invite_to_team(dee, "eve")]
+    accept(invite_to_team(dee, "bo"))
+    _ = invite_to_team(dee, "cy")
+    cys_code = invite_to_team(admin, "cy")
+    kill()
+    start([])
+
+    (removal, restoral): (Str, Str) = each(
+      ("Disable dee@example.com", "Enable dee@example.com"),
+      ("Make dee@example.com a helper", "Make dee@example.com a coordinator"),
+    )
+    office = admin.open_tab("/people")
+    for button in [removal, restoral] {
+      office.click(button)
+      for code in lost_codes { expect accept(code) fails _ }
+      expect office.texts(css(".who strong")).sorted() == ["Coordinator", "bo", "cy", "dee"]
+      expect office.count(css("[data-kind=warning]")) == 1
+        and office.is_visible(
+          "The invitations that dee sent to dee2@example.com and eve@example.com were withdrawn."
+        )
+    }
+
+    accept(cys_code)
+    accept(invite_to_team(admin, "eve"))
+    for name in ["bo", "cy", "eve"] {
+      expect signed_in(name).send(Server.account.my_name()) == name
+    }
   })
 }
