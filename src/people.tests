@@ -1,3 +1,4 @@
+import random { Rng }
 import test_tabs { css, open_tab }
 import server/scenarios { TestClient, anonymous, checkpoint, kill, start }
 import ./account { mailed_code, signed_in }
@@ -100,6 +101,78 @@ test "a coordinator who is disabled or made a helper loses the invitations that 
     accept(invite_to_team(admin, "eve"))
     for name in ["bo", "cy", "eve"] {
       expect signed_in(name).send(Server.account.my_name()) == name
+    }
+  })
+}
+
+// ## Random histories of the team
+
+// `sender` is none once they've accepted, and `code` is the one in their link while that works.
+data Teammate { role: Role, sender: Text? = none, code: Text? = none, is_disabled: Bool = false }
+
+fn Teammate.is_in_charge(self) -> Bool {
+  @role is :coordinator and @sender is none and not @is_disabled
+}
+
+type Team = Map<Text, Teammate>
+
+fn pick<T: Copy>(edit rng: Rng, choices: [T]) -> T { choices[rng.below(choices.size)] }
+
+// Has a coordinator do something about someone else, on the server and in `team`. Returns the code
+// that's mailed, if there is one.
+fn take_step(edit rng: Rng, edit team: Team) -> Text? {
+  actor = pick(edit rng, team.keys().filter(it => team.get(it)?.is_in_charge() == true))
+  names: List<Text> = ["admin", "ann", "bo", "cy", "dee"]
+  name = pick(edit rng, names.filter(it => it != actor))
+  (staff, role) = (signed_in(actor), pick(edit rng, [Role.helper, :coordinator, :coordinator]))
+  was = team.get(name) else Teammate { role, sender: actor }
+  match if team.has(name) { rng.below(6) } else { 0 } {
+    0 if was.sender is not none and not was.is_disabled => {
+      code = invite_to_team(staff, name, role)
+      team[name] = Teammate { role, sender: actor, code }
+      return code
+    }
+    1 | 2 if was.code is some(code) => {
+      accept(code)
+      team[name] = Teammate { role: was.role }
+    }
+    3 if was.sender is not none => {
+      staff.send(Server.people.withdraw(id_of(staff, name)))
+      _ = team.swap_remove(name)
+    }
+    0 | 4 => {
+      staff.send(Server.people.set_disabled(id_of(staff, name), not was.is_disabled))
+      team[name] = Teammate { ..was, is_disabled: not was.is_disabled, code: none }
+    }
+    else => {
+      staff.send(Server.people.set_role(id_of(staff, name), role))
+      team[name] = Teammate { ..was, role }
+    }
+  }
+
+  in_charge = team.keys().filter(it => team.get(it)?.is_in_charge() == true)
+  team.retain((_, it) => in_charge.has(it.sender else return true))
+  listed = staff.send(Server.people.list())
+    .map(it => (Text(it.email.cut('@').0), it.role.name, it.is_invited, it.is_disabled))
+  expected = team.map((who, it) => (who, it.role.name, it.sender is not none, it.is_disabled))
+  expect listed.sorted() == expected.sorted()
+  none
+}
+
+test "an invitation lasts just as long as its last sender stays a coordinator" (seed: u64)
+    with scenarios {
+  set_time_limit(2m)
+  play(() => {
+    var rng = random.new(seed), team = Team(), codes = List<Text>()
+    team["admin"] = Teammate { role: :coordinator }
+    _ = invited("dee", :coordinator)
+    team["dee"] = Teammate { role: :coordinator }
+    for _ in 0..20 {
+      if take_step(edit rng, edit team) is some(code) { codes.push(code) }
+    }
+
+    for code in codes {
+      if team.any((_, it) => it.code == code) { accept(code) } else { expect accept(code) fails _ }
     }
   })
 }
