@@ -7,6 +7,7 @@
 
 ### Who may do what
 - Nobody sees anything without signing in, and nobody gets an account unless a coordinator invites them. Barbers have no accounts.
+- No invitation to the team gives an account once its last sender has been disabled or made a helper, unless it's from before senders were recorded. Either change withdraws every unaccepted invitation that they were the last to send, and tells whoever made it whose went. Restoring the coordinator brings none back, and accounts that are in use stay.
 - **Helpers** see the days, the barbers and their records. They log invitations, replies and who turned up.
 - **Coordinators** do all that. Only they take an invitation back, set the dates and the chairs, keep the list of barbers with their rest periods and earlier records, preview or import a sheet, set the shelter's name and time zone, and manage accounts.
 - A helper sees a barber's phone number and email address only while that barber has an invitation for today or a later day. Only then does their search go by those.

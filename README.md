@@ -8,7 +8,7 @@ A **coordinator** sets the days and keeps the list, which they can import from a
 
     ADMIN_EMAIL=you@example.com ADMIN_PASSWORD=a-long-password stet run --watch
 
-Open http://127.0.0.1:8081 and sign in with those, as the first coordinator. Invite helpers under Team. With no mail settings, each invitation's link is printed in the terminal. Coordinators can demote or disable each other.
+Open http://127.0.0.1:8081 and sign in with those, as the first coordinator. Invite helpers under Team. With no mail settings, each invitation's link is printed in the terminal. Coordinators can demote or disable each other, which withdraws the unaccepted invitations to the team that they were the last to send.
 
 `stet test --scripts` runs the tests, and `stet prove` the proofs. `stet test src/turnouts.tests --browser` also measures a day's layout in Chromium. The tests and `--watch` need Node 22.15 or later, and test/full_size.py needs Python.
 
@@ -27,6 +27,7 @@ These are in src/rules.stet, and are also checked as each change is saved.
 - A barber who has a reply or a turnout isn't marked as needing to be told that the day is back on.
 - A reply doesn't change once its day has passed, or while it's canceled. A day isn't added in the past, or canceled while someone is recorded as having come.
 - Only a coordinator changes the barbers, the days, the shelter's settings or someone else's name. A barber or a day that has an invitation or a walk-in isn't deleted.
+- When a sender is saved for an invitation to the team, it's the coordinator who is making that change. That every such invitation is saved with one is only tested.
 - A barber isn't given a name that another has. Which spellings count as the same name is only tested.
 
 ### Of what a coordinator does
@@ -72,6 +73,7 @@ That a search lists the right barbers is only tested. That takes in telling a nu
 - **A coordinator can end a rest sooner,** by editing the rest period or the earlier record. A rest that runs from an earlier record also moves with the shelter's time zone, and is lost if the barber is deleted.
 - **A rest belongs to an entry on the list.** Someone who is listed as both Mike and Michael has two, which can happen if an old sheet is imported after a rename. An import only warns of that if they have the same address, or exactly the same digits in their number. The form never warns.
 - **A stray quote can still spoil an import.** Two of them, such as ditto marks, make one cell of all that's between. In a sheet with commas, rows that are joined that way only bring a warning, so they can be imported. It goes unnoticed if both quotes are on one line, or if no separator lies between them, as in a sheet of names alone.
+- **An invitation to the team from an earlier release has no recorded sender,** so it stays when its sender is disabled or made a helper. Its link works for up to a week from when it was sent. After upgrading, delete those under Team, or send them again.
 - **A helper's name is what they say it is.** The screens show an account's current name, which its owner can change to anyone's.
 - **A suggestion is true when it's sent.** If another helper asks that barber first, Ask refuses.
 - **The libraries.** The proofs take Stet's word for its store, and for who is signed in. They say nothing of a call that panics, and the rules on changes don't cover rows that an earlier release saved.
@@ -79,6 +81,7 @@ That a search lists the right barbers is only tested. That takes in telling a nu
 ## What's only checked at run time
 - Names, chairs, rest periods and earlier counts are within their limits, which is checked as each request is read.
 - An earlier record has both counts or neither, with came at most asked, and a date if asked is above 0. That's checked as each one is made.
+- No unaccepted invitation to the team has a recorded sender who is disabled or a helper. That's checked as each change is saved.
 - An imported barber's new id isn't one that's in use.
 
 ## What's only tested
@@ -87,6 +90,7 @@ That a search lists the right barbers is only tested. That takes in telling a nu
 - That a coordinator's other changes are accepted when they should be, and that editing a barber from an old screen doesn't undo someone else's edit.
 - All that the screens draw from those results, including the rounding and the time that a rest ends. The page tests compare figures and lists with answers that were worked out by hand.
 - That people who act at once get the answers that they would by taking turns (src/races.tests and src/imports.tests), that an invitation is saved once through lost replies, crashes and a restart, and that an import is through a lost reply.
+- Which invitations to the team go when a coordinator is disabled or made a helper, that their links stop working, and what whoever did it is told. src/people.tests plays random histories of the team, and races an invitation and an acceptance against the sender's removal.
 - Signing in, what strangers and those who have left are refused, that no mutation gives away or copies a hidden number or address, and that no route gives away a helper's email address.
 - The built server with 300 barbers, 100 coming days and 3,000 invitations, a day that's put back on with 300 confirmations, 200 take-backs for one barber, each sent four times at once, and imports of 1,000 barbers with every cell at its limit.
 

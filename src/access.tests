@@ -51,7 +51,7 @@ test "a stranger or a helper who has left can't see the list or ask anyone" with
     (coordinator, (leaver, leaver_id)) = (signed_in("admin"), invited("ann"))
     malik = add_barber(coordinator, "Malik")
     add_day(coordinator, march(6))
-    coordinator.send(Server.people.set_disabled(leaver_id, true))
+    _ = coordinator.send(Server.people.set_disabled(leaver_id, true))
     for outsider in [anonymous(), leaver] {
       expect outsider.send(Server.barbers.list()) fails e and e.kind is :signed_out
       expect outsider.send(Server.profiles.one(malik)) fails e and e.kind is :signed_out
@@ -77,7 +77,7 @@ fn set_up_users(name: Str) -> Customer {
   expect signed_out.post("/_calls/sign_out", "").status() == 204
   (leaver, leaver_id) = invited("left-{name}", :coordinator)
   (gone, gone_id) = invited("gone-{name}", :coordinator)
-  coordinator.send(Server.people.set_disabled(gone_id, true))
+  _ = coordinator.send(Server.people.set_disabled(gone_id, true))
   log_a_day(coordinator, user, name)
   Customer {
     people: [user],

@@ -1,6 +1,7 @@
 import random { Rng }
+import tasks
 import test_tabs { css, open_tab }
-import server/scenarios { TestClient, anonymous, checkpoint, kill, start }
+import server/scenarios { TestClient, anonymous, checkpoint, kill, start, wait }
 import ./account { mailed_code, signed_in }
 import ./main { play }
 import ./people
@@ -52,8 +53,8 @@ test "a coordinator invites another, demotes them, and disables them" with scena
 test "a helper can't invite anyone, give a role or disable an account" with scenarios {
   play(() => {
     ((ann, ann_id), (_, bo_id)) = (invited("ann"), invited("bo"))
+    expect invite_to_team(ann, "cy") fails e and e.kind is :forbidden
     for call in [
-      Server.people.invite("cy", "cy@example.com", :helper),
       Server.people.set_role(ann_id, :coordinator),
       Server.people.set_disabled(bo_id, true),
     ] {
@@ -65,7 +66,7 @@ test "a helper can't invite anyone, give a role or disable an account" with scen
 test "a coordinator can disable another, even the first, but not themselves" with scenarios {
   play(() => {
     ((ann, ann_id), first) = (invited("ann", :coordinator), signed_in("admin"))
-    ann.send(Server.people.set_disabled(id_of(ann, "admin"), true))
+    _ = ann.send(Server.people.set_disabled(id_of(ann, "admin"), true))
     expect first.send(Server.people.list()) fails e and e.kind is :signed_out
     expect ann.send(Server.people.set_disabled(ann_id, true)) fails e and e.kind is :forbidden
   })
@@ -105,6 +106,44 @@ test "a coordinator who is disabled or made a helper loses the invitations that 
   })
 }
 
+test "whoever disables a coordinator is told what went, if anything, even after a lost reply"
+    with scenarios, test_tabs {
+  play(() => {
+    ((dee, _), _) = (invited("dee", :coordinator), invited("bo", :coordinator))
+    _ = invite_to_team(dee, "eve")
+    office = signed_in("admin").open_tab("/people")
+    office.click("Disable bo@example.com")
+    expect office.count(css("[data-kind=warning]")) == 0
+    office.set_network(:lost_reply(1), only: "/_calls/people/set_disabled")
+    office.click("Disable dee@example.com")
+    wait(1m)
+    expect office.is_visible("The invitation that dee sent to eve@example.com was withdrawn.")
+  })
+}
+
+test "no invitation is left if one is sent and one is accepted just as their sender is removed"
+    with scenarios {
+  set_time_limit(2m)
+  play(() => {
+    (admin, (dee, dee_id)) = (signed_in("admin"), invited("dee", :coordinator))
+    code = invite_to_team(dee, "bo")
+    removal =
+      each(Server.people.set_disabled(dee_id, true), Server.people.set_role(dee_id, :helper))
+    simulate(only: [], () => {
+      statuses = tasks.map_index(3, i => match i {
+        0 => admin.post_call(removal).status()
+        1 => dee.post_call(Server.people.invite("dee2", "dee2@example.com", :coordinator)).status()
+        else => anonymous().post_call(Server.reset.set_password(code, "a-password")).status()
+      })
+
+      expect statuses[0] == 200 and statuses.all(it => it < 500)
+      listed = admin.send(Server.people.list())
+      expect listed.all(it => not it.is_invited)
+      expect listed.any(it => it.name == "bo") == (statuses[2] == 200)
+    })
+  })
+}
+
 // ## Random histories of the team
 
 // `sender` is none once they've accepted, and `code` is the one in their link while that works.
@@ -126,6 +165,7 @@ fn take_step(edit rng: Rng, edit team: Team) -> Text? {
   name = pick(edit rng, names.filter(it => it != actor))
   (staff, role) = (signed_in(actor), pick(edit rng, [Role.helper, :coordinator, :coordinator]))
   was = team.get(name) else Teammate { role, sender: actor }
+  var reported = List<Text>()
   match if team.has(name) { rng.below(6) } else { 0 } {
     0 if was.sender is not none and not was.is_disabled => {
       code = invite_to_team(staff, name, role)
@@ -141,17 +181,20 @@ fn take_step(edit rng: Rng, edit team: Team) -> Text? {
       _ = team.swap_remove(name)
     }
     0 | 4 => {
-      staff.send(Server.people.set_disabled(id_of(staff, name), not was.is_disabled))
+      reported = staff.send(Server.people.set_disabled(id_of(staff, name), not was.is_disabled))
       team[name] = Teammate { ..was, is_disabled: not was.is_disabled, code: none }
     }
     else => {
-      staff.send(Server.people.set_role(id_of(staff, name), role))
+      reported = staff.send(Server.people.set_role(id_of(staff, name), role))
       team[name] = Teammate { ..was, role }
     }
   }
 
   in_charge = team.keys().filter(it => team.get(it)?.is_in_charge() == true)
-  team.retain((_, it) => in_charge.has(it.sender else return true))
+  lapsed =
+    team.keys().filter(it => team.get(it)?.sender is some(sender) and not in_charge.has(sender))
+  expect reported == lapsed.map(it => Text("{it}@example.com")).sorted()
+  team.retain((who, _) => not lapsed.has(who))
   listed = staff.send(Server.people.list())
     .map(it => (Text(it.email.cut('@').0), it.role.name, it.is_invited, it.is_disabled))
   expected = team.map((who, it) => (who, it.role.name, it.sender is not none, it.is_disabled))

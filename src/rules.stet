@@ -10,8 +10,18 @@ pub State is saved_state.Stored {
 
   fn rules(before: State, after: State, edit tx: saved_state.Tx) {
     // A new table won't compile until it's listed here.
-    State { shelter, names, barbers, contacts, days, invitations: _, walk_ins: _, take_backs: _ } =
-      after
+    State {
+      shelter,
+      names,
+      inviters: _,
+      barbers,
+      contacts,
+      days,
+      invitations: _,
+      walk_ins: _,
+      take_backs: _,
+    } = after
+
     is_coordinator = tx.role >= Role.coordinator.rank()
 
     only_own_name = names.all_changes(before.names, (user_id, _, _) => user_id == tx.user_id)
@@ -48,6 +58,7 @@ pub State is saved_state.Stored {
     )
     proved require kept_rests
 
+    check_inviters(before, after, edit tx)
     check_barber_names(before, after, edit tx)
     check_earlier_records(before, after, edit tx)
     check_days(before, after, edit tx)
@@ -96,6 +107,26 @@ fn no_rest_is_shorter(before: State, after: State) -> Bool {
       and barber.rest_days >= old_barber.rest_days
       and barber.earlier.last_asked == old_barber.earlier.last_asked
   })
+}
+
+fn check_inviters(before: State, after: State, edit tx: saved_state.Tx) {
+  are_truthful = after.inviters.all_changes(before.inviters, (_, _, saved) => {
+    tx.role >= Role.coordinator.rank() and (saved is none or saved == tx.user_id)
+  })
+
+  kept_truthful =
+    tx.keeps_rule("an invitation to the team names the coordinator who sent it", are_truthful)
+  proved require kept_truthful
+
+  // This goes through every row, since a change to the sender's account changes none of them.
+  are_backed = after.inviters.all().to_list().all(((id, sender_id)) => {
+    tx.members.get(id)?.invited != true
+      or (tx.members.get(sender_id) is some(sender)
+        and not sender.disabled
+        and sender.role >= Role.coordinator.rank())
+  })
+
+  tx.guard_rule("an invitation to the team doesn't outlast its sender's role", are_backed)
 }
 
 fn check_barber_names(before: State, after: State, edit tx: saved_state.Tx) {

@@ -123,6 +123,9 @@ pub type State {
   // The helpers' and coordinators' names, by user id.
   pub names: store.Table<Text, Name> = store.Table(),
 
+  // Who last invited each user to the team, by user id. Earlier releases didn't record that.
+  pub inviters: store.Table<Text, Text> = store.Table(),
+
   // By id, which is also the order that they were added in.
   pub barbers: store.Table<Text, Barber, store.InMemory, BarberIndexes> = store.Table(),
 

@@ -45,6 +45,27 @@ test "only a coordinator sets someone else's name" {
   expect is_allowed(:coordinator, db => db.names.put("bo", "Bo"))
 }
 
+test "an invitation to the team names the coordinator who sent it" {
+  expect is_allowed(:coordinator, db => db.inviters.put("cy", "ann"))
+  expect not is_allowed(:coordinator, db => db.inviters.put("cy", "bo"))
+  expect not is_allowed(:helper, db => db.inviters.put("cy", "ann"))
+}
+
+test "an invitation to the team doesn't outlast its sender's role" {
+  (role, is_disabled) = (each(Role.helper, Role.coordinator), each(true, false))
+  var db = State {}, tx = saved_state.fake_tx("ann", hours_ago(0), Role.coordinator.rank())
+  dee = members.add_account(edit tx, "dee@example.com", members.no_password(), database)
+  cy = members.add_account(edit tx, "cy@example.com", members.no_password(), database)
+  members.set_role(edit tx, dee.id, role.rank(), members.allowed_by_app(), database)
+  if is_disabled {
+    members.disable(edit tx, dee.id, members.allowed_by_app(), database)
+  }
+
+  db.inviters.put(cy.id, dee.id)
+  saved_state.run_rules(db, db, edit tx)
+  expect (tx.broken_rule is none) == (role is :coordinator and not is_disabled)
+}
+
 test "only a coordinator changes the barbers" {
   never_rests = Barber { name: "Malik", rest_days: 0 }
   expect is_allowed(:coordinator, db => db.barbers.put("malik", never_rests))

@@ -1,6 +1,7 @@
 // The coordinators' list of accounts. For a helper the query is refused, and they get the error
 // page.
 import avatar { Avatar }
+import locale
 import widgets/toasts
 import ../../src/people { Person }
 import ../../src/roles { Role }
@@ -69,7 +70,7 @@ view PersonButtons(person: Person) {
       <button
         class="small"
         aria-label="Make {person.email} a {role.name}"
-        on.click={await Server.people.set_role(person.id, role)}
+        on.click={report_withdrawn(person, await Server.people.set_role(person.id, role))}
       >
         "Make {role.name}"
       </button>
@@ -77,7 +78,10 @@ view PersonButtons(person: Person) {
     <button
       class="small"
       aria-label="{@verb} {person.email}"
-      on.click={await Server.people.set_disabled(person.id, not person.is_disabled)}
+      on.click={report_withdrawn(
+        person,
+        await Server.people.set_disabled(person.id, not person.is_disabled),
+      )}
     >
       {@verb}
     </button>
@@ -91,4 +95,15 @@ view PersonButtons(person: Person) {
       </button>
     }
   </div>
+}
+
+// The notice stays until it's dismissed, since it's the only record of whom to invite afresh.
+fn report_withdrawn(sender: Person, addresses: List<Text>) {
+  if addresses.is_empty() { return }
+  (noun, verb) = if addresses.size == 1 { ("invitation", "was") } else { ("invitations", "were") }
+  toasts.show(
+    "The {noun} that {sender.name} sent to {locale.list(addresses)} {verb} withdrawn.",
+    kind: :warning,
+    duration: 0s,
+  )
 }
