@@ -1,0 +1,92 @@
+// Helpers aren't sent after barbers who can't come in time.
+import test_tabs { BrowserTab, css }
+import server/scenarios { wait }
+import ./account { joined, signed_in }
+import ./barbers
+import ./days { Setup, add_day, march }
+import ./forecasts { figures, suggested }
+import ./imports { id_of, import_sheet }
+import ./main { play }
+import ./profiles
+import ./turnouts { log_turnout }
+
+with scenarios, test_tabs
+
+// Gives the scene Ann's tab on the first screen, at 8 PM on March 13. Malik came that day and Rosa
+// didn't, and Theo and Wanda have never been asked.
+fn play_the_evening_after(scene: fn(BrowserTab)) {
+  play(() => {
+    coordinator = signed_in("admin")
+    coordinator.send(Server.days.add(march(13), Setup { chairs: 2, hours: "10 AM to 2 PM" }))
+    for day in [20, 27] { add_day(coordinator, march(day)) }
+    import_sheet(coordinator, "Name,Phone\nMalik,\nRosa,\nTheo,555 0103\nWanda,")
+    early = joined("ann").open_tab("/days/2027-03-13")
+    for name in ["Malik", "Rosa"] {
+      early.click("Ask {name}")
+      early.click("Done")
+    }
+
+    early.close()
+    wait(24h * 12 + 11h)
+    ann = signed_in("ann")
+    log_turnout(ann, march(13), id_of(ann, "Malik"), :came)
+    log_turnout(ann, march(13), id_of(ann, "Rosa"), :absent)
+    scene(ann.open_tab("/"))
+  })
+}
+
+test "more are only called for today if there's still time, and a later day passes over today" {
+  play_the_evening_after(tab => {
+    expect tab.texts(css(".verdict")) == [
+      "Ask 2 more if there's still time",
+      "Ask 2 more, and still short",
+      "Ask 2 more, and still short",
+    ]
+    tab.visit("/days/2027-03-13")
+    expect figures(tab) == "Ask 2 more if there's still time | 1 | 0 | 1 of 2"
+    expect suggested(tab) == ["Theo", "Wanda"] and tab.has_text(css(".asking"), "still time")
+    tab.visit("/days/2027-03-20")
+    expect tab.count(css(".alert")) == 0 and not tab.has_text(css("main"), "still time")
+    tab.visit("/days/2027-03-27")
+    expect tab.has_text(css(".alert"), "Saturday, March 20 is sooner")
+  })
+}
+
+test "on the day itself, Ask first asks whether there's time, and declining logs nothing" {
+  play_the_evening_after(tab => {
+    tab.visit("/days/2027-03-13")
+    tab.click("Ask Theo")
+    expect tab.has_text(css("dialog"), "Is there still time for Theo to come today?")
+    expect tab.has_text(css("dialog"), "10 AM to 2 PM")
+    if each(true, false) { tab.click("Don't ask") } else { tab.press("escape") }
+    wait(3s)
+    ann = signed_in("ann")
+    theo = ann.send(Server.profiles.one(id_of(ann, "Theo")))
+    expect theo.history == [] and theo.volunteer.availability is :free and theo.contact is none
+    expect suggested(tab) == ["Theo", "Wanda"] and not tab.received_text().contains("555 0103")
+
+    tab.click("Ask Theo")
+    tab.click("Yes, ask them")
+    expect tab.has_text(css("dialog"), "The invitation is logged") and tab.is_visible("555 0103")
+    tab.click("Done")
+    tab.visit("/days/2027-03-20")
+    tab.click("Ask Wanda")
+    expect tab.has_text(css("dialog"), "The invitation is logged")
+  })
+}
+
+test "a rest that ends on the haircut day isn't in time, and nobody is told to wait for it" {
+  play(() => {
+    coordinator = signed_in("admin")
+    add_day(coordinator, march(13))
+    import_sheet(coordinator, "Name,Rest days,Last asked\nMalik,28,2027-02-13\nRosa,28,2027-02-12")
+    tab = joined("ann").open_tab("/days/2027-03-13")
+    expect tab.texts(css(".forecast hgroup p")) == [
+      "Wait for a rest period to end, or find more volunteers.",
+      "1 resting barber comes free in time, on Mar 12, 2027, 11:59 PM.",
+    ]
+    coordinator.send(Server.barbers.set_on_list(id_of(coordinator, "Rosa"), false))
+    wait(3s)
+    expect tab.texts(css(".forecast hgroup p")) == ["To fill the chairs, find more volunteers."]
+  })
+}
