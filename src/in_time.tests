@@ -7,6 +7,7 @@ import ./days { Setup, add_day, march }
 import ./forecasts { figures, suggested }
 import ./imports { id_of, import_sheet }
 import ./main { play }
+import ./plans
 import ./profiles
 import ./turnouts { log_turnout }
 
@@ -88,5 +89,30 @@ test "a rest that ends on the haircut day isn't in time, and nobody is told to w
     coordinator.send(Server.barbers.set_on_list(id_of(coordinator, "Rosa"), false))
     wait(3s)
     expect tab.texts(css(".forecast hgroup p")) == ["To fill the chairs, find more volunteers."]
+  })
+}
+
+test "however short a day is, its screens doubt that there's time just on the day itself" {
+  set_time_limit(2m)
+  play(() => {
+    (day, free, hours) = (each(1, 2), each(0, 1, 5), each("", "Noon"))
+    coordinator = signed_in("admin")
+    coordinator.send(Server.days.add(march(day), Setup { chairs: 2, hours }))
+    for n in 0..free { _ = barbers.add_barber(coordinator, "Barber {n}") }
+    tab = coordinator.open_tab("/")
+    for address in ["/", "/days/2027-03-0{day}"] {
+      tab.visit(address)
+      expect tab.has_text(css(".verdict"), "if there's still time") == (day == 1 and free > 0)
+    }
+
+    expect not tab.has_text(css("main"), "rest period")
+    if free == 0 { return }
+
+    // Four fill the chairs, so a fifth isn't among those who are suggested.
+    if free == 5 { tab.click("Others who can be asked (1)") }
+    tab.click("Ask Barber {free - 1}")
+    expect tab.has_text(css("dialog"), "still time") == (day == 1)
+    expect tab.has_text(css("dialog"), "hours are") == (day == 1 and hours != "")
+    expect coordinator.send(Server.plans.for_day(march(day))).guests.is_empty() == (day == 1)
   })
 }

@@ -256,7 +256,7 @@ pub fn Model.suggested(self, day: Int) -> List<Int> {
   chosen
 }
 
-// When each rest ends that a short day could still make use of.
+// When each rest ends that a short day could still make use of, which is before its date begins.
 pub fn Model.coming_free(self, day: Int) -> List<Int> {
   if not @is_open(day) { return [] }
   at_most = @expected(day) + @line(day).sum(it => @rate(it))
@@ -266,7 +266,7 @@ pub fn Model.coming_free(self, day: Int) -> List<Int> {
     slot = Slot { barber, day }
     if not wishes.is_on_list or @request(slot) is not none or @walk_ins.has(slot) { continue }
     end = (@last_asked(barber) else continue) + wishes.rest_days * 86_400
-    if @now < end < day * 86_400 { ends.push(end) }
+    if @now < end < (day - 1) * 86_400 { ends.push(end) }
   }
 
   ends

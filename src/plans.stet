@@ -131,6 +131,16 @@ export query for_day(user: User, db: State, now: Now, date: Date) -> Plan {
     }
   }
 
+  // The haircuts may be over at any hour of their date. So nobody is sent to today from another
+  // day, or told to count on a rest that ends on the day.
+  claim if succeeds and result.sooner_day is some(sooner) { result.today < sooner < date }
+  claim if succeeds and result.coming_free is some(free) {
+    db.date_at(free.first) < date
+      and free.count == result.others.count(
+        it => it.availability is :resting(until) and db.date_at(until) < date
+      )
+  }
+
   (today, everyone) = (db.date_at(now), volunteers.everyone(db, now))
 
   // The proof in privacy.stet can follow a contact through `map`, but not through `filter_map`.

@@ -261,7 +261,9 @@ fn Trial.compare_day(self, day: Int) {
   expect plan.coming_free.map(it => (Int(it.count), it.first))
     == ends.min().map(first => (ends.size, @moment(first)))
 
-  sooner = @model.chairs.keys().filter(it => it < day and not @model.suggested(it).is_empty()).min()
+  sooner = @model.chairs.keys()
+    .filter(it => @model.today() < it < day and not @model.suggested(it).is_empty())
+    .min()
   expect plan.sooner_day == sooner.map(march)
 }
 
