@@ -17,6 +17,7 @@
 - Nobody is invited during their rest period, even by two helpers at once or for a different day.
 - Nobody is invited or suggested during a rest that runs from their earlier record.
 - A refusal or a canceled day doesn't end a rest period.
+- On the day itself, Ask first shows the hours, if any, and asks whether there's still time for the barber to come. Declining logs nothing, begins no rest and reveals no number. Other days have no such question.
 - Nobody is invited twice to the same day.
 - Nobody is invited while they're off the list, or to a day that has passed or is canceled.
 - An invitation says truly which account logged it and when, and that never changes.
@@ -68,7 +69,8 @@
 - A change to a rest period applies at once, counted from when the barber was last asked.
 - Those who have never been asked come first, in the order that they were added.
 - If everyone who can be asked wouldn't fill the chairs, they're all suggested, and the app says what the estimate would come to. If they all count as none, it says that asking them wouldn't raise it.
-- Such a day's screen also says how many resting barbers, not already on it, come free before it's over, and when the first does. If none do, it adds nothing.
+- Such a day's screen also says how many resting barbers, not already on it, come free in time, and when the first does. A rest ends in time only if that's before the day's date begins at the shelter. If none does, the screen adds nothing, and doesn't advise waiting for one.
+- Wherever a screen says to ask more for today, it adds "if there's still time". A later day never names today as a sooner day that needs barbers.
 - Before taking an invitation back, a coordinator confirms that the barber wasn't contacted. That's refused if the invitation has been replaced by another since they saw it. While it can be taken back, the helper who logged it is told to ask a coordinator.
 - A helper may ask anyone who isn't resting, suggested or not, even when the chairs look full.
 - A reply can be changed until the day has passed, and turnout at any time from the day on. Neither can while the day is canceled. A day goes into the barbers' rates once it has passed.

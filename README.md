@@ -54,6 +54,7 @@ These run from the saved rows to the queries' results (src/plans.stet, src/barbe
 - A barber's record, their rate, when they were last asked and whether they can be asked all agree with their saved invitations and earlier record. That holds in a day's line, in the list of barbers and on their own screen.
 - A barber's screen is sent their earlier record and every record of their take-backs, as those were saved. The take-backs' order is only tested.
 - The number suggested is the fewest from the front of the line that would fill the chairs, or all of them if that's still too few. The first screen's estimate and suggestions for a day are those of the day's own screen.
+- A sooner day that a screen names is after today. If a day says when its first resting barber comes free in time, that's before the day's date at the shelter.
 
 ### Of phone numbers and email addresses
 Unless a barber has an invitation for today or later, a helper learns nothing of their saved number and address from a day's screen, a barber's screen or the list's search, even from an error message (src/privacy.stet). The compiler checks that nothing else reads them, apart from a coordinator's edit, preview or import (src/main.stet). A barber's note isn't hidden, whatever is in it.
@@ -74,6 +75,7 @@ That a search lists the right barbers is only tested. That takes in telling a nu
 - **A rest belongs to an entry on the list.** Someone who is listed as both Mike and Michael has two, which can happen if an old sheet is imported after a rename. An import only warns of that if they have the same address, or exactly the same digits in their number. The form never warns.
 - **A stray quote can still spoil an import.** Two of them, such as ditto marks, make one cell of all that's between. In a sheet with commas, rows that are joined that way only bring a warning, so they can be imported. It goes unnoticed if both quotes are on one line, or if no separator lies between them, as in a sheet of names alone.
 - **An invitation to the team from an earlier release has no recorded sender,** so it stays when its sender is disabled or made a helper. Its link works for up to a week from when it was sent. After upgrading, delete those under Team, or send them again.
+- **The app doesn't know when the haircuts end.** The hours are free text, so a day stays open until midnight at the shelter, with its figures and its suggestions. On the day itself, the page asks whether there's still time, and takes the helper's word. The server doesn't check that they were asked.
 - **A helper's name is what they say it is.** The screens show an account's current name, which its owner can change to anyone's.
 - **A suggestion is true when it's sent.** If another helper asks that barber first, Ask refuses.
 - **The libraries.** The proofs take Stet's word for its store, and for who is signed in. They say nothing of a call that panics, and the rules on changes don't cover rows that an earlier release saved.
@@ -85,10 +87,11 @@ That a search lists the right barbers is only tested. That takes in telling a nu
 - An imported barber's new id isn't one that's in use.
 
 ## What's only tested
-- The rest of what the queries send: the order of ties, which days and guests are listed, the counts on a past day, the mention of a sooner day, who comes free in time for a short day, the times by the shelter's clock, and that a helper who may see a number is sent it. src/plans.tests plays random histories in three time zones, and compares these, and all the figures above, with a plain version of the app (src/model.tests).
+- The rest of what the queries send: the order of ties, which days and guests are listed, the counts on a past day, which sooner day is named, who comes free in time for a short day, the times by the shelter's clock, and that a helper who may see a number is sent it. src/plans.tests plays random histories in three time zones, and compares these, and all the figures above, with a plain version of the app (src/model.tests).
 - That a reply or a turnout which should be allowed is accepted and saved, who is offered an invitation's message, and who is shown as needing to be told that a day is back on, on the same histories.
 - That a coordinator's other changes are accepted when they should be, and that editing a barber from an old screen doesn't undo someone else's edit.
 - All that the screens draw from those results, including the rounding and the time that a rest ends. The page tests compare figures and lists with answers that were worked out by hand.
+- That Ask first asks whether there's still time on the day itself, and that declining begins no rest and reveals no number.
 - That people who act at once get the answers that they would by taking turns (src/races.tests and src/imports.tests), that an invitation is saved once through lost replies, crashes and a restart, and that an import is through a lost reply.
 - Which invitations to the team go when a coordinator is disabled or made a helper, that their links stop working, and what whoever did it is told. src/people.tests plays random histories of the team, and races an invitation and an acceptance against the sender's removal.
 - Signing in, what strangers and those who have left are refused, that no mutation gives away or copies a hidden number or address, and that no route gives away a helper's email address.

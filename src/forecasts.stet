@@ -89,13 +89,13 @@ pub fn for_day(db: State, date: Date, today: Date, everyone: [Volunteer]) -> For
 pub data ComingFree { count: Size, first: Moment, first_at_shelter: LocalTime }
 
 // `others` are those who aren't on the day. Returns none unless asking everyone who can be asked
-// would leave it short, and one of them comes free before it's over.
+// would leave it short, and one of them comes free before its date begins.
 pub fn coming_free(db: State, date: Date, forecast: Forecast?, others: [Volunteer]) -> ComingFree? {
   if (try forecast).if_asked >= (try db.days.get(date)).chairs * one { return none }
   time_zone = db.zone()
   in_time = others
     .filter_map(it => if it.availability is :resting(until) { some(until) } else { none })
-    .filter(until => time_zone.to_local(until).date <= date)
+    .filter(until => time_zone.to_local(until).date < date)
   first = try in_time.min()
   ComingFree { count: in_time.size, first, first_at_shelter: time_zone.to_local(first) }
 }

@@ -86,7 +86,7 @@ test "on the day, a no-show stops counting, and a barber whose rest has ended is
     tab = signed_in("ann").open_tab("/days/2027-03-13")
     expect figures(tab) == "Every chair is taken | 1 | 0 | 1 of 1"
     tab.click("Malik: Didn't come")
-    expect figures(tab) == "Ask 3 more, and still short | 0 | 0 | 0 of 1"
+    expect figures(tab) == "Ask 3 more if there's still time, and still short | 0 | 0 | 0 of 1"
     expect suggested(tab) == ["Theo", "Rosa", "Nina"]
     tab.visit("/days/2027-03-02")
     expect figures(tab) == "1 chair empty"
@@ -146,10 +146,10 @@ test "a short day says so if asking those who are left wouldn't raise the estima
   })
 }
 
-test "a short day says how many resting barbers come free before it's over, and when the first does" {
+test "a short day says how many resting barbers come free before its date, and when the first does" {
   play(() => {
     coordinator = signed_in("admin")
-    for day in [4, 12, 13] { add_day(coordinator, march(day), chairs: 1) }
+    for day in [5, 13, 14] { add_day(coordinator, march(day), chairs: 1) }
 
     // These rest until 11:59 PM on March 13, 5 and 14.
     for (name, rest_days) in [("Malik", 21), ("Rosa", 13), ("Theo", 22)] {
@@ -157,13 +157,13 @@ test "a short day says how many resting barbers come free before it's over, and 
       _ = coordinator.send(Server.barbers.add(Details { name, rest_days, earlier }))
     }
 
-    tab = joined("ann").open_tab("/days/2027-03-13")
+    tab = joined("ann").open_tab("/days/2027-03-14")
     expect tab.texts(css(".coming-free"))
       == ["2 resting barbers come free in time, the first on Mar 5, 2027, 11:59 PM."]
-    tab.visit("/days/2027-03-12")
+    tab.visit("/days/2027-03-13")
     expect tab.texts(css(".coming-free"))
       == ["1 resting barber comes free in time, on Mar 5, 2027, 11:59 PM."]
-    tab.visit("/days/2027-03-04")
+    tab.visit("/days/2027-03-05")
     expect tab.is_visible("Short, with nobody to ask") and tab.count(css(".coming-free")) == 0
 
     for name in ["Nina", "Omar"] { _ = barbers.add_barber(coordinator, name) }

@@ -6,6 +6,7 @@ import ./barbers
 import ./days { Setup, add_day, march }
 import ./forecasts { figures, suggested }
 import ./imports { id_of, import_sheet }
+import ./invitations { ask }
 import ./main { play }
 import ./plans
 import ./profiles
@@ -73,6 +74,32 @@ test "on the day itself, Ask first asks whether there's time, and declining logs
     tab.visit("/days/2027-03-20")
     tab.click("Ask Wanda")
     expect tab.has_text(css("dialog"), "The invitation is logged")
+  })
+}
+
+test "a helper who is overtaken while they answer the question is told so" {
+  play_the_evening_after(tab => {
+    tab.visit("/days/2027-03-13")
+    tab.click("Ask Theo")
+    coordinator = signed_in("admin")
+    ask(coordinator, march(20), id_of(coordinator, "Theo"))
+    wait(3s)
+    expect tab.has_text(css("body"), "This page changed before you could answer")
+    expect not tab.is_visible("Yes, ask them")
+    expect tab.texts(css(".roster .name")) == ["Malik", "Rosa"]
+  })
+}
+
+test "a screen that was left open overnight asks the question once its day has come" {
+  play(() => {
+    coordinator = signed_in("admin")
+    add_day(coordinator, march(2))
+    _ = barbers.add_barber(coordinator, "Theo")
+    wait(14h + 59m)
+    tab = coordinator.open_tab("/days/2027-03-02")
+    wait(2m)
+    tab.click("Ask Theo")
+    expect tab.is_visible("Is there still time for Theo to come today?")
   })
 }
 

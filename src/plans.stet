@@ -134,12 +134,7 @@ export query for_day(user: User, db: State, now: Now, date: Date) -> Plan {
   // The haircuts may be over at any hour of their date. So nobody is sent to today from another
   // day, or told to count on a rest that ends on the day.
   claim if succeeds and result.sooner_day is some(sooner) { result.today < sooner < date }
-  claim if succeeds and result.coming_free is some(free) {
-    db.date_at(free.first) < date
-      and free.count == result.others.count(
-        it => it.availability is :resting(until) and db.date_at(until) < date
-      )
-  }
+  claim if succeeds and result.coming_free is some(free) { db.date_at(free.first) < date }
 
   (today, everyone) = (db.date_at(now), volunteers.everyone(db, now))
 
@@ -161,12 +156,15 @@ export query for_day(user: User, db: State, now: Now, date: Date) -> Plan {
   }
 }
 
-// The first day before `date` that still needs invitations, and so competes for the same barbers.
+// The first day between today and `date` that still needs invitations, and so competes for the same
+// barbers.
 fn sooner_day(db: State, date: Date, today: Date, everyone: [Volunteer]) -> Date? {
   proved require volunteers.is_everyone(db, everyone)
   proved require every barber in everyone { barber.has_true_record(db, today) }
 
-  for sooner in db.days.all().from(today).before(date).keys() {
+  claim if result is some(sooner) { today < sooner < date }
+
+  for sooner in db.days.all().keys().filter(it => today < it < date) {
     if forecasts.for_day(db, sooner, today, everyone) is some(it) and it.to_ask > 0 {
       return sooner
     }

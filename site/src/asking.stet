@@ -5,18 +5,22 @@ import ../../src/volunteers { Volunteer }
 import ./barber_row { BarberRow }
 import ./wording
 
-pub view WhomToAsk(plan: Plan, forecast: Forecast, on.ask: Text) {
+pub view WhomToAsk(plan: Plan, forecast: Forecast, on.ask: Volunteer) {
   live suggested: List<Volunteer> = plan.queue[..forecast.to_ask]
   live in_reserve: List<Volunteer> = plan.queue[forecast.to_ask..]
 
   <section class="asking">
     <hgroup>
-      <h2>"Ask next"</h2><p>"Those who have gone longest without being asked come first."</p>
+      <h2>"Ask next"</h2>
+      <p>
+        if plan.summary.stage is :today { "Only ask if there's still time. " }
+        "Those who have gone longest without being asked come first."
+      </p>
     </hgroup>
     if @suggested.is_empty() { <p class="muted">"Nobody is suggested for now."</p> }
     <ol class="people suggested">
       for barber in @suggested {
-        <Candidate on.ask={await on.ask(barber.id)} barber={barber} is_suggested={true}/>
+        <Candidate on.ask={await on.ask(barber)} barber={barber} is_suggested={true}/>
       }
     </ol>
     if not @in_reserve.is_empty() {
@@ -24,7 +28,7 @@ pub view WhomToAsk(plan: Plan, forecast: Forecast, on.ask: Text) {
         <summary>"Others who can be asked ({@in_reserve.size})"</summary>
         <ol class="people reserve">
           for barber in @in_reserve {
-            <Candidate on.ask={await on.ask(barber.id)} barber={barber} is_suggested={false}/>
+            <Candidate on.ask={await on.ask(barber)} barber={barber} is_suggested={false}/>
           }
         </ol>
       </details>

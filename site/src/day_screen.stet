@@ -1,9 +1,11 @@
 // One haircut day, where helpers do most of their work.
 import icons { Icon }
 import time { Date }
+import widgets/dialog
 import ../../src/account
 import ../../src/invitations
 import ../../src/plans { Plan }
+import ../../src/volunteers { Volunteer }
 import ./asking { WhomToAsk }
 import ./call_dialog { CallDialog }
 import ./day_forms { DayActions }
@@ -29,6 +31,12 @@ view DayScreen(date: Date) at "/days/{date}" in Shell {
     if @called is none { @calling = none }
   }
 
+  fn ask(barber: Volunteer) {
+    if @is_today and not await is_still_time(barber, @plan.summary.setup.hours) { return }
+    await Server.invitations.invite(date, barber.id)
+    @calling = barber.id
+  }
+
   <title>{@title}</title>
   <BackLink href="/">"All days"</BackLink>
   <header>
@@ -39,20 +47,24 @@ view DayScreen(date: Date) at "/days/{date}" in Shell {
   <div class="columns two-lists" class.roster-first={@is_today}>
     if @is_today { <Roster plan={@plan} on.call={@calling = value}/> }
     if @plan.forecast is some(forecast) {
-      <WhomToAsk
-        plan={@plan}
-        forecast={forecast}
-        on.ask={
-          await Server.invitations.invite(date, value)
-          @calling = value
-        }
-      />
+      <WhomToAsk plan={@plan} forecast={forecast} on.ask={await ask(value)}/>
     }
     if not @is_today { <Roster plan={@plan} on.call={@calling = value}/> }
   </div>
   if @called is some(guest) {
     <CallDialog key={guest.volunteer.id} plan={@plan} guest={guest} on.close={@calling = none}/>
   }
+}
+
+// The hours are free text, so only the helper can tell whether today's haircuts are over.
+fn is_still_time(barber: Volunteer, hours: Str) -> Bool {
+  cost = "Asking them begins their rest, even if it's too late."
+  await dialog.confirm(
+    "Is there still time for {barber.name} to come today?",
+    detail: if hours.is_blank() { cost } else { "Today's hours are “{hours}”. {cost}" },
+    accept: "Yes, ask them",
+    decline: "Don't ask",
+  )
 }
 
 view Headline(plan: Plan) {

@@ -69,7 +69,7 @@ view DayCard(day: Summary, forecast: Forecast?, today: Date) {
     if forecast is some(it) {
       <Gauge chairs={day.setup.chairs} certain={it.certain} expected={it.expected}/>
       <div>
-        <Verdict chairs={day.setup.chairs} forecast={it}/>
+        <Verdict day={day} forecast={it}/>
         <p class="muted tally">
           "{wording.barbers(it.expected)} expected · {wording.barbers(it.certain)} confirmed"
         </p>

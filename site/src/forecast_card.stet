@@ -12,8 +12,8 @@ pub view ForecastCard(day: Summary, forecast: Forecast, coming_free: ComingFree?
   <div class="card forecast">
     <div class="stack">
       <hgroup role="status">
-        <Verdict chairs={@chairs} forecast={forecast}/>
-        <p>{gauge.advice(@chairs, forecast)}</p>
+        <Verdict day={day} forecast={forecast}/>
+        <p>{gauge.advice(@chairs, forecast, coming_free is not none)}</p>
         if coming_free is some(it) { <p class="coming-free">{coming_free_note(it)}</p> }
       </hgroup>
       <Gauge chairs={@chairs} certain={forecast.certain} expected={forecast.expected}/>

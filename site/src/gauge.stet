@@ -2,6 +2,7 @@
 import icons { Icon }
 import ../../share/shares { Share, one }
 import ../../src/forecasts { Forecast }
+import ../../src/plans { Summary }
 import ../../src/state { Chairs }
 import ./wording
 
@@ -32,19 +33,22 @@ fn outlook(chairs: Int, forecast: Forecast) -> Outlook {
   if forecast.if_asked >= chairs * one { :ask_more } else { :short }
 }
 
-pub view Verdict(chairs: Int, forecast: Forecast) {
+pub view Verdict(day: Summary, forecast: Forecast) {
   live count = forecast.to_ask
 
-  match outlook(chairs, forecast) {
+  // The hours are free text, so the app can't tell whether today's haircuts are over.
+  live ask = "Ask {@count} more{if day.stage is :today { " if there's still time" } else { "" }}"
+
+  match outlook(day.setup.chairs, forecast) {
     :filled => <strong class="verdict success">"Every chair is taken"</strong>
     :probably_filled => <strong class="verdict success">"Enough have been asked"</strong>
-    :ask_more => <strong class="verdict primary">"Ask {@count} more"</strong>
+    :ask_more => <strong class="verdict primary">{@ask}</strong>
     :short if @count == 0 => <strong class="verdict warning">"Short, with nobody to ask"</strong>
-    :short => <strong class="verdict warning">"Ask {@count} more, and still short"</strong>
+    :short => <strong class="verdict warning">"{@ask}, and still short"</strong>
   }
 }
 
-pub fn advice(chairs: Int, forecast: Forecast) -> Text {
+pub fn advice(chairs: Int, forecast: Forecast, is_anyone_coming_free: Bool) -> Text {
   spare = forecast.certain / one - chairs
   if_asked = wording.barbers(forecast.if_asked)
   match outlook(chairs, forecast) {
@@ -53,7 +57,9 @@ pub fn advice(chairs: Int, forecast: Forecast) -> Text {
     :filled => "There's no need to ask anyone else."
     :probably_filled => "Wait for the replies. If some say no, more names will be suggested."
     :ask_more => "That would bring the estimate to {if_asked}."
-    :short if forecast.to_ask == 0 => "Wait for a rest period to end, or find more volunteers."
+    :short if forecast.to_ask == 0 and is_anyone_coming_free =>
+      "Wait for a rest period to end, or find more volunteers."
+    :short if forecast.to_ask == 0 => "To fill the chairs, find more volunteers."
     :short if forecast.if_asked == forecast.expected =>
       "That's everyone who can be asked now, and asking them wouldn't raise the estimate."
     :short => "That's everyone who can be asked now, and would bring the estimate to {if_asked}."
@@ -66,7 +72,7 @@ test "a day speaks of a new estimate just when the suggestions would raise it" (
   added: Share,
 ) {
   if_asked = expected + each(0, added)
-  said = advice(chairs, Forecast { certain: 0, expected, if_asked, to_ask: 1 })
+  said = advice(chairs, Forecast { certain: 0, expected, if_asked, to_ask: 1 }, each(true, false))
   is_short = expected < chairs * one
   expect said.contains("bring the estimate to") == (is_short and if_asked > expected)
   expect said.contains("wouldn't raise the estimate") == (is_short and if_asked == expected)
