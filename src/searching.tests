@@ -177,3 +177,27 @@ test "a number finds the same barbers whatever spaces, signs and digits it's wri
     }
   })
 }
+
+test "a number or an address that's copied from a phone finds its barber, if the user may see it"
+    with test_tabs {
+  play_with_six_barbers((coordinator, tab) => {
+    pasted = [
+      "\u{202a}+1 (415) 555-0101\u{202c}",
+      "\u{202a}+1 (415) 555\u{2011}0101\u{202c}",
+      "415–555–0101",
+      "\u{feff}415\u{200b} \u{200e} 555\u{2212}01\u{ad}01",
+      "\u{202a}malik@fades.example\u{202c}",
+    ]
+    ann = joined("ann")
+    anns = ann.open_tab("/barbers")
+    for typed in pasted {
+      expect (typed, search(tab, typed), search(anns, typed)) == (typed, ["Malik"], [])
+      expect anns.has_text(css("main"), "only finds barbers who have been asked")
+    }
+
+    expect search(tab, "\u{202a}+1 (212) 555-0101\u{202c}") == []
+    ask(ann, march(13), id_of(coordinator, "Malik"))
+    wait(3s)
+    for typed in pasted { expect (typed, search(anns, typed)) == (typed, ["Malik"]) }
+  })
+}
