@@ -64,3 +64,29 @@ test "numbers match as the rule says, however they're written" (seed: u64) {
   expect finds_number(dressed(edit rng, typed), dressed(edit rng, saved))
     == (typed.size >= 4 and is_match)
 }
+
+// Every character that has this property in Unicode's own tables.
+fn characters_that_are(property: Str) -> List<Char> {
+  var found = List<Char>()
+  for range in (unicode.property_ranges(property) else never).chunks(2) {
+    for code in range[0]..=range[1] { found.push(Char.of(code) else never) }
+  }
+
+  found
+}
+
+test "no character that can't be seen changes a search for a number or an address, wherever it is" {
+  plain: Str = each(" +1 (415) 555-0101 ", " Malik@fades.example ", "555")
+  for unseen in characters_that_are("Default_Ignorable_Code_Point") + characters_that_are("Cc") {
+    var marked = "{unseen}"
+    for character in plain.chars { marked.add("{character}{unseen}") }
+    expect (unseen, read(marked)) == (unseen, read(plain))
+  }
+}
+
+test "any dash counts as a hyphen in a number, and none does in an address" {
+  for dash in characters_that_are("Dash") {
+    expect (dash, read("555{dash}0101")) == (dash, some(:number("5550101")))
+    expect finds_address("a{dash}b@", "a-b@fades.example") == (dash == '-')
+  }
+}
