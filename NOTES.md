@@ -1,7 +1,7 @@
 # Notes
 
 ## Open questions
-- **Should a helper's search find a barber by a number or an address that's hidden from them?** The ticket on searching has helpers use it, and doesn't mention the rule that hides those. For now that rule wins, since a search would let a helper work out any number a digit at a time. So a helper can find whoever has an invitation for today or later, which covers every reply that they can still log. A coordinator can find anyone.
+None.
 
 ## Rules that always hold
 
@@ -10,7 +10,7 @@
 - No invitation to the team gives an account once its last sender has been disabled or made a helper, unless it's from before senders were recorded. Either change withdraws every unaccepted invitation that they were the last to send, and tells whoever made it whose went. Restoring the coordinator brings none back, and accounts that are in use stay.
 - **Helpers** see the days, the barbers and their records. They log invitations, replies and who turned up.
 - **Coordinators** do all that. Only they take an invitation back, set the dates and the chairs, keep the list of barbers with their rest periods and earlier records, preview or import a sheet, set the shelter's name and time zone, and manage accounts.
-- A helper sees a barber's phone number and email address only while that barber has an invitation for today or a later day. Only then does their search go by those.
+- A helper sees a barber's phone number and email address only while that barber has an invitation for today or a later day. Their search goes only by the numbers and addresses that they may see.
 
 ### Asking
 - A rest begins when an invitation is logged, whatever the reply, and lasts the barber's number of days times 24 hours.
@@ -94,5 +94,6 @@
 - A preview shows all of each barber's details, so any edit to one who is in the sheet brings a fresh preview. Taking them off the list or putting them back doesn't.
 - A search on the list of barbers is for a number if it has at least four digits, and nothing else but spaces and + - . ( ). It matches a number whose digits have its digits together and in order. It also matches if it ends with all of a saved number's digits, less their leading zeros, so long as that leaves at least seven.
 - A search that has an @ is for an address. It matches one that contains it, in any capitals, and spaces around it are ignored.
+- A search for a number or an address ignores characters that can't be seen. In a number, any dash or minus sign counts as a hyphen.
 - A no-break space counts as a space in a search, and the digits of any script count as digits. All the digits in a barber's Phone are one number, including any extension.
 - While a helper's search is for a number or an address, the screen says whom that can find.

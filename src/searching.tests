@@ -180,7 +180,11 @@ test "a number finds the same barbers whatever spaces, signs and digits it's wri
 
 test "a number or an address that's copied from a phone finds its barber, if the user may see it"
     with test_tabs {
-  play_with_six_barbers((coordinator, tab) => {
+  play(() => {
+    coordinator = signed_in("admin")
+    add_day(coordinator, march(13))
+    import_sheet(coordinator, "Name,Phone,Email\nMalik,(415) 555-0101,malik@fades.example\nRosa,,")
+    tab = coordinator.open_tab("/barbers")
     pasted = [
       "\u{202a}+1 (415) 555-0101\u{202c}",
       "\u{202a}+1 (415) 555\u{2011}0101\u{202c}",

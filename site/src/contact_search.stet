@@ -6,21 +6,43 @@ import ../../src/phone_book { Listing }
 const fewest_digits_to_search = 4
 const fewest_digits_after_a_country_code = 7
 
+// Each pair is the first and last code of a range. Unlike the category of dashes, this has the
+// minus sign.
+const dash_ranges: List<Int> = unicode.property_ranges("Dash") else never
+
 pub type Search = number(digits: Text) | address(part: Text)
 
 // Returns none if what was typed is for neither.
 pub fn read(typed: Str) -> Search? {
-  if typed.has('@') { return some(:address(unicode.trim(typed).lower_ascii())) }
-  for character in typed.chars {
+  visible = without_unseen(typed)
+  if visible.has('@') { return some(:address(unicode.trim(visible).lower_ascii())) }
+  for character in visible.chars {
     if not can_be_in_a_number(character) { return none }
   }
 
-  digits = digits_of(typed)
+  digits = digits_of(visible)
   if digits.size >= fewest_digits_to_search { some(:number(digits)) } else { none }
 }
 
+// A phone may put direction marks around what's copied from it.
+fn without_unseen(text: Str) -> Text {
+  var visible = ""
+  for character in text.chars {
+    if unicode.is_default_ignorable(character) or unicode.category(character) is :control {
+      continue
+    }
+
+    visible.push_char(character)
+  }
+
+  visible
+}
+
 fn can_be_in_a_number(character: Char) -> Bool {
-  unicode.is_digit(character) or character.is_space() or character is '+' | '-' | '.' | '(' | ')'
+  unicode.is_digit(character)
+    or character.is_space()
+    or character is '+' | '.' | '(' | ')'
+    or dash_ranges.chunks(2).any(range => range[0] <= Int(character) <= range[1])
 }
 
 fn digits_of(text: Str) -> Text {
