@@ -1,13 +1,14 @@
 // The search box on the list of barbers.
-import test_tabs { BrowserTab, css }
+import test_tabs { BrowserTab, css, open_blank_tab }
 import server/scenarios { TestClient, wait }
-import ./account { joined, signed_in }
+import ./account { joined, sign_in_by_form, signed_in }
 import ./barbers
 import ./days { add_day, march }
 import ./imports { id_of, import_sheet }
 import ./invitations { ask }
 import ./main { play }
 import ./plans
+import ./shelter { set_up_shelter }
 
 with scenarios
 
@@ -203,5 +204,27 @@ test "a number or an address that's copied from a phone finds its barber, if the
     ask(ann, march(13), id_of(coordinator, "Malik"))
     wait(3s)
     for typed in pasted { expect (typed, search(anns, typed)) == (typed, ["Malik"]) }
+  })
+}
+
+// ## Searching by the date last asked
+
+fn list_for_reader_in(time_zone: Str) -> BrowserTab {
+  tab = open_blank_tab(browser: time_zone)
+  tab.set_time_zone(time_zone)
+  tab.visit("/barbers")
+  sign_in_by_form(tab, "admin", "a-password")
+  tab
+}
+
+test "an earlier record is found by the shelter's date, wherever the reader is" with test_tabs {
+  play(() => {
+    coordinator = signed_in("admin")
+    set_up_shelter(coordinator, "America/Chicago")
+    import_sheet(coordinator, "Name,Last asked\nMalik,2027-02-14\nRosa,2026-12-31")
+    tab = list_for_reader_in(each("America/New_York", "Asia/Tokyo", "America/Los_Angeles"))
+    for typed in ["Feb 14", "2027"] { expect search(tab, typed) == ["Malik"] }
+    for typed in ["Dec 31", "2026"] { expect search(tab, typed) == ["Rosa"] }
+    expect search(tab, "Feb 15") == []
   })
 }
