@@ -228,3 +228,28 @@ test "an earlier record is found by the shelter's date, wherever the reader is" 
     expect search(tab, "Feb 15") == []
   })
 }
+
+test "a date finds just the rows that show it, whichever clock each is shown by" with test_tabs {
+  set_time_limit(2m)
+  play(() => {
+    coordinator = signed_in("admin")
+    set_up_shelter(coordinator, each("Pacific/Honolulu", "Pacific/Kiritimati"))
+    add_day(coordinator, march(13))
+    import_sheet(coordinator, "Name,Last asked\nAl,2026-12-31\nBo,2027-01-01\nCy,2026-10-31\nDi,")
+    ask(coordinator, march(13), id_of(coordinator, "Cy"))
+    tab = list_for_reader_in(each("Pacific/Pago_Pago", "UTC", "Pacific/Kiritimati"))
+    rows = tab.texts(css("td")).chunks(5).map(row => (row[0], row[2]))
+    for typed in ["Oct", "Nov", "Dec", "Jan", "Feb", "Mar", "2026", "2027", "28,", "30,", "31,"] {
+      showing = rows.filter(((_, date)) => date.contains(typed)).map(((name, _)) => name)
+      expect (typed, search(tab, typed)) == (typed, showing)
+    }
+
+    // Never isn't a date, or a search for Eve would find everyone who is new.
+    expect search(tab, "eve") == []
+    expect search(tab, "").size == 4
+    for order in ["Al Bo Cy Di", "Cy Bo Al Di"] {
+      tab.click("Last asked")
+      expect shown(tab).join(" ") == order
+    }
+  })
+}
