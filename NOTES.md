@@ -45,6 +45,7 @@ None.
 ### Searching the list of barbers
 - A search by number or address never finds a barber whose saved one doesn't match, unless the search by name, status and date last asked finds them.
 - Every search finds whoever that one finds. Those who match by number or address are added, each barber is listed once, and the whole list is searched.
+- A search by the date last asked goes by the date that the row shows, wherever the reader is.
 - Searching saves nothing, and begins nobody's rest.
 
 ### Putting a canceled day back on

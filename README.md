@@ -63,7 +63,7 @@ Unless a barber has an invitation for today or later, a helper learns nothing of
 - Each number and address that the page is sent to search by is that barber's saved one, and is one that the user may see (src/phone_book.stet).
 - A search's digits match a number's in just two ways: the number has them together and in order, or the search ends with the whole number, less its leading zeros, and that leaves at least seven digits. Either way, the number has the search's last seven digits, or all of them if there are fewer (site/src/contact_search.stet).
 
-That a search lists the right barbers is only tested. That takes in telling a number from a name, picking out the digits and using the comparison's answer, comparing addresses, sending the page every number that the user may see, and adding the matches to those by name, status or date. That a search changes nothing is only tested too.
+That a search lists the right barbers is only tested. That takes in telling a number from a name, ignoring unseen characters and the style of a dash, picking out the digits and using the comparison's answer, comparing addresses, sending the page every number that the user may see, and adding the matches to those by name, status or the date that a row shows. That a search changes nothing is only tested too.
 
 ### Where the proofs stop
 - **Today's date.** The proofs take the server's clock as it is, and the claims and the code get the date at the shelter from the same function, `State.date_at`. That's only tested. So is `State.last_minute_of`, which gives both of them 11:59 PM on a date, and that a later date never gives a sooner time.

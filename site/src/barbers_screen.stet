@@ -20,6 +20,10 @@ data BarberRow {
   last_asked: Moment?,
   rate: Int,
 
+  // The date as its cell shows it, for the search. The table would read `last_asked` by the reader's
+  // clock, so that's only for sorting.
+  shown_date: Text,
+
   // The search itself, if it matches their number or address. The table looks for its words here
   // too, which adds this row to those that it finds by their columns.
   found_by: Text,
@@ -35,6 +39,7 @@ fn row_for(barber: Volunteer, found_by: Str) -> BarberRow {
     rest_days: barber.rest_days,
     last_asked: barber.last_asked,
     rate: barber.rate,
+    shown_date: if barber.last_asked is none { "" } else { wording.last_asked_on(barber) },
     found_by,
   }
 }
@@ -49,9 +54,9 @@ view BarbersScreen() at "/barbers" in Shell {
   live found = contact_search.found_by(@typed, @listings)
   live rows = @listed.map(barber => row_for(barber, @found.get(barber.id) else ""))
   live columns = [
-    data_table.column("name", "Barber", also_shows: ["found_by"]),
+    data_table.column("name", "Barber", also_shows: ["shown_date", "found_by"]),
     data_table.column("status", "Status", filter: true),
-    data_table.column("last_asked", "Last asked"),
+    data_table.column("last_asked", "Last asked", searchable: false),
     data_table.column("rest_days", "Rest period", searchable: false),
     data_table.column("rate", "Attendance", searchable: false),
   ]
