@@ -95,7 +95,7 @@ That a search lists the right barbers is only tested. That takes in telling a nu
 - That people who act at once get the answers that they would by taking turns (src/races.tests and src/imports.tests), that an invitation is saved once through lost replies, crashes and a restart, and that an import is through a lost reply.
 - Which invitations to the team go when a coordinator is disabled or made a helper, that their links stop working, and what whoever did it is told. src/people.tests plays random histories of the team, and races an invitation and an acceptance against the sender's removal.
 - Signing in, what strangers and those who have left are refused, that no mutation gives away or copies a hidden number or address, and that no route gives away a helper's email address.
-- The built server with 300 barbers, 100 coming days and 3,000 invitations, a day that's put back on with 300 confirmations, 200 take-backs for one barber, each sent four times at once, and imports of 1,000 barbers with every cell at its limit.
+- The built server with 300 barbers, 100 coming days and 3,000 invitations, a day that's put back on with 300 confirmations, 200 take-backs for one barber, each sent four times at once, and imports of 1,000 barbers with every cell at its limit. It also previews 1,000 rows that may each be joined.
 
 ## Where things are
 src/ is the server. Start at state.stet, rules.stet, brief.stet and access.stet. site/src/ is the page, which starts at app.stet.

@@ -120,6 +120,11 @@ def check_importing(pool, date):
     too_long = largest_sheet("é", IMPORTED + 1)
     assert not call("imports/confirm", sheet=too_long, seen=must("imports/preview", sheet=too_long)["rows"])[0]
 
+    for separator, kind in [("\t", "problems"), (",", "warnings")]:
+        rows = [f'Name{separator}Note', *(f'Joined {n}{separator}"{"é" * 498}{separator}\n"' for n in range(IMPORTED))]
+        remarks = must("imports/preview", sheet="\n".join(rows))[kind]
+        assert [it["line"] for it in remarks] == list(range(2, 2 * IMPORTED + 2, 2))
+
     # The first sheet adds the barbers, and the second changes them all.
     for letter in ["é", "\x01"]:
         sheet = largest_sheet(letter, IMPORTED)
