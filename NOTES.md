@@ -73,6 +73,7 @@ None.
 - Such a day's screen also says how many resting barbers, not already on it, come free in time, and when the first does. A rest ends in time only if that's before the day's date begins at the shelter. If none does, the screen adds nothing, and doesn't advise waiting for one.
 - Wherever a screen says to ask more for today, it adds "if there's still time". A later day never names today as a sooner day that needs barbers.
 - Before taking an invitation back, a coordinator confirms that the barber wasn't contacted. That's refused if the invitation has been replaced by another since they saw it. While it can be taken back, the helper who logged it is told to ask a coordinator.
+- If a barber's row goes while a helper is being asked whether there's still time, the question goes too, with a notice, and nothing is logged.
 - A helper may ask anyone who isn't resting, suggested or not, even when the chairs look full.
 - A reply can be changed until the day has passed, and turnout at any time from the day on. Neither can while the day is canceled. A day goes into the barbers' rates once it has passed.
 - Once a barber's turnout is recorded, it takes the place of their reply in that day's count.
