@@ -129,7 +129,7 @@ test "a change of time zone doesn't open a day that has kept its old confirmatio
     set_up_shelter(coordinator, "Pacific/Honolulu")
     put_back_on()
     tab = coordinator.open_tab("/days/2027-03-13")
-    expect figures(tab) == "Ask 1 more, and still short | 0 | 1 | 1 of 2"
+    expect figures(tab) == "Ask 1 more if there's still time, and still short | 0 | 1 | 1 of 2"
   })
 }
 
