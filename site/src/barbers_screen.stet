@@ -20,8 +20,8 @@ data BarberRow {
   last_asked: Moment?,
   rate: Int,
 
-  // The date as its cell shows it, for the search. The table would read `last_asked` by the reader's
-  // clock, so that's only for sorting.
+  // The date as its cell shows it, for the search. The table would read `last_asked` by the
+  // reader's clock, so that's only for sorting.
   shown_date: Text,
 
   // The search itself, if it matches their number or address. The table looks for its words here
