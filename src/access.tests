@@ -1,18 +1,18 @@
 import server/access_test { Customer }
 import server/scenarios { TestClient, anonymous }
 import server/two_worlds
-import ./account { joined, signed_in }
-import ./barbers { Details, add_barber }
-import ./days { add_day, march }
+import ./barbers { Details }
 import ./earlier { Earlier }
-import ./imports { import_sheet, post_empty_import }
-import ./invitations { ask, log_reply, take_back_call }
+import ./helpers {
+  add_barber, add_day, ask, import_sheet, invited, joined, log_reply, log_turnout, march,
+  post_empty_import, signed_in, take_back_call,
+}
 import ./main { play }
-import ./people { invited }
-import ./state { Reply, Turnout }
-import ./turnouts { log_turnout }
-import ./profiles
+import ./people
 import ./plans
+import ./profiles
+import ./state { Reply, Turnout }
+import ./turnouts
 
 // This fails if a visitor can use what needs an account, or a helper what's only for coordinators.
 // It finds each export by itself. All the accounts work on the same list, so that's shared.

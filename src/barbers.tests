@@ -2,16 +2,11 @@ import random { Rng }
 import test_tabs { css }
 import unicode
 import server/scenarios { TestClient }
-import ./account { joined, signed_in }
-import ./days { march }
+import ./helpers { add_barber, joined, march, signed_in }
 import ./history { play_four_days }
 import ./main { play }
 
 with scenarios
-
-pub fn add_barber(coordinator: TestClient, name: Str, rest_days: Int = 7) -> Text {
-  coordinator.send(Server.barbers.add(Details { name, rest_days }))
-}
 
 test "a helper sees the barbers by name, but can't add one" with test_tabs {
   play(() => {

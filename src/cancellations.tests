@@ -3,18 +3,18 @@ import calls { Seen }
 import tasks
 import test_tabs { BrowserTab, css }
 import server/scenarios { kill, start, wait }
-import ./account { joined, signed_in }
-import ./days { march }
-import ./forecasts { figures, suggested }
-import ./history { Newcomers, add_newcomers }
-import ./invitations { ask, log_reply }
-import ./main { play }
-import ./people { invited }
-import ./shelter { set_up_shelter }
-import ./state { Reply, Turnout }
-import ./turnouts { log_turnout }
 import ./barbers
+import ./days
+import ./helpers {
+  ask, figures, invited, joined, log_reply, log_turnout, march, set_up_shelter, signed_in,
+  suggested,
+}
+import ./history { Newcomers, add_newcomers }
+import ./invitations
+import ./main { play }
 import ./plans
+import ./state { Reply, Turnout }
+import ./turnouts
 
 with scenarios, test_tabs
 

@@ -4,20 +4,19 @@ import email { Email }
 import test_tabs { css }
 import server/scenarios { TestClient, anonymous, checkpoint, wait }
 import server/two_worlds
-import ./account { joined, signed_in }
 import ./barbers { Details, Reach }
-import ./days { Setup, add_day, march }
-import ./imports { post_empty_import }
-import ./invitations { ask, log_reply, take_back_call }
+import ./days { Setup }
+import ./helpers {
+  add_day, ask, invited, is_accepted, joined, log_reply, log_turnout, march, post_empty_import,
+  set_up_shelter, signed_in, take_back_call,
+}
+import ./imports
+import ./invitations
 import ./main { play }
 import ./model { Model, Slot, Step, Wishes }
-import ./people { invited }
-import ./profiles
-import ./shelter { set_up_shelter }
 import ./plans
-import ./races { is_accepted }
+import ./profiles
 import ./state { Reply, Turnout }
-import ./turnouts { log_turnout }
 
 with scenarios
 

@@ -1,20 +1,9 @@
 import test_tabs { css }
 import server/scenarios { TestClient }
-import ./account { joined, signed_in }
+import ./helpers { add_day, joined, march, signed_in }
 import ./main { play }
 
 with scenarios
-
-pub fn february(day: Int) -> Date { Date.of(2027, 2, day) else panic("February has no such day") }
-
-// A scene starts on March 1.
-pub fn march(day: Int) -> Date { Date.of(2027, 3, day) else panic("March has no such day") }
-
-pub fn april(day: Int) -> Date { Date.of(2027, 4, day) else panic("April has no such day") }
-
-pub fn add_day(coordinator: TestClient, date: Date, chairs: Int = 2) {
-  coordinator.send(Server.days.add(date, Setup { chairs }))
-}
 
 test "a coordinator adds a day, changes its chairs, cancels it and removes it" with test_tabs {
   play(() => {

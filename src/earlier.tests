@@ -1,14 +1,14 @@
 import calls { Edit }
 import test_tabs { css, open_blank_tab }
 import server/scenarios { TestClient, wait }
-import ./account { joined, sign_in_by_form, signed_in }
 import ./barbers { Details, Reach }
-import ./days { add_day, february, march }
-import ./forecasts { figures, suggested }
-import ./invitations { ask }
+import ./helpers {
+  add_day, ask, february, figures, joined, march, set_up_shelter, sign_in_by_form, signed_in,
+  suggested,
+}
 import ./main { play }
 import ./profiles
-import ./shelter { set_up_shelter }
+import ./shelter
 
 with scenarios, test_tabs
 

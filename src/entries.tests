@@ -1,5 +1,5 @@
-import ./days { february, march }
 import ./earlier { Flaw }
+import ./helpers { february, march }
 
 const headings = "Name,Phone,Email,Rest days,Note,Last asked,Asked,Came"
 

@@ -1,21 +1,17 @@
 // The figures here were worked out by hand, from the table in history.tests.
 import test_tabs { BrowserTab, css }
 import server/scenarios { wait }
-import ./account { joined, signed_in }
-import ./days { add_day, april, february, march }
-import ./history { add_newcomers, play_four_days }
-import ./invitations { ask, log_reply }
-import ./main { play }
-import ./turnouts { log_turnout }
 import ./barbers { Details }
+import ./days
 import ./earlier { Earlier }
+import ./helpers {
+  add_barber, add_day, april, ask, february, figures, joined, log_reply, log_turnout, march,
+  signed_in, suggested,
+}
+import ./history { add_newcomers, play_four_days }
+import ./main { play }
 
 with scenarios, test_tabs
-
-// Gives the verdict, and then the confirmed, the likely and the expected.
-pub fn figures(tab: BrowserTab) -> Text { tab.texts(css(".verdict, .sum dd")).join(" | ") }
-
-pub fn suggested(tab: BrowserTab) -> List<Text> { tab.texts(css(".suggested .name")) }
 
 test "the estimate and the suggestions follow each invitation and reply" {
   play(() => {
@@ -166,7 +162,7 @@ test "a short day says how many resting barbers come free before its date, and w
     tab.visit("/days/2027-03-05")
     expect tab.is_visible("Short, with nobody to ask") and tab.count(css(".coming-free")) == 0
 
-    for name in ["Nina", "Omar"] { _ = barbers.add_barber(coordinator, name) }
+    for name in ["Nina", "Omar"] { _ = add_barber(coordinator, name) }
     tab.visit("/days/2027-03-13")
     expect tab.is_visible("Ask 2 more") and tab.count(css(".coming-free")) == 0
   })

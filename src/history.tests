@@ -1,10 +1,9 @@
-// The pasts that several scenes start from.
-import server/scenarios { wait }
-import ./account { signed_in }
-import ./barbers { Details, Reach, add_barber }
-import ./days { add_day, march }
-import ./invitations { ask, log_reply }
-import ./turnouts { log_turnout }
+// The pasts that several scenes start from, and the sheets that they import.
+import server/scenarios { TestClient, wait }
+import ./barbers { Details, Reach }
+import ./helpers {
+  add_barber, add_day, ask, import_sheet, log_reply, log_turnout, march, signed_in,
+}
 
 // The barbers' ids.
 pub data Newcomers { malik: Text, rosa: Text, theo: Text, nina: Text }
@@ -68,3 +67,31 @@ fn invitations_on(day: Int) -> List<(Text, Ending)> {
     else => [("Malik", :came)]
   }
 }
+
+pub const first_sheet = """
+  Name,Phone,Rest days,Last asked,Asked,Came
+  Malik,555 0101,30,2027-02-20,4,3
+  Rosa,555 0102,14,2027-02-10,4,1
+  Theo,555 0103,7,2027-02-10,2,2
+  "Diaz, Nina",,,,,
+  Wanda,555 0105,14,2027-02-15,1,1
+  """
+
+// Adds March 13 with two chairs, imports the first sheet, and returns the coordinator.
+pub fn start_with_first_sheet() -> TestClient {
+  coordinator = signed_in("admin")
+  add_day(coordinator, march(13))
+  import_sheet(coordinator, first_sheet)
+  coordinator
+}
+
+pub const sheet_with_problems = """
+  Name,Rest days,Last asked,Asked,Came
+  Omar,14,2027-02-01,2,1
+  Pia,14,2027-03-02,,
+  Quinn,14,02/03/2027,,
+  Ravi,14,2027-02-01,2,3
+  Sol,14,,2,1
+  OMAR,7,,,
+  Uma,1000,,,
+  """

@@ -1,26 +1,15 @@
 // The figures here were worked out by hand, from `first_sheet`.
 import test_tabs { BrowserTab, css, in_row }
 import server/scenarios { TestClient, kill, start, wait }
-import ./account { joined, signed_in }
-import ./barbers { add_barber }
-import ./days { add_day, march }
-import ./forecasts { figures, suggested }
-import ./imports { first_sheet, id_of, import_sheet, names, sheet_with_problems }
-import ./invitations { ask, take_back_call }
+import ./barbers
+import ./helpers {
+  add_barber, add_day, ask, barber_id_of, barber_names, figures, import_sheet, invited, joined,
+  log_turnout, march, set_up_shelter, signed_in, suggested, take_back_call,
+}
+import ./history { first_sheet, sheet_with_problems, start_with_first_sheet }
 import ./main { play }
-import ./people
-import ./shelter { set_up_shelter }
-import ./turnouts { log_turnout }
 
 with scenarios, test_tabs
-
-// Adds March 13 with two chairs, imports the first sheet, and returns the coordinator.
-pub fn start_with_first_sheet() -> TestClient {
-  coordinator = signed_in("admin")
-  add_day(coordinator, march(13))
-  import_sheet(coordinator, first_sheet)
-  coordinator
-}
 
 pub fn previewing(coordinator: TestClient, sheet: Str) -> BrowserTab {
   tab = coordinator.open_tab("/barbers/import")
@@ -61,7 +50,7 @@ test "a sheet that's pasted or chosen is previewed, and then gives each barber a
       == ["Malik 2 New", "Rosa 3 New", "Theo 4 New", "Diaz, Nina 5 New", "Wanda 6 New"]
     expect details_in_row(tab, 1)
       == ["Phone: 555 0101", "Rest days: 30", "Last asked: Feb 20, 2027", "Came to: 3 of 4"]
-    expect names(coordinator) == []
+    expect barber_names(coordinator) == []
     tab.click("Confirm the import")
     expect tab.address() == "/barbers"
       and tab.is_visible("Imported: 5 new, 0 changed, 0 unchanged.")
@@ -110,7 +99,7 @@ test "a file that isn't UTF-8 is refused, and not read with the wrong accents" {
 test "a sheet with tabs updates barbers, and the preview says what changes and what's kept" {
   play(() => {
     coordinator = start_with_first_sheet()
-    theo = id_of(coordinator, "Theo")
+    theo = barber_id_of(coordinator, "Theo")
     coordinator.send(Server.barbers.set_on_list(theo, false))
     tab = previewing(
       coordinator,
@@ -161,11 +150,11 @@ test "a shared number, an invitation meanwhile and a lost reply don't stop an im
     coordinator = start_with_first_sheet()
     tab = previewing(coordinator, "Name,Phone\nMal,(555) 0101")
     expect tab.texts(css(".warnings li")) == ["Line 2: Mal has the same phone number as Malik."]
-    ask(joined("ann"), march(13), id_of(coordinator, "Rosa"))
+    ask(joined("ann"), march(13), barber_id_of(coordinator, "Rosa"))
     tab.set_network(each(:ok, :lost_reply(1)))
     tab.click("Confirm the import")
     wait(10s)
-    expect tab.address() == "/barbers" and names(coordinator).size == 6
+    expect tab.address() == "/barbers" and barber_names(coordinator).size == 6
   })
 }
 
@@ -173,16 +162,17 @@ test "if the list has changed, confirming saves nothing and shows a fresh previe
   play(() => {
     coordinator = start_with_first_sheet()
     tab = previewing(coordinator, "Name,Rest days\nOmar,14\nPia,14")
-    _ = add_barber(people.invited("bo", :coordinator).0, "Omar", rest_days: 7)
+    _ = add_barber(invited("bo", :coordinator).0, "Omar", rest_days: 7)
     wait(3s)
     expect outcomes(tab) == ["Omar 2 New", "Pia 3 New"]
     tab.click("Confirm the import")
-    expect names(coordinator).size == 6 and tab.has_text(css("[role=alert]"), "nothing was saved")
+    expect barber_names(coordinator).size == 6
+      and tab.has_text(css("[role=alert]"), "nothing was saved")
     expect outcomes(tab) == ["Omar 2 Changed", "Pia 3 New"]
     expect details_in_row(tab, 1) == ["Rest days: 7 → 14"]
     wait(1s)
     tab.click("Confirm the import")
-    expect names(coordinator).size == 7
+    expect barber_names(coordinator).size == 7
   })
 }
 
@@ -214,7 +204,7 @@ test "ditto marks that join the rows of a sheet with tabs stop the import" {
     expect remarks(tab) == ([joined_rows(line, line + 1, "tab")], [])
     expect not tab.is_visible("Confirm the import")
     expect import_sheet(coordinator, sheet) fails e and e.message.starts_with("Nothing was saved.")
-    expect names(coordinator) == []
+    expect barber_names(coordinator) == []
   })
 }
 
@@ -225,7 +215,7 @@ test "ditto marks that are quoted properly leave each barber their own rest" {
     tab = previewing(coordinator, ditto_sheet.replace(",", "\t").replace(`"`, `""""`))
     expect remarks(tab) == ([], [])
     tab.click("Confirm the import")
-    expect names(coordinator) == ["Malik", "Rosa", "Theo"]
+    expect barber_names(coordinator) == ["Malik", "Rosa", "Theo"]
     tab.visit("/days/2027-03-13")
     tab.click("Resting (2)")
     expect tab.has_text(in_row("Rosa", css("small")), "from May 21, 2027, 11:59 PM")
@@ -259,7 +249,7 @@ test "a note of two lines is imported whole, with a warning just if it has the s
 
 test "an imported barber can be asked from the minute that their rest ends" {
   play(() => {
-    (wanda, ann) = (id_of(start_with_first_sheet(), "Wanda"), joined("ann"))
+    (wanda, ann) = (barber_id_of(start_with_first_sheet(), "Wanda"), joined("ann"))
     wait(14h + 58m)
     expect ask(ann, march(13), wanda) fails e and e.message.contains("is resting until")
     wait(1m)
@@ -271,7 +261,7 @@ test "an imported barber can be asked from the minute that their rest ends" {
 test "invitations add to an earlier record, and the same sheet doesn't count it twice" {
   play(() => {
     (coordinator, ann) = (start_with_first_sheet(), joined("ann"))
-    (rosa, theo) = (id_of(ann, "Rosa"), id_of(ann, "Theo"))
+    (rosa, theo) = (barber_id_of(ann, "Rosa"), barber_id_of(ann, "Theo"))
     for id in [copy rosa, copy theo] { ask(ann, march(13), id) }
     day = ann.open_tab("/days/2027-03-13")
     expect figures(day).ends_with("1.25 of 2")
@@ -296,8 +286,8 @@ test "invitations add to an earlier record, and the same sheet doesn't count it 
 test "an earlier record can be entered under an invitation, cleared, or deleted with its barber" {
   play(() => {
     coordinator = start_with_first_sheet()
-    ask(joined("ann"), march(13), id_of(coordinator, "Diaz, Nina"))
-    tab = coordinator.open_tab("/barbers/{id_of(coordinator, "Diaz, Nina")}")
+    ask(joined("ann"), march(13), barber_id_of(coordinator, "Diaz, Nina"))
+    tab = coordinator.open_tab("/barbers/{barber_id_of(coordinator, "Diaz, Nina")}")
     tab.click("Edit")
     tab.type("Last asked", "2027-02-27")
     tab.type("Days asked", "2")
@@ -310,7 +300,7 @@ test "an earlier record can be entered under an invitation, cleared, or deleted 
     tab.click("Resting (3)")
     expect tab.texts(css(".resting small"))[2] == "Can be asked from Mar 29, 2027, 9:00 AM"
 
-    tab.visit("/barbers/{id_of(coordinator, "Malik")}")
+    tab.visit("/barbers/{barber_id_of(coordinator, "Malik")}")
     tab.click("Edit")
     for field in ["Last asked", "Days asked", "Days came"] { tab.type(field, "") }
     tab.click("Save")
@@ -321,7 +311,7 @@ test "an earlier record can be entered under an invitation, cleared, or deleted 
     tab.click("More")
     tab.click("Delete")
     tab.click("Delete Rosa")
-    expect not names(coordinator).has("Rosa")
+    expect not barber_names(coordinator).has("Rosa")
 
     set_up_shelter(coordinator, "America/New_York")
     expect listed(tab)[3].starts_with("Wanda | Resting until Mar 1, 2027 | Feb 15, 2027")
@@ -338,6 +328,6 @@ test "a sheet of 1,000 barbers goes in, each with the longest note" {
     tab = previewing(coordinator, "Name,Note\n{rows.join("\n")}")
     expect tab.is_visible("1,000 new, 0 changed, 0 unchanged. Nothing has been saved yet.")
     tab.click("Confirm the import")
-    expect names(coordinator) == List.filled_by(1000, n => "Barber {n}")
+    expect barber_names(coordinator) == List.filled_by(1000, n => "Barber {n}")
   })
 }

@@ -2,61 +2,17 @@ import calls { Edit }
 import random { Rng }
 import tasks
 import server/scenarios { TestClient, kill, start, wait }
-import ./account { joined, signed_in }
-import ./barbers { Reach, add_barber }
-import ./days { add_day, february, march }
+import ./barbers { Reach }
 import ./earlier { Earlier, Flaw }
-import ./invitations { ask }
+import ./helpers {
+  add_barber, add_day, ask, barber_names, confirm_with, february, import_sheet, invited, joined,
+  march, preview_of, signed_in,
+}
+import ./history { first_sheet, sheet_with_problems }
 import ./main { play }
-import ./people { invited }
 import ./profiles
 
 with scenarios
-
-pub const first_sheet = """
-  Name,Phone,Rest days,Last asked,Asked,Came
-  Malik,555 0101,30,2027-02-20,4,3
-  Rosa,555 0102,14,2027-02-10,4,1
-  Theo,555 0103,7,2027-02-10,2,2
-  "Diaz, Nina",,,,,
-  Wanda,555 0105,14,2027-02-15,1,1
-  """
-
-pub const sheet_with_problems = """
-  Name,Rest days,Last asked,Asked,Came
-  Omar,14,2027-02-01,2,1
-  Pia,14,2027-03-02,,
-  Quinn,14,02/03/2027,,
-  Ravi,14,2027-02-01,2,3
-  Sol,14,,2,1
-  OMAR,7,,,
-  Uma,1000,,,
-  """
-
-pub fn preview_of(coordinator: TestClient, sheet: Str) -> Preview {
-  coordinator.send(Server.imports.preview(sheet))
-}
-
-fn confirm_with(coordinator: TestClient, sheet: Str, shown: Preview) {
-  coordinator.send(Server.imports.confirm(sheet, Seen.of(shown.rows)))
-}
-
-pub fn import_sheet(coordinator: TestClient, sheet: Str) {
-  confirm_with(coordinator, sheet, preview_of(coordinator, sheet))
-}
-
-// two_worlds can't make up these arguments by itself.
-pub fn post_empty_import(user: TestClient) {
-  _ = user.post_call(Server.imports.confirm("Name\nMalik", Seen.of(List<Row>())))
-}
-
-pub fn id_of(user: TestClient, name: Str) -> Text {
-  user.send(Server.barbers.list()).first_where(it => it.name == name)?.id else panic("no {name}")
-}
-
-pub fn names(user: TestClient) -> List<Text> {
-  user.send(Server.barbers.list()).map(it => Text(it.name))
-}
 
 test "a preview saves nothing, and is only for coordinators" {
   play(() => {
@@ -65,7 +21,7 @@ test "a preview saves nothing, and is only for coordinators" {
     expect shown.problems == [] and shown.rows.all(it => it.before is none)
     expect shown.rows.map(it => "{it.line} {it.after.name} {it.after.rest_days}")
       == ["2 Malik 30", "3 Rosa 14", "4 Theo 7", "5 Diaz, Nina 28", "6 Wanda 14"]
-    expect names(coordinator) == []
+    expect barber_names(coordinator) == []
     expect preview_of(joined("ann"), first_sheet) fails e and e.kind is :forbidden
   })
 }
@@ -114,7 +70,7 @@ test "an import adds barbers in row order, and they're there after a restart" {
     confirm_with(coordinator, first_sheet, shown)
     kill()
     start([])
-    expect names(coordinator) == ["Malik", "Rosa", "Theo", "Diaz, Nina", "Wanda"]
+    expect barber_names(coordinator) == ["Malik", "Rosa", "Theo", "Diaz, Nina", "Wanda"]
     again = preview_of(coordinator, first_sheet).rows
     expect again.map(it => it.before?.details) == shown.rows.map(it => some(it.after))
     expect again.map(it => it.after) == shown.rows.map(it => it.after)
@@ -128,7 +84,7 @@ test "any problem stops the whole import, even if it's sent anyway" {
     sheet = each(Text(sheet_with_problems), "Name,Last called\nOmar,", too_many)
     expect import_sheet(coordinator, sheet) fails e
       and e.message.starts_with("Nothing was saved. Line")
-    expect names(coordinator) == []
+    expect barber_names(coordinator) == []
   })
 }
 
@@ -170,7 +126,7 @@ test "a confirmation is refused just if the rows that it would save are no longe
       expect profile.contact?.phone == "555 0101" and profile.volunteer.availability == was
     } else {
       expect confirm_with(coordinator, sheet, shown) fails e and e.code == "changed_elsewhere"
-      expect not names(coordinator).has("Pia")
+      expect not barber_names(coordinator).has("Pia")
     }
   })
 }
@@ -193,7 +149,7 @@ test "of two imports and a form that add one barber at once, just one is saved, 
     })
 
     expect statuses.count(it => it == 200) == 1 and statuses.all(it => it < 500)
-    expect names(team[0]).join(" ")
+    expect barber_names(team[0]).join(" ")
       == ["Pia Omar", "omar Quinn", "OMAR"][statuses.find(200) else never]
   })
 }

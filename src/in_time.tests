@@ -1,16 +1,15 @@
 // Helpers aren't sent after barbers who can't come in time.
 import test_tabs { BrowserTab, css }
 import server/scenarios { wait }
-import ./account { joined, signed_in }
 import ./barbers
-import ./days { Setup, add_day, march }
-import ./forecasts { figures, suggested }
-import ./imports { id_of, import_sheet }
-import ./invitations { ask }
+import ./days { Setup }
+import ./helpers {
+  add_barber, add_day, ask, barber_id_of, figures, import_sheet, joined, log_turnout, march,
+  signed_in, suggested,
+}
 import ./main { play }
 import ./plans
 import ./profiles
-import ./turnouts { log_turnout }
 
 with scenarios, test_tabs
 
@@ -31,8 +30,8 @@ fn play_the_evening_after(scene: fn(BrowserTab)) {
     early.close()
     wait(24h * 12 + 11h)
     ann = signed_in("ann")
-    log_turnout(ann, march(13), id_of(ann, "Malik"), :came)
-    log_turnout(ann, march(13), id_of(ann, "Rosa"), :absent)
+    log_turnout(ann, march(13), barber_id_of(ann, "Malik"), :came)
+    log_turnout(ann, march(13), barber_id_of(ann, "Rosa"), :absent)
     scene(ann.open_tab("/"))
   })
 }
@@ -63,7 +62,7 @@ test "on the day itself, Ask first asks whether there's time, and declining logs
     if each(true, false) { tab.click("Don't ask") } else { tab.press("escape") }
     wait(3s)
     ann = signed_in("ann")
-    theo = ann.send(Server.profiles.one(id_of(ann, "Theo")))
+    theo = ann.send(Server.profiles.one(barber_id_of(ann, "Theo")))
     expect theo.history == [] and theo.volunteer.availability is :free and theo.contact is none
     expect suggested(tab) == ["Theo", "Wanda"] and not tab.received_text().contains("555 0103")
 
@@ -82,7 +81,7 @@ test "a helper who is overtaken while they answer the question is told so" {
     tab.visit("/days/2027-03-13")
     tab.click("Ask Theo")
     coordinator = signed_in("admin")
-    ask(coordinator, march(20), id_of(coordinator, "Theo"))
+    ask(coordinator, march(20), barber_id_of(coordinator, "Theo"))
     wait(3s)
     expect tab.has_text(css("body"), "This page changed before you could answer")
     expect not tab.is_visible("Yes, ask them")
@@ -94,7 +93,7 @@ test "a screen that was left open overnight asks the question once its day has c
   play(() => {
     coordinator = signed_in("admin")
     add_day(coordinator, march(2))
-    _ = barbers.add_barber(coordinator, "Theo")
+    _ = add_barber(coordinator, "Theo")
     wait(14h + 59m)
     tab = coordinator.open_tab("/days/2027-03-02")
     wait(2m)
@@ -113,7 +112,7 @@ test "a rest that ends on the haircut day isn't in time, and nobody is told to w
       "Wait for a rest period to end, or find more volunteers.",
       "1 resting barber comes free in time, on Mar 12, 2027, 11:59 PM.",
     ]
-    coordinator.send(Server.barbers.set_on_list(id_of(coordinator, "Rosa"), false))
+    coordinator.send(Server.barbers.set_on_list(barber_id_of(coordinator, "Rosa"), false))
     wait(3s)
     expect tab.texts(css(".forecast hgroup p")) == ["To fill the chairs, find more volunteers."]
   })
@@ -125,7 +124,7 @@ test "however short a day is, its screens doubt that there's time just on the da
     (day, free, hours) = (each(1, 2), each(0, 1, 5), each("", "Noon"))
     coordinator = signed_in("admin")
     coordinator.send(Server.days.add(march(day), Setup { chairs: 2, hours }))
-    for n in 0..free { _ = barbers.add_barber(coordinator, "Barber {n}") }
+    for n in 0..free { _ = add_barber(coordinator, "Barber {n}") }
     tab = coordinator.open_tab("/")
     for address in ["/", "/days/2027-03-0{day}"] {
       tab.visit(address)

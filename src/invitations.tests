@@ -2,30 +2,17 @@ import calls { ExportCall }
 import tasks
 import test_tabs { css }
 import server/scenarios { TestClient, becomes_true, kill, start, wait }
-import ./account { joined, signed_in }
-import ./barbers { add_barber }
-import ./days { add_day, march }
+import ./barbers
+import ./days
+import ./helpers {
+  add_barber, add_day, ask, joined, log_reply, log_turnout, march, signed_in, take_back_call,
+}
 import ./main { play }
 import ./plans
 import ./state { Turnout }
-import ./turnouts { log_turnout }
+import ./turnouts
 
 with scenarios
-
-pub fn ask(user: TestClient, date: Date, barber_id: Str) {
-  user.send(Server.invitations.invite(date, barber_id))
-}
-
-pub fn log_reply(user: TestClient, date: Date, barber_id: Str, reply: Reply) {
-  user.send(Server.invitations.set_reply(date, barber_id, Seen.of(Reply.unanswered), reply))
-}
-
-// The call that takes back the invitation that this user is shown now.
-pub fn take_back_call(user: TestClient, date: Date, barber_id: Str) -> ExportCall<()> {
-  guest =
-    user.send(Server.plans.for_day(date)).guests.first_where(it => it.volunteer.id == barber_id)
-  Server.invitations.take_back(date, barber_id, Seen.of(guest?.asked_at else Moment.epoch()))
-}
 
 // Adds days on March 6, 13 and 20, and Malik, who wants two days between requests. Returns his id.
 fn set_up(coordinator: TestClient) -> Text {

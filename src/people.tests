@@ -2,34 +2,12 @@ import random { Rng }
 import tasks
 import test_tabs { css, open_tab }
 import server/scenarios { TestClient, anonymous, checkpoint, kill, start, wait }
-import ./account { mailed_code, signed_in }
+import ./account
+import ./helpers { accept_link, account_id_of, invite_to_team, invited, mailed_code, signed_in }
 import ./main { play }
 import ./people
 import ./reset
 import ./roles { Role }
-
-// Returns someone whom the coordinator has invited, and their account's id.
-pub fn invited(name: Str, role: Role = :helper) -> (TestClient, Text) {
-  admin = signed_in("admin")
-  accept(invite_to_team(admin, name, role))
-  (signed_in(name), id_of(admin, name))
-}
-
-// Returns the code in the link that they're mailed.
-fn invite_to_team(sender: TestClient, name: Str, role: Role = :helper) -> Text {
-  since = checkpoint()
-  sender.send(Server.people.invite(name, "{name}@example.com", role))
-  mailed_code(name, since)
-}
-
-fn accept(code: Str) {
-  anonymous().send(Server.reset.set_password(code, "a-password"))
-}
-
-fn id_of(staff: TestClient, name: Str) -> Text {
-  everyone = staff.send(Server.people.list())
-  copy (everyone.first_where(it => it.email == "{name}@example.com") else panic("not listed")).id
-}
 
 test "a coordinator invites another, demotes them, and disables them" with scenarios, test_tabs {
   play(() => {
@@ -66,7 +44,7 @@ test "a helper can't invite anyone, give a role or disable an account" with scen
 test "a coordinator can disable another, even the first, but not themselves" with scenarios {
   play(() => {
     ((ann, ann_id), first) = (invited("ann", :coordinator), signed_in("admin"))
-    _ = ann.send(Server.people.set_disabled(id_of(ann, "admin"), true))
+    _ = ann.send(Server.people.set_disabled(account_id_of(ann, "admin"), true))
     expect first.send(Server.people.list()) fails e and e.kind is :signed_out
     expect ann.send(Server.people.set_disabled(ann_id, true)) fails e and e.kind is :forbidden
   })
@@ -77,7 +55,7 @@ test "a coordinator who is disabled or made a helper loses the invitations that 
   play(() => {
     (admin, (dee, _)) = (signed_in("admin"), invited("dee", :coordinator))
     lost_codes = [invite_to_team(dee, "dee2", :coordinator), invite_to_team(dee, "eve")]
-    accept(invite_to_team(dee, "bo"))
+    accept_link(invite_to_team(dee, "bo"))
     _ = invite_to_team(dee, "cy")
     cys_code = invite_to_team(admin, "cy")
     kill()
@@ -90,7 +68,7 @@ test "a coordinator who is disabled or made a helper loses the invitations that 
     office = admin.open_tab("/people")
     for button in [removal, restoral] {
       office.click(button)
-      for code in lost_codes { expect accept(code) fails _ }
+      for code in lost_codes { expect accept_link(code) fails _ }
       expect office.texts(css(".who strong")).sorted() == ["Coordinator", "bo", "cy", "dee"]
       expect office.count(css("[data-kind=warning]")) == 1
         and office.is_visible(
@@ -98,8 +76,8 @@ test "a coordinator who is disabled or made a helper loses the invitations that 
         )
     }
 
-    accept(cys_code)
-    accept(invite_to_team(admin, "eve"))
+    accept_link(cys_code)
+    accept_link(invite_to_team(admin, "eve"))
     for name in ["bo", "cy", "eve"] {
       expect signed_in(name).send(Server.account.my_name()) == name
     }
@@ -173,19 +151,20 @@ fn take_step(edit rng: Rng, edit team: Team) -> Text? {
       return code
     }
     1 | 2 if was.code is some(code) => {
-      accept(code)
+      accept_link(code)
       team[name] = Teammate { role: was.role }
     }
     3 if was.sender is not none => {
-      staff.send(Server.people.withdraw(id_of(staff, name)))
+      staff.send(Server.people.withdraw(account_id_of(staff, name)))
       _ = team.swap_remove(name)
     }
     0 | 4 => {
-      reported = staff.send(Server.people.set_disabled(id_of(staff, name), not was.is_disabled))
+      reported =
+        staff.send(Server.people.set_disabled(account_id_of(staff, name), not was.is_disabled))
       team[name] = Teammate { ..was, is_disabled: not was.is_disabled, code: none }
     }
     else => {
-      reported = staff.send(Server.people.set_role(id_of(staff, name), role))
+      reported = staff.send(Server.people.set_role(account_id_of(staff, name), role))
       team[name] = Teammate { ..was, role }
     }
   }
@@ -215,7 +194,11 @@ test "an invitation lasts just as long as its last sender stays a coordinator" (
     }
 
     for code in codes {
-      if team.any((_, it) => it.code == code) { accept(code) } else { expect accept(code) fails _ }
+      if team.any((_, it) => it.code == code) {
+        accept_link(code)
+      } else {
+        expect accept_link(code) fails _
+      }
     }
   })
 }

@@ -1,8 +1,6 @@
 import server/scenarios { TestClient, anonymous, wait }
-import ./account { joined, signed_in }
-import ./days { march }
+import ./helpers { ask, joined, march, signed_in, take_back_call }
 import ./history { add_newcomers }
-import ./invitations { ask, take_back_call }
 import ./main { play }
 
 with scenarios

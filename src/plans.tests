@@ -7,9 +7,10 @@ import server/backend { Tx, fake_user }
 import server/private_rows { Private }
 import server/saved_state
 import ../share/shares { one }
-import ./days { march }
+import ./days
 import ./earlier
 import ./entries
+import ./helpers { march }
 import ./imports
 import ./invitations
 import ./model {
@@ -118,7 +119,7 @@ fn Trial.moment(self, seconds: Int) -> Moment {
 
 fn Trial.now(self) -> Now { @moment(@model.now) }
 
-fn id_of(barber: Int) -> Text { "barber {barber}" }
+fn id_for_position(barber: Int) -> Text { "barber {barber}" }
 
 fn date_of(day: Int) -> Date { march(1).plus_days(day - 1) else never }
 
@@ -158,7 +159,7 @@ fn carry_out(edit db: State, edit tx: Tx, step: Step) {
     :set_canceled(day, true) => _ = db.days.update(march(day), it => it.is_canceled = true)
     :set_canceled(day, false) => days.put_back_on(edit db, march(day), tx.now)
     :set_barber(barber, Wishes { rest_days, is_on_list, earlier_day, earlier_counts }) => {
-      id = id_of(barber)
+      id = id_for_position(barber)
       record = EarlierRecord {
         last_asked: earlier_day.map(date_of),
         came: earlier_counts?.0,
@@ -169,29 +170,31 @@ fn carry_out(edit db: State, edit tx: Tx, step: Step) {
       db.contacts.put(id, Private(id, Contact { phone: "555 010{barber}" }))
     }
     :import_row(barber, row) => import_row(edit db, edit tx, barber, row)
-    :ask(_, slot) => invitations.invite(user, edit db, edit tx, march(slot.day), id_of(slot.barber))
-    :take_back(_, slot) => invitations.undo(edit db, edit tx, march(slot.day), id_of(slot.barber))
+    :ask(_, slot) =>
+      invitations.invite(user, edit db, edit tx, march(slot.day), id_for_position(slot.barber))
+    :take_back(_, slot) =>
+      invitations.undo(edit db, edit tx, march(slot.day), id_for_position(slot.barber))
     :set_reply(slot, reply) => {
-      (date, id) = (march(slot.day), id_of(slot.barber))
+      (date, id) = (march(slot.day), id_for_position(slot.barber))
       seen = Seen.of(db.invitations.get((id, date))?.reply else :unanswered)
       invitations.set_reply(user, edit db, edit tx, date, id, seen, reply)
     }
     :set_turnout(slot, turnout) => {
-      (date, id) = (march(slot.day), id_of(slot.barber))
+      (date, id) = (march(slot.day), id_for_position(slot.barber))
       seen = Seen.of(db.invitations.get((id, date))?.turnout else :unknown)
       turnouts.set(user, edit db, edit tx, date, id, seen, turnout)
     }
     :mark_absent(day) =>
       turnouts.mark_absent(user, edit db, edit tx, march(day), db.barbers.all().keys())
     :add_walk_in(slot) =>
-      turnouts.add_walk_in(user, edit db, edit tx, march(slot.day), id_of(slot.barber))
+      turnouts.add_walk_in(user, edit db, edit tx, march(slot.day), id_for_position(slot.barber))
     :remove_walk_in(slot) =>
-      turnouts.remove_walk_in(user, edit db, march(slot.day), id_of(slot.barber))
+      turnouts.remove_walk_in(user, edit db, march(slot.day), id_for_position(slot.barber))
   }
 }
 
 fn import_row(edit db: State, edit tx: Tx, number: Int, row: SheetRow) {
-  id = id_of(number)
+  id = id_for_position(number)
   cells = [
     row.rest_days.map(it => "{it}"),
     row.earlier_day.map(it => "{date_of(it)}"),
@@ -227,12 +230,12 @@ fn Trial.compare_day(self, day: Int) {
   plan = for_day(fake_user("ann"), @db, @now(), march(day))
   @compare_summary(plan.summary, day)
   @compare_forecast(plan.forecast, day)
-  expect ids(plan.queue) == @model.line(day).map(id_of)
+  expect ids(plan.queue) == @model.line(day).map(id_for_position)
 
   // The line has exactly those whom a helper can ask.
   accepted =
     @model.everyone().filter(barber => @attempt(:ask("bo", Slot { barber, day })) is not none)
-  expect ids(plan.queue).sorted() == accepted.map(id_of)
+  expect ids(plan.queue).sorted() == accepted.map(id_for_position)
 
   requests =
     @model.requests.filter(it => it.slot.day == day).sorted_by(it => (it.at, it.slot.barber))
@@ -240,7 +243,7 @@ fn Trial.compare_day(self, day: Int) {
     it => (it.volunteer.id, it.reply, it.turnout, in_model_units(it.counts_as))
   )
     == requests.map(
-      it => (id_of(it.slot.barber), it.reply(), it.turnout(), @model.counts_as(it.slot))
+      it => (id_for_position(it.slot.barber), it.reply(), it.turnout(), @model.counts_as(it.slot))
     )
   expect plan.guests.map(it => (it.may_take_back, it.contact?.phone)) == requests.map(
     it => (@model.allows(:take_back("ann", it.slot)), @phone_for_helper(it.slot.barber))
@@ -255,7 +258,8 @@ fn Trial.compare_day(self, day: Int) {
   walk_ins = @model.everyone().filter(barber => @model.walk_ins.has(Slot { barber, day }))
   others = @model.everyone()
     .filter(barber => not walk_ins.has(barber) and @model.request(Slot { barber, day }) is none)
-  expect (ids(plan.walk_ins), ids(plan.others)) == (walk_ins.map(id_of), others.map(id_of))
+  expect (ids(plan.walk_ins), ids(plan.others))
+    == (walk_ins.map(id_for_position), others.map(id_for_position))
 
   ends = @model.coming_free(day)
   expect plan.coming_free.map(it => (Int(it.count), it.first))
@@ -298,7 +302,7 @@ fn Trial.compare_overview(self) {
 }
 
 fn Trial.compare_barber(self, barber: Int) {
-  profile = profiles.one(fake_user("ann"), @db, @now(), id_of(barber))
+  profile = profiles.one(fake_user("ann"), @db, @now(), id_for_position(barber))
   shown = profile.volunteer
   expect shown == barbers.list(fake_user("ann"), @db, @now())[barber]
   expect shown.last_asked == @model.last_asked(barber).map(at => @moment(at))

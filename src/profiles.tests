@@ -1,10 +1,8 @@
 import test_tabs { css }
 import server/scenarios
-import ./account { joined, signed_in }
-import ./barbers { add_barber }
-import ./days { add_day, march }
+import ./days
+import ./helpers { add_barber, add_day, ask, joined, march, signed_in }
 import ./history { play_four_days }
-import ./invitations { ask }
 import ./main { play }
 import ./turnouts
 

@@ -8,16 +8,13 @@ import server/backend { fake_user }
 import server/http
 import server/saved_state
 import server/scenarios { TestClient }
-import ./account { joined, signed_in }
-import ./barbers { add_barber }
-import ./days { add_day, march }
-import ./invitations { take_back_call }
+import ./helpers { add_barber, add_day, is_accepted, joined, march, signed_in }
+import ./invitations
 import ./main { play }
 import ./model { Model, Request, Slot, Step, Wishes }
 import ./plans
 import ./roles { Role }
 import ./state { Barber, Day, Reply, Turnout, database }
-import ./turnouts
 
 fn add_malik_and_days() {
   http.as_staff(Role.coordinator.rank(), coordinator => {
@@ -135,27 +132,4 @@ fn coordinator_step(act: CoordinatorAct) -> Step {
     :take_back => :take_back(model.coordinator, today)
     :take_off_list => :set_barber(today.barber, Wishes { rest_days: 2, is_on_list: false })
   }
-}
-
-// `seen` is the invitation as the user last saw it, if it had a reply or a turnout.
-pub fn is_accepted(user: TestClient, id: Text, step: Step, seen: Request? = none) -> Bool {
-  (seen_reply, seen_turnout) =
-    (seen?.reply() else Reply.unanswered, seen?.turnout() else Turnout.unknown)
-  reply = match step {
-    :ask(_, slot) => user.post_call(Server.invitations.invite(march(slot.day), id))
-    :take_back(_, slot) => user.post_call(take_back_call(user, march(slot.day), id))
-    :set_reply(slot, to) =>
-      user.post_call(Server.invitations.set_reply(march(slot.day), id, Seen.of(seen_reply), to))
-    :set_turnout(slot, to) =>
-      user.post_call(Server.turnouts.set(march(slot.day), id, Seen.of(seen_turnout), to))
-    :add_walk_in(slot) => user.post_call(Server.turnouts.add_walk_in(march(slot.day), id))
-    :set_canceled(day, is_canceled) =>
-      user.post_call(Server.days.set_canceled(march(day), is_canceled))
-    :set_barber(_, wishes) => user.post_call(Server.barbers.set_on_list(id, wishes.is_on_list))
-    else => panic("no race has that step")
-  }
-
-  // A 500 would mean that a mutation let something through, and only the rules stopped it.
-  expect reply.status() < 500
-  reply.status() == 200
 }

@@ -1,14 +1,13 @@
 // The search box on the list of barbers.
 import test_tabs { BrowserTab, css, open_blank_tab }
 import server/scenarios { TestClient, wait }
-import ./account { joined, sign_in_by_form, signed_in }
 import ./barbers
-import ./days { add_day, march }
-import ./imports { id_of, import_sheet }
-import ./invitations { ask }
+import ./helpers {
+  add_day, ask, barber_id_of, import_sheet, joined, march, set_up_shelter, sign_in_by_form,
+  signed_in,
+}
 import ./main { play }
 import ./plans
-import ./shelter { set_up_shelter }
 
 with scenarios
 
@@ -83,7 +82,7 @@ test "a barber who is found in both ways is listed once, and a number isn't mixe
 test "those who are found by number can be sorted and filtered, on the list or off it"
     with test_tabs {
   play_with_six_barbers((coordinator, tab) => {
-    coordinator.send(Server.barbers.set_on_list(id_of(coordinator, "Wanda"), false))
+    coordinator.send(Server.barbers.set_on_list(barber_id_of(coordinator, "Wanda"), false))
     wait(3s)
     expect search(tab, "0101") == ["Malik", "Wanda"]
     expect tab.texts(css("td")).chunks(5).map(row => row.join(" | ")) == [
@@ -106,12 +105,13 @@ test "those who are found by number can be sorted and filtered, on the list or o
 test "a helper finds the barbers who were asked, and searching changes nothing" with test_tabs {
   play_with_six_barbers((coordinator, _) => {
     ann = joined("ann")
-    for name in ["Rosa", "Theo"] { ask(ann, march(13), id_of(ann, name)) }
+    for name in ["Rosa", "Theo"] { ask(ann, march(13), barber_id_of(ann, name)) }
     (listed, tab) = (ann.send(Server.barbers.list()), ann.open_tab("/barbers"))
     expect search(tab, "900123") == ["Theo"]
     for typed in ["+1 415 555 0102", "rosa@"] { expect search(tab, typed) == ["Rosa"] }
     tab.click("Rosa")
-    expect tab.address() == "/barbers/{id_of(ann, "Rosa")}" and tab.is_visible("415.555.0102")
+    expect tab.address() == "/barbers/{barber_id_of(ann, "Rosa")}"
+      and tab.is_visible("415.555.0102")
 
     guests = coordinator.send(Server.plans.for_day(march(13))).guests
     expect guests.map(it => Text(it.volunteer.name)) == ["Rosa", "Theo"]
@@ -131,7 +131,7 @@ test "a helper can't search by a number or an address that's hidden from them, a
     expect search(tab, "wan") == ["Wanda"] and not tab.has_text(css("main"), notice)
     expect search(coordinators, "0199") == [] and not coordinators.has_text(css("main"), notice)
 
-    ask(coordinator, march(13), id_of(coordinator, "Wanda"))
+    ask(coordinator, march(13), barber_id_of(coordinator, "Wanda"))
     wait(3s)
     expect search(tab, "0101") == ["Wanda"]
     expect tab.received_text().contains("628 555 0101")
@@ -143,7 +143,7 @@ test "a search follows a change of number" with test_tabs {
   play_with_six_barbers((coordinator, tab) => {
     expect search(tab, "0102") == ["Rosa"]
     for (name, phone) in [("Rosa", "415 555 0199"), ("Omar", "2027")] {
-      form = coordinator.open_tab("/barbers/{id_of(coordinator, name)}")
+      form = coordinator.open_tab("/barbers/{barber_id_of(coordinator, name)}")
       form.click("Edit")
       form.type("Phone", phone)
       form.click("Save")
@@ -201,7 +201,7 @@ test "a number or an address that's copied from a phone finds its barber, if the
     }
 
     expect search(tab, "\u{202a}+1 (212) 555-0101\u{202c}") == []
-    ask(ann, march(13), id_of(coordinator, "Malik"))
+    ask(ann, march(13), barber_id_of(coordinator, "Malik"))
     wait(3s)
     for typed in pasted { expect (typed, search(anns, typed)) == (typed, ["Malik"]) }
   })
@@ -236,7 +236,7 @@ test "a date finds just the rows that show it, whichever clock each is shown by"
     set_up_shelter(coordinator, each("Pacific/Honolulu", "Pacific/Kiritimati"))
     add_day(coordinator, march(13))
     import_sheet(coordinator, "Name,Last asked\nAl,2026-12-31\nBo,2027-01-01\nCy,2026-10-31\nDi,")
-    ask(coordinator, march(13), id_of(coordinator, "Cy"))
+    ask(coordinator, march(13), barber_id_of(coordinator, "Cy"))
     tab = list_for_reader_in(each("Pacific/Pago_Pago", "UTC", "Pacific/Kiritimati"))
     rows = tab.texts(css("td")).chunks(5).map(row => (row[0], row[2]))
     for typed in ["Oct", "Nov", "Dec", "Jan", "Feb", "Mar", "2026", "2027", "28,", "30,", "31,"] {

@@ -1,18 +1,9 @@
 import test_tabs { css }
 import server/scenarios { TestClient, wait }
-import ./account { joined, signed_in }
-import ./barbers { add_barber }
-import ./days { add_day, march }
-import ./invitations { ask }
+import ./helpers { add_barber, add_day, ask, joined, march, set_up_shelter, signed_in }
 import ./main { play }
 
 with scenarios
-
-pub fn set_up_shelter(coordinator: TestClient, time_zone: Text) {
-  was = coordinator.send(Server.shelter.about()).settings
-  settings = Settings { name: "Harbor House", time_zone }
-  _ = coordinator.send(Server.shelter.update(Edit.of(was, settings)))
-}
 
 test "today is the date at the shelter" with test_tabs {
   play(() => {

@@ -1,7 +1,7 @@
 // These tests break each rule on purpose. The mutations never do, so nothing else would notice if a
 // rule were weakened or removed.
 
-import ./days { march }
+import ./helpers { march }
 
 // The rules are tried at 9:00 on March 10.
 fn hours_ago(hours: Int) -> Moment { march(10).start_of_day() + 9h - 1h * hours }

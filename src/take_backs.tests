@@ -2,16 +2,17 @@
 import calls { Edit, Seen }
 import test_tabs { BrowserTab, css }
 import server/scenarios { kill, start, wait }
-import ./account { joined, signed_in }
 import ./barbers { Details, Reach }
-import ./days { add_day, april, march }
-import ./forecasts { figures, suggested }
+import ./days
+import ./helpers {
+  add_day, april, ask, figures, joined, log_reply, march, signed_in, suggested, take_back_call,
+}
 import ./history { add_newcomers }
-import ./invitations { ask, log_reply, take_back_call }
+import ./invitations
 import ./main { play }
-import ./state { Reply }
 import ./plans
 import ./profiles
+import ./state { Reply }
 
 with scenarios, test_tabs
 

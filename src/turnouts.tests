@@ -1,17 +1,12 @@
 import test_tabs { browser_only, css, role }
 import server/scenarios { TestClient, wait }
-import ./account { joined, signed_in }
-import ./barbers { add_barber }
-import ./days { add_day, march }
-import ./invitations { ask, log_reply }
+import ./barbers
+import ./days
+import ./helpers { add_barber, add_day, ask, joined, log_reply, log_turnout, march, signed_in }
 import ./main { play }
 import ./plans
 
 with scenarios
-
-pub fn log_turnout(user: TestClient, date: Date, barber_id: Str, turnout: Turnout) {
-  user.send(Server.turnouts.set(date, barber_id, Seen.of(Turnout.unknown), turnout))
-}
 
 // Adds a day on March 2, and asks Malik, Rosa and Theo to it. Returns their ids.
 fn set_up(coordinator: TestClient) -> List<Text> {
