@@ -1,8 +1,8 @@
 import random { Rng }
-import test_tabs { css }
+import test_tabs
 import unicode
 import server/scenarios { TestClient }
-import ./helpers { add_barber, joined, march, signed_in }
+import ./helpers { add_barber, joined, march, pick, signed_in, table_rows }
 import ./history { play_four_days }
 import ./main { play }
 
@@ -12,9 +12,9 @@ test "a helper sees the barbers by name, but can't add one" with test_tabs {
   play(() => {
     (coordinator, ann) = (signed_in("admin"), joined("ann"))
     _ = (add_barber(coordinator, "Rosa", 30), add_barber(coordinator, "Malik", 14))
-    expect ann.open_tab("/barbers").texts(css("td")) == [
-      "Malik", "Can be asked", "Never", "2 weeks", "New · 50%",
-      "Rosa", "Can be asked", "Never", "30 days", "New · 50%",
+    expect table_rows(ann.open_tab("/barbers")) == [
+      "Malik | Can be asked | Never | 2 weeks | New · 50%",
+      "Rosa | Can be asked | Never | 30 days | New · 50%",
     ]
     expect add_barber(ann, "Theo") fails e and e.kind is :forbidden
   })
@@ -92,7 +92,7 @@ test "the list shows each barber's rest and attendance" with test_tabs {
   play(() => {
     ids = play_four_days(chairs: 2)
     signed_in("admin").send(Server.barbers.set_on_list(ids.get("Theo") else never, false))
-    rows = joined("ann").open_tab("/barbers").texts(css("td")).chunks(5).map(row => row.join(" | "))
+    rows = table_rows(joined("ann").open_tab("/barbers"))
     expect rows == [
       "Malik | Can be asked | Mar 4, 2027 | None | Came to 3 of 4 · 75%",
       "Nina | Can be asked | Never | 1 week | New · 50%",
@@ -122,20 +122,18 @@ const spaces = characters_where(it => it.is_space())
 const dashes = characters_where(it => unicode.category(it) is :dash_punctuation)
 const unseen = characters_where(unicode.is_default_ignorable)
 
-fn one_of(edit rng: Rng, choices: [Text]) -> Text { choices[rng.below(choices.size)] }
-
 // Spells the name as some keyboard or address book might.
 fn respell(edit rng: Rng, name: Str) -> Text {
   var typed = ""
   for letter in " {name} ".chars {
-    if rng.below(8) == 0 { typed.add(one_of(edit rng, unseen)) }
+    if rng.below(8) == 0 { typed.add(pick(edit rng, unseen)) }
     typed.add(match letter {
-      ' ' => one_of(edit rng, spaces).repeat(1 + rng.below(2))
-      '-' => one_of(edit rng, dashes)
-      '\'' => one_of(edit rng, ["'", "’", "‘", "ʼ", "`", "´"])
-      'é' => one_of(edit rng, ["é", "É", "e\u{301}", "e\u{200d}\u{301}"])
-      'o' => one_of(edit rng, ["o", "O", "ｏ"])
-      else => one_of(edit rng, ["{letter}", unicode.upper("{letter}")])
+      ' ' => pick(edit rng, spaces).repeat(1 + rng.below(2))
+      '-' => pick(edit rng, dashes)
+      '\'' => pick(edit rng, ["'", "’", "‘", "ʼ", "`", "´"])
+      'é' => pick(edit rng, ["é", "É", "e\u{301}", "e\u{200d}\u{301}"])
+      'o' => pick(edit rng, ["o", "O", "ｏ"])
+      else => pick(edit rng, ["{letter}", unicode.upper("{letter}")])
     })
   }
 
@@ -145,7 +143,7 @@ fn respell(edit rng: Rng, name: Str) -> Text {
 test "however names are spelled, the list has each once, and refuses none that's new" (seed: u64) {
   var rng = random.new(seed), db = State {}, listed = Set<Text>()
   for number in 0..12 {
-    name = one_of(edit rng, distinct_names)
+    name = pick(edit rng, distinct_names)
     details = Details { name: respell(edit rng, name) }
     was_saved = {
       save(edit db, "barber {number}", details, march(1), is_on_list: true)

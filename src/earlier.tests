@@ -1,9 +1,9 @@
 import calls { Edit }
-import test_tabs { css, open_blank_tab }
+import test_tabs { css }
 import server/scenarios { TestClient, wait }
 import ./barbers { Details, Reach }
 import ./helpers {
-  add_day, ask, february, figures, joined, march, set_up_shelter, sign_in_by_form, signed_in,
+  add_day, ask, barbers_screen_in, february, figures, joined, march, set_up_shelter, signed_in,
   suggested,
 }
 import ./main { play }
@@ -125,10 +125,8 @@ test "an earlier record's date and rest are the shelter's, wherever the reader i
     add_day(coordinator, march(13))
     malik = add_malik(coordinator, Earlier { last_asked: february(1) })
     set_up_shelter(coordinator, "America/New_York")
-    (tab, reader_zone) = (open_blank_tab(), each("America/New_York", "UTC", "Asia/Tokyo"))
-    tab.set_time_zone(reader_zone)
-    tab.visit("/barbers")
-    sign_in_by_form(tab, "admin", "a-password")
+    reader_zone = each("America/New_York", "UTC", "Asia/Tokyo")
+    tab = barbers_screen_in(reader_zone)
     expect tab.texts(css("td"))[1..3] == ["Resting until Mar 3, 2027", "Feb 1, 2027"]
     tab.visit("/barbers/{malik}")
     expect tab.texts(css(".stats dd"))[4..] == ["Feb 1, 2027", "Resting until Mar 3, 2027"]

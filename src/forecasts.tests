@@ -6,7 +6,7 @@ import ./days
 import ./earlier { Earlier }
 import ./helpers {
   add_barber, add_day, april, ask, february, figures, joined, log_reply, log_turnout, march,
-  signed_in, suggested,
+  signed_in, suggested, table_rows,
 }
 import ./history { add_newcomers, play_four_days }
 import ./main { play }
@@ -112,7 +112,7 @@ test "each past day says how it went, and a canceled one needs no record" {
     coordinator.send(Server.days.set_canceled(march(5), true))
     wait(24h)
     tab = signed_in("admin").open_tab("/")
-    expect tab.texts(css("td")).chunks(5).map(row => row.join(" | ")) == [
+    expect table_rows(tab) == [
       "Friday, March 5 | 2 | 1 | 0 | Canceled",
       "Thursday, March 4 | 2 | 1 | 1 | 1 chair empty",
       "Wednesday, March 3 | 2 | 2 | 1 | 1 chair empty",

@@ -1,7 +1,8 @@
 // What the tests share. history.tests has the pasts that scenes start from, and `play` is in
 // main.tests. A helper that only one file needs stays in that file.
 import calls { Edit, ExportCall, Seen }
-import test_tabs { BrowserTab, css }
+import random { Rng }
+import test_tabs { BrowserTab, css, open_blank_tab }
 import time { Date }
 import server/scenarios {
   Checkpoint, TestClient, anonymous, as_user, becomes_true, checkpoint, last_as_reply,
@@ -28,6 +29,10 @@ pub fn february(day: Int) -> Date { Date.of(2027, 2, day) else panic("February h
 pub fn march(day: Int) -> Date { Date.of(2027, 3, day) else panic("March has no such day") }
 
 pub fn april(day: Int) -> Date { Date.of(2027, 4, day) else panic("April has no such day") }
+
+// ## Random choices
+
+pub fn pick<T: Copy>(edit rng: Rng, choices: [T]) -> T { choices[rng.below(choices.size)] }
 
 // ## The team
 
@@ -166,6 +171,44 @@ pub fn is_accepted(user: TestClient, id: Text, step: Step, seen: Request? = none
 }
 
 // ## Screens
+
+// Opens the list of barbers as the first coordinator, in a browser that's in this time zone.
+pub fn barbers_screen_in(time_zone: Str) -> BrowserTab {
+  tab = open_blank_tab(browser: time_zone)
+  tab.set_time_zone(time_zone)
+  tab.visit("/barbers")
+  sign_in_by_form(tab, "admin", "a-password")
+  tab
+}
+
+pub fn previewing(coordinator: TestClient, sheet: Str) -> BrowserTab {
+  tab = coordinator.open_tab("/barbers/import")
+  tab.paste("Rows from a spreadsheet", sheet)
+  tab.click("Preview")
+  tab
+}
+
+// The cells of each row in the screen's table. If it has two, `within` is a selector for one.
+pub fn table_cells(tab: BrowserTab, within: Str = "body") -> List<List<Text>> {
+  rows = "{within} tbody tr"
+  List.filled_by(tab.count(css(rows)), at => tab.texts(css("{rows}:nth-child({at + 1}) td")))
+}
+
+// Gives each row as "Nina | Can be asked | Never".
+pub fn table_rows(tab: BrowserTab, within: Str = "body") -> List<Text> {
+  table_cells(tab, within).map(cells => cells.join(" | "))
+}
+
+// Goes to the list of barbers, and gives its rows.
+pub fn listed_barbers(tab: BrowserTab) -> List<Text> {
+  tab.visit("/barbers")
+  table_rows(tab)
+}
+
+// Gives each row of an import's preview as "Malik 2 New".
+pub fn previewed_rows(tab: BrowserTab) -> List<Text> {
+  table_cells(tab).map(cells => cells[..3].join(" "))
+}
 
 // Gives the verdict, and then the confirmed, the likely and the expected.
 pub fn figures(tab: BrowserTab) -> Text { tab.texts(css(".verdict, .sum dd")).join(" | ") }

@@ -4,32 +4,16 @@ import server/scenarios { TestClient, kill, start, wait }
 import ./barbers
 import ./helpers {
   add_barber, add_day, ask, barber_id_of, barber_names, figures, import_sheet, invited, joined,
-  log_turnout, march, set_up_shelter, signed_in, suggested, take_back_call,
+  listed_barbers, log_turnout, march, previewed_rows, previewing, set_up_shelter, signed_in,
+  suggested, take_back_call,
 }
 import ./history { first_sheet, sheet_with_problems, start_with_first_sheet }
 import ./main { play }
 
 with scenarios, test_tabs
 
-pub fn previewing(coordinator: TestClient, sheet: Str) -> BrowserTab {
-  tab = coordinator.open_tab("/barbers/import")
-  tab.paste("Rows from a spreadsheet", sheet)
-  tab.click("Preview")
-  tab
-}
-
-// Gives each row as "Malik 2 New".
-pub fn outcomes(tab: BrowserTab) -> List<Text> {
-  tab.texts(css("td")).chunks(4).map(row => row[..3].join(" "))
-}
-
 fn details_in_row(tab: BrowserTab, row: Int) -> List<Text> {
   tab.texts(css("tbody tr:nth-child({row}) li"))
-}
-
-pub fn listed(tab: BrowserTab) -> List<Text> {
-  tab.visit("/barbers")
-  tab.texts(css("td")).chunks(5).map(row => row.join(" | "))
 }
 
 test "a sheet that's pasted or chosen is previewed, and then gives each barber a rate and a rest" {
@@ -46,7 +30,7 @@ test "a sheet that's pasted or chosen is previewed, and then gives each barber a
       tab.type("Choose a CSV file", "list.csv")
     }
 
-    expect outcomes(tab)
+    expect previewed_rows(tab)
       == ["Malik 2 New", "Rosa 3 New", "Theo 4 New", "Diaz, Nina 5 New", "Wanda 6 New"]
     expect details_in_row(tab, 1)
       == ["Phone: 555 0101", "Rest days: 30", "Last asked: Feb 20, 2027", "Came to: 3 of 4"]
@@ -59,7 +43,7 @@ test "a sheet that's pasted or chosen is previewed, and then gives each barber a
       start([])
     }
 
-    expect listed(tab) == [
+    expect listed_barbers(tab) == [
       "Diaz, Nina | Can be asked | Never | 4 weeks | New · 50%",
       "Malik | Resting until Mar 22, 2027 | Feb 20, 2027 | 30 days | Came to 3 of 4 · 75%",
       "Rosa | Can be asked | Feb 10, 2027 | 2 weeks | Came to 1 of 4 · 25%",
@@ -105,7 +89,7 @@ test "a sheet with tabs updates barbers, and the preview says what changes and w
       coordinator,
       "came\tASKED\tname\trest days\tlast asked\n5\t6\tmalik\t7\t2027-01-05\n\t\tTheo\t21\t2027-02-25",
     )
-    expect outcomes(tab) == ["Malik 2 Changed", "Theo 3 Changed"]
+    expect previewed_rows(tab) == ["Malik 2 Changed", "Theo 3 Changed"]
     expect details_in_row(tab, 1) == [
       "Phone: 555 0101",
       "Rest days: 30",
@@ -117,7 +101,7 @@ test "a sheet with tabs updates barbers, and the preview says what changes and w
     expect details_in_row(tab, 2)[1..]
       == ["Rest days: 7 → 21", "Last asked: Feb 10, 2027 → Feb 25, 2027", "Came to: 2 of 2"]
     tab.click("Confirm the import")
-    rows = listed(tab)
+    rows = listed_barbers(tab)
     expect rows[1]
       == "Malik | Resting until Mar 22, 2027 | Feb 20, 2027 | 30 days | Came to 5 of 6 · 83%"
     expect rows[3] == "Theo | Off the list | Feb 25, 2027 | 3 weeks | Came to 2 of 2 · 100%"
@@ -164,11 +148,11 @@ test "if the list has changed, confirming saves nothing and shows a fresh previe
     tab = previewing(coordinator, "Name,Rest days\nOmar,14\nPia,14")
     _ = add_barber(invited("bo", :coordinator).0, "Omar", rest_days: 7)
     wait(3s)
-    expect outcomes(tab) == ["Omar 2 New", "Pia 3 New"]
+    expect previewed_rows(tab) == ["Omar 2 New", "Pia 3 New"]
     tab.click("Confirm the import")
     expect barber_names(coordinator).size == 6
       and tab.has_text(css("[role=alert]"), "nothing was saved")
-    expect outcomes(tab) == ["Omar 2 Changed", "Pia 3 New"]
+    expect previewed_rows(tab) == ["Omar 2 Changed", "Pia 3 New"]
     expect details_in_row(tab, 1) == ["Rest days: 7 → 14"]
     wait(1s)
     tab.click("Confirm the import")
@@ -275,11 +259,11 @@ test "invitations add to an earlier record, and the same sheet doesn't count it 
     log_turnout(signed_in("ann"), march(13), rosa, :came)
     wait(24h)
     tab = previewing(signed_in("admin"), first_sheet)
-    expect outcomes(tab).map(it => it.ends_with(" Unchanged")) == List.filled(5, true)
+    expect previewed_rows(tab).map(it => it.ends_with(" Unchanged")) == List.filled(5, true)
     rosas_row = "Rosa | Resting until Mar 15, 2027 | Mar 1, 2027 | 2 weeks | Came to 2 of 5 · 40%"
-    expect listed(signed_in("ann").open_tab("/"))[2] == rosas_row
+    expect listed_barbers(signed_in("ann").open_tab("/"))[2] == rosas_row
     tab.click("Confirm the import")
-    expect listed(tab)[2] == rosas_row
+    expect listed_barbers(tab)[2] == rosas_row
   })
 }
 
@@ -314,7 +298,7 @@ test "an earlier record can be entered under an invitation, cleared, or deleted 
     expect not barber_names(coordinator).has("Rosa")
 
     set_up_shelter(coordinator, "America/New_York")
-    expect listed(tab)[3].starts_with("Wanda | Resting until Mar 1, 2027 | Feb 15, 2027")
+    expect listed_barbers(tab)[3].starts_with("Wanda | Resting until Mar 1, 2027 | Feb 15, 2027")
     tab.visit("/days/2027-03-13")
     tab.click("Resting (1)")
     expect tab.is_visible("Can be asked from Mar 1, 2027, 11:59 PM shelter time")

@@ -6,7 +6,7 @@ import ./barbers { Reach }
 import ./earlier { Earlier, Flaw }
 import ./helpers {
   add_barber, add_day, ask, barber_names, confirm_with, february, import_sheet, invited, joined,
-  march, preview_of, signed_in,
+  march, pick, preview_of, signed_in,
 }
 import ./history { first_sheet, sheet_with_problems }
 import ./main { play }
@@ -189,8 +189,6 @@ test "warnings of both kinds come in the order of their lines" {
 }
 
 // ## Random sheets
-
-fn pick(edit rng: Rng, choices: [Str]) -> Text { choices[rng.below(choices.size)] }
 
 // A row that has counts and no date is a problem, unless a date is saved.
 fn draw_sheet(edit rng: Rng) -> Text {

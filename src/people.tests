@@ -3,7 +3,9 @@ import tasks
 import test_tabs { css, open_tab }
 import server/scenarios { TestClient, anonymous, checkpoint, kill, start, wait }
 import ./account
-import ./helpers { accept_link, account_id_of, invite_to_team, invited, mailed_code, signed_in }
+import ./helpers {
+  accept_link, account_id_of, invite_to_team, invited, mailed_code, pick, signed_in,
+}
 import ./main { play }
 import ./people
 import ./reset
@@ -132,8 +134,6 @@ fn Teammate.is_in_charge(self) -> Bool {
 }
 
 type Team = Map<Text, Teammate>
-
-fn pick<T: Copy>(edit rng: Rng, choices: [T]) -> T { choices[rng.below(choices.size)] }
 
 // Has a coordinator do something about someone else, on the server and in `team`. Returns the code
 // that's mailed, if there is one.

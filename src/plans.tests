@@ -10,7 +10,7 @@ import ../share/shares { one }
 import ./days
 import ./earlier
 import ./entries
-import ./helpers { march }
+import ./helpers { march, pick }
 import ./imports
 import ./invitations
 import ./model {
@@ -98,8 +98,6 @@ fn draw_row(edit rng: Rng, model: Model) -> SheetRow {
 fn draw_day(edit rng: Rng, model: Model) -> Int {
   (model.today() + pick(edit rng, [-1, 0, 0, 0, 1, 2])).clamp(1, last_day)
 }
-
-fn pick<T: Copy>(edit rng: Rng, choices: [T]) -> T { choices[rng.below(choices.size)] }
 
 // ## Playing it
 

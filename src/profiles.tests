@@ -1,7 +1,7 @@
 import test_tabs { css }
 import server/scenarios
 import ./days
-import ./helpers { add_barber, add_day, ask, joined, march, signed_in }
+import ./helpers { add_barber, add_day, ask, joined, march, signed_in, table_rows }
 import ./history { play_four_days }
 import ./main { play }
 import ./turnouts
@@ -15,7 +15,7 @@ test "a barber's screen shows their rate, and which days went into it" with scen
     tab = ann.open_tab("/barbers/{rosa}")
     expect tab.texts(css(".stats dd"))
       == ["33%", "Came to 1 of 3", "None", "between requests", "Mar 5, 2027", "Can be asked"]
-    expect tab.texts(css("td")).chunks(5).map(row => row.join(" | ")) == [
+    expect table_rows(tab) == [
       "Mar 13, 2027 | Mar 5 by ann | No answer | Still to come | No",
       "Mar 4, 2027 | Not asked | – | Came | No",
       "Mar 3, 2027 | Mar 3 by Coordinator | Said no | Didn't come | Yes",

@@ -1,10 +1,10 @@
 // The search box on the list of barbers.
-import test_tabs { BrowserTab, css, open_blank_tab }
+import test_tabs { BrowserTab, css }
 import server/scenarios { TestClient, wait }
 import ./barbers
 import ./helpers {
-  add_day, ask, barber_id_of, import_sheet, joined, march, set_up_shelter, sign_in_by_form,
-  signed_in,
+  add_day, ask, barber_id_of, barbers_screen_in, import_sheet, joined, march, set_up_shelter,
+  signed_in, table_cells, table_rows,
 }
 import ./main { play }
 import ./plans
@@ -85,7 +85,7 @@ test "those who are found by number can be sorted and filtered, on the list or o
     coordinator.send(Server.barbers.set_on_list(barber_id_of(coordinator, "Wanda"), false))
     wait(3s)
     expect search(tab, "0101") == ["Malik", "Wanda"]
-    expect tab.texts(css("td")).chunks(5).map(row => row.join(" | ")) == [
+    expect table_rows(tab) == [
       "Malik | Resting until Mar 20, 2027 | Feb 20, 2027 | 4 weeks | New · 50%",
       "Wanda | Off the list | Never | 4 weeks | New · 50%",
     ]
@@ -209,20 +209,12 @@ test "a number or an address that's copied from a phone finds its barber, if the
 
 // ## Searching by the date last asked
 
-fn list_for_reader_in(time_zone: Str) -> BrowserTab {
-  tab = open_blank_tab(browser: time_zone)
-  tab.set_time_zone(time_zone)
-  tab.visit("/barbers")
-  sign_in_by_form(tab, "admin", "a-password")
-  tab
-}
-
 test "an earlier record is found by the shelter's date, wherever the reader is" with test_tabs {
   play(() => {
     coordinator = signed_in("admin")
     set_up_shelter(coordinator, "America/Chicago")
     import_sheet(coordinator, "Name,Last asked\nMalik,2027-02-14\nRosa,2026-12-31")
-    tab = list_for_reader_in(each("America/New_York", "Asia/Tokyo", "America/Los_Angeles"))
+    tab = barbers_screen_in(each("America/New_York", "Asia/Tokyo", "America/Los_Angeles"))
     for typed in ["Feb 14", "2027"] { expect search(tab, typed) == ["Malik"] }
     for typed in ["Dec 31", "2026"] { expect search(tab, typed) == ["Rosa"] }
     expect search(tab, "Feb 15") == []
@@ -237,8 +229,8 @@ test "a date finds just the rows that show it, whichever clock each is shown by"
     add_day(coordinator, march(13))
     import_sheet(coordinator, "Name,Last asked\nAl,2026-12-31\nBo,2027-01-01\nCy,2026-10-31\nDi,")
     ask(coordinator, march(13), barber_id_of(coordinator, "Cy"))
-    tab = list_for_reader_in(each("Pacific/Pago_Pago", "UTC", "Pacific/Kiritimati"))
-    rows = tab.texts(css("td")).chunks(5).map(row => (row[0], row[2]))
+    tab = barbers_screen_in(each("Pacific/Pago_Pago", "UTC", "Pacific/Kiritimati"))
+    rows = table_cells(tab).map(row => (row[0], row[2]))
     for typed in ["Oct", "Nov", "Dec", "Jan", "Feb", "Mar", "2026", "2027", "28,", "30,", "31,"] {
       showing = rows.filter(((_, date)) => date.contains(typed)).map(((name, _)) => name)
       expect (typed, search(tab, typed)) == (typed, showing)

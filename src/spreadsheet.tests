@@ -1,4 +1,5 @@
 import random { Rng }
+import ./helpers { pick }
 
 // Gives each row as "2: Name=Malik Phone=555".
 fn rows_of(text: Str) -> List<Text> {
@@ -87,7 +88,7 @@ test "a sheet has up to 1,000 barbers, not counting empty rows" {
 
 fn draw_cell(edit rng: Rng) -> Text {
   pieces = ["a", "é", " ", ",", "\t", "\"", "\n"]
-  unicode.trim(List.filled_by(rng.below(5), _ => pieces[rng.below(pieces.size)]).join(""))
+  unicode.trim(List.filled_by(rng.below(5), _ => pick(edit rng, pieces)).join(""))
 }
 
 test "whatever a spreadsheet writes is read back, with the line that each row starts on" (

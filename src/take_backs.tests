@@ -5,7 +5,8 @@ import server/scenarios { kill, start, wait }
 import ./barbers { Details, Reach }
 import ./days
 import ./helpers {
-  add_day, april, ask, figures, joined, log_reply, march, signed_in, suggested, take_back_call,
+  add_day, april, ask, figures, joined, log_reply, march, signed_in, suggested, table_rows,
+  take_back_call,
 }
 import ./history { add_newcomers }
 import ./invitations
@@ -90,9 +91,7 @@ test "old screens don't take a later invitation for the one that was taken back"
 
 // ## The record
 
-fn listed(tab: BrowserTab) -> List<Text> {
-  tab.texts(css(".take-backs td")).chunks(3).map(row => row.join(" | "))
-}
+fn take_back_rows(tab: BrowserTab) -> List<Text> { table_rows(tab, within: ".take-backs") }
 
 test "a take-back is listed on the barber's screen for good, and counts for nothing else" {
   play(() => {
@@ -108,13 +107,13 @@ test "a take-back is listed on the barber's screen for good, and counts for noth
     record: List<Text> = [
       "Mar 13, 2027 | Mar 1, 2027, 9:00 AM by ann | Mar 3, 2027, 9:00 AM by Coordinator",
     ]
-    expect listed(tab) == record
+    expect take_back_rows(tab) == record
 
     ask(joined("bo"), march(13), malik)
     kill()
     start([])
     tab.reload()
-    expect tab.is_visible("Mar 3 by bo") and listed(tab) == record
+    expect tab.is_visible("Mar 3 by bo") and take_back_rows(tab) == record
   })
 }
 
@@ -138,7 +137,7 @@ test "a rest goes by the invitations that remain, and a take-back outlasts its d
     add_day(coordinator, april(24))
     expect ask(ann, april(24), malik) fails e
       and e.message.contains("resting until April 10, 2027 at 9:00 AM UTC")
-    expect listed(ann.open_tab("/barbers/{malik}"))
+    expect take_back_rows(ann.open_tab("/barbers/{malik}"))
       == ["Apr 17, 2027 | Apr 1, 2027, 9:00 AM by ann | Apr 1, 2027, 9:00 AM by Coordinator"]
   })
 }
@@ -159,7 +158,7 @@ test "the latest take-back is listed first, and they don't stop their barber's d
     }
 
     tab = coordinator.open_tab("/barbers/{ids.malik}")
-    expect listed(tab) == [
+    expect take_back_rows(tab) == [
       "Mar 13, 2027 | Mar 1, 2027, 12:00 PM by Coordinator | Mar 1, 2027, 1:00 PM by Coordinator",
       "Mar 6, 2027 | Mar 1, 2027, 10:00 AM by Coordinator | Mar 1, 2027, 11:00 AM by Coordinator",
       "Mar 13, 2027 | Mar 1, 2027, 9:00 AM by Coordinator | Mar 1, 2027, 10:00 AM by Coordinator",
