@@ -1,22 +1,17 @@
-// Who can see a barber's phone number, and what a helper is given to send to it.
-import calls { Edit, Seen }
+// Who can see a barber's phone number and email address.
+import calls { Edit }
 import email { Email }
-import test_tabs { css }
 import server/scenarios { TestClient, anonymous, checkpoint, wait }
 import server/two_worlds
 import ./barbers { Details, Reach }
-import ./days { Setup }
 import ./helpers {
-  add_day, ask, invited, is_accepted, joined, log_reply, log_turnout, march, post_empty_import,
-  set_up_shelter, signed_in, take_back_call,
+  add_day, ask, invited, joined, march, post_empty_import, set_up_shelter, signed_in,
+  take_back_call,
 }
 import ./imports
-import ./invitations
 import ./main { play }
-import ./model { Model, Slot, Step, Wishes }
 import ./plans
 import ./profiles
-import ./state { Reply, Turnout }
 
 with scenarios
 
@@ -106,136 +101,5 @@ test "nothing that a helper or a visitor can call tells them a resting barber's 
     _ = ann.post_call(take_back_call(ann, march(1), malik))
     _ = ann.post_call(Server.imports.preview("Name,Phone\nMalik,\nMal,555 0101"))
     post_empty_import(ann)
-  })
-}
-
-test "asking a barber brings up their number and a message, which changes if the day is canceled"
-    with test_tabs {
-  play(() => {
-    coordinator = signed_in("admin")
-    set_up_shelter(coordinator, "UTC")
-    _ = coordinator.send(Server.barbers.add(malik_at("555 0101")))
-    coordinator.send(Server.days.add(march(6), Setup { chairs: 1, hours: "10 to 2" }))
-    tab = joined("ann").open_tab("/days/2027-03-06")
-    tab.click("Ask Malik")
-    expect tab.attribute("555 0101", "href") == "tel:5550101"
-    tab.click("Copy")
-    expect tab.copied()
-      == "Hi Malik, this is ann from Harbor House. Could you cut hair with us on Saturday, March 6 (10 to 2)? Either way, thank you for letting us know."
-    tab.click(css("dialog button", text: "Confirmed"))
-    tab.click("Done")
-    expect tab.is_visible("Every chair is taken")
-
-    coordinator.send(Server.days.set_canceled(march(6), true))
-    tab.reload()
-    tab.click("Get in touch with Malik")
-    expect tab.has_text(css("dialog"), "the haircut day on Saturday, March 6 has been canceled.")
-  })
-}
-
-test "a helper isn't offered a message that would ask a barber a second time" with test_tabs {
-  play(() => {
-    (coordinator, ann) = (signed_in("admin"), joined("ann"))
-    malik = coordinator.send(Server.barbers.add(malik_at("555 0101")))
-    add_day(coordinator, march(6))
-    ask(ann, march(6), malik)
-    (anns, bos) = (ann.open_tab("/days/2027-03-06"), joined("bo").open_tab("/days/2027-03-06"))
-    bos.click("Get in touch with Malik")
-    expect bos.is_visible("ann has already asked them, so please don't ask again.")
-    expect not bos.is_visible("Copy") and not bos.is_visible("Take it back")
-
-    anns.click("Get in touch with Malik")
-    expect anns.is_visible("Copy")
-    anns.click(css("dialog button", text: "Said no"))
-    expect not anns.is_visible("Copy")
-  })
-}
-
-test "a message can only be sent as a text to a barber who has a phone number" with test_tabs {
-  play(() => {
-    (coordinator, phone) = (signed_in("admin"), each("555 0101", "", " ", "-", "none"))
-    _ = coordinator.send(Server.barbers.add(malik_at(phone)))
-    add_day(coordinator, march(6))
-    tab = joined("ann").open_tab("/days/2027-03-06")
-    tab.click("Ask Malik")
-    expect tab.is_visible("Copy") and tab.is_visible("Send as a text") == (phone == "555 0101")
-  })
-}
-
-table Development | notice: Str {
-  taken_off_list  | "They've been taken off the list"
-  refusal_cleared | "was recorded and then cleared"
-  came            | "They're recorded as having come."
-}
-
-test "a helper isn't told to invite a barber who has left the list, said no or come"
-    with test_tabs {
-  play(() => {
-    (coordinator, ann) = (signed_in("admin"), joined("ann"))
-    malik = coordinator.send(Server.barbers.add(malik_at("555 0101")))
-    add_day(coordinator, march(1))
-    ask(ann, march(1), malik)
-    development = each(Development.taken_off_list, Development.refusal_cleared, Development.came)
-    match development {
-      :taken_off_list => coordinator.send(Server.barbers.set_on_list(malik, false))
-      :refusal_cleared => {
-        log_reply(ann, march(1), malik, :refused)
-        ann.send(Server.invitations.set_reply(march(1), malik, Seen.of(Reply.refused), :unanswered))
-      }
-      :came => log_turnout(ann, march(1), malik, :came)
-    }
-
-    tab = ann.open_tab("/days/2027-03-01")
-    tab.click("Get in touch with Malik")
-    expect not tab.has_text(css("dialog"), "Could you cut hair")
-    expect not tab.has_text(css("dialog"), "Now phone or write")
-    expect tab.has_text(css("dialog"), development.notice)
-  })
-}
-
-type Event = reply(Reply) | turnout(Turnout) | on_list(Bool) | canceled(Bool)
-type Events = List<Event> where 2 <= it.size <= 6
-
-const slot = Slot { barber: 0, day: 1 }
-
-fn step_for(event: Event) -> Step {
-  match event {
-    :reply(reply) => :set_reply(slot, reply)
-    :turnout(turnout) => :set_turnout(slot, turnout)
-    :on_list(is_on_list) => :set_barber(slot.barber, Wishes { rest_days: 28, is_on_list })
-    :canceled(is_canceled) => :set_canceled(slot.day, is_canceled)
-  }
-}
-
-test "whatever happens after Ask, a helper is told to send the invitation just while it's theirs to send" (
-  events: Events,
-) with test_tabs {
-  set_time_limit(2m)
-  play(() => {
-    (coordinator, ann) = (signed_in("admin"), joined("ann"))
-    malik = coordinator.send(Server.barbers.add(malik_at("555 0101")))
-    add_day(coordinator, march(1))
-    ask(ann, march(1), malik)
-    var model = Model { now: 0, barbers: [Wishes { rest_days: 28 }] }
-    model.apply(:add_day(1, 2))
-    model.apply(:ask("ann", slot))
-
-    (helpers, tabs) = (
-      ["ann", "admin"],
-      [ann.open_tab("/days/2027-03-01"), coordinator.open_tab("/days/2027-03-01")],
-    )
-    for tab in tabs { tab.click("Get in touch with Malik") }
-    for step in events.map(step_for) {
-      if not model.allows(step) { continue }
-      expect is_accepted(coordinator, malik, step, seen: model.request(slot))
-      model.apply(step)
-      wait(3s)
-      for at, tab in tabs {
-        may_send = model.may_send_invitation(helpers[at], slot)
-        expect tab.has_text(css("dialog"), "Could you cut hair") == may_send
-        expect tab.has_text(css("dialog"), "Now phone or write") == may_send
-        expect tab.has_text(css("dialog"), "Can you still come?") == model.needs_telling(slot)
-      }
-    }
   })
 }

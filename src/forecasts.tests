@@ -1,12 +1,11 @@
 // The figures here were worked out by hand, from the table in history.tests.
 import test_tabs { BrowserTab, css }
 import server/scenarios { wait }
-import ./barbers { Details }
+import ./barbers
 import ./days
-import ./earlier { Earlier }
 import ./helpers {
-  add_barber, add_day, april, ask, february, figures, joined, log_reply, log_turnout, march,
-  signed_in, suggested, table_rows,
+  add_day, april, ask, figures, joined, log_reply, log_turnout, march, signed_in, suggested,
+  table_rows,
 }
 import ./history { add_newcomers, play_four_days }
 import ./main { play }
@@ -139,31 +138,5 @@ test "a short day says so if asking those who are left wouldn't raise the estima
     expect suggested(tab) == ["Theo"]
     expect tab.texts(css(".forecast hgroup p"))
       == ["That's everyone who can be asked now, and asking them wouldn't raise the estimate."]
-  })
-}
-
-test "a short day says how many resting barbers come free before its date, and when the first does" {
-  play(() => {
-    coordinator = signed_in("admin")
-    for day in [5, 13, 14] { add_day(coordinator, march(day), chairs: 1) }
-
-    // These rest until 11:59 PM on March 13, 5 and 14.
-    for (name, rest_days) in [("Malik", 21), ("Rosa", 13), ("Theo", 22)] {
-      earlier = Earlier { last_asked: february(20) }
-      _ = coordinator.send(Server.barbers.add(Details { name, rest_days, earlier }))
-    }
-
-    tab = joined("ann").open_tab("/days/2027-03-14")
-    expect tab.texts(css(".coming-free"))
-      == ["2 resting barbers come free in time, the first on Mar 5, 2027, 11:59 PM."]
-    tab.visit("/days/2027-03-13")
-    expect tab.texts(css(".coming-free"))
-      == ["1 resting barber comes free in time, on Mar 5, 2027, 11:59 PM."]
-    tab.visit("/days/2027-03-05")
-    expect tab.is_visible("Short, with nobody to ask") and tab.count(css(".coming-free")) == 0
-
-    for name in ["Nina", "Omar"] { _ = add_barber(coordinator, name) }
-    tab.visit("/days/2027-03-13")
-    expect tab.is_visible("Ask 2 more") and tab.count(css(".coming-free")) == 0
   })
 }

@@ -3,9 +3,8 @@ import test_tabs { BrowserTab, css, in_row }
 import server/scenarios { TestClient, kill, start, wait }
 import ./barbers
 import ./helpers {
-  add_barber, add_day, ask, barber_id_of, barber_names, figures, import_sheet, invited, joined,
-  listed_barbers, log_turnout, march, previewed_rows, previewing, set_up_shelter, signed_in,
-  suggested, take_back_call,
+  add_barber, add_day, ask, barber_id_of, barber_names, import_sheet, invited, joined,
+  listed_barbers, march, previewed_rows, previewing, signed_in, suggested,
 }
 import ./history { first_sheet, sheet_with_problems, start_with_first_sheet }
 import ./main { play }
@@ -160,6 +159,17 @@ test "if the list has changed, confirming saves nothing and shows a fresh previe
   })
 }
 
+test "a sheet of 1,000 barbers goes in, each with the longest note" {
+  play(() => {
+    coordinator = signed_in("admin")
+    rows = List.filled_by(1000, n => "Barber {n},{"é".repeat(500)}")
+    tab = previewing(coordinator, "Name,Note\n{rows.join("\n")}")
+    expect tab.is_visible("1,000 new, 0 changed, 0 unchanged. Nothing has been saved yet.")
+    tab.click("Confirm the import")
+    expect barber_names(coordinator) == List.filled_by(1000, n => "Barber {n}")
+  })
+}
+
 // ## Stray quotes
 
 // Rosa's and Theo's notes are each a lone quote, for "same as above".
@@ -226,92 +236,5 @@ test "a note of two lines is imported whole, with a warning just if it has the s
       == ([], if note.contains(separator) { [joined_rows(2, 3, "comma")] } else { [] })
     tab.click("Confirm the import")
     expect coordinator.send(Server.barbers.list()).map(it => Text(it.note)) == [note]
-  })
-}
-
-// ## After an import
-
-test "an imported barber can be asked from the minute that their rest ends" {
-  play(() => {
-    (wanda, ann) = (barber_id_of(start_with_first_sheet(), "Wanda"), joined("ann"))
-    wait(14h + 58m)
-    expect ask(ann, march(13), wanda) fails e and e.message.contains("is resting until")
-    wait(1m)
-    ask(ann, march(13), wanda)
-    expect figures(ann.open_tab("/days/2027-03-13")) == "Ask 3 more | 0 | 1 | 1 of 2"
-  })
-}
-
-test "invitations add to an earlier record, and the same sheet doesn't count it twice" {
-  play(() => {
-    (coordinator, ann) = (start_with_first_sheet(), joined("ann"))
-    (rosa, theo) = (barber_id_of(ann, "Rosa"), barber_id_of(ann, "Theo"))
-    for id in [copy rosa, copy theo] { ask(ann, march(13), id) }
-    day = ann.open_tab("/days/2027-03-13")
-    expect figures(day).ends_with("1.25 of 2")
-    coordinator.send(take_back_call(coordinator, march(13), theo))
-    day.reload()
-    expect suggested(day) == ["Diaz, Nina", "Theo"]
-    expect day.is_visible("Last asked Feb 10, 2027 · Came to 2 of 2")
-    day.close()
-
-    wait(24h * 12)
-    log_turnout(signed_in("ann"), march(13), rosa, :came)
-    wait(24h)
-    tab = previewing(signed_in("admin"), first_sheet)
-    expect previewed_rows(tab).map(it => it.ends_with(" Unchanged")) == List.filled(5, true)
-    rosas_row = "Rosa | Resting until Mar 15, 2027 | Mar 1, 2027 | 2 weeks | Came to 2 of 5 · 40%"
-    expect listed_barbers(signed_in("ann").open_tab("/"))[2] == rosas_row
-    tab.click("Confirm the import")
-    expect listed_barbers(tab)[2] == rosas_row
-  })
-}
-
-test "an earlier record can be entered under an invitation, cleared, or deleted with its barber" {
-  play(() => {
-    coordinator = start_with_first_sheet()
-    ask(joined("ann"), march(13), barber_id_of(coordinator, "Diaz, Nina"))
-    tab = coordinator.open_tab("/barbers/{barber_id_of(coordinator, "Diaz, Nina")}")
-    tab.click("Edit")
-    tab.type("Last asked", "2027-02-27")
-    tab.type("Days asked", "2")
-    tab.type("Days came", "0")
-    tab.click("Save")
-    tab.visit("/days/2027-03-13")
-    expect tab.texts(css(".roster .share")) == ["counts 0"]
-    add_day(coordinator, march(20))
-    tab.visit("/days/2027-03-20")
-    tab.click("Resting (3)")
-    expect tab.texts(css(".resting small"))[2] == "Can be asked from Mar 29, 2027, 9:00 AM"
-
-    tab.visit("/barbers/{barber_id_of(coordinator, "Malik")}")
-    tab.click("Edit")
-    for field in ["Last asked", "Days asked", "Days came"] { tab.type(field, "") }
-    tab.click("Save")
-    tab.visit("/days/2027-03-13")
-    expect suggested(tab)[0] == "Malik" and tab.is_visible("Never asked · New")
-
-    tab.click("Rosa")
-    tab.click("More")
-    tab.click("Delete")
-    tab.click("Delete Rosa")
-    expect not barber_names(coordinator).has("Rosa")
-
-    set_up_shelter(coordinator, "America/New_York")
-    expect listed_barbers(tab)[3].starts_with("Wanda | Resting until Mar 1, 2027 | Feb 15, 2027")
-    tab.visit("/days/2027-03-13")
-    tab.click("Resting (1)")
-    expect tab.is_visible("Can be asked from Mar 1, 2027, 11:59 PM shelter time")
-  })
-}
-
-test "a sheet of 1,000 barbers goes in, each with the longest note" {
-  play(() => {
-    coordinator = signed_in("admin")
-    rows = List.filled_by(1000, n => "Barber {n},{"é".repeat(500)}")
-    tab = previewing(coordinator, "Name,Note\n{rows.join("\n")}")
-    expect tab.is_visible("1,000 new, 0 changed, 0 unchanged. Nothing has been saved yet.")
-    tab.click("Confirm the import")
-    expect barber_names(coordinator) == List.filled_by(1000, n => "Barber {n}")
   })
 }

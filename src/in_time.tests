@@ -1,17 +1,20 @@
 // Helpers aren't sent after barbers who can't come in time.
 import test_tabs { BrowserTab, css }
 import server/scenarios { wait }
-import ./barbers
+import ./barbers { Details }
 import ./days { Setup }
+import ./earlier { Earlier }
 import ./helpers {
-  add_barber, add_day, ask, barber_id_of, figures, import_sheet, joined, log_turnout, march,
-  signed_in, suggested,
+  add_barber, add_day, ask, barber_id_of, february, figures, import_sheet, joined, log_turnout,
+  march, signed_in, suggested,
 }
 import ./main { play }
 import ./plans
 import ./profiles
 
 with scenarios, test_tabs
+
+// ## Asking on the day itself
 
 // Gives the scene Ann's tab on the first screen, at 8 PM on March 13. Malik came that day and Rosa
 // didn't, and Theo and Wanda have never been asked.
@@ -102,22 +105,6 @@ test "a screen that was left open overnight asks the question once its day has c
   })
 }
 
-test "a rest that ends on the haircut day isn't in time, and nobody is told to wait for it" {
-  play(() => {
-    coordinator = signed_in("admin")
-    add_day(coordinator, march(13))
-    import_sheet(coordinator, "Name,Rest days,Last asked\nMalik,28,2027-02-13\nRosa,28,2027-02-12")
-    tab = joined("ann").open_tab("/days/2027-03-13")
-    expect tab.texts(css(".forecast hgroup p")) == [
-      "Wait for a rest period to end, or find more volunteers.",
-      "1 resting barber comes free in time, on Mar 12, 2027, 11:59 PM.",
-    ]
-    coordinator.send(Server.barbers.set_on_list(barber_id_of(coordinator, "Rosa"), false))
-    wait(3s)
-    expect tab.texts(css(".forecast hgroup p")) == ["To fill the chairs, find more volunteers."]
-  })
-}
-
 test "however short a day is, its screens doubt that there's time just on the day itself" {
   set_time_limit(2m)
   play(() => {
@@ -140,5 +127,49 @@ test "however short a day is, its screens doubt that there's time just on the da
     expect tab.has_text(css("dialog"), "still time") == (day == 1)
     expect tab.has_text(css("dialog"), "hours are") == (day == 1 and hours != "")
     expect coordinator.send(Server.plans.for_day(march(day))).guests.is_empty() == (day == 1)
+  })
+}
+
+// ## Resting barbers who come free in time
+
+test "a short day says how many resting barbers come free before its date, and when the first does" {
+  play(() => {
+    coordinator = signed_in("admin")
+    for day in [5, 13, 14] { add_day(coordinator, march(day), chairs: 1) }
+
+    // These rest until 11:59 PM on March 13, 5 and 14.
+    for (name, rest_days) in [("Malik", 21), ("Rosa", 13), ("Theo", 22)] {
+      earlier = Earlier { last_asked: february(20) }
+      _ = coordinator.send(Server.barbers.add(Details { name, rest_days, earlier }))
+    }
+
+    tab = joined("ann").open_tab("/days/2027-03-14")
+    expect tab.texts(css(".coming-free"))
+      == ["2 resting barbers come free in time, the first on Mar 5, 2027, 11:59 PM."]
+    tab.visit("/days/2027-03-13")
+    expect tab.texts(css(".coming-free"))
+      == ["1 resting barber comes free in time, on Mar 5, 2027, 11:59 PM."]
+    tab.visit("/days/2027-03-05")
+    expect tab.is_visible("Short, with nobody to ask") and tab.count(css(".coming-free")) == 0
+
+    for name in ["Nina", "Omar"] { _ = add_barber(coordinator, name) }
+    tab.visit("/days/2027-03-13")
+    expect tab.is_visible("Ask 2 more") and tab.count(css(".coming-free")) == 0
+  })
+}
+
+test "a rest that ends on the haircut day isn't in time, and nobody is told to wait for it" {
+  play(() => {
+    coordinator = signed_in("admin")
+    add_day(coordinator, march(13))
+    import_sheet(coordinator, "Name,Rest days,Last asked\nMalik,28,2027-02-13\nRosa,28,2027-02-12")
+    tab = joined("ann").open_tab("/days/2027-03-13")
+    expect tab.texts(css(".forecast hgroup p")) == [
+      "Wait for a rest period to end, or find more volunteers.",
+      "1 resting barber comes free in time, on Mar 12, 2027, 11:59 PM.",
+    ]
+    coordinator.send(Server.barbers.set_on_list(barber_id_of(coordinator, "Rosa"), false))
+    wait(3s)
+    expect tab.texts(css(".forecast hgroup p")) == ["To fill the chairs, find more volunteers."]
   })
 }

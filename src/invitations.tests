@@ -4,13 +4,9 @@ import test_tabs { css }
 import server/scenarios { TestClient, becomes_true, kill, start, wait }
 import ./barbers
 import ./days
-import ./helpers {
-  add_barber, add_day, ask, joined, log_reply, log_turnout, march, signed_in, take_back_call,
-}
+import ./helpers { add_barber, add_day, ask, joined, log_reply, march, signed_in }
 import ./main { play }
 import ./plans
-import ./state { Turnout }
-import ./turnouts
 
 with scenarios
 
@@ -142,31 +138,6 @@ test "a reply from an old screen doesn't undo a newer one, or come after the day
   })
 }
 
-test "clearing a reply or a turnout doesn't let the invitation be taken back, even after a restart" {
-  play(() => {
-    (coordinator, ann, bo) = (signed_in("admin"), joined("ann"), joined("bo"))
-    for day in [1, 6] { add_day(coordinator, march(day)) }
-    (today, malik) = (march(1), add_barber(coordinator, "Malik", rest_days: 28))
-    ask(ann, today, malik)
-    if each(true, false) {
-      reply = each(Reply.refused, Reply.confirmed)
-      log_reply(ann, today, malik, reply)
-      ann.send(Server.invitations.set_reply(today, malik, Seen.of(reply), :unanswered))
-    } else {
-      turnout = each(Turnout.came, Turnout.absent)
-      log_turnout(ann, today, malik, turnout)
-      ann.send(Server.turnouts.set(today, malik, Seen.of(turnout), :unknown))
-    }
-
-    kill()
-    start([])
-    expect not coordinator.send(Server.plans.for_day(today)).guests[0].may_take_back
-    expect coordinator.send(take_back_call(coordinator, today, malik)) fails e
-      and e.message.contains("stands")
-    expect ask(bo, march(6), malik) fails e and e.message.contains("resting until March 29")
-  })
-}
-
 // ## Through the page
 
 test "a helper asks a barber and logs the reply, and another helper sees it" with test_tabs {
@@ -197,20 +168,6 @@ test "a helper who is overtaken by another is told that the barber is now restin
     ann.click("Ask Malik")
     expect becomes_true(5s, () => bo.has_text(css("body"), "Malik has been asked recently"))
     expect bo.is_visible("Nobody has been asked to this day.")
-  })
-}
-
-test "a slip that's taken back leaves the barber where they were in the line" with test_tabs {
-  play(() => {
-    (malik, ann) = (set_up(signed_in("admin")), joined("ann"))
-    ask(ann, march(6), malik)
-    wait(49h)
-    tab = signed_in("admin").open_tab("/days/2027-03-13")
-    tab.click("Ask Malik")
-    tab.click("Take it back")
-    tab.click("They weren't contacted")
-    expect tab.count(css("dialog")) == 0 and tab.is_visible("Nobody has been asked to this day.")
-    expect tab.has_text(css(".suggested"), "Last asked Mar 1, 2027")
   })
 }
 

@@ -5,15 +5,16 @@ import server/scenarios { kill, start, wait }
 import ./barbers { Details, Reach }
 import ./days
 import ./helpers {
-  add_day, april, ask, figures, joined, log_reply, march, signed_in, suggested, table_rows,
-  take_back_call,
+  add_barber, add_day, april, ask, figures, joined, log_reply, log_turnout, march, signed_in,
+  suggested, table_rows, take_back_call,
 }
 import ./history { add_newcomers }
 import ./invitations
 import ./main { play }
 import ./plans
 import ./profiles
-import ./state { Reply }
+import ./state { Reply, Turnout }
+import ./turnouts
 
 with scenarios, test_tabs
 
@@ -49,6 +50,47 @@ test "a coordinator takes back a helper's invitation days later, once they've co
     tab.click("They weren't contacted")
     expect tab.count(css("dialog")) == 0 and figures(tab) == "Ask 4 more | 0 | 0 | 0 of 2"
     expect suggested(tab) == ["Malik", "Rosa", "Theo", "Nina"]
+  })
+}
+
+test "a slip that's taken back leaves the barber where they were in the line" {
+  play(() => {
+    (coordinator, ann) = (signed_in("admin"), joined("ann"))
+    for day in [6, 13, 20] { add_day(coordinator, march(day)) }
+    malik = add_barber(coordinator, "Malik", rest_days: 2)
+    ask(ann, march(6), malik)
+    wait(49h)
+    tab = signed_in("admin").open_tab("/days/2027-03-13")
+    tab.click("Ask Malik")
+    tab.click("Take it back")
+    tab.click("They weren't contacted")
+    expect tab.count(css("dialog")) == 0 and tab.is_visible("Nobody has been asked to this day.")
+    expect tab.has_text(css(".suggested"), "Last asked Mar 1, 2027")
+  })
+}
+
+test "clearing a reply or a turnout doesn't let the invitation be taken back, even after a restart" {
+  play(() => {
+    (coordinator, ann, bo) = (signed_in("admin"), joined("ann"), joined("bo"))
+    for day in [1, 6] { add_day(coordinator, march(day)) }
+    (today, malik) = (march(1), add_barber(coordinator, "Malik", rest_days: 28))
+    ask(ann, today, malik)
+    if each(true, false) {
+      reply = each(Reply.refused, Reply.confirmed)
+      log_reply(ann, today, malik, reply)
+      ann.send(Server.invitations.set_reply(today, malik, Seen.of(reply), :unanswered))
+    } else {
+      turnout = each(Turnout.came, Turnout.absent)
+      log_turnout(ann, today, malik, turnout)
+      ann.send(Server.turnouts.set(today, malik, Seen.of(turnout), :unknown))
+    }
+
+    kill()
+    start([])
+    expect not coordinator.send(Server.plans.for_day(today)).guests[0].may_take_back
+    expect coordinator.send(take_back_call(coordinator, today, malik)) fails e
+      and e.message.contains("stands")
+    expect ask(bo, march(6), malik) fails e and e.message.contains("resting until March 29")
   })
 }
 
