@@ -1,3 +1,4 @@
+import test_tabs
 import server/access_test { Customer }
 import server/scenarios { TestClient, anonymous }
 import server/two_worlds
@@ -59,6 +60,16 @@ test "a stranger or a helper who has left can't see the list or ask anyone" with
       expect outsider.send(Server.plans.for_day(march(6))) fails e and e.kind is :signed_out
       expect ask(outsider, march(6), malik) fails e and e.kind is :signed_out
     }
+  })
+}
+
+test "a screen that's refused says why, and offers the way back" with scenarios, test_tabs {
+  play(() => {
+    anns = joined("ann").open_tab("/people")
+    expect anns.is_visible("You don't have permission to do that.")
+    coordinators = signed_in("admin").open_tab("/days/2027-03-07")
+    expect coordinators.is_visible("There's no haircut day on that date.")
+    for tab in [anns, coordinators] { expect tab.attribute("Back to the start", "href") == "/" }
   })
 }
 

@@ -1,11 +1,12 @@
 // What a helper is told when they get in touch with a barber, and what they're given to send.
 import calls { Seen }
-import test_tabs { css }
+import test_tabs { BrowserTab, css }
 import server/scenarios { TestClient, wait }
 import ./barbers { Details, Reach }
 import ./days { Setup }
 import ./helpers {
-  add_day, ask, is_accepted, joined, log_reply, log_turnout, march, set_up_shelter, signed_in,
+  add_day, ask, barber_id_of, barber_names, import_sheet, is_accepted, joined, log_reply,
+  log_turnout, march, set_up_shelter, signed_in,
 }
 import ./invitations
 import ./main { play }
@@ -97,6 +98,105 @@ test "a helper isn't told to invite a barber who has left the list, said no or c
     expect not tab.has_text(css("dialog"), "Could you cut hair")
     expect not tab.has_text(css("dialog"), "Now phone or write")
     expect tab.has_text(css("dialog"), development.notice)
+  })
+}
+
+// What the dialog says of a barber. `message` is "" if there's none to send.
+data Shown { sentence: Text, message: Text = "", has_reply_buttons: Bool }
+
+fn open_dialog(tab: BrowserTab) -> Shown {
+  Shown {
+    sentence: tab.texts(css("dialog hgroup p")).join(""),
+    message: tab.texts(css("dialog .message p")).join(""),
+    has_reply_buttons: tab.count(css("dialog .segmented")) > 0,
+  }
+}
+
+fn dialog_for(tab: BrowserTab, name: Str) -> Shown {
+  tab.click("Get in touch with {name}")
+  shown = open_dialog(tab)
+  tab.click("Done")
+  shown
+}
+
+// Gives the scene Ann's tab on March 1, a day with four chairs to which she has asked four barbers.
+// Malik has confirmed, Rosa has refused, and Theo has confirmed but is recorded as not having come.
+// Nina hasn't answered, and has no number or address.
+fn play_with_four_asked(scene: fn(BrowserTab)) {
+  play(() => {
+    (coordinator, ann) = (signed_in("admin"), joined("ann"))
+    add_day(coordinator, march(1), chairs: 4)
+    import_sheet(coordinator, "Name,Phone\nMalik,555 0101\nRosa,555 0102\nTheo,555 0103\nNina,")
+    for name in barber_names(ann) { ask(ann, march(1), barber_id_of(ann, name)) }
+    tab = ann.open_tab("/days/2027-03-01")
+    for button in ["Malik: Confirmed", "Rosa: Said no", "Theo: Confirmed", "Theo: Didn't come"] {
+      tab.click(button)
+    }
+
+    scene(tab)
+  })
+}
+
+const said_no = "They've said no to this day, so please don't ask again."
+const stayed_away = "They're recorded as not having come."
+
+test "a helper is told each barber's news, and has a message only for one who has none" {
+  play_with_four_asked(tab => {
+    for (name, sentence) in [
+      ("Malik", "They've confirmed."),
+      ("Rosa", said_no),
+      ("Theo", stayed_away),
+    ] {
+      expect dialog_for(tab, name) == Shown { sentence, has_reply_buttons: true }
+    }
+
+    tab.click("Get in touch with Nina")
+    expect tab.is_visible("There's no phone number or email address on the list.")
+    expect open_dialog(tab) == Shown {
+      sentence: "The invitation is logged. Now phone or write to them, since the app sends nothing itself.",
+      message: "Hi Nina, this is ann from the shelter. Could you cut hair with us on Monday, March 1? Either way, thank you for letting us know.",
+      has_reply_buttons: true,
+    }
+  })
+}
+
+test "all but those who refused are to be told of a cancellation, and the awaited that it's back on" {
+  play_with_four_asked(tab => {
+    signed_in("admin").send(Server.days.set_canceled(march(1), true))
+    tab.reload()
+    expect dialog_for(tab, "Rosa") == Shown { sentence: said_no, has_reply_buttons: false }
+    for name in ["Malik", "Theo", "Nina"] {
+      expect dialog_for(tab, name) == Shown {
+        sentence: "They may not know that the day is canceled.",
+        message: "Hi {name}, this is ann from the shelter. We're sorry, but the haircut day on Monday, March 1 has been canceled.",
+        has_reply_buttons: false,
+      }
+    }
+
+    signed_in("admin").send(Server.days.set_canceled(march(1), false))
+    tab.reload()
+    expect dialog_for(tab, "Rosa") == Shown { sentence: said_no, has_reply_buttons: true }
+    expect dialog_for(tab, "Theo") == Shown { sentence: stayed_away, has_reply_buttons: true }
+    for name in ["Malik", "Nina"] {
+      expect dialog_for(tab, name) == Shown {
+        sentence: "The day was canceled, and they may not know that it's back on. Please tell them.",
+        message: "Hi {name}, this is ann from the shelter. The haircut day on Monday, March 1 is back on. Can you still come? Either way, thank you for letting us know.",
+        has_reply_buttons: true,
+      }
+    }
+  })
+}
+
+test "a dialog that's left open overnight says that its day has passed, and has no message" {
+  play_with_four_asked(anns => {
+    anns.close()
+    wait(14h + 58m)
+    tab = signed_in("admin").open_tab("/days/2027-03-01")
+    (name, sentence): (Str, Text) =
+      each(("Malik", "That day has passed."), ("Theo", "That day has passed."), ("Rosa", said_no))
+    tab.click("Get in touch with {name}")
+    wait(5m)
+    expect open_dialog(tab) == Shown { sentence, has_reply_buttons: false }
   })
 }
 

@@ -64,3 +64,27 @@ test "the days are listed with the soonest first, and a helper can't change them
     expect tab.is_visible("Today · 2 chairs") and not tab.is_visible("Edit")
   })
 }
+
+test "a new day is offered the latest day's chairs and hours, even if that's canceled"
+    with test_tabs {
+  play(() => {
+    coordinator = signed_in("admin")
+    tab = coordinator.open_tab("/")
+    tab.click("Add a day")
+    expect (tab.value("Chairs"), tab.value("Hours")) == ("4", "")
+    tab.click("Cancel")
+
+    coordinator.send(Server.days.add(march(20), Setup { chairs: 6, hours: "Noon to 4" }))
+    coordinator.send(Server.days.add(march(2), Setup { chairs: 2, hours: "10 to 2" }))
+    coordinator.send(Server.days.set_canceled(march(20), true))
+    tab.reload()
+    expect tab.is_visible("Tomorrow · 2 chairs · 10 to 2")
+    tab.click("Add a day")
+    expect (tab.value("Chairs"), tab.value("Hours")) == ("6", "Noon to 4")
+    tab.type("Date", "2027-03-20")
+    tab.click("Save")
+    expect tab.is_visible(
+      "There's already a haircut day on that date. It's canceled, and you can put it back on."
+    )
+  })
+}

@@ -4,8 +4,8 @@ import server/scenarios { wait }
 import ./barbers
 import ./days
 import ./helpers {
-  add_day, april, ask, figures, joined, log_reply, log_turnout, march, signed_in, suggested,
-  table_rows,
+  add_day, april, ask, figures, import_sheet, joined, log_reply, log_turnout, march, signed_in,
+  suggested, table_rows,
 }
 import ./history { add_newcomers, play_four_days }
 import ./main { play }
@@ -138,5 +138,35 @@ test "a short day says so if asking those who are left wouldn't raise the estima
     expect suggested(tab) == ["Theo"]
     expect tab.texts(css(".forecast hgroup p"))
       == ["That's everyone who can be asked now, and asking them wouldn't raise the estimate."]
+  })
+}
+
+// README.md shows this example.
+test "a day is filled from an imported list" {
+  sheet = """
+    Name,Phone,Rest days,Last asked,Asked,Came
+    Malik,555 0101,14,2026-11-07,4,3
+    Rosa,555 0102,28,2026-12-05,2,2
+    Nina,,,,,
+    """
+
+  play(() => {
+    coordinator = signed_in("admin")
+    add_day(coordinator, march(13))
+    import_sheet(coordinator, sheet)
+    tab = joined("ann").open_tab("/days/2027-03-13")
+    expect figures(tab) == "Ask 3 more | 0 | 0 | 0 of 2"
+    expect suggested(tab) == ["Nina", "Malik", "Rosa"]
+    for (name, estimate) in [("Nina", "0.5"), ("Malik", "1.25"), ("Rosa", "2.25")] {
+      tab.click("Ask {name}")
+      tab.click("Done")
+      expect tab.texts(css(".total dd")) == ["{estimate} of 2"]
+    }
+
+    expect tab.is_visible("Enough have been asked")
+    expect tab.is_visible("Wait for the replies. If some say no, more names will be suggested.")
+    for name in ["Malik", "Rosa"] { tab.click("{name}: Confirmed") }
+    expect figures(tab) == "Every chair is taken | 2 | 0.5 | 2.5 of 2"
+    expect tab.is_visible("There's no need to ask anyone else.")
   })
 }

@@ -62,6 +62,31 @@ test "every row's problems are listed at once, in the order of their lines" {
   })
 }
 
+test "a row's problems come with the joined rows first, then its cells' places, then their values" {
+  play(() => {
+    sheet = "Name\tRest days\tNote\nRosa\t1000\t\"\nTheo\t7\t\"\textra\nNina\t7\t\"a\tb\nc\""
+    shown = preview_of(signed_in("admin"), sheet)
+    expect shown.problems.map(it => "{it.line}: {it.message}") == [
+      "2: A quoted cell holds a line break and a tab, so a stray quote may have joined rows. This row ends on line 3.",
+      "2: “extra” has no heading. If a cell has a comma, put quotes around it.",
+      "2: Rest days has to be a whole number from 0 to 999.",
+      "4: A quoted cell holds a line break and a tab, so a stray quote may have joined rows. This row ends on line 5.",
+    ]
+    expect shown.warnings == [] and shown.rows.map(it => Text(it.after.name)) == ["Nina"]
+  })
+}
+
+test "a sheet with no heading called Name still has its warning of joined rows" {
+  play(() => {
+    shown = preview_of(signed_in("admin"), "Phone,Note\n1,\"\n2,\"")
+    expect shown.problems.map(it => "{it.line}: {it.message}")
+      == ["1: There has to be a heading called Name."]
+    expect shown.warnings.map(it => "{it.line}: {it.message}") == [
+      "2: A quoted cell holds a line break and a comma, so a stray quote may have joined rows. This row ends on line 3.",
+    ]
+  })
+}
+
 test "an import adds barbers in row order, and they're there after a restart" {
   play(() => {
     coordinator = signed_in("admin")

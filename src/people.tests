@@ -30,6 +30,17 @@ test "a coordinator invites another, demotes them, and disables them" with scena
   })
 }
 
+test "a coordinator deletes an invitation to the team, and its link stops working"
+    with scenarios, test_tabs {
+  play(() => {
+    admin = signed_in("admin")
+    (code, office) = (invite_to_team(admin, "eve"), admin.open_tab("/people"))
+    office.click("Delete eve@example.com")
+    expect office.texts(css(".who strong")) == ["Coordinator"]
+    expect accept_link(code) fails _
+  })
+}
+
 test "a helper can't invite anyone, give a role or disable an account" with scenarios {
   play(() => {
     ((ann, ann_id), (_, bo_id)) = (invited("ann"), invited("bo"))

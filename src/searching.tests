@@ -3,8 +3,8 @@ import test_tabs { BrowserTab, css }
 import server/scenarios { TestClient, wait }
 import ./barbers
 import ./helpers {
-  add_day, ask, barber_id_of, barbers_screen_in, import_sheet, joined, march, set_up_shelter,
-  signed_in, table_cells, table_rows,
+  add_day, ask, barber_id_of, barbers_screen_in, import_sheet, joined, march, preview_of,
+  set_up_shelter, signed_in, table_cells, table_rows,
 }
 import ./main { play }
 import ./plans
@@ -204,6 +204,21 @@ test "a number or an address that's copied from a phone finds its barber, if the
     ask(ann, march(13), barber_id_of(coordinator, "Malik"))
     wait(3s)
     for typed in pasted { expect (typed, search(anns, typed)) == (typed, ["Malik"]) }
+  })
+}
+
+test "a minus sign is a dash in a number, but not in a name" with test_tabs {
+  play(() => {
+    (coordinator, number) = (signed_in("admin"), "415\u{2212}555\u{2212}0101")
+    import_sheet(coordinator, "Name,Phone\nJo-Ann,415 555 0101")
+    expect preview_of(coordinator, "Name\nJo–Ann").rows.map(it => it.before?.id)
+      == [some(barber_id_of(coordinator, "Jo-Ann"))]
+
+    with_minus = preview_of(coordinator, "Name,Phone\nJo\u{2212}Ann,{number}")
+    expect with_minus.rows.map(it => it.before is none) == [true]
+    expect with_minus.warnings.map(it => it.message)
+      == ["Jo\u{2212}Ann has the same phone number as Jo-Ann."]
+    expect search(coordinator.open_tab("/barbers"), number) == ["Jo-Ann"]
   })
 }
 
