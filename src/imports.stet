@@ -9,7 +9,7 @@ import ./barbers { Details }
 import ./brief
 import ./doubles { Directory }
 import ./entries { Entry }
-import ./spreadsheet { Cells, Problem, Sheet }
+import ./spreadsheet { Cells, Remark, Sheet }
 import ./state { RestDays, State }
 
 // A barber as they're saved before the import.
@@ -27,7 +27,7 @@ pub data Row {
 }
 
 // `rows` leaves out those that can't be read. Any problem stops the import, and a warning doesn't.
-pub data Preview { rows: List<Row>, problems: List<Problem>, warnings: List<Problem> }
+pub data Preview { rows: List<Row>, problems: List<Remark>, warnings: List<Remark> }
 
 export query preview(staff: Staff, db: State, now: Now, sheet: Text) -> Preview {
   claim if succeeds {
@@ -39,7 +39,7 @@ export query preview(staff: Staff, db: State, now: Now, sheet: Text) -> Preview 
   saved = db.barbers.all().to_list().map(((id, it)) => barbers.details_of(db, staff, now, id, it))
   directory = Directory(saved + rows.map(row => row.after))
   listed_twice = rows.filter(row => row.before is none).flat_map(row => {
-    directory.warnings_for(row.after).map(message => Problem { line: row.line, message })
+    directory.warnings_for(row.after).map(message => Remark { line: row.line, message })
   })
 
   Preview { rows, problems, warnings: (given.warnings + listed_twice).sorted_by(it => it.line) }
@@ -110,7 +110,7 @@ pub fn save(edit db: State, edit tx: Tx, rows: [Row]) {
   }
 }
 
-fn plan(db: State, staff: Staff, now: Now, sheet: Sheet) -> (List<Row>, List<Problem>) {
+fn plan(db: State, staff: Staff, now: Now, sheet: Sheet) -> (List<Row>, List<Remark>) {
   claim every row in result.0 { row.starts_from(db) }
   claim are_apart(result.0)
   claim if result.1.is_empty() { are_read_from(result.0, sheet.rows) }
@@ -143,7 +143,7 @@ fn plan(db: State, staff: Staff, now: Now, sheet: Sheet) -> (List<Row>, List<Pro
       messages.push("Two barbers are called {name}. Rename one of them first.")
     }
 
-    problems.append(messages.map(message => Problem { line: cells.line, message }))
+    problems.append(messages.map(message => Remark { line: cells.line, message }))
     if messages.is_empty() and reading.entry is some(entry) {
       row = row_for(cells.line, entry, before)
       prove state.name_key(row.after.name) == key and first_lines.has(key)

@@ -1,3 +1,4 @@
+import csv
 import random { Rng }
 import ./helpers { pick }
 
@@ -53,7 +54,7 @@ fn joined_in(text: Str) -> (List<Text>, List<Text>) {
   (spans(sheet.problems), spans(sheet.warnings))
 }
 
-fn spans(remarks: [Problem]) -> List<Text> {
+fn spans(remarks: [Remark]) -> List<Text> {
   remarks.filter_map(it => {
     last = try it.message.cut_text("may have joined rows. This row ends on line ").1
     some("{it.line}-{try last.strip_suffix(".")}")

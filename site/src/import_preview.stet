@@ -5,7 +5,7 @@ import locale
 import extra/data_table
 import ../../src/barbers { Details }
 import ../../src/imports { Preview, Row }
-import ../../src/spreadsheet { Problem }
+import ../../src/spreadsheet { Remark }
 
 fn outcome(row: Row) -> Str {
   before = row.before else return "New"
@@ -86,7 +86,7 @@ pub view PreviewOf(preview: Preview, is_fresh: Bool, on.confirm) {
   </section>
 }
 
-view Remarks(remarks: List<Problem>, children: view(), ...div) {
+view Remarks(remarks: List<Remark>, children: view(), ...div) {
   if remarks.is_empty() { return }
 
   <div ...>
