@@ -34,15 +34,19 @@ export query preview(staff: Staff, db: State, now: Now, sheet: Text) -> Preview 
     every row in result.rows { row.starts_from(db) }
   }
 
-  given = spreadsheet.read(sheet)
-  (rows, problems) = plan(db, staff, now, given)
+  Preview { rows, problems, warnings } = plan(db, staff, now, spreadsheet.read(sheet))
+  with_doubles = warnings + warnings_of_doubles(db, staff, now, rows)
+  Preview { rows, problems, warnings: with_doubles.sorted_by(it => it.line) }
+}
+
+// This reads the whole list and stops nothing, so it isn't part of the plan, which `confirm` makes
+// too.
+fn warnings_of_doubles(db: State, staff: Staff, now: Moment, rows: [Row]) -> List<Remark> {
   saved = db.barbers.all().to_list().map(((id, it)) => barbers.details_of(db, staff, now, id, it))
   directory = Directory(saved + rows.map(row => row.after))
-  listed_twice = rows.filter(row => row.before is none).flat_map(row => {
+  rows.filter(row => row.before is none).flat_map(row => {
     directory.warnings_for(row.after).map(message => Remark { line: row.line, message })
   })
-
-  Preview { rows, problems, warnings: (given.warnings + listed_twice).sorted_by(it => it.line) }
 }
 
 // `seen` is the preview's rows. They're only compared, since they come from the browser.
@@ -68,7 +72,7 @@ export mutation confirm(
     every id: Text { is_untouched(old db, db, id) }
   }
 
-  (rows, problems) = plan(db, staff, tx.now, spreadsheet.read(sheet))
+  Preview { rows, problems, .. } = plan(db, staff, tx.now, spreadsheet.read(sheet))
   seen.check_unchanged(
     rows,
     message: "The list has changed since the preview, so nothing was saved.",
@@ -110,10 +114,11 @@ pub fn save(edit db: State, edit tx: Tx, rows: [Row]) {
   }
 }
 
-fn plan(db: State, staff: Staff, now: Now, sheet: Sheet) -> (List<Row>, List<Remark>) {
-  claim every row in result.0 { row.starts_from(db) }
-  claim are_apart(result.0)
-  claim if result.1.is_empty() { are_read_from(result.0, sheet.rows) }
+// Works out what each row would do. The sheet's own problems and warnings are in the result too.
+fn plan(db: State, staff: Staff, now: Now, sheet: Sheet) -> Preview {
+  claim every row in result.rows { row.starts_from(db) }
+  claim are_apart(result.rows)
+  claim if result.problems.is_empty() { are_read_from(result.rows, sheet.rows) }
 
   today = db.date_at(now)
   var rows = List<Row>(), problems = sheet.problems, first_lines = Map<Text, Int>()
@@ -152,7 +157,7 @@ fn plan(db: State, staff: Staff, now: Now, sheet: Sheet) -> (List<Row>, List<Rem
     }
   }
 
-  (rows, problems.sorted_by(it => it.line))
+  Preview { rows, problems: problems.sorted_by(it => it.line), warnings: sheet.warnings }
 }
 
 pub fn row_for(line: Int, entry: Entry, before: Listed?) -> Row {
