@@ -22,7 +22,6 @@ body::before { content: ""; display: block; height: 5px; background: var(--pole)
 .sign-in-again[open] { display: grid; gap: 1rem }
 .sign-in-again > .row { order: -1 }
 .sign-in-again::backdrop { background: var(--background) }
-fieldset[name=code] { display: contents }
 
 /* Shared by the screens */
 .back-link { display: inline-flex; align-items: center; gap: 0.3rem; width: fit-content; text-decoration: none }

@@ -1,13 +1,7 @@
-import test_tabs { BrowserTab, css, open_tab }
-import server/scenarios {
-  Checkpoint, Reply, TestClient, anonymous, as_user, becomes_true, checkpoint, last_as_reply,
-}
-import ./helpers { joined, mailed_code, sign_in_by_form, signed_in }
+import test_tabs { css, open_tab }
+import server/scenarios { anonymous }
+import ./helpers { joined, sign_in_by_form, signed_in }
 import ./main { play }
-
-fn post_join(name: Str, code: Text?) -> Reply {
-  anonymous().post_call(Server.account.join(name, "{name}@example.com", "a-password", code))
-}
 
 test "signing in takes the right password, which its owner can change" with scenarios, test_tabs {
   play(() => {
@@ -31,13 +25,15 @@ test "a visitor can sign in, and is offered no way to create an account" with sc
   })
 }
 
-test "nobody joins without the code that was mailed to their address" with scenarios {
+// This spells out the request, since `Server.account.join` would follow a change to its fields.
+test "a call to join is refused, with a code or without" with scenarios {
   play(() => {
-    since = checkpoint()
-    _ = post_join("ann", none)
-    code = if anyone_may_join { mailed_code("ann", since) } else { "" }
-    refusal = if anyone_may_join { "That code is wrong" } else { "You need an invitation" }
-    expect post_join("bo", code).contains(refusal)
+    for code in ["null", `""`, `"k7qm-2x9d-ht4b"`] {
+      fields = `"name": "bo", "email": "bo@example.com", "password": "a-password"`
+      reply = anonymous().post("/_calls/account/join", "\{{fields}, \"code\": {code}}")
+      expect reply.status() == 403 and reply.contains("You need an invitation to join.")
+    }
+
     expect anonymous().send(Server.account.sign_in("bo@example.com", "a-password")) fails _
   })
 }
