@@ -2,6 +2,7 @@ import test_tabs
 import server/access_test { Customer }
 import server/scenarios { TestClient, anonymous }
 import server/two_worlds
+import ../share/news { Reply, Turnout }
 import ./barbers { Details }
 import ./earlier { Earlier }
 import ./helpers {
@@ -12,7 +13,6 @@ import ./main { play }
 import ./people
 import ./plans
 import ./profiles
-import ./state { Reply, Turnout }
 import ./turnouts
 
 // This fails if a visitor can use what needs an account, or a helper what's only for coordinators.

@@ -2,6 +2,7 @@
 import calls { Seen }
 import test_tabs { BrowserTab, css }
 import server/scenarios { TestClient, wait }
+import ../share/news { Reply, Turnout }
 import ./barbers { Details, Reach }
 import ./days { Setup }
 import ./helpers {
@@ -11,7 +12,6 @@ import ./helpers {
 import ./invitations
 import ./main { play }
 import ./model { Model, Slot, Step, Wishes }
-import ./state { Reply, Turnout }
 
 with scenarios, test_tabs
 

@@ -3,6 +3,7 @@ import calls { Seen }
 import tasks
 import test_tabs { BrowserTab, css }
 import server/scenarios { kill, start, wait }
+import ../share/news { Reply, Turnout }
 import ./barbers
 import ./days
 import ./helpers {
@@ -13,7 +14,6 @@ import ./history { Newcomers, add_newcomers }
 import ./invitations
 import ./main { play }
 import ./plans
-import ./state { Reply, Turnout }
 import ./turnouts
 
 with scenarios, test_tabs

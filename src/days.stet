@@ -2,12 +2,11 @@
 import calls { Edit }
 import time { Date }
 import server/backend { Now, Staff, Tx }
+import ../share/stages { Stage }
 import ./state { Booking, Chairs, Day, Hours, Invitation, State }
 
 // What a coordinator types about a day.
 pub data Setup { chairs: Chairs, hours: Hours = "" }
-
-pub type Stage = upcoming | today | past | canceled
 
 pub fn stage_of(date: Date, day: Day, today: Date) -> Stage {
   if day.is_canceled { return :canceled }
@@ -23,25 +22,21 @@ pub fn find(db: State, date: Date) -> Day {
 // Returns none unless barbers can still be asked to this day.
 pub fn find_open(db: State, date: Date, today: Date) -> Day? {
   day = try db.days.get(date)
-  if stage_of(date, day, today) is :upcoming | :today { day } else { none }
+  if stage_of(date, day, today).is_open() { day } else { none }
 }
 
 // Fails unless barbers can still be asked to this day.
 pub fn check_is_open(db: State, date: Date, now: Moment) {
-  match stage_of(date, find(db, date), db.date_at(now)) {
-    :canceled => fail calls.invalid("That day has been canceled.")
-    :past => fail calls.invalid("That day has passed.")
-    :upcoming | :today => {}
-  }
+  stage = stage_of(date, find(db, date), db.date_at(now))
+  if stage is :canceled { fail calls.invalid("That day has been canceled.") }
+  if not stage.is_open() { fail calls.invalid("That day has passed.") }
 }
 
 // Fails unless this day's turnout can be recorded.
 pub fn check_has_begun(db: State, date: Date, now: Moment) {
-  match stage_of(date, find(db, date), db.date_at(now)) {
-    :canceled => fail calls.invalid("That day has been canceled.")
-    :upcoming => fail calls.invalid("That day hasn't come yet.")
-    :today | :past => {}
-  }
+  stage = stage_of(date, find(db, date), db.date_at(now))
+  if stage is :canceled { fail calls.invalid("That day has been canceled.") }
+  if not stage.has_begun() { fail calls.invalid("That day hasn't come yet.") }
 }
 
 export mutation add(_: Staff, edit db: State, edit tx: Tx, date: Date, setup: Setup) {

@@ -7,6 +7,7 @@ import time { Date }
 import server/scenarios {
   Checkpoint, TestClient, anonymous, as_user, becomes_true, checkpoint, last_as_reply,
 }
+import ../share/news { Reply, Turnout }
 import ./account
 import ./barbers { Details }
 import ./days { Setup }
@@ -18,7 +19,6 @@ import ./plans
 import ./reset
 import ./roles { Role }
 import ./shelter { Settings }
-import ./state { Reply, Turnout }
 import ./turnouts
 
 // ## Dates

@@ -2,13 +2,14 @@
 import calls { Seen }
 import time { Date }
 import server/backend { Now, Staff, Tx, User }
+import ../share/news { Reply }
 import ./access
 import ./account
 import ./barbers
 import ./brief
 import ./days
 import ./rest
-import ./state { Barber, Invitation, Reply, State, TakeBack }
+import ./state { Barber, Invitation, State, TakeBack }
 
 // A helper logs an invitation before they phone. Changes are made one at a time, so if two helpers
 // pick the same barber, the second is stopped before the barber is bothered.

@@ -1,6 +1,6 @@
 // A slow, plain version of the app, written from SPEC.md and NOTES.md. It shares no code with the
 // real one, so that one slip can't change both. plans.tests plays random histories on the two.
-import ./state { Reply, Turnout }
+import ../share/news { Reply, Turnout }
 
 // The model counts in 720,720ths of a barber. With twelve days, and up to four from before the app,
 // every rate is a whole number of those.

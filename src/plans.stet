@@ -1,19 +1,21 @@
 // What the screens show about the haircut days.
 import time { Date }
 import server/backend { Now, User }
+import ../share/news { Reply, Turnout }
 import ../share/shares { Share }
+import ../share/stages { Stage }
 import ./access
 import ./account
 import ./barbers { Reach }
 import ./brief
-import ./days { Setup, Stage }
+import ./days { Setup }
 import ./forecasts { ComingFree, Forecast }
 import ./records
-import ./state { Day, Reply, State, Turnout }
+import ./state { Day, State }
 import ./suggestions
 import ./volunteers { Volunteer }
 
-// `unrecorded` counts those who didn't refuse, and whose turnout nobody has recorded.
+// `unrecorded` counts those whose turnout someone still has to record.
 pub data Summary {
   key date: Date,
   setup: Setup,
@@ -210,6 +212,6 @@ fn summarize(db: State, date: Date, day: Day, today: Date) -> Summary {
     stage: days.stage_of(date, day, today),
     asked: invitations.size,
     came: db.count_who_came(date),
-    unrecorded: invitations.count(it => it.turnout is :unknown and it.reply is not :refused),
+    unrecorded: invitations.count(it => news.is_unrecorded(it.reply, it.turnout)),
   }
 }

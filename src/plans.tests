@@ -6,6 +6,7 @@ import random { Rng }
 import server/backend { Tx, fake_user }
 import server/private_rows { Private }
 import server/saved_state
+import ../share/news { Reply, Turnout }
 import ../share/shares { one }
 import ./days
 import ./earlier

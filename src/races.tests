@@ -14,7 +14,7 @@ import ./main { play }
 import ./model { Model, Request, Slot, Step, Wishes }
 import ./plans
 import ./roles { Role }
-import ./state { Barber, Day, Reply, Turnout, database }
+import ./state { Barber, Day, database }
 
 fn add_malik_and_days() {
   http.as_staff(Role.coordinator.rank(), coordinator => {

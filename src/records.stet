@@ -1,7 +1,7 @@
 // A barber's record of turning up, and what that makes an invitation count as.
+import ../share/news { Reply, Turnout }
 import ../share/shares { Share, one }
-import ./days { Stage }
-import ./state { Reply, Turnout }
+import ../share/stages { Stage }
 
 // One invitation, with the stage that its day is at.
 pub data Outcome { stage: Stage, reply: Reply, turnout: Turnout }

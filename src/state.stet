@@ -11,6 +11,7 @@ import server/members
 import server/private_rows { Private }
 import server/saved_state
 import server/store
+import ../share/news { Reply, Turnout }
 import ./roles { Role }
 
 // A form shows the message that follows each `where`.
@@ -74,9 +75,6 @@ pub data Day {
   // It had passed when it was last put back on, so it kept confirmations from before.
   has_old_confirmations: Bool = false,
 }
-
-pub type Reply = unanswered | confirmed | refused
-pub type Turnout = unknown | came | absent
 
 pub data Invitation {
   asked_at: Moment,

@@ -1,6 +1,7 @@
 // These tests break each rule on purpose. The mutations never do, so nothing else would notice if a
 // rule were weakened or removed.
 
+import ../share/news { Reply }
 import ./helpers { march }
 
 // The rules are tried at 9:00 on March 10.
@@ -292,6 +293,7 @@ fn may_change(was: Invitation, saved: Invitation, day: Int = 10) -> Bool {
 
 test "a reply doesn't change once its day has passed, or while it's canceled" {
   was = Invitation { ..asked(), reply: each(Reply.unanswered, Reply.confirmed, Reply.refused) }
+
   saved = Invitation {
     ..was,
     reply: each(Reply.unanswered, Reply.confirmed, Reply.refused),

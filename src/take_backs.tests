@@ -2,6 +2,7 @@
 import calls { Edit, Seen }
 import test_tabs { BrowserTab, css }
 import server/scenarios { kill, start, wait }
+import ../share/news { Reply, Turnout }
 import ./barbers { Details, Reach }
 import ./days
 import ./helpers {
@@ -13,7 +14,6 @@ import ./invitations
 import ./main { play }
 import ./plans
 import ./profiles
-import ./state { Reply, Turnout }
 import ./turnouts
 
 with scenarios, test_tabs

@@ -2,10 +2,11 @@
 import calls { Seen }
 import time { Date }
 import server/backend { Tx, User }
+import ../share/news { Turnout }
 import ./barbers
 import ./days
 import ./invitations
-import ./state { Booking, Invitation, State, Turnout, WalkIn }
+import ./state { Booking, Invitation, State, WalkIn }
 
 export mutation set(
   _user: User,

@@ -33,7 +33,7 @@ fn row_for(entry: Entry) -> HistoryRow {
 fn what_happened(outcome: Outcome) -> Text {
   match (outcome.stage, outcome.reply, outcome.turnout) {
     (:canceled, _, _) => "Day canceled"
-    (:upcoming | :today, _, :unknown) => "Still to come"
+    (_, _, :unknown) if outcome.stage.is_open() => "Still to come"
     (:past, :refused, :unknown) => wording.turnout(:absent)
     else => wording.turnout(outcome.turnout)
   }

@@ -32,7 +32,7 @@ pub view CallDialog(plan: Plan, guest: Guest, on.close) {
         }
       }
       <footer class="row">
-        if plan.forecast is not none { <ReplyButtons day={plan.summary} guest={guest}/> }
+        if plan.summary.stage.is_open() { <ReplyButtons day={plan.summary} guest={guest}/> }
         <button class="primary end" autofocus on.click={on.close()}>"Done"</button>
       </footer>
       if guest.may_take_back {

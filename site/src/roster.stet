@@ -3,11 +3,10 @@ import calls
 import icons { Icon }
 import locale
 import widgets/dialog
-import ../../src/plans { Guest, Plan, Summary }
-import ../../src/state { Reply, Turnout }
+import ../../share/news { Reply, Turnout }
 import ../../src/invitations
+import ../../src/plans { Guest, Plan, Summary }
 import ../../src/turnouts
-
 import ../../src/volunteers { Volunteer }
 import ./barber_row { BarberRow }
 import ./walk_ins { WalkIns }
@@ -19,7 +18,7 @@ pub view Roster(plan: Plan, on.call: Text) {
   <section class="larger roster">
     <hgroup>
       <h2>"Asked"</h2>
-      if day.stage is :upcoming | :today {
+      if day.stage.is_open() {
         <p>
           "Until they answer, each counts at their past attendance rate, or as half if they're new."
         </p>
@@ -31,15 +30,15 @@ pub view Roster(plan: Plan, on.call: Text) {
         <GuestRow day={day} guest={guest} on.call={on.call(guest.volunteer.id)}/>
       }
     </ul>
-    if day.stage is :today | :past and day.unrecorded > 0 {
+    if day.stage.has_begun() and day.unrecorded > 0 {
       <MarkTheRest day={day} guests={guests}/>
     }
-    if day.stage is :today | :past { <WalkIns plan={plan}/> }
+    if day.stage.has_begun() { <WalkIns plan={plan}/> }
   </section>
 }
 
 view GuestRow(day: Summary, guest: Guest, on.call) {
-  live is_open = day.stage is :upcoming | :today
+  live is_open = day.stage.is_open()
   live asked_on = locale.moment_date(guest.asked_at, :month_and_day)
 
   <BarberRow
@@ -63,7 +62,7 @@ view GuestRow(day: Summary, guest: Guest, on.call) {
       } else {
         <span class="badge">{wording.reply(guest.reply)}</span>
       }
-      if day.stage is :today | :past { <TurnoutButtons day={day} guest={guest}/> }
+      if day.stage.has_begun() { <TurnoutButtons day={day} guest={guest}/> }
     </div>
   </BarberRow>
 }
@@ -110,7 +109,7 @@ view TurnoutButtons(day: Summary, guest: Guest) {
 
 // Rates would come out too high if helpers only ticked off those who came.
 view MarkTheRest(day: Summary, guests: List<Guest>) {
-  live unrecorded = guests.filter(it => it.turnout is :unknown and it.reply is not :refused)
+  live unrecorded = guests.filter(it => news.is_unrecorded(it.reply, it.turnout))
 
   action mark(barbers: List<Volunteer>) {
     skip if running

@@ -1,5 +1,5 @@
 // What a helper is told about a barber who has been asked to a day, and what they're given to send.
-import ../../src/days { Stage }
+import ../../share/stages { Stage }
 import ../../src/plans { Guest, Plan }
 import ./wording
 

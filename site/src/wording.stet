@@ -2,10 +2,10 @@
 import locale
 import time { Date }
 import zone { LocalTime }
+import ../../share/news { Reply, Turnout }
 import ../../share/shares { Share, one }
 import ../../src/plans { Summary }
 import ../../src/records { Record }
-import ../../src/state { Reply, Turnout }
 import ../../src/volunteers { Volunteer }
 
 pub fn rest_period(days: Int) -> Text {
