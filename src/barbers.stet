@@ -9,7 +9,8 @@ import ./earlier { Earlier }
 import ./state { Barber, Contact, Name, Note, Phone, RestDays, State }
 import ./volunteers { Volunteer }
 
-// How to reach a barber.
+// How to reach a barber, as the page sees and sets it. Stet won't send or accept a stored row, such
+// as a Contact, so that a field which is added to the row stays private until it's added here too.
 pub data Reach { phone: Phone = "", email: Email? = none }
 
 // Returns none if that's hidden from this user.

@@ -3,6 +3,8 @@ import calls
 import time { Date }
 import ./state { DayCount, EarlierRecord }
 
+// A saved EarlierRecord has the same fields, but can only be made if they agree with each other.
+// This can hold whatever was typed, so that a form or a sheet can be told of each flaw.
 pub data Earlier { last_asked: Date? = none, asked: DayCount? = none, came: DayCount? = none }
 
 pub fn as_entered(record: EarlierRecord) -> Earlier {

@@ -28,6 +28,7 @@ pub type DayCount = Int where 0 <= it <= 999, "Enter a count from 0 to 999."
 pub data Shelter { name: Name = "the shelter", time_zone: Text = "UTC", is_set_up: Bool = false }
 
 // What's known of a barber from days that aren't in the app. They came to `came` of `asked` days.
+// What's typed is an `earlier.Earlier` until it has been checked.
 pub data EarlierRecord { last_asked: Date? = none, asked: DayCount? = none, came: DayCount? = none }
   where (asked is none) == (came is none)
     and (came else 0) <= (asked else 0)
@@ -41,6 +42,7 @@ pub data Barber {
   earlier: EarlierRecord = EarlierRecord {},
 }
 
+// The page sees and sets this as a `barbers.Reach`.
 pub data Contact { phone: Phone = "", email: Email? = none }
 
 pub data BarberIndexes { name: store.Index<Text> }
