@@ -1,5 +1,5 @@
 // Finds a barber who may already be listed under another name, and so would get two rests.
-import unicode
+import ../share/phones { digits_of }
 import ./barbers { Details, Reach }
 
 // A whole shop may share a phone.
@@ -8,11 +8,8 @@ const most_named = 3
 type Clue = phone(digits: Text) | address(Text)
 
 fn clues(contact: Reach) -> List<Clue> {
-  var found = List<Clue>(), digits = ""
-  for character in contact.phone.chars {
-    if unicode.digit_value(character) is some(digit) { digits.add("{digit}") }
-  }
-
+  var found = List<Clue>()
+  digits = digits_of(contact.phone)
   if not digits.is_empty() { found.push(:phone(digits)) }
   if contact.email is some(address) { found.push(:address("{address}")) }  // It's in lower case.
   found

@@ -55,6 +55,10 @@ pub BarberIndexes is store.Indexes<Text, Barber> {
 
 // Names have the same key if they differ only in capitals, spacing, characters that can't be seen,
 // or the style of a letter, an apostrophe or a dash.
+//
+// The page's contact_search.stet is looser about a number: it also ignores control characters, and
+// takes a minus sign for a dash. Here a tab has to part two words, and any looser key could give
+// one name to two barbers who are already saved.
 pub fn name_key(name: Str) -> Text {
   var plain = ""
   for character in name.chars {

@@ -1,13 +1,14 @@
 // Searching by the number or the address that a reply came from.
 import unicode
+import ../../share/phones { digits_of }
 import ../../src/barbers { Reach }
 import ../../src/phone_book { Listing }
 
 const fewest_digits_to_search = 4
 const fewest_digits_after_a_country_code = 7
 
-// Each pair is the first and last code of a range. Unlike the category of dashes, this has the
-// minus sign.
+// Each pair is the first and last code of a range. These have the minus sign and a few like it,
+// which `state.name_key` doesn't take for dashes. Any of them can only be a hyphen in a number.
 const dash_ranges: List<Int> = unicode.property_ranges("Dash") else never
 
 pub type Search = number(digits: Text) | address(part: Text)
@@ -24,7 +25,8 @@ pub fn read(typed: Str) -> Search? {
   if digits.size >= fewest_digits_to_search { some(:number(digits)) } else { none }
 }
 
-// A phone may put direction marks around what's copied from it.
+// A phone may put direction marks around what's copied from it. This drops control characters too,
+// which `state.name_key` keeps, since a tab in a name parts two words.
 fn without_unseen(text: Str) -> Text {
   var visible = ""
   for character in text.chars {
@@ -43,15 +45,6 @@ fn can_be_in_a_number(character: Char) -> Bool {
     or character.is_space()
     or character is '+' | '.' | '(' | ')'
     or dash_ranges.chunks(2).any(range => range[0] <= Int(character) <= range[1])
-}
-
-fn digits_of(text: Str) -> Text {
-  var digits = ""
-  for character in text.chars {
-    if unicode.digit_value(character) is some(digit) { digits.add("{digit}") }
-  }
-
-  digits
 }
 
 // Maps the id of each barber whom this finds to what was typed.
