@@ -80,6 +80,11 @@ pub fn details_of(db: State, staff: Staff, now: Moment, id: Str, barber: Barber)
   claim is_saved(db, id, result)
 
   contact = reach(db, User.of_staff(staff), now, id) else panic("a coordinator sees every contact")
+  Details.of(barber, contact)
+}
+
+// What the form that edits this barber starts from.
+pub fn Details.of(barber: Barber, contact: Reach) -> Details {
   Barber { name, rest_days, note, .. } = barber
   Details { name, rest_days, note, contact, earlier: earlier.as_entered(barber.earlier) }
 }

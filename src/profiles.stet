@@ -4,7 +4,7 @@ import time { Date }
 import server/backend { Now, User }
 import ./access
 import ./account
-import ./barbers { Reach }
+import ./barbers { Details, Reach }
 import ./earlier { Earlier }
 import ./records { Outcome }
 import ./state { Invitation, State, TakeBack }
@@ -45,6 +45,7 @@ pub data Profile {
   history: List<Entry>,         // with the latest day first
   take_backs: List<TakenBack>,  // with the latest first
   may_edit: Bool,
+  details: Details?,  // for the form that edits them, and none if `contact` is
 }
 
 export query one(user: User, db: State, now: Now, id: Text) -> Profile {
@@ -60,13 +61,15 @@ export query one(user: User, db: State, now: Now, id: Text) -> Profile {
   }
 
   (today, barber) = (db.date_at(now), barbers.find(db, id))
+  contact = barbers.reach(db, user, now, id)
   Profile {
     volunteer: volunteers.describe(db, id, barber, now, today),
     earlier: earlier.as_entered(barber.earlier),
-    contact: barbers.reach(db, user, now, id),
+    contact,
     history: history(db, id, today),
     take_backs: take_backs(db, id),
     may_edit: access.is_coordinator(user),
+    details: contact.map(it => Details.of(barber, it)),
   }
 }
 

@@ -4,8 +4,7 @@ import icons { Icon }
 import router
 import widgets/dialog
 import widgets/menus
-import ../../src/barbers { Details, Reach }
-import ../../src/earlier { Earlier }
+import ../../src/barbers { Details }
 import ../../src/profiles
 import ../../src/volunteers { Volunteer }
 import ./barber_forms { EditBarberDialog }
@@ -27,13 +26,8 @@ view BarberScreen(id: Text) at "/barbers/{id}" in Shell {
       <h1>{@barber.name}</h1>
       if not @barber.note.is_blank() { <p class="note">{@barber.note}</p> }
     </hgroup>
-    if @profile.may_edit and @profile.contact is some(contact) {
-      <BarberActions
-        barber={@barber}
-        contact={contact}
-        earlier={@profile.earlier}
-        may_delete={@profile.history.is_empty()}
-      />
+    if @profile.may_edit and @profile.details is some(details) {
+      <BarberActions barber={@barber} details={details} may_delete={@profile.history.is_empty()}/>
     }
   </header>
   if @profile.contact is some(contact) {
@@ -66,7 +60,7 @@ view Standing(barber: Volunteer) {
   </dl>
 }
 
-view BarberActions(barber: Volunteer, contact: Reach, earlier: Earlier, may_delete: Bool) {
+view BarberActions(barber: Volunteer, details: Details, may_delete: Bool) {
   live is_on_list = barber.availability is not :off_list
   live decision = calls.deciding_on(barber.name)
   var is_editing = false
@@ -92,13 +86,6 @@ view BarberActions(barber: Volunteer, contact: Reach, earlier: Earlier, may_dele
     }
   </menus.Menu>
   if @is_editing {
-    details = Details {
-      name: barber.name,
-      rest_days: barber.rest_days,
-      note: barber.note,
-      contact,
-      earlier,
-    }
     <EditBarberDialog id={barber.id} details={details} on.close={@is_editing = false}/>
   }
 }
