@@ -25,8 +25,8 @@ export mutation invite(_user: User, edit db: State, edit tx: Tx, date: Date, bar
 
   days.check_is_open(db, date, tx.now)
   barber = barbers.find(db, barber_id)
-  if db.invitations.get((barber_id, date)) is some(earlier) {
-    asker = account.name_of(db, earlier.asked_by)
+  if db.invitations.get((barber_id, date)) is some(existing) {
+    asker = account.name_of(db, existing.asked_by)
     fail calls.invalid("{asker} has already asked {barber.name} to this day.")
   }
 

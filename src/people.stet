@@ -49,15 +49,20 @@ export query list(staff: Staff) -> List<Person> {
 
 // Adds a member, and mails them a link. Until they've used it, inviting them again sends a new one.
 // Checking the mail settings needs a port, which a transaction can't use. So this returns `After`,
-// and Invitation's `save` is the transaction.
-export mutation invite(_: Staff, name: UserName, email: Text, role: Role) -> After<Invitation, ()> {
+// and TeamInvitation's `save` is the transaction.
+export mutation invite(
+  _: Staff,
+  name: UserName,
+  email: Text,
+  role: Role,
+) -> After<TeamInvitation, ()> {
   account_mail.check_can_send()
-  After(Invitation { name, email, role })
+  After(TeamInvitation { name, email, role })
 }
 
-data Invitation { name: UserName, email: Text, role: Role }
+data TeamInvitation { name: UserName, email: Text, role: Role }
 
-Invitation is backend.Change {
+TeamInvitation is backend.Change {
   fn save(self, staff: Staff, edit db: State, edit tx: Tx) {
     member = password_reset.invite(edit tx, @email, members.as_staff(staff), database)
     members.set_role(edit tx, member.id, @role.rank(), members.as_staff(staff), database)

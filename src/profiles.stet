@@ -13,7 +13,7 @@ import ./volunteers { Volunteer }
 pub data Request { asked_at: Moment, asked_by: Text, outcome: Outcome, is_in_record: Bool }
 
 // `request` is none if the barber came without being asked.
-pub data Entry { key date: Date, request: Request? }
+pub data HistoryDay { key date: Date, request: Request? }
 
 pub data TakenBack {
   key id: Text,
@@ -42,7 +42,7 @@ pub data Profile {
   volunteer: Volunteer,
   earlier: Earlier,
   contact: Reach?,              // none if it's hidden from this user
-  history: List<Entry>,         // with the latest day first
+  history: List<HistoryDay>,    // with the latest day first
   take_backs: List<TakenBack>,  // with the latest first
   may_edit: Bool,
   details: Details?,  // for the form that edits them, and none if `contact` is
@@ -73,14 +73,15 @@ export query one(user: User, db: State, now: Now, id: Text) -> Profile {
   }
 }
 
-fn history(db: State, id: Str, today: Date) -> List<Entry> {
-  asked = db.invitations.all().under(id).to_list().map((((_, date), invitation)) => Entry {
+fn history(db: State, id: Str, today: Date) -> List<HistoryDay> {
+  asked = db.invitations.all().under(id).to_list().map((((_, date), invitation)) => HistoryDay {
     date,
     request: request_for(db, date, invitation, today),
   })
 
-  unasked = db.walk_ins.all().under(id).keys().map(((_, date)) => Entry { date, request: none })
-  (asked + unasked).sorted_by(entry => entry.date).reversed()
+  unasked =
+    db.walk_ins.all().under(id).keys().map(((_, date)) => HistoryDay { date, request: none })
+  (asked + unasked).sorted_by(day => day.date).reversed()
 }
 
 fn request_for(db: State, date: Date, invitation: Invitation, today: Date) -> Request {

@@ -97,8 +97,8 @@ pub State is saved_state.Stored {
 // their rest period.
 fn no_rest_is_shorter(before: State, after: State) -> Bool {
   starts_stay = after.invitations.all_changes(before.invitations, (_, was, saved) => {
-    earlier = was else return true
-    saved is some(invitation) and invitation.asked_at >= earlier.asked_at
+    old_invitation = was else return true
+    saved is some(invitation) and invitation.asked_at >= old_invitation.asked_at
   })
 
   starts_stay and after.barbers.all_changes(before.barbers, (_, was, saved) => {

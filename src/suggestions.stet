@@ -15,8 +15,8 @@ pub fn in_turn(barbers: [Volunteer]) -> List<Volunteer> {
 }
 
 pub spec fn is_in_turn(queue: [Volunteer]) -> Bool {
-  every later in 0..queue.size {
-    every earlier in 0..later { has_waited_as_long(queue[earlier], queue[later]) }
+  every behind in 0..queue.size {
+    every ahead in 0..behind { has_waited_as_long(queue[ahead], queue[behind]) }
   }
 }
 

@@ -4,7 +4,7 @@ import locale
 import time { Date }
 import extra/data_table
 import ../../src/earlier { Earlier }
-import ../../src/profiles { Entry }
+import ../../src/profiles { HistoryDay }
 import ../../src/records { Outcome }
 import ./wording
 
@@ -12,9 +12,9 @@ data HistoryRow { date: Date, asked: Text, reply: Text, turnout: Text, counts: T
 
 HistoryRow is fields.Fields
 
-fn row_for(entry: Entry) -> HistoryRow {
-  request = entry.request else return HistoryRow {
-    date: entry.date,
+fn row_for(day: HistoryDay) -> HistoryRow {
+  request = day.request else return HistoryRow {
+    date: day.date,
     asked: "Not asked",
     reply: "–",
     turnout: "Came",
@@ -22,7 +22,7 @@ fn row_for(entry: Entry) -> HistoryRow {
   }
 
   HistoryRow {
-    date: entry.date,
+    date: day.date,
     asked: "{locale.moment_date(request.asked_at, :month_and_day)} by {request.asked_by}",
     reply: wording.reply(request.outcome.reply),
     turnout: what_happened(request.outcome),
@@ -50,7 +50,7 @@ fn summary(earlier: Earlier) -> Text {
   parts.join(" · ")
 }
 
-pub view BarberHistory(history: List<Entry>, earlier: Earlier) {
+pub view BarberHistory(history: List<HistoryDay>, earlier: Earlier) {
   live before_app = summary(earlier)
   live empty = if earlier.last_asked is none {
     "They haven't been asked yet."

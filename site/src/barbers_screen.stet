@@ -12,7 +12,7 @@ import ./layout { Shell }
 import ./status { StatusBadge, status_name }
 import ./wording
 
-data BarberRow {
+data ListRow {
   id: Text,
   name: Text,
   status: Text,
@@ -26,13 +26,13 @@ data BarberRow {
 
   // The search itself, if it matches their number or address. The table looks for its words here
   // too, which adds this row to those that it finds by their columns.
-  found_by: Text,
+  matching_search: Text,
 }
 
-BarberRow is fields.Fields
+ListRow is fields.Fields
 
-fn row_for(barber: Volunteer, found_by: Str) -> BarberRow {
-  BarberRow {
+fn row_for(barber: Volunteer, matching_search: Str) -> ListRow {
+  ListRow {
     id: barber.id,
     name: barber.name,
     status: status_name(barber.availability),
@@ -40,7 +40,7 @@ fn row_for(barber: Volunteer, found_by: Str) -> BarberRow {
     last_asked: barber.last_asked,
     rate: barber.rate,
     shown_date: if barber.last_asked is none { "" } else { wording.last_asked_on(barber) },
-    found_by,
+    matching_search,
   }
 }
 
@@ -51,10 +51,11 @@ view BarbersScreen() at "/barbers" in Shell {
   var is_adding = false
   var query = Query {}
   live typed = @query.search
-  live found = contact_search.found_by(@typed, @listings)
-  live rows = @listed.map(barber => row_for(barber, @found.get(barber.id) else ""))
+  live found = contact_search.ids_found(@typed, @listings)
+  live rows =
+    @listed.map(barber => row_for(barber, if @found.has(barber.id) { @typed } else { "" }))
   live columns = [
-    data_table.column("name", "Barber", also_shows: ["shown_date", "found_by"]),
+    data_table.column("name", "Barber", also_shows: ["shown_date", "matching_search"]),
     data_table.column("status", "Status", filter: true),
     data_table.column("last_asked", "Last asked", searchable: false),
     data_table.column("rest_days", "Rest period", searchable: false),
@@ -99,7 +100,7 @@ view BarbersScreen() at "/barbers" in Shell {
 }
 
 // The data table's own toolbar can't give its search box a label.
-view Toolbar(table: data_table.table<BarberRow>) {
+view Toolbar(table: data_table.table<ListRow>) {
   <div class="table-toolbar">
     <data_table.Search table={table} label="Search by name, number or address"/>
     <data_table.Filter table={table} field="status"/>

@@ -47,16 +47,16 @@ fn can_be_in_a_number(character: Char) -> Bool {
     or dash_ranges.chunks(2).any(range => range[0] <= Int(character) <= range[1])
 }
 
-// Maps the id of each barber whom this finds to what was typed.
-pub fn found_by(typed: Str, listings: [Listing]) -> Map<Text, Text> {
+// The ids of the barbers whose number or address matches what was typed.
+pub fn ids_found(typed: Str, listings: [Listing]) -> Set<Text> {
   claim every id: Text {
     result.has(id)
       == (read(typed) is some(search)
         and listings.any(it => it.barber_id == id and search.matches(it.contact)))
   }
 
-  search = read(typed) else return Map()
-  Map.of(listings.filter(it => search.matches(it.contact)), it => (it.barber_id, Text(typed)))
+  search = read(typed) else return Set()
+  Set.of(listings.filter(it => search.matches(it.contact)).map(it => it.barber_id))
 }
 
 fn Search.matches(self, contact: Reach) -> Bool {
