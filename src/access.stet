@@ -4,7 +4,7 @@
 import time { Date }
 import server/backend { User }
 import server/private_rows
-import ./days
+import ./follow_ups
 import ./roles { Role }
 import ./state { Booking, Contact, Invitation, State }
 
@@ -30,36 +30,14 @@ pub spec fn may_see_contact(db: State, user: User, barber_id: Str, today: Date) 
   }
 }
 
-// Whether the user should be offered this invitation to send. Only the helper who logged it is, and
-// only until there's news of the barber, or they could be asked twice.
-pub fn may_send(db: State, user: User, now: Moment, booking: Booking) -> Bool {
-  invitation = db.invitations.get(booking) else return false
-  invitation.asked_by == user.id
-    and not has_had_news(invitation)
-    and not invitation.needs_telling
-    and is_wanted(db, now, booking)
-}
-
-// Whether to mark the barber as needing to be told that the day is back on. Any helper may do that.
-pub fn may_tell(db: State, now: Moment, booking: Booking) -> Bool {
-  db.invitations.get(booking)?.needs_telling == true and is_wanted(db, now, booking)
-}
-
-fn is_wanted(db: State, now: Moment, booking: Booking) -> Bool {
-  db.barbers.get(booking.0)?.is_on_list == true
-    and days.find_open(db, booking.1, db.date_at(now)) is not none
-}
-
-// Whether a coordinator may take this invitation back. News of the barber shows that they were
-// contacted, and so have to get their rest.
-pub fn can_be_taken_back(db: State, now: Moment, date: Date, invitation: Invitation) -> Bool {
-  not has_had_news(invitation) and days.find_open(db, date, db.date_at(now)) is not none
-}
-
-// Whether it has ever had a reply or a turnout. A row from before `was_followed_up` was added may
-// have one without it.
-fn has_had_news(invitation: Invitation) -> Bool {
-  invitation.was_followed_up
-    or invitation.reply is not :unanswered
-    or invitation.turnout is not :unknown
+// Only the helper who logged an invitation is offered it to send, or the barber could be asked
+// twice.
+pub fn may_send(
+  db: State,
+  user: User,
+  now: Moment,
+  booking: Booking,
+  invitation: Invitation,
+) -> Bool {
+  invitation.asked_by == user.id and follow_ups.can_be_sent(db, now, booking, invitation)
 }

@@ -3,11 +3,11 @@ import calls { Seen }
 import time { Date }
 import server/backend { Now, Staff, Tx, User }
 import ../share/news { Reply }
-import ./access
 import ./account
 import ./barbers
 import ./brief
 import ./days
+import ./follow_ups
 import ./rest
 import ./state { Barber, Invitation, State, TakeBack }
 
@@ -66,7 +66,7 @@ export mutation take_back(
 pub fn undo(edit db: State, edit tx: Tx, date: Date, barber_id: Str) {
   days.check_is_open(db, date, tx.now)
   invitation = find(db, date, barber_id)
-  if not access.can_be_taken_back(db, tx.now, date, invitation) {
+  if not follow_ups.can_be_taken_back(db, tx.now, date, invitation) {
     fail calls.invalid(
       "That barber's reply or turnout has been recorded, so the invitation stands."
     )

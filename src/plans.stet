@@ -9,6 +9,7 @@ import ./account
 import ./barbers { Reach }
 import ./brief
 import ./days { Setup }
+import ./follow_ups
 import ./forecasts { ComingFree, Forecast }
 import ./records
 import ./state { Day, State }
@@ -186,8 +187,9 @@ fn as_guest(db: State, user: User, now: Moment, date: Date, volunteer: Volunteer
 
   claim if result is some(guest) { guest.volunteer == volunteer }
 
-  invitation = try db.invitations.get((volunteer.id, date))
-  can_be_taken_back = access.can_be_taken_back(db, now, date, invitation)
+  booking = (volunteer.id, date)
+  invitation = try db.invitations.get(booking)
+  can_be_taken_back = follow_ups.can_be_taken_back(db, now, date, invitation)
   Guest {
     volunteer,
     asked_at: invitation.asked_at,
@@ -197,8 +199,8 @@ fn as_guest(db: State, user: User, now: Moment, date: Date, volunteer: Volunteer
     turnout: invitation.turnout,
     counts_as: records.counts_as(invitation.reply, invitation.turnout, volunteer.record),
     contact: barbers.reach(db, user, now, volunteer.id),
-    may_send: access.may_send(db, user, now, (volunteer.id, date)),
-    needs_telling: access.may_tell(db, now, (volunteer.id, date)),
+    may_send: access.may_send(db, user, now, booking, invitation),
+    needs_telling: follow_ups.needs_telling(db, now, booking, invitation),
     can_be_taken_back,
     may_take_back: can_be_taken_back and access.is_coordinator(user),
   }
