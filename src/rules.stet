@@ -1,6 +1,7 @@
 // The rules that every change to the State has to follow, whichever mutation made it. Each is
 // checked before the change is saved. `stet prove` also shows that no mutation can break one that
-// has a `proved require`.
+// has a `proved require`. Each is in the `check_` function for its subject, and those come in the
+// order that they're called.
 part of state
 
 pub State is saved_state.Stored {
@@ -11,58 +12,25 @@ pub State is saved_state.Stored {
   fn rules(before: State, after: State, edit tx: saved_state.Tx) {
     // A new table won't compile until it's listed here.
     State {
-      shelter,
-      names,
+      shelter: _,
+      names: _,
       inviters: _,
-      barbers,
-      contacts,
-      days,
+      barbers: _,
+      contacts: _,
+      days: _,
       invitations: _,
       walk_ins: _,
       take_backs: _,
     } = after
 
-    is_coordinator = tx.role >= Role.coordinator.rank()
-
-    only_own_name = names.all_changes(before.names, (user_id, _, _) => user_id == tx.user_id)
-    kept_names =
-      tx.keeps_rule("only a coordinator sets someone else's name", is_coordinator or only_own_name)
-    proved require kept_names
-
-    kept_shelter = tx.keeps_rule(
-      "only a coordinator sets up the shelter",
-      is_coordinator or shelter == before.shelter,
-    )
-    proved require kept_shelter
-
-    // Every screen would fail if the saved zone couldn't be loaded.
-    kept_zone = tx.keeps_rule(
-      "the shelter's time zone is a real one",
-      shelter.time_zone == before.shelter.time_zone or tzdata.load(shelter.time_zone) is not none,
-    )
-    proved require kept_zone
-
-    same_barbers = barbers.all_changes(before.barbers, (_, _, _) => false)
-      and contacts.all_changes(before.contacts, (_, _, _) => false)
-    kept_barbers =
-      tx.keeps_rule("only a coordinator changes the barbers", is_coordinator or same_barbers)
-    proved require kept_barbers
-
-    same_days = days.all_changes(before.days, (_, _, _) => false)
-    kept_days = tx.keeps_rule("only a coordinator changes the days", is_coordinator or same_days)
-    proved require kept_days
-
-    kept_rests = tx.keeps_rule(
-      "nothing that a helper does removes an invitation or shortens a rest",
-      is_coordinator or no_rest_is_shorter(before, after),
-    )
-    proved require kept_rests
-
+    check_user_names(before, after, edit tx)
     check_inviters(before, after, edit tx)
-    check_barber_names(before, after, edit tx)
+    check_shelter(before, after, edit tx)
+    check_barbers(before, after, edit tx)
     check_earlier_records(before, after, edit tx)
     check_days(before, after, edit tx)
     check_old_confirmations(before, after, edit tx)
+    check_rests(before, after, edit tx)
     check_invitations(before, after, edit tx)
     check_take_backs(before, after, edit tx)
     check_replies(before, after, edit tx)
@@ -71,47 +39,25 @@ pub State is saved_state.Stored {
 
   // These are true of all the rows, and a release also tests them on the rows that it starts with.
   fn invariants(before: State, after: State, edit checks: saved_state.Checks) {
-    State { barbers, days, invitations, walk_ins, .. } = after
-
-    barbers_stay = barbers.all_changes(before.barbers, (id, _, barber) => {
-      barber is not none or (invitations.count_under(id) == 0 and walk_ins.count_under(id) == 0)
-    })
-
-    kept_histories = checks.keeps_rule("a barber with a history isn't deleted", barbers_stay)
-    proved require kept_histories
-
-    days_stay = days.all_changes(before.days, (date, _, day) => {
-      day is not none
-        or (invitations.count_by(it => it.day, date) == 0
-          and walk_ins.count_by(it => it.day, date) == 0)
-    })
-
-    kept_rosters = checks.keeps_rule("a day that has anyone on it isn't removed", days_stay)
-    proved require kept_rosters
-
+    check_removals(before, after, edit checks)
     check_new_bookings(before, after, edit checks)
   }
 }
 
-// A rest runs from each of a barber's invitations, and from their earlier record, for as long as
-// their rest period.
-fn no_rest_is_shorter(before: State, after: State) -> Bool {
-  starts_stay = after.invitations.all_changes(before.invitations, (_, was, saved) => {
-    old_invitation = was else return true
-    saved is some(invitation) and invitation.asked_at >= old_invitation.asked_at
-  })
+fn is_by_coordinator(tx: saved_state.Tx) -> Bool { tx.role >= Role.coordinator.rank() }
 
-  starts_stay and after.barbers.all_changes(before.barbers, (_, was, saved) => {
-    old_barber = was else return true
-    saved is some(barber)
-      and barber.rest_days >= old_barber.rest_days
-      and barber.earlier.last_asked == old_barber.earlier.last_asked
-  })
+fn check_user_names(before: State, after: State, edit tx: saved_state.Tx) {
+  only_own_name = after.names.all_changes(before.names, (user_id, _, _) => user_id == tx.user_id)
+  kept_names = tx.keeps_rule(
+    "only a coordinator sets someone else's name",
+    is_by_coordinator(tx) or only_own_name,
+  )
+  proved require kept_names
 }
 
 fn check_inviters(before: State, after: State, edit tx: saved_state.Tx) {
   are_truthful = after.inviters.all_changes(before.inviters, (_, _, saved) => {
-    tx.role >= Role.coordinator.rank() and (saved is none or saved == tx.user_id)
+    is_by_coordinator(tx) and (saved is none or saved == tx.user_id)
   })
 
   kept_truthful =
@@ -129,7 +75,29 @@ fn check_inviters(before: State, after: State, edit tx: saved_state.Tx) {
   tx.guard_rule("an invitation to the team doesn't outlast its sender's role", are_backed)
 }
 
-fn check_barber_names(before: State, after: State, edit tx: saved_state.Tx) {
+fn check_shelter(before: State, after: State, edit tx: saved_state.Tx) {
+  kept_shelter = tx.keeps_rule(
+    "only a coordinator sets up the shelter",
+    is_by_coordinator(tx) or after.shelter == before.shelter,
+  )
+  proved require kept_shelter
+
+  // Every screen would fail if the saved zone couldn't be loaded.
+  time_zone = after.shelter.time_zone
+  kept_zone = tx.keeps_rule(
+    "the shelter's time zone is a real one",
+    time_zone == before.shelter.time_zone or tzdata.load(time_zone) is not none,
+  )
+  proved require kept_zone
+}
+
+fn check_barbers(before: State, after: State, edit tx: saved_state.Tx) {
+  same_barbers = after.barbers.all_changes(before.barbers, (_, _, _) => false)
+    and after.contacts.all_changes(before.contacts, (_, _, _) => false)
+  kept_barbers =
+    tx.keeps_rule("only a coordinator changes the barbers", is_by_coordinator(tx) or same_barbers)
+  proved require kept_barbers
+
   are_apart = after.barbers.all_changes(before.barbers, (id, was, saved) => {
     barber = saved else return true
     was?.name == barber.name or after.is_only_one_called(id, barber.name)
@@ -150,6 +118,11 @@ fn check_earlier_records(before: State, after: State, edit tx: saved_state.Tx) {
 }
 
 fn check_days(before: State, after: State, edit tx: saved_state.Tx) {
+  same_days = after.days.all_changes(before.days, (_, _, _) => false)
+  kept_days =
+    tx.keeps_rule("only a coordinator changes the days", is_by_coordinator(tx) or same_days)
+  proved require kept_days
+
   are_to_come = after.days.all_changes(before.days, (date, was, _) => {
     was is not none or date >= before.date_at(tx.now)
   })
@@ -197,7 +170,13 @@ fn check_old_confirmations(before: State, after: State, edit tx: saved_state.Tx)
   proved require kept_closed
 }
 
-fn check_invitations(before: State, after: State, edit tx: saved_state.Tx) {
+fn check_rests(before: State, after: State, edit tx: saved_state.Tx) {
+  kept_lengths = tx.keeps_rule(
+    "nothing that a helper does removes an invitation or shortens a rest",
+    is_by_coordinator(tx) or no_rest_is_shorter(before, after),
+  )
+  proved require kept_lengths
+
   rests_are_honored = after.invitations.all_changes(before.invitations, (booking, was, _) => {
     was is not none or after.had_rested(booking, tx.now)
   })
@@ -217,7 +196,25 @@ fn check_invitations(before: State, after: State, edit tx: saved_state.Tx) {
     earlier_rests_are_honored,
   )
   proved require kept_earlier_rests
+}
 
+// A rest runs from each of a barber's invitations, and from their earlier record, for as long as
+// their rest period.
+fn no_rest_is_shorter(before: State, after: State) -> Bool {
+  starts_stay = after.invitations.all_changes(before.invitations, (_, was, saved) => {
+    old_invitation = was else return true
+    saved is some(invitation) and invitation.asked_at >= old_invitation.asked_at
+  })
+
+  starts_stay and after.barbers.all_changes(before.barbers, (_, was, saved) => {
+    old_barber = was else return true
+    saved is some(barber)
+      and barber.rest_days >= old_barber.rest_days
+      and barber.earlier.last_asked == old_barber.earlier.last_asked
+  })
+}
+
+fn check_invitations(before: State, after: State, edit tx: saved_state.Tx) {
   are_wanted = after.invitations.all_changes(before.invitations, ((barber_id, date), was, _) => {
     was is not none
       or (after.barbers.get(barber_id)?.is_on_list == true
@@ -337,6 +334,26 @@ fn check_turnouts(before: State, after: State, edit tx: saved_state.Tx) {
 
   kept_walk_ins = tx.keeps_rule("a walk-in is only recorded for a day that has begun", came_in_time)
   proved require kept_walk_ins
+}
+
+fn check_removals(before: State, after: State, edit checks: saved_state.Checks) {
+  State { barbers, days, invitations, walk_ins, .. } = after
+
+  barbers_stay = barbers.all_changes(before.barbers, (id, _, barber) => {
+    barber is not none or (invitations.count_under(id) == 0 and walk_ins.count_under(id) == 0)
+  })
+
+  kept_histories = checks.keeps_rule("a barber with a history isn't deleted", barbers_stay)
+  proved require kept_histories
+
+  days_stay = days.all_changes(before.days, (date, _, day) => {
+    day is not none
+      or (invitations.count_by(it => it.day, date) == 0
+        and walk_ins.count_by(it => it.day, date) == 0)
+  })
+
+  kept_rosters = checks.keeps_rule("a day that has anyone on it isn't removed", days_stay)
+  proved require kept_rosters
 }
 
 fn check_new_bookings(before: State, after: State, edit checks: saved_state.Checks) {
