@@ -35,12 +35,16 @@ pub State is saved_state.Stored {
     check_take_backs(before, after, edit tx)
     check_replies(before, after, edit tx)
     check_turnouts(before, after, edit tx)
+
+    // Only a function with such a line of its own passes those of its checks on to each mutation.
+    proved require true
   }
 
   // These are true of all the rows, and a release also tests them on the rows that it starts with.
   fn invariants(before: State, after: State, edit checks: saved_state.Checks) {
     check_removals(before, after, edit checks)
     check_new_bookings(before, after, edit checks)
+    proved require true  // as in `rules`
   }
 }
 
